@@ -1,5 +1,26 @@
 import time { Date }
-import ./money { Rate }
+import ./cases { Case, Cost, CostSharing, RepaymentClaim }
+import ./fees { Agreement, Tier }
+import ./money { Money, Rate }
 
 pub fn percent(text: Str) -> Rate { Rate.read(text) else panic("that's a rate") }
 pub fn day(text: Str) -> Date { Date.read(text) else panic("that's a date") }
+
+// A settlement of 100,000, with a fee of 40% and costs of 5,000 that the firm advanced.
+pub fn plain_case() -> Case {
+  Case {
+    client: "Client",
+    firm: "Firm",
+    settlement: 100_000,
+    settled_on: day("2026-09-01"),
+    agreement: Agreement {
+      basis: :gross,
+      tiers: [Tier { stage: :pre_suit, rate: percent("40%") }],
+    },
+    costs: [Cost { payee: "Firm", description: "Filing", amount: 5000 }],
+  }
+}
+
+pub fn insurer(amount: Money, legal_costs: CostSharing) -> RepaymentClaim {
+  RepaymentClaim { claimant: "Insurer", amount, legal_costs }
+}

@@ -1,0 +1,49 @@
+// What the library is told about a case.
+import time { Date }
+import ./fees { Agreement, Milestone }
+import ./money { Money, Rate }
+
+// A party is known by its name, exactly as it's written.
+pub type Name = Text where not it.is_blank(), "can't be blank"
+pub type Settlement = Money where it > 0, "must be more than 0"
+
+pub data Case {
+  client: Name,
+  firm: Name,
+  settlement: Settlement,
+  settled_on: Date,
+  agreement: Agreement,
+  milestones: List<Milestone> = [],
+  costs: List<Cost> = [],
+  repayment_claims: List<RepaymentClaim> = [],
+  fee_claims: List<FeeClaim> = [],
+}
+
+// The payee is whoever is owed the money, which is the firm if it advanced the cost.
+pub data Cost { payee: Name, description: Text, amount: Money, disputed: Money = 0 }
+  where disputed <= amount, "the disputed part is more than the cost"
+
+// An insurer's or a provider's claim to be repaid from the settlement. The disputed part is a part
+// of the reduced claim, before legal costs are shared.
+pub data RepaymentClaim {
+  claimant: Name,
+  amount: Money,
+  reduced_to: Money? = none,
+  disputed: Money = 0,
+  legal_costs: CostSharing,
+}
+  where (reduced_to else amount) <= amount, "reduced_to is more than the amount",
+    disputed <= (reduced_to else amount), "the disputed part is more than what's still claimed"
+
+// What a claimant's terms make it bear of the fee and costs.
+pub type CostSharing =
+  | not_shared
+  | pro_rata       // the same fraction of them as its claim is of the settlement
+  | percent(Rate)  // this percentage of its claim
+
+// Another lawyer's claim to part of the fee.
+pub data FeeClaim { lawyer: Name, share: FeeShare, status: Status }
+pub type FeeShare = amount(Money) | percent(Rate)
+pub type Status = agreed | disputed
+
+pub fn RepaymentClaim.still_claimed(self) -> Money { @reduced_to else @amount }
