@@ -17,7 +17,11 @@ pub data Case {
   costs: List<Cost> = [],
   repayment_claims: List<RepaymentClaim> = [],
   fee_claims: List<FeeClaim> = [],
+  payments: List<Entry> = [],
+  refunds: List<Entry> = [],  // what parties have paid back
 }
+
+pub data Entry { party: Name, amount: Money }
 
 // The payee is whoever is owed the money, which is the firm if it advanced the cost.
 pub data Cost { payee: Name, description: Text, amount: Money, disputed: Money = 0 }

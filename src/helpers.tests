@@ -1,5 +1,5 @@
 import time { Date }
-import ./cases { Case, Cost, CostSharing, RepaymentClaim }
+import ./cases { Case, Cost, CostSharing, Entry, RepaymentClaim }
 import ./fees { Agreement, Tier }
 import ./money { Money, Rate }
 
@@ -23,4 +23,8 @@ pub fn plain_case() -> Case {
 
 pub fn insurer(amount: Money, legal_costs: CostSharing) -> RepaymentClaim {
   RepaymentClaim { claimant: "Insurer", amount, legal_costs }
+}
+
+pub fn entries(pairs: [(Str, Money)]) -> List<Entry> {
+  pairs.map(((party, amount)) => Entry { party, amount })
 }
