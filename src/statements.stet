@@ -1,0 +1,63 @@
+// The library's entry point, which redoes a case's settlement statement.
+import ./accounts { Account }
+import ./cases { Case, Entry, Name }
+import ./division { Division, Section }
+import ./fees { Basis, Stage }
+import ./money { Amount, Money, Rate }
+
+pub data Statement {
+  client: Name,
+  firm: Name,
+  settlement: Money,
+  stage: Stage,
+  rate: Rate,
+  basis: Basis,
+  division: Division,
+  accounts: List<Account>,
+  paid: Money,
+  payable: Money,
+  held: Money,  // what must stay held
+  to_recover: Money,
+  balance: Amount,  // what's still in the account, which is negative if it's overdrawn
+  pay_now: Money,   // what can be paid without touching what must stay held
+}
+
+// Every statement is worked out afresh from the whole case, so to revise one, change the case and
+// call this again.
+pub fn redivide(case: Case) -> Statement {
+  stage = fees.stage_reached(case.milestones, case.settled_on)
+  rate = case.agreement.tier_for(stage).rate
+  divided = division.divide(case, rate)
+  parties = accounts.reconcile(shares_of(case, divided), case.payments, case.refunds)
+  paid = parties.sum(account => account.paid)
+  Statement {
+    client: case.client,
+    firm: case.firm,
+    settlement: case.settlement,
+    stage,
+    rate,
+    basis: case.agreement.basis,
+    division: divided,
+    accounts: parties,
+    paid,
+    payable: parties.sum(account => account.payable),
+    held: divided.costs.held + divided.fee_claims.held + divided.repayment_claims.held,
+    to_recover: parties.sum(account => account.to_recover),
+    balance: case.settlement - paid,
+    pay_now: parties.sum(account => account.pay_now),
+  }
+}
+
+// The shares are in the order that they're paid in when the account is short. The lawyers come
+// last, since they made the payments that have to be recovered.
+fn shares_of(case: Case, divided: Division) -> List<Entry> {
+  var shares = shares_in(divided.costs) + shares_in(divided.repayment_claims)
+  shares.push(Entry { party: case.client, amount: divided.client_share })
+  shares += shares_in(divided.fee_claims)
+  shares.push(Entry { party: case.firm, amount: divided.firm_share })
+  shares
+}
+
+fn shares_in(section: Section) -> List<Entry> {
+  section.lines.map(line => Entry { party: line.party, amount: line.share })
+}

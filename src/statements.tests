@@ -1,0 +1,74 @@
+import ./cases { Cost, FeeClaim, RepaymentClaim }
+import ./fees { Milestone, Tier }
+import ./helpers { day, entries, insurer, percent, plain_case }
+
+fn totals(statement: Statement) -> (Money, Money, Money, Money) {
+  (statement.paid, statement.payable, statement.held, statement.to_recover)
+}
+
+fn Statement.account(self, party: Str) -> Account {
+  @accounts.first_where(account => account.party == party) else panic("that's a party")
+}
+
+// The insurer has lowered its claim from 20,000, and a former lawyer asks for a quarter of the fee.
+fn revised_case(payments: [(Str, Money)]) -> Case {
+  Case {
+    ..plain_case(),
+    repayment_claims: [RepaymentClaim { ..insurer(20_000, :pro_rata), reduced_to: 12_000 }],
+    fee_claims: [FeeClaim { lawyer: "Former", share: :percent(percent("25%")), status: :disputed }],
+    payments: entries(payments),
+  }
+}
+
+test "the reduction is payable to the client, and the disputed fee is held" {
+  statement = redivide(revised_case([("Client", 44_000), ("Firm", 25_000)]))
+  expect totals(statement) == (69_000, 21_000, 10_000, 0)
+  expect statement.accounts.map(account => (account.party, account.pay_now))
+    == [("Insurer", 6600), ("Client", 4400), ("Former", 0), ("Firm", 10_000)]
+}
+
+test "a firm that has taken the disputed fee has to put it back" {
+  var case = revised_case([("Client", 30_000), ("Firm", 45_000), ("Insurer", 11_000)])
+  statement = redivide(case)
+  expect totals(statement) == (86_000, 18_400, 10_000, 14_400)
+  expect statement.account("Firm").to_recover == 10_000
+  expect statement.account("Insurer").to_recover == 4400
+  expect (statement.balance, statement.pay_now) == (14_000, 4000)
+
+  case.refunds = entries([("Firm", 10_000), ("Insurer", 4400)])
+  expect redivide(case).account("Client").pay_now == 18_400
+}
+
+test "a cost that arrives after everyone was paid is recovered from those who bear it" {
+  var case = Case { ..plain_case(), repayment_claims: [insurer(20_000, :pro_rata)] }
+  case.payments = entries([("Client", 44_000), ("Firm", 45_000), ("Insurer", 11_000)])
+  expect totals(redivide(case)) == (100_000, 0, 0, 0)
+
+  case.costs.push(Cost { payee: "Expert", description: "Report", amount: 1000 })
+  statement = redivide(case)
+  expect totals(statement) == (100_000, 1000, 0, 1000)
+  expect statement.account("Client").to_recover == 800
+  expect statement.account("Insurer").to_recover == 200
+  expect statement.pay_now == 0
+}
+
+test "the fee follows the stage that was reached" {
+  var case = plain_case()
+  case.agreement.tiers.push(Tier { stage: :trial_begun, rate: percent("45%") })
+  case.milestones = [Milestone { stage: :trial_begun, date: day("2026-09-02") }]
+  expect redivide(case).division.fee == 40_000
+
+  case.settled_on = day("2026-09-02")
+  expect redivide(case).division.fee == 45_000
+}
+
+test "the largest amounts don't overflow" {
+  most: Money = 92_233_720_368_547_758.07
+  var case = Case { ..plain_case(), settlement: most, payments: entries([("Client", most)]) }
+  for _ in 0..3 {
+    case.repayment_claims.push(insurer(most, each(:not_shared, :pro_rata)))
+    case.fee_claims.push(FeeClaim { lawyer: "Former", share: :amount(most), status: :disputed })
+  }
+
+  expect totals(redivide(case)) == (most, 5000, most - 5000, most)
+}
