@@ -13,6 +13,16 @@ pub data Account {
 
 pub type PaymentProblem = unknown_party(Text) | refund_above_payments(Text) | too_large
 
+pub PaymentProblem is Shown {
+  fn text(self) -> Text {
+    match self {
+      :unknown_party(name) => "a payment or refund names \"{name}\", who isn't a party to the case"
+      :refund_above_payments(name) => "\"{name}\" has paid back more than they were paid"
+      :too_large => "the payments are too large to add up"
+    }
+  }
+}
+
 data Tally { share: Money = 0, paid: Money = 0 }
 
 // Returns an account for each party. If the money that's left can't cover all that's payable, the

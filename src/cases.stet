@@ -1,4 +1,5 @@
 // What the library is told about a case.
+import json { Json }
 import time { Date }
 import ./fees { Agreement, Milestone }
 import ./money { Money, Rate }
@@ -20,6 +21,8 @@ pub data Case {
   payments: List<Entry> = [],
   refunds: List<Entry> = [],  // what parties have paid back
 }
+
+pub Case is Json
 
 pub data Entry { party: Name, amount: Money }
 

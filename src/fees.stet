@@ -24,6 +24,15 @@ pub data Agreement { basis: Basis, tiers: List<Tier> }
 
 pub type TierProblem = no_tier(Stage) | repeated_tier(Stage)
 
+pub TierProblem is Shown {
+  fn text(self) -> Text {
+    match self {
+      :no_tier(stage) => "the agreement has no rate for the stage {stage.name} or an earlier one"
+      :repeated_tier(stage) => "the agreement has two rates for the stage {stage.name}"
+    }
+  }
+}
+
 // Returns the furthest stage that the case reached up to and on the day that it settled.
 pub fn stage_reached(milestones: [Milestone], settled_on: Date) -> Stage {
   claim result == :pre_suit or milestones.any(m => m.stage == result and m.date <= settled_on)

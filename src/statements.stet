@@ -1,4 +1,5 @@
 // The library's entry point, which redoes a case's settlement statement.
+import json { Json }
 import ./accounts { Account }
 import ./cases { Case, Entry, Name }
 import ./division { Division, Section }
@@ -21,6 +22,8 @@ pub data Statement {
   balance: Amount,  // what's still in the account, which is negative if it's overdrawn
   pay_now: Money,   // what can be paid without touching what must stay held
 }
+
+pub Statement is Json
 
 // Every statement is worked out afresh from the whole case, so to revise one, change the case and
 // call this again.
