@@ -1,4 +1,4 @@
-// redivide [FILE]
+// redivide [--json] [FILE]
 //
 // Reads a case as JSON, and prints its revised settlement statement.
 import cli
@@ -6,17 +6,21 @@ import io
 import json
 import system
 import ./cases { Case }
+import ./report
 import ./statements
 
 // Redoes the settlement statement for the case in FILE, or on standard input.
-data Options { file: cli.FileOrDash? }
+data Options {
+  file: cli.FileOrDash?,
+  as_json: Bool,  // print the statement as JSON
+}
 
-Options is cli.Cli { file as "FILE" }
+Options is cli.Cli { file as "FILE", as_json as "--json" }
 
-fn render(input: [u8]) -> Text {
+fn render(input: [u8], as_json: Bool) -> Text {
   // A misspelled field is refused, since skipping "disputed" or "payments" would release money.
   statement = statements.redivide(json.decode_strict<Case>(input))
-  json.pretty(json.encode(statement)) + "\n"
+  if as_json { json.pretty(json.encode(statement)) + "\n" } else { report.text(statement) }
 }
 
 fn report_error(exit_code: u8, message: Str) -> u8 {
@@ -29,7 +33,7 @@ fn main() -> u8 {
     return report_error(2, "{e}")
   }
 
-  output = render(input) catch e { return report_error(1, "{e}") }
+  output = render(input, options.as_json) catch e { return report_error(1, "{e}") }
   io.with_stdout(add => add(output)) catch e {
     return report_error(3, "the output is incomplete: {e}")
   }

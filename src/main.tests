@@ -2,16 +2,23 @@
 import server/scenarios { CommandResult, run_command, start_command }
 
 const example: Str = embed "../examples/reduced-claim.json"
+const example_statement: Str = embed "../examples/reduced-claim.txt"
 
 fn with_tool(scene: fn()) {
   scenarios.run(main, autostart: false, files: [("case", example)], scene)
 }
 
-test "the statement is written as JSON, from a file or standard input" with scenarios {
+test "the example's statement is printed, from a file or standard input" with scenarios {
   with_tool(() => {
-    result = run_command("case")
+    expect run_command("case") == CommandResult { stdout: example_statement }
+    expect run_command(each("", "-"), input: example) == CommandResult { stdout: example_statement }
+  })
+}
+
+test "the statement can be written as JSON" with scenarios {
+  with_tool(() => {
+    result = run_command("--json case")
     expect result.exit_code == 0
-    expect run_command(each("", "-"), input: example) == result
 
     statement = json.decode_strict<statements.Statement>(result.stdout)
     expect (statement.paid, statement.payable, statement.held, statement.to_recover)

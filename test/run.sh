@@ -18,8 +18,11 @@ expect_text() {
   grep -qF -- "$2" "$1" || { echo "expected '$2' in $1, but got: $(cat "$1")"; exit 1; }
 }
 
-example="$(dirname "$0")/../examples/reduced-claim.json"
-expect_exit 0 "$PROGRAM" "$example"
+example="$(dirname "$0")/../examples/reduced-claim"
+expect_exit 0 "$PROGRAM" "$example.json"
+diff "$example.txt" out
+
+expect_exit 0 "$PROGRAM" --json "$example.json"
 expect_text out '"held": 11200.00'
 
 echo '{}' > empty
