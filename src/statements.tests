@@ -1,6 +1,8 @@
+import random
 import ./cases { Cost, FeeClaim, RepaymentClaim }
 import ./fees { Milestone, Tier }
 import ./helpers { day, entries, insurer, percent, plain_case }
+import ./model { model, some_case, some_fee_claim, some_outcome }
 
 fn totals(statement: Statement) -> (Money, Money, Money, Money) {
   (statement.paid, statement.payable, statement.held, statement.to_recover)
@@ -71,4 +73,62 @@ test "the largest amounts don't overflow" {
   }
 
   expect totals(redivide(case)) == (most, 5000, most - 5000, most)
+}
+
+const cases_per_seed = 50
+
+test "the statement matches a plain model" (seed: u64) {
+  var rng = random.new(seed)
+  for _ in 0..cases_per_seed {
+    case = some_case(edit rng)
+    statement = redivide(case)
+    rows = statement.accounts.map(a => {
+      (a.party, [a.share.units, a.paid.units, a.payable.units, a.pay_now.units, a.to_recover.units])
+    })
+
+    expect (statement.held.units, rows) == model(case)
+  }
+}
+
+test "however the disputes end, nobody's share is smaller" (seed: u64) {
+  var rng = random.new(seed)
+  for _ in 0..cases_per_seed {
+    case = some_case(edit rng)
+    ended = redivide(some_outcome(edit rng, case))
+    for account in redivide(case).accounts {
+      expect ended.account(account.party).share >= account.share
+    }
+
+    // With no dispute left, money is held only if there isn't enough for all who ask.
+    Division { costs, fee_claims, repayment_claims, .. } = ended.division
+    expect ended.held == 0 or costs.is_short or fee_claims.is_short or repayment_claims.is_short
+  }
+}
+
+test "another lawyer changes nothing outside the fee" (seed: u64) {
+  var rng = random.new(seed)
+  for _ in 0..cases_per_seed {
+    var case = some_case(edit rng)
+    before = redivide(case).division
+    case.fee_claims.push(some_fee_claim(edit rng, case.settlement))
+    after = redivide(case).division
+    expect after
+      == Division { ..before, fee_claims: after.fee_claims, firm_share: after.firm_share }
+  }
+}
+
+test "doing what the statement says leaves just what must stay held" (seed: u64) {
+  var rng = random.new(seed)
+  for _ in 0..cases_per_seed {
+    var case = some_case(edit rng)
+    first = redivide(case)
+    case.payments += first.accounts.map(a => Entry { party: a.party, amount: a.pay_now })
+    second = redivide(case)
+    expect (second.pay_now, second.to_recover) == (0, first.to_recover)
+
+    case.refunds += second.accounts.map(a => Entry { party: a.party, amount: a.to_recover })
+    case.payments += redivide(case).accounts.map(a => Entry { party: a.party, amount: a.pay_now })
+    last = redivide(case)
+    expect (last.payable, last.to_recover, last.balance) == (0, 0, first.held)
+  }
 }

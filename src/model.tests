@@ -1,0 +1,250 @@
+// Random cases, and a slow, plain model of the rules that calls nothing of the library's.
+import random { Rng }
+import ./cases { Case, Cost, CostSharing, Entry, FeeClaim, RepaymentClaim }
+import ./fees { Agreement, Milestone, Stage, Tier }
+import ./helpers { day }
+import ./money { Money, Rate }
+
+const hundred_percent = 3_000_000
+
+fn some_money(edit rng: Rng, up_to: Int) -> Money { Money.units(rng.below(up_to + 1)) }
+
+fn some_rate(edit rng: Rng) -> Rate {
+  common = [0, 750_000, 1_000_000, 1_200_000, hundred_percent, rng.below(hundred_percent)]
+  Rate { parts: common[rng.below(common.size)] }
+}
+
+// There are few names, so that a party often has more than one share.
+fn some_party(edit rng: Rng) -> Text { ["Client", "Firm", "A", "B", "C"][rng.below(5)] }
+
+fn some_dispute(edit rng: Rng, amount: Money) -> Money {
+  if rng.below(3) == 0 { some_money(edit rng, amount.units) } else { 0 }
+}
+
+pub fn some_fee_claim(edit rng: Rng, settlement: Money) -> FeeClaim {
+  FeeClaim {
+    lawyer: ["A", "Former", "Referrer"][rng.below(3)],
+    share: if rng.below(2) == 0 {
+      :percent(some_rate(edit rng))
+    } else {
+      :amount(some_money(edit rng, settlement.units / 3))
+    },
+    status: if rng.below(2) == 0 { :agreed } else { :disputed },
+  }
+}
+
+// Half of the settlements are a few cents, where rounding matters most.
+pub fn some_case(edit rng: Rng) -> Case {
+  cents = 1 + rng.below([30, 100_000_000][rng.below(2)])
+  var case = Case {
+    client: "Client",
+    firm: "Firm",
+    settlement: Money.units(cents),
+    settled_on: day("2026-09-02"),
+    agreement: Agreement {
+      basis: if rng.below(2) == 0 { :gross } else { :net_of_costs },
+      tiers: [],
+    },
+  }
+
+  for stage in Stage.all {
+    if stage == :pre_suit or rng.below(2) == 0 {
+      case.agreement.tiers.push(Tier { stage, rate: some_rate(edit rng) })
+    }
+
+    if rng.below(3) == 0 {
+      case.milestones.push(Milestone { stage, date: day("2026-09-0{1 + rng.below(3)}") })
+    }
+  }
+
+  rng.shuffle(edit case.agreement.tiers)
+  rng.shuffle(edit case.milestones)
+
+  for _ in 0..rng.below(4) {
+    amount = some_money(edit rng, cents / [1, 5, 5, 20][rng.below(4)])
+    disputed = some_dispute(edit rng, amount)
+    case.costs.push(Cost { payee: some_party(edit rng), description: "", amount, disputed })
+  }
+
+  for _ in 0..rng.below(4) {
+    amount = some_money(edit rng, cents * 2 / [1, 6, 6, 20][rng.below(4)])
+    reduced_to: Money? = if rng.below(2) == 0 { some_money(edit rng, amount.units) } else { none }
+    terms: [CostSharing; 4] = [:not_shared, :pro_rata, :pro_rata, :percent(some_rate(edit rng))]
+    case.repayment_claims.push(RepaymentClaim {
+      claimant: some_party(edit rng),
+      amount,
+      reduced_to,
+      disputed: some_dispute(edit rng, reduced_to else amount),
+      legal_costs: terms[rng.below(4)],
+    })
+  }
+
+  for _ in 0..rng.below(3) {
+    case.fee_claims.push(some_fee_claim(edit rng, case.settlement))
+  }
+
+  for party in parties_of(case) {
+    if rng.below(2) == 0 { continue }
+    amount = some_money(edit rng, cents / 2)
+    case.payments.push(Entry { party, amount })
+    if rng.below(4) == 0 {
+      case.refunds.push(Entry { party, amount: some_money(edit rng, amount.units) })
+    }
+  }
+
+  case
+}
+
+// Returns the case with each dispute ended somehow: for one side, for the other or in between.
+pub fn some_outcome(edit rng: Rng, take case: Case) -> Case {
+  for edit cost in case.costs {
+    cost = Cost { ..cost, amount: cost.amount - some_part(edit rng, cost.disputed), disputed: 0 }
+  }
+
+  for edit asked in case.repayment_claims {
+    reduced_to = (asked.reduced_to else asked.amount) - some_part(edit rng, asked.disputed)
+    asked = RepaymentClaim { ..asked, reduced_to, disputed: 0 }
+  }
+
+  for edit asked in case.fee_claims {
+    if asked.status == :agreed { continue }
+    asked.status = :agreed
+    asked.share = match asked.share {
+      :amount(amount) => :amount(some_part(edit rng, amount))
+      :percent(rate) => :percent(Rate { parts: some_part(edit rng, Money.units(rate.parts)).units })
+    }
+  }
+
+  case
+}
+
+fn some_part(edit rng: Rng, whole: Money) -> Money {
+  [0, whole, some_money(edit rng, whole.units)][rng.below(3)]
+}
+
+fn parties_of(case: Case) -> List<Text> {
+  var names = List<Text>()
+  for cost in case.costs { names.push(cost.payee) }
+  for asked in case.repayment_claims { names.push(asked.claimant) }
+  names.push(case.client)
+  for asked in case.fee_claims { names.push(asked.lawyer) }
+  names.push(case.firm)
+  names
+}
+
+// What one party asks of a fund, in cents.
+data Ask { undisputed: Int, full: Int }
+
+// Returns what each would get if it came last, and then what nobody asks for.
+fn share_out(fund: Int, asks: [Ask]) -> List<Int> {
+  var shares = List<Int>()
+  for at, ask in asks {
+    var left = fund
+    for other in 0..asks.size {
+      if other != at { left = max(left - asks[other].full, 0) }
+    }
+
+    shares.push(min(ask.undisputed, left))
+  }
+
+  shares.push(max(fund - asks.sum(ask => ask.full), 0))
+  shares
+}
+
+fn agreed_rate(case: Case) -> Int {
+  var rate = 0, in_force = 0
+  for stage in Stage.all {
+    for tier in case.agreement.tiers {
+      if tier.stage == stage { in_force = tier.rate.parts }
+    }
+
+    is_reached = case.milestones.any(m => m.stage == stage and m.date <= case.settled_on)
+    if stage == :pre_suit or is_reached { rate = in_force }
+  }
+
+  rate
+}
+
+fn divided(top: Int, bottom: Int, rounds_up: Bool) -> Int {
+  if rounds_up { top.ceil_div(bottom) } else { top.floor_div(bottom) }
+}
+
+fn net_claim(claimed: Money, terms: CostSharing, gross: Int, legal: Int, rounds_up: Bool) -> Int {
+  claimed.units - match terms {
+    :not_shared => 0
+    :percent(rate) => (claimed.units * rate.parts).ceil_div(hundred_percent)
+    :pro_rata => min(divided(legal * claimed.units, gross, not rounds_up), legal)
+  }
+}
+
+// Returns the share in cents of each name in `parties_of`.
+fn model_shares(case: Case) -> List<Int> {
+  gross = case.settlement.units
+  costs = min(case.costs.sum(cost => cost.amount.units), gross)
+  base = if case.agreement.basis == :gross { gross } else { gross - costs }
+  fee = min(base * agreed_rate(case) / hundred_percent, gross - costs)
+  rounds_up = case.costs.any(cost => cost.disputed > 0)
+
+  cost_asks = case.costs.map(cost => {
+    Ask { undisputed: cost.amount.units - cost.disputed.units, full: cost.amount.units }
+  })
+
+  claim_asks = case.repayment_claims.map(asked => {
+    claimed = asked.reduced_to else asked.amount
+    Ask {
+      undisputed: net_claim(claimed - asked.disputed, asked.legal_costs, gross, fee + costs, false),
+      full: net_claim(claimed, asked.legal_costs, gross, fee + costs, rounds_up),
+    }
+  })
+
+  fee_asks = case.fee_claims.map(asked => {
+    scaled = match asked.share {
+      :amount(amount) => amount.units * hundred_percent
+      :percent(rate) => fee * rate.parts
+    }
+
+    Ask {
+      undisputed: if asked.status == :agreed { scaled / hundred_percent } else { 0 },
+      full: divided(scaled, hundred_percent, rounds_up),
+    }
+  })
+
+  var shares = share_out(gross, cost_asks)
+  _ = shares.pop()
+  shares + share_out(gross - costs - fee, claim_asks) + share_out(fee, fee_asks)
+}
+
+// Returns what's held, and each party's name, share, paid, payable, pay now and to recover, in
+// cents.
+pub fn model(case: Case) -> (Int, List<(Text, [Int; 5])>) {
+  names = parties_of(case)
+  shares = model_shares(case)
+  held = case.settlement.units - shares.sum()
+  var cash = case.settlement.units - held
+  for payment in case.payments { cash -= payment.amount.units }
+  for refund in case.refunds { cash += refund.amount.units }
+
+  var rows = List<(Text, [Int; 5])>()
+  for at, name in names {
+    if names[at + 1..].has(name) { continue }
+    var share = 0, paid = 0
+    for other in 0..names.size {
+      if names[other] == name { share += shares[other] }
+    }
+
+    for payment in case.payments {
+      if payment.party == name { paid += payment.amount.units }
+    }
+
+    for refund in case.refunds {
+      if refund.party == name { paid -= refund.amount.units }
+    }
+
+    payable = max(share - paid, 0)
+    pay_now = cash.clamp(0, payable)
+    cash -= pay_now
+    rows.push((name, [share, paid, payable, pay_now, max(paid - share, 0)]))
+  }
+
+  (held, rows)
+}

@@ -1,0 +1,27 @@
+#!/bin/sh
+# Runs the built program on a case with 100,000 each of costs, claims, lawyers and payments.
+set -eu
+
+# Prints a JSON list that has the template once for each number, which takes the place of its #.
+list_of() {
+  seq 100000 | awk -v template="$1" '
+    BEGIN { split(template, halves, "#"); printf "[" }
+    { printf "%s%s%d%s", (NR > 1 ? "," : ""), halves[1], $1, halves[2] }
+    END { printf "]" }'
+}
+
+cat > case.json <<END
+{
+  "client": "Client", "firm": "Firm", "settlement": 10000000, "settled_on": "2026-09-14",
+  "agreement": { "basis": "gross", "tiers": [{ "stage": "pre_suit", "rate": "40%" }] },
+  "costs": $(list_of '{"payee": "Vendor #", "description": "Records", "amount": 10}'),
+  "repayment_claims": $(list_of '{"claimant": "Insurer #", "amount": 20, "legal_costs": "pro_rata"}'),
+  "fee_claims": $(list_of '{"lawyer": "Lawyer #", "share": {"amount": 5}, "status": "disputed"}'),
+  "payments": $(list_of '{"party": "Insurer #", "amount": 12}')
+}
+END
+
+"$PROGRAM" case.json > out
+grep -q '^Client  *4,000,000.00 ' out
+grep -q '^Less to recover  *200,000.00$' out
+grep -q '^Must stay held  *500,000.00$' out
