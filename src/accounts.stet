@@ -11,6 +11,18 @@ pub data Account {
   to_recover: Money,
 }
 
+pub spec fn Account.is_consistent(self) -> Bool {
+  @payable.units == max(@share.units - @paid.units, 0)
+    and @to_recover.units == max(@paid.units - @share.units, 0)
+    and @pay_now <= @payable
+}
+
+pub spec fn cents_in(entries: [Entry]) -> Int { entries.sum(entry => entry.amount.units) }
+
+pub spec fn cents_for(entries: [Entry], party: Str) -> Int {
+  entries.sum(entry => if entry.party == party { entry.amount.units } else { 0 })
+}
+
 pub type PaymentProblem = unknown_party(Text) | refund_above_payments(Text) | too_large
 
 pub PaymentProblem is Shown {
@@ -29,6 +41,31 @@ data Tally { share: Money = 0, paid: Money = 0 }
 // parties are paid in the order of their last shares. So a lawyer who advanced a cost doesn't take
 // a fee ahead of the client.
 pub fn reconcile(shares: [Entry], payments: [Entry], refunds: [Entry]) -> List<Account> {
+  claim if succeeds {
+    every account in result {
+      account.is_consistent()
+        and account.share.units == cents_for(shares, account.party)
+        and account.paid.units
+          == cents_for(payments, account.party) - cents_for(refunds, account.party)
+    }
+  }
+
+  claim if succeeds {
+    result.sum(account => account.paid.units) == cents_in(payments) - cents_in(refunds)
+  }
+
+  claim if succeeds {
+    result.sum(account => account.paid.units)
+        + result.sum(account => account.payable.units)
+        - result.sum(account => account.to_recover.units)
+      == cents_in(shares)
+  }
+
+  claim if succeeds {
+    result.sum(account => account.pay_now.units)
+      == max(cents_in(shares) - cents_in(payments) + cents_in(refunds), 0)
+  }
+
   var tallies = tally_shares(shares)
   add_payments(edit tallies, payments)
   subtract_refunds(edit tallies, refunds)
@@ -38,11 +75,29 @@ pub fn reconcile(shares: [Entry], payments: [Entry], refunds: [Entry]) -> List<A
   pay_in_order(tallies.entry_list().reversed(), available)
 }
 
-pub fn total(entries: [Entry]) -> Money { entries.sum(entry => entry.amount) }
+fn total(entries: [Entry]) -> Money { entries.sum(entry => entry.amount) }
+
+spec fn shares_in(tallies: Map<Text, Tally>) -> Int {
+  tallies.entry_list().sum(entry => entry.value.share.units)
+}
+
+spec fn paid_in(tallies: Map<Text, Tally>) -> Int {
+  tallies.entry_list().sum(entry => entry.value.paid.units)
+}
 
 fn tally_shares(shares: [Entry]) -> Map<Text, Tally> {
+  claim shares_in(result) == cents_in(shares) and paid_in(result) == 0
+  claim every party, tally in result {
+    tally.share.units == cents_for(shares, party) and tally.paid == 0
+  }
+
   var tallies = Map<Text, Tally>()
-  for share in reverse shares {
+  for at, share in reverse shares {
+    invariant every party: Text {
+      cents_for(shares[at..], party)
+        == if tallies.get(party) is some(tally) { tally.share.units } else { 0 }
+    }
+
     tallies.get_or_insert(share.party, Tally {}).share += share.amount
   }
 
@@ -51,6 +106,19 @@ fn tally_shares(shares: [Entry]) -> Map<Text, Tally> {
 
 // An unknown name is refused, since a misspelled one would leave its party to be paid again.
 fn add_payments(edit tallies: Map<Text, Tally>, payments: [Entry]) {
+  claim if succeeds {
+    shares_in(tallies) == shares_in(old tallies)
+      and paid_in(tallies) == paid_in(old tallies) + cents_in(payments)
+  }
+
+  claim if succeeds {
+    every party, tally in tallies {
+      (old tallies).get(party) is some(before)
+        and tally.share == before.share
+        and tally.paid.units == before.paid.units + cents_for(payments, party)
+    }
+  }
+
   var so_far: Money = 0
   for payment in payments {
     so_far = so_far.checked_add(payment.amount) else fail PaymentProblem.too_large
@@ -60,6 +128,19 @@ fn add_payments(edit tallies: Map<Text, Tally>, payments: [Entry]) {
 }
 
 fn subtract_refunds(edit tallies: Map<Text, Tally>, refunds: [Entry]) {
+  claim if succeeds {
+    shares_in(tallies) == shares_in(old tallies)
+      and paid_in(tallies) == paid_in(old tallies) - cents_in(refunds)
+  }
+
+  claim if succeeds {
+    every party, tally in tallies {
+      (old tallies).get(party) is some(before)
+        and tally.share == before.share
+        and tally.paid.units == before.paid.units - cents_for(refunds, party)
+    }
+  }
+
   for refund in refunds {
     edit tally = tallies.get(refund.party) else fail PaymentProblem.unknown_party(refund.party)
     if refund.amount > tally.paid { fail PaymentProblem.refund_above_payments(refund.party) }
@@ -68,6 +149,22 @@ fn subtract_refunds(edit tallies: Map<Text, Tally>, refunds: [Entry]) {
 }
 
 fn pay_in_order(tallies: [MapEntry<Text, Tally>], available: Money) -> List<Account> {
+  claim result.size == tallies.size
+  claim every at, account in result {
+    account.is_consistent()
+      and account.party == tallies[at].key
+      and account.share == tallies[at].value.share
+      and account.paid == tallies[at].value.paid
+  }
+
+  claim result.sum(account => account.paid.units) == tallies.sum(entry => entry.value.paid.units)
+  claim result.sum(account => account.paid.units)
+      + result.sum(account => account.payable.units)
+      - result.sum(account => account.to_recover.units)
+    == tallies.sum(entry => entry.value.share.units)
+  claim result.sum(account => account.pay_now.units)
+    == min(available.units, result.sum(account => account.payable.units))
+
   var accounts = List<Account>(), left = available
   for entry in tallies {
     Tally { share, paid } = entry.value

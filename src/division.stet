@@ -30,7 +30,23 @@ pub data Division {
   client_share: Money,
 }
 
+pub spec fn Section.shared_cents(self) -> Int { @lines.sum(line => line.share.units) }
+
+pub spec fn Division.shared_cents(self) -> Int {
+  @costs.shared_cents()
+    + @fee_claims.shared_cents()
+    + @firm_share.units
+    + @repayment_claims.shared_cents()
+    + @client_share.units
+}
+
+pub fn Division.held(self) -> Money { @costs.held + @fee_claims.held + @repayment_claims.held }
+
 pub fn divide(case: Case, rate: Rate) -> Division {
+  claim result.shared_cents() + result.held().units == case.settlement.units
+  claim result.firm_share.units + result.fee_claims.shared_cents() + result.fee_claims.held.units
+    == result.fee.units
+
   costs = Fund { amount: case.settlement }.split(case.costs.map(cost => cost_demand(cost)))
   fee = fees.total_fee(case.agreement.basis, rate, case.settlement, costs.rest)
   net_recovery = costs.rest - fee

@@ -1,6 +1,6 @@
 // The library's entry point, which redoes a case's settlement statement.
 import json { Json }
-import ./accounts { Account }
+import ./accounts { Account, cents_for, cents_in }
 import ./cases { Case, Entry, Name }
 import ./division { Division, Section }
 import ./fees { Basis, Stage }
@@ -28,6 +28,30 @@ pub Statement is Json
 // Every statement is worked out afresh from the whole case, so to revise one, change the case and
 // call this again.
 pub fn redivide(case: Case) -> Statement {
+  // Every cent is accounted for.
+  claim if succeeds {
+    result.paid + result.payable + result.held - result.to_recover == case.settlement
+      and result.paid == result.accounts.sum(account => account.paid)
+      and result.payable == result.accounts.sum(account => account.payable)
+      and result.to_recover == result.accounts.sum(account => account.to_recover)
+  }
+
+  // What can be paid now is all that's in the account beyond the hold, and no more.
+  claim if succeeds {
+    result.balance.units == case.settlement.units - cents_in(case.payments) + cents_in(case.refunds)
+      and result.pay_now == max(result.balance - result.held, 0)
+      and result.pay_now == result.accounts.sum(account => account.pay_now)
+  }
+
+  // Nobody is paid twice.
+  claim if succeeds {
+    every account in result.accounts {
+      account.is_consistent()
+        and account.paid.units
+          == cents_for(case.payments, account.party) - cents_for(case.refunds, account.party)
+    }
+  }
+
   stage = fees.stage_reached(case.milestones, case.settled_on)
   rate = case.agreement.tier_for(stage).rate
   divided = division.divide(case, rate)
@@ -44,7 +68,7 @@ pub fn redivide(case: Case) -> Statement {
     accounts: parties,
     paid,
     payable: parties.sum(account => account.payable),
-    held: divided.costs.held + divided.fee_claims.held + divided.repayment_claims.held,
+    held: divided.held(),
     to_recover: parties.sum(account => account.to_recover),
     balance: case.settlement - paid,
     pay_now: parties.sum(account => account.pay_now),
@@ -54,6 +78,8 @@ pub fn redivide(case: Case) -> Statement {
 // The shares are in the order that they're paid in when the account is short. The lawyers come
 // last, since they made the payments that have to be recovered.
 fn shares_of(case: Case, divided: Division) -> List<Entry> {
+  claim cents_in(result) == divided.shared_cents()
+
   var shares = shares_in(divided.costs) + shares_in(divided.repayment_claims)
   shares.push(Entry { party: case.client, amount: divided.client_share })
   shares += shares_in(divided.fee_claims)
@@ -62,5 +88,7 @@ fn shares_of(case: Case, divided: Division) -> List<Entry> {
 }
 
 fn shares_in(section: Section) -> List<Entry> {
+  claim cents_in(result) == section.shared_cents()
+
   section.lines.map(line => Entry { party: line.party, amount: line.share })
 }
