@@ -4,8 +4,11 @@
 // the net recovery that remains, and the client has the rest.
 import ./cases { Case, Cost, CostSharing, FeeClaim, Name, RepaymentClaim, Settlement }
 import ./fees
+import ./funds
 import ./funds { Demand, Fund, Portion, Split }
 import ./money { Money, Rate, parts_per_whole }
+
+part proofs/disputes
 
 // One cost or claim. Its share is the part that's certain to be due.
 pub data Line {
@@ -46,13 +49,14 @@ pub fn divide(case: Case, rate: Rate) -> Division {
   claim result.shared_cents() + result.held().units == case.settlement.units
   claim result.firm_share.units + result.fee_claims.shared_cents() + result.fee_claims.held.units
     == result.fee.units
+  claim result.follows_from(case, rate)
 
-  costs = Fund { amount: case.settlement }.split(case.costs.map(cost => cost_demand(cost)))
+  costs = Fund { amount: case.settlement }.split(case.costs.map(cost_demand))
   fee = fees.total_fee(case.agreement.basis, rate, case.settlement, costs.rest)
   net_recovery = costs.rest - fee
 
   may_grow = case.costs.any(cost => cost.disputed > 0)
-  fee_claims = Fund { amount: fee, may_grow }.split(case.fee_claims.map(asked => fee_demand(asked)))
+  fee_claims = Fund { amount: fee, may_grow }.split(case.fee_claims.map(fee_demand))
   repayments = Fund { amount: net_recovery, may_grow }.split(
     case.repayment_claims.map(asked => repayment_demand(asked, case.settlement))
   )
@@ -71,6 +75,8 @@ pub fn divide(case: Case, rate: Rate) -> Division {
 }
 
 fn cost_demand(cost: Cost) -> Demand {
+  claim never panics
+
   Demand {
     undisputed: Portion { fixed: cost.amount - cost.disputed },
     full: Portion { fixed: cost.amount },
@@ -78,6 +84,8 @@ fn cost_demand(cost: Cost) -> Demand {
 }
 
 fn fee_demand(asked: FeeClaim) -> Demand {
+  claim never panics
+
   full = match asked.share {
     :amount(amount) => Portion { fixed: amount }
     :percent(rate) => Portion { parts: rate.parts, whole: parts_per_whole }
@@ -92,6 +100,8 @@ fn fee_demand(asked: FeeClaim) -> Demand {
 }
 
 fn repayment_demand(asked: RepaymentClaim, settlement: Settlement) -> Demand {
+  claim never panics
+
   Demand {
     undisputed: after_legal_costs(
       asked.still_claimed() - asked.disputed,

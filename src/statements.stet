@@ -52,6 +52,13 @@ pub fn redivide(case: Case) -> Statement {
     }
   }
 
+  claim if succeeds { result.division.follows_from(case, result.rate) }
+  claim if succeeds {
+    result.stage == fees.stage_reached(case.milestones, case.settled_on)
+  }
+
+  claim if succeeds { result.rate == case.agreement.tier_for(result.stage).rate }
+
   stage = fees.stage_reached(case.milestones, case.settled_on)
   rate = case.agreement.tier_for(stage).rate
   divided = division.divide(case, rate)
@@ -72,6 +79,18 @@ pub fn redivide(case: Case) -> Statement {
     to_recover: parties.sum(account => account.to_recover),
     balance: case.settlement - paid,
     pay_now: parties.sum(account => account.pay_now),
+  }
+}
+
+// However the disputes end, nobody's share is smaller than the statement said.
+pub proof fn disputed_money_is_in_no_share(case: Case, ended: Case) {
+  require division.can_end_as(case, ended)
+  claim if redivide(case) returns now and redivide(ended) returns later {
+    now.division.is_no_better_than(later.division)
+  }
+
+  if redivide(case) returns now and redivide(ended) returns later {
+    division.no_share_falls(case, ended, now.rate, now.division, later.division)
   }
 }
 

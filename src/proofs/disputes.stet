@@ -1,0 +1,138 @@
+// Disputed money is never shown as available: however the disputes end, no share gets smaller.
+part of division
+
+// Says that `ended` is the same case once every dispute has been won, lost or compromised.
+pub spec fn can_end_as(case: Case, ended: Case) -> Bool {
+  ended.settlement == case.settlement
+    and ended.settled_on == case.settled_on
+    and ended.agreement == case.agreement
+    and ended.milestones == case.milestones
+    and ended.costs.size == case.costs.size
+    and ended.fee_claims.size == case.fee_claims.size
+    and ended.repayment_claims.size == case.repayment_claims.size
+    and (every at, cost in case.costs { cost_can_end_as(cost, ended.costs[at]) })
+    and (every at, asked in case.fee_claims { fee_claim_can_end_as(asked, ended.fee_claims[at]) })
+    and (every at, asked in case.repayment_claims {
+      repayment_can_end_as(asked, ended.repayment_claims[at])
+    })
+}
+
+spec fn cost_can_end_as(cost: Cost, ended: Cost) -> Bool {
+  ended.disputed == 0 and cost.amount - cost.disputed <= ended.amount <= cost.amount
+}
+
+spec fn fee_claim_can_end_as(asked: FeeClaim, ended: FeeClaim) -> Bool {
+  ended.status == :agreed and match asked.status {
+    :agreed => ended.share == asked.share
+    :disputed => match asked.share {
+      :amount(most) => ended.share is :amount(amount) and amount <= most
+      :percent(most) => ended.share is :percent(rate) and rate.parts <= most.parts
+    }
+  }
+}
+
+spec fn repayment_can_end_as(asked: RepaymentClaim, ended: RepaymentClaim) -> Bool {
+  most = asked.reduced_to else asked.amount
+  ended.disputed == 0
+    and ended.legal_costs == asked.legal_costs
+    and most - asked.disputed <= (ended.reduced_to else ended.amount) <= most
+}
+
+pub spec fn Section.is_no_better_than(self, later: Section) -> Bool {
+  @lines.size == later.lines.size
+    and every at, line in @lines { line.share <= later.lines[at].share }
+}
+
+pub spec fn Division.is_no_better_than(self, later: Division) -> Bool {
+  @client_share <= later.client_share
+    and @firm_share <= later.firm_share
+    and @costs.is_no_better_than(later.costs)
+    and @fee_claims.is_no_better_than(later.fee_claims)
+    and @repayment_claims.is_no_better_than(later.repayment_claims)
+}
+
+// Describes what `divide` returns, as the splits of three funds.
+pub spec fn Division.follows_from(self, case: Case, rate: Rate) -> Bool {
+  whole = Fund { amount: case.settlement }
+  after_costs = @fee.units + @net_recovery.units
+  may_grow = has_disputed_cost(case)
+  @costs.is_split_of(whole, cost_demands(case), after_costs)
+    and @fee.units == fee_from(case, rate, after_costs)
+    and @fee_claims.is_split_of(
+      Fund { amount: @fee, may_grow },
+      fee_demands(case),
+      @firm_share.units,
+    )
+    and @repayment_claims.is_split_of(
+      Fund { amount: @net_recovery, may_grow },
+      repayment_demands(case),
+      @client_share.units,
+    )
+}
+
+spec fn Section.is_split_of(self, fund: Fund, demands: [Demand], rest: Int) -> Bool {
+  rest == max(fund.amount.units - fund.reserved(demands), 0)
+    and @lines.size == demands.size
+    and every at, line in @lines { line.share.units == fund.certain_share(demands, at) }
+}
+
+spec fn fee_from(case: Case, rate: Rate, after_costs: Int) -> Int {
+  match case.agreement.basis {
+    :gross => min(case.settlement.units * rate.parts / parts_per_whole, after_costs)
+    :net_of_costs => after_costs * rate.parts / parts_per_whole
+  }
+}
+
+spec fn has_disputed_cost(case: Case) -> Bool { case.costs.any(cost => cost.disputed > 0) }
+spec fn cost_demands(case: Case) -> [Demand] { case.costs.map(cost_demand) }
+spec fn fee_demands(case: Case) -> [Demand] { case.fee_claims.map(fee_demand) }
+
+spec fn repayment_demands(case: Case) -> [Demand] {
+  case.repayment_claims.map(asked => repayment_demand(asked, case.settlement))
+}
+
+pub proof fn no_share_falls(case: Case, ended: Case, rate: Rate, now: Division, later: Division) {
+  require can_end_as(case, ended), now.follows_from(case, rate), later.follows_from(ended, rate)
+  claim now.is_no_better_than(later)
+
+  spec whole = Fund { amount: case.settlement }
+  spec may_grow = has_disputed_cost(case)
+  funds.shares_never_fall(whole, cost_demands(case), whole, cost_demands(ended))
+  prove may_grow or cost_demands(case) == cost_demands(ended)
+  prove not has_disputed_cost(ended)
+  fee_and_rest_never_fall(
+    case,
+    rate,
+    now.fee.units + now.net_recovery.units,
+    later.fee.units + later.net_recovery.units,
+  )
+  funds.shares_never_fall(
+    Fund { amount: now.fee, may_grow },
+    fee_demands(case),
+    Fund { amount: later.fee },
+    fee_demands(ended),
+  )
+  prove every at, asked in case.repayment_claims {
+    repayment_demand(asked, case.settlement)
+      .can_become(repayment_demand(ended.repayment_claims[at], case.settlement))
+  } by {
+    repayment_narrows(asked, ended.repayment_claims[at], case.settlement)
+  }
+
+  funds.shares_never_fall(
+    Fund { amount: now.net_recovery, may_grow },
+    repayment_demands(case),
+    Fund { amount: later.net_recovery },
+    repayment_demands(ended),
+  )
+}
+
+proof fn fee_and_rest_never_fall(case: Case, rate: Rate, after_costs: Int, later: Int) {
+  require 0 <= after_costs <= later
+  claim 0 <= fee_from(case, rate, later) - fee_from(case, rate, after_costs) <= later - after_costs
+}
+
+proof fn repayment_narrows(asked: RepaymentClaim, ended: RepaymentClaim, settlement: Settlement) {
+  require repayment_can_end_as(asked, ended)
+  claim repayment_demand(asked, settlement).can_become(repayment_demand(ended, settlement))
+}
