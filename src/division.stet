@@ -17,7 +17,7 @@ pub data Line {
   claimed: Money,
   reduction: Money = 0,
   legal_costs: Money = 0,
-  share: Money,
+  share: Money = 0,
 }
 
 // `is_short` says that the lines ask for more than there is to meet them.
@@ -43,6 +43,32 @@ pub spec fn Division.shared_cents(self) -> Int {
     + @client_share.units
 }
 
+pub spec fn Section.cents_for(self, party: Str) -> Int {
+  @lines.sum(line => if line.party == party { line.share.units } else { 0 })
+}
+
+pub spec fn Division.cents_for(self, case: Case, party: Str) -> Int {
+  @costs.cents_for(party)
+    + @fee_claims.cents_for(party)
+    + @repayment_claims.cents_for(party)
+    + (if party == case.firm { @firm_share.units } else { 0 })
+    + (if party == case.client { @client_share.units } else { 0 })
+}
+
+pub spec fn Section.has_shares_of(self, other: Section) -> Bool {
+  @is_no_better_than(other) and other.is_no_better_than(self)
+}
+
+// `legal_costs` is the fee and costs together, in cents.
+spec fn legal_costs_borne(asked: RepaymentClaim, settlement: Settlement, legal_costs: Int) -> Int {
+  claimed = (asked.reduced_to else asked.amount).units
+  match asked.legal_costs {
+    :not_shared => 0
+    :percent(rate) => (claimed * rate.parts).ceil_div(parts_per_whole)
+    :pro_rata => (legal_costs * min(claimed, settlement.units)).ceil_div(settlement.units)
+  }
+}
+
 pub fn Division.held(self) -> Money { @costs.held + @fee_claims.held + @repayment_claims.held }
 
 pub fn divide(case: Case, rate: Rate) -> Division {
@@ -50,6 +76,32 @@ pub fn divide(case: Case, rate: Rate) -> Division {
   claim result.firm_share.units + result.fee_claims.shared_cents() + result.fee_claims.held.units
     == result.fee.units
   claim result.follows_from(case, rate)
+
+  // Each share goes to whoever claimed it.
+  claim every at, cost in case.costs { result.costs.lines[at].party == cost.payee }
+  claim every at, asked in case.fee_claims { result.fee_claims.lines[at].party == asked.lawyer }
+  claim every at, asked in case.repayment_claims {
+    result.repayment_claims.lines[at].party == asked.claimant
+  }
+
+  // A claimant bears the legal costs that its terms require.
+  claim every at, asked in case.repayment_claims {
+    result.repayment_claims.lines[at].legal_costs.units == legal_costs_borne(
+      asked,
+      case.settlement,
+      case.settlement.units - result.net_recovery.units,
+    )
+  }
+
+  // With no dispute and enough money, it gets the rest of its reduced claim, and it never gets
+  // more.
+  claim every at, asked in case.repayment_claims {
+    line = result.repayment_claims.lines[at]
+    due = (asked.reduced_to else asked.amount) - line.legal_costs
+    is_settled =
+      asked.disputed == 0 and not has_disputed_cost(case) and not result.repayment_claims.is_short
+    if is_settled { line.share == due } else { line.share <= due }
+  }
 
   costs = Fund { amount: case.settlement }.split(case.costs.map(cost_demand))
   fee = fees.total_fee(case.agreement.basis, rate, case.settlement, costs.rest)
@@ -62,13 +114,13 @@ pub fn divide(case: Case, rate: Rate) -> Division {
   )
 
   Division {
-    costs: section(costs, (at, share) => cost_line(case.costs[at], share)),
+    costs: section(costs, at => cost_line(case.costs[at])),
     fee,
-    fee_claims: section(fee_claims, (at, share) => fee_line(case.fee_claims[at], fee, share)),
+    fee_claims: section(fee_claims, at => fee_line(case.fee_claims[at], fee)),
     firm_share: fee_claims.rest,
     net_recovery,
-    repayment_claims: section(repayments, (at, share) => {
-      repayment_line(case.repayment_claims[at], case.settlement, net_recovery, share)
+    repayment_claims: section(repayments, at => {
+      repayment_line(case.repayment_claims[at], case.settlement, net_recovery)
     }),
     client_share: repayments.rest,
   }
@@ -128,41 +180,35 @@ fn after_legal_costs(amount: Money, terms: CostSharing, settlement: Settlement) 
   }
 }
 
-fn section(split: Split, line: fn(Int, Money) -> Line) -> Section {
-  lines = List.filled_by(split.shares.size, at => line(at, split.shares[at]))
+fn section(split: Split, line: fn(Int) -> Line) -> Section {
+  claim result.shared_cents() == split.shares.sum().units and result.held == split.held
+
+  lines = List.filled_by(split.shares.size, at => Line { ..line(at), share: split.shares[at] })
   Section { lines, held: split.held, is_short: split.is_short }
 }
 
-fn cost_line(cost: Cost, share: Money) -> Line {
-  Line { party: cost.payee, description: cost.description, claimed: cost.amount, share }
+fn cost_line(cost: Cost) -> Line {
+  Line { party: cost.payee, description: cost.description, claimed: cost.amount }
 }
 
-fn fee_line(asked: FeeClaim, fee: Money, share: Money) -> Line {
+fn fee_line(asked: FeeClaim, fee: Money) -> Line {
   match asked.share {
-    :amount(claimed) => Line { party: asked.lawyer, claimed, share }
+    :amount(claimed) => Line { party: asked.lawyer, claimed }
     :percent(rate) => {
-      Line {
-        party: asked.lawyer,
-        description: "{rate} of the fee",
-        claimed: rate.of_amount(fee),
-        share,
-      }
+      Line { party: asked.lawyer, description: "{rate} of the fee", claimed: rate.of_amount(fee) }
     }
   }
 }
 
-fn repayment_line(
-  asked: RepaymentClaim,
-  settlement: Settlement,
-  net_recovery: Money,
-  share: Money,
-) -> Line {
+fn repayment_line(asked: RepaymentClaim, settlement: Settlement, net_recovery: Money) -> Line {
+  claim result.legal_costs.units
+    == legal_costs_borne(asked, settlement, settlement.units - net_recovery.units)
+
   net_claim = repayment_demand(asked, settlement).full.cents_of(net_recovery)
   Line {
     party: asked.claimant,
     claimed: asked.amount,
     reduction: asked.amount - asked.still_claimed(),
     legal_costs: asked.still_claimed() - Money.units(Int(net_claim)),
-    share,
   }
 }

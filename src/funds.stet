@@ -72,6 +72,14 @@ pub fn Fund.split(self, demands: [Demand]) -> Split {
   claim result.shares.sum() + result.rest + result.held == @amount
   claim result.rest.units == max(@amount.units - @reserved(demands), 0)
   claim every at, share in result.shares { share.units == @certain_share(demands, at) }
+  claim @may_grow or result.is_short == (@reserved(demands) > @amount.units)
+
+  // Nothing is held without a reason.
+  claim if not @may_grow
+      and not result.is_short
+      and demands.all(demand => demand.undisputed == demand.full) {
+    result.held == 0
+  }
 
   reserved = demands.sum(demand => @reserve_for(demand))
   prove reserved >= 0

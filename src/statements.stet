@@ -1,10 +1,10 @@
 // The library's entry point, which redoes a case's settlement statement.
 import json { Json }
 import ./accounts { Account, cents_for, cents_in }
-import ./cases { Case, Entry, Name }
+import ./cases { Case, Entry, FeeClaim, Name }
 import ./division { Division, Section }
 import ./fees { Basis, Stage }
-import ./money { Amount, Money, Rate }
+import ./money { Amount, Money, Rate, parts_per_whole }
 
 pub data Statement {
   client: Name,
@@ -52,12 +52,21 @@ pub fn redivide(case: Case) -> Statement {
     }
   }
 
-  claim if succeeds { result.division.follows_from(case, result.rate) }
+  // The fee is at most the agreed rate for the stage that was reached.
   claim if succeeds {
-    result.stage == fees.stage_reached(case.milestones, case.settled_on)
+    result.division.fee.units * parts_per_whole <= case.settlement.units * result.rate.parts
+      and result.stage == fees.stage_reached(case.milestones, case.settled_on)
+      and result.rate == case.agreement.tier_for(result.stage).rate
   }
 
-  claim if succeeds { result.rate == case.agreement.tier_for(result.stage).rate }
+  // A party's account is credited with its shares of the division, and with nothing else.
+  claim if succeeds { result.division == division.divide(case, result.rate) }
+  claim if succeeds { result.division.follows_from(case, result.rate) }
+  claim if succeeds {
+    every account in result.accounts {
+      account.share.units == result.division.cents_for(case, account.party)
+    }
+  }
 
   stage = fees.stage_reached(case.milestones, case.settled_on)
   rate = case.agreement.tier_for(stage).rate
@@ -94,10 +103,21 @@ pub proof fn disputed_money_is_in_no_share(case: Case, ended: Case) {
   }
 }
 
+// Whatever other lawyers ask for, the fee and every share outside it stay the same.
+pub proof fn lawyers_only_divide_the_fee(case: Case, fee_claims: List<FeeClaim>) {
+  claim if redivide(case) returns before and redivide(Case { ..case, fee_claims }) returns after {
+    after.division.fee == before.division.fee
+      and after.division.client_share == before.division.client_share
+      and after.division.costs.has_shares_of(before.division.costs)
+      and after.division.repayment_claims.has_shares_of(before.division.repayment_claims)
+  }
+}
+
 // The shares are in the order that they're paid in when the account is short. The lawyers come
 // last, since they made the payments that have to be recovered.
 fn shares_of(case: Case, divided: Division) -> List<Entry> {
   claim cents_in(result) == divided.shared_cents()
+  claim every party: Text { cents_for(result, party) == divided.cents_for(case, party) }
 
   var shares = shares_in(divided.costs) + shares_in(divided.repayment_claims)
   shares.push(Entry { party: case.client, amount: divided.client_share })
@@ -108,6 +128,7 @@ fn shares_of(case: Case, divided: Division) -> List<Entry> {
 
 fn shares_in(section: Section) -> List<Entry> {
   claim cents_in(result) == section.shared_cents()
+  claim every party: Text { cents_for(result, party) == section.cents_for(party) }
 
   section.lines.map(line => Entry { party: line.party, amount: line.share })
 }
