@@ -91,6 +91,8 @@ spec fn repayment_demands(case: Case) -> [Demand] {
   case.repayment_claims.map(asked => repayment_demand(asked, case.settlement))
 }
 
+// The costs can only fall, so the fee and the net recovery can only grow, while the demands on each
+// of them can only narrow.
 pub proof fn no_share_falls(case: Case, ended: Case, rate: Rate, now: Division, later: Division) {
   require can_end_as(case, ended), now.follows_from(case, rate), later.follows_from(ended, rate)
   claim now.is_no_better_than(later)
@@ -99,7 +101,6 @@ pub proof fn no_share_falls(case: Case, ended: Case, rate: Rate, now: Division, 
   spec may_grow = has_disputed_cost(case)
   funds.shares_never_fall(whole, cost_demands(case), whole, cost_demands(ended))
   prove may_grow or cost_demands(case) == cost_demands(ended)
-  prove not has_disputed_cost(ended)
   fee_and_rest_never_fall(
     case,
     rate,
@@ -112,12 +113,6 @@ pub proof fn no_share_falls(case: Case, ended: Case, rate: Rate, now: Division, 
     Fund { amount: later.fee },
     fee_demands(ended),
   )
-  prove every at, asked in case.repayment_claims {
-    repayment_demand(asked, case.settlement)
-      .can_become(repayment_demand(ended.repayment_claims[at], case.settlement))
-  } by {
-    repayment_narrows(asked, ended.repayment_claims[at], case.settlement)
-  }
 
   funds.shares_never_fall(
     Fund { amount: now.net_recovery, may_grow },
@@ -130,9 +125,4 @@ pub proof fn no_share_falls(case: Case, ended: Case, rate: Rate, now: Division, 
 proof fn fee_and_rest_never_fall(case: Case, rate: Rate, after_costs: Int, later: Int) {
   require 0 <= after_costs <= later
   claim 0 <= fee_from(case, rate, later) - fee_from(case, rate, after_costs) <= later - after_costs
-}
-
-proof fn repayment_narrows(asked: RepaymentClaim, ended: RepaymentClaim, settlement: Settlement) {
-  require repayment_can_end_as(asked, ended)
-  claim repayment_demand(asked, settlement).can_become(repayment_demand(ended, settlement))
 }

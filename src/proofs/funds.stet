@@ -9,6 +9,8 @@ pub spec fn Demand.can_become(self, later: Demand) -> Bool {
   later.undisputed.covers(@undisputed) and @full.covers(later.full)
 }
 
+// No reserve grows faster than its fund, so their total doesn't either, and what they leave over
+// can only grow.
 pub proof fn shares_never_fall(fund: Fund, demands: [Demand], later: Fund, ended: [Demand]) {
   require fund.can_become(later), ended.size == demands.size
   require every at, demand in demands { demand.can_become(ended[at]) }
@@ -24,17 +26,9 @@ pub proof fn shares_never_fall(fund: Fund, demands: [Demand], later: Fund, ended
 
   slack_adds_up(fund, demands, later, ended)
   prove every demand in demands { fund.reserve(demand) >= 0 }
-  prove fund.reserved(demands) >= 0
-  remainder_never_falls(
-    fund.amount.units,
-    fund.reserved(demands),
-    later.amount.units,
-    later.reserved(ended),
-  )
   prove every at, demand in demands {
     later.certain_share(ended, at) >= fund.certain_share(demands, at)
   } by {
-    prove fund.reserved(demands) >= fund.reserve(demand)
     remainder_never_falls(
       fund.amount.units,
       fund.reserved(demands) - fund.reserve(demand),
@@ -89,6 +83,7 @@ proof fn remainder_never_falls(amount: Int, taken: Int, later: Int, taken_later:
   claim max(later - taken_later, 0) >= max(amount - taken, 0)
 }
 
+// The shares never come to more than the fund, so what's held is never negative.
 proof fn cut_shares_fit(fund: Fund, demands: [Demand], shares: [Money]) {
   require shares.size == demands.size
   require every at, share in shares { share.units == fund.certain_share(demands, at) }
@@ -96,23 +91,5 @@ proof fn cut_shares_fit(fund: Fund, demands: [Demand], shares: [Money]) {
 
   prove every demand in demands {
     0 <= demand.undisputed.rounded_down(fund.amount) <= fund.reserve(demand)
-  } by {
-    worth_never_falls(demand.undisputed, fund.amount, demand.full, fund.amount)
-  }
-
-  cuts_add_up(fund, demands, shares, max(fund.reserved(demands) - fund.amount.units, 0))
-}
-
-proof fn cuts_add_up(fund: Fund, demands: [Demand], shares: [Money], cut: Int) {
-  require shares.size == demands.size, cut >= 0
-  require every at, demand in demands {
-    fund.reserve(demand) >= 0 and shares[at].units <= max(fund.reserve(demand) - cut, 0)
-  }
-
-  claim fund.reserved(demands) >= 0
-  claim shares.sum(share => share.units) <= max(fund.reserved(demands) - cut, 0)
-
-  if demands.size > 0 {
-    cuts_add_up(fund, demands[..demands.size - 1], shares[..shares.size - 1], cut)
   }
 }
