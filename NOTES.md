@@ -14,5 +14,18 @@ SPEC.md is a brief, so these were decided here. The owner should confirm them.
 3. Paying what the statement says can be paid now never touches the money that must stay held.
 4. Another lawyer's share comes out of the existing fee. The client, the claimants and those owed costs get the same shares as before.
 5. The fee is never more than the agreed percentage for the stage that the case had reached when it settled.
-6. A claimant bears legal costs only where its terms require it, and what it bears goes to the client.
+6. A claimant bears the legal costs that its terms require, and no others.
 7. Nobody is paid twice: what a party already has counts against their share, and any excess is shown as to be recovered.
+
+## Other rules
+- The fee, a lawyer's percentage and a claim net of legal costs are each rounded down to a cent. So odd cents go to the client, or within the fee to the firm.
+- While a cost is disputed, it counts in full toward a fee that's net of costs and toward shared legal costs. Up to a cent more is then held for each pro rata claim and each lawyer's percentage, so that rounding can't later shrink a share.
+- The fee is cut to what the costs leave of the settlement.
+- A pro rata claim above the settlement bears all the legal costs, and no more.
+- Disputed money that has already been paid out shows as to be recovered, even if the dispute may later end in that party's favor.
+- When the account is short, those owed costs are paid first, then claimants, the client, other lawyers and the firm, each in the order listed. A party with several shares takes the place of its last one.
+- Payments above the settlement aren't refused. The account shows as overdrawn, and nothing can be paid now.
+- A case is refused if a payment or a refund names no party, so a withdrawn claim that was paid stays in the case, reduced to 0.
+- A case is refused if it has an unknown field, a party has paid back more than it was paid, or the agreement has no rate for the stage reached or two for one stage.
+- A rate has up to four decimal places, or a fraction that can be held exactly, such as 1/3, 1/6 or 1/8. Others are refused rather than rounded.
+- An amount, and the total of the payments, can be up to 92,233,720,368,547,758.07.
