@@ -19,7 +19,7 @@ SPEC.md is a brief, so these were decided here. The owner should confirm them.
 
 ## Other rules
 - The fee, a lawyer's percentage and a claim net of legal costs are each rounded down to a cent. So odd cents go to the client, or within the fee to the firm.
-- While a cost is disputed, it counts in full toward a fee that's net of costs and toward shared legal costs. Up to a cent more is then held for each pro rata claim and each lawyer's percentage, so that rounding can't later shrink a share.
+- While a cost is disputed, it counts in full toward a fee that's net of costs and toward shared legal costs. The fractions of a cent in pro rata claims, and in lawyers' percentages, are then added up and held too, so that rounding can't later shrink a share. That's at most a cent for each.
 - The fee is cut to what the costs leave of the settlement.
 - A pro rata claim above the settlement bears all the legal costs, and no more.
 - Disputed money that has already been paid out shows as to be recovered, even if the dispute may later end in that party's favor.

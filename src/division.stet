@@ -108,10 +108,11 @@ pub fn divide(case: Case, rate: Rate) -> Division {
   net_recovery = costs.rest - fee
 
   may_grow = case.costs.any(cost => cost.disputed > 0)
-  fee_claims = Fund { amount: fee, may_grow }.split(case.fee_claims.map(fee_demand))
-  repayments = Fund { amount: net_recovery, may_grow }.split(
-    case.repayment_claims.map(asked => repayment_demand(asked, case.settlement))
-  )
+  fee_fund = Fund { amount: fee, whole: parts_per_whole, may_grow }
+  fee_claims = fee_fund.split(case.fee_claims.map(fee_demand))
+  net_fund = Fund { amount: net_recovery, whole: case.settlement.units, may_grow }
+  repayments =
+    net_fund.split(case.repayment_claims.map(asked => repayment_demand(asked, case.settlement)))
 
   Division {
     costs: section(costs, at => cost_line(case.costs[at])),
@@ -140,12 +141,12 @@ fn fee_demand(asked: FeeClaim) -> Demand {
 
   full = match asked.share {
     :amount(amount) => Portion { fixed: amount }
-    :percent(rate) => Portion { parts: rate.parts, whole: parts_per_whole }
+    :percent(rate) => Portion { parts: rate.parts }
   }
 
   undisputed = match asked.status {
     :agreed => full
-    :disputed => Portion { whole: full.whole }
+    :disputed => Portion {}
   }
 
   Demand { undisputed, full }
@@ -165,8 +166,9 @@ fn repayment_demand(asked: RepaymentClaim, settlement: Settlement) -> Demand {
 }
 
 // Returns what's left of a claim once it has borne its legal costs, as a portion of the net
-// recovery. A claim for a tenth of the settlement that bears a tenth of the fee and costs is left
-// with a tenth of the net recovery. No claim bears more than all of them.
+// recovery, which has a part for each cent of the settlement. A claim for a tenth of the settlement
+// that bears a tenth of the fee and costs is left with a tenth of the net recovery. No claim bears
+// more than all of them.
 fn after_legal_costs(amount: Money, terms: CostSharing, settlement: Settlement) -> Portion {
   match terms {
     :not_shared => Portion { fixed: amount }
@@ -175,7 +177,7 @@ fn after_legal_costs(amount: Money, terms: CostSharing, settlement: Settlement) 
     }
     :pro_rata => {
       covered = min(amount, settlement)
-      Portion { fixed: amount - covered, parts: covered.units, whole: settlement.units }
+      Portion { fixed: amount - covered, parts: covered.units }
     }
   }
 }
@@ -204,7 +206,8 @@ fn repayment_line(asked: RepaymentClaim, settlement: Settlement, net_recovery: M
   claim result.legal_costs.units
     == legal_costs_borne(asked, settlement, settlement.units - net_recovery.units)
 
-  net_claim = repayment_demand(asked, settlement).full.cents_of(net_recovery)
+  fund = Fund { amount: net_recovery, whole: settlement.units }
+  net_claim = fund.cents_in(repayment_demand(asked, settlement).full)
   Line {
     party: asked.claimant,
     claimed: asked.amount,

@@ -4,15 +4,17 @@ import ./money { Money }
 
 part proofs/funds
 
-// A fixed amount, plus the fraction parts/whole of the fund.
-pub data Portion { fixed: Money = 0, parts: Int = 0, whole: Int = 1 }
-  where 0 <= parts <= whole and whole >= 1
+type Parts = Int where it >= 0
+type Whole = Int where it >= 1
+
+// A fixed amount, plus some parts of the fund.
+pub data Portion { fixed: Money = 0, parts: Parts = 0 }
 
 // What a party asks for in full, and how much of that nobody disputes.
 pub data Demand { undisputed: Portion, full: Portion } where full.covers(undisputed)
 
-// A fund may grow if a disputed cost has been taken out of it.
-pub data Fund { amount: Money, may_grow: Bool = false }
+// A fund has `whole` parts. It may grow if a disputed cost has been taken out of it.
+pub data Fund { amount: Money, whole: Whole = 1, may_grow: Bool = false }
 
 pub data Split {
   shares: List<Money>,  // one for each demand
@@ -22,57 +24,100 @@ pub data Split {
 }
 
 pub fn Portion.covers(self, other: Portion) -> Bool {
-  @whole == other.whole and @parts >= other.parts and @fixed >= other.fixed
+  @parts >= other.parts and @fixed >= other.fixed
 }
 
-pub spec fn Portion.rounded_down(self, amount: Money) -> Int {
-  @fixed.units + amount.units * @parts / @whole
+// An exact amount is in cents times `whole`, so that a fraction of a cent needs no rounding.
+pub spec fn Fund.exact_amount(self) -> Int { @amount.units * @whole }
+
+pub spec fn Fund.exact(self, portion: Portion) -> Int {
+  portion.fixed.units * @whole + @amount.units * portion.parts
 }
 
-pub spec fn Portion.rounded_up(self, amount: Money) -> Int {
-  @fixed.units + (amount.units * @parts + @whole - 1) / @whole
+pub spec fn Fund.rounded_down(self, portion: Portion) -> Int {
+  portion.fixed.units + @amount.units * portion.parts / @whole
 }
 
+// The exact amount that's set aside in case a demand succeeds in full.
 pub spec fn Fund.reserve(self, demand: Demand) -> Int {
-  if @may_grow { demand.full.rounded_up(@amount) } else { demand.full.rounded_down(@amount) }
+  if @may_grow { @exact(demand.full) } else { @rounded_down(demand.full) * @whole }
 }
 
 pub spec fn Fund.reserved(self, demands: [Demand]) -> Int {
   demands.sum(demand => @reserve(demand))
 }
 
+// The whole cents that are left once an exact amount has been set aside.
+pub spec fn Fund.left(self, reserved: Int) -> Int { max(@exact_amount() - reserved, 0) / @whole }
+
 // What's left for a demand once all the others have been met in full, up to its undisputed part.
 pub spec fn Fund.certain_share(self, demands: [Demand], at: Int) -> Int {
-  others = @reserved(demands) - @reserve(demands[at])
-  min(demands[at].undisputed.rounded_down(@amount), max(@amount.units - others, 0))
+  min(@rounded_down(demands[at].undisputed), @left(@reserved(demands) - @reserve(demands[at])))
 }
 
 // Cents are counted in an i128 here, since nothing limits what may be asked of a fund.
-pub fn Portion.cents_of(self, amount: Money, rounding: Round = :floor) -> i128 {
-  claim if rounding == :floor { result == @rounded_down(amount) }
-  claim if rounding == :ceiling { result == @rounded_up(amount) }
+pub fn Fund.cents_in(self, portion: Portion) -> i128 {
+  require portion.parts <= @whole
+  claim result == @rounded_down(portion)
 
-  i128(@fixed.units) + (amount.units.mul_div(@parts, @whole, rounding) else never)
+  i128(portion.fixed.units) + (@amount.units.mul_div(portion.parts, @whole, :floor) else never)
 }
 
-// Returns what has to be set aside in case a demand succeeds in full. If the fund may grow, that's
-// rounded up. Otherwise one more cent in the fund could add a cent to each of two fractions, and
-// leave a smaller rest than was promised.
-fn Fund.reserve_for(self, demand: Demand) -> i128 {
-  claim result == @reserve(demand)
+// What's set aside for one demand or several: some cents, plus some parts of the fund.
+data Reserve { cents: i128, parts: i128 } where cents >= 0 and parts >= 0
 
-  demand.full.cents_of(@amount, if @may_grow { :ceiling } else { :floor })
+// If the fund may grow, a fraction of it isn't rounded until it has been added to the others.
+// Otherwise one more cent in the fund could add a cent to each of two fractions, and leave a
+// smaller rest than was promised. That's so whether they're rounded up or down.
+fn Fund.reserve_for(self, demand: Demand) -> Reserve {
+  require demand.full.parts <= @whole
+  claim result.cents == @reserved_cents(demand) and result.parts == @reserved_parts(demand)
+  claim result.cents * @whole + @amount.units * result.parts == @reserve(demand)
+
+  if @may_grow {
+    Reserve { cents: demand.full.fixed.units, parts: demand.full.parts }
+  } else {
+    Reserve { cents: @cents_in(demand.full), parts: 0 }
+  }
+}
+
+fn Fund.left_after(self, reserve: Reserve) -> Money {
+  claim result.units == @left(reserve.cents * @whole + @amount.units * reserve.parts)
+
+  free_parts = Int(max(@whole - reserve.parts, 0))
+  free_cents = @amount.units.mul_div(free_parts, @whole, :floor) else never
+  Money.units(Int(max(free_cents - reserve.cents, 0)))
+}
+
+fn Fund.total_reserve(self, demands: [Demand]) -> Reserve {
+  require every demand in demands { demand.full.parts <= @whole }
+  claim result.cents * @whole + @amount.units * result.parts == @reserved(demands)
+  claim every demand in demands {
+    @reserved_cents(demand) <= result.cents and @reserved_parts(demand) <= result.parts
+  }
+
+  proof reserves_add_up(self, demands)
+  Reserve {
+    cents: demands.sum(demand => @reserve_for(demand).cents),
+    parts: demands.sum(demand => @reserve_for(demand).parts),
+  }
 }
 
 // Gives each demand what it would get even if its own dispute failed, all the others succeeded and
 // it came last.
 pub fn Fund.split(self, demands: [Demand]) -> Split {
+  require every demand in demands { demand.full.parts <= @whole }
   claim never panics
   claim result.shares.size == demands.size
   claim result.shares.sum() + result.rest + result.held == @amount
-  claim result.rest.units == max(@amount.units - @reserved(demands), 0)
+  claim result.rest.units == @left(@reserved(demands))
   claim every at, share in result.shares { share.units == @certain_share(demands, at) }
-  claim @may_grow or result.is_short == (@reserved(demands) > @amount.units)
+  claim result.is_short == (demands.sum(demand => @rounded_down(demand.full)) > @amount.units)
+
+  // Each gets its undisputed part if there's enough.
+  claim if not @may_grow and not result.is_short {
+    every at, share in result.shares { share.units == @rounded_down(demands[at].undisputed) }
+  }
 
   // Nothing is held without a reason.
   claim if not @may_grow
@@ -81,20 +126,25 @@ pub fn Fund.split(self, demands: [Demand]) -> Split {
     result.held == 0
   }
 
-  reserved = demands.sum(demand => @reserve_for(demand))
-  prove reserved >= 0
-  shortage = max(reserved - @amount.units, 0)
-  shares = demands.map(demand => @share_for(demand, shortage))
-  proof cut_shares_fit(self, demands, shares)
-  rest = Money.units(Int(max(@amount.units - reserved, 0)))
-  is_short = demands.sum(demand => demand.full.cents_of(@amount)) > @amount.units
+  reserved = @total_reserve(demands)
+  shares = demands.map(demand => @share_for(demand, reserved))
+  rest = @left_after(reserved)
+  proof shares_fit(self, demands, shares)
+  proof whole_cents_are_reserved(self, demands)
+  is_short = demands.sum(demand => @cents_in(demand.full)) > @amount.units
   Split { shares, rest, held: @amount - rest - shares.sum(), is_short }
 }
 
-fn Fund.share_for(self, demand: Demand, shortage: i128) -> Money {
-  claim result.units
-    == min(demand.undisputed.rounded_down(@amount), max(@reserve(demand) - shortage, 0))
+fn Fund.share_for(self, demand: Demand, reserved: Reserve) -> Money {
+  require demand.full.parts <= @whole
+  proved require @reserved_cents(demand) <= reserved.cents
+  proved require @reserved_parts(demand) <= reserved.parts
+  claim result.units == min(
+    @rounded_down(demand.undisputed),
+    @left(reserved.cents * @whole + @amount.units * reserved.parts - @reserve(demand)),
+  )
 
-  if_last = max(@reserve_for(demand) - shortage, 0)
-  Money.units(Int(min(demand.undisputed.cents_of(@amount), if_last)))
+  own = @reserve_for(demand)
+  others = Reserve { cents: reserved.cents - own.cents, parts: reserved.parts - own.parts }
+  Money.units(Int(min(@cents_in(demand.undisputed), @left_after(others).units)))
 }

@@ -2,15 +2,15 @@ fn fixed(full: Money, disputed: Money = 0) -> Demand {
   Demand { undisputed: Portion { fixed: full - disputed }, full: Portion { fixed: full } }
 }
 
-fn fraction(parts: Int, whole: Int) -> Demand {
-  Demand { undisputed: Portion { parts, whole }, full: Portion { parts, whole } }
+fn thirds(parts: Parts) -> Demand {
+  Demand { undisputed: Portion { parts }, full: Portion { parts } }
 }
 
-const hundred = Fund { amount: 100 }
+const hundred = Fund { amount: 100, whole: 3 }
 
 test "demands that fit are met, and the rest is left" {
   expect hundred.split([]) == Split { shares: [], rest: 100, held: 0, is_short: false }
-  expect hundred.split([fixed(20), fraction(1, 3)])
+  expect hundred.split([fixed(20), thirds(1)])
     == Split { shares: [20, 33.33], rest: 46.67, held: 0, is_short: false }
   expect hundred.split([fixed(60), fixed(40)])
     == Split { shares: [60, 40], rest: 0, held: 0, is_short: false }
@@ -32,14 +32,22 @@ test "money that two demands compete for is held" {
     == Split { shares: [50, 0], rest: 0, held: 50, is_short: true }
 }
 
-test "a fund that grows by a cent doesn't leave less than was promised" {
-  thirds = [fraction(1, 3), fraction(1, 3)]
-  expect Fund { amount: 0.05 }.split(thirds).rest == 0.03
-  expect Fund { amount: 0.06 }.split(thirds).rest == 0.02
-  expect Fund { amount: 0.05, may_grow: true }.split(thirds).rest == 0.01
+fn rest_after_two_thirds(amount: Money, may_grow: Bool) -> Money {
+  Fund { amount, whole: 3, may_grow }.split([thirds(1), thirds(1)]).rest
 }
 
-test "any demands, however large, divide the whole fund" (fund: Fund, demands: List<Demand>) {
+// The rest of a fund that may grow never falls as it does, or once it has stopped.
+test rest_after_two_thirds {
+  0.05, false => 0.03
+  0.06, false => 0.02
+  0.05, true  => 0.01
+  0.06, true  => 0.02
+  0.07, true  => 0.02
+}
+
+test "any demands, however large, divide the whole fund" (given: Fund, demands: List<Demand>) {
+  var fund = given
+  for demand in demands { fund.whole = max(fund.whole, demand.full.parts) }
   split = fund.split(demands)
   expect split.shares.sum() + split.rest + split.held == fund.amount
 }

@@ -1,6 +1,6 @@
 // Random cases, and a slow, plain model of the rules that calls nothing of the library's.
 import random { Rng }
-import ./cases { Case, Cost, CostSharing, Entry, FeeClaim, RepaymentClaim }
+import ./cases { Case, Cost, CostSharing, Entry, FeeClaim, FeeShare, RepaymentClaim }
 import ./fees { Agreement, Milestone, Stage, Tier }
 import ./helpers { day }
 import ./money { Money, Rate }
@@ -95,6 +95,30 @@ pub fn some_case(edit rng: Rng) -> Case {
   case
 }
 
+// Returns the case with some of its disputes narrowed or ended, and the others still open.
+pub fn some_progress(edit rng: Rng, take case: Case) -> Case {
+  for edit cost in case.costs {
+    still_open = some_part(edit rng, cost.disputed)
+    dropped = some_part(edit rng, cost.disputed - still_open)
+    cost = Cost { ..cost, amount: cost.amount - dropped, disputed: still_open }
+  }
+
+  for edit asked in case.repayment_claims {
+    still_open = some_part(edit rng, asked.disputed)
+    dropped = some_part(edit rng, asked.disputed - still_open)
+    reduced_to = (asked.reduced_to else asked.amount) - dropped
+    asked = RepaymentClaim { ..asked, reduced_to, disputed: still_open }
+  }
+
+  for edit asked in case.fee_claims {
+    if asked.status == :agreed { continue }
+    if rng.below(2) == 0 { asked.status = :agreed }
+    asked.share = some_lower_share(edit rng, asked.share)
+  }
+
+  case
+}
+
 // Returns the case with each dispute ended somehow: for one side, for the other or in between.
 pub fn some_outcome(edit rng: Rng, take case: Case) -> Case {
   for edit cost in case.costs {
@@ -109,13 +133,17 @@ pub fn some_outcome(edit rng: Rng, take case: Case) -> Case {
   for edit asked in case.fee_claims {
     if asked.status == :agreed { continue }
     asked.status = :agreed
-    asked.share = match asked.share {
-      :amount(amount) => :amount(some_part(edit rng, amount))
-      :percent(rate) => :percent(Rate { parts: some_part(edit rng, Money.units(rate.parts)).units })
-    }
+    asked.share = some_lower_share(edit rng, asked.share)
   }
 
   case
+}
+
+fn some_lower_share(edit rng: Rng, share: FeeShare) -> FeeShare {
+  match share {
+    :amount(amount) => :amount(some_part(edit rng, amount))
+    :percent(rate) => :percent(Rate { parts: some_part(edit rng, Money.units(rate.parts)).units })
+  }
 }
 
 fn some_part(edit rng: Rng, whole: Money) -> Money {
@@ -132,22 +160,23 @@ fn parties_of(case: Case) -> List<Text> {
   names
 }
 
-// What one party asks of a fund, in cents.
+// What one party asks of a fund, in cents times a scale.
 data Ask { undisputed: Int, full: Int }
 
-// Returns what each would get if it came last, and then what nobody asks for.
-fn share_out(fund: Int, asks: [Ask]) -> List<Int> {
+// Returns what each would get if it came last, and then what nobody asks for. While a cost is
+// disputed, fractions of a cent are set aside too.
+fn share_out(fund: Int, asks: [Ask], scale: Int, keeps_fractions: Bool) -> List<Int> {
   var shares = List<Int>()
-  for at, ask in asks {
-    var left = fund
-    for other in 0..asks.size {
-      if other != at { left = max(left - asks[other].full, 0) }
+  for at in 0..=asks.size {
+    var left = fund * scale
+    for other, ask in asks {
+      set_aside = if keeps_fractions { ask.full } else { ask.full - ask.full % scale }
+      if other != at { left = max(left - set_aside, 0) }
     }
 
-    shares.push(min(ask.undisputed, left))
+    shares.push((if asks.get(at) is some(ask) { min(ask.undisputed, left) } else { left }) / scale)
   }
 
-  shares.push(max(fund - asks.sum(ask => ask.full), 0))
   shares
 }
 
@@ -165,15 +194,12 @@ fn agreed_rate(case: Case) -> Int {
   rate
 }
 
-fn divided(top: Int, bottom: Int, rounds_up: Bool) -> Int {
-  if rounds_up { top.ceil_div(bottom) } else { top.floor_div(bottom) }
-}
-
-fn net_claim(claimed: Money, terms: CostSharing, gross: Int, legal: Int, rounds_up: Bool) -> Int {
-  claimed.units - match terms {
+// Returns a claim less its legal costs, in cents times the settlement's cents.
+fn net_claim(claimed: Money, terms: CostSharing, gross: Int, legal: Int) -> Int {
+  claimed.units * gross - match terms {
     :not_shared => 0
-    :percent(rate) => (claimed.units * rate.parts).ceil_div(hundred_percent)
-    :pro_rata => min(divided(legal * claimed.units, gross, not rounds_up), legal)
+    :percent(rate) => (claimed.units * rate.parts).ceil_div(hundred_percent) * gross
+    :pro_rata => min(legal * claimed.units, legal * gross)
   }
 }
 
@@ -183,7 +209,7 @@ fn model_shares(case: Case) -> List<Int> {
   costs = min(case.costs.sum(cost => cost.amount.units), gross)
   base = if case.agreement.basis == :gross { gross } else { gross - costs }
   fee = min(base * agreed_rate(case) / hundred_percent, gross - costs)
-  rounds_up = case.costs.any(cost => cost.disputed > 0)
+  is_open = case.costs.any(cost => cost.disputed > 0)
 
   cost_asks = case.costs.map(cost => {
     Ask { undisputed: cost.amount.units - cost.disputed.units, full: cost.amount.units }
@@ -192,8 +218,8 @@ fn model_shares(case: Case) -> List<Int> {
   claim_asks = case.repayment_claims.map(asked => {
     claimed = asked.reduced_to else asked.amount
     Ask {
-      undisputed: net_claim(claimed - asked.disputed, asked.legal_costs, gross, fee + costs, false),
-      full: net_claim(claimed, asked.legal_costs, gross, fee + costs, rounds_up),
+      undisputed: net_claim(claimed - asked.disputed, asked.legal_costs, gross, fee + costs),
+      full: net_claim(claimed, asked.legal_costs, gross, fee + costs),
     }
   })
 
@@ -203,15 +229,14 @@ fn model_shares(case: Case) -> List<Int> {
       :percent(rate) => fee * rate.parts
     }
 
-    Ask {
-      undisputed: if asked.status == :agreed { scaled / hundred_percent } else { 0 },
-      full: divided(scaled, hundred_percent, rounds_up),
-    }
+    Ask { undisputed: if asked.status == :agreed { scaled } else { 0 }, full: scaled }
   })
 
-  var shares = share_out(gross, cost_asks)
+  var shares = share_out(gross, cost_asks, 1, false)
   _ = shares.pop()
-  shares + share_out(gross - costs - fee, claim_asks) + share_out(fee, fee_asks)
+  shares
+    + share_out(gross - costs - fee, claim_asks, gross, is_open)
+    + share_out(fee, fee_asks, hundred_percent, is_open)
 }
 
 // Returns what's held, and each party's name, share, paid, payable, pay now and to recover, in

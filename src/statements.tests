@@ -2,7 +2,7 @@ import random
 import ./cases { Cost, FeeClaim, RepaymentClaim }
 import ./fees { Milestone, Tier }
 import ./helpers { day, entries, insurer, percent, plain_case }
-import ./model { model, some_case, some_fee_claim, some_outcome }
+import ./model { model, some_case, some_fee_claim, some_outcome, some_progress }
 
 fn totals(statement: Statement) -> (Money, Money, Money, Money) {
   (statement.paid, statement.payable, statement.held, statement.to_recover)
@@ -54,6 +54,27 @@ test "a cost that arrives after everyone was paid is recovered from those who be
   expect statement.pay_now == 0
 }
 
+test "ending one of two disputes over costs doesn't lower the client's share" {
+  cost = Cost { payee: "Expert", description: "Report", amount: 1000, disputed: 100 }
+  var case = Case { ..plain_case(), costs: [cost, cost] }
+  case.repayment_claims = [insurer(25_000, :pro_rata), insurer(25_000, :pro_rata)]
+  expect redivide(case).account("Client").share == 29_000
+
+  case.costs[0] = Cost { ..cost, amount: 999.99, disputed: 0 }
+  expect redivide(case).account("Client").share == 29_000
+}
+
+test "ending one of two disputes over costs doesn't lower the firm's share" {
+  cost = Cost { payee: "Expert", description: "Report", amount: 1000, disputed: 100 }
+  lawyer = FeeClaim { lawyer: "Former", share: :percent(percent("25%")), status: :agreed }
+  var case = Case { ..plain_case(), costs: [cost, cost], fee_claims: [lawyer, lawyer] }
+  case.agreement.basis = :net_of_costs
+  expect redivide(case).account("Firm").share == 19_600
+
+  case.costs[0] = Cost { ..cost, amount: 999.97, disputed: 0 }
+  expect redivide(case).account("Firm").share == 19_600
+}
+
 test "the fee follows the stage that was reached" {
   var case = plain_case()
   case.agreement.tiers.push(Tier { stage: :trial_begun, rate: percent("45%") })
@@ -102,6 +123,19 @@ test "however the disputes end, nobody's share is smaller" (seed: u64) {
     // With no dispute left, money is held only if there isn't enough for all who ask.
     Division { costs, fee_claims, repayment_claims, .. } = ended.division
     expect ended.held == 0 or costs.is_short or fee_claims.is_short or repayment_claims.is_short
+  }
+}
+
+test "as the disputes narrow and end one by one, nobody's share falls" (seed: u64) {
+  var rng = random.new(seed)
+  for _ in 0..cases_per_seed {
+    var case = some_case(edit rng)
+    for _ in 0..3 {
+      before = redivide(case)
+      case = some_progress(edit rng, case)
+      after = redivide(case)
+      for account in before.accounts { expect after.account(account.party).share >= account.share }
+    }
   }
 }
 

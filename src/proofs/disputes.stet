@@ -53,25 +53,23 @@ pub spec fn Division.is_no_better_than(self, later: Division) -> Bool {
 
 // Describes what `divide` returns, as the splits of three funds.
 pub spec fn Division.follows_from(self, case: Case, rate: Rate) -> Bool {
-  whole = Fund { amount: case.settlement }
   after_costs = @fee.units + @net_recovery.units
-  may_grow = has_disputed_cost(case)
-  @costs.is_split_of(whole, cost_demands(case), after_costs)
+  @costs.is_split_of(Fund { amount: case.settlement }, cost_demands(case), after_costs)
     and @fee.units == fee_from(case, rate, after_costs)
-    and @fee_claims.is_split_of(
-      Fund { amount: @fee, may_grow },
-      fee_demands(case),
-      @firm_share.units,
-    )
-    and @repayment_claims.is_split_of(
-      Fund { amount: @net_recovery, may_grow },
-      repayment_demands(case),
-      @client_share.units,
-    )
+    and @fee_claims.is_split_of(@fee_fund(case), fee_demands(case), @firm_share.units)
+    and @repayment_claims.is_split_of(@net_fund(case), repayment_demands(case), @client_share.units)
+}
+
+spec fn Division.fee_fund(self, case: Case) -> Fund {
+  Fund { amount: @fee, whole: parts_per_whole, may_grow: has_disputed_cost(case) }
+}
+
+spec fn Division.net_fund(self, case: Case) -> Fund {
+  Fund { amount: @net_recovery, whole: case.settlement.units, may_grow: has_disputed_cost(case) }
 }
 
 spec fn Section.is_split_of(self, fund: Fund, demands: [Demand], rest: Int) -> Bool {
-  rest == max(fund.amount.units - fund.reserved(demands), 0)
+  rest == fund.left(fund.reserved(demands))
     and @lines.size == demands.size
     and every at, line in @lines { line.share.units == fund.certain_share(demands, at) }
 }
@@ -108,16 +106,16 @@ pub proof fn no_share_falls(case: Case, ended: Case, rate: Rate, now: Division, 
     later.fee.units + later.net_recovery.units,
   )
   funds.shares_never_fall(
-    Fund { amount: now.fee, may_grow },
+    now.fee_fund(case),
     fee_demands(case),
-    Fund { amount: later.fee },
+    later.fee_fund(ended),
     fee_demands(ended),
   )
 
   funds.shares_never_fall(
-    Fund { amount: now.net_recovery, may_grow },
+    now.net_fund(case),
     repayment_demands(case),
-    Fund { amount: later.net_recovery },
+    later.net_fund(ended),
     repayment_demands(ended),
   )
 }
