@@ -10,7 +10,7 @@ SPEC.md is a brief, so these were decided here. The owner should confirm them.
 
 ## Rules that must always hold
 1. Every cent is accounted for: paid, payable and held amounts, less anything to be recovered, equal the settlement exactly.
-2. Disputed money is never shown as available. However the disputes end, nobody's share turns out smaller than the statement said.
+2. Disputed money is never shown as available. However the disputes end, together or one at a time, nobody's share turns out smaller than the statement said.
 3. Paying what the statement says can be paid now never touches the money that must stay held.
 4. Another lawyer's share comes out of the existing fee. The client, the claimants and those owed costs get the same shares as before.
 5. The fee is never more than the agreed percentage for the stage that the case had reached when it settled.

@@ -64,7 +64,7 @@ NOTES.md has the finer rules, and the decisions that the owner should confirm.
 These are proved of every statement that `redivide` returns:
 
 - Paid, payable and held amounts, less what's to be recovered, equal the settlement exactly.
-- Whether each dispute is won, lost or compromised, nobody's share turns out smaller than the statement said. A compromise here is anywhere between the undisputed and the full claim, and a lawyer's stays a percentage or an amount, as it was claimed.
+- Whether a dispute is won, lost, compromised or only narrowed, and whichever others stay open, nobody's share turns out smaller than the statement said. A compromise here is anywhere between the undisputed and the full claim. A lawyer who asked for a percentage may settle for an amount, or the other way around.
 - What can be paid now is exactly what the account has beyond the hold, or nothing if it has less.
 - Whatever other lawyers ask for, the fee and the shares for the client, the claimants and the costs stay the same. The lawyers' shares and what's held for them add up to the fee.
 - The fee is never more than the agreed percentage of the settlement, at the stage reached.

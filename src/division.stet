@@ -2,7 +2,7 @@
 //
 // Costs come out first and then the fee, which the lawyers divide. Repayment claims are met from
 // the net recovery that remains, and the client has the rest.
-import ./cases { Case, Cost, CostSharing, FeeClaim, Name, RepaymentClaim, Settlement }
+import ./cases { Case, Cost, CostSharing, FeeClaim, FeeShare, Name, RepaymentClaim, Settlement }
 import ./fees
 import ./funds
 import ./funds { Demand, Fund, Portion, Split }

@@ -91,15 +91,18 @@ pub fn redivide(case: Case) -> Statement {
   }
 }
 
-// However the disputes end, nobody's share is smaller than the statement said.
+// However the disputes end, together or one at a time, no share is smaller than the statement said.
 pub proof fn disputed_money_is_in_no_share(case: Case, ended: Case) {
-  require division.can_end_as(case, ended)
   claim if redivide(case) returns now and redivide(ended) returns later {
-    now.division.is_no_better_than(later.division)
+    if division.can_become(case, ended, later.division.fee) {
+      now.division.is_no_better_than(later.division)
+    }
   }
 
   if redivide(case) returns now and redivide(ended) returns later {
-    division.no_share_falls(case, ended, now.rate, now.division, later.division)
+    if division.can_become(case, ended, later.division.fee) {
+      division.no_share_falls(case, ended, now.rate, now.division, later.division)
+    }
   }
 }
 

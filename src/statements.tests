@@ -75,6 +75,15 @@ test "ending one of two disputes over costs doesn't lower the firm's share" {
   expect redivide(case).account("Firm").share == 19_600
 }
 
+test "a lawyer who asked for a percentage settles for an amount" {
+  var case = revised_case([])
+  case.fee_claims[0] = FeeClaim { lawyer: "Former", share: :amount(6000), status: :agreed }
+  statement = redivide(case)
+  expect statement.accounts.map(account => (account.party, account.share))
+    == [("Insurer", 6600), ("Client", 48_400), ("Former", 6000), ("Firm", 39_000)]
+  expect statement.held == 0
+}
+
 test "the fee follows the stage that was reached" {
   var case = plain_case()
   case.agreement.tiers.push(Tier { stage: :trial_begun, rate: percent("45%") })

@@ -1,41 +1,50 @@
 // Disputed money is never shown as available: however the disputes end, no share gets smaller.
 part of division
 
-// Says that `ended` is the same case once every dispute has been won, lost or compromised.
-pub spec fn can_end_as(case: Case, ended: Case) -> Bool {
-  ended.settlement == case.settlement
-    and ended.settled_on == case.settled_on
-    and ended.agreement == case.agreement
-    and ended.milestones == case.milestones
-    and ended.costs.size == case.costs.size
-    and ended.fee_claims.size == case.fee_claims.size
-    and ended.repayment_claims.size == case.repayment_claims.size
-    and (every at, cost in case.costs { cost_can_end_as(cost, ended.costs[at]) })
-    and (every at, asked in case.fee_claims { fee_claim_can_end_as(asked, ended.fee_claims[at]) })
+// Says that `later` is the same case once any of its disputes have narrowed, or have been won, lost
+// or compromised. The others may still be open. `fee` is the later fee.
+pub spec fn can_become(case: Case, later: Case, fee: Money) -> Bool {
+  later.settlement == case.settlement
+    and later.settled_on == case.settled_on
+    and later.agreement == case.agreement
+    and later.milestones == case.milestones
+    and later.costs.size == case.costs.size
+    and later.fee_claims.size == case.fee_claims.size
+    and later.repayment_claims.size == case.repayment_claims.size
+    and (every at, cost in case.costs { cost_can_become(cost, later.costs[at]) })
+    and (every at, asked in case.fee_claims {
+      fee_claim_can_become(asked, later.fee_claims[at], fee)
+    })
     and (every at, asked in case.repayment_claims {
-      repayment_can_end_as(asked, ended.repayment_claims[at])
+      repayment_can_become(asked, later.repayment_claims[at])
     })
 }
 
-spec fn cost_can_end_as(cost: Cost, ended: Cost) -> Bool {
-  ended.disputed == 0 and cost.amount - cost.disputed <= ended.amount <= cost.amount
+spec fn cost_can_become(cost: Cost, later: Cost) -> Bool {
+  later.amount <= cost.amount and later.amount - later.disputed >= cost.amount - cost.disputed
 }
 
-spec fn fee_claim_can_end_as(asked: FeeClaim, ended: FeeClaim) -> Bool {
-  ended.status == :agreed and match asked.status {
-    :agreed => ended.share == asked.share
-    :disputed => match asked.share {
-      :amount(most) => ended.share is :amount(amount) and amount <= most
-      :percent(most) => ended.share is :percent(rate) and rate.parts <= most.parts
-    }
+// A lawyer who asked for a percentage may settle for an amount, or the other way around.
+spec fn fee_claim_can_become(asked: FeeClaim, later: FeeClaim, fee: Money) -> Bool {
+  match asked.status {
+    :agreed => later.status == :agreed and later.share == asked.share
+    :disputed => exact_worth(later.share, fee) <= exact_worth(asked.share, fee)
   }
 }
 
-spec fn repayment_can_end_as(asked: RepaymentClaim, ended: RepaymentClaim) -> Bool {
+spec fn exact_worth(share: FeeShare, fee: Money) -> Int {
+  match share {
+    :amount(amount) => amount.units * parts_per_whole
+    :percent(rate) => fee.units * rate.parts
+  }
+}
+
+spec fn repayment_can_become(asked: RepaymentClaim, later: RepaymentClaim) -> Bool {
   most = asked.reduced_to else asked.amount
-  ended.disputed == 0
-    and ended.legal_costs == asked.legal_costs
-    and most - asked.disputed <= (ended.reduced_to else ended.amount) <= most
+  later_most = later.reduced_to else later.amount
+  later.legal_costs == asked.legal_costs
+    and later_most <= most
+    and later_most - later.disputed >= most - asked.disputed
 }
 
 pub spec fn Section.is_no_better_than(self, later: Section) -> Bool {
@@ -92,7 +101,8 @@ spec fn repayment_demands(case: Case) -> [Demand] {
 // The costs can only fall, so the fee and the net recovery can only grow, while the demands on each
 // of them can only narrow.
 pub proof fn no_share_falls(case: Case, ended: Case, rate: Rate, now: Division, later: Division) {
-  require can_end_as(case, ended), now.follows_from(case, rate), later.follows_from(ended, rate)
+  require can_become(case, ended, later.fee)
+  require now.follows_from(case, rate), later.follows_from(ended, rate)
   claim now.is_no_better_than(later)
 
   spec whole = Fund { amount: case.settlement }
@@ -112,12 +122,37 @@ pub proof fn no_share_falls(case: Case, ended: Case, rate: Rate, now: Division, 
     fee_demands(ended),
   )
 
+  prove every at in 0..case.repayment_claims.size {
+    later.net_fund(ended).is_narrowed(repayment_demands(case)[at], repayment_demands(ended)[at])
+  } by {
+    repayment_narrows(
+      case.repayment_claims[at],
+      ended.repayment_claims[at],
+      case.settlement,
+      later.net_fund(ended),
+    )
+  }
+
   funds.shares_never_fall(
     now.net_fund(case),
     repayment_demands(case),
     later.net_fund(ended),
     repayment_demands(ended),
   )
+}
+
+proof fn repayment_narrows(
+  asked: RepaymentClaim,
+  later: RepaymentClaim,
+  settlement: Settlement,
+  fund: Fund,
+) {
+  require repayment_can_become(asked, later)
+  claim fund.is_narrowed(repayment_demand(asked, settlement), repayment_demand(later, settlement))
+
+  prove repayment_demand(asked, settlement).full.covers(repayment_demand(later, settlement).full)
+  prove repayment_demand(later, settlement).undisputed
+    .covers(repayment_demand(asked, settlement).undisputed)
 }
 
 proof fn fee_and_rest_never_fall(case: Case, rate: Rate, after_costs: Int, later: Int) {
