@@ -7,8 +7,10 @@ import ./fees
 import ./funds
 import ./funds { Demand, Fund, Portion, Split }
 import ./money { Money, Rate, parts_per_whole }
+import ./terms
+import ./terms { Ask, has_disputed_cost }
 
-part proofs/disputes
+part proofs/disputes, proofs/terms
 
 // One cost or claim. Its share is the part that's certain to be due.
 pub data Line {
@@ -59,16 +61,6 @@ pub spec fn Section.has_shares_of(self, other: Section) -> Bool {
   @is_no_better_than(other) and other.is_no_better_than(self)
 }
 
-// `legal_costs` is the fee and costs together, in cents.
-spec fn legal_costs_borne(asked: RepaymentClaim, settlement: Settlement, legal_costs: Int) -> Int {
-  claimed = (asked.reduced_to else asked.amount).units
-  match asked.legal_costs {
-    :not_shared => 0
-    :percent(rate) => (claimed * rate.parts).ceil_div(parts_per_whole)
-    :pro_rata => (legal_costs * min(claimed, settlement.units)).ceil_div(settlement.units)
-  }
-}
-
 pub fn Division.held(self) -> Money { @costs.held + @fee_claims.held + @repayment_claims.held }
 
 pub fn divide(case: Case, rate: Rate) -> Division {
@@ -76,6 +68,7 @@ pub fn divide(case: Case, rate: Rate) -> Division {
   claim result.firm_share.units + result.fee_claims.shared_cents() + result.fee_claims.held.units
     == result.fee.units
   claim result.follows_from(case, rate)
+  claim terms.are_kept(case, rate, result) by { terms_are_kept(case, rate, result) }
 
   // Each share goes to whoever claimed it.
   claim every at, cost in case.costs { result.costs.lines[at].party == cost.payee }
@@ -86,9 +79,10 @@ pub fn divide(case: Case, rate: Rate) -> Division {
 
   // A claimant bears the legal costs that its terms require.
   claim every at, asked in case.repayment_claims {
-    result.repayment_claims.lines[at].legal_costs.units == legal_costs_borne(
-      asked,
-      case.settlement,
+    result.repayment_claims.lines[at].legal_costs.units == terms.legal_costs_borne(
+      (asked.reduced_to else asked.amount).units,
+      asked.legal_costs,
+      case.settlement.units,
       case.settlement.units - result.net_recovery.units,
     )
   }
@@ -169,8 +163,8 @@ fn repayment_demand(asked: RepaymentClaim, settlement: Settlement) -> Demand {
 // recovery, which has a part for each cent of the settlement. A claim for a tenth of the settlement
 // that bears a tenth of the fee and costs is left with a tenth of the net recovery. No claim bears
 // more than all of them.
-fn after_legal_costs(amount: Money, terms: CostSharing, settlement: Settlement) -> Portion {
-  match terms {
+fn after_legal_costs(amount: Money, sharing: CostSharing, settlement: Settlement) -> Portion {
+  match sharing {
     :not_shared => Portion { fixed: amount }
     :percent(rate) => Portion {
       fixed: Rate { parts: parts_per_whole - rate.parts }.of_amount(amount),
@@ -203,8 +197,12 @@ fn fee_line(asked: FeeClaim, fee: Money) -> Line {
 }
 
 fn repayment_line(asked: RepaymentClaim, settlement: Settlement, net_recovery: Money) -> Line {
-  claim result.legal_costs.units
-    == legal_costs_borne(asked, settlement, settlement.units - net_recovery.units)
+  claim result.legal_costs.units == terms.legal_costs_borne(
+    (asked.reduced_to else asked.amount).units,
+    asked.legal_costs,
+    settlement.units,
+    settlement.units - net_recovery.units,
+  )
 
   fund = Fund { amount: net_recovery, whole: settlement.units }
   net_claim = fund.cents_in(repayment_demand(asked, settlement).full)

@@ -5,6 +5,7 @@ import ./cases { Case, Entry, FeeClaim, Name }
 import ./division { Division, Section }
 import ./fees { Basis, Stage }
 import ./money { Amount, Money, Rate, parts_per_whole }
+import ./terms
 
 pub data Statement {
   client: Name,
@@ -58,6 +59,9 @@ pub fn redivide(case: Case) -> Statement {
       and result.stage == fees.stage_reached(case.milestones, case.settled_on)
       and result.rate == case.agreement.tier_for(result.stage).rate
   }
+
+  // Each share is what the terms of the case give it.
+  claim if succeeds { terms.are_kept(case, result.rate, result.division) }
 
   // A party's account is credited with its shares of the division, and with nothing else.
   claim if succeeds { result.division == division.divide(case, result.rate) }

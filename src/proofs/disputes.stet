@@ -60,7 +60,8 @@ pub spec fn Division.is_no_better_than(self, later: Division) -> Bool {
     and @repayment_claims.is_no_better_than(later.repayment_claims)
 }
 
-// Describes what `divide` returns, as the splits of three funds.
+// Describes what `divide` returns, as the splits of three funds. It takes the code's own demands,
+// so it's only a step in other proofs. What a party is due is in terms.stet.
 pub spec fn Division.follows_from(self, case: Case, rate: Rate) -> Bool {
   after_costs = @fee.units + @net_recovery.units
   @costs.is_split_of(Fund { amount: case.settlement }, cost_demands(case), after_costs)
@@ -79,6 +80,8 @@ spec fn Division.net_fund(self, case: Case) -> Fund {
 
 spec fn Section.is_split_of(self, fund: Fund, demands: [Demand], rest: Int) -> Bool {
   rest == fund.left(fund.reserved(demands))
+    and @held.units == fund.amount.units - rest - @shared_cents()
+    and @is_short == (demands.sum(demand => fund.rounded_down(demand.full)) > fund.amount.units)
     and @lines.size == demands.size
     and every at, line in @lines { line.share.units == fund.certain_share(demands, at) }
 }
@@ -90,7 +93,6 @@ spec fn fee_from(case: Case, rate: Rate, after_costs: Int) -> Int {
   }
 }
 
-spec fn has_disputed_cost(case: Case) -> Bool { case.costs.any(cost => cost.disputed > 0) }
 spec fn cost_demands(case: Case) -> [Demand] { case.costs.map(cost_demand) }
 spec fn fee_demands(case: Case) -> [Demand] { case.fee_claims.map(fee_demand) }
 

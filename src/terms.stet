@@ -1,0 +1,107 @@
+// What the terms of a case give each party, in cents. Only claims use this. It calls none of the
+// code that it judges, so that one slip can't change both.
+import ./cases { Case, Cost, CostSharing, FeeClaim, RepaymentClaim }
+import ./division { Division, Section }
+import ./money { Rate, parts_per_whole }
+
+pub spec fn has_disputed_cost(case: Case) -> Bool { case.costs.any(cost => cost.disputed > 0) }
+
+pub spec fn after_costs(case: Case) -> Int {
+  max(case.settlement.units - case.costs.sum(cost => cost.amount.units), 0)
+}
+
+pub spec fn agreed_fee(case: Case, rate: Rate) -> Int {
+  match case.agreement.basis {
+    :gross => min(case.settlement.units * rate.parts / parts_per_whole, after_costs(case))
+    :net_of_costs => after_costs(case) * rate.parts / parts_per_whole
+  }
+}
+
+// `legal_costs` is the fee and costs together.
+pub spec fn legal_costs_borne(
+  claimed: Int,
+  sharing: CostSharing,
+  settlement: Int,
+  legal_costs: Int,
+) -> Int {
+  match sharing {
+    :not_shared => 0
+    :percent(rate) => (claimed * rate.parts).ceil_div(parts_per_whole)
+    :pro_rata => (legal_costs * min(claimed, settlement)).ceil_div(max(settlement, 1))
+  }
+}
+
+// What one party asks for. While a cost is disputed, a fraction of the fee or of the net recovery
+// may yet round the other way, so it has a `margin` of a cent.
+pub spec data Ask { undisputed: Int, full: Int, margin: Int = 0 }
+
+pub spec fn cost_ask(cost: Cost) -> Ask {
+  Ask { undisputed: cost.amount.units - cost.disputed.units, full: cost.amount.units }
+}
+
+pub spec fn lawyer_ask(case: Case, asked: FeeClaim, fee: Int) -> Ask {
+  full = match asked.share {
+    :amount(amount) => amount.units
+    :percent(rate) => fee * rate.parts / parts_per_whole
+  }
+
+  Ask {
+    undisputed: if asked.status == :agreed { full } else { 0 },
+    full,
+    margin: if has_disputed_cost(case) and asked.share is :percent(_) { 1 } else { 0 },
+  }
+}
+
+pub spec fn claimant_ask(case: Case, asked: RepaymentClaim, net_recovery: Int) -> Ask {
+  settlement = case.settlement.units
+  legal_costs = settlement - net_recovery
+  full = (asked.reduced_to else asked.amount).units
+  undisputed = full - asked.disputed.units
+  Ask {
+    undisputed: undisputed
+      - legal_costs_borne(undisputed, asked.legal_costs, settlement, legal_costs),
+    full: full - legal_costs_borne(full, asked.legal_costs, settlement, legal_costs),
+    margin: if has_disputed_cost(case) and asked.legal_costs == :pro_rata { 1 } else { 0 },
+  }
+}
+
+pub spec fn cost_asks(case: Case) -> [Ask] { case.costs.map(cost => cost_ask(cost)) }
+
+pub spec fn lawyer_asks(case: Case, fee: Int) -> [Ask] {
+  case.fee_claims.map(asked => lawyer_ask(case, asked, fee))
+}
+
+pub spec fn claimant_asks(case: Case, net_recovery: Int) -> [Ask] {
+  case.repayment_claims.map(asked => claimant_ask(case, asked, net_recovery))
+}
+
+// Says that each party has as much of its undisputed part as the others leave of what's available,
+// that `rest` is what nobody asks for, and that all else is held.
+pub spec fn are_met(asks: [Ask], available: Int, section: Section, rest: Int) -> Bool {
+  spare = available - asks.sum(ask => ask.full)
+  margin = asks.sum(ask => ask.margin)
+  section.is_short == (spare < 0)
+    and max(spare - margin, 0) <= rest <= max(spare, 0)
+    and section.held.units == available - rest - section.lines.sum(line => line.share.units)
+    and section.lines.size == asks.size
+    and every at, ask in asks {
+      min(ask.undisputed, max(ask.full + spare - margin, 0))
+        <= section.lines[at].share.units
+        <= min(ask.undisputed, max(ask.full + spare, 0))
+    }
+}
+
+pub spec fn are_kept(case: Case, rate: Rate, divided: Division) -> Bool {
+  fee = divided.fee.units
+  net_recovery = divided.net_recovery.units
+  fee == agreed_fee(case, rate)
+    and net_recovery == after_costs(case) - fee
+    and are_met(cost_asks(case), case.settlement.units, divided.costs, after_costs(case))
+    and are_met(lawyer_asks(case, fee), fee, divided.fee_claims, divided.firm_share.units)
+    and are_met(
+      claimant_asks(case, net_recovery),
+      net_recovery,
+      divided.repayment_claims,
+      divided.client_share.units,
+    )
+}
