@@ -1,11 +1,14 @@
 // The library's entry point, which redoes a case's settlement statement.
 import json { Json }
 import ./accounts { Account, cents_for, cents_in }
-import ./cases { Case, Entry, FeeClaim, Name }
+import ./cases { Case, Entry, FeeClaim, Name, RepaymentClaim }
 import ./division { Division, Section }
 import ./fees { Basis, Stage }
 import ./money { Amount, Money, Rate, parts_per_whole }
 import ./terms
+import ./terms { Ask }
+
+part promises
 
 pub data Statement {
   client: Name,
@@ -92,31 +95,6 @@ pub fn redivide(case: Case) -> Statement {
     to_recover: parties.sum(account => account.to_recover),
     balance: case.settlement - paid,
     pay_now: parties.sum(account => account.pay_now),
-  }
-}
-
-// However the disputes end, together or one at a time, no share is smaller than the statement said.
-pub proof fn disputed_money_is_in_no_share(case: Case, ended: Case) {
-  claim if redivide(case) returns now and redivide(ended) returns later {
-    if division.can_become(case, ended, later.division.fee) {
-      now.division.is_no_better_than(later.division)
-    }
-  }
-
-  if redivide(case) returns now and redivide(ended) returns later {
-    if division.can_become(case, ended, later.division.fee) {
-      division.no_share_falls(case, ended, now.rate, now.division, later.division)
-    }
-  }
-}
-
-// Whatever other lawyers ask for, the fee and every share outside it stay the same.
-pub proof fn lawyers_only_divide_the_fee(case: Case, fee_claims: List<FeeClaim>) {
-  claim if redivide(case) returns before and redivide(Case { ..case, fee_claims }) returns after {
-    after.division.fee == before.division.fee
-      and after.division.client_share == before.division.client_share
-      and after.division.costs.has_shares_of(before.division.costs)
-      and after.division.repayment_claims.has_shares_of(before.division.repayment_claims)
   }
 }
 

@@ -1,0 +1,188 @@
+// What the parties can rely on, in their own words. These follow from the claims of `redivide`.
+part of statements
+
+// However the disputes end, together or one at a time, no share is smaller than the statement said.
+pub proof fn disputed_money_is_in_no_share(case: Case, ended: Case) {
+  claim if redivide(case) returns now and redivide(ended) returns later {
+    if division.can_become(case, ended, later.division.fee) {
+      now.division.is_no_better_than(later.division)
+    }
+  }
+
+  if redivide(case) returns now and redivide(ended) returns later {
+    if division.can_become(case, ended, later.division.fee) {
+      division.no_share_falls(case, ended, now.rate, now.division, later.division)
+    }
+  }
+}
+
+// Whatever other lawyers ask for, the fee and every share outside it stay the same.
+pub proof fn lawyers_only_divide_the_fee(case: Case, fee_claims: List<FeeClaim>) {
+  claim if redivide(case) returns before and redivide(Case { ..case, fee_claims }) returns after {
+    after.division.fee == before.division.fee
+      and after.division.client_share == before.division.client_share
+      and after.division.costs.has_shares_of(before.division.costs)
+      and after.division.repayment_claims.has_shares_of(before.division.repayment_claims)
+  }
+}
+
+// If the settlement covers the costs, each is met in full but for its disputed part, which is held.
+pub proof fn costs_are_met(case: Case) {
+  require case.costs.sum(cost => cost.amount.units) <= case.settlement.units
+  claim if redivide(case) returns statement {
+    costs = statement.division.costs
+    not costs.is_short
+      and costs.held.units == case.costs.sum(cost => cost.disputed.units)
+      and every at, cost in case.costs { costs.lines[at].share == cost.amount - cost.disputed }
+  }
+
+  if redivide(case) returns statement {
+    prove terms.cost_asks(case).sum(ask => ask.margin) == 0
+    prove terms.cost_asks(case).sum(ask => ask.full) == case.costs.sum(cost => cost.amount.units)
+    prove terms.cost_asks(case).sum(ask => ask.full - ask.undisputed)
+      == case.costs.sum(cost => cost.disputed.units)
+    enough_meets_all(
+      terms.cost_asks(case),
+      case.settlement.units,
+      statement.division.costs,
+      terms.after_costs(case),
+    )
+  }
+}
+
+// If the fee covers all that other lawyers ask for, each gets the share that was agreed. A disputed
+// share is held.
+pub proof fn lawyers_get_their_agreed_shares(case: Case) {
+  claim if redivide(case) returns statement {
+    fee = statement.division.fee.units
+    all_are_met_if_enough(terms.lawyer_asks(case, fee), fee, statement.division.fee_claims)
+  }
+
+  if redivide(case) returns statement {
+    spec divided = statement.division
+    spec fee = divided.fee.units
+    enough_meets_all(
+      terms.lawyer_asks(case, fee),
+      fee,
+      divided.fee_claims,
+      divided.firm_share.units,
+    )
+  }
+}
+
+// If the fee and costs leave enough, each claimant gets its undisputed claim less the legal costs
+// that it bears. The disputed part is held.
+pub proof fn claimants_get_what_they_are_due(case: Case) {
+  claim if redivide(case) returns statement {
+    net = statement.division.net_recovery.units
+    all_are_met_if_enough(terms.claimant_asks(case, net), net, statement.division.repayment_claims)
+  }
+
+  if redivide(case) returns statement {
+    spec divided = statement.division
+    spec net = divided.net_recovery.units
+    prove every asked in case.repayment_claims {
+      terms.claimant_ask(case, asked, net).undisputed <= terms.claimant_ask(case, asked, net).full
+    } by {
+      less_claimed_leaves_less(case, asked, net)
+    }
+
+    enough_meets_all(
+      terms.claimant_asks(case, net),
+      net,
+      divided.repayment_claims,
+      divided.client_share.units,
+    )
+  }
+}
+
+// Nothing is held unless something is disputed or there isn't enough for all who ask.
+pub proof fn nothing_is_held_without_a_reason(case: Case) {
+  require every cost in case.costs { cost.disputed == 0 }
+  require every asked in case.fee_claims { asked.status == :agreed }
+  require every asked in case.repayment_claims { asked.disputed == 0 }
+  claim if redivide(case) returns statement {
+    divided = statement.division
+    statement.held == 0
+      or divided.costs.is_short
+      or divided.fee_claims.is_short
+      or divided.repayment_claims.is_short
+  }
+
+  if redivide(case) returns statement {
+    spec divided = statement.division
+    spec fee = divided.fee.units
+    spec net = divided.net_recovery.units
+    no_dispute_holds_nothing(
+      terms.cost_asks(case),
+      case.settlement.units,
+      divided.costs,
+      terms.after_costs(case),
+    )
+    no_dispute_holds_nothing(
+      terms.lawyer_asks(case, fee),
+      fee,
+      divided.fee_claims,
+      divided.firm_share.units,
+    )
+    no_dispute_holds_nothing(
+      terms.claimant_asks(case, net),
+      net,
+      divided.repayment_claims,
+      divided.client_share.units,
+    )
+  }
+}
+
+spec fn all_are_met_if_enough(asks: [Ask], available: Int, section: Section) -> Bool {
+  margin = asks.sum(ask => ask.margin)
+  disputed = asks.sum(ask => ask.full - ask.undisputed)
+  asks.sum(ask => ask.full) + margin > available
+    or (section.lines.size == asks.size
+      and disputed <= section.held.units <= disputed + margin
+      and every at, ask in asks { section.lines[at].share.units == ask.undisputed })
+}
+
+proof fn enough_meets_all(asks: [Ask], available: Int, section: Section, rest: Int) {
+  require terms.are_met(asks, available, section, rest)
+  require every ask in asks { ask.undisputed <= ask.full and ask.margin >= 0 }
+  claim all_are_met_if_enough(asks, available, section)
+}
+
+proof fn no_dispute_holds_nothing(asks: [Ask], available: Int, section: Section, rest: Int) {
+  require terms.are_met(asks, available, section, rest)
+  require every ask in asks { ask.undisputed == ask.full and ask.margin == 0 }
+  claim section.is_short or section.held == 0
+
+  enough_meets_all(asks, available, section, rest)
+}
+
+proof fn less_claimed_leaves_less(case: Case, asked: RepaymentClaim, net_recovery: Int) {
+  require 0 <= net_recovery <= case.settlement.units
+
+  spec ask = terms.claimant_ask(case, asked, net_recovery)
+  claim ask.undisputed <= ask.full
+
+  spec settlement = case.settlement.units
+  spec legal_costs = settlement - net_recovery
+  spec full = (asked.reduced_to else asked.amount).units
+  spec undisputed = full - asked.disputed.units
+  match asked.legal_costs {
+    :not_shared => {}
+    :percent(rate) => fraction_grows_no_faster(rate.parts, parts_per_whole, undisputed, full)
+    :pro_rata => fraction_grows_no_faster(
+      legal_costs,
+      settlement,
+      min(undisputed, settlement),
+      min(full, settlement),
+    )
+  }
+}
+
+proof fn fraction_grows_no_faster(parts: Int, whole: Int, amount: Int, larger: Int) {
+  require 0 <= parts <= whole, whole >= 1, 0 <= amount <= larger
+  claim (parts * larger).ceil_div(whole) - (parts * amount).ceil_div(whole) <= larger - amount
+
+  prove parts * larger <= parts * amount + whole * (larger - amount)
+  prove parts * larger <= whole * ((parts * amount).ceil_div(whole) + larger - amount)
+}
