@@ -23,6 +23,14 @@ pub spec fn cents_for(entries: [Entry], party: Str) -> Int {
   entries.sum(entry => if entry.party == party { entry.amount.units } else { 0 })
 }
 
+pub spec fn names(entries: [Entry], party: Str) -> Bool {
+  any entry in entries { entry.party == party }
+}
+
+pub spec fn count_for(accounts: [Account], party: Str) -> Int {
+  accounts.count(account => account.party == party)
+}
+
 pub type PaymentProblem = unknown_party(Text) | refund_above_payments(Text) | too_large
 
 pub PaymentProblem is Shown {
@@ -41,6 +49,12 @@ data Tally { share: Money = 0, paid: Money = 0 }
 // parties are paid in the order of their last shares. So a lawyer who advanced a cost doesn't take
 // a fee ahead of the client.
 pub fn reconcile(shares: [Entry], payments: [Entry], refunds: [Entry]) -> List<Account> {
+  claim if succeeds {
+    every party: Text {
+      count_for(result, party) == if names(shares, party) { 1 } else { 0 }
+    }
+  }
+
   claim if succeeds {
     every account in result {
       account.is_consistent()
@@ -72,6 +86,11 @@ pub fn reconcile(shares: [Entry], payments: [Entry], refunds: [Entry]) -> List<A
 
   // Held money is in nobody's share, so this leaves it in the account.
   available = max(total(shares) - (total(payments) - total(refunds)), 0)
+  prove every party: Text {
+    tallies.entry_list().count(entry => entry.key == party)
+      == if tallies.has(party) { 1 } else { 0 }
+  }
+
   pay_in_order(tallies.entry_list().reversed(), available)
 }
 
@@ -87,12 +106,14 @@ spec fn paid_in(tallies: Map<Text, Tally>) -> Int {
 
 fn tally_shares(shares: [Entry]) -> Map<Text, Tally> {
   claim shares_in(result) == cents_in(shares) and paid_in(result) == 0
+  claim every party: Text { result.has(party) == names(shares, party) }
   claim every party, tally in result {
     tally.share.units == cents_for(shares, party) and tally.paid == 0
   }
 
   var tallies = Map<Text, Tally>()
   for at, share in reverse shares {
+    invariant every party: Text { tallies.has(party) == names(shares[at..], party) }
     invariant every party: Text {
       cents_for(shares[at..], party)
         == if tallies.get(party) is some(tally) { tally.share.units } else { 0 }
@@ -106,6 +127,7 @@ fn tally_shares(shares: [Entry]) -> Map<Text, Tally> {
 
 // An unknown name is refused, since a misspelled one would leave its party to be paid again.
 fn add_payments(edit tallies: Map<Text, Tally>, payments: [Entry]) {
+  claim every party: Text { tallies.has(party) == (old tallies).has(party) }
   claim if succeeds {
     shares_in(tallies) == shares_in(old tallies)
       and paid_in(tallies) == paid_in(old tallies) + cents_in(payments)
@@ -128,6 +150,7 @@ fn add_payments(edit tallies: Map<Text, Tally>, payments: [Entry]) {
 }
 
 fn subtract_refunds(edit tallies: Map<Text, Tally>, refunds: [Entry]) {
+  claim every party: Text { tallies.has(party) == (old tallies).has(party) }
   claim if succeeds {
     shares_in(tallies) == shares_in(old tallies)
       and paid_in(tallies) == paid_in(old tallies) - cents_in(refunds)
@@ -150,6 +173,10 @@ fn subtract_refunds(edit tallies: Map<Text, Tally>, refunds: [Entry]) {
 
 fn pay_in_order(tallies: [MapEntry<Text, Tally>], available: Money) -> List<Account> {
   claim result.size == tallies.size
+  claim every party: Text {
+    count_for(result, party) == tallies.count(entry => entry.key == party)
+  }
+
   claim every at, account in result {
     account.is_consistent()
       and account.party == tallies[at].key

@@ -57,6 +57,18 @@ pub spec fn Division.cents_for(self, case: Case, party: Str) -> Int {
     + (if party == case.client { @client_share.units } else { 0 })
 }
 
+pub spec fn Section.names(self, party: Str) -> Bool {
+  any line in @lines { line.party == party }
+}
+
+pub spec fn Division.names(self, case: Case, party: Str) -> Bool {
+  party == case.client
+    or party == case.firm
+    or @costs.names(party)
+    or @fee_claims.names(party)
+    or @repayment_claims.names(party)
+}
+
 pub spec fn Section.has_shares_of(self, other: Section) -> Bool {
   @is_no_better_than(other) and other.is_no_better_than(self)
 }
@@ -71,6 +83,7 @@ pub fn divide(case: Case, rate: Rate) -> Division {
   claim terms.are_kept(case, rate, result) by { terms_are_kept(case, rate, result) }
 
   // Each share goes to whoever claimed it.
+  claim every party: Text { result.names(case, party) == terms.is_party(case, party) }
   claim every at, cost in case.costs { result.costs.lines[at].party == cost.payee }
   claim every at, asked in case.fee_claims { result.fee_claims.lines[at].party == asked.lawyer }
   claim every at, asked in case.repayment_claims {

@@ -1,6 +1,6 @@
 // The library's entry point, which redoes a case's settlement statement.
 import json { Json }
-import ./accounts { Account, cents_for, cents_in }
+import ./accounts { Account, cents_for, cents_in, count_for, names }
 import ./cases { Case, Entry, FeeClaim, Name, RepaymentClaim }
 import ./division { Division, Section }
 import ./fees { Basis, Stage }
@@ -45,6 +45,13 @@ pub fn redivide(case: Case) -> Statement {
     result.balance.units == case.settlement.units - cents_in(case.payments) + cents_in(case.refunds)
       and result.pay_now == max(result.balance - result.held, 0)
       and result.pay_now == result.accounts.sum(account => account.pay_now)
+  }
+
+  // Every party has exactly one account, and nobody else has one.
+  claim if succeeds {
+    every name: Text {
+      count_for(result.accounts, name) == if terms.is_party(case, name) { 1 } else { 0 }
+    }
   }
 
   // Nobody is paid twice.
@@ -103,6 +110,7 @@ pub fn redivide(case: Case) -> Statement {
 fn shares_of(case: Case, divided: Division) -> List<Entry> {
   claim cents_in(result) == divided.shared_cents()
   claim every party: Text { cents_for(result, party) == divided.cents_for(case, party) }
+  claim every party: Text { names(result, party) == divided.names(case, party) }
 
   var shares = shares_in(divided.costs) + shares_in(divided.repayment_claims)
   shares.push(Entry { party: case.client, amount: divided.client_share })
@@ -114,6 +122,7 @@ fn shares_of(case: Case, divided: Division) -> List<Entry> {
 fn shares_in(section: Section) -> List<Entry> {
   claim cents_in(result) == section.shared_cents()
   claim every party: Text { cents_for(result, party) == section.cents_for(party) }
+  claim every party: Text { names(result, party) == section.names(party) }
 
   section.lines.map(line => Entry { party: line.party, amount: line.share })
 }

@@ -84,6 +84,17 @@ test "a lawyer who asked for a percentage settles for an amount" {
   expect statement.held == 0
 }
 
+test "a party with every kind of share has one account, and so does one with none" {
+  var case = Case { ..plain_case(), client: "Firm", payments: entries([("Firm", 70_000)]) }
+  case.repayment_claims = [
+    RepaymentClaim { ..insurer(1000, :not_shared), claimant: "Firm" },
+    RepaymentClaim { ..insurer(1000, :not_shared), reduced_to: 0 },
+  ]
+  case.fee_claims = [FeeClaim { lawyer: "Firm", share: :amount(1000), status: :agreed }]
+  expect redivide(case).accounts.map(account => (account.party, account.share, account.payable))
+    == [("Insurer", 0, 0), ("Firm", 100_000, 30_000)]
+}
+
 test "the fee follows the stage that was reached" {
   var case = plain_case()
   case.agreement.tiers.push(Tier { stage: :trial_begun, rate: percent("45%") })

@@ -4,6 +4,14 @@ import ./cases { Case, Cost, CostSharing, FeeClaim, RepaymentClaim }
 import ./division { Division, Section }
 import ./money { Rate, parts_per_whole }
 
+pub spec fn is_party(case: Case, name: Str) -> Bool {
+  name == case.client
+    or name == case.firm
+    or (any cost in case.costs { cost.payee == name })
+    or (any asked in case.fee_claims { asked.lawyer == name })
+    or (any asked in case.repayment_claims { asked.claimant == name })
+}
+
 pub spec fn has_disputed_cost(case: Case) -> Bool { case.costs.any(cost => cost.disputed > 0) }
 
 pub spec fn after_costs(case: Case) -> Int {
