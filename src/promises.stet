@@ -16,6 +16,27 @@ pub proof fn disputed_money_is_in_no_share(case: Case, ended: Case) {
   }
 }
 
+// The same goes for each party's account, so money that was rightly paid never has to come back.
+pub proof fn no_account_falls(case: Case, ended: Case) {
+  require has_parties_of(ended, case)
+  claim if redivide(case) returns now and redivide(ended) returns later {
+    if division.can_become(case, ended, later.division.fee) {
+      every before in now.accounts {
+        every after in later.accounts { after.party != before.party or after.share >= before.share }
+      }
+    }
+  }
+
+  disputed_money_is_in_no_share(case, ended)
+  if redivide(case) returns now and redivide(ended) returns later {
+    if division.can_become(case, ended, later.division.fee) {
+      total_never_falls(now.division.costs, later.division.costs)
+      total_never_falls(now.division.fee_claims, later.division.fee_claims)
+      total_never_falls(now.division.repayment_claims, later.division.repayment_claims)
+    }
+  }
+}
+
 // Whatever other lawyers ask for, the fee and every share outside it stay the same.
 pub proof fn lawyers_only_divide_the_fee(case: Case, fee_claims: List<FeeClaim>) {
   claim if redivide(case) returns before and redivide(Case { ..case, fee_claims }) returns after {
@@ -23,6 +44,30 @@ pub proof fn lawyers_only_divide_the_fee(case: Case, fee_claims: List<FeeClaim>)
       and after.division.client_share == before.division.client_share
       and after.division.costs.has_shares_of(before.division.costs)
       and after.division.repayment_claims.has_shares_of(before.division.repayment_claims)
+  }
+}
+
+// So only the firm and those lawyers can see their accounts' shares change.
+pub proof fn lawyers_change_no_other_account(case: Case, fee_claims: List<FeeClaim>, party: Text) {
+  require party != case.firm
+  require every asked in case.fee_claims { asked.lawyer != party }
+  require every asked in fee_claims { asked.lawyer != party }
+  claim if redivide(case) returns now and redivide(Case { ..case, fee_claims }) returns later {
+    every before in now.accounts {
+      every after in later.accounts {
+        before.party != party or after.party != party or after.share == before.share
+      }
+    }
+  }
+
+  lawyers_only_divide_the_fee(case, fee_claims)
+  if redivide(case) returns now and redivide(Case { ..case, fee_claims }) returns later {
+    total_never_falls(now.division.costs, later.division.costs)
+    total_never_falls(later.division.costs, now.division.costs)
+    total_never_falls(now.division.repayment_claims, later.division.repayment_claims)
+    total_never_falls(later.division.repayment_claims, now.division.repayment_claims)
+    prove now.division.fee_claims.cents_for(party) == 0
+    prove later.division.fee_claims.cents_for(party) == 0
   }
 }
 
@@ -132,6 +177,22 @@ pub proof fn nothing_is_held_without_a_reason(case: Case) {
       divided.client_share.units,
     )
   }
+}
+
+spec fn has_parties_of(later: Case, case: Case) -> Bool {
+  later.client == case.client
+    and later.firm == case.firm
+    and (every at, cost in case.costs { later.costs.get(at)?.payee == cost.payee })
+    and (every at, asked in case.fee_claims { later.fee_claims.get(at)?.lawyer == asked.lawyer })
+    and (every at, asked in case.repayment_claims {
+      later.repayment_claims.get(at)?.claimant == asked.claimant
+    })
+}
+
+proof fn total_never_falls(now: Section, later: Section) {
+  require now.is_no_better_than(later)
+  require every at, line in now.lines { later.lines[at].party == line.party }
+  claim every party: Text { now.cents_for(party) <= later.cents_for(party) }
 }
 
 spec fn all_are_met_if_enough(asks: [Ask], available: Int, section: Section) -> Bool {
