@@ -31,6 +31,9 @@ pub spec fn count_for(accounts: [Account], party: Str) -> Int {
   accounts.count(account => account.party == party)
 }
 
+// The largest amount is 92,233,720,368,547,758.07.
+pub spec fn can_add_up(entries: [Entry]) -> Bool { cents_in(entries) <= 9_223_372_036_854_775_807 }
+
 pub type PaymentProblem = unknown_party(Text) | refund_above_payments(Text) | too_large
 
 pub PaymentProblem is Shown {
@@ -49,6 +52,14 @@ data Tally { share: Money = 0, paid: Money = 0 }
 // parties are paid in the order of their last shares. So a lawyer who advanced a cost doesn't take
 // a fee ahead of the client.
 pub fn reconcile(shares: [Entry], payments: [Entry], refunds: [Entry]) -> List<Account> {
+  claim succeeds
+    == (can_add_up(payments)
+      and (every payment in payments { names(shares, payment.party) })
+      and every refund in refunds {
+        names(shares, refund.party)
+          and cents_for(refunds, refund.party) <= cents_for(payments, refund.party)
+      })
+
   claim if succeeds {
     every party: Text {
       count_for(result, party) == if names(shares, party) { 1 } else { 0 }
@@ -127,6 +138,8 @@ fn tally_shares(shares: [Entry]) -> Map<Text, Tally> {
 
 // An unknown name is refused, since a misspelled one would leave its party to be paid again.
 fn add_payments(edit tallies: Map<Text, Tally>, payments: [Entry]) {
+  claim succeeds
+    == (can_add_up(payments) and every payment in payments { (old tallies).has(payment.party) })
   claim every party: Text { tallies.has(party) == (old tallies).has(party) }
   claim if succeeds {
     shares_in(tallies) == shares_in(old tallies)
@@ -142,7 +155,9 @@ fn add_payments(edit tallies: Map<Text, Tally>, payments: [Entry]) {
   }
 
   var so_far: Money = 0
-  for payment in payments {
+  for at, payment in payments {
+    invariant so_far.units == cents_in(payments[..at])
+
     so_far = so_far.checked_add(payment.amount) else fail PaymentProblem.too_large
     edit tally = tallies.get(payment.party) else fail PaymentProblem.unknown_party(payment.party)
     tally.paid += payment.amount
@@ -150,6 +165,11 @@ fn add_payments(edit tallies: Map<Text, Tally>, payments: [Entry]) {
 }
 
 fn subtract_refunds(edit tallies: Map<Text, Tally>, refunds: [Entry]) {
+  claim succeeds == every refund in refunds {
+    (old tallies).get(refund.party) is some(before)
+      and cents_for(refunds, refund.party) <= before.paid.units
+  }
+
   claim every party: Text { tallies.has(party) == (old tallies).has(party) }
   claim if succeeds {
     shares_in(tallies) == shares_in(old tallies)
@@ -164,7 +184,15 @@ fn subtract_refunds(edit tallies: Map<Text, Tally>, refunds: [Entry]) {
     }
   }
 
-  for refund in refunds {
+  for at, refund in refunds {
+    invariant every party: Text { tallies.has(party) == (old tallies).has(party) }
+    invariant every party, tally in tallies {
+      (old tallies).get(party) is some(before)
+        and tally.share == before.share
+        and tally.paid.units == before.paid.units - cents_for(refunds[..at], party)
+    }
+
+    prove cents_for(refunds[..at + 1], refund.party) <= cents_for(refunds, refund.party)
     edit tally = tallies.get(refund.party) else fail PaymentProblem.unknown_party(refund.party)
     if refund.amount > tally.paid { fail PaymentProblem.refund_above_payments(refund.party) }
     tally.paid -= refund.amount

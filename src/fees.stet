@@ -48,8 +48,14 @@ pub fn stage_reached(milestones: [Milestone], settled_on: Date) -> Stage {
   stage
 }
 
+pub spec fn Agreement.has_one_rate_for(self, stage: Stage) -> Bool {
+  (any tier in @tiers { Int(tier.stage) <= Int(stage) })
+    and every other: Stage { @tiers.count(tier => tier.stage == other) <= 1 }
+}
+
 // Returns the latest tier that has begun by this stage.
 pub fn Agreement.tier_for(self, stage: Stage) -> Tier {
+  claim succeeds == @has_one_rate_for(stage)
   claim if succeeds { @tiers.has(result) and Int(result.stage) <= Int(stage) }
   claim if succeeds {
     every tier in @tiers {

@@ -32,6 +32,16 @@ pub Statement is Json
 // Every statement is worked out afresh from the whole case, so to revise one, change the case and
 // call this again.
 pub fn redivide(case: Case) -> Statement {
+  // A case is refused only for one of these reasons.
+  claim succeeds
+    == (case.agreement.has_one_rate_for(fees.stage_reached(case.milestones, case.settled_on))
+      and accounts.can_add_up(case.payments)
+      and (every payment in case.payments { terms.is_party(case, payment.party) })
+      and every refund in case.refunds {
+        terms.is_party(case, refund.party)
+          and cents_for(case.refunds, refund.party) <= cents_for(case.payments, refund.party)
+      })
+
   // Every cent is accounted for.
   claim if succeeds {
     result.paid + result.payable + result.held - result.to_recover == case.settlement
