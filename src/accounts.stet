@@ -52,6 +52,8 @@ data Tally { share: Money = 0, paid: Money = 0 }
 // parties are paid in the order of their last shares. So a lawyer who advanced a cost doesn't take
 // a fee ahead of the client.
 pub fn reconcile(shares: [Entry], payments: [Entry], refunds: [Entry]) -> List<Account> {
+  proved require can_add_up(shares)
+  claim never panics
   claim succeeds
     == (can_add_up(payments)
       and (every payment in payments { names(shares, payment.party) })
@@ -76,6 +78,10 @@ pub fn reconcile(shares: [Entry], payments: [Entry], refunds: [Entry]) -> List<A
   }
 
   claim if succeeds {
+    result.sum(account => account.share.units) == cents_in(shares)
+  }
+
+  claim if succeeds {
     result.sum(account => account.paid.units) == cents_in(payments) - cents_in(refunds)
   }
 
@@ -87,6 +93,10 @@ pub fn reconcile(shares: [Entry], payments: [Entry], refunds: [Entry]) -> List<A
   }
 
   claim if succeeds {
+    result.sum(account => account.to_recover.units) <= result.sum(account => account.paid.units)
+  }
+
+  claim if succeeds {
     result.sum(account => account.pay_now.units)
       == max(cents_in(shares) - cents_in(payments) + cents_in(refunds), 0)
   }
@@ -94,6 +104,8 @@ pub fn reconcile(shares: [Entry], payments: [Entry], refunds: [Entry]) -> List<A
   var tallies = tally_shares(shares)
   add_payments(edit tallies, payments)
   subtract_refunds(edit tallies, refunds)
+
+  prove 0 <= cents_in(refunds) <= cents_in(payments)
 
   // Held money is in nobody's share, so this leaves it in the account.
   available = max(total(shares) - (total(payments) - total(refunds)), 0)
@@ -105,7 +117,13 @@ pub fn reconcile(shares: [Entry], payments: [Entry], refunds: [Entry]) -> List<A
   pay_in_order(tallies.entry_list().reversed(), available)
 }
 
-fn total(entries: [Entry]) -> Money { entries.sum(entry => entry.amount) }
+fn total(entries: [Entry]) -> Money {
+  proved require can_add_up(entries)
+  claim never panics
+  claim result.units == cents_in(entries)
+
+  entries.sum(entry => entry.amount)
+}
 
 spec fn shares_in(tallies: Map<Text, Tally>) -> Int {
   tallies.entry_list().sum(entry => entry.value.share.units)
@@ -116,6 +134,8 @@ spec fn paid_in(tallies: Map<Text, Tally>) -> Int {
 }
 
 fn tally_shares(shares: [Entry]) -> Map<Text, Tally> {
+  proved require can_add_up(shares)
+  claim never panics
   claim shares_in(result) == cents_in(shares) and paid_in(result) == 0
   claim every party: Text { result.has(party) == names(shares, party) }
   claim every party, tally in result {
@@ -130,6 +150,7 @@ fn tally_shares(shares: [Entry]) -> Map<Text, Tally> {
         == if tallies.get(party) is some(tally) { tally.share.units } else { 0 }
     }
 
+    prove cents_for(shares[at..], share.party) <= cents_in(shares[at..]) <= cents_in(shares)
     tallies.get_or_insert(share.party, Tally {}).share += share.amount
   }
 
@@ -138,6 +159,8 @@ fn tally_shares(shares: [Entry]) -> Map<Text, Tally> {
 
 // An unknown name is refused, since a misspelled one would leave its party to be paid again.
 fn add_payments(edit tallies: Map<Text, Tally>, payments: [Entry]) {
+  proved require every _, tally in tallies { tally.paid == 0 }
+  claim never panics
   claim succeeds
     == (can_add_up(payments) and every payment in payments { (old tallies).has(payment.party) })
   claim every party: Text { tallies.has(party) == (old tallies).has(party) }
@@ -157,6 +180,7 @@ fn add_payments(edit tallies: Map<Text, Tally>, payments: [Entry]) {
   var so_far: Money = 0
   for at, payment in payments {
     invariant so_far.units == cents_in(payments[..at])
+    invariant every _, tally in tallies { tally.paid <= so_far }
 
     so_far = so_far.checked_add(payment.amount) else fail PaymentProblem.too_large
     edit tally = tallies.get(payment.party) else fail PaymentProblem.unknown_party(payment.party)

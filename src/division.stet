@@ -76,6 +76,8 @@ pub spec fn Section.has_shares_of(self, other: Section) -> Bool {
 pub fn Division.held(self) -> Money { @costs.held + @fee_claims.held + @repayment_claims.held }
 
 pub fn divide(case: Case, rate: Rate) -> Division {
+  claim never panics
+  claim terminates
   claim result.shared_cents() + result.held().units == case.settlement.units
   claim result.firm_share.units + result.fee_claims.shared_cents() + result.fee_claims.held.units
     == result.fee.units

@@ -32,6 +32,9 @@ pub Statement is Json
 // Every statement is worked out afresh from the whole case, so to revise one, change the case and
 // call this again.
 pub fn redivide(case: Case) -> Statement {
+  claim never panics
+  claim terminates
+
   // A case is refused only for one of these reasons.
   claim succeeds
     == (case.agreement.has_one_rate_for(fees.stage_reached(case.milestones, case.settled_on))
@@ -97,6 +100,8 @@ pub fn redivide(case: Case) -> Statement {
   divided = division.divide(case, rate)
   parties = accounts.reconcile(shares_of(case, divided), case.payments, case.refunds)
   paid = parties.sum(account => account.paid)
+  prove parties.sum(account => account.payable.units) <= parties.sum(account => account.share.units)
+  prove parties.sum(account => account.payable.units) <= case.settlement.units
   Statement {
     client: case.client,
     firm: case.firm,
