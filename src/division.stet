@@ -92,6 +92,19 @@ pub fn divide(case: Case, rate: Rate) -> Division {
     result.repayment_claims.lines[at].party == asked.claimant
   }
 
+  // Each line shows what was asked for.
+  claim every at, cost in case.costs { result.costs.lines[at].claimed == cost.amount }
+  claim every at, asked in case.fee_claims {
+    result.fee_claims.lines[at].claimed.units
+      == terms.lawyer_ask(case, asked, result.fee.units).full
+  }
+
+  claim every at, asked in case.repayment_claims {
+    line = result.repayment_claims.lines[at]
+    line.claimed == asked.amount
+      and line.claimed - line.reduction == (asked.reduced_to else asked.amount)
+  }
+
   // A claimant bears the legal costs that its terms require.
   claim every at, asked in case.repayment_claims {
     result.repayment_claims.lines[at].legal_costs.units == terms.legal_costs_borne(

@@ -45,6 +45,13 @@ pub fn redivide(case: Case) -> Statement {
           and cents_for(case.refunds, refund.party) <= cents_for(case.payments, refund.party)
       })
 
+  claim if succeeds {
+    result.client == case.client
+      and result.firm == case.firm
+      and result.settlement == case.settlement
+      and result.basis == case.agreement.basis
+  }
+
   // Every cent is accounted for.
   claim if succeeds {
     result.paid + result.payable + result.held - result.to_recover == case.settlement
@@ -58,6 +65,14 @@ pub fn redivide(case: Case) -> Statement {
     result.balance.units == case.settlement.units - cents_in(case.payments) + cents_in(case.refunds)
       and result.pay_now == max(result.balance - result.held, 0)
       and result.pay_now == result.accounts.sum(account => account.pay_now)
+  }
+
+  // What must stay held is all that the division holds, and payments wait only for what's to be
+  // recovered.
+  claim if succeeds {
+    divided = result.division
+    result.held == divided.costs.held + divided.fee_claims.held + divided.repayment_claims.held
+      and result.payable - result.pay_now <= result.to_recover
   }
 
   // Every party has exactly one account, and nobody else has one.
