@@ -1,8 +1,12 @@
 // These tests run the real main on a simulated machine.
+import random
 import server/scenarios { CommandResult, run_command, start_command }
+import ./model { some_case }
 
 const example: Str = embed "../examples/reduced-claim.json"
 const example_statement: Str = embed "../examples/reduced-claim.txt"
+const open_disputes: Str = embed "../examples/open-disputes.json"
+const open_disputes_statement: Str = embed "../examples/open-disputes.txt"
 
 fn with_tool(scene: fn()) {
   scenarios.run(main, autostart: false, files: [("case", example)], scene)
@@ -13,6 +17,20 @@ test "the example's statement is printed, from a file or standard input" with sc
     expect run_command("case") == CommandResult { stdout: example_statement }
     expect run_command(each("", "-"), input: example) == CommandResult { stdout: example_statement }
   })
+}
+
+test "the fields that the first example leaves out are read too" with scenarios {
+  with_tool(() => {
+    expect run_command("", input: open_disputes)
+      == CommandResult { stdout: open_disputes_statement }
+  })
+}
+
+test "any case and its statement pass through JSON unchanged" (seed: u64) {
+  var rng = random.new(seed)
+  case = some_case(edit rng)
+  output = render(json.encode(case).bytes, as_json: true)
+  expect json.decode_strict<statements.Statement>(output) == statements.redivide(case)
 }
 
 test "the statement can be written as JSON" with scenarios {
@@ -53,10 +71,28 @@ test "a mistake in the case is named, and no statement is printed" with scenario
       == `"costs[1]": the disputed part is more than the cost`
     expect refusal("trial_begun", "pre_suit")
       == "the agreement has two rates for the stage pre_suit"
+    expect refusal("38500", "92233720368547758.07") == "the payments are too large to add up"
     expect refusal(`"party": "Ana`, `"party": "A.`)
       == `a payment or refund names "A. Rivera", who isn't a party to the case`
     expect refusal("payments", "refunds")
       == `"Hale & Okafor" has paid back more than they were paid`
+  })
+}
+
+test "a dispute can't be dropped by a field that's repeated or null" with scenarios {
+  with_tool(() => {
+    expect refusal("1200", `1200, "disputed": 0`) == `"repayment_claims[1].disputed": appears twice`
+    expect refusal("1200", "null") == `"repayment_claims[1].disputed": is null`
+  })
+}
+
+test "an agreement with no rate for the stage is refused" with scenarios {
+  with_tool(() => {
+    expect run_command("", input: open_disputes.replace("pre_suit", "suit_filed"))
+      == CommandResult {
+        exit_code: 1,
+        stderr: "redivide: the agreement has no rate for the stage pre_suit or an earlier one\n",
+      }
   })
 }
 

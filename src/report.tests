@@ -1,5 +1,7 @@
-import ./cases { Case, FeeClaim }
+import random
+import ./cases { Case, Cost, FeeClaim }
 import ./helpers { entries, insurer, plain_case }
+import ./model { some_case }
 
 test "a statement with nothing amiss has no warnings" {
   expect text(statements.redivide(plain_case())).ends_with("Can be paid now  100,000.00\n")
@@ -27,4 +29,54 @@ test "demands that can't all be met are pointed out" {
 test "a name can't add a line to the statement" {
   forged = "X\nMust stay held 0.00"
   expect not text(statements.redivide(Case { ..plain_case(), client: forged })).contains(forged)
+}
+
+test "nor can a cost's description" {
+  forged = "X\nMust stay held 0.00"
+  case = Case { ..plain_case(), costs: [Cost { payee: "Expert", description: forged, amount: 1 }] }
+  expect not text(statements.redivide(case)).contains(forged)
+}
+
+// Returns the figures under a title, which is aligned with them on the right. A blank is 0.
+fn column(lines: [Str], title: Str) -> List<Amount> {
+  end = (lines[0].find_bytes(title) else panic("that's a title")) + title.size
+  lines[1..].map(line => {
+    if line.size < end or line[end - 1] == ' ' { 0 } else { last_figure(line[..end]) }
+  })
+}
+
+fn last_figure(line: Str) -> Amount {
+  word = line.words().last() else panic("the line isn't blank")
+  Amount.read(word.replace(",", "")) else panic("that's a figure")
+}
+
+test "the printed figures are the statement's, and the shares add up" (seed: u64) {
+  var rng = random.new(seed)
+  statement = statements.redivide(some_case(edit rng))
+  printed = text(statement)
+  blocks = printed.split_text("\n\n").map(block => block.lines())
+
+  // The last row of shares is their total.
+  shares = column(blocks[1], "Share")
+  expect shares.last() == statement.settlement
+  expect shares[..shares.size - 1].sum() == statement.settlement
+
+  accounts = statement.accounts
+  expect blocks[2][1..].map(line => line.cut(' ').0) == accounts.map(account => account.party[..])
+  expect column(blocks[2], "Share") == accounts.map(account => account.share)
+  expect column(blocks[2], "Paid") == accounts.map(account => account.paid)
+  expect column(blocks[2], "To recover") == accounts.map(account => account.to_recover)
+  expect column(blocks[2], "Payable") == accounts.map(account => account.payable)
+  expect column(blocks[2], "Pay now") == accounts.map(account => account.pay_now)
+
+  Statement { paid, payable, held, to_recover, settlement, balance, pay_now, .. } = statement
+  expect blocks[3].map(line => last_figure(line)) == [paid, payable, held, to_recover, settlement]
+  expect blocks[4][..3].map(line => last_figure(line)) == [balance, held, pay_now]
+
+  divided = statement.division
+  expect printed.contains("short of what must stay held") == (balance < held)
+  expect printed.contains("wait for money") == (pay_now < payable)
+  expect printed.contains("The costs come to more") == divided.costs.is_short
+  expect printed.contains("Other lawyers ask for more") == divided.fee_claims.is_short
+  expect printed.contains("The repayment claims come to more") == divided.repayment_claims.is_short
 }

@@ -25,3 +25,12 @@ END
 grep -q '^Client  *4,000,000.00 ' out
 grep -q '^Less to recover  *200,000.00$' out
 grep -q '^Must stay held  *500,000.00$' out
+
+# Now every cost is disputed, and the first is a cent higher. Each claim is then worth a trace less
+# than 10.00, so it gets 9.99, and the 100,000 fractions of a cent are held.
+sed -e 's/"amount": 10}/"amount": 10, "disputed": 1}/g' -e 's/"amount": 10,/"amount": 10.01,/' \
+  case.json > disputed.json
+"$PROGRAM" disputed.json > out
+grep -q '^Client  *3,999,999.99 ' out
+grep -q '^Less to recover  *201,000.00$' out
+grep -q '^Must stay held  *601,000.00$' out
