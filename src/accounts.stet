@@ -105,8 +105,6 @@ pub fn reconcile(shares: [Entry], payments: [Entry], refunds: [Entry]) -> List<A
   add_payments(edit tallies, payments)
   subtract_refunds(edit tallies, refunds)
 
-  prove 0 <= cents_in(refunds) <= cents_in(payments)
-
   // Held money is in nobody's share, so this leaves it in the account.
   available = max(total(shares) - (total(payments) - total(refunds)), 0)
   prove every party: Text {

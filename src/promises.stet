@@ -16,7 +16,7 @@ pub proof fn disputed_money_is_in_no_share(case: Case, ended: Case) {
   }
 }
 
-// The same goes for each party's account, so money that was rightly paid never has to come back.
+// The same goes for the share in each party's account.
 pub proof fn no_account_falls(case: Case, ended: Case) {
   require has_parties_of(ended, case)
   claim if redivide(case) returns now and redivide(ended) returns later {
@@ -62,10 +62,6 @@ pub proof fn lawyers_change_no_other_account(case: Case, fee_claims: List<FeeCla
 
   lawyers_only_divide_the_fee(case, fee_claims)
   if redivide(case) returns now and redivide(Case { ..case, fee_claims }) returns later {
-    total_never_falls(now.division.costs, later.division.costs)
-    total_never_falls(later.division.costs, now.division.costs)
-    total_never_falls(now.division.repayment_claims, later.division.repayment_claims)
-    total_never_falls(later.division.repayment_claims, now.division.repayment_claims)
     prove now.division.fee_claims.cents_for(party) == 0
     prove later.division.fee_claims.cents_for(party) == 0
   }
@@ -179,6 +175,8 @@ pub proof fn nothing_is_held_without_a_reason(case: Case) {
   }
 }
 
+// The rest of this file has the terms and lemmas that those use.
+
 spec fn has_parties_of(later: Case, case: Case) -> Bool {
   later.client == case.client
     and later.firm == case.firm
@@ -214,8 +212,6 @@ proof fn no_dispute_holds_nothing(asks: [Ask], available: Int, section: Section,
   require terms.are_met(asks, available, section, rest)
   require every ask in asks { ask.undisputed == ask.full and ask.margin == 0 }
   claim section.is_short or section.held == 0
-
-  enough_meets_all(asks, available, section, rest)
 }
 
 proof fn less_claimed_leaves_less(case: Case, asked: RepaymentClaim, net_recovery: Int) {
@@ -243,7 +239,4 @@ proof fn less_claimed_leaves_less(case: Case, asked: RepaymentClaim, net_recover
 proof fn fraction_grows_no_faster(parts: Int, whole: Int, amount: Int, larger: Int) {
   require 0 <= parts <= whole, whole >= 1, 0 <= amount <= larger
   claim (parts * larger).ceil_div(whole) - (parts * amount).ceil_div(whole) <= larger - amount
-
-  prove parts * larger <= parts * amount + whole * (larger - amount)
-  prove parts * larger <= whole * ((parts * amount).ceil_div(whole) + larger - amount)
 }

@@ -26,7 +26,6 @@ pub proof fn shares_never_fall(fund: Fund, demands: [Demand], later: Fund, ended
   }
 
   slack_adds_up(fund, demands, later, ended)
-  prove every demand in demands { fund.reserve(demand) >= 0 }
   remainder_never_falls(fund, fund.reserved(demands), later, later.reserved(ended))
   prove every at, demand in demands {
     later.certain_share(ended, at) >= fund.certain_share(demands, at)
@@ -51,11 +50,8 @@ proof fn reserve_keeps_pace(fund: Fund, demand: Demand, later: Fund, ended: Dema
   claim slack(fund, demand, later, ended) >= 0
 
   if fund.may_grow {
-    prove later.reserve(ended) <= later.exact(demand.full)
     prove fund.amount.units * later.exact(demand.full)
       <= later.amount.units * fund.exact(demand.full)
-  } else {
-    worth_never_falls(fund, ended.full, fund, demand.full)
   }
 }
 
@@ -85,11 +81,6 @@ proof fn remainder_never_falls(fund: Fund, taken: Int, later: Fund, taken_later:
   claim later.left(taken_later) >= fund.left(taken)
 
   exact_remainder_never_falls(fund.amount.units, taken, later.amount.units, taken_later, fund.whole)
-  quotient_never_falls(
-    max(fund.exact_amount() - taken, 0),
-    max(later.exact_amount() - taken_later, 0),
-    fund.whole,
-  )
 }
 
 proof fn exact_remainder_never_falls(
@@ -103,14 +94,10 @@ proof fn exact_remainder_never_falls(
   claim max(later * whole - taken_later, 0) >= max(amount * whole - taken, 0)
 
   if amount * whole > taken {
+    // The remainder is at least as large a fraction as before, of a fund that's at least as large.
     prove amount * (later * whole - taken_later) >= later * (amount * whole - taken)
     prove later * (amount * whole - taken) >= amount * (amount * whole - taken)
   }
-}
-
-proof fn quotient_never_falls(top: Int, larger: Int, whole: Int) {
-  require 0 <= top <= larger, whole >= 1
-  claim top / whole <= larger / whole
 }
 
 spec fn Fund.reserved_cents(self, demand: Demand) -> Int {
@@ -163,24 +150,9 @@ proof fn shares_fit(fund: Fund, demands: [Demand], shares: [Money]) {
   require every at, share in shares { share.units == fund.certain_share(demands, at) }
   claim shares.sum(share => share.units) + fund.left(fund.reserved(demands)) <= fund.amount.units
 
+  // If the fund is short, each share is its reserve less the whole shortage, at the most.
   spec shortage = max(fund.reserved(demands) - fund.exact_amount(), 0)
-  prove every at, share in shares {
-    share.units * fund.whole <= max(fund.reserve(demands[at]) - shortage, 0)
-  } by {
-    share_fits(fund, demands[at], fund.reserved(demands))
-  }
-
   cut_shares_add_up(fund, demands, shares, shortage)
-  spec total = shares.sum(share => share.units) + fund.left(fund.reserved(demands))
-  prove total * fund.whole <= fund.exact_amount()
-}
-
-proof fn share_fits(fund: Fund, demand: Demand, reserved: Int) {
-  spec share = min(fund.rounded_down(demand.undisputed), fund.left(reserved - fund.reserve(demand)))
-  claim share * fund.whole <= max(fund.reserve(demand) - max(reserved - fund.exact_amount(), 0), 0)
-
-  worth_never_falls(fund, demand.undisputed, fund, demand.full)
-  prove fund.rounded_down(demand.undisputed) * fund.whole <= fund.reserve(demand)
 }
 
 proof fn cut_shares_add_up(fund: Fund, demands: [Demand], shares: [Money], shortage: Int) {

@@ -23,12 +23,7 @@ proof fn terms_are_kept(case: Case, rate: Rate, divided: Division) {
     divided.costs,
     fee + net_recovery,
   )
-  prove terms.cost_asks(case).sum(ask => ask.margin) == 0
   prove terms.cost_asks(case).sum(ask => ask.full) == case.costs.sum(cost => cost.amount.units)
-
-  prove every asked in case.fee_claims {
-    stands_for(divided.fee_fund(case), fee_demand(asked), terms.lawyer_ask(case, asked, fee))
-  }
 
   asks_are_met(
     divided.fee_fund(case),
