@@ -15,7 +15,8 @@ SPEC.md is a brief, so these were decided here. The owner should confirm them.
 4. Another lawyer's share comes out of the existing fee. The client, the claimants and those owed costs get the same shares as before.
 5. The fee is never more than the agreed percentage for the stage that the case had reached when it settled.
 6. A claimant bears the legal costs that its terms require, and no others.
-7. Nobody is paid twice: what a party already has counts against their share, and any excess is shown as to be recovered.
+7. Nobody is paid twice: each party has exactly one account, what it already has counts against its share, and any excess is shown as to be recovered.
+8. If there's enough money, each party gets all that's undisputed, and nothing is held without a reason.
 
 ## Other rules
 - The fee, a lawyer's percentage and a claim net of legal costs are each rounded down to a cent. So odd cents go to the client, or within the fee to the firm.

@@ -15,7 +15,9 @@ A library that redoes a client's settlement statement when a repayment claim is 
     Can be paid now  32,000.00
     Payments of 7,500.00 wait for money to be recovered.
 
-It exits with 1 if the case is refused, 2 for a bad option or a file that can't be read, and 3 if the output was lost.
+[A second case](examples/open-disputes.json) has a disputed cost, a fee that's net of costs and a refund.
+
+The command exits with 1 if the case is refused, 2 for a bad option or a file that can't be read, and 3 if the output was lost.
 
 ## The library
 
@@ -61,14 +63,29 @@ NOTES.md has the finer rules, and the decisions that the owner should confirm.
 
 ## What's proved and what's tested
 
-These are proved of every statement that `redivide` returns:
+`redivide` is proved never to crash, and to refuse a case only if the agreement has no rate for the stage or two for one stage, a payment or refund names no party, a party has paid back more than it was paid, or the payments are too large to add up. It always refuses those. These are proved of every statement that it returns:
 
 - Paid, payable and held amounts, less what's to be recovered, equal the settlement exactly.
-- Whether a dispute is won, lost, compromised or only narrowed, and whichever others stay open, nobody's share turns out smaller than the statement said. A compromise here is anywhere between the undisputed and the full claim. A lawyer who asked for a percentage may settle for an amount, or the other way around.
-- What can be paid now is exactly what the account has beyond the hold, or nothing if it has less.
+- Every party has exactly one account, and nobody else has one. Its share is the total of that party's shares. What's payable is that share less what the party has been paid and hasn't paid back, and any excess is to be recovered.
+- What can be paid now is exactly what the account has beyond the hold, or nothing if it has less. No more waits than is to be recovered.
+- The fee is the agreed percentage for the stage reached, rounded down, or what the costs leave if that's less.
+- If there's enough money, each cost is met in full but for its disputed part, each lawyer gets the agreed share, and each claimant gets its undisputed claim less just the legal costs that its terms require. What's disputed is held, and the firm and the client have what nobody asks for.
+- If there isn't enough, each gets as much of that as the others' full claims leave. The statement says that the money is short exactly when the full claims come to more than there is.
+- Nothing is held unless something is disputed or the money is short.
+- Whether a dispute is won, lost, compromised or only narrowed, and whichever others stay open, nobody's share turns out smaller than the statement said. A lawyer who asked for a percentage may settle for an amount, or the other way around.
 - Whatever other lawyers ask for, the fee and the shares for the client, the claimants and the costs stay the same. The lawyers' shares and what's held for them add up to the fee.
-- The fee is never more than the agreed percentage of the settlement, at the stage reached.
-- A claimant bears just the legal costs that its terms require, and its share is never more than its reduced claim less those. It's all of that if there's enough money, and neither the claim nor any cost is disputed.
-- What's payable to a party is its share less what it has been paid and hasn't paid back.
 
-The rest is only tested: which cases are refused, that `redivide` doesn't crash, who waits when the account is short, reading rates and JSON, and the printed statement. The tests also compare random cases with a separate, plain model, and run the command on a case with 400,000 entries.
+The claims are on `redivide` and `divide`, and in src/promises.stet. They take what a party is due from src/terms.stet, which calls none of the code that it judges.
+
+### Where the proofs stop
+
+- While a cost is disputed, the shares of the fee and of what's left after it are proved only to within a margin: a cent for each lawyer's percentage, or for each pro rata claim. A share may be that much lower and the hold that much higher, never the reverse, and "enough money" includes the margin. The exact cents are tested.
+- A dispute is taken to end between the undisputed and the full claim, with the same terms for legal costs, and a claim that's lost stays in the case at 0. A new cost, claim or dispute can lower a share.
+- The rules on disputes and other lawyers are about shares. What a party can be paid now may still fall, if money that was already paid out has to be held.
+- They begin at a `Case` and end at a `Statement`, and don't cover running out of memory.
+
+### What's checked or tested
+
+These are checked whenever a case is read or built: no amount is negative, the settlement is above 0, no name is blank, no rate is above 100%, and no reduced claim or disputed part is above its claim.
+
+The rest is only tested: which reason a refusal gives, who waits when the account is short, reading rates and JSON, the printed statement and the exit codes. The tests also compare random cases with a separate, plain model, read their printed figures back, and run the command on a case with 400,000 entries.
