@@ -95,6 +95,28 @@ test "a party with every kind of share has one account, and so does one with non
     == [("Insurer", 0, 0), ("Firm", 100_000, 30_000)]
 }
 
+test "a lone claimant's bills don't compete with each other" {
+  bill = insurer(30_000, :not_shared)
+  var case = Case { ..plain_case(), repayment_claims: [bill, bill, bill] }
+  case.payments = entries([("Insurer", 55_000)])
+  statement = redivide(case)
+  expect totals(statement) == (55_000, 45_000, 0, 0)
+  expect statement.division.repayment_claims.lines.map(line => line.share) == [30_000, 25_000, 0]
+}
+
+test "nor do the firm's own costs" {
+  cost = Cost { payee: "Firm", description: "Deposition", amount: 4000 }
+  case = Case { ..plain_case(), settlement: 10_000, costs: [cost, cost, cost, cost] }
+  expect totals(redivide(case)) == (0, 10_000, 0, 0)
+}
+
+test "nor do one lawyer's claims, even if the first is disputed" {
+  asked = FeeClaim { lawyer: "Former", share: :amount(30_000), status: :agreed }
+  case = Case { ..plain_case(), fee_claims: [FeeClaim { ..asked, status: :disputed }, asked] }
+  statement = redivide(case)
+  expect (statement.account("Former").share, statement.held) == (30_000, 10_000)
+}
+
 test "the fee follows the stage that was reached" {
   var case = plain_case()
   case.agreement.tiers.push(Tier { stage: :trial_begun, rate: percent("45%") })
