@@ -139,6 +139,52 @@ pub fn some_outcome(edit rng: Rng, take case: Case) -> Case {
   case
 }
 
+// Returns the case with its costs and claims shuffled, and each that's a plain amount cut in two.
+// The others stay whole, since each part would be rounded.
+pub fn some_itemizing(edit rng: Rng, case: Case) -> Case {
+  var itemized = Case { ..case, costs: [], repayment_claims: [], fee_claims: [] }
+  for cost in case.costs {
+    for (amount, disputed) in some_halves(edit rng, cost.amount, cost.disputed) {
+      itemized.costs.push(Cost { ..cost, amount, disputed })
+    }
+  }
+
+  for asked in case.repayment_claims {
+    if asked.legal_costs != :not_shared {
+      itemized.repayment_claims.push(asked)
+      continue
+    }
+
+    claimed = asked.reduced_to else asked.amount
+    for (amount, disputed) in some_halves(edit rng, claimed, asked.disputed) {
+      itemized.repayment_claims.push(RepaymentClaim { ..asked, amount, reduced_to: none, disputed })
+    }
+  }
+
+  for asked in case.fee_claims {
+    :amount(claimed) = asked.share else {
+      itemized.fee_claims.push(asked)
+      continue
+    }
+
+    for (amount, _) in some_halves(edit rng, claimed, 0) {
+      itemized.fee_claims.push(FeeClaim { ..asked, share: :amount(amount) })
+    }
+  }
+
+  rng.shuffle(edit itemized.costs)
+  rng.shuffle(edit itemized.repayment_claims)
+  rng.shuffle(edit itemized.fee_claims)
+  itemized
+}
+
+// Returns two amounts, each with its disputed part, that add up to these.
+fn some_halves(edit rng: Rng, amount: Money, disputed: Money) -> [(Money, Money); 2] {
+  first_disputed = some_part(edit rng, disputed)
+  first = first_disputed + some_part(edit rng, amount - disputed)
+  [(first, first_disputed), (amount - first, disputed - first_disputed)]
+}
+
 fn some_lower_share(edit rng: Rng, share: FeeShare) -> FeeShare {
   match share {
     :amount(amount) => :amount(some_part(edit rng, amount))
@@ -160,24 +206,32 @@ fn parties_of(case: Case) -> List<Text> {
   names
 }
 
-// What one party asks of a fund, in cents times a scale.
-data Ask { undisputed: Int, full: Int }
+// What a party asks of a fund in one cost or claim, in cents times a scale.
+data Ask { party: Text, undisputed: Int, full: Int }
 
-// Returns what each would get if it came last, and then what nobody asks for. While a cost is
-// disputed, fractions of a cent are set aside too.
-fn share_out(fund: Int, asks: [Ask], scale: Int, keeps_fractions: Bool) -> List<Int> {
-  var shares = List<Int>()
-  for at in 0..=asks.size {
-    var left = fund * scale
-    for other, ask in asks {
-      set_aside = if keeps_fractions { ask.full } else { ask.full - ask.full % scale }
-      if other != at { left = max(left - set_aside, 0) }
-    }
-
-    shares.push((if asks.get(at) is some(ask) { min(ask.undisputed, left) } else { left }) / scale)
+// Returns what's left for a party if it comes last. While a cost is disputed, fractions of a cent
+// are set aside too.
+fn left_for(party: Str?, fund: Int, asks: [Ask], scale: Int, keeps_fractions: Bool) -> Int {
+  var left = fund * scale
+  for ask in asks {
+    set_aside = if keeps_fractions { ask.full } else { ask.full - ask.full % scale }
+    if party != ask.party[..] { left = max(left - set_aside, 0) }
   }
 
-  shares
+  left / scale
+}
+
+// Returns what each party would get if it came last, all in the place of its first ask, and then
+// what nobody asks for.
+fn share_out(fund: Int, asks: [Ask], scale: Int, keeps_fractions: Bool) -> List<Int> {
+  var shares = List<Int>()
+  for at, ask in asks {
+    undisputed = asks.filter(own => own.party == ask.party).sum(own => own.undisputed / scale)
+    share = min(undisputed, left_for(ask.party, fund, asks, scale, keeps_fractions))
+    shares.push(if asks[..at].any(earlier => earlier.party == ask.party) { 0 } else { share })
+  }
+
+  shares + [left_for(none, fund, asks, scale, keeps_fractions)]
 }
 
 fn agreed_rate(case: Case) -> Int {
@@ -212,12 +266,14 @@ fn model_shares(case: Case) -> List<Int> {
   is_open = case.costs.any(cost => cost.disputed > 0)
 
   cost_asks = case.costs.map(cost => {
-    Ask { undisputed: cost.amount.units - cost.disputed.units, full: cost.amount.units }
+    full = cost.amount.units
+    Ask { party: cost.payee, undisputed: full - cost.disputed.units, full }
   })
 
   claim_asks = case.repayment_claims.map(asked => {
     claimed = asked.reduced_to else asked.amount
     Ask {
+      party: asked.claimant,
       undisputed: net_claim(claimed - asked.disputed, asked.legal_costs, gross, fee + costs),
       full: net_claim(claimed, asked.legal_costs, gross, fee + costs),
     }
@@ -229,7 +285,8 @@ fn model_shares(case: Case) -> List<Int> {
       :percent(rate) => fee * rate.parts
     }
 
-    Ask { undisputed: if asked.status == :agreed { scaled } else { 0 }, full: scaled }
+    undisputed = if asked.status == :agreed { scaled } else { 0 }
+    Ask { party: asked.lawyer, undisputed, full: scaled }
   })
 
   var shares = share_out(gross, cost_asks, 1, false)

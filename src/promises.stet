@@ -137,6 +137,19 @@ pub proof fn claimants_get_what_they_are_due(case: Case) {
   }
 }
 
+// A party never competes with itself. If it's the only one that asks for anything of the costs, the
+// fee or the net recovery, it gets all that's undisputed, as far as the money goes.
+pub proof fn nobody_competes_with_itself(case: Case, party: Text) {
+  claim if redivide(case) returns statement {
+    divided = statement.division
+    fee = divided.fee.units
+    net = divided.net_recovery.units
+    is_met_if_alone(party, terms.cost_asks(case), case.settlement.units, divided.costs)
+      and is_met_if_alone(party, terms.lawyer_asks(case, fee), fee, divided.fee_claims)
+      and is_met_if_alone(party, terms.claimant_asks(case, net), net, divided.repayment_claims)
+  }
+}
+
 // Nothing is held unless something is disputed or there isn't enough for all who ask.
 pub proof fn nothing_is_held_without_a_reason(case: Case) {
   require every cost in case.costs { cost.disputed == 0 }
@@ -191,6 +204,11 @@ proof fn total_never_falls(now: Section, later: Section) {
   require now.is_no_better_than(later)
   require every at, line in now.lines { later.lines[at].party == line.party }
   claim every party: Text { now.cents_for(party) <= later.cents_for(party) }
+}
+
+spec fn is_met_if_alone(party: Str, asks: [Ask], available: Int, section: Section) -> Bool {
+  (any ask in asks { ask.party != party })
+    or section.cents_for(party) == min(asks.sum(ask => ask.undisputed), available)
 }
 
 spec fn all_are_met_if_enough(asks: [Ask], available: Int, section: Section) -> Bool {

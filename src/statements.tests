@@ -2,7 +2,7 @@ import random
 import ./cases { Cost, FeeClaim, RepaymentClaim }
 import ./fees { Milestone, Tier }
 import ./helpers { day, entries, insurer, percent, plain_case }
-import ./model { model, some_case, some_fee_claim, some_outcome, some_progress }
+import ./model { model, some_case, some_fee_claim, some_itemizing, some_outcome, some_progress }
 
 fn totals(statement: Statement) -> (Money, Money, Money, Money) {
   (statement.paid, statement.payable, statement.held, statement.to_recover)
@@ -190,6 +190,18 @@ test "another lawyer changes nothing outside the fee" (seed: u64) {
     after = redivide(case).division
     expect after
       == Division { ..before, fee_claims: after.fee_claims, firm_share: after.firm_share }
+  }
+}
+
+test "billing in two parts, in any order, changes nobody's share" (seed: u64) {
+  var rng = random.new(seed)
+  for _ in 0..cases_per_seed {
+    case = some_case(edit rng)
+    whole = redivide(case)
+    itemized = redivide(some_itemizing(edit rng, case))
+    for account in whole.accounts {
+      expect itemized.account(account.party).share == account.share
+    }
   }
 }
 

@@ -39,12 +39,13 @@ pub spec fn legal_costs_borne(
   }
 }
 
-// What one party asks for. While a cost is disputed, a fraction of the fee or of the net recovery
-// may yet round the other way, so it has a `margin` of a cent.
-pub spec data Ask { undisputed: Int, full: Int, margin: Int = 0 }
+// What a party asks for in one cost or claim. While a cost is disputed, a fraction of the fee or of
+// the net recovery may yet round the other way, so it has a `margin` of a cent.
+pub spec data Ask { party: Text, undisputed: Int, full: Int, margin: Int = 0 }
 
 pub spec fn cost_ask(cost: Cost) -> Ask {
-  Ask { undisputed: cost.amount.units - cost.disputed.units, full: cost.amount.units }
+  full = cost.amount.units
+  Ask { party: cost.payee, undisputed: full - cost.disputed.units, full }
 }
 
 pub spec fn lawyer_ask(case: Case, asked: FeeClaim, fee: Int) -> Ask {
@@ -54,6 +55,7 @@ pub spec fn lawyer_ask(case: Case, asked: FeeClaim, fee: Int) -> Ask {
   }
 
   Ask {
+    party: asked.lawyer,
     undisputed: if asked.status == :agreed { full } else { 0 },
     full,
     margin: if has_disputed_cost(case) and asked.share is :percent(_) { 1 } else { 0 },
@@ -66,6 +68,7 @@ pub spec fn claimant_ask(case: Case, asked: RepaymentClaim, net_recovery: Int) -
   full = (asked.reduced_to else asked.amount).units
   undisputed = full - asked.disputed.units
   Ask {
+    party: asked.claimant,
     undisputed: undisputed
       - legal_costs_borne(undisputed, asked.legal_costs, settlement, legal_costs),
     full: full - legal_costs_borne(full, asked.legal_costs, settlement, legal_costs),
@@ -83,19 +86,45 @@ pub spec fn claimant_asks(case: Case, net_recovery: Int) -> [Ask] {
   case.repayment_claims.map(asked => claimant_ask(case, asked, net_recovery))
 }
 
-// Says that each party has as much of its undisputed part as the others leave of what's available,
-// that `rest` is what nobody asks for, and that all else is held.
+pub spec fn undisputed_for(asks: [Ask], party: Str) -> Int {
+  asks.sum(ask => if ask.party == party { ask.undisputed } else { 0 })
+}
+
+pub spec fn asked_by_others(asks: [Ask], party: Str) -> Int {
+  asks.sum(ask => if ask.party == party { 0 } else { ask.full })
+}
+
+pub spec fn margin_of_others(asks: [Ask], party: Str) -> Int {
+  asks.sum(ask => if ask.party == party { 0 } else { ask.margin })
+}
+
+// Says that, however many lines it has, a party's share is as much of all that it asks for without
+// dispute as the other parties leave.
+pub spec fn is_share_of(party: Str, asks: [Ask], available: Int, share: Int) -> Bool {
+  undisputed = undisputed_for(asks, party)
+  left = available - asked_by_others(asks, party)
+  min(undisputed, max(left - margin_of_others(asks, party), 0))
+    <= share
+    <= min(undisputed, max(left, 0))
+}
+
+// Says that each party has its share of what's available, that `rest` is what nobody asks for, and
+// that all else is held. A line has at least what the other lines leave, and nothing that's
+// disputed.
 pub spec fn are_met(asks: [Ask], available: Int, section: Section, rest: Int) -> Bool {
   spare = available - asks.sum(ask => ask.full)
   margin = asks.sum(ask => ask.margin)
   section.is_short == (spare < 0)
     and max(spare - margin, 0) <= rest <= max(spare, 0)
     and section.held.units == available - rest - section.lines.sum(line => line.share.units)
+    and (every party: Text {
+      is_share_of(party, asks, available, section.cents_for(party))
+    })
     and section.lines.size == asks.size
     and every at, ask in asks {
       min(ask.undisputed, max(ask.full + spare - margin, 0))
         <= section.lines[at].share.units
-        <= min(ask.undisputed, max(ask.full + spare, 0))
+        <= ask.undisputed
     }
 }
 
