@@ -17,11 +17,13 @@ SPEC.md is a brief, so these were decided here. The owner should confirm them.
 6. A claimant bears the legal costs that its terms require, and no others.
 7. Nobody is paid twice: each party has exactly one account, what it already has counts against its share, and any excess is shown as to be recovered.
 8. If there's enough money, each party gets all that's undisputed, and nothing is held without a reason.
+9. A party never competes with itself. If there isn't enough, it gets what the other parties leave, however many bills it has.
 
 ## Other rules
 - The fee, a lawyer's percentage and a claim net of legal costs are each rounded down to a cent. So odd cents go to the client, or within the fee to the firm.
 - While a cost is disputed, it counts in full toward a fee that's net of costs and toward shared legal costs. The fractions of a cent in pro rata claims, and in lawyers' percentages, are then added up and held too, so that rounding can't later shrink a share. That's at most a cent for each.
 - The fee is cut to what the costs leave of the settlement.
+- If there isn't enough for all of one party's costs or claims, its share goes to their undisputed parts in the order listed.
 - A pro rata claim above the settlement bears all the legal costs, and no more.
 - Disputed money that has already been paid out shows as to be recovered, even if the dispute may later end in that party's favor.
 - When the account is short, those owed costs are paid first, then claimants, the client, other lawyers and the firm, each in the order listed. A party with several shares takes the place of its last one.

@@ -70,7 +70,7 @@ NOTES.md has the finer rules, and the decisions that the owner should confirm.
 - What can be paid now is exactly what the account has beyond the hold, or nothing if it has less. No more waits than is to be recovered.
 - The fee is the agreed percentage for the stage reached, rounded down, or what the costs leave if that's less.
 - If there's enough money, each cost is met in full but for its disputed part, each lawyer gets the agreed share, and each claimant gets its undisputed claim less just the legal costs that its terms require. What's disputed is held, and the firm and the client have what nobody asks for.
-- If there isn't enough, each gets as much of that as the others' full claims leave. The statement says that the money is short exactly when the full claims come to more than there is.
+- If there isn't enough, each party gets as much of that as the other parties' full claims leave. Its own bills don't compete with each other. The statement says that the money is short exactly when the full claims come to more than there is.
 - Nothing is held unless something is disputed or the money is short.
 - Whether a dispute is won, lost, compromised or only narrowed, and whichever others stay open, nobody's share turns out smaller than the statement said. A lawyer who asked for a percentage may settle for an amount, or the other way around.
 - Whatever other lawyers ask for, the fee and the shares for the client, the claimants and the costs stay the same. The lawyers' shares and what's held for them add up to the fee.
@@ -81,11 +81,11 @@ The claims are on `redivide` and `divide`, and in src/promises.stet. They take w
 
 - While a cost is disputed, the shares of the fee and of what's left after it are proved only to within a margin: a cent for each lawyer's percentage, or for each pro rata claim. A share may be that much lower and the hold that much higher, never the reverse, and "enough money" includes the margin. The exact cents are tested.
 - A dispute is taken to end between the undisputed and the full claim, with the same terms for legal costs, and a claim that's lost stays in the case at 0. A new cost, claim or dispute can lower a share.
-- The rules on disputes and other lawyers are about shares. What a party can be paid now may still fall, if money that was already paid out has to be held.
+- The rules on disputes and other lawyers are about each party's share. If the money is short, it may move from one of that party's lines to another. What a party can be paid now may still fall, if money that was already paid out has to be held.
 - They begin at a `Case` and end at a `Statement`, and don't cover running out of memory.
 
 ### What's checked or tested
 
 These are checked whenever a case is read or built: no amount is negative, the settlement is above 0, no name is blank, no rate is above 100%, and no reduced claim or disputed part is above its claim.
 
-The rest is only tested: which reason a refusal gives, who waits when the account is short, reading rates and JSON, the printed statement and the exit codes. The tests also compare random cases with a separate, plain model, read their printed figures back, and run the command on a case with 400,000 entries.
+The rest is only tested: which reason a refusal gives, who waits when the account is short, which of a party's lines are met first, reading rates and JSON, the printed statement and the exit codes. The tests also compare random cases with a separate, plain model, read their printed figures back, and run the command on a case with 400,000 entries.

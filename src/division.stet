@@ -70,7 +70,8 @@ pub spec fn Division.names(self, case: Case, party: Str) -> Bool {
 }
 
 pub spec fn Section.has_shares_of(self, other: Section) -> Bool {
-  @is_no_better_than(other) and other.is_no_better_than(self)
+  @lines.size == other.lines.size
+    and every at, line in @lines { line.share == other.lines[at].share }
 }
 
 pub fn Division.held(self) -> Money { @costs.held + @fee_claims.held + @repayment_claims.held }
@@ -153,6 +154,7 @@ fn cost_demand(cost: Cost) -> Demand {
   claim never panics
 
   Demand {
+    party: cost.payee,
     undisputed: Portion { fixed: cost.amount - cost.disputed },
     full: Portion { fixed: cost.amount },
   }
@@ -171,13 +173,14 @@ fn fee_demand(asked: FeeClaim) -> Demand {
     :disputed => Portion {}
   }
 
-  Demand { undisputed, full }
+  Demand { party: asked.lawyer, undisputed, full }
 }
 
 fn repayment_demand(asked: RepaymentClaim, settlement: Settlement) -> Demand {
   claim never panics
 
   Demand {
+    party: asked.claimant,
     undisputed: after_legal_costs(
       asked.still_claimed() - asked.disputed,
       asked.legal_costs,

@@ -10,8 +10,8 @@ type Whole = Int where it >= 1
 // A fixed amount, plus some parts of the fund.
 pub data Portion { fixed: Money = 0, parts: Parts = 0 }
 
-// What a party asks for in full, and how much of that nobody disputes.
-pub data Demand { undisputed: Portion, full: Portion } where full.covers(undisputed)
+// What a party asks for in full, and how much of that nobody disputes. A party may have several.
+pub data Demand { party: Text, undisputed: Portion, full: Portion } where full.covers(undisputed)
 
 // A fund has `whole` parts. It may grow if a disputed cost has been taken out of it.
 pub data Fund { amount: Money, whole: Whole = 1, may_grow: Bool = false }
@@ -50,9 +50,24 @@ pub spec fn Fund.reserved(self, demands: [Demand]) -> Int {
 // The whole cents that are left once an exact amount has been set aside.
 pub spec fn Fund.left(self, reserved: Int) -> Int { max(@exact_amount() - reserved, 0) / @whole }
 
-// What's left for a demand once all the others have been met in full, up to its undisputed part.
+pub spec fn Fund.reserved_for_others(self, demands: [Demand], party: Str) -> Int {
+  demands.sum(demand => if demand.party == party { 0 } else { @reserve(demand) })
+}
+
+// What's left for a party once all the other parties have been met in full.
+pub spec fn Fund.left_for(self, demands: [Demand], party: Str) -> Int {
+  @left(@reserved_for_others(demands, party))
+}
+
+pub spec fn Fund.undisputed_for(self, demands: [Demand], party: Str) -> Int {
+  demands.sum(demand => if demand.party == party { @rounded_down(demand.undisputed) } else { 0 })
+}
+
+// What's left for a party goes to the undisputed parts of its demands, in the order listed.
 pub spec fn Fund.certain_share(self, demands: [Demand], at: Int) -> Int {
-  min(@rounded_down(demands[at].undisputed), @left(@reserved(demands) - @reserve(demands[at])))
+  party = demands[at].party
+  unspent = max(@left_for(demands, party) - @undisputed_for(demands[..at], party), 0)
+  min(@rounded_down(demands[at].undisputed), unspent)
 }
 
 // Cents are counted in an i128 here, since nothing limits what may be asked of a fund.
@@ -90,11 +105,10 @@ fn Fund.left_after(self, reserve: Reserve) -> Money {
 }
 
 fn Fund.total_reserve(self, demands: [Demand]) -> Reserve {
-  require every demand in demands { demand.full.parts <= @whole }
+  proved require every demand in demands { demand.full.parts <= @whole }
   claim result.cents * @whole + @amount.units * result.parts == @reserved(demands)
-  claim every demand in demands {
-    @reserved_cents(demand) <= result.cents and @reserved_parts(demand) <= result.parts
-  }
+  claim result.cents == demands.sum(demand => @reserved_cents(demand))
+  claim result.parts == demands.sum(demand => @reserved_parts(demand))
 
   proof reserves_add_up(self, demands)
   Reserve {
@@ -103,8 +117,8 @@ fn Fund.total_reserve(self, demands: [Demand]) -> Reserve {
   }
 }
 
-// Gives each demand what it would get even if its own dispute failed, all the others succeeded and
-// it came last.
+// Gives each party what it would get even if its own disputes failed, all the other parties
+// succeeded and it came last.
 pub fn Fund.split(self, demands: [Demand]) -> Split {
   require every demand in demands { demand.full.parts <= @whole }
   claim never panics
@@ -126,25 +140,50 @@ pub fn Fund.split(self, demands: [Demand]) -> Split {
     result.held == 0
   }
 
-  reserved = @total_reserve(demands)
-  shares = demands.map(demand => @share_for(demand, reserved))
-  rest = @left_after(reserved)
+  shares = @certain_shares(demands)
+  rest = @left_after(@total_reserve(demands))
   proof shares_fit(self, demands, shares)
   proof whole_cents_are_reserved(self, demands)
   is_short = demands.sum(demand => @cents_in(demand.full)) > @amount.units
   Split { shares, rest, held: @amount - rest - shares.sum(), is_short }
 }
 
-fn Fund.share_for(self, demand: Demand, reserved: Reserve) -> Money {
-  require demand.full.parts <= @whole
-  proved require @reserved_cents(demand) <= reserved.cents
-  proved require @reserved_parts(demand) <= reserved.parts
-  claim result.units == min(
-    @rounded_down(demand.undisputed),
-    @left(reserved.cents * @whole + @amount.units * reserved.parts - @reserve(demand)),
-  )
+fn Fund.certain_shares(self, demands: [Demand]) -> List<Money> {
+  require every demand in demands { demand.full.parts <= @whole }
+  claim result.size == demands.size
+  claim every at, share in result { share.units == @certain_share(demands, at) }
 
-  own = @reserve_for(demand)
-  others = Reserve { cents: reserved.cents - own.cents, parts: reserved.parts - own.parts }
-  Money.units(Int(min(@cents_in(demand.undisputed), @left_after(others).units)))
+  var shares = List<Money>(), unspent = @left_by_party(demands)
+  for at, demand in demands {
+    invariant shares.size == at
+    invariant every done, share in shares { share.units == @certain_share(demands, done) }
+    invariant every later in demands { unspent.has(later.party) }
+    invariant every party, left in unspent {
+      left.units == max(@left_for(demands, party) - @undisputed_for(demands[..at], party), 0)
+    }
+
+    edit left = unspent.get(demand.party) else never
+    share = Money.units(Int(min(@cents_in(demand.undisputed), left.units)))
+    left -= share
+    shares.push(share)
+  }
+
+  shares
+}
+
+fn Fund.left_by_party(self, demands: [Demand]) -> Map<Text, Money> {
+  require every demand in demands { demand.full.parts <= @whole }
+  claim every demand in demands { result.has(demand.party) }
+  claim every party, left in result { left.units == @left_for(demands, party) }
+
+  all = @total_reserve(demands)
+  var left = Map<Text, Money>()
+  for party, own_demands in demands.group_by(demand => demand.party) {
+    own = @total_reserve(own_demands)
+    proof others_have_the_rest(self, demands, party, own_demands)
+    left[party] =
+      @left_after(Reserve { cents: all.cents - own.cents, parts: all.parts - own.parts })
+  }
+
+  left
 }

@@ -1,39 +1,45 @@
-fn fixed(full: Money, disputed: Money = 0) -> Demand {
-  Demand { undisputed: Portion { fixed: full - disputed }, full: Portion { fixed: full } }
+fn fixed(party: Str, full: Money, disputed: Money = 0) -> Demand {
+  Demand { party, undisputed: Portion { fixed: full - disputed }, full: Portion { fixed: full } }
 }
 
-fn thirds(parts: Parts) -> Demand {
-  Demand { undisputed: Portion { parts }, full: Portion { parts } }
+fn thirds(party: Str, parts: Parts) -> Demand {
+  Demand { party, undisputed: Portion { parts }, full: Portion { parts } }
 }
 
 const hundred = Fund { amount: 100, whole: 3 }
 
 test "demands that fit are met, and the rest is left" {
   expect hundred.split([]) == Split { shares: [], rest: 100, held: 0, is_short: false }
-  expect hundred.split([fixed(20), thirds(1)])
+  expect hundred.split([fixed("A", 20), thirds("B", 1)])
     == Split { shares: [20, 33.33], rest: 46.67, held: 0, is_short: false }
-  expect hundred.split([fixed(60), fixed(40)])
+  expect hundred.split([fixed("A", 60), fixed("B", 40)])
     == Split { shares: [60, 40], rest: 0, held: 0, is_short: false }
 }
 
 test "the disputed part of a demand is held" {
-  expect hundred.split([fixed(50, disputed: 20)])
+  expect hundred.split([fixed("A", 50, disputed: 20)])
     == Split { shares: [30], rest: 50, held: 20, is_short: false }
 }
 
 test "a lone demand for too much takes the fund" {
-  expect hundred.split([fixed(150)]) == Split { shares: [100], rest: 0, held: 0, is_short: true }
+  expect hundred.split([fixed("A", 150)])
+    == Split { shares: [100], rest: 0, held: 0, is_short: true }
 }
 
-test "money that two demands compete for is held" {
-  expect hundred.split([fixed(80), fixed(50)])
+test "money that two parties compete for is held" {
+  expect hundred.split([fixed("A", 80), fixed("B", 50)])
     == Split { shares: [50, 20], rest: 0, held: 30, is_short: true }
-  expect hundred.split([fixed(80), fixed(50, disputed: 50)])
+  expect hundred.split([fixed("A", 80), fixed("B", 50, disputed: 50)])
     == Split { shares: [50, 0], rest: 0, held: 50, is_short: true }
 }
 
+test "what the others leave for a party goes to its demands in order" {
+  expect hundred.split([fixed("A", 50, disputed: 10), fixed("B", 30), fixed("A", 60)])
+    == Split { shares: [40, 0, 30], rest: 0, held: 30, is_short: true }
+}
+
 fn rest_after_two_thirds(amount: Money, may_grow: Bool) -> Money {
-  Fund { amount, whole: 3, may_grow }.split([thirds(1), thirds(1)]).rest
+  Fund { amount, whole: 3, may_grow }.split([thirds("A", 1), thirds("B", 1)]).rest
 }
 
 // The rest of a fund that may grow never falls as it does, or once it has stopped.

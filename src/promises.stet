@@ -18,7 +18,6 @@ pub proof fn disputed_money_is_in_no_share(case: Case, ended: Case) {
 
 // The same goes for the share in each party's account.
 pub proof fn no_account_falls(case: Case, ended: Case) {
-  require has_parties_of(ended, case)
   claim if redivide(case) returns now and redivide(ended) returns later {
     if division.can_become(case, ended, later.division.fee) {
       every before in now.accounts {
@@ -28,13 +27,6 @@ pub proof fn no_account_falls(case: Case, ended: Case) {
   }
 
   disputed_money_is_in_no_share(case, ended)
-  if redivide(case) returns now and redivide(ended) returns later {
-    if division.can_become(case, ended, later.division.fee) {
-      total_never_falls(now.division.costs, later.division.costs)
-      total_never_falls(now.division.fee_claims, later.division.fee_claims)
-      total_never_falls(now.division.repayment_claims, later.division.repayment_claims)
-    }
-  }
 }
 
 // Whatever other lawyers ask for, the fee and every share outside it stay the same.
@@ -148,6 +140,15 @@ pub proof fn nobody_competes_with_itself(case: Case, party: Text) {
       and is_met_if_alone(party, terms.lawyer_asks(case, fee), fee, divided.fee_claims)
       and is_met_if_alone(party, terms.claimant_asks(case, net), net, divided.repayment_claims)
   }
+
+  if redivide(case) returns statement {
+    spec divided = statement.division
+    spec fee = divided.fee.units
+    spec net = divided.net_recovery.units
+    lone_party_is_met(party, terms.cost_asks(case), case.settlement.units, divided.costs)
+    lone_party_is_met(party, terms.lawyer_asks(case, fee), fee, divided.fee_claims)
+    lone_party_is_met(party, terms.claimant_asks(case, net), net, divided.repayment_claims)
+  }
 }
 
 // Nothing is held unless something is disputed or there isn't enough for all who ask.
@@ -190,25 +191,23 @@ pub proof fn nothing_is_held_without_a_reason(case: Case) {
 
 // The rest of this file has the terms and lemmas that those use.
 
-spec fn has_parties_of(later: Case, case: Case) -> Bool {
-  later.client == case.client
-    and later.firm == case.firm
-    and (every at, cost in case.costs { later.costs.get(at)?.payee == cost.payee })
-    and (every at, asked in case.fee_claims { later.fee_claims.get(at)?.lawyer == asked.lawyer })
-    and (every at, asked in case.repayment_claims {
-      later.repayment_claims.get(at)?.claimant == asked.claimant
-    })
-}
-
-proof fn total_never_falls(now: Section, later: Section) {
-  require now.is_no_better_than(later)
-  require every at, line in now.lines { later.lines[at].party == line.party }
-  claim every party: Text { now.cents_for(party) <= later.cents_for(party) }
-}
-
 spec fn is_met_if_alone(party: Str, asks: [Ask], available: Int, section: Section) -> Bool {
   (any ask in asks { ask.party != party })
     or section.cents_for(party) == min(asks.sum(ask => ask.undisputed), available)
+}
+
+proof fn lone_party_is_met(party: Text, asks: [Ask], available: Int, section: Section) {
+  require available >= 0
+  require every name: Text {
+    terms.is_share_of(name, asks, available, section.cents_for(name))
+  }
+
+  claim is_met_if_alone(party, asks, available, section)
+
+  if asks.all(ask => ask.party == party) {
+    prove terms.asked_by_others(asks, party) == 0 and terms.margin_of_others(asks, party) == 0
+    prove terms.undisputed_for(asks, party) == asks.sum(ask => ask.undisputed)
+  }
 }
 
 spec fn all_are_met_if_enough(asks: [Ask], available: Int, section: Section) -> Bool {

@@ -130,12 +130,18 @@ test "the fee follows the stage that was reached" {
 test "the largest amounts don't overflow" {
   most: Money = 92_233_720_368_547_758.07
   var case = Case { ..plain_case(), settlement: most, payments: entries([("Client", most)]) }
-  for _ in 0..3 {
-    case.repayment_claims.push(insurer(most, each(:not_shared, :pro_rata)))
+  for claimant in ["A", "B", "C"] {
+    asked = insurer(most, each(:not_shared, :pro_rata))
+    case.repayment_claims.push(RepaymentClaim { ..asked, claimant })
     case.fee_claims.push(FeeClaim { lawyer: "Former", share: :amount(most), status: :disputed })
   }
 
   expect totals(redivide(case)) == (most, 5000, most - 5000, most)
+
+  // If all three claims are one party's, only the fee is held.
+  for edit asked in case.repayment_claims { asked.claimant = "A" }
+  fee: Money = 36_893_488_147_419_103.22
+  expect totals(redivide(case)) == (most, most - fee, fee, most)
 }
 
 const cases_per_seed = 50

@@ -34,3 +34,9 @@ sed -e 's/"amount": 10}/"amount": 10, "disputed": 1}/g' -e 's/"amount": 10,/"amo
 grep -q '^Client  *3,999,999.99 ' out
 grep -q '^Less to recover  *201,000.00$' out
 grep -q '^Must stay held  *601,000.00$' out
+
+# Now one insurer has all the claims, and they come to more than the 5,000,000 that's left for them.
+sed -e 's/Insurer [0-9]*/Insurer/g' -e 's/"amount": 20,/"amount": 200,/g' case.json > lone.json
+"$PROGRAM" lone.json > out
+grep -q '^Insurer  *5,000,000.00 ' out
+grep -q '^Must stay held  *500,000.00$' out

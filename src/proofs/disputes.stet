@@ -4,7 +4,9 @@ part of division
 // Says that `later` is the same case once any of its disputes have narrowed, or have been won, lost
 // or compromised. The others may still be open. `fee` is the later fee.
 pub spec fn can_become(case: Case, later: Case, fee: Money) -> Bool {
-  later.settlement == case.settlement
+  later.client == case.client
+    and later.firm == case.firm
+    and later.settlement == case.settlement
     and later.settled_on == case.settled_on
     and later.agreement == case.agreement
     and later.milestones == case.milestones
@@ -21,12 +23,14 @@ pub spec fn can_become(case: Case, later: Case, fee: Money) -> Bool {
 }
 
 spec fn cost_can_become(cost: Cost, later: Cost) -> Bool {
-  later.amount <= cost.amount and later.amount - later.disputed >= cost.amount - cost.disputed
+  later.payee == cost.payee
+    and later.amount <= cost.amount
+    and later.amount - later.disputed >= cost.amount - cost.disputed
 }
 
 // A lawyer who asked for a percentage may settle for an amount, or the other way around.
 spec fn fee_claim_can_become(asked: FeeClaim, later: FeeClaim, fee: Money) -> Bool {
-  match asked.status {
+  later.lawyer == asked.lawyer and match asked.status {
     :agreed => later.status == :agreed and later.share == asked.share
     :disputed => exact_worth(later.share, fee) <= exact_worth(asked.share, fee)
   }
@@ -42,14 +46,16 @@ spec fn exact_worth(share: FeeShare, fee: Money) -> Int {
 spec fn repayment_can_become(asked: RepaymentClaim, later: RepaymentClaim) -> Bool {
   most = asked.reduced_to else asked.amount
   later_most = later.reduced_to else later.amount
-  later.legal_costs == asked.legal_costs
+  later.claimant == asked.claimant
+    and later.legal_costs == asked.legal_costs
     and later_most <= most
     and later_most - later.disputed >= most - asked.disputed
 }
 
+// This compares each party's total. If the money is short, winning a dispute may move some of it
+// from one of the party's lines to another.
 pub spec fn Section.is_no_better_than(self, later: Section) -> Bool {
-  @lines.size == later.lines.size
-    and every at, line in @lines { line.share <= later.lines[at].share }
+  every party: Text { @cents_for(party) <= later.cents_for(party) }
 }
 
 pub spec fn Division.is_no_better_than(self, later: Division) -> Bool {
@@ -83,7 +89,32 @@ spec fn Section.is_split_of(self, fund: Fund, demands: [Demand], rest: Int) -> B
     and @held.units == fund.amount.units - rest - @shared_cents()
     and @is_short == (demands.sum(demand => fund.rounded_down(demand.full)) > fund.amount.units)
     and @lines.size == demands.size
-    and every at, line in @lines { line.share.units == fund.certain_share(demands, at) }
+    and every at, line in @lines {
+      line.party == demands[at].party and line.share.units == fund.certain_share(demands, at)
+    }
+}
+
+proof fn totals_are_certain(section: Section, fund: Fund, demands: [Demand], rest: Int) {
+  require section.is_split_of(fund, demands, rest)
+
+  about section.is_split_of(fund, demands, rest)
+  claim every party: Text {
+    section.cents_for(party) == fund.certain_total(demands, party)
+  } by {
+    first_lines_add_up(section.lines, fund, demands, party, demands.size)
+  }
+}
+
+proof fn first_lines_add_up(lines: [Line], fund: Fund, demands: [Demand], party: Str, count: Int) {
+  require lines.size == demands.size, 0 <= count <= lines.size
+  require every at, line in lines {
+    line.party == demands[at].party and line.share.units == fund.certain_share(demands, at)
+  }
+
+  claim lines[..count].sum(line => if line.party == party { line.share.units } else { 0 })
+    == min(fund.undisputed_for(demands[..count], party), fund.left_for(demands, party))
+
+  if count > 0 { first_lines_add_up(lines, fund, demands, party, count - 1) }
 }
 
 spec fn fee_from(case: Case, rate: Rate, after_costs: Int) -> Int {

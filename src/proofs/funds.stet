@@ -1,13 +1,19 @@
 // The proof that a split promises nobody more than they get as the disputes end.
 part of funds
 
+// A party's shares come to this.
+pub spec fn Fund.certain_total(self, demands: [Demand], party: Str) -> Int {
+  min(@undisputed_for(demands, party), @left_for(demands, party))
+}
+
 pub spec fn Fund.can_become(self, later: Fund) -> Bool {
   later.whole == @whole and if @may_grow { later.amount >= @amount } else { later == self }
 }
 
 // Says that, of this fund, the later demand asks for no more and has no less that's undisputed.
 pub spec fn Fund.is_narrowed(self, demand: Demand, later: Demand) -> Bool {
-  @exact(later.full) <= @exact(demand.full)
+  later.party == demand.party
+    and @exact(later.full) <= @exact(demand.full)
     and @exact(later.undisputed) >= @exact(demand.undisputed)
 }
 
@@ -17,8 +23,8 @@ pub proof fn shares_never_fall(fund: Fund, demands: [Demand], later: Fund, ended
   require fund.can_become(later), ended.size == demands.size
   require every at, demand in demands { later.is_narrowed(demand, ended[at]) }
   claim later.left(later.reserved(ended)) >= fund.left(fund.reserved(demands))
-  claim every at in 0..demands.size {
-    later.certain_share(ended, at) >= fund.certain_share(demands, at)
+  claim every party: Text {
+    later.certain_total(ended, party) >= fund.certain_total(demands, party)
   }
 
   prove every at, demand in demands { slack(fund, demand, later, ended[at]) >= 0 } by {
@@ -28,15 +34,22 @@ pub proof fn shares_never_fall(fund: Fund, demands: [Demand], later: Fund, ended
   slack_adds_up(fund, demands, later, ended)
   remainder_never_falls(fund, fund.reserved(demands), later, later.reserved(ended))
   prove every at, demand in demands {
-    later.certain_share(ended, at) >= fund.certain_share(demands, at)
+    later.rounded_down(ended[at].undisputed) >= fund.rounded_down(demand.undisputed)
   } by {
+    worth_never_falls(fund, demand.undisputed, later, ended[at].undisputed)
+  }
+
+  prove every party: Text {
+    later.certain_total(ended, party) >= fund.certain_total(demands, party)
+  } by {
+    slack_of_others_adds_up(fund, demands, later, ended, party)
     remainder_never_falls(
       fund,
-      fund.reserved(demands) - fund.reserve(demand),
+      fund.reserved_for_others(demands, party),
       later,
-      later.reserved(ended) - later.reserve(ended[at]),
+      later.reserved_for_others(ended, party),
     )
-    worth_never_falls(fund, demand.undisputed, later, ended[at].undisputed)
+    prove later.undisputed_for(ended, party) >= fund.undisputed_for(demands, party)
   }
 }
 
@@ -64,14 +77,36 @@ proof fn worth_never_falls(fund: Fund, portion: Portion, later: Fund, larger: Po
 proof fn slack_adds_up(fund: Fund, demands: [Demand], later: Fund, ended: [Demand]) {
   require ended.size == demands.size
   require every at, demand in demands { slack(fund, demand, later, ended[at]) >= 0 }
-
-  spec total =
-    later.amount.units * fund.reserved(demands) - fund.amount.units * later.reserved(ended)
-  claim total >= 0
-  claim every at, demand in demands { total >= slack(fund, demand, later, ended[at]) }
+  claim fund.amount.units * later.reserved(ended) <= later.amount.units * fund.reserved(demands)
 
   if demands.size > 0 {
     slack_adds_up(fund, demands[..demands.size - 1], later, ended[..ended.size - 1])
+  }
+}
+
+proof fn slack_of_others_adds_up(
+  fund: Fund,
+  demands: [Demand],
+  later: Fund,
+  ended: [Demand],
+  party: Str,
+) {
+  require ended.size == demands.size
+  require every at, demand in demands {
+    ended[at].party == demand.party and slack(fund, demand, later, ended[at]) >= 0
+  }
+
+  claim fund.amount.units * later.reserved_for_others(ended, party)
+    <= later.amount.units * fund.reserved_for_others(demands, party)
+
+  if demands.size > 0 {
+    slack_of_others_adds_up(
+      fund,
+      demands[..demands.size - 1],
+      later,
+      ended[..ended.size - 1],
+      party,
+    )
   }
 }
 
@@ -116,12 +151,80 @@ proof fn reserves_add_up(fund: Fund, demands: [Demand]) {
   if demands.size > 0 { reserves_add_up(fund, demands[..demands.size - 1]) }
 }
 
+proof fn others_have_the_rest(fund: Fund, demands: [Demand], party: Str, own: [Demand]) {
+  require identical(own, demands.filter(demand => demand.party == party))
+  claim fund.reserved_for_others(demands, party) == fund.reserved(demands) - fund.reserved(own)
+  claim own.sum(demand => fund.reserved_cents(demand))
+    <= demands.sum(demand => fund.reserved_cents(demand))
+  claim own.sum(demand => fund.reserved_parts(demand))
+    <= demands.sum(demand => fund.reserved_parts(demand))
+}
+
+// A demand has at least what it would if all the other demands were other parties'.
+pub proof fn share_is_at_least_what_all_leave(fund: Fund, demands: [Demand], at: Int) {
+  require 0 <= at < demands.size
+  claim fund.certain_share(demands, at) >= min(
+    fund.rounded_down(demands[at].undisputed),
+    fund.left(fund.reserved(demands) - fund.reserve(demands[at])),
+  )
+
+  spec party = demands[at].party
+  spec earlier = fund.undisputed_for(demands[..at], party)
+  earlier_demands_are_reserved(fund, demands, at)
+  left_falls_by_cents(
+    fund,
+    fund.reserved_for_others(demands, party),
+    earlier,
+    fund.reserved(demands) - fund.reserve(demands[at]),
+  )
+}
+
+proof fn left_falls_by_cents(fund: Fund, reserved: Int, cents: Int, more: Int) {
+  require cents >= 0, reserved + cents * fund.whole <= more
+  claim fund.left(more) <= max(fund.left(reserved) - cents, 0)
+}
+
+proof fn earlier_demands_are_reserved(fund: Fund, demands: [Demand], at: Int) {
+  require 0 <= at < demands.size
+
+  spec party = demands[at].party
+  claim fund.reserved_for_others(demands, party)
+      + fund.undisputed_for(demands[..at], party) * fund.whole
+    <= fund.reserved(demands) - fund.reserve(demands[at])
+
+  if at < demands.size - 1 {
+    earlier_demands_are_reserved(fund, demands[..demands.size - 1], at)
+  } else {
+    undisputed_is_reserved(fund, demands[..at], party)
+  }
+}
+
+spec fn Fund.undisputed(self, demands: [Demand]) -> Int {
+  demands.sum(demand => @rounded_down(demand.undisputed))
+}
+
+proof fn undisputed_is_reserved(fund: Fund, demands: [Demand], party: Str) {
+  spec own = fund.undisputed_for(demands, party)
+  spec others = fund.reserved_for_others(demands, party)
+  claim own * fund.whole <= fund.reserved(demands) - others
+  claim (fund.undisputed(demands) - own) * fund.whole <= others
+
+  if demands.size > 0 {
+    reserve_covers_undisputed(fund, demands[demands.size - 1])
+    undisputed_is_reserved(fund, demands[..demands.size - 1], party)
+  }
+}
+
+proof fn reserve_covers_undisputed(fund: Fund, demand: Demand) {
+  claim fund.rounded_down(demand.undisputed) * fund.whole <= fund.reserve(demand)
+}
+
 // A fund that can't grow is divided in whole cents.
 proof fn whole_cents_are_reserved(fund: Fund, demands: [Demand]) {
   spec asked = demands.sum(demand => fund.rounded_down(demand.full))
   claim fund.may_grow or fund.left(fund.reserved(demands)) == max(fund.amount.units - asked, 0)
   claim fund.may_grow or every at, demand in demands {
-    fund.certain_share(demands, at) == min(
+    fund.certain_share(demands, at) >= min(
       fund.rounded_down(demand.undisputed),
       max(fund.amount.units - asked + fund.rounded_down(demand.full), 0),
     )
@@ -137,6 +240,15 @@ proof fn whole_cents_are_reserved(fund: Fund, demands: [Demand]) {
     } by {
       left_after_cents(fund, asked - fund.rounded_down(demand.full))
     }
+
+    prove every at, demand in demands {
+      fund.certain_share(demands, at) >= min(
+        fund.rounded_down(demand.undisputed),
+        fund.left(fund.reserved(demands) - fund.reserve(demand)),
+      )
+    } by {
+      share_is_at_least_what_all_leave(fund, demands, at)
+    }
   }
 }
 
@@ -150,21 +262,27 @@ proof fn shares_fit(fund: Fund, demands: [Demand], shares: [Money]) {
   require every at, share in shares { share.units == fund.certain_share(demands, at) }
   claim shares.sum(share => share.units) + fund.left(fund.reserved(demands)) <= fund.amount.units
 
-  // If the fund is short, each share is its reserve less the whole shortage, at the most.
-  spec shortage = max(fund.reserved(demands) - fund.exact_amount(), 0)
-  cut_shares_add_up(fund, demands, shares, shortage)
+  first_shares_fit(fund, demands, shares, demands.size)
+  undisputed_is_reserved(fund, demands, "")
+  left_falls_by_cents(fund, 0, fund.undisputed(demands), fund.reserved(demands))
+  left_after_cents(fund, 0)
 }
 
-proof fn cut_shares_add_up(fund: Fund, demands: [Demand], shares: [Money], shortage: Int) {
-  require shares.size == demands.size, shortage >= 0
-  require every at, share in shares {
-    share.units * fund.whole <= max(fund.reserve(demands[at]) - shortage, 0)
-  }
+// A share above 0 leaves enough for the undisputed part of every demand before it.
+proof fn first_shares_fit(fund: Fund, demands: [Demand], shares: [Money], count: Int) {
+  require shares.size == demands.size, 0 <= count <= demands.size
+  require every at, share in shares { share.units == fund.certain_share(demands, at) }
+  claim shares[..count].sum(share => share.units)
+    <= min(fund.undisputed(demands[..count]), fund.amount.units)
 
-  claim fund.reserved(demands) >= 0
-  claim shares.sum(share => share.units) * fund.whole <= max(fund.reserved(demands) - shortage, 0)
-
-  if demands.size > 0 {
-    cut_shares_add_up(fund, demands[..demands.size - 1], shares[..shares.size - 1], shortage)
+  if count > 0 {
+    spec at = count - 1
+    spec party = demands[at].party
+    spec others = fund.undisputed(demands[..at]) - fund.undisputed_for(demands[..at], party)
+    first_shares_fit(fund, demands, shares, at)
+    undisputed_is_reserved(fund, demands[..at], party)
+    prove fund.reserved_for_others(demands[..at], party) <= fund.reserved_for_others(demands, party)
+    left_falls_by_cents(fund, 0, others, fund.reserved_for_others(demands, party))
+    left_after_cents(fund, 0)
   }
 }

@@ -3,7 +3,8 @@ part of division
 
 // Says that a demand on this fund is what the terms let the party ask for.
 spec fn stands_for(fund: Fund, demand: Demand, ask: Ask) -> Bool {
-  ask.undisputed == fund.rounded_down(demand.undisputed)
+  ask.party == demand.party
+    and ask.undisputed == fund.rounded_down(demand.undisputed)
     and ask.full == fund.rounded_down(demand.full)
     and ask.full * fund.whole <= fund.reserve(demand) <= (ask.full + ask.margin) * fund.whole
     and ask.margin >= 0
@@ -95,16 +96,42 @@ proof fn asks_are_met(fund: Fund, demands: [Demand], asks: [Ask], section: Secti
   reserves_are_near_asks(fund, demands, asks)
   left_is_between(fund, fund.reserved(demands), asked, asked + margin)
   prove every at, ask in asks {
-    max(fund.amount.units - asked + ask.full - margin, 0)
-      <= fund.left(fund.reserved(demands) - fund.reserve(demands[at]))
-      <= max(fund.amount.units - asked + ask.full, 0)
+    min(ask.undisputed, max(fund.amount.units - asked + ask.full - margin, 0))
+      <= fund.certain_share(demands, at)
   } by {
+    funds.share_is_at_least_what_all_leave(fund, demands, at)
     left_is_between(
       fund,
       fund.reserved(demands) - fund.reserve(demands[at]),
       asked - ask.full,
       asked - ask.full + margin,
     )
+  }
+
+  totals_are_certain(section, fund, demands, rest)
+  prove every party: Text {
+    terms.is_share_of(party, asks, fund.amount.units, fund.certain_total(demands, party))
+  } by {
+    others_are_near_asks(fund, demands, asks, party)
+    left_is_between(
+      fund,
+      fund.reserved_for_others(demands, party),
+      terms.asked_by_others(asks, party),
+      terms.asked_by_others(asks, party) + terms.margin_of_others(asks, party),
+    )
+  }
+}
+
+proof fn others_are_near_asks(fund: Fund, demands: [Demand], asks: [Ask], party: Str) {
+  require asks.size == demands.size, every at, ask in asks { stands_for(fund, demands[at], ask) }
+
+  spec excess =
+    fund.reserved_for_others(demands, party) - terms.asked_by_others(asks, party) * fund.whole
+  claim fund.undisputed_for(demands, party) == terms.undisputed_for(asks, party)
+  claim 0 <= excess <= terms.margin_of_others(asks, party) * fund.whole
+
+  if asks.size > 0 {
+    others_are_near_asks(fund, demands[..demands.size - 1], asks[..asks.size - 1], party)
   }
 }
 
