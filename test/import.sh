@@ -1,0 +1,31 @@
+#!/bin/sh
+# Adds the library to another project, as README.md says to, and calls it from there.
+set -eu
+
+library=$(cd "$(dirname "$0")/.." && pwd)
+stet new caller tool empty > /dev/null
+cd caller
+stet add "$library" firm/redivide
+
+cp "$library/examples/reduced-claim.json" src/case.json
+cat > src/main.stet <<'END'
+import json
+import firm/redivide { Case, Entry, FeeClaim, PaymentProblem, redivide }
+
+const example: Str = embed "case.json"
+
+fn main() {
+  var case = json.decode_strict<Case>(example)
+  case.fee_claims.push(FeeClaim { lawyer: "M. Osei", share: :amount(1000), status: :disputed })
+  Console.print("{redivide(case).held}")
+
+  case.payments.push(Entry { party: "Nobody", amount: 1 })
+  _ = redivide(case) catch PaymentProblem(problem) { Console.print("{problem}") }
+}
+END
+
+stet run src/main.stet > out
+diff - out <<'END'
+12200.00
+a payment or refund names "Nobody", who isn't a party to the case
+END
