@@ -21,12 +21,10 @@ The command exits with 1 if the case is refused, 2 for a bad option or a file th
 
 ## The library
 
-`redivide`, in src/statements.stet, takes a `Case` and returns a `Statement`. It keeps nothing between calls, so to revise a statement, change the case and call it again. From a module in src/:
+`redivide` takes a `Case` and returns a `Statement`. It keeps nothing between calls, so to revise a statement, change the case and call it again. In your own project, run `stet add DIR firm/redivide`, where DIR is this folder. [redivide.stet](redivide.stet) lists what you can then import:
 
 ```stet
-import ./cases { Case, FeeClaim }
-import ./money { Money }
-import ./statements { redivide }
+import firm/redivide { Case, FeeClaim, Money, redivide }
 
 pub fn held_if_a_lawyer_asks_for(take case: Case, amount: Money) -> Money {
   case.fee_claims.push(FeeClaim { lawyer: "M. Osei", share: :amount(amount), status: :disputed })
@@ -88,4 +86,4 @@ The claims are on `redivide` and `divide`, and in src/promises.stet. They take w
 
 These are checked whenever a case is read or built: no amount is negative, the settlement is above 0, no name is blank, no rate is above 100%, and no reduced claim or disputed part is above its claim.
 
-The rest is only tested: which reason a refusal gives, who waits when the account is short, which of a party's lines are met first, reading rates and JSON, the printed statement and the exit codes. The tests also compare random cases with a separate, plain model, read their printed figures back, and run the command on a case with 400,000 entries.
+The rest is only tested: which reason a refusal gives, who waits when the account is short, which of a party's lines are met first, reading rates and JSON, the printed statement and the exit codes. The tests also compare random cases with a separate, plain model, read their printed figures back, call the library from another project, and run the command on cases with 400,000 entries.

@@ -54,7 +54,7 @@ pub spec fn Agreement.has_one_rate_for(self, stage: Stage) -> Bool {
 }
 
 // Returns the latest tier that has begun by this stage.
-pub fn Agreement.tier_for(self, stage: Stage) -> Tier {
+pub fn Agreement.tier_for(self, stage: Stage) -> Tier fails TierProblem {
   claim succeeds == @has_one_rate_for(stage)
   claim if succeeds { @tiers.has(result) and Int(result.stage) <= Int(stage) }
   claim if succeeds {
