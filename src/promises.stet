@@ -203,11 +203,6 @@ proof fn lone_party_is_met(party: Text, asks: [Ask], available: Int, section: Se
   }
 
   claim is_met_if_alone(party, asks, available, section)
-
-  if asks.all(ask => ask.party == party) {
-    prove terms.asked_by_others(asks, party) == 0 and terms.margin_of_others(asks, party) == 0
-    prove terms.undisputed_for(asks, party) == asks.sum(ask => ask.undisputed)
-  }
 }
 
 spec fn all_are_met_if_enough(asks: [Ask], available: Int, section: Section) -> Bool {

@@ -49,7 +49,6 @@ pub proof fn shares_never_fall(fund: Fund, demands: [Demand], later: Fund, ended
       later,
       later.reserved_for_others(ended, party),
     )
-    prove later.undisputed_for(ended, party) >= fund.undisputed_for(demands, party)
   }
 }
 
@@ -263,9 +262,9 @@ proof fn shares_fit(fund: Fund, demands: [Demand], shares: [Money]) {
   claim shares.sum(share => share.units) + fund.left(fund.reserved(demands)) <= fund.amount.units
 
   first_shares_fit(fund, demands, shares, demands.size)
+
+  // The rest leaves room for all that's undisputed. Any party's name will do to show that.
   undisputed_is_reserved(fund, demands, "")
-  left_falls_by_cents(fund, 0, fund.undisputed(demands), fund.reserved(demands))
-  left_after_cents(fund, 0)
 }
 
 // A share above 0 leaves enough for the undisputed part of every demand before it.

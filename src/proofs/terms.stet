@@ -94,6 +94,8 @@ proof fn asks_are_met(fund: Fund, demands: [Demand], asks: [Ask], section: Secti
   spec asked = asks.sum(ask => ask.full)
   spec margin = asks.sum(ask => ask.margin)
   reserves_are_near_asks(fund, demands, asks)
+
+  // The rest, each line and each party are bounded in turn.
   left_is_between(fund, fund.reserved(demands), asked, asked + margin)
   prove every at, ask in asks {
     min(ask.undisputed, max(fund.amount.units - asked + ask.full - margin, 0))
@@ -108,17 +110,10 @@ proof fn asks_are_met(fund: Fund, demands: [Demand], asks: [Ask], section: Secti
     )
   }
 
-  totals_are_certain(section, fund, demands, rest)
   prove every party: Text {
     terms.is_share_of(party, asks, fund.amount.units, fund.certain_total(demands, party))
   } by {
     others_are_near_asks(fund, demands, asks, party)
-    left_is_between(
-      fund,
-      fund.reserved_for_others(demands, party),
-      terms.asked_by_others(asks, party),
-      terms.asked_by_others(asks, party) + terms.margin_of_others(asks, party),
-    )
   }
 }
 
