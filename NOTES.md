@@ -3,10 +3,12 @@
 ## Open questions
 SPEC.md is a brief, so these were decided here. The owner should confirm them.
 
-1. **Who waits when the account is short?** If a party was paid money that is now disputed or isn't theirs, the account can't cover both the hold and all that's payable. The hold is covered first, so an undisputed payment, even the client's, may wait until the overpayment comes back. A firm that has taken its whole fee before a former lawyer asks for part of it is such a case. The alternative, paying first, would release money that must stay held.
-2. **Who comes first when claims exceed the money?** Priority is a matter of law, and the library doesn't guess it. Each party gets only what would be theirs even if they came last. The rest is held until reduced claims are entered. The same goes for costs above the settlement, and for lawyers who together ask for more than the fee.
+1. **Who waits when the account is short?** If a party was paid money that is now disputed or isn't theirs, the account can't cover both the hold and all that's payable. The hold is covered first, so an undisputed payment, even the client's, may wait until the overpayment comes back. A firm that has taken its whole fee before a former lawyer asks for part of it is such a case: if 10,000 of the fee is disputed, 10,000 of the client's money waits, though the client could be paid in full once the dispute ended either way. The alternative is to pay the client, and show the hold as short until the firm puts the money back.
+2. **Who comes first when claims exceed the money?** Priority is a matter of law, and the library doesn't guess it. Each party gets only what would be theirs even if they came last. The rest is held until reduced claims are entered. The same goes for costs above the settlement, and for lawyers who together ask for more than the fee, so a disputed claim to the whole fee also holds another lawyer's agreed share.
 3. **Do costs and the fee come before repayment claims?** Here they do: costs, the fee, repayment claims, and then the client. The client is guaranteed no minimum, and no state's cap on fees or liens is applied.
 4. **Can the client dispute the fee itself?** Not here. Costs, repayment claims and other lawyers' shares can be disputed.
+5. **Are names that look alike one party?** Not here. Claims from "Mercy Hospital" and "Mercy Hospital ", with a space at the end, get two accounts that print alike. If both were paid under one name, the statement says to recover from that one and pay the other. The alternative is to refuse a case whose names differ only in spaces or capitals.
+6. **May pro rata claims together bear more than all the legal costs?** Here they may, if together they exceed the settlement, since each is worked out by itself. Two claims of 80,000 on a settlement of 100,000 each bear 36,000 of 45,000. The alternative is to scale them down, which would leave larger claims competing for the same money.
 
 ## Rules that must always hold
 1. Every cent is accounted for: paid, payable and held amounts, less anything to be recovered, equal the settlement exactly.

@@ -73,7 +73,7 @@ NOTES.md has the finer rules, and the decisions that the owner should confirm.
 - Whether a dispute is won, lost, compromised or only narrowed, and whichever others stay open, nobody's share turns out smaller than the statement said. A lawyer who asked for a percentage may settle for an amount, or the other way around.
 - Whatever other lawyers ask for, the fee and the shares for the client, the claimants and the costs stay the same. The lawyers' shares and what's held for them add up to the fee.
 
-The claims are on `redivide` and `divide`, and in src/promises.stet. They take what a party is due from src/terms.stet, which calls none of the code that it judges.
+The claims are on `redivide` in src/statements.stet, on `divide`, and in src/promises.stet. They take what a party is due from src/terms.stet, which calls none of the code that it judges.
 
 ### Where the proofs stop
 
