@@ -30,5 +30,6 @@
 - A case is refused if its client and its firm have the same name.
 - In comparing names, capitals and white space are Unicode's, so "ß" matches "SS" and "ss", and a no-break space matches a space. Turkish "ı" doesn't match "I". A zero-width character, or an accent that's typed as a separate character, is another spelling.
 - A case is refused if it has an unknown field, a party has paid back more than it was paid, or the agreement has no rate for the stage reached or two for one stage.
+- A statement that was saved as JSON without `hold_short` reads back with 0 there, even if its hold was short. Redo it from its case to get the figure.
 - A rate has up to four decimal places, or a fraction that can be held exactly, such as 1/3, 1/6 or 1/8. Others are refused rather than rounded.
 - An amount, and the total of the payments, can be up to 92,233,720,368,547,758.07.

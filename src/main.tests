@@ -42,7 +42,15 @@ test "the statement can be written as JSON" with scenarios {
     expect (statement.paid, statement.payable, statement.held, statement.to_recover)
       == (106_800, 39_500, 11_200, 7500)
     expect result.stdout.contains(`"rate": "33 1/3%"`)
+    expect result.stdout.contains(`"hold_short": 0.00`)
   })
+}
+
+test "a statement that was saved without hold_short can still be read" {
+  statement = statements.redivide(json.decode_strict<Case>(example))
+  saved = json.encode(statement).replace(`,"hold_short":0.00`, "")
+  expect not saved.contains("hold_short")
+  expect json.decode_strict<statements.Statement>(saved) == statement
 }
 
 // Changes one piece of the example, and returns the message that it's refused with.

@@ -25,6 +25,9 @@ pub data Statement {
   to_recover: Money,
   balance: Amount,  // what's still in the account, which is negative if it's overdrawn
   pay_now: Money,   // what can be paid without touching what must stay held
+  // What the account lacks of the hold once `pay_now` has been paid. The default lets a statement
+  // that was saved without this figure be read.
+  hold_short: Money = 0,
 }
 
 pub Statement is Json
@@ -65,6 +68,12 @@ pub fn redivide(case: Case) -> Statement {
     result.balance.units == case.settlement.units - cents_in(case.payments) + cents_in(case.refunds)
       and result.pay_now == max(result.balance - result.held, 0)
       and result.pay_now == result.accounts.sum(account => account.pay_now)
+  }
+
+  // The hold is short by what the account lacks of it once that has been paid.
+  claim if succeeds {
+    result.hold_short.units
+      == max(result.held.units - (result.balance.units - result.pay_now.units), 0)
   }
 
   // What must stay held is all that the division holds, and payments wait only for what's to be
@@ -117,6 +126,8 @@ pub fn redivide(case: Case) -> Statement {
   paid = parties.sum(account => account.paid)
   prove parties.sum(account => account.payable.units) <= parties.sum(account => account.share.units)
   prove parties.sum(account => account.payable.units) <= case.settlement.units
+  balance = case.settlement - paid
+  pay_now = parties.sum(account => account.pay_now)
   Statement {
     client: case.client,
     firm: case.firm,
@@ -130,8 +141,9 @@ pub fn redivide(case: Case) -> Statement {
     payable: parties.sum(account => account.payable),
     held: divided.held(),
     to_recover: parties.sum(account => account.to_recover),
-    balance: case.settlement - paid,
-    pay_now: parties.sum(account => account.pay_now),
+    balance,
+    pay_now,
+    hold_short: max(divided.held() - (balance - pay_now), 0),
   }
 }
 

@@ -41,6 +41,13 @@ test "a firm that has taken the disputed fee has to put it back" {
   expect redivide(case).account("Client").pay_now == 18_400
 }
 
+test "the hold is short by what the account lacks of it" {
+  expect redivide(revised_case([("Client", 44_000), ("Firm", 25_000)])).hold_short == 0
+  expect redivide(revised_case([("Client", 90_000)])).hold_short == 0
+  expect redivide(revised_case([("Client", 90_000.01)])).hold_short == 0.01
+  expect redivide(revised_case([("Client", 105_000)])).hold_short == 15_000
+}
+
 test "a cost that arrives after everyone was paid is recovered from those who bear it" {
   var case = Case { ..plain_case(), repayment_claims: [insurer(20_000, :pro_rata)] }
   case.payments = entries([("Client", 44_000), ("Firm", 45_000), ("Insurer", 11_000)])
