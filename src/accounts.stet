@@ -48,10 +48,19 @@ pub PaymentProblem is Shown {
 
 data Tally { share: Money = 0, paid: Money = 0 }
 
+fn Tally.payable(self) -> Money { max(@share - @paid, 0) }
+fn Tally.to_recover(self) -> Money { max(@paid - @share, 0) }
+
 // Returns an account for each party. If the money that's left can't cover all that's payable, the
 // parties are paid in the order of their last shares. So a lawyer who advanced a cost doesn't take
-// a fee ahead of the client.
-pub fn reconcile(shares: [Entry], payments: [Entry], refunds: [Entry]) -> List<Account> {
+// a fee ahead of the client. `held_fee` is what's held of the fee that `lawyers` divide.
+pub fn reconcile(
+  shares: [Entry],
+  payments: [Entry],
+  refunds: [Entry],
+  lawyers: Set<Text>,
+  held_fee: Money,
+) -> List<Account> {
   proved require can_add_up(shares)
   claim never panics
   claim succeeds
@@ -97,22 +106,48 @@ pub fn reconcile(shares: [Entry], payments: [Entry], refunds: [Entry]) -> List<A
   }
 
   claim if succeeds {
-    result.sum(account => account.pay_now.units)
-      == max(cents_in(shares) - cents_in(payments) + cents_in(refunds), 0)
+    spare = cents_in(shares) - cents_in(payments) + cents_in(refunds)
+    taken = min(held_fee.units, result.sum(account => if lawyers.has(account.party) {
+      account.to_recover.units
+    } else {
+      0
+    }))
+
+    owed_to_others =
+      result.sum(account => if lawyers.has(account.party) { 0 } else { account.payable.units })
+    result.sum(account => if lawyers.has(account.party) { 0 } else { account.pay_now.units })
+        == min(owed_to_others, max(spare + taken, 0))
+      and result.sum(account => if lawyers.has(account.party) { account.pay_now.units } else { 0 })
+        == max(spare - owed_to_others, 0)
   }
 
   var tallies = tally_shares(shares)
   add_payments(edit tallies, payments)
   subtract_refunds(edit tallies, refunds)
 
-  // Held money is in nobody's share, so this leaves it in the account.
-  available = max(total(shares) - (total(payments) - total(refunds)), 0)
   prove every party: Text {
     tallies.entry_list().count(entry => entry.key == party)
       == if tallies.has(party) { 1 } else { 0 }
   }
 
-  pay_in_order(tallies.entry_list().reversed(), available)
+  parties = tallies.entry_list().reversed()
+  owed_to_others =
+    parties.sum(entry => if lawyers.has(entry.key) { 0 } else { entry.value.payable() })
+  owed_by_lawyers =
+    parties.sum(entry => if lawyers.has(entry.key) { entry.value.to_recover() } else { 0 })
+
+  // Held money is in nobody's share, so this leaves it in the account.
+  spare = total(shares) - (total(payments) - total(refunds))
+
+  // Held fee that the lawyers have already taken is theirs to put back, so the other parties' money
+  // doesn't stand in for it.
+  taken = min(held_fee, owed_by_lawyers)
+  pay_in_order(
+    parties,
+    lawyers,
+    for_others: max(spare + taken, 0),
+    for_lawyers: max(spare - owed_to_others, 0),
+  )
 }
 
 fn total(entries: [Entry]) -> Money {
@@ -221,7 +256,12 @@ fn subtract_refunds(edit tallies: Map<Text, Tally>, refunds: [Entry]) {
   }
 }
 
-fn pay_in_order(tallies: [MapEntry<Text, Tally>], available: Money) -> List<Account> {
+fn pay_in_order(
+  tallies: [MapEntry<Text, Tally>],
+  lawyers: Set<Text>,
+  for_others: Money,
+  for_lawyers: Money,
+) -> List<Account> {
   claim result.size == tallies.size
   claim every party: Text {
     count_for(result, party) == tallies.count(entry => entry.key == party)
@@ -239,13 +279,25 @@ fn pay_in_order(tallies: [MapEntry<Text, Tally>], available: Money) -> List<Acco
       + result.sum(account => account.payable.units)
       - result.sum(account => account.to_recover.units)
     == tallies.sum(entry => entry.value.share.units)
-  claim result.sum(account => account.pay_now.units)
-    == min(available.units, result.sum(account => account.payable.units))
+  claim result.sum(account => if lawyers.has(account.party) { 0 } else { account.pay_now.units })
+    == min(for_others.units, result.sum(account => if lawyers.has(account.party) {
+      0
+    } else {
+      account.payable.units
+    }))
 
-  var accounts = List<Account>(), left = available
+  claim result.sum(account => if lawyers.has(account.party) { account.pay_now.units } else { 0 })
+    == min(for_lawyers.units, result.sum(account => if lawyers.has(account.party) {
+      account.payable.units
+    } else {
+      0
+    }))
+
+  var accounts = List<Account>(), left_for_others = for_others, left_for_lawyers = for_lawyers
   for entry in tallies {
     Tally { share, paid } = entry.value
-    payable = max(share - paid, 0)
+    payable = entry.value.payable()
+    edit left = if lawyers.has(entry.key) { left_for_lawyers } else { left_for_others }
     pay_now = min(payable, left)
     left -= pay_now
     accounts.push(Account {
@@ -254,7 +306,7 @@ fn pay_in_order(tallies: [MapEntry<Text, Tally>], available: Money) -> List<Acco
       paid,
       payable,
       pay_now,
-      to_recover: max(paid - share, 0),
+      to_recover: entry.value.to_recover(),
     })
   }
 

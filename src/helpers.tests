@@ -1,5 +1,5 @@
 import time { Date }
-import ./cases { Case, Cost, CostSharing, Entry, RepaymentClaim }
+import ./cases { Case, Cost, CostSharing, Entry, FeeClaim, RepaymentClaim }
 import ./fees { Agreement, Tier }
 import ./money { Money, Rate }
 
@@ -18,6 +18,24 @@ pub fn plain_case() -> Case {
       tiers: [Tier { stage: :pre_suit, rate: percent("40%") }],
     },
     costs: [Cost { payee: "Firm", description: "Filing", amount: 5000 }],
+  }
+}
+
+// A settlement of 90,000, with a fee of 30,000 of which 12,000 is disputed.
+pub fn quarrel(payments: [(Str, Money)]) -> Case {
+  Case {
+    client: "Ana Rivera",
+    firm: "Hale & Okafor",
+    settlement: 90_000,
+    settled_on: day("2026-09-01"),
+    agreement: Agreement {
+      basis: :gross,
+      tiers: [Tier { stage: :pre_suit, rate: percent("33 1/3%") }],
+    },
+    fee_claims: [
+      FeeClaim { lawyer: "J. Brandt", share: :percent(percent("40%")), status: :disputed },
+    ],
+    payments: entries(payments),
   }
 }
 

@@ -46,6 +46,19 @@ test "the statement can be written as JSON" with scenarios {
   })
 }
 
+test "if the example's firm has taken the held fee, the others can be paid that much more" {
+  input = example.replace("38500", "58500")
+  statement = json.decode_strict<statements.Statement>(render(input, as_json: true))
+  expect statement.hold_short == 10_000
+  expect statement.accounts.filter(a => a.pay_now > 0).map(a => (a.party, a.pay_now))
+    == [("Dr. Lindqvist", 1500), ("Mercy Hospital", 4800), ("Ana Rivera", 15_700)]
+  expect render(input, as_json: false).ends_with(
+    "In the account   23,200.00\nMust stay held   11,200.00\nCan be paid now  22,000.00\n"
+      + "Once that is paid, the lawyers must put back 10,000.00 to make up the hold.\n"
+      + "Payments of 7,500.00 wait for money to be recovered.\n"
+  )
+}
+
 test "a statement that was saved without hold_short can still be read" {
   statement = statements.redivide(json.decode_strict<Case>(example))
   saved = json.encode(statement).replace(`,"hold_short":0.00`, "")

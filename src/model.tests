@@ -257,8 +257,8 @@ fn net_claim(claimed: Money, terms: CostSharing, gross: Int, legal: Int) -> Int 
   }
 }
 
-// Returns the share in cents of each name in `parties_of`.
-fn model_shares(case: Case) -> List<Int> {
+// Returns the share in cents of each name in `parties_of`, and what's held of the fee.
+fn model_shares(case: Case) -> (List<Int>, Int) {
   gross = case.settlement.units
   costs = min(case.costs.sum(cost => cost.amount.units), gross)
   base = if case.agreement.basis == :gross { gross } else { gross - costs }
@@ -291,21 +291,27 @@ fn model_shares(case: Case) -> List<Int> {
 
   var shares = share_out(gross, cost_asks, 1, false)
   _ = shares.pop()
-  shares
-    + share_out(gross - costs - fee, claim_asks, gross, is_open)
-    + share_out(fee, fee_asks, hundred_percent, is_open)
+  shares += share_out(gross - costs - fee, claim_asks, gross, is_open)
+  fee_shares = share_out(fee, fee_asks, hundred_percent, is_open)
+  (shares + fee_shares, fee - fee_shares.sum())
 }
 
-// Returns what's held, and each party's name, share, paid, payable, pay now and to recover, in
-// cents.
-pub fn model(case: Case) -> (Int, List<(Text, [Int; 5])>) {
-  names = parties_of(case)
-  shares = model_shares(case)
-  held = case.settlement.units - shares.sum()
-  var cash = case.settlement.units - held
-  for payment in case.payments { cash -= payment.amount.units }
-  for refund in case.refunds { cash += refund.amount.units }
+pub fn is_lawyer(case: Case, name: Str) -> Bool {
+  name == case.firm or case.fee_claims.any(asked => asked.lawyer == name)
+}
 
+// Returns what's held, what the hold is short by, and each party's name, share, paid, payable, pay
+// now and to recover, in cents.
+pub fn model(case: Case) -> (Int, Int, List<(Text, [Int; 5])>) {
+  names = parties_of(case)
+  (shares, held_fee) = model_shares(case)
+  held = case.settlement.units - shares.sum()
+  var balance = case.settlement.units
+  for payment in case.payments { balance -= payment.amount.units }
+  for refund in case.refunds { balance += refund.amount.units }
+
+  // First everyone is paid in order, out of what's beyond the hold.
+  var cash = balance - held
   var rows = List<(Text, [Int; 5])>()
   for at, name in names {
     if names[at + 1..].has(name) { continue }
@@ -328,5 +334,15 @@ pub fn model(case: Case) -> (Int, List<(Text, [Int; 5])>) {
     rows.push((name, [share, paid, payable, pay_now, max(paid - share, 0)]))
   }
 
-  (held, rows)
+  // That stands for the lawyers. The others are paid afresh, with the held fee that was taken.
+  taken = min(held_fee, rows.filter(row => is_lawyer(case, row.0)).sum(row => row.1[4]))
+  cash = balance - held + taken
+  for edit row in rows {
+    if is_lawyer(case, row.0) { continue }
+    row.1[3] = cash.clamp(0, row.1[2])
+    cash -= row.1[3]
+  }
+
+  remaining = balance - rows.sum(row => row.1[3])
+  (held, max(held - remaining, 0), rows)
 }

@@ -98,14 +98,18 @@ fn totals_table(statement: Statement) -> Text {
 }
 
 fn advice(statement: Statement) -> Text {
-  Statement { balance, held, payable, pay_now, division: divided, .. } = statement
+  Statement { balance, held, payable, pay_now, hold_short, division: divided, .. } = statement
   var lines = lay_out([
     ["In the account", figure(balance)],
     ["Must stay held", figure(held)],
     ["Can be paid now", figure(pay_now)],
   ])
-  if balance < held {
-    lines.add("The account is {figure(held - balance)} short of what must stay held.\n")
+  if hold_short > 0 and pay_now > 0 {
+    lines.add(
+      "Once that is paid, the lawyers must put back {figure(hold_short)} to make up the hold.\n"
+    )
+  } else if hold_short > 0 {
+    lines.add("The account is {figure(hold_short)} short of what must stay held.\n")
   }
 
   if pay_now < payable {

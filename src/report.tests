@@ -1,6 +1,6 @@
 import random
 import ./cases { Case, Cost, FeeClaim }
-import ./helpers { entries, insurer, plain_case }
+import ./helpers { entries, insurer, plain_case, quarrel }
 import ./model { some_case }
 
 test "a statement with nothing amiss has no warnings" {
@@ -8,12 +8,24 @@ test "a statement with nothing amiss has no warnings" {
 }
 
 test "a hold that has already been paid out is pointed out" {
-  var case = Case { ..plain_case(), payments: entries([("Firm", 45_000), ("Client", 52_000)]) }
+  var case = Case { ..plain_case(), payments: entries([("Firm", 32_000), ("Client", 65_000)]) }
   case.fee_claims = [FeeClaim { lawyer: "Former", share: :amount(10_000), status: :disputed }]
   expect text(statements.redivide(case)).ends_with(
     "The account is 7,000.00 short of what must stay held.\n"
       + "Payments of 3,000.00 wait for money to be recovered.\n"
   )
+}
+
+fn quarrel_text(payments: [(Str, Money)]) -> Text { text(statements.redivide(quarrel(payments))) }
+
+test "the lawyers are told what to put back once the others have been paid" {
+  put_back = "Once that is paid, the lawyers must put back 12,000.00 to make up the hold.\n"
+  expect quarrel_text([("Hale & Okafor", 30_000)])
+    .ends_with("Can be paid now  60,000.00\n" + put_back)
+  expect quarrel_text([("Hale & Okafor", 35_000)])
+    .ends_with(put_back + "Payments of 5,000.00 wait for money to be recovered.\n")
+  expect quarrel_text([("Hale & Okafor", 30_000), ("Ana Rivera", 60_000)])
+    .ends_with(" 0.00\nThe account is 12,000.00 short of what must stay held.\n")
 }
 
 test "demands that can't all be met are pointed out" {
@@ -74,7 +86,8 @@ test "the printed figures are the statement's, and the shares add up" (seed: u64
   expect blocks[4][..3].map(line => last_figure(line)) == [balance, held, pay_now]
 
   divided = statement.division
-  expect printed.contains("short of what must stay held") == (balance < held)
+  expect printed.contains("short of what must stay held") == (balance < held and pay_now == 0)
+  expect printed.contains("the lawyers must put back") == (balance - pay_now < held and pay_now > 0)
   expect printed.contains("wait for money") == (pay_now < payable)
   expect printed.contains("The costs come to more") == divided.costs.is_short
   expect printed.contains("Other lawyers ask for more") == divided.fee_claims.is_short

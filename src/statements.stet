@@ -24,7 +24,7 @@ pub data Statement {
   held: Money,  // what must stay held
   to_recover: Money,
   balance: Amount,  // what's still in the account, which is negative if it's overdrawn
-  pay_now: Money,   // what can be paid without touching what must stay held
+  pay_now: Money,   // what can be paid without touching held money that's still in the account
   // What the account lacks of the hold once `pay_now` has been paid. The default lets a statement
   // that was saved without this figure be read.
   hold_short: Money = 0,
@@ -63,14 +63,23 @@ pub fn redivide(case: Case) -> Statement {
       and result.to_recover == result.accounts.sum(account => account.to_recover)
   }
 
-  // What can be paid now is all that's in the account beyond the hold, and no more.
+  // The other parties can be paid out of what's in the account beyond the hold, plus the held fee
+  // that the lawyers have already taken. The lawyers get only what's then still beyond the hold.
+  claim if succeeds {
+    spare = result.balance.units - result.held.units
+    taken = terms.held_fee_taken(case, result.division, result.accounts)
+    payable = terms.payable_to_others(case, result.accounts)
+    to_others = terms.pay_now_to_others(case, result.accounts)
+    to_others == min(payable, max(spare + taken, 0))
+      and result.pay_now.units - to_others == max(spare - payable, 0)
+  }
+
   claim if succeeds {
     result.balance.units == case.settlement.units - cents_in(case.payments) + cents_in(case.refunds)
-      and result.pay_now == max(result.balance - result.held, 0)
       and result.pay_now == result.accounts.sum(account => account.pay_now)
   }
 
-  // The hold is short by what the account lacks of it once that has been paid.
+  // The hold is short by what the account lacks of it once all that can be paid now has been.
   claim if succeeds {
     result.hold_short.units
       == max(result.held.units - (result.balance.units - result.pay_now.units), 0)
@@ -122,7 +131,13 @@ pub fn redivide(case: Case) -> Statement {
   stage = fees.stage_reached(case.milestones, case.settled_on)
   rate = case.agreement.tier_for(stage).rate
   divided = division.divide(case, rate)
-  parties = accounts.reconcile(shares_of(case, divided), case.payments, case.refunds)
+  parties = accounts.reconcile(
+    shares_of(case, divided),
+    case.payments,
+    case.refunds,
+    lawyers_in(case),
+    held_fee: divided.fee_claims.held,
+  )
   paid = parties.sum(account => account.paid)
   prove parties.sum(account => account.payable.units) <= parties.sum(account => account.share.units)
   prove parties.sum(account => account.payable.units) <= case.settlement.units
@@ -145,6 +160,15 @@ pub fn redivide(case: Case) -> Statement {
     pay_now,
     hold_short: max(divided.held() - (balance - pay_now), 0),
   }
+}
+
+fn lawyers_in(case: Case) -> Set<Text> {
+  claim every name: Text { result.has(name) == terms.is_lawyer(case, name) }
+
+  var lawyers = Set<Text>()
+  for asked in case.fee_claims { lawyers.add(asked.lawyer) }
+  lawyers.add(case.firm)
+  lawyers
 }
 
 // The shares are in the order that they're paid in when the account is short. The lawyers come

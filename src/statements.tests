@@ -1,8 +1,10 @@
 import random
 import ./cases { Cost, FeeClaim, RepaymentClaim }
 import ./fees { Milestone, Tier }
-import ./helpers { day, entries, insurer, percent, plain_case }
-import ./model { model, some_case, some_fee_claim, some_itemizing, some_outcome, some_progress }
+import ./helpers { day, entries, insurer, percent, plain_case, quarrel }
+import ./model {
+  is_lawyer, model, some_case, some_fee_claim, some_itemizing, some_outcome, some_progress,
+}
 
 fn totals(statement: Statement) -> (Money, Money, Money, Money) {
   (statement.paid, statement.payable, statement.held, statement.to_recover)
@@ -35,7 +37,7 @@ test "a firm that has taken the disputed fee has to put it back" {
   expect totals(statement) == (86_000, 18_400, 10_000, 14_400)
   expect statement.account("Firm").to_recover == 10_000
   expect statement.account("Insurer").to_recover == 4400
-  expect (statement.balance, statement.pay_now) == (14_000, 4000)
+  expect (statement.balance, statement.pay_now, statement.hold_short) == (14_000, 14_000, 10_000)
 
   case.refunds = entries([("Firm", 10_000), ("Insurer", 4400)])
   expect redivide(case).account("Client").pay_now == 18_400
@@ -46,6 +48,63 @@ test "the hold is short by what the account lacks of it" {
   expect redivide(revised_case([("Client", 90_000)])).hold_short == 0
   expect redivide(revised_case([("Client", 90_000.01)])).hold_short == 0.01
   expect redivide(revised_case([("Client", 105_000)])).hold_short == 15_000
+}
+
+// Returns each party that can be paid now, with the amount.
+fn Statement.paid_now(self) -> List<(Text, Money)> {
+  @accounts.filter(account => account.pay_now > 0).map(account => (account.party, account.pay_now))
+}
+
+test "the client doesn't wait for held fee that the firm has taken" {
+  statement = redivide(quarrel([("Hale & Okafor", 30_000)]))
+  expect totals(statement) == (30_000, 60_000, 12_000, 12_000)
+  expect (statement.balance, statement.hold_short) == (60_000, 12_000)
+  expect statement.paid_now() == [("Ana Rivera", 60_000)]
+
+  later = redivide(quarrel([("Hale & Okafor", 30_000), ("Ana Rivera", 60_000)]))
+  expect (later.pay_now, later.hold_short) == (0, 12_000)
+}
+
+test "the part of the held fee that the firm hasn't taken stays in the account" {
+  statement = redivide(quarrel([("Hale & Okafor", 25_000)]))
+  expect (statement.balance, statement.hold_short) == (65_000, 7000)
+  expect statement.paid_now() == [("Ana Rivera", 60_000)]
+}
+
+test "the client still waits for what the firm took beyond the held fee" {
+  statement = redivide(quarrel([("Hale & Okafor", 35_000)]))
+  expect (statement.balance, statement.to_recover, statement.hold_short) == (55_000, 17_000, 12_000)
+  expect statement.paid_now() == [("Ana Rivera", 55_000)]
+}
+
+test "another lawyer's agreed share waits until the hold is made up" {
+  var case = quarrel([("Hale & Okafor", 24_000)])
+  case.fee_claims.push(FeeClaim { lawyer: "M. Osei", share: :amount(6000), status: :agreed })
+  statement = redivide(case)
+  expect (statement.balance, statement.hold_short) == (66_000, 6000)
+  expect statement.paid_now() == [("Ana Rivera", 60_000)]
+  expect statement.account("M. Osei").payable == 6000
+}
+
+test "held fee that's still in the account doesn't cover a claimant's overpayment" {
+  var case = quarrel([("Insurer", 30_000)])
+  case.repayment_claims = [RepaymentClaim { ..insurer(30_000, :not_shared), reduced_to: 5000 }]
+  statement = redivide(case)
+  expect (statement.balance, statement.hold_short) == (60_000, 0)
+  expect statement.paid_now() == [("Ana Rivera", 48_000)]
+  expect statement.account("Ana Rivera").payable == 55_000
+}
+
+test "a party with a claim on the fee is a lawyer with its whole account" {
+  var case = quarrel([("Hale & Okafor", 30_000)])
+  case.costs = [Cost { payee: "J. Brandt", description: "Filing", amount: 1000 }]
+  expect redivide(case).paid_now() == [("Ana Rivera", 59_000)]
+  expect redivide(case).hold_short == 11_000
+
+  // Now it's the former lawyer who has taken 12,000 too much.
+  case.payments = entries([("Hale & Okafor", 18_000), ("J. Brandt", 13_000)])
+  expect redivide(case).paid_now() == [("Ana Rivera", 59_000)]
+  expect redivide(case).hold_short == 12_000
 }
 
 test "a cost that arrives after everyone was paid is recovered from those who bear it" {
@@ -162,7 +221,7 @@ test "the statement matches a plain model" (seed: u64) {
       (a.party, [a.share.units, a.paid.units, a.payable.units, a.pay_now.units, a.to_recover.units])
     })
 
-    expect (statement.held.units, rows) == model(case)
+    expect (statement.held.units, statement.hold_short.units, rows) == model(case)
   }
 }
 
@@ -206,6 +265,22 @@ test "another lawyer changes nothing outside the fee" (seed: u64) {
   }
 }
 
+test "if only lawyers have had too much, their claims make nobody else wait" (seed: u64) {
+  var rng = random.new(seed)
+  for _ in 0..cases_per_seed {
+    var case = some_case(edit rng)
+    others = redivide(case).accounts.filter(a => not is_lawyer(case, a.party))
+    case.refunds += others.map(a => Entry { party: a.party, amount: a.to_recover })
+    with_claims = redivide(case)
+
+    for edit asked in case.fee_claims { asked.share = :amount(0) }
+    without = redivide(case)
+    for other in others {
+      expect with_claims.account(other.party) == without.account(other.party)
+    }
+  }
+}
+
 test "billing in two parts, in any order, changes nobody's share" (seed: u64) {
   var rng = random.new(seed)
   for _ in 0..cases_per_seed {
@@ -226,6 +301,7 @@ test "doing what the statement says leaves just what must stay held" (seed: u64)
     case.payments += first.accounts.map(a => Entry { party: a.party, amount: a.pay_now })
     second = redivide(case)
     expect (second.pay_now, second.to_recover) == (0, first.to_recover)
+    expect second.hold_short == first.hold_short
 
     case.refunds += second.accounts.map(a => Entry { party: a.party, amount: a.to_recover })
     case.payments += redivide(case).accounts.map(a => Entry { party: a.party, amount: a.pay_now })

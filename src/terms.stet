@@ -1,5 +1,6 @@
 // What the terms of a case give each party, in cents. Only claims use this. It calls none of the
 // code that it judges, so that one slip can't change both.
+import ./accounts { Account }
 import ./cases { Case, Cost, CostSharing, FeeClaim, RepaymentClaim }
 import ./division { Division, Section }
 import ./money { Rate, parts_per_whole }
@@ -10,6 +11,10 @@ pub spec fn is_party(case: Case, name: Str) -> Bool {
     or (any cost in case.costs { cost.payee == name })
     or (any asked in case.fee_claims { asked.lawyer == name })
     or (any asked in case.repayment_claims { asked.claimant == name })
+}
+
+pub spec fn is_lawyer(case: Case, name: Str) -> Bool {
+  name == case.firm or any asked in case.fee_claims { asked.lawyer == name }
 }
 
 pub spec fn has_disputed_cost(case: Case) -> Bool { case.costs.any(cost => cost.disputed > 0) }
@@ -141,4 +146,21 @@ pub spec fn are_kept(case: Case, rate: Rate, divided: Division) -> Bool {
       divided.repayment_claims,
       divided.client_share.units,
     )
+}
+
+// The held fee that the lawyers have already taken.
+pub spec fn held_fee_taken(case: Case, divided: Division, accounts: [Account]) -> Int {
+  min(divided.fee_claims.held.units, accounts.sum(account => if is_lawyer(case, account.party) {
+    account.to_recover.units
+  } else {
+    0
+  }))
+}
+
+pub spec fn payable_to_others(case: Case, accounts: [Account]) -> Int {
+  accounts.sum(account => if is_lawyer(case, account.party) { 0 } else { account.payable.units })
+}
+
+pub spec fn pay_now_to_others(case: Case, accounts: [Account]) -> Int {
+  accounts.sum(account => if is_lawyer(case, account.party) { 0 } else { account.pay_now.units })
 }

@@ -40,3 +40,11 @@ sed -e 's/Insurer [0-9]*/Insurer/g' -e 's/"amount": 20,/"amount": 200,/g' case.j
 "$PROGRAM" lone.json > out
 grep -q '^Insurer  *5,000,000.00 ' out
 grep -q '^Must stay held  *500,000.00$' out
+
+# Now the other lawyers have been paid 40.00 each in place of the insurers, which is the whole fee.
+# Everyone else can still be paid in full.
+sed -e 's/"party": "Insurer/"party": "Lawyer/g' -e 's/"amount": 12}/"amount": 40}/g' \
+  case.json > taken.json
+"$PROGRAM" taken.json > out
+grep -q '^Can be paid now  *6,000,000.00$' out
+grep -q '^Once that is paid, the lawyers must put back 500,000.00 ' out
