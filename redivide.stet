@@ -6,10 +6,11 @@ import ./src/cases
 import ./src/division
 import ./src/fees
 import ./src/money
+import ./src/spelling
 import ./src/statements
 
 // Returns the revised statement. To revise it again, change the case and call this again.
-pub fn redivide(case: Case) -> Statement fails TierProblem | PaymentProblem {
+pub fn redivide(case: Case) -> Statement fails TierProblem | NameProblem | PaymentProblem {
   claim same as statements.redivide
 
   statements.redivide(case)
@@ -45,4 +46,5 @@ pub type Rate = money.Rate
 
 // Why a case is refused.
 pub type TierProblem = fees.TierProblem
+pub type NameProblem = spelling.NameProblem
 pub type PaymentProblem = accounts.PaymentProblem

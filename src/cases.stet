@@ -4,7 +4,7 @@ import time { Date }
 import ./fees { Agreement, Milestone }
 import ./money { Money, Rate }
 
-// A party is known by its name, exactly as it's written.
+// A party is known by its name, exactly as it's written. Names that look alike are refused.
 pub type Name = Text where not it.is_blank(), "can't be blank"
 pub type Settlement = Money where it > 0, "must be more than 0"
 

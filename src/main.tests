@@ -100,6 +100,27 @@ test "a mistake in the case is named, and no statement is printed" with scenario
   })
 }
 
+test "names that look alike are both given, as they were written" with scenarios {
+  with_tool(() => {
+    why = " differ only in capitals or white space"
+    expect refusal(`"claimant": "Keystone Health"`, `"claimant": "Mercy Hospital "`)
+      == `the names "Mercy Hospital " and "Mercy Hospital"` + why
+    expect refusal("Dr. Lindqvist", "MERCY  HOSPITAL")
+      == `the names "MERCY  HOSPITAL" and "Mercy Hospital"` + why
+    expect refusal("Dr. Lindqvist", "hale & okafor")
+      == `the names "Hale & Okafor" and "hale & okafor"` + why
+    expect refusal("Hale & Okafor", "Ana Rivera")
+      == `the client and the firm are both named "Ana Rivera"`
+
+    input =
+      example.replace("Keystone Health", "Clínica Ávila").replace("Mercy Hospital", "CLÍNICA ÁVILA")
+    expect run_command("", input: input) == CommandResult {
+      exit_code: 1,
+      stderr: `redivide: the names "Clínica Ávila" and "CLÍNICA ÁVILA"` + "{why}\n",
+    }
+  })
+}
+
 test "a dispute can't be dropped by a field that's repeated or null" with scenarios {
   with_tool(() => {
     expect refusal("1200", `1200, "disputed": 0`) == `"repayment_claims[1].disputed": appears twice`

@@ -5,6 +5,7 @@ import ./cases { Case, Entry, FeeClaim, Name, RepaymentClaim }
 import ./division { Division, Section }
 import ./fees { Basis, Stage }
 import ./money { Amount, Money, Rate, parts_per_whole }
+import ./spelling { NameProblem }
 import ./terms
 import ./terms { Ask }
 
@@ -41,6 +42,8 @@ pub fn redivide(case: Case) -> Statement {
   // A case is refused only for one of these reasons.
   claim succeeds
     == (case.agreement.has_one_rate_for(fees.stage_reached(case.milestones, case.settled_on))
+      and case.client != case.firm
+      and not terms.has_look_alikes(case)
       and accounts.can_add_up(case.payments)
       and (every payment in case.payments { terms.is_party(case, payment.party) })
       and every refund in case.refunds {
@@ -100,6 +103,13 @@ pub fn redivide(case: Case) -> Statement {
     }
   }
 
+  // No two accounts have names that look alike.
+  claim if succeeds {
+    every first in result.accounts {
+      every second in result.accounts { not spelling.look_alike(first.party, second.party) }
+    }
+  }
+
   // Nobody is paid twice.
   claim if succeeds {
     every account in result.accounts {
@@ -131,8 +141,12 @@ pub fn redivide(case: Case) -> Statement {
   stage = fees.stage_reached(case.milestones, case.settled_on)
   rate = case.agreement.tier_for(stage).rate
   divided = division.divide(case, rate)
+  shares = shares_of(case, divided)
+  if case.client == case.firm { fail NameProblem.client_is_firm(case.client) }
+  spelling.refuse_look_alikes(shares)
+
   parties = accounts.reconcile(
-    shares_of(case, divided),
+    shares,
     case.payments,
     case.refunds,
     lawyers_in(case),

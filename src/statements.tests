@@ -151,14 +151,55 @@ test "a lawyer who asked for a percentage settles for an amount" {
 }
 
 test "a party with every kind of share has one account, and so does one with none" {
-  var case = Case { ..plain_case(), client: "Firm", payments: entries([("Firm", 70_000)]) }
+  var case = Case { ..plain_case(), payments: entries([("Firm", 30_000)]) }
   case.repayment_claims = [
     RepaymentClaim { ..insurer(1000, :not_shared), claimant: "Firm" },
     RepaymentClaim { ..insurer(1000, :not_shared), reduced_to: 0 },
   ]
   case.fee_claims = [FeeClaim { lawyer: "Firm", share: :amount(1000), status: :agreed }]
   expect redivide(case).accounts.map(account => (account.party, account.share, account.payable))
-    == [("Insurer", 0, 0), ("Firm", 100_000, 30_000)]
+    == [("Insurer", 0, 0), ("Client", 54_000, 54_000), ("Firm", 46_000, 16_000)]
+
+  // The client can have every kind but the firm's.
+  case.costs[0].payee = "Client"
+  case.repayment_claims[0].claimant = "Client"
+  case.fee_claims[0].lawyer = "Client"
+  expect redivide(case).accounts.map(account => (account.party, account.share, account.payable))
+    == [("Insurer", 0, 0), ("Client", 61_000, 61_000), ("Firm", 39_000, 9000)]
+}
+
+type Role = client | firm | payee | claimant | lawyer
+
+fn with_party(take case: Case, role: Role, name: Name) -> Case {
+  match role {
+    :client => case.client = name
+    :firm => case.firm = name
+    :payee => case.costs.push(Cost { payee: name, description: "", amount: 3000 })
+    :claimant =>
+      case.repayment_claims.push(RepaymentClaim { ..insurer(3000, :not_shared), claimant: name })
+    :lawyer => case.fee_claims.push(FeeClaim { lawyer: name, share: :amount(0), status: :agreed })
+  }
+
+  case
+}
+
+test "in any two roles, names that look alike are refused, and one name is one party" {
+  first = each(Role.all)
+  second = each(Role.all)
+  if first == second and first is :client | :firm { return }
+
+  case = with_party(plain_case(), first, "Mercy Hospital")
+  expect redivide(with_party(case, second, "MERCY  HOSPITAL")) fails :look_alike(_, _)
+
+  two = redivide(with_party(case, second, "Mercy Hosp."))
+  expect two.accounts.count(account => account.party.starts_with("Mercy")) == 2
+
+  same = with_party(case, second, "Mercy Hospital")
+  if first is :client | :firm and second is :client | :firm {
+    expect redivide(same) fails :client_is_firm("Mercy Hospital")
+  } else {
+    expect redivide(same).accounts.count(account => account.party.starts_with("Mercy")) == 1
+  }
 }
 
 test "a lone claimant's bills don't compete with each other" {

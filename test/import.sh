@@ -10,7 +10,7 @@ stet add "$library" firm/redivide
 cp "$library/examples/reduced-claim.json" src/case.json
 cat > src/main.stet <<'END'
 import json
-import firm/redivide { Case, Entry, FeeClaim, PaymentProblem, redivide }
+import firm/redivide { Case, Entry, FeeClaim, NameProblem, PaymentProblem, redivide }
 
 const example: Str = embed "case.json"
 
@@ -21,6 +21,9 @@ fn main() {
 
   case.payments.push(Entry { party: "Nobody", amount: 1 })
   _ = redivide(case) catch PaymentProblem(problem) { Console.print("{problem}") }
+
+  case.firm = "ana rivera"
+  _ = redivide(case) catch NameProblem(problem) { Console.print("{problem}") }
 }
 END
 
@@ -28,4 +31,5 @@ stet run src/main.stet > out
 diff - out <<'END'
 12200.00
 a payment or refund names "Nobody", who isn't a party to the case
+the names "Ana Rivera" and "ana rivera" differ only in capitals or white space
 END

@@ -1,0 +1,35 @@
+// Refuses names that would split one party between two accounts, or give two parties one.
+import unicode
+import ./cases { Entry }
+
+pub type NameProblem = look_alike(Text, Text) | client_is_firm(Text)
+
+pub NameProblem is Shown {
+  fn text(self) -> Text {
+    match self {
+      :look_alike(first, second) =>
+        "the names \"{first}\" and \"{second}\" differ only in capitals or white space"
+      :client_is_firm(name) => "the client and the firm are both named \"{name}\""
+    }
+  }
+}
+
+// Returns the name's words without capitals, and with one space between them. `unicode.name_key`
+// would keep the white space between words, and join spellings that the rule keeps apart.
+pub fn plain_form(name: Str) -> Text { unicode.fold_full(unicode.words(name).join(" ")) }
+
+pub spec fn look_alike(first: Str, second: Str) -> Bool {
+  first != second and plain_form(first) == plain_form(second)
+}
+
+pub fn refuse_look_alikes(parties: [Entry]) fails NameProblem {
+  claim succeeds == every first in parties {
+    every second in parties { not look_alike(first.party, second.party) }
+  }
+
+  var spellings = Map<Text, Text>()
+  for entry in parties {
+    first = spellings.get_or_insert(plain_form(entry.party), entry.party)
+    if first != entry.party { fail NameProblem.look_alike(first, entry.party) }
+  }
+}
