@@ -31,6 +31,18 @@ pub spec fn count_for(accounts: [Account], party: Str) -> Int {
   accounts.count(account => account.party == party)
 }
 
+pub spec fn to_recover_from(lawyers: Set<Text>, accounts: [Account]) -> Int {
+  accounts.sum(account => if lawyers.has(account.party) { account.to_recover.units } else { 0 })
+}
+
+pub spec fn payable_outside(lawyers: Set<Text>, accounts: [Account]) -> Int {
+  accounts.sum(account => if lawyers.has(account.party) { 0 } else { account.payable.units })
+}
+
+pub spec fn pay_now_outside(lawyers: Set<Text>, accounts: [Account]) -> Int {
+  accounts.sum(account => if lawyers.has(account.party) { 0 } else { account.pay_now.units })
+}
+
 // The largest amount is 92,233,720,368,547,758.07.
 pub spec fn can_add_up(entries: [Entry]) -> Bool { cents_in(entries) <= 9_223_372_036_854_775_807 }
 
@@ -107,18 +119,10 @@ pub fn reconcile(
 
   claim if succeeds {
     spare = cents_in(shares) - cents_in(payments) + cents_in(refunds)
-    taken = min(held_fee.units, result.sum(account => if lawyers.has(account.party) {
-      account.to_recover.units
-    } else {
-      0
-    }))
-
-    owed_to_others =
-      result.sum(account => if lawyers.has(account.party) { 0 } else { account.payable.units })
-    result.sum(account => if lawyers.has(account.party) { 0 } else { account.pay_now.units })
-        == min(owed_to_others, max(spare + taken, 0))
-      and result.sum(account => if lawyers.has(account.party) { account.pay_now.units } else { 0 })
-        == max(spare - owed_to_others, 0)
+    taken = min(held_fee.units, to_recover_from(lawyers, result))
+    pay_now_outside(lawyers, result) == min(payable_outside(lawyers, result), max(spare + taken, 0))
+      and result.sum(account => account.pay_now.units) - pay_now_outside(lawyers, result)
+        == max(spare - payable_outside(lawyers, result), 0)
   }
 
   var tallies = tally_shares(shares)
@@ -131,23 +135,41 @@ pub fn reconcile(
   }
 
   parties = tallies.entry_list().reversed()
-  owed_to_others =
-    parties.sum(entry => if lawyers.has(entry.key) { 0 } else { entry.value.payable() })
-  owed_by_lawyers =
-    parties.sum(entry => if lawyers.has(entry.key) { entry.value.to_recover() } else { 0 })
+  prove parties.sum(entry => entry.value.share.units) == cents_in(shares)
+  prove parties.sum(entry => entry.value.paid.units) == cents_in(payments) - cents_in(refunds)
 
   // Held money is in nobody's share, so this leaves it in the account.
   spare = total(shares) - (total(payments) - total(refunds))
 
   // Held fee that the lawyers have already taken is theirs to put back, so the other parties' money
   // doesn't stand in for it.
-  taken = min(held_fee, owed_by_lawyers)
+  taken = min(held_fee, owed_by_lawyers(parties, lawyers))
   pay_in_order(
     parties,
     lawyers,
     for_others: max(spare + taken, 0),
-    for_lawyers: max(spare - owed_to_others, 0),
+    for_lawyers: max(spare - owed_to_others(parties, lawyers), 0),
   )
+}
+
+fn owed_to_others(tallies: [MapEntry<Text, Tally>], lawyers: Set<Text>) -> Money {
+  proved require tallies.sum(entry => entry.value.share.units) <= Int.max_value()
+  claim never panics
+  claim result.units
+    == tallies.sum(entry => if lawyers.has(entry.key) { 0 } else { entry.value.payable().units })
+  claim result.units <= tallies.sum(entry => entry.value.share.units)
+
+  tallies.sum(entry => if lawyers.has(entry.key) { 0 } else { entry.value.payable() })
+}
+
+fn owed_by_lawyers(tallies: [MapEntry<Text, Tally>], lawyers: Set<Text>) -> Money {
+  proved require tallies.sum(entry => entry.value.paid.units) <= Int.max_value()
+  claim never panics
+  claim result.units
+    == tallies.sum(entry => if lawyers.has(entry.key) { entry.value.to_recover().units } else { 0 })
+  claim result.units <= tallies.sum(entry => entry.value.paid.units)
+
+  tallies.sum(entry => if lawyers.has(entry.key) { entry.value.to_recover() } else { 0 })
 }
 
 fn total(entries: [Entry]) -> Money {
@@ -279,22 +301,31 @@ fn pay_in_order(
       + result.sum(account => account.payable.units)
       - result.sum(account => account.to_recover.units)
     == tallies.sum(entry => entry.value.share.units)
-  claim result.sum(account => if lawyers.has(account.party) { 0 } else { account.pay_now.units })
-    == min(for_others.units, result.sum(account => if lawyers.has(account.party) {
-      0
-    } else {
-      account.payable.units
-    }))
-
-  claim result.sum(account => if lawyers.has(account.party) { account.pay_now.units } else { 0 })
-    == min(for_lawyers.units, result.sum(account => if lawyers.has(account.party) {
-      account.payable.units
-    } else {
-      0
-    }))
+  claim payable_outside(lawyers, result)
+    == tallies.sum(entry => if lawyers.has(entry.key) { 0 } else { entry.value.payable().units })
+  claim to_recover_from(lawyers, result)
+    == tallies.sum(entry => if lawyers.has(entry.key) { entry.value.to_recover().units } else { 0 })
+  claim pay_now_outside(lawyers, result) == min(for_others.units, payable_outside(lawyers, result))
+  claim result.sum(account => account.pay_now.units) - pay_now_outside(lawyers, result) == min(
+    for_lawyers.units,
+    result.sum(account => account.payable.units) - payable_outside(lawyers, result),
+  )
 
   var accounts = List<Account>(), left_for_others = for_others, left_for_lawyers = for_lawyers
   for entry in tallies {
+    invariant left_for_others.units == for_others.units - pay_now_outside(lawyers, accounts)
+    invariant left_for_others.units == max(for_others.units - payable_outside(lawyers, accounts), 0)
+    invariant left_for_lawyers.units
+      == for_lawyers.units
+        - accounts.sum(account => account.pay_now.units)
+        + pay_now_outside(lawyers, accounts)
+    invariant left_for_lawyers.units == max(
+      for_lawyers.units
+        - accounts.sum(account => account.payable.units)
+        + payable_outside(lawyers, accounts),
+      0,
+    )
+
     Tally { share, paid } = entry.value
     payable = entry.value.payable()
     edit left = if lawyers.has(entry.key) { left_for_lawyers } else { left_for_others }

@@ -59,6 +59,20 @@ pub proof fn lawyers_change_no_other_account(case: Case, fee_claims: List<FeeCla
   }
 }
 
+// Paying what can be paid now takes the account below the hold by no more than the held fee that
+// the lawyers have already taken. It never touches what's held for costs or repayment claims, and
+// no lawyer is paid while the hold is short.
+pub proof fn held_money_stays_in_the_account(case: Case) {
+  claim if redivide(case) returns statement and statement.pay_now > 0 {
+    divided = statement.division
+    remaining = statement.balance.units - statement.pay_now.units
+    remaining >= statement.held.units - terms.held_fee_taken(case, divided, statement.accounts)
+      and remaining >= divided.costs.held.units + divided.repayment_claims.held.units
+      and (remaining >= statement.held.units
+        or statement.pay_now.units == terms.pay_now_to_others(case, statement.accounts))
+  }
+}
+
 // If the settlement covers the costs, each is met in full but for its disputed part, which is held.
 pub proof fn costs_are_met(case: Case) {
   require case.costs.sum(cost => cost.amount.units) <= case.settlement.units

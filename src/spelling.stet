@@ -28,7 +28,12 @@ pub fn refuse_look_alikes(parties: [Entry]) fails NameProblem {
   }
 
   var spellings = Map<Text, Text>()
-  for entry in parties {
+  for at, entry in parties {
+    invariant every done in parties[..at] { spellings.get(plain_form(done.party)) == done.party }
+    invariant every form, name in spellings {
+      form == plain_form(name) and any party in parties { party.party == name }
+    }
+
     first = spellings.get_or_insert(plain_form(entry.party), entry.party)
     if first != entry.party { fail NameProblem.look_alike(first, entry.party) }
   }

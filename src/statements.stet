@@ -145,13 +145,20 @@ pub fn redivide(case: Case) -> Statement {
   if case.client == case.firm { fail NameProblem.client_is_firm(case.client) }
   spelling.refuse_look_alikes(shares)
 
+  lawyers = lawyers_in(case)
   parties = accounts.reconcile(
     shares,
     case.payments,
     case.refunds,
-    lawyers_in(case),
+    lawyers,
     held_fee: divided.fee_claims.held,
   )
+  prove accounts.payable_outside(lawyers, parties) == terms.payable_to_others(case, parties)
+  prove accounts.pay_now_outside(lawyers, parties) == terms.pay_now_to_others(case, parties)
+  prove min(divided.fee_claims.held.units, accounts.to_recover_from(lawyers, parties))
+    == terms.held_fee_taken(case, divided, parties)
+  prove every account in parties { count_for(parties, account.party) >= 1 }
+  prove every account in parties { terms.is_party(case, account.party) }
   paid = parties.sum(account => account.paid)
   prove parties.sum(account => account.payable.units) <= parties.sum(account => account.share.units)
   prove parties.sum(account => account.payable.units) <= case.settlement.units
