@@ -43,6 +43,13 @@ pub spec fn pay_now_outside(lawyers: Set<Text>, accounts: [Account]) -> Int {
   accounts.sum(account => if lawyers.has(account.party) { 0 } else { account.pay_now.units })
 }
 
+// Each name once, starting with the one that comes last.
+pub spec fn from_the_end(parties: [Text]) -> [Text] {
+  first = parties.first() else return []
+  rest = from_the_end(parties[1..])
+  if rest.has(first) { rest } else { rest + [first] }
+}
+
 // The largest amount is 92,233,720,368,547,758.07.
 pub spec fn can_add_up(entries: [Entry]) -> Bool { cents_in(entries) <= 9_223_372_036_854_775_807 }
 
@@ -125,6 +132,23 @@ pub fn reconcile(
         == max(spare - payable_outside(lawyers, result), 0)
   }
 
+  claim if succeeds {
+    result.map(account => account.party)
+      == from_the_end(shares.map(share => share.party)).reversed()
+  }
+
+  claim if succeeds {
+    spare = cents_in(shares) - cents_in(payments) + cents_in(refunds)
+    taken = min(held_fee.units, to_recover_from(lawyers, result))
+    every at, account in result {
+      lawyers.has(account.party)
+        or account.pay_now.units == min(
+          account.payable.units,
+          max(spare + taken - payable_outside(lawyers, result[..at]), 0),
+        )
+    }
+  }
+
   var tallies = tally_shares(shares)
   add_payments(edit tallies, payments)
   subtract_refunds(edit tallies, refunds)
@@ -191,6 +215,7 @@ spec fn paid_in(tallies: Map<Text, Tally>) -> Int {
 fn tally_shares(shares: [Entry]) -> Map<Text, Tally> {
   proved require can_add_up(shares)
   claim never panics
+  claim result.keys() == from_the_end(shares.map(share => share.party))
   claim shares_in(result) == cents_in(shares) and paid_in(result) == 0
   claim every party: Text { result.has(party) == names(shares, party) }
   claim every party, tally in result {
@@ -199,6 +224,7 @@ fn tally_shares(shares: [Entry]) -> Map<Text, Tally> {
 
   var tallies = Map<Text, Tally>()
   for at, share in reverse shares {
+    invariant tallies.keys() == from_the_end(shares.map(entry => entry.party)[at..])
     invariant every party: Text { tallies.has(party) == names(shares[at..], party) }
     invariant every party: Text {
       cents_for(shares[at..], party)
@@ -219,6 +245,7 @@ fn add_payments(edit tallies: Map<Text, Tally>, payments: [Entry]) {
   claim succeeds
     == (can_add_up(payments) and every payment in payments { (old tallies).has(payment.party) })
   claim every party: Text { tallies.has(party) == (old tallies).has(party) }
+  claim tallies.keys() == (old tallies).keys()
   claim if succeeds {
     shares_in(tallies) == shares_in(old tallies)
       and paid_in(tallies) == paid_in(old tallies) + cents_in(payments)
@@ -250,6 +277,7 @@ fn subtract_refunds(edit tallies: Map<Text, Tally>, refunds: [Entry]) {
   }
 
   claim every party: Text { tallies.has(party) == (old tallies).has(party) }
+  claim tallies.keys() == (old tallies).keys()
   claim if succeeds {
     shares_in(tallies) == shares_in(old tallies)
       and paid_in(tallies) == paid_in(old tallies) - cents_in(refunds)
@@ -305,6 +333,14 @@ fn pay_in_order(
     == tallies.sum(entry => if lawyers.has(entry.key) { 0 } else { entry.value.payable().units })
   claim to_recover_from(lawyers, result)
     == tallies.sum(entry => if lawyers.has(entry.key) { entry.value.to_recover().units } else { 0 })
+  claim every at, account in result {
+    lawyers.has(account.party)
+      or account.pay_now.units == min(
+        account.payable.units,
+        max(for_others.units - payable_outside(lawyers, result[..at]), 0),
+      )
+  }
+
   claim pay_now_outside(lawyers, result) == min(for_others.units, payable_outside(lawyers, result))
   claim result.sum(account => account.pay_now.units) - pay_now_outside(lawyers, result) == min(
     for_lawyers.units,
@@ -313,6 +349,14 @@ fn pay_in_order(
 
   var accounts = List<Account>(), left_for_others = for_others, left_for_lawyers = for_lawyers
   for entry in tallies {
+    invariant every at, account in accounts {
+      lawyers.has(account.party)
+        or account.pay_now.units == min(
+          account.payable.units,
+          max(for_others.units - payable_outside(lawyers, accounts[..at]), 0),
+        )
+    }
+
     invariant left_for_others.units == for_others.units - pay_now_outside(lawyers, accounts)
     invariant left_for_others.units == max(for_others.units - payable_outside(lawyers, accounts), 0)
     invariant left_for_lawyers.units

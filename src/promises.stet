@@ -73,6 +73,73 @@ pub proof fn held_money_stays_in_the_account(case: Case) {
   }
 }
 
+// If nothing is to be recovered from anyone but the lawyers, every other party can be paid now just
+// what it could if each claim on the fee were for 0.
+pub proof fn nobody_else_waits_on_the_lawyers(case: Case, dropped: List<FeeClaim>) {
+  require dropped.size == case.fee_claims.size
+  require every at, asked in case.fee_claims {
+    dropped[at] == FeeClaim { ..asked, share: :amount(0) }
+  }
+
+  spec without = Case { ..case, fee_claims: dropped }
+  claim if redivide(case) returns now and redivide(without) returns plain {
+    if now.accounts.all(
+      account => terms.is_lawyer(case, account.party) or account.to_recover == 0
+    ) {
+      plain.accounts.size == now.accounts.size and every at, account in now.accounts {
+        terms.is_lawyer(case, account.party) or plain.accounts[at] == account
+      }
+    }
+  }
+
+  if redivide(case) returns now and redivide(without) returns plain {
+    prove terms.paying_order(without) == terms.paying_order(case)
+    prove every name: Text {
+      terms.is_lawyer(without, name) == terms.is_lawyer(case, name)
+    }
+
+    prove plain.accounts.map(account => account.party) == now.accounts.map(account => account.party)
+    prove plain.accounts.size == now.accounts.size
+    prove every at, account in now.accounts { plain.accounts[at].party == account.party }
+    prove every at, account in now.accounts {
+      terms.is_lawyer(case, account.party) or plain.accounts[at].share == account.share
+    } by {
+      if not terms.is_lawyer(case, account.party) {
+        lawyers_change_no_other_account(case, dropped, account.party)
+      }
+    }
+
+    prove every at, account in now.accounts {
+      terms.is_lawyer(case, account.party)
+        or Account { ..plain.accounts[at], pay_now: account.pay_now } == account
+    }
+
+    no_claim_holds_no_fee(without, plain.rate, plain.division)
+    prove plain.division.costs.held == now.division.costs.held
+    prove plain.division.repayment_claims.held == now.division.repayment_claims.held
+    prove plain.balance == now.balance
+
+    spec spare = now.balance.units - now.held.units
+    spec available = spare + terms.held_fee_taken(case, now.division, now.accounts)
+    spec plain_available = spare + now.division.fee_claims.held.units
+    prove terms.held_fee_taken(without, plain.division, plain.accounts) == 0
+    prove terms.others_are_paid_from(plain_available, without, plain.accounts)
+    if now.accounts.all(
+      account => terms.is_lawyer(case, account.party) or account.to_recover == 0
+    ) {
+      prove now.accounts.sum(account => if terms.is_lawyer(case, account.party) {
+        account.to_recover.units
+      } else {
+        0
+      }) == now.to_recover.units
+
+      prove terms.payable_to_others(case, now.accounts) <= now.payable.units
+      prove spare == now.payable.units - now.to_recover.units
+      others_are_paid_alike(case, now.accounts, available, without, plain.accounts, plain_available)
+    }
+  }
+}
+
 // If the settlement covers the costs, each is met in full but for its disputed part, which is held.
 pub proof fn costs_are_met(case: Case) {
   require case.costs.sum(cost => cost.amount.units) <= case.settlement.units
@@ -204,6 +271,48 @@ pub proof fn nothing_is_held_without_a_reason(case: Case) {
 }
 
 // The rest of this file has the terms and lemmas that those use.
+
+proof fn no_claim_holds_no_fee(case: Case, rate: Rate, divided: Division) {
+  require terms.are_kept(case, rate, divided)
+  require every asked in case.fee_claims { asked.share == :amount(0) }
+  claim divided.fee_claims.held == 0
+
+  spec asks = terms.lawyer_asks(case, divided.fee.units)
+  prove every ask in asks { ask.full == 0 and ask.margin == 0 and ask.undisputed == 0 }
+  prove asks.sum(ask => ask.full) == 0 and asks.sum(ask => ask.margin) == 0
+}
+
+// The same payments come of the same money, or of any two sums that both cover them all.
+proof fn others_are_paid_alike(
+  case: Case,
+  now: [Account],
+  available: Int,
+  without: Case,
+  plain: [Account],
+  plain_available: Int,
+) {
+  require every name: Text {
+    terms.is_lawyer(without, name) == terms.is_lawyer(case, name)
+  }
+
+  require plain.size == now.size,
+    every at, account in now {
+      plain[at].party == account.party
+        and (terms.is_lawyer(case, account.party)
+          or Account { ..plain[at], pay_now: account.pay_now } == account)
+    }
+
+  require terms.others_are_paid_from(available, case, now)
+  require terms.others_are_paid_from(plain_available, without, plain)
+  require available == plain_available
+    or terms.payable_to_others(case, now) <= available <= plain_available
+  claim every at, account in now {
+    terms.is_lawyer(case, account.party) or plain[at] == account
+  } by {
+    prove terms.payable_to_others(without, plain[..at]) == terms.payable_to_others(case, now[..at])
+    prove terms.payable_to_others(case, now[..at + 1]) <= terms.payable_to_others(case, now)
+  }
+}
 
 spec fn is_met_if_alone(party: Str, asks: [Ask], available: Int, section: Section) -> Bool {
   (any ask in asks { ask.party != party })

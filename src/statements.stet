@@ -77,6 +77,18 @@ pub fn redivide(case: Case) -> Statement {
       and result.pay_now.units - to_others == max(spare - payable, 0)
   }
 
+  // The other parties are paid in order, each in the place of its last share.
+  claim if succeeds {
+    result.accounts.map(account => account.party)
+      == accounts.from_the_end(terms.paying_order(case)).reversed()
+  }
+
+  claim if succeeds {
+    spare = result.balance.units - result.held.units
+    taken = terms.held_fee_taken(case, result.division, result.accounts)
+    terms.others_are_paid_from(spare + taken, case, result.accounts)
+  }
+
   claim if succeeds {
     result.balance.units == case.settlement.units - cents_in(case.payments) + cents_in(case.refunds)
       and result.pay_now == result.accounts.sum(account => account.pay_now)
@@ -145,6 +157,12 @@ pub fn redivide(case: Case) -> Statement {
   if case.client == case.firm { fail NameProblem.client_is_firm(case.client) }
   spelling.refuse_look_alikes(shares)
 
+  prove divided.costs.lines.map(line => line.party) == case.costs.map(cost => cost.payee)
+  prove divided.repayment_claims.lines.map(line => line.party)
+    == case.repayment_claims.map(asked => asked.claimant)
+  prove divided.fee_claims.lines.map(line => line.party)
+    == case.fee_claims.map(asked => asked.lawyer)
+  prove shares.map(share => share.party) == terms.paying_order(case)
   lawyers = lawyers_in(case)
   parties = accounts.reconcile(
     shares,
@@ -159,6 +177,10 @@ pub fn redivide(case: Case) -> Statement {
     == terms.held_fee_taken(case, divided, parties)
   prove every account in parties { count_for(parties, account.party) >= 1 }
   prove every account in parties { terms.is_party(case, account.party) }
+  prove every at in 0..parties.size {
+    accounts.payable_outside(lawyers, parties[..at]) == terms.payable_to_others(case, parties[..at])
+  }
+
   paid = parties.sum(account => account.paid)
   prove parties.sum(account => account.payable.units) <= parties.sum(account => account.share.units)
   prove parties.sum(account => account.payable.units) <= case.settlement.units
@@ -198,6 +220,12 @@ fn shares_of(case: Case, divided: Division) -> List<Entry> {
   claim cents_in(result) == divided.shared_cents()
   claim every party: Text { cents_for(result, party) == divided.cents_for(case, party) }
   claim every party: Text { names(result, party) == divided.names(case, party) }
+  claim result.map(share => share.party)
+    == divided.costs.lines.map(line => line.party)
+      + divided.repayment_claims.lines.map(line => line.party)
+      + [case.client]
+      + divided.fee_claims.lines.map(line => line.party)
+      + [case.firm]
 
   var shares = shares_in(divided.costs) + shares_in(divided.repayment_claims)
   shares.push(Entry { party: case.client, amount: divided.client_share })

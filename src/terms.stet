@@ -173,3 +173,20 @@ pub spec fn payable_to_others(case: Case, accounts: [Account]) -> Int {
 pub spec fn pay_now_to_others(case: Case, accounts: [Account]) -> Int {
   accounts.sum(account => if is_lawyer(case, account.party) { 0 } else { account.pay_now.units })
 }
+
+// The party of each share, in the order that they're paid in.
+pub spec fn paying_order(case: Case) -> [Text] {
+  case.costs.map(cost => cost.payee)
+    + case.repayment_claims.map(asked => asked.claimant)
+    + [case.client]
+    + case.fee_claims.map(asked => asked.lawyer)
+    + [case.firm]
+}
+
+pub spec fn others_are_paid_from(available: Int, case: Case, accounts: [Account]) -> Bool {
+  every at, account in accounts {
+    is_lawyer(case, account.party)
+      or account.pay_now.units
+        == min(account.payable.units, max(available - payable_to_others(case, accounts[..at]), 0))
+  }
+}
