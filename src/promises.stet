@@ -52,6 +52,7 @@ pub proof fn lawyers_change_no_other_account(case: Case, fee_claims: List<FeeCla
     }
   }
 
+  // No share outside the fee changes, and this party has none of the fee.
   lawyers_only_divide_the_fee(case, fee_claims)
   if redivide(case) returns now and redivide(Case { ..case, fee_claims }) returns later {
     prove now.division.fee_claims.cents_for(party) == 0
@@ -93,6 +94,7 @@ pub proof fn nobody_else_waits_on_the_lawyers(case: Case, dropped: List<FeeClaim
   }
 
   if redivide(case) returns now and redivide(without) returns plain {
+    // The accounts are in the same order, and the others' differ at most in what can be paid now.
     prove terms.paying_order(without) == terms.paying_order(case)
     prove every name: Text {
       terms.is_lawyer(without, name) == terms.is_lawyer(case, name)
@@ -114,6 +116,7 @@ pub proof fn nobody_else_waits_on_the_lawyers(case: Case, dropped: List<FeeClaim
         or Account { ..plain.accounts[at], pay_now: account.pay_now } == account
     }
 
+    // Without the claims, the hold is smaller by just the held fee.
     no_claim_holds_no_fee(without, plain.rate, plain.division)
     prove plain.division.costs.held == now.division.costs.held
     prove plain.division.repayment_claims.held == now.division.repayment_claims.held
@@ -124,6 +127,8 @@ pub proof fn nobody_else_waits_on_the_lawyers(case: Case, dropped: List<FeeClaim
     spec plain_available = spare + now.division.fee_claims.held.units
     prove terms.held_fee_taken(without, plain.division, plain.accounts) == 0
     prove terms.others_are_paid_from(plain_available, without, plain.accounts)
+
+    // Either the lawyers have taken all of the held fee, or there's enough for everyone else.
     if now.accounts.all(
       account => terms.is_lawyer(case, account.party) or account.to_recover == 0
     ) {
@@ -279,7 +284,6 @@ proof fn no_claim_holds_no_fee(case: Case, rate: Rate, divided: Division) {
 
   spec asks = terms.lawyer_asks(case, divided.fee.units)
   prove every ask in asks { ask.full == 0 and ask.margin == 0 and ask.undisputed == 0 }
-  prove asks.sum(ask => ask.full) == 0 and asks.sum(ask => ask.margin) == 0
 }
 
 // The same payments come of the same money, or of any two sums that both cover them all.
@@ -306,12 +310,7 @@ proof fn others_are_paid_alike(
   require terms.others_are_paid_from(plain_available, without, plain)
   require available == plain_available
     or terms.payable_to_others(case, now) <= available <= plain_available
-  claim every at, account in now {
-    terms.is_lawyer(case, account.party) or plain[at] == account
-  } by {
-    prove terms.payable_to_others(without, plain[..at]) == terms.payable_to_others(case, now[..at])
-    prove terms.payable_to_others(case, now[..at + 1]) <= terms.payable_to_others(case, now)
-  }
+  claim every at, account in now { terms.is_lawyer(case, account.party) or plain[at] == account }
 }
 
 spec fn is_met_if_alone(party: Str, asks: [Ask], available: Int, section: Section) -> Bool {

@@ -157,12 +157,14 @@ pub fn redivide(case: Case) -> Statement {
   if case.client == case.firm { fail NameProblem.client_is_firm(case.client) }
   spelling.refuse_look_alikes(shares)
 
+  // The shares name the case's parties, in its order.
   prove divided.costs.lines.map(line => line.party) == case.costs.map(cost => cost.payee)
   prove divided.repayment_claims.lines.map(line => line.party)
     == case.repayment_claims.map(asked => asked.claimant)
   prove divided.fee_claims.lines.map(line => line.party)
     == case.fee_claims.map(asked => asked.lawyer)
   prove shares.map(share => share.party) == terms.paying_order(case)
+
   lawyers = lawyers_in(case)
   parties = accounts.reconcile(
     shares,
@@ -171,6 +173,8 @@ pub fn redivide(case: Case) -> Statement {
     lawyers,
     held_fee: divided.fee_claims.held,
   )
+
+  // What `reconcile` claims of the set of lawyers holds of the case's lawyers.
   prove accounts.payable_outside(lawyers, parties) == terms.payable_to_others(case, parties)
   prove accounts.pay_now_outside(lawyers, parties) == terms.pay_now_to_others(case, parties)
   prove min(divided.fee_claims.held.units, accounts.to_recover_from(lawyers, parties))
