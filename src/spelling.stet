@@ -1,6 +1,7 @@
 // Refuses names that would split one party between two accounts, or give two parties one.
 import unicode
-import ./cases { Entry }
+import ./cases { Case, Entry }
+import ./terms { is_party }
 
 pub type NameProblem = look_alike(Text, Text) | client_is_firm(Text)
 
@@ -18,8 +19,17 @@ pub NameProblem is Shown {
 // would keep the white space between words, and join spellings that the rule keeps apart.
 pub fn plain_form(name: Str) -> Text { unicode.fold_full(unicode.words(name).join(" ")) }
 
+// The claims take `plain_form` as given, so only the tests check it.
 pub spec fn look_alike(first: Str, second: Str) -> Bool {
   first != second and plain_form(first) == plain_form(second)
+}
+
+pub spec fn has_look_alikes(case: Case) -> Bool {
+  any first: Text {
+    any second: Text {
+      is_party(case, first) and is_party(case, second) and look_alike(first, second)
+    }
+  }
 }
 
 pub fn refuse_look_alikes(parties: [Entry]) fails NameProblem {

@@ -43,7 +43,7 @@ pub fn redivide(case: Case) -> Statement {
   claim succeeds
     == (case.agreement.has_one_rate_for(fees.stage_reached(case.milestones, case.settled_on))
       and case.client != case.firm
-      and not terms.has_look_alikes(case)
+      and not spelling.has_look_alikes(case)
       and accounts.can_add_up(case.payments)
       and (every payment in case.payments { terms.is_party(case, payment.party) })
       and every refund in case.refunds {

@@ -4,7 +4,6 @@ import ./accounts { Account }
 import ./cases { Case, Cost, CostSharing, FeeClaim, RepaymentClaim }
 import ./division { Division, Section }
 import ./money { Rate, parts_per_whole }
-import ./spelling { look_alike }
 
 pub spec fn is_party(case: Case, name: Str) -> Bool {
   name == case.client
@@ -12,14 +11,6 @@ pub spec fn is_party(case: Case, name: Str) -> Bool {
     or (any cost in case.costs { cost.payee == name })
     or (any asked in case.fee_claims { asked.lawyer == name })
     or (any asked in case.repayment_claims { asked.claimant == name })
-}
-
-pub spec fn has_look_alikes(case: Case) -> Bool {
-  any first: Text {
-    any second: Text {
-      is_party(case, first) and is_party(case, second) and look_alike(first, second)
-    }
-  }
 }
 
 pub spec fn is_lawyer(case: Case, name: Str) -> Bool {
