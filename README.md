@@ -34,7 +34,9 @@ pub fn held_if_a_lawyer_asks_for(take case: Case, amount: Money) -> Money {
 
 ## A case
 
-Amounts are exact to the cent. A rate is written `"40%"`, `"37.5%"` or `"33 1/3%"`. A party is known by its exact name, and has one account however many shares it has. `milestones` and the fields after it may be left out.
+Amounts are exact to the cent. A rate is written `"40%"`, `"37.5%"` or `"33 1/3%"`. `milestones` and the fields after it may be left out.
+
+A party is known by its exact name, and has one account however many shares it has. A case is refused if two parties' names differ only in capitals, in white space at either end or in the white space between their words, or if the client and the firm have the same name. Any other difference in spelling makes two parties, so "Mercy Hospital" and "Mercy Hosp." get two accounts.
 
 | Field | What it holds |
 |-|-|
@@ -55,17 +57,25 @@ A claimant's `legal_costs` are `"not_shared"`, `{"percent": "25%"}` of its claim
 2. The fee is at the rate for the furthest stage reached by the day of the settlement. Other lawyers' shares come out of it, and the firm has the rest.
 3. Repayment claims are met, less the legal costs that they bear, and the client has the rest.
 4. A share counts only what's certain. Money that's disputed, or that several parties compete for, is **held**.
-5. A party that has had less than its share has the difference **payable**, and one that has had more has it **to recover**. **Pay now** is the part of what's payable that the account can cover without touching the hold.
+5. A party that has had less than its share has the difference **payable**, and one that has had more has it **to recover**.
+6. **Pay now** is the part of what's payable that doesn't have to wait. The lawyers, who are the firm and every party with a claim on the fee, come last, and are paid only out of what the account has beyond the hold. The other parties are paid out of the balance, less the hold, plus the held fee that the lawyers have already taken. That's the smaller of what's held of the fee and the total to be recovered from the lawyers.
+7. `hold_short` is what the account lacks of the hold once all that can be paid now has been paid.
 
-NOTES.md has the finer rules, and the decisions that the owner should confirm.
+So if the firm has taken its whole fee before a former lawyer disputes 12,000 of it, the client can still be paid in full, and the statement ends:
+
+    Once that is paid, the lawyers must put back 12,000.00 to make up the hold.
+
+NOTES.md has the finer rules.
 
 ## What's proved and what's tested
 
-`redivide` is proved never to crash, and to refuse a case only if the agreement has no rate for the stage or two for one stage, a payment or refund names no party, a party has paid back more than it was paid, or the payments are too large to add up. It always refuses those. These are proved of every statement that it returns:
+`redivide` is proved never to crash, and to refuse a case only if the agreement has no rate for the stage or two for one stage, two parties' names look alike, the client and the firm have the same name, a payment or refund names no party, a party has paid back more than it was paid, or the payments are too large to add up. It always refuses those. These are proved of every statement that it returns:
 
 - Paid, payable and held amounts, less what's to be recovered, equal the settlement exactly.
-- Every party has exactly one account, and nobody else has one. Its share is the total of that party's shares. What's payable is that share less what the party has been paid and hasn't paid back, and any excess is to be recovered.
-- What can be paid now is exactly what the account has beyond the hold, or nothing if it has less. No more waits than is to be recovered.
+- Every party has exactly one account, and nobody else has one. No two accounts have names that look alike. An account's share is the total of its party's shares. What's payable is that share less what the party has been paid and hasn't paid back, and any excess is to be recovered.
+- The parties other than the lawyers can be paid now, in order, out of exactly the balance less the hold, plus the held fee that the lawyers have already taken. The lawyers together get what's then still beyond the hold. No more waits than is to be recovered.
+- Paying that takes the account below the hold by no more than the held fee that the lawyers have already taken, and never touches what's held for costs or repayment claims. `hold_short` is exactly what the account then lacks of the hold, and while it's above 0, no lawyer can be paid.
+- If nothing is to be recovered from anyone but the lawyers, every other party can be paid now just what it could if each claim on the fee were for 0.
 - The fee is the agreed percentage for the stage reached, rounded down, or what the costs leave if that's less.
 - If there's enough money, each cost is met in full but for its disputed part, each lawyer gets the agreed share, and each claimant gets its undisputed claim less just the legal costs that its terms require. What's disputed is held, and the firm and the client have what nobody asks for.
 - If there isn't enough, each party gets as much of that as the other parties' full claims leave. Its own bills don't compete with each other. The statement says that the money is short exactly when the full claims come to more than there is.
@@ -80,10 +90,11 @@ The claims are on `redivide` in src/statements.stet, on `divide`, and in src/pro
 - While a cost is disputed, the shares of the fee and of what's left after it are proved only to within a margin: a cent for each lawyer's percentage, or for each pro rata claim. A share may be that much lower and the hold that much higher, never the reverse, and "enough money" includes the margin. The exact cents are tested.
 - A dispute is taken to end between the undisputed and the full claim, with the same terms for legal costs, and a claim that's lost stays in the case at 0. A new cost, claim or dispute can lower a share.
 - The rules on disputes and other lawyers are about each party's share. If the money is short, it may move from one of that party's lines to another. What a party can be paid now may still fall, if money that was already paid out has to be held.
+- Names look alike if they're the same once their capitals are folded and their white space is evened out. The claims use the code's own function for that, which is only tested.
 - They begin at a `Case` and end at a `Statement`, and don't cover running out of memory.
 
 ### What's checked or tested
 
 These are checked whenever a case is read or built: no amount is negative, the settlement is above 0, no name is blank, no rate is above 100%, and no reduced claim or disputed part is above its claim.
 
-The rest is only tested: which reason a refusal gives, who waits when the account is short, which of a party's lines are met first, reading rates and JSON, the printed statement and the exit codes. The tests also compare random cases with a separate, plain model, read their printed figures back, call the library from another project, and run the command on cases with 400,000 entries.
+The rest is only tested: which reason a refusal gives, which of the lawyers waits when the account is short, which of a party's lines are met first, reading rates and JSON, the printed statement and the exit codes. The tests also compare random cases with a separate, plain model, read their printed figures back, call the library from another project, and run the command on cases with 400,000 entries.
