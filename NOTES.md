@@ -8,15 +8,21 @@
 5. The fee is never more than the agreed percentage for the stage that the case had reached when it settled.
 6. A claimant bears the legal costs that its terms require, and no others.
 7. Nobody is paid twice: each party has exactly one account, what it already has counts against its share, and any excess is shown as to be recovered.
-8. If there's enough money, each party gets all that's undisputed, and nothing is held without a reason.
-9. A party never competes with itself. If there isn't enough, it gets what the other parties leave, however many bills it has.
+8. If there's enough money, each party gets all that's undisputed, unless the case's limit cuts its repayment claims. Nothing is held without a reason.
+9. A party never competes with itself. If there isn't enough, it gets what the other parties leave, however many bills it has. Its rank may give it more, and only the case's limit can give it less.
 10. Nobody else waits on the lawyers' quarrel. If nothing is to be recovered from anyone but the lawyers, every other party can be paid now just what it could if each claim on the fee were for 0.
 11. No statement has two accounts whose names differ only in capitals, in white space at either end, or in the white space that separates their words.
+12. Limited claims never get more than the cap together, and get nothing unless the client has her minimum.
+13. A rank gets nothing until every earlier rank is met in full, with its disputed parts held.
+14. With ranks, nothing is held for repayment claims unless one of them or a cost is disputed.
 
 ## Other rules
-- Costs come first, then the fee, repayment claims and the client. The client is guaranteed no minimum, and no state's cap on fees or liens is applied.
+- Costs come first, then the fee, repayment claims and the client. No state's cap on fees or liens is applied, and the client has no minimum, unless the case gives a `claim_limit`.
 - Costs, repayment claims and other lawyers' shares can be disputed. The client can't dispute the fee itself.
-- When claims exceed the money, the library doesn't guess their priority. Each party gets only what would be theirs even if they came last, and the rest is held until reduced claims are entered. The same goes for costs above the settlement, and for lawyers who together ask for more than the fee, so a disputed claim to the whole fee also holds another lawyer's agreed share.
+- When claims without ranks exceed the money, the library doesn't guess their priority. Each party gets only what would be theirs even if they came last, and the rest is held until reduced claims are entered. The same goes for costs above the settlement, and for lawyers who together ask for more than the fee, so a disputed claim to the whole fee also holds another lawyer's agreed share.
+- A dispute over any cost or repayment claim holds the odd cents of a rank that's short, even if it can't affect that rank. A dispute over the fee doesn't.
+- A client who also has a ranked claim is treated as two: her claim competes in its rank, and doesn't count toward her minimum.
+- `unmet` compares what a claimant gets now with what it asks for now without dispute. So a claimant may be listed for money that's held and that it gets once the disputes end.
 - The fee, a lawyer's percentage and a claim net of legal costs are each rounded down to a cent. So odd cents go to the client, or within the fee to the firm.
 - While a cost is disputed, it counts in full toward a fee that's net of costs and toward shared legal costs. The fractions of a cent in pro rata claims, and in lawyers' percentages, are then added up and held too, so that rounding can't later shrink a share. That's at most a cent for each.
 - The fee is cut to what the costs leave of the settlement.
@@ -24,12 +30,14 @@
 - A pro rata claim above the settlement bears all the legal costs, and no more. Each is worked out by itself, so claims that together exceed the settlement bear more than all the legal costs: two of 80,000 on a settlement of 100,000 each bear 36,000 of 45,000.
 - Disputed money that has already been paid out shows as to be recovered, even if the dispute may later end in that party's favor.
 - The lawyers can be paid now only out of what the account has beyond the hold and all that's payable to the other parties. Any overpayment but the held fee that they've taken makes payments wait, even the client's.
-- When the account is short, those owed costs are paid first, then claimants, the client, other lawyers and the firm, each in the order listed. A party with several shares takes the place of its last one.
+- When the account is short, those owed costs are paid first, then claimants by rank, the client, other lawyers and the firm, each in the order listed. A party with several shares takes the place of its last one.
 - Payments above the settlement aren't refused. The account shows as overdrawn, and nothing can be paid now.
 - A case is refused if a payment or a refund names no party, so a withdrawn claim that was paid stays in the case, reduced to 0.
 - A case is refused if its client and its firm have the same name.
+- A claim that's reduced to 0 still needs a rank if the others have one. A `client_minimum` of 0 counts as a minimum.
+- A case with a limit and no repayment claims still prints the limit's terms.
 - In comparing names, capitals and white space are Unicode's, so "ß" matches "SS" and "ss", and a no-break space matches a space. Turkish "ı" doesn't match "I". A zero-width character, or an accent that's typed as a separate character, is another spelling.
 - A case is refused if it has an unknown field, a party has paid back more than it was paid, or the agreement has no rate for the stage reached or two for one stage.
-- A statement that was saved as JSON without `hold_short` reads back with 0 there, even if its hold was short. Redo it from its case to get the figure.
+- A statement that was saved as JSON without `hold_short` reads back with 0 there, even if its hold was short. Redo it from its case to get the figure. One that was saved without `unmet` reads back with none.
 - A rate has up to four decimal places, or a fraction that can be held exactly, such as 1/3, 1/6 or 1/8. Others are refused rather than rounded.
-- An amount, and the total of the payments, can be up to 92,233,720,368,547,758.07.
+- An amount, and the total of the payments, can be up to 92,233,720,368,547,758.07. So can all that one ranked claimant still claims, since `unmet` has to show what it's left short as one amount.
