@@ -6,11 +6,13 @@ import ./src/cases
 import ./src/division
 import ./src/fees
 import ./src/money
+import ./src/rank_problems
 import ./src/spelling
 import ./src/statements
 
 // Returns the revised statement. To revise it again, change the case and call this again.
-pub fn redivide(case: Case) -> Statement fails TierProblem | NameProblem | PaymentProblem {
+pub fn redivide(case: Case) -> Statement
+    fails TierProblem | RankProblem | NameProblem | PaymentProblem {
   claim same as statements.redivide
 
   statements.redivide(case)
@@ -27,6 +29,7 @@ pub type Stage = fees.Stage
 pub type Milestone = fees.Milestone
 pub type Cost = cases.Cost
 pub type RepaymentClaim = cases.RepaymentClaim
+pub type Rank = cases.Rank
 pub type CostSharing = cases.CostSharing
 pub type FeeClaim = cases.FeeClaim
 pub type FeeShare = cases.FeeShare
@@ -46,5 +49,6 @@ pub type Rate = money.Rate
 
 // Why a case is refused.
 pub type TierProblem = fees.TierProblem
+pub type RankProblem = rank_problems.RankProblem
 pub type NameProblem = spelling.NameProblem
 pub type PaymentProblem = accounts.PaymentProblem

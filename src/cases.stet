@@ -8,6 +8,9 @@ import ./money { Money, Rate }
 pub type Name = Text where not it.is_blank(), "can't be blank"
 pub type Settlement = Money where it > 0, "must be more than 0"
 
+// Repayment claims of rank 1 are met first.
+pub type Rank = Int where it >= 1, "must be at least 1"
+
 pub data Case {
   client: Name,
   firm: Name,
@@ -38,6 +41,7 @@ pub data RepaymentClaim {
   reduced_to: Money? = none,
   disputed: Money = 0,
   legal_costs: CostSharing,
+  rank: Rank? = none,
 }
   where (reduced_to else amount) <= amount, "reduced_to is more than the amount",
     disputed <= (reduced_to else amount), "the disputed part is more than what's still claimed"
@@ -54,3 +58,5 @@ pub type FeeShare = amount(Money) | percent(Rate)
 pub type Status = agreed | disputed
 
 pub fn RepaymentClaim.still_claimed(self) -> Money { @reduced_to else @amount }
+
+pub fn Case.has_ranks(self) -> Bool { @repayment_claims.any(asked => asked.rank is not none) }

@@ -39,6 +39,26 @@ pub fn quarrel(payments: [(Str, Money)]) -> Case {
   }
 }
 
+// A settlement of 25,000, whose net recovery of 15,766.67 can't meet its three claims. Medicare's
+// comes to 5,676.00 after legal costs.
+pub fn policy_limits() -> Case {
+  Case {
+    ..quarrel([]),
+    settlement: 25_000,
+    costs: [Cost { payee: "Hale & Okafor", description: "Records", amount: 900 }],
+    repayment_claims: [
+      mercy(42_000),
+      RepaymentClaim { ..mercy(6500), claimant: "Lakeside Chiropractic" },
+      RepaymentClaim { claimant: "Medicare", amount: 9000, legal_costs: :pro_rata, rank: 1 },
+    ],
+    fee_claims: [],
+  }
+}
+
+pub fn mercy(amount: Money) -> RepaymentClaim {
+  RepaymentClaim { claimant: "Mercy Hospital", amount, legal_costs: :not_shared, rank: 2 }
+}
+
 pub fn insurer(amount: Money, legal_costs: CostSharing) -> RepaymentClaim {
   RepaymentClaim { claimant: "Insurer", amount, legal_costs }
 }

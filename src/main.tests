@@ -7,6 +7,7 @@ const example: Str = embed "../examples/reduced-claim.json"
 const example_statement: Str = embed "../examples/reduced-claim.txt"
 const open_disputes: Str = embed "../examples/open-disputes.json"
 const open_disputes_statement: Str = embed "../examples/open-disputes.txt"
+const policy_limits: Str = embed "../examples/policy-limits.json"
 
 fn with_tool(scene: fn()) {
   scenarios.run(main, autostart: false, files: [("case", example)], scene)
@@ -67,8 +68,8 @@ test "a statement that was saved without hold_short can still be read" {
 }
 
 // Changes one piece of the example, and returns the message that it's refused with.
-fn refusal(piece: Str, replacement: Str) -> Text {
-  result = run_command("", input: example.replace(piece, replacement))
+fn refusal(piece: Str, replacement: Str, case: Str = example) -> Text {
+  result = run_command("", input: case.replace(piece, replacement))
   expect result.exit_code == 1 and result.stdout == ""
   result.stderr.trim_prefix("redivide: ").trim_suffix("\n")
 }
@@ -97,6 +98,19 @@ test "a mistake in the case is named, and no statement is printed" with scenario
       == `a payment or refund names "A. Rivera", who isn't a party to the case`
     expect refusal("payments", "refunds")
       == `"Hale & Okafor" has paid back more than they were paid`
+  })
+}
+
+test "a mistake in the ranks is named" with scenarios {
+  with_tool(() => {
+    lakeside = `6500, "legal_costs": "not_shared"`
+    expect refusal(lakeside + `, "rank": 2`, lakeside, policy_limits)
+      == `a claim by "Lakeside Chiropractic" has no rank, though another claim has one`
+    expect refusal(`"Medicare"`, `"Mercy Hospital"`, policy_limits)
+      == `the claims by "Mercy Hospital" have two different ranks`
+    expect refusal(`"rank": 1`, each(`"rank": 0`, `"rank": -1`), policy_limits)
+      == `"repayment_claims[2].rank": must be at least 1`
+    expect refusal(`"rank": 1`, `"rank": 1.5`, policy_limits).contains("whole number")
   })
 }
 

@@ -5,6 +5,7 @@ import ./cases { Case, Entry, FeeClaim, Name, RepaymentClaim }
 import ./division { Division, Section }
 import ./fees { Basis, Stage }
 import ./money { Amount, Money, Rate, parts_per_whole }
+import ./rank_problems
 import ./spelling { NameProblem }
 import ./terms
 import ./terms { Ask }
@@ -152,6 +153,7 @@ pub fn redivide(case: Case) -> Statement {
 
   stage = fees.stage_reached(case.milestones, case.settled_on)
   rate = case.agreement.tier_for(stage).rate
+  rank_problems.refuse_bad_ranks(case)
   divided = division.divide(case, rate)
   shares = shares_of(case, divided)
   if case.client == case.firm { fail NameProblem.client_is_firm(case.client) }

@@ -1,0 +1,32 @@
+// Refuses a case whose repayment claims can't be met rank by rank.
+import ./cases { Case, Rank }
+import ./money { Money }
+
+pub type RankProblem = missing_rank(Text) | two_ranks(Text) | claims_too_large(Text)
+
+pub RankProblem is Shown {
+  fn text(self) -> Text {
+    match self {
+      :missing_rank(name) => "a claim by \"{name}\" has no rank, though another claim has one"
+      :two_ranks(name) => "the claims by \"{name}\" have two different ranks"
+      :claims_too_large(name) => "the claims by \"{name}\" are too large to add up"
+    }
+  }
+}
+
+data Claimant { rank: Rank, claimed: Money = 0 }
+
+pub fn refuse_bad_ranks(case: Case) fails RankProblem {
+  if not case.has_ranks() { return }
+
+  var claimants = Map<Text, Claimant>()
+  for asked in case.repayment_claims {
+    rank = asked.rank else fail RankProblem.missing_rank(asked.claimant)
+    edit claimant = claimants.get_or_insert(asked.claimant, Claimant { rank })
+    if claimant.rank != rank { fail RankProblem.two_ranks(asked.claimant) }
+
+    // The statement has to show what a claimant is left short as one amount.
+    claimant.claimed = claimant.claimed.checked_add(asked.still_claimed())
+      else fail RankProblem.claims_too_large(asked.claimant)
+  }
+}
