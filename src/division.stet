@@ -7,6 +7,7 @@ import ./fees
 import ./funds
 import ./funds { Demand, Fund, Portion, Split }
 import ./money { Money, Rate, parts_per_whole }
+import ./ranks
 import ./terms
 import ./terms { Ask, has_disputed_cost }
 
@@ -134,8 +135,13 @@ pub fn divide(case: Case, rate: Rate) -> Division {
   fee_fund = Fund { amount: fee, whole: parts_per_whole, may_grow }
   fee_claims = fee_fund.split(case.fee_claims.map(fee_demand))
   net_fund = Fund { amount: net_recovery, whole: case.settlement.units, may_grow }
-  repayments =
-    net_fund.split(case.repayment_claims.map(asked => repayment_demand(asked, case.settlement)))
+  demands = case.repayment_claims.map(asked => repayment_demand(asked, case.settlement))
+  is_disputed = may_grow or case.repayment_claims.any(asked => asked.disputed > 0)
+  repayments = if case.has_ranks() and not is_disputed {
+    ranks.split(net_fund, demands)
+  } else {
+    net_fund.split(demands)
+  }
 
   Division {
     costs: section(costs, at => cost_line(case.costs[at])),
@@ -187,6 +193,7 @@ fn repayment_demand(asked: RepaymentClaim, settlement: Settlement) -> Demand {
       settlement,
     ),
     full: after_legal_costs(asked.still_claimed(), asked.legal_costs, settlement),
+    rank: asked.rank else 0,
   }
 }
 

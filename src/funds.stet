@@ -11,7 +11,9 @@ type Whole = Int where it >= 1
 pub data Portion { fixed: Money = 0, parts: Parts = 0 }
 
 // What a party asks for in full, and how much of that nobody disputes. A party may have several.
-pub data Demand { party: Text, undisputed: Portion, full: Portion } where full.covers(undisputed)
+// Only repayment claims have a `rank`, and ranks.stet divides their fund if they do.
+pub data Demand { party: Text, undisputed: Portion, full: Portion, rank: Int = 0 }
+  where full.covers(undisputed)
 
 // A fund has `whole` parts. It may grow if a disputed cost has been taken out of it.
 pub data Fund { amount: Money, whole: Whole = 1, may_grow: Bool = false }
@@ -63,11 +65,18 @@ pub spec fn Fund.undisputed_for(self, demands: [Demand], party: Str) -> Int {
   demands.sum(demand => if demand.party == party { @rounded_down(demand.undisputed) } else { 0 })
 }
 
-// What's left for a party goes to the undisputed parts of its demands, in the order listed.
-pub spec fn Fund.certain_share(self, demands: [Demand], at: Int) -> Int {
-  party = demands[at].party
-  unspent = max(@left_for(demands, party) - @undisputed_for(demands[..at], party), 0)
+// A party's cents go to the undisputed parts of its demands, in the order listed.
+pub spec fn Fund.share_of(self, demands: [Demand], at: Int, cents: Int) -> Int {
+  unspent = max(cents - @undisputed_for(demands[..at], demands[at].party), 0)
   min(@rounded_down(demands[at].undisputed), unspent)
+}
+
+pub spec fn Fund.certain_share(self, demands: [Demand], at: Int) -> Int {
+  @share_of(demands, at, @left_for(demands, demands[at].party))
+}
+
+pub spec fn cents_of(money: Map<Text, Money>, party: Str) -> Int {
+  if money.get(party) is some(amount) { amount.units } else { 0 }
 }
 
 // Cents are counted in an i128 here, since nothing limits what may be asked of a fund.
@@ -79,7 +88,7 @@ pub fn Fund.cents_in(self, portion: Portion) -> i128 {
 }
 
 // What's set aside for one demand or several: some cents, plus some parts of the fund.
-data Reserve { cents: i128, parts: i128 } where cents >= 0 and parts >= 0
+pub data Reserve { cents: i128, parts: i128 } where cents >= 0 and parts >= 0
 
 // If the fund may grow, a fraction of it isn't rounded until it has been added to the others.
 // Otherwise one more cent in the fund could add a cent to each of two fractions, and leave a
@@ -96,7 +105,7 @@ fn Fund.reserve_for(self, demand: Demand) -> Reserve {
   }
 }
 
-fn Fund.left_after(self, reserve: Reserve) -> Money {
+pub fn Fund.left_after(self, reserve: Reserve) -> Money {
   claim result.units == @left(reserve.cents * @whole + @amount.units * reserve.parts)
 
   free_parts = Int(max(@whole - reserve.parts, 0))
@@ -104,7 +113,7 @@ fn Fund.left_after(self, reserve: Reserve) -> Money {
   Money.units(Int(max(free_cents - reserve.cents, 0)))
 }
 
-fn Fund.total_reserve(self, demands: [Demand]) -> Reserve {
+pub fn Fund.total_reserve(self, demands: [Demand]) -> Reserve {
   proved require every demand in demands { demand.full.parts <= @whole }
   claim result.cents * @whole + @amount.units * result.parts == @reserved(demands)
   claim result.cents == demands.sum(demand => @reserved_cents(demand))
@@ -140,26 +149,38 @@ pub fn Fund.split(self, demands: [Demand]) -> Split {
     result.held == 0
   }
 
-  shares = @certain_shares(demands)
+  shares = @share_out(demands, @left_by_party(demands))
   rest = @left_after(@total_reserve(demands))
   proof shares_fit(self, demands, shares)
   proof whole_cents_are_reserved(self, demands)
+  @split_into(demands, shares, rest)
+}
+
+// Holds whatever is in neither the shares nor the rest.
+pub fn Fund.split_into(self, demands: [Demand], take shares: List<Money>, rest: Money) -> Split {
   is_short = demands.sum(demand => @cents_in(demand.full)) > @amount.units
   Split { shares, rest, held: @amount - rest - shares.sum(), is_short }
 }
 
-fn Fund.certain_shares(self, demands: [Demand]) -> List<Money> {
+// Gives each party's money to the undisputed parts of its demands, in the order listed.
+pub fn Fund.share_out(self, demands: [Demand], money: Map<Text, Money>) -> List<Money> {
   require every demand in demands { demand.full.parts <= @whole }
+  proved require every demand in demands { money.has(demand.party) }
   claim result.size == demands.size
-  claim every at, share in result { share.units == @certain_share(demands, at) }
+  claim every at, share in result {
+    share.units == @share_of(demands, at, cents_of(money, demands[at].party))
+  }
 
-  var shares = List<Money>(), unspent = @left_by_party(demands)
+  var shares = List<Money>(), unspent = copy money
   for at, demand in demands {
     invariant shares.size == at
-    invariant every done, share in shares { share.units == @certain_share(demands, done) }
+    invariant every done, share in shares {
+      share.units == @share_of(demands, done, cents_of(money, demands[done].party))
+    }
+
     invariant every later in demands { unspent.has(later.party) }
     invariant every party, left in unspent {
-      left.units == max(@left_for(demands, party) - @undisputed_for(demands[..at], party), 0)
+      left.units == max(cents_of(money, party) - @undisputed_for(demands[..at], party), 0)
     }
 
     edit left = unspent.get(demand.party) else never
