@@ -31,6 +31,9 @@ pub type Cost = cases.Cost
 pub type RepaymentClaim = cases.RepaymentClaim
 pub type Rank = cases.Rank
 pub type CostSharing = cases.CostSharing
+pub type ClaimLimit = cases.ClaimLimit
+pub type Cap = cases.Cap
+pub type CapBase = cases.CapBase
 pub type FeeClaim = cases.FeeClaim
 pub type FeeShare = cases.FeeShare
 pub type Status = cases.Status

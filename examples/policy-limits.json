@@ -9,5 +9,6 @@
     { "claimant": "Mercy Hospital", "amount": 42000, "legal_costs": "not_shared", "rank": 2 },
     { "claimant": "Lakeside Chiropractic", "amount": 6500, "legal_costs": "not_shared", "rank": 2 },
     { "claimant": "Medicare", "amount": 9000, "legal_costs": "pro_rata", "rank": 1 }
-  ]
+  ],
+  "claim_limit": { "from_rank": 2, "cap": { "rate": "50%", "of": "net_recovery" } }
 }

@@ -20,6 +20,7 @@ pub data Case {
   milestones: List<Milestone> = [],
   costs: List<Cost> = [],
   repayment_claims: List<RepaymentClaim> = [],
+  claim_limit: ClaimLimit? = none,
   fee_claims: List<FeeClaim> = [],
   payments: List<Entry> = [],
   refunds: List<Entry> = [],  // what parties have paid back
@@ -51,6 +52,14 @@ pub type CostSharing =
   | not_shared
   | pro_rata       // the same fraction of them as its claim is of the settlement
   | percent(Rate)  // this percentage of its claim
+
+// Limits the repayment claims of `from_rank` and all later ranks together. They get no more than
+// the cap, and only what leaves the client her minimum.
+pub data ClaimLimit { from_rank: Rank = 1, cap: Cap? = none, client_minimum: Money? = none }
+  where cap is not none or client_minimum is not none, "needs a cap or a client_minimum"
+
+pub data Cap { rate: Rate, of: CapBase }
+pub type CapBase = net_recovery | settlement
 
 // Another lawyer's claim to part of the fee.
 pub data FeeClaim { lawyer: Name, share: FeeShare, status: Status }

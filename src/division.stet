@@ -8,6 +8,7 @@ import ./funds
 import ./funds { Demand, Fund, Portion, Split }
 import ./money { Money, Rate, parts_per_whole }
 import ./ranks
+import ./ranks { Limit }
 import ./terms
 import ./terms { Ask, has_disputed_cost }
 
@@ -138,7 +139,7 @@ pub fn divide(case: Case, rate: Rate) -> Division {
   demands = case.repayment_claims.map(asked => repayment_demand(asked, case.settlement))
   is_disputed = may_grow or case.repayment_claims.any(asked => asked.disputed > 0)
   repayments = if case.has_ranks() and not is_disputed {
-    ranks.split(net_fund, demands)
+    ranks.split(net_fund, limit_in(case), demands)
   } else {
     net_fund.split(demands)
   }
@@ -212,6 +213,22 @@ fn after_legal_costs(amount: Money, sharing: CostSharing, settlement: Settlement
       Portion { fixed: amount - covered, parts: covered.units }
     }
   }
+}
+
+// A cap of the whole settlement is no cap, and a minimum of 0 is no minimum.
+fn limit_in(case: Case) -> Limit {
+  unlimited = Portion { fixed: case.settlement }
+  limit = case.claim_limit else return Limit { from_rank: 1, cap: unlimited, minimum: 0 }
+  cap = if limit.cap is some(given) {
+    match given.of {
+      :net_recovery => Portion { parts: given.rate.parts }
+      :settlement => Portion { fixed: given.rate.of_amount(case.settlement) }
+    }
+  } else {
+    unlimited
+  }
+
+  Limit { from_rank: limit.from_rank, cap, minimum: limit.client_minimum else 0 }
 }
 
 fn section(split: Split, line: fn(Int) -> Line) -> Section {

@@ -1,5 +1,5 @@
 import time { Date }
-import ./cases { Case, Cost, CostSharing, Entry, FeeClaim, RepaymentClaim }
+import ./cases { Cap, Case, ClaimLimit, Cost, CostSharing, Entry, FeeClaim, RepaymentClaim }
 import ./fees { Agreement, Tier }
 import ./money { Money, Rate }
 
@@ -53,6 +53,12 @@ pub fn policy_limits() -> Case {
     ],
     fee_claims: [],
   }
+}
+
+// The same case, where the ranks from 2 on get at most half of the net recovery, or 7,883.33.
+pub fn capped_case() -> Case {
+  cap = Cap { rate: percent("50%"), of: :net_recovery }
+  Case { ..policy_limits(), claim_limit: ClaimLimit { from_rank: 2, cap } }
 }
 
 pub fn mercy(amount: Money) -> RepaymentClaim {

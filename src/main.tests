@@ -105,12 +105,27 @@ test "a mistake in the ranks is named" with scenarios {
   with_tool(() => {
     lakeside = `6500, "legal_costs": "not_shared"`
     expect refusal(lakeside + `, "rank": 2`, lakeside, policy_limits)
-      == `a claim by "Lakeside Chiropractic" has no rank, though another claim has one`
+      == `a claim by "Lakeside Chiropractic" has no rank, though another has one or there's a claim_limit`
     expect refusal(`"Medicare"`, `"Mercy Hospital"`, policy_limits)
       == `the claims by "Mercy Hospital" have two different ranks`
     expect refusal(`"rank": 1`, each(`"rank": 0`, `"rank": -1`), policy_limits)
       == `"repayment_claims[2].rank": must be at least 1`
     expect refusal(`"rank": 1`, `"rank": 1.5`, policy_limits).contains("whole number")
+  })
+}
+
+test "a mistake in the limit is named" with scenarios {
+  with_tool(() => {
+    unranked = policy_limits.replace(`, "rank": 2`, "")
+    expect refusal(`, "rank": 1`, "", unranked)
+      == `a claim by "Mercy Hospital" has no rank, though another has one or there's a claim_limit`
+    expect refusal(`"from_rank": 2`, `"from_rank": 0`, policy_limits)
+      == `"claim_limit.from_rank": must be at least 1`
+    expect refusal(`, "cap": { "rate": "50%", "of": "net_recovery" }`, "", policy_limits)
+      == `"claim_limit": needs a cap or a client_minimum`
+    expect refusal(`, "of": "net_recovery"`, "", policy_limits) == `"claim_limit.cap.of": is needed`
+    expect refusal(`"from_rank": 2`, `"client_minimum": -1`, policy_limits)
+      == `"claim_limit.client_minimum": can't be negative`
   })
 }
 

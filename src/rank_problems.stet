@@ -7,7 +7,8 @@ pub type RankProblem = missing_rank(Text) | two_ranks(Text) | claims_too_large(T
 pub RankProblem is Shown {
   fn text(self) -> Text {
     match self {
-      :missing_rank(name) => "a claim by \"{name}\" has no rank, though another claim has one"
+      :missing_rank(name) =>
+        "a claim by \"{name}\" has no rank, though another has one or there's a claim_limit"
       :two_ranks(name) => "the claims by \"{name}\" have two different ranks"
       :claims_too_large(name) => "the claims by \"{name}\" are too large to add up"
     }
@@ -17,7 +18,7 @@ pub RankProblem is Shown {
 data Claimant { rank: Rank, claimed: Money = 0 }
 
 pub fn refuse_bad_ranks(case: Case) fails RankProblem {
-  if not case.has_ranks() { return }
+  if not case.has_ranks() and case.claim_limit is none { return }
 
   var claimants = Map<Text, Claimant>()
   for asked in case.repayment_claims {

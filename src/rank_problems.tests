@@ -1,4 +1,4 @@
-import ./helpers { mercy, policy_limits }
+import ./helpers { capped_case, mercy, policy_limits }
 
 test "a claim without a rank is refused if another has one" {
   var case = policy_limits()
@@ -6,6 +6,15 @@ test "a claim without a rank is refused if another has one" {
   case.repayment_claims[at].rank = none
   name = case.repayment_claims[at].claimant
   expect refuse_bad_ranks(case) fails :missing_rank(name)
+}
+
+test "a limit needs ranks, if there are any claims" {
+  var case = capped_case()
+  for edit asked in case.repayment_claims { asked.rank = none }
+  expect refuse_bad_ranks(case) fails :missing_rank("Mercy Hospital")
+
+  case.repayment_claims = []
+  refuse_bad_ranks(case)
 }
 
 test "a claimant's bills need the same rank" {

@@ -1,6 +1,6 @@
-import ./cases { Case, RepaymentClaim }
+import ./cases { Cap, Case, ClaimLimit, RepaymentClaim }
 import ./division
-import ./helpers { mercy, percent, policy_limits }
+import ./helpers { capped_case, mercy, percent, policy_limits }
 
 // Returns each claim's share, the client's, and what's held of the net recovery.
 fn outcome(case: Case) -> (List<Money>, Money, Money) {
@@ -56,4 +56,54 @@ test "a rank may ask for more than the largest amount" {
   case.agreement.tiers[0].rate = percent("0%")
   third: Money = 30_744_573_456_182_586.02
   expect outcome(case) == ([third + 0.01, third, third], 0, 0)
+}
+
+fn of_settlement(rate: Str) -> Cap { Cap { rate: percent(rate), of: :settlement } }
+
+fn limited(limit: ClaimLimit) -> (List<Money>, Money, Money) {
+  outcome(Case { ..policy_limits(), claim_limit: limit })
+}
+
+test "what a cap saves is the client's, and an exempt rank doesn't count against it" {
+  expect outcome(capped_case()) == ([6826.80, 1056.53, 5676], 2207.34, 0)
+}
+
+test "a claimant's total is the same in two bills, which are met in the order listed" {
+  var case = capped_case()
+  case.repayment_claims[0] = mercy(2000)
+  case.repayment_claims.push(mercy(40_000))
+  expect outcome(case) == ([2000, 1056.53, 5676, 4826.80], 2207.34, 0)
+}
+
+test "a cap that isn't reached changes nothing" {
+  var case = capped_case()
+  case.repayment_claims[0].reduced_to = 1000
+  expect outcome(case) == ([1000, 6500, 5676], 2590.67, 0)
+}
+
+test "a cap and a minimum both apply" {
+  expect limited(ClaimLimit { from_rank: 2, cap: of_settlement("40%"), client_minimum: 5000 })
+    == ([4408.42, 682.25, 5676], 5000, 0)
+  expect limited(ClaimLimit { from_rank: 2, cap: of_settlement("10%"), client_minimum: 5000 })
+    == ([2164.95, 335.05, 5676], 7590.67, 0)
+}
+
+test "a minimum never cuts an exempt rank" {
+  expect limited(ClaimLimit { from_rank: 2, client_minimum: 12_000 })
+    == ([0, 0, 5676], 10_090.67, 0)
+  expect limited(ClaimLimit { from_rank: 3, client_minimum: 12_000 }) == outcome(policy_limits())
+}
+
+test "what a limit allows goes rank by rank, from rank 1 unless it says otherwise" {
+  expect limited(ClaimLimit { cap: of_settlement("20%") }) == ([0, 0, 5000], 10_766.67, 0)
+}
+
+test "a cap's odd cent goes to the first of three equal claimants" {
+  var case = with_claims([("A", 1000), ("B", 1000), ("C", 1000)])
+  case.claim_limit = ClaimLimit { cap: of_settlement("4%") }
+  expect outcome(case) == ([333.34, 333.33, 333.33], 14_766.67, 0)
+}
+
+test "a limit with no claims leaves the client everything" {
+  expect outcome(Case { ..capped_case(), repayment_claims: [] }) == ([], 15_766.67, 0)
 }
