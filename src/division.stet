@@ -137,9 +137,9 @@ pub fn divide(case: Case, rate: Rate) -> Division {
   fee_claims = fee_fund.split(case.fee_claims.map(fee_demand))
   net_fund = Fund { amount: net_recovery, whole: case.settlement.units, may_grow }
   demands = case.repayment_claims.map(asked => repayment_demand(asked, case.settlement))
-  is_disputed = may_grow or case.repayment_claims.any(asked => asked.disputed > 0)
-  repayments = if case.has_ranks() and not is_disputed {
-    ranks.split(net_fund, limit_in(case), demands)
+  repayments = if case.has_ranks() {
+    is_disputed = may_grow or case.repayment_claims.any(asked => asked.disputed > 0)
+    ranks.split(net_fund, most_recovered(case, rate), limit_in(case), demands, is_disputed)
   } else {
     net_fund.split(demands)
   }
@@ -213,6 +213,13 @@ fn after_legal_costs(amount: Money, sharing: CostSharing, settlement: Settlement
       Portion { fixed: amount - covered, parts: covered.units }
     }
   }
+}
+
+// Returns what the net recovery comes to if every disputed cost is lost.
+fn most_recovered(case: Case, rate: Rate) -> Money {
+  var after_costs: Money = case.settlement
+  for cost in case.costs { after_costs -= min(cost.amount - cost.disputed, after_costs) }
+  after_costs - fees.total_fee(case.agreement.basis, rate, case.settlement, after_costs)
 }
 
 // A cap of the whole settlement is no cap, and a minimum of 0 is no minimum.

@@ -93,7 +93,7 @@ pub data Reserve { cents: i128, parts: i128 } where cents >= 0 and parts >= 0
 // If the fund may grow, a fraction of it isn't rounded until it has been added to the others.
 // Otherwise one more cent in the fund could add a cent to each of two fractions, and leave a
 // smaller rest than was promised. That's so whether they're rounded up or down.
-fn Fund.reserve_for(self, demand: Demand) -> Reserve {
+pub fn Fund.reserve_for(self, demand: Demand) -> Reserve {
   require demand.full.parts <= @whole
   claim result.cents == @reserved_cents(demand) and result.parts == @reserved_parts(demand)
   claim result.cents * @whole + @amount.units * result.parts == @reserve(demand)

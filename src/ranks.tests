@@ -1,4 +1,4 @@
-import ./cases { Cap, Case, ClaimLimit, RepaymentClaim }
+import ./cases { Cap, Case, ClaimLimit, Cost, CostSharing, FeeClaim, RepaymentClaim }
 import ./division
 import ./helpers { capped_case, mercy, percent, policy_limits }
 
@@ -106,4 +106,69 @@ test "a cap's odd cent goes to the first of three equal claimants" {
 
 test "a limit with no claims leaves the client everything" {
   expect outcome(Case { ..capped_case(), repayment_claims: [] }) == ([], 15_766.67, 0)
+}
+
+test "while a claim is disputed, each gets the least that it could, before odd cents" {
+  var case = capped_case()
+  case.repayment_claims[0].disputed = 36_000
+  expect outcome(case) == ([3783.99, 1056.52, 5676], 2207.34, 3042.82)
+
+  case.repayment_claims[0] = RepaymentClaim { ..mercy(42_000), reduced_to: 6000 }
+  expect outcome(case) == ([3784, 4099.33, 5676], 2207.34, 0)
+}
+
+test "the disputed part of an earlier rank is held before a later rank gets anything" {
+  var case = policy_limits()
+  case.repayment_claims[2].disputed = 9000
+  expect outcome(case) == ([8738.31, 1352.35, 0], 0, 5676.01)
+}
+
+test "a dispute over the fee holds no odd cents" {
+  var case = capped_case()
+  case.fee_claims = [FeeClaim { lawyer: "J. Brandt", share: :amount(100), status: :disputed }]
+  expect outcome(case) == outcome(capped_case())
+}
+
+// A settlement of 100,000 at 30%, where a pro rata claim and a fixed one share a cap of 20,000.
+fn shared_cap(cost: Money, disputed: Money) -> Case {
+  var case = with_claims([("Keystone Health", 50_000), ("Mercy Hospital", 15_000)])
+  case.settlement = 100_000
+  case.agreement.tiers[0].rate = percent("30%")
+  case.costs = [Cost { payee: "Expert", description: "Report", amount: cost, disputed }]
+  case.repayment_claims[0].legal_costs = :pro_rata
+  case.claim_limit = ClaimLimit { cap: of_settlement("20%") }
+  case
+}
+
+test "a claimant may do worst if a disputed cost is lost" {
+  expect outcome(shared_cap(10_000, 0)) == ([13_333.33, 6666.67], 40_000, 0)
+  expect outcome(shared_cap(0, 0)) == ([14_000, 6000], 50_000, 0)
+
+  // The cost itself is held too.
+  expect outcome(shared_cap(10_000, 10_000)) == ([13_333.33, 6000], 40_000, 666.67)
+}
+
+test "a pro rata claim that grows as a disputed cost falls keeps its part of a cap" {
+  var case = shared_cap(10_000, 10_000)
+  case.repayment_claims[1].legal_costs = :pro_rata
+  expect outcome(case) == ([15_384.61, 4615.38], 40_000, 0.01)
+}
+
+test "while a cost is disputed, a rank that just fits is still met to the cent" {
+  var case = shared_cap(10_000, 0.01)
+  case.claim_limit = ClaimLimit { client_minimum: 14_999.99 }
+  case.repayment_claims.push(RepaymentClaim { ..mercy(100), claimant: "Lakeside" })
+  expect outcome(case) == ([30_000, 15_000, 0.01], 14_999.99, 0)
+}
+
+test "the largest amounts don't overflow while a cost is disputed" {
+  most: Money = 92_233_720_368_547_758.07
+  var case = with_claims([("A", most), ("B", most), ("C", most), ("D", most)])
+  case.settlement = most
+  case.costs = [Cost { payee: "Expert", description: "Report", amount: 0.07, disputed: 0.07 }]
+  case.agreement.tiers[0].rate = percent("0%")
+  quarter: Money = 23_058_430_092_136_939.50
+  terms = each(CostSharing.not_shared, CostSharing.pro_rata)
+  for edit asked in case.repayment_claims { asked.legal_costs = terms }
+  expect outcome(case) == ([quarter, quarter, quarter, quarter], 0, 0)
 }
