@@ -233,11 +233,20 @@ fn shares_of(case: Case, divided: Division) -> List<Entry> {
       + divided.fee_claims.lines.map(line => line.party)
       + [case.firm]
 
-  var shares = shares_in(divided.costs) + shares_in(divided.repayment_claims)
+  var shares = shares_in(divided.costs) + by_rank(case, shares_in(divided.repayment_claims))
   shares.push(Entry { party: case.client, amount: divided.client_share })
   shares += shares_in(divided.fee_claims)
   shares.push(Entry { party: case.firm, amount: divided.firm_share })
   shares
+}
+
+// Puts the share for each repayment claim in order of rank, and then in the order listed.
+fn by_rank(case: Case, take shares: List<Entry>) -> List<Entry> {
+  if not case.has_ranks() { return shares }
+
+  var places = List.filled_by(shares.size, at => at)
+  places.sort_by_int(at => case.repayment_claims[at].rank else 0)
+  places.map(at => shares[at])
 }
 
 fn shares_in(section: Section) -> List<Entry> {

@@ -1,7 +1,7 @@
 import random
 import ./cases { Cost, FeeClaim, RepaymentClaim }
 import ./fees { Milestone, Tier }
-import ./helpers { day, entries, insurer, percent, plain_case, quarrel }
+import ./helpers { capped_case, day, entries, insurer, mercy, percent, plain_case, quarrel }
 import ./model {
   is_lawyer, model, some_case, some_fee_claim, some_itemizing, some_outcome, some_progress,
 }
@@ -105,6 +105,30 @@ test "a party with a claim on the fee is a lawyer with its whole account" {
   case.payments = entries([("Hale & Okafor", 18_000), ("J. Brandt", 13_000)])
   expect redivide(case).paid_now() == [("Ana Rivera", 59_000)]
   expect redivide(case).hold_short == 12_000
+}
+
+test "claimants are listed and paid by rank, and then in the order listed" {
+  case = Case {
+    ..capped_case(),
+    payments: entries([("Hale & Okafor", 9233.33), ("Ana Rivera", 9000)]),
+  }
+
+  statement = redivide(case)
+  expect (statement.balance, statement.account("Ana Rivera").to_recover) == (6766.67, 6792.66)
+  expect statement.accounts.map(account => (account.party, account.pay_now)) == [
+    ("Medicare", 5676),
+    ("Mercy Hospital", 1090.67),
+    ("Lakeside Chiropractic", 0),
+    ("Ana Rivera", 0),
+    ("Hale & Okafor", 0),
+  ]
+}
+
+test "within a rank, a claimant with several bills takes the place of its last one" {
+  var case = capped_case()
+  case.repayment_claims.push(mercy(100))
+  expect redivide(case).accounts[..3].map(account => account.party)
+    == ["Medicare", "Lakeside Chiropractic", "Mercy Hospital"]
 }
 
 test "a cost that arrives after everyone was paid is recovered from those who bear it" {
