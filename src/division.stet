@@ -2,7 +2,9 @@
 //
 // Costs come out first and then the fee, which the lawyers divide. Repayment claims are met from
 // the net recovery that remains, and the client has the rest.
-import ./cases { Case, Cost, CostSharing, FeeClaim, FeeShare, Name, RepaymentClaim, Settlement }
+import ./cases {
+  Case, Cost, CostSharing, Entry, FeeClaim, FeeShare, Name, RepaymentClaim, Settlement,
+}
 import ./fees
 import ./funds
 import ./funds { Demand, Fund, Portion, Split }
@@ -155,6 +157,23 @@ pub fn divide(case: Case, rate: Rate) -> Division {
     }),
     client_share: repayments.rest,
   }
+}
+
+// Returns what each ranked claimant's claims lack of what they ask for without dispute, if they
+// lack anything, in the order first listed.
+pub fn unmet(case: Case, divided: Division) -> List<Entry> {
+  if not case.has_ranks() { return [] }
+
+  fund = Fund { amount: divided.net_recovery, whole: case.settlement.units }
+  var lacking = Map<Text, Money>()
+  for at, asked in case.repayment_claims {
+    undisputed =
+      Money.units(Int(fund.cents_in(repayment_demand(asked, case.settlement).undisputed)))
+    lacking.get_or_insert(asked.claimant, 0) += undisputed
+      - divided.repayment_claims.lines[at].share
+  }
+
+  lacking.map((party, amount) => Entry { party, amount }).filter(entry => entry.amount > 0)
 }
 
 fn cost_demand(cost: Cost) -> Demand {

@@ -44,6 +44,7 @@ test "the statement can be written as JSON" with scenarios {
       == (106_800, 39_500, 11_200, 7500)
     expect result.stdout.contains(`"rate": "33 1/3%"`)
     expect result.stdout.contains(`"hold_short": 0.00`)
+    expect result.stdout.contains(`"unmet": []`)
   })
 }
 
@@ -65,6 +66,20 @@ test "a statement that was saved without hold_short can still be read" {
   saved = json.encode(statement).replace(`,"hold_short":0.00`, "")
   expect not saved.contains("hold_short")
   expect json.decode_strict<statements.Statement>(saved) == statement
+}
+
+test "so can one that was saved without unmet" {
+  statement = statements.redivide(json.decode_strict<Case>(example))
+  saved = json.encode(statement).replace(`,"unmet":[]`, "")
+  expect not saved.contains("unmet")
+  expect json.decode_strict<statements.Statement>(saved) == statement
+}
+
+test "the JSON gives each party that's left short, and the amount" {
+  expect json.encode(statements.redivide(json.decode_strict<Case>(policy_limits))).contains(
+    `"unmet":[{"party":"Mercy Hospital","amount":35173.20},`
+      + `{"party":"Lakeside Chiropractic","amount":5443.47}]`
+  )
 }
 
 // Changes one piece of the example, and returns the message that it's refused with.

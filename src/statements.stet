@@ -27,9 +27,10 @@ pub data Statement {
   to_recover: Money,
   balance: Amount,  // what's still in the account, which is negative if it's overdrawn
   pay_now: Money,   // what can be paid without touching held money that's still in the account
-  // What the account lacks of the hold once `pay_now` has been paid. The default lets a statement
-  // that was saved without this figure be read.
+  // What the account lacks of the hold once `pay_now` has been paid. The defaults from here on let
+  // a statement that was saved without these fields be read.
   hold_short: Money = 0,
+  unmet: List<Entry> = [],  // what ranked claimants are left short, which the client may still owe
 }
 
 pub Statement is Json
@@ -208,6 +209,7 @@ pub fn redivide(case: Case) -> Statement {
     balance,
     pay_now,
     hold_short: max(divided.held() - (balance - pay_now), 0),
+    unmet: division.unmet(case, divided),
   }
 }
 

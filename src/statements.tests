@@ -1,7 +1,9 @@
 import random
-import ./cases { Cost, FeeClaim, RepaymentClaim }
+import ./cases { Cap, ClaimLimit, Cost, FeeClaim, RepaymentClaim }
 import ./fees { Milestone, Tier }
-import ./helpers { capped_case, day, entries, insurer, mercy, percent, plain_case, quarrel }
+import ./helpers {
+  capped_case, day, entries, insurer, mercy, percent, plain_case, policy_limits, quarrel,
+}
 import ./model {
   is_lawyer, model, some_case, some_fee_claim, some_itemizing, some_outcome, some_progress,
 }
@@ -129,6 +131,37 @@ test "within a rank, a claimant with several bills takes the place of its last o
   case.repayment_claims.push(mercy(100))
   expect redivide(case).accounts[..3].map(account => account.party)
     == ["Medicare", "Lakeside Chiropractic", "Mercy Hospital"]
+}
+
+test "what ranked claimants are left short is listed, in the order first listed" {
+  expect redivide(policy_limits()).unmet
+    == entries([("Mercy Hospital", 33_261.69), ("Lakeside Chiropractic", 5147.64)])
+
+  cap = Cap { rate: percent("20%"), of: :settlement }
+  var case = Case { ..policy_limits(), claim_limit: ClaimLimit { cap } }
+  short = entries([("Mercy Hospital", 42_000), ("Lakeside Chiropractic", 6500), ("Medicare", 676)])
+  expect redivide(case).unmet == short
+
+  case.repayment_claims[0] = mercy(0)
+  case.repayment_claims.push(mercy(42_000))
+  expect redivide(case).unmet == short
+}
+
+test "a disputed part isn't counted as unmet" {
+  var case = capped_case()
+  case.repayment_claims[0].disputed = 36_000
+  expect redivide(case).unmet
+    == entries([("Mercy Hospital", 2216.01), ("Lakeside Chiropractic", 5443.48)])
+}
+
+test "nothing is unmet if every claim is met, or if the claims have no ranks" {
+  var met = capped_case()
+  met.repayment_claims[0].reduced_to = 1000
+  expect redivide(met).unmet == []
+
+  var unranked = policy_limits()
+  for edit asked in unranked.repayment_claims { asked.rank = none }
+  expect (redivide(unranked).unmet, redivide(unranked).held) == ([], 12_176)
 }
 
 test "a cost that arrives after everyone was paid is recovered from those who bear it" {
