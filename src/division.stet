@@ -289,6 +289,7 @@ fn repayment_line(asked: RepaymentClaim, settlement: Settlement, net_recovery: M
   net_claim = fund.cents_in(repayment_demand(asked, settlement).full)
   Line {
     party: asked.claimant,
+    description: if asked.rank is some(rank) { "rank {rank}" } else { "" },
     claimed: asked.amount,
     reduction: asked.amount - asked.still_claimed(),
     legal_costs: asked.still_claimed() - Money.units(Int(net_claim)),

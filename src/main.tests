@@ -8,6 +8,7 @@ const example_statement: Str = embed "../examples/reduced-claim.txt"
 const open_disputes: Str = embed "../examples/open-disputes.json"
 const open_disputes_statement: Str = embed "../examples/open-disputes.txt"
 const policy_limits: Str = embed "../examples/policy-limits.json"
+const policy_limits_statement: Str = embed "../examples/policy-limits.txt"
 
 fn with_tool(scene: fn()) {
   scenarios.run(main, autostart: false, files: [("case", example)], scene)
@@ -24,6 +25,13 @@ test "the fields that the first example leaves out are read too" with scenarios 
   with_tool(() => {
     expect run_command("", input: open_disputes)
       == CommandResult { stdout: open_disputes_statement }
+  })
+}
+
+test "a case with ranks and a limit is read, and its statement shows them" with scenarios {
+  with_tool(() => {
+    expect run_command("", input: policy_limits)
+      == CommandResult { stdout: policy_limits_statement }
   })
 }
 

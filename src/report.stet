@@ -1,6 +1,7 @@
 // Lays a statement out for people to read.
 import printf
 import unicode
+import ./cases { ClaimLimit }
 import ./division { Line, Section }
 import ./money { Amount, Money }
 import ./statements { Statement }
@@ -27,6 +28,25 @@ fn heading(statement: Statement) -> Text {
   "Revised settlement statement for {printf.replace_control_chars(statement.client)}\n"
     + "Stage reached: {statement.stage.title}\n"
     + "Agreed fee: {statement.rate} of {base}\n"
+    + (statement.claim_limit.map(limit_line) else "")
+}
+
+fn limit_line(limit: ClaimLimit) -> Text {
+  var terms = List<Text>()
+  if limit.cap is some(cap) {
+    base = match cap.of {
+      :net_recovery => "the net recovery"
+      :settlement => "the settlement"
+    }
+
+    terms.push("at most {cap.rate} of {base}")
+  }
+
+  if limit.client_minimum is some(minimum) {
+    terms.push("only what leaves the client {figure(minimum)}")
+  }
+
+  "Limit on claims from rank {limit.from_rank}: {terms.join(", and ")}\n"
 }
 
 fn shares_table(statement: Statement) -> Text {
@@ -123,6 +143,10 @@ fn advice(statement: Statement) -> Text {
 
   if divided.repayment_claims.is_short {
     lines.add("The repayment claims come to more than the fee and costs leave.\n")
+  }
+
+  for entry in statement.unmet {
+    lines.add("{printf.replace_control_chars(entry.party)} is left {figure(entry.amount)} short.\n")
   }
 
   lines

@@ -1,6 +1,6 @@
 import random
-import ./cases { Case, Cost, FeeClaim }
-import ./helpers { entries, insurer, plain_case, quarrel }
+import ./cases { Cap, Case, Cost, FeeClaim }
+import ./helpers { entries, insurer, percent, plain_case, policy_limits, quarrel }
 import ./model { some_case }
 
 test "a statement with nothing amiss has no warnings" {
@@ -38,6 +38,31 @@ test "demands that can't all be met are pointed out" {
   )
 }
 
+test "the statement ends with what each claimant is left short" {
+  expect text(statements.redivide(policy_limits())).ends_with(
+    "The repayment claims come to more than the fee and costs leave.\n"
+      + "Mercy Hospital is left 33,261.69 short.\n"
+      + "Lakeside Chiropractic is left 5,147.64 short.\n"
+  )
+}
+
+// Returns the line under the agreed fee.
+fn printed_terms(claim_limit: ClaimLimit?) -> Text {
+  text(statements.redivide(Case { ..policy_limits(), claim_limit })).lines()[3]
+}
+
+test "the limit's terms are shown" {
+  cap = Cap { rate: percent("40%"), of: :settlement }
+  expect printed_terms(none) == ""
+  expect printed_terms(ClaimLimit { cap })
+    == "Limit on claims from rank 1: at most 40% of the settlement"
+  expect printed_terms(ClaimLimit { from_rank: 2, client_minimum: 12_000 })
+    == "Limit on claims from rank 2: only what leaves the client 12,000.00"
+  expect printed_terms(ClaimLimit { from_rank: 2, cap, client_minimum: 5000 })
+    == "Limit on claims from rank 2: at most 40% of the settlement, "
+      + "and only what leaves the client 5,000.00"
+}
+
 test "a name can't add a line to the statement" {
   forged = "X\nMust stay held 0.00"
   expect not text(statements.redivide(Case { ..plain_case(), client: forged })).contains(forged)
@@ -46,6 +71,13 @@ test "a name can't add a line to the statement" {
 test "nor can a cost's description" {
   forged = "X\nMust stay held 0.00"
   case = Case { ..plain_case(), costs: [Cost { payee: "Expert", description: forged, amount: 1 }] }
+  expect not text(statements.redivide(case)).contains(forged)
+}
+
+test "nor can the name of a claimant who's left short" {
+  forged = "X\nMust stay held 0.00"
+  var case = policy_limits()
+  case.repayment_claims[0].claimant = forged
   expect not text(statements.redivide(case)).contains(forged)
 }
 

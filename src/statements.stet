@@ -1,7 +1,7 @@
 // The library's entry point, which redoes a case's settlement statement.
 import json { Json }
 import ./accounts { Account, cents_for, cents_in, count_for, names }
-import ./cases { Case, Entry, FeeClaim, Name, RepaymentClaim }
+import ./cases { Case, ClaimLimit, Entry, FeeClaim, Name, RepaymentClaim }
 import ./division { Division, Section }
 import ./fees { Basis, Stage }
 import ./money { Amount, Money, Rate, parts_per_whole }
@@ -31,6 +31,7 @@ pub data Statement {
   // a statement that was saved without these fields be read.
   hold_short: Money = 0,
   unmet: List<Entry> = [],  // what ranked claimants are left short, which the client may still owe
+  claim_limit: ClaimLimit? = none,
 }
 
 pub Statement is Json
@@ -58,6 +59,7 @@ pub fn redivide(case: Case) -> Statement {
       and result.firm == case.firm
       and result.settlement == case.settlement
       and result.basis == case.agreement.basis
+      and result.claim_limit == case.claim_limit
   }
 
   // Every cent is accounted for.
@@ -210,6 +212,7 @@ pub fn redivide(case: Case) -> Statement {
     pay_now,
     hold_short: max(divided.held() - (balance - pay_now), 0),
     unmet: division.unmet(case, divided),
+    claim_limit: case.claim_limit,
   }
 }
 
