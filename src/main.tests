@@ -1,7 +1,7 @@
 // These tests run the real main on a simulated machine.
 import random
 import server/scenarios { CommandResult, run_command, start_command }
-import ./model { some_case }
+import ./model { some_case_of_either_kind }
 
 const example: Str = embed "../examples/reduced-claim.json"
 const example_statement: Str = embed "../examples/reduced-claim.txt"
@@ -37,7 +37,7 @@ test "a case with ranks and a limit is read, and its statement shows them" with 
 
 test "any case and its statement pass through JSON unchanged" (seed: u64) {
   var rng = random.new(seed)
-  case = some_case(edit rng)
+  case = some_case_of_either_kind(edit rng)
   output = render(json.encode(case).bytes, as_json: true)
   expect json.decode_strict<statements.Statement>(output) == statements.redivide(case)
 }

@@ -1,6 +1,8 @@
 // Random cases, and a slow, plain model of the rules that calls nothing of the library's.
 import random { Rng }
-import ./cases { Case, Cost, CostSharing, Entry, FeeClaim, FeeShare, RepaymentClaim }
+import ./cases {
+  Cap, Case, ClaimLimit, Cost, CostSharing, Entry, FeeClaim, FeeShare, RepaymentClaim,
+}
 import ./fees { Agreement, Milestone, Stage, Tier }
 import ./helpers { day }
 import ./money { Money, Rate }
@@ -30,6 +32,19 @@ pub fn some_fee_claim(edit rng: Rng, settlement: Money) -> FeeClaim {
       :amount(some_money(edit rng, settlement.units / 3))
     },
     status: if rng.below(2) == 0 { :agreed } else { :disputed },
+  }
+}
+
+fn some_repayment_claim(edit rng: Rng, cents: Int) -> RepaymentClaim {
+  amount = some_money(edit rng, cents * 2 / [1, 6, 6, 20][rng.below(4)])
+  reduced_to: Money? = if rng.below(2) == 0 { some_money(edit rng, amount.units) } else { none }
+  terms: [CostSharing; 4] = [:not_shared, :pro_rata, :pro_rata, :percent(some_rate(edit rng))]
+  RepaymentClaim {
+    claimant: some_party(edit rng),
+    amount,
+    reduced_to,
+    disputed: some_dispute(edit rng, reduced_to else amount),
+    legal_costs: terms[rng.below(4)],
   }
 }
 
@@ -67,16 +82,7 @@ pub fn some_case(edit rng: Rng) -> Case {
   }
 
   for _ in 0..rng.below(4) {
-    amount = some_money(edit rng, cents * 2 / [1, 6, 6, 20][rng.below(4)])
-    reduced_to: Money? = if rng.below(2) == 0 { some_money(edit rng, amount.units) } else { none }
-    terms: [CostSharing; 4] = [:not_shared, :pro_rata, :pro_rata, :percent(some_rate(edit rng))]
-    case.repayment_claims.push(RepaymentClaim {
-      claimant: some_party(edit rng),
-      amount,
-      reduced_to,
-      disputed: some_dispute(edit rng, reduced_to else amount),
-      legal_costs: terms[rng.below(4)],
-    })
+    case.repayment_claims.push(some_repayment_claim(edit rng, cents))
   }
 
   for _ in 0..rng.below(3) {
@@ -93,6 +99,40 @@ pub fn some_case(edit rng: Rng) -> Case {
   }
 
   case
+}
+
+// Returns a case with one to five ranked claims, and usually a limit.
+pub fn some_ranked_case(edit rng: Rng) -> Case {
+  var case = some_case(edit rng)
+  cents = case.settlement.units
+  for _ in 0..1 + rng.below(2) {
+    case.repayment_claims.push(some_repayment_claim(edit rng, cents))
+  }
+
+  var ranks = Map<Text, Int>()
+  for edit asked in case.repayment_claims {
+    asked.rank = ranks.get_or_insert(asked.claimant, [1, 2, 2, 4][rng.below(4)])
+  }
+
+  cap = Cap {
+    rate: some_rate(edit rng),
+    of: if rng.below(2) == 0 { :net_recovery } else { :settlement },
+  }
+
+  client_minimum = some_money(edit rng, cents / 2)
+  from_rank = [1, 1, 2, 2, 3, 5][rng.below(6)]
+  case.claim_limit = match rng.below(4) {
+    0 => ClaimLimit { from_rank, cap }
+    1 => ClaimLimit { from_rank, client_minimum }
+    2 => ClaimLimit { from_rank, cap, client_minimum }
+    else => none
+  }
+
+  case
+}
+
+pub fn some_case_of_either_kind(edit rng: Rng) -> Case {
+  if rng.below(2) == 0 { some_case(edit rng) } else { some_ranked_case(edit rng) }
 }
 
 // Returns the case with some of its disputes narrowed or ended, and the others still open.
@@ -196,10 +236,14 @@ fn some_part(edit rng: Rng, whole: Money) -> Money {
   [0, whole, some_money(edit rng, whole.units)][rng.below(3)]
 }
 
+fn in_rank_order(case: Case) -> List<RepaymentClaim> {
+  case.repayment_claims.sorted_by(asked => asked.rank else 0)
+}
+
 fn parties_of(case: Case) -> List<Text> {
   var names = List<Text>()
   for cost in case.costs { names.push(cost.payee) }
-  for asked in case.repayment_claims { names.push(asked.claimant) }
+  for asked in in_rank_order(case) { names.push(asked.claimant) }
   names.push(case.client)
   for asked in case.fee_claims { names.push(asked.lawyer) }
   names.push(case.firm)
@@ -257,12 +301,107 @@ fn net_claim(claimed: Money, terms: CostSharing, gross: Int, legal: Int) -> Int 
   }
 }
 
+fn fee_after(costs: Int, case: Case) -> Int {
+  gross = case.settlement.units
+  base = if case.agreement.basis == :gross { gross } else { gross - costs }
+  min(base * agreed_rate(case) / hundred_percent, gross - costs)
+}
+
+// The cents of the net recovery that go to each claimant, in the order first listed, and the
+// client.
+pub data Shares { claimants: Map<Text, Int>, client: Int }
+
+// Divides the net recovery once the costs have ended at `costs`, and the claims at `claimed`.
+fn divide_by_rank(case: Case, costs: Int, claimed: [Money], gives_odd_cents: Bool) -> Shares {
+  gross = case.settlement.units
+  legal = costs + fee_after(costs, case)
+  var asks = Map<Text, Int>(), ranks = Map<Text, Int>()
+  for at, asked in case.repayment_claims {
+    asks.get_or_insert(asked.claimant, 0) += net_claim(claimed[at], asked.legal_costs, gross, legal)
+      / gross
+    ranks[asked.claimant] = asked.rank else panic("every claim has a rank")
+  }
+
+  var shares = Shares { claimants: Map.of(asks.keys(), name => (name, 0)), client: gross - legal }
+  var limited_so_far = 0
+  for rank in Set.of(ranks.values()).keys().sorted() {
+    names = asks.keys().filter(name => ranks[name] == rank)
+    total = names.sum(name => asks[name])
+    var money = min(total, shares.client)
+    if case.claim_limit is some(limit) and rank >= limit.from_rank {
+      if limit.cap is some(cap) {
+        base = if cap.of == :settlement { gross } else { gross - legal }
+        money = min(money, base * cap.rate.parts / hundred_percent - limited_so_far)
+      }
+
+      if limit.client_minimum is some(least) {
+        money = min(money, max(shares.client - least.units, 0))
+      }
+
+      limited_so_far += money
+    }
+
+    if money == 0 { continue }
+    shares.client -= money
+    for name in names { shares.claimants[name] = money * asks[name] / total }
+    odd_cents = if gives_odd_cents { money - names.sum(name => shares.claimants[name]) } else { 0 }
+    for name in names.sorted_by(name => -(money * asks[name] % total))[..odd_cents] {
+      shares.claimants[name] += 1
+    }
+  }
+
+  shares
+}
+
+// Returns the least that each could get, by trying the ways that the disputes could end. Each claim
+// is won or lost, and the costs end at up to 31 evenly spread totals, so a small case tries them
+// all.
+pub fn least_by_rank(case: Case) -> Shares {
+  gross = case.settlement.units
+  most_costs = min(case.costs.sum(cost => cost.amount.units), gross)
+  span = most_costs - min(case.costs.sum(cost => cost.amount.units - cost.disputed.units), gross)
+  steps = min(span, 30)
+  claims = case.repayment_claims
+  full = claims.map(asked => asked.reduced_to else asked.amount)
+  is_disputed = case.costs.any(cost => cost.disputed > 0) or claims.any(asked => asked.disputed > 0)
+
+  var endings: List<List<Money>> = [full]
+  for at, asked in claims {
+    if asked.disputed == 0 { continue }
+    for ending in copy endings {
+      endings.push(ending)
+      endings[endings.size - 1][at] -= asked.disputed
+    }
+  }
+
+  var least = divide_by_rank(case, most_costs, full, gives_odd_cents: not is_disputed)
+  if not is_disputed { return least }
+
+  for step in 0..=steps {
+    for claimed in endings {
+      ended = divide_by_rank(case, most_costs - span * step / max(steps, 1), claimed, false)
+      least.client = min(least.client, ended.client)
+      for name, share in ended.claimants {
+        least.claimants[name] = min(least.claimants[name], share)
+      }
+    }
+  }
+
+  least
+}
+
+// Returns each claimant's share in the place of its first claim by rank, and then the client's.
+fn share_out_by_rank(case: Case) -> List<Int> {
+  var least = least_by_rank(case)
+  in_rank_order(case).map(asked => least.claimants.swap_remove(asked.claimant) else 0)
+    + [least.client]
+}
+
 // Returns the share in cents of each name in `parties_of`, and what's held of the fee.
 fn model_shares(case: Case) -> (List<Int>, Int) {
   gross = case.settlement.units
   costs = min(case.costs.sum(cost => cost.amount.units), gross)
-  base = if case.agreement.basis == :gross { gross } else { gross - costs }
-  fee = min(base * agreed_rate(case) / hundred_percent, gross - costs)
+  fee = fee_after(costs, case)
   is_open = case.costs.any(cost => cost.disputed > 0)
 
   cost_asks = case.costs.map(cost => {
@@ -291,7 +430,12 @@ fn model_shares(case: Case) -> (List<Int>, Int) {
 
   var shares = share_out(gross, cost_asks, 1, false)
   _ = shares.pop()
-  shares += share_out(gross - costs - fee, claim_asks, gross, is_open)
+  shares += if case.repayment_claims.any(asked => asked.rank is not none) {
+    share_out_by_rank(case)
+  } else {
+    share_out(gross - costs - fee, claim_asks, gross, is_open)
+  }
+
   fee_shares = share_out(fee, fee_asks, hundred_percent, is_open)
   (shares + fee_shares, fee - fee_shares.sum())
 }

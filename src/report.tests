@@ -1,7 +1,7 @@
 import random
 import ./cases { Cap, Case, Cost, FeeClaim }
 import ./helpers { entries, insurer, percent, plain_case, policy_limits, quarrel }
-import ./model { some_case }
+import ./model { some_case_of_either_kind }
 
 test "a statement with nothing amiss has no warnings" {
   expect text(statements.redivide(plain_case())).ends_with("Can be paid now  100,000.00\n")
@@ -96,7 +96,7 @@ fn last_figure(line: Str) -> Amount {
 
 test "the printed figures are the statement's, and the shares add up" (seed: u64) {
   var rng = random.new(seed)
-  statement = statements.redivide(some_case(edit rng))
+  statement = statements.redivide(some_case_of_either_kind(edit rng))
   printed = text(statement)
   blocks = printed.split_text("\n\n").map(block => block.lines())
 
@@ -124,4 +124,9 @@ test "the printed figures are the statement's, and the shares add up" (seed: u64
   expect printed.contains("The costs come to more") == divided.costs.is_short
   expect printed.contains("Other lawyers ask for more") == divided.fee_claims.is_short
   expect printed.contains("The repayment claims come to more") == divided.repayment_claims.is_short
+
+  left_short = blocks[4].filter(line => line.contains(" is left "))
+  expect left_short.map(line => line.cut(' ').0) == statement.unmet.map(entry => entry.party[..])
+  expect left_short.map(line => last_figure(line.trim_suffix(" short.")))
+    == statement.unmet.map(entry => entry.amount)
 }

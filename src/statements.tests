@@ -5,7 +5,8 @@ import ./helpers {
   capped_case, day, entries, insurer, mercy, percent, plain_case, policy_limits, quarrel,
 }
 import ./model {
-  is_lawyer, model, some_case, some_fee_claim, some_itemizing, some_outcome, some_progress,
+  is_lawyer, least_by_rank, model, some_case, some_case_of_either_kind, some_ranked_case,
+  some_fee_claim, some_itemizing, some_outcome, some_progress,
 }
 
 fn totals(statement: Statement) -> (Money, Money, Money, Money) {
@@ -310,23 +311,53 @@ test "the largest amounts don't overflow" {
 
 const cases_per_seed = 50
 
+fn expect_to_match_the_model(case: Case) {
+  statement = redivide(case)
+  rows = statement.accounts.map(a => {
+    (a.party, [a.share.units, a.paid.units, a.payable.units, a.pay_now.units, a.to_recover.units])
+  })
+
+  expect (statement.held.units, statement.hold_short.units, rows) == model(case)
+}
+
 test "the statement matches a plain model" (seed: u64) {
   var rng = random.new(seed)
-  for _ in 0..cases_per_seed {
-    case = some_case(edit rng)
-    statement = redivide(case)
-    rows = statement.accounts.map(a => {
-      (a.party, [a.share.units, a.paid.units, a.payable.units, a.pay_now.units, a.to_recover.units])
-    })
+  for _ in 0..cases_per_seed { expect_to_match_the_model(some_case(edit rng)) }
+}
 
-    expect (statement.held.units, statement.hold_short.units, rows) == model(case)
+test "with ranks it matches too, if no cost is disputed" (seed: u64) {
+  var rng = random.new(seed)
+  for _ in 0..cases_per_seed {
+    var case = some_ranked_case(edit rng)
+    for edit cost in case.costs { cost.disputed = 0 }
+    expect_to_match_the_model(case)
+    expect_to_match_the_model(some_outcome(edit rng, case))
+  }
+}
+
+fn Section.total_for(self, party: Str) -> Int {
+  @lines.filter(line => line.party == party).sum(line => line.share.units)
+}
+
+test "while a cost is disputed, ranked shares are within README's bound of the least" (seed: u64) {
+  var rng = random.new(seed)
+  for _ in 0..10 {
+    case = some_ranked_case(edit rng)
+    margin = case.repayment_claims.count(asked => asked.legal_costs == :pro_rata)
+      + if case.claim_limit?.cap?.of == :net_recovery { 1 } else { 0 }
+    divided = redivide(case).division
+    least = least_by_rank(case)
+    expect least.client - margin <= divided.client_share.units <= least.client
+    for party, share in least.claimants {
+      expect share - margin <= divided.repayment_claims.total_for(party) <= share
+    }
   }
 }
 
 test "however the disputes end, nobody's share is smaller" (seed: u64) {
   var rng = random.new(seed)
   for _ in 0..cases_per_seed {
-    case = some_case(edit rng)
+    case = some_case_of_either_kind(edit rng)
     ended = redivide(some_outcome(edit rng, case))
     for account in redivide(case).accounts {
       expect ended.account(account.party).share >= account.share
@@ -341,7 +372,7 @@ test "however the disputes end, nobody's share is smaller" (seed: u64) {
 test "as the disputes narrow and end one by one, nobody's share falls" (seed: u64) {
   var rng = random.new(seed)
   for _ in 0..cases_per_seed {
-    var case = some_case(edit rng)
+    var case = some_case_of_either_kind(edit rng)
     for _ in 0..3 {
       before = redivide(case)
       case = some_progress(edit rng, case)
@@ -351,10 +382,27 @@ test "as the disputes narrow and end one by one, nobody's share falls" (seed: u6
   }
 }
 
+test "as a disputed cost ends a cent at a time, either way, no ranked share falls" (seed: u64) {
+  var rng = random.new(seed)
+  for _ in 0..5 {
+    var case = some_ranked_case(edit rng)
+    open = Money.units(min(case.settlement.units, 20))
+    case.costs.insert(0, Cost { payee: "Expert", description: "", amount: open, disputed: open })
+    var before = redivide(case)
+    while case.costs[0].disputed > 0 {
+      case.costs[0].disputed -= 0.01
+      if rng.below(2) == 0 { case.costs[0].amount -= 0.01 }
+      after = redivide(case)
+      for account in before.accounts { expect after.account(account.party).share >= account.share }
+      before = after
+    }
+  }
+}
+
 test "another lawyer changes nothing outside the fee" (seed: u64) {
   var rng = random.new(seed)
   for _ in 0..cases_per_seed {
-    var case = some_case(edit rng)
+    var case = some_case_of_either_kind(edit rng)
     before = redivide(case).division
     case.fee_claims.push(some_fee_claim(edit rng, case.settlement))
     after = redivide(case).division
@@ -366,7 +414,7 @@ test "another lawyer changes nothing outside the fee" (seed: u64) {
 test "if only lawyers have had too much, their claims make nobody else wait" (seed: u64) {
   var rng = random.new(seed)
   for _ in 0..cases_per_seed {
-    var case = some_case(edit rng)
+    var case = some_case_of_either_kind(edit rng)
     others = redivide(case).accounts.filter(a => not is_lawyer(case, a.party))
     case.refunds += others.map(a => Entry { party: a.party, amount: a.to_recover })
     with_claims = redivide(case)
@@ -394,7 +442,7 @@ test "billing in two parts, in any order, changes nobody's share" (seed: u64) {
 test "doing what the statement says leaves just what must stay held" (seed: u64) {
   var rng = random.new(seed)
   for _ in 0..cases_per_seed {
-    var case = some_case(edit rng)
+    var case = some_case_of_either_kind(edit rng)
     first = redivide(case)
     case.payments += first.accounts.map(a => Entry { party: a.party, amount: a.pay_now })
     second = redivide(case)
