@@ -48,3 +48,32 @@ sed -e 's/"party": "Insurer/"party": "Lawyer/g' -e 's/"amount": 12}/"amount": 40
 "$PROGRAM" taken.json > out
 grep -q '^Can be paid now  *6,000,000.00$' out
 grep -q '^Once that is paid, the lawyers must put back 500,000.00 ' out
+
+# Now the claims have ranks, and together they get at most a tenth of the 5,000,000 that's left.
+# They ask for 10.00 each, so in one rank they get 5.00 each.
+limit='"claim_limit": { "cap": { "rate": "10%", "of": "net_recovery" } }'
+with_ranks() {
+  sed -e "s/\"firm\": \"Firm\"/&, $limit/" -e "s/\"claimant\": \"Insurer \([0-9]*\)\"/&, \"rank\": $1/g" "$2"
+}
+
+with_ranks 1 case.json > one_rank.json
+"$PROGRAM" one_rank.json > out
+grep -q '^Client  *4,500,000.00 ' out
+test "$(grep -c ' is left 5.00 short.$' out)" = 100000
+
+# With a rank each, the first half are met in full.
+with_ranks '\1' case.json > many_ranks.json
+"$PROGRAM" many_ranks.json > out
+grep -q '^Insurer 50000  *10.00 ' out
+test "$(grep -c ' is left 10.00 short.$' out)" = 50000
+
+# With the costs disputed, each asks for 9.99, and the cap is a trace less than 500,000.
+with_ranks 1 disputed.json > one_rank.json
+"$PROGRAM" one_rank.json > out
+grep -q '^Client  *4,499,999.99 ' out
+test "$(grep -c ' is left 5.00 short.$' out)" = 100000
+
+with_ranks '\1' disputed.json > many_ranks.json
+"$PROGRAM" many_ranks.json > out
+grep -q '^Insurer 49999  *9.99 ' out
+grep -q '^Insurer 50001 is left 9.99 short.$' out
