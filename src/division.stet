@@ -9,6 +9,7 @@ import ./fees
 import ./funds
 import ./funds { Demand, Fund, Portion, Split }
 import ./money { Money, Rate, parts_per_whole }
+import ./rank_terms
 import ./ranks
 import ./ranks { Limit }
 import ./terms
@@ -81,6 +82,7 @@ pub spec fn Section.has_shares_of(self, other: Section) -> Bool {
 pub fn Division.held(self) -> Money { @costs.held + @fee_claims.held + @repayment_claims.held }
 
 pub fn divide(case: Case, rate: Rate) -> Division {
+  proved require rank_terms.ranks_fit(case)
   claim never panics
   claim terminates
   claim result.shared_cents() + result.held().units == case.settlement.units

@@ -79,6 +79,10 @@ pub spec fn cents_of(money: Map<Text, Money>, party: Str) -> Int {
   if money.get(party) is some(amount) { amount.units } else { 0 }
 }
 
+pub spec fn cents_in_all(money: Map<Text, Money>) -> Int {
+  money.entry_list().sum(entry => entry.value.units)
+}
+
 // Cents are counted in an i128 here, since nothing limits what may be asked of a fund.
 pub fn Fund.cents_in(self, portion: Portion) -> i128 {
   require portion.parts <= @whole
@@ -158,6 +162,13 @@ pub fn Fund.split(self, demands: [Demand]) -> Split {
 
 // Holds whatever is in neither the shares nor the rest.
 pub fn Fund.split_into(self, demands: [Demand], take shares: List<Money>, rest: Money) -> Split {
+  proved require every demand in demands { demand.full.parts <= @whole }
+  proved require shares.sum(share => share.units) + rest.units <= @amount.units
+  claim never panics
+  claim result.shares == old shares and result.rest == rest
+  claim result.shares.sum() + result.rest + result.held == @amount
+  claim result.is_short == (demands.sum(demand => @rounded_down(demand.full)) > @amount.units)
+
   is_short = demands.sum(demand => @cents_in(demand.full)) > @amount.units
   Split { shares, rest, held: @amount - rest - shares.sum(), is_short }
 }
@@ -171,9 +182,16 @@ pub fn Fund.share_out(self, demands: [Demand], money: Map<Text, Money>) -> List<
     share.units == @share_of(demands, at, cents_of(money, demands[at].party))
   }
 
+  // It's all spent, unless a party has more than it asks for.
+  claim if every party, amount in money { amount.units <= @undisputed_for(demands, party) } {
+    result.sum(share => share.units) == cents_in_all(money)
+  }
+
   var shares = List<Money>(), unspent = copy money
   for at, demand in demands {
     invariant shares.size == at
+    invariant shares.sum(share => share.units) + cents_in_all(unspent) == cents_in_all(money)
+    invariant unspent.keys() == money.keys()
     invariant every done, share in shares {
       share.units == @share_of(demands, done, cents_of(money, demands[done].party))
     }

@@ -1,6 +1,8 @@
 // Refuses a case whose repayment claims can't be met rank by rank.
 import ./cases { Case, Rank }
 import ./money { Money }
+import ./rank_terms
+import ./rank_terms { claimed_by }
 
 pub type RankProblem = missing_rank(Text) | two_ranks(Text) | claims_too_large(Text)
 
@@ -18,10 +20,28 @@ pub RankProblem is Shown {
 data Claimant { rank: Rank, claimed: Money = 0 }
 
 pub fn refuse_bad_ranks(case: Case) fails RankProblem {
+  claim never panics
+  claim succeeds == rank_terms.ranks_fit(case)
+
   if not case.has_ranks() and case.claim_limit is none { return }
 
   var claimants = Map<Text, Claimant>()
-  for asked in case.repayment_claims {
+  claims = case.repayment_claims
+  for at, asked in claims {
+    invariant every done in claims[..at] {
+      claimants.get(done.claimant) is some(known) and done.rank == known.rank
+    }
+
+    invariant every name: Text {
+      claimed_by(claims[..at], name)
+        == if claimants.get(name) is some(known) { known.claimed.units } else { 0 }
+    }
+
+    invariant every name, known in claimants {
+      any done in claims { done.claimant == name and done.rank == known.rank }
+    }
+
+    prove claimed_by(claims[..at + 1], asked.claimant) <= claimed_by(claims, asked.claimant)
     rank = asked.rank else fail RankProblem.missing_rank(asked.claimant)
     edit claimant = claimants.get_or_insert(asked.claimant, Claimant { rank })
     if claimant.rank != rank { fail RankProblem.two_ranks(asked.claimant) }

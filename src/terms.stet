@@ -23,10 +23,10 @@ pub spec fn after_costs(case: Case) -> Int {
   max(case.settlement.units - case.costs.sum(cost => cost.amount.units), 0)
 }
 
-pub spec fn agreed_fee(case: Case, rate: Rate) -> Int {
+pub spec fn fee_from(case: Case, rate: Rate, left: Int) -> Int {
   match case.agreement.basis {
-    :gross => min(case.settlement.units * rate.parts / parts_per_whole, after_costs(case))
-    :net_of_costs => after_costs(case) * rate.parts / parts_per_whole
+    :gross => min(case.settlement.units * rate.parts / parts_per_whole, left)
+    :net_of_costs => left * rate.parts / parts_per_whole
   }
 }
 
@@ -46,7 +46,7 @@ pub spec fn legal_costs_borne(
 
 // What a party asks for in one cost or claim. While a cost is disputed, a fraction of the fee or of
 // the net recovery may yet round the other way, so it has a `margin` of a cent.
-pub spec data Ask { party: Text, undisputed: Int, full: Int, margin: Int = 0 }
+pub spec data Ask { party: Text, undisputed: Int, full: Int, margin: Int = 0, rank: Int = 0 }
 
 pub spec fn cost_ask(cost: Cost) -> Ask {
   full = cost.amount.units
@@ -77,7 +77,12 @@ pub spec fn claimant_ask(case: Case, asked: RepaymentClaim, net_recovery: Int) -
     undisputed: undisputed
       - legal_costs_borne(undisputed, asked.legal_costs, settlement, legal_costs),
     full: full - legal_costs_borne(full, asked.legal_costs, settlement, legal_costs),
-    margin: if has_disputed_cost(case) and asked.legal_costs == :pro_rata { 1 } else { 0 },
+    margin: if has_disputed_cost(case) and asked.legal_costs == :pro_rata and full > 0 {
+      1
+    } else {
+      0
+    },
+    rank: asked.rank else 0,
   }
 }
 
@@ -136,7 +141,7 @@ pub spec fn are_met(asks: [Ask], available: Int, section: Section, rest: Int) ->
 pub spec fn are_kept(case: Case, rate: Rate, divided: Division) -> Bool {
   fee = divided.fee.units
   net_recovery = divided.net_recovery.units
-  fee == agreed_fee(case, rate)
+  fee == fee_from(case, rate, after_costs(case))
     and net_recovery == after_costs(case) - fee
     and are_met(cost_asks(case), case.settlement.units, divided.costs, after_costs(case))
     and are_met(lawyer_asks(case, fee), fee, divided.fee_claims, divided.firm_share.units)

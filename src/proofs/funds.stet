@@ -285,3 +285,8 @@ proof fn first_shares_fit(fund: Fund, demands: [Demand], shares: [Money], count:
     left_after_cents(fund, 0)
   }
 }
+
+pub proof fn left_is_between(fund: Fund, reserved: Int, least: Int, most: Int) {
+  require least * fund.whole <= reserved <= most * fund.whole
+  claim max(fund.amount.units - most, 0) <= fund.left(reserved) <= max(fund.amount.units - least, 0)
+}

@@ -96,13 +96,13 @@ proof fn asks_are_met(fund: Fund, demands: [Demand], asks: [Ask], section: Secti
   reserves_are_near_asks(fund, demands, asks)
 
   // The rest, each line and each party are bounded in turn.
-  left_is_between(fund, fund.reserved(demands), asked, asked + margin)
+  funds.left_is_between(fund, fund.reserved(demands), asked, asked + margin)
   prove every at, ask in asks {
     min(ask.undisputed, max(fund.amount.units - asked + ask.full - margin, 0))
       <= fund.certain_share(demands, at)
   } by {
     funds.share_is_at_least_what_all_leave(fund, demands, at)
-    left_is_between(
+    funds.left_is_between(
       fund,
       fund.reserved(demands) - fund.reserve(demands[at]),
       asked - ask.full,
@@ -142,9 +142,4 @@ proof fn reserves_are_near_asks(fund: Fund, demands: [Demand], asks: [Ask]) {
   if asks.size > 0 {
     reserves_are_near_asks(fund, demands[..demands.size - 1], asks[..asks.size - 1])
   }
-}
-
-proof fn left_is_between(fund: Fund, reserved: Int, least: Int, most: Int) {
-  require least * fund.whole <= reserved <= most * fund.whole
-  claim max(fund.amount.units - most, 0) <= fund.left(reserved) <= max(fund.amount.units - least, 0)
 }
