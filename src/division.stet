@@ -10,6 +10,7 @@ import ./funds
 import ./funds { Demand, Fund, Portion, Split }
 import ./money { Money, Rate, parts_per_whole }
 import ./rank_terms
+import ./rank_terms { Ranking }
 import ./ranks
 import ./ranks { Limit }
 import ./terms
@@ -41,6 +42,8 @@ pub data Division {
 }
 
 pub spec fn Section.shared_cents(self) -> Int { @lines.sum(line => line.share.units) }
+
+pub spec fn Section.shares(self) -> [Money] { @lines.map(line => line.share) }
 
 pub spec fn Division.shared_cents(self) -> Int {
   @costs.shared_cents()
@@ -122,14 +125,18 @@ pub fn divide(case: Case, rate: Rate) -> Division {
     )
   }
 
-  // With no dispute and enough money, it gets the rest of its reduced claim, and it never gets
-  // more.
+  // With no dispute, no limit and enough money, it gets the rest of its reduced claim, and it never
+  // gets more.
   claim every at, asked in case.repayment_claims {
     line = result.repayment_claims.lines[at]
     due = (asked.reduced_to else asked.amount) - line.legal_costs
-    is_settled =
-      asked.disputed == 0 and not has_disputed_cost(case) and not result.repayment_claims.is_short
+    is_settled = asked.disputed == 0
+      and not has_disputed_cost(case)
+      and case.claim_limit is none
+      and not result.repayment_claims.is_short
     if is_settled { line.share == due } else { line.share <= due }
+  } by {
+    claim_is_met_if_settled(case, rate, result, at)
   }
 
   costs = Fund { amount: case.settlement }.split(case.costs.map(cost_demand))
@@ -143,7 +150,11 @@ pub fn divide(case: Case, rate: Rate) -> Division {
   demands = case.repayment_claims.map(asked => repayment_demand(asked, case.settlement))
   repayments = if case.has_ranks() {
     is_disputed = may_grow or case.repayment_claims.any(asked => asked.disputed > 0)
-    ranks.split(net_fund, most_recovered(case, rate), limit_in(case), demands, is_disputed)
+    most = most_recovered(case, rate)
+    prove costs.rest.units == terms.after_costs(case)
+    proof demands_can_be_ranked(case, rate, net_recovery, most)
+    prove is_disputed == rank_terms.is_disputed(case)
+    ranks.split(net_fund, most, limit_in(case), demands, is_disputed)
   } else {
     net_fund.split(demands)
   }
@@ -164,18 +175,44 @@ pub fn divide(case: Case, rate: Rate) -> Division {
 // Returns what each ranked claimant's claims lack of what they ask for without dispute, if they
 // lack anything, in the order first listed.
 pub fn unmet(case: Case, divided: Division) -> List<Entry> {
+  spec asks = terms.claimant_asks(case, divided.net_recovery.units)
+  spec claims = divided.repayment_claims
+  proved require rank_terms.ranks_fit(case), divided.net_recovery <= case.settlement
+  proved require claims.lines.size == asks.size,
+    every at, line in claims.lines {
+      line.party == asks[at].party and line.share.units <= asks[at].undisputed
+    }
+
+  claim never panics
+  claim rank_terms.are_unmet(case, divided, result)
+
   if not case.has_ranks() { return [] }
 
   fund = Fund { amount: divided.net_recovery, whole: case.settlement.units }
-  var lacking = Map<Text, Money>()
+  var lacking = Map<Text, Entry>()
   for at, asked in case.repayment_claims {
-    undisputed =
-      Money.units(Int(fund.cents_in(repayment_demand(asked, case.settlement).undisputed)))
-    lacking.get_or_insert(asked.claimant, 0) += undisputed
-      - divided.repayment_claims.lines[at].share
+    invariant every party, entry in lacking { entry.party == party }
+    invariant every party: Text {
+      terms.undisputed_for(asks[..at], party) - cents_among(claims.lines[..at], party)
+        == if lacking.get(party) is some(entry) { entry.amount.units } else { 0 }
+    }
+
+    proof undisputed_is_an_amount(case, divided.net_recovery, at)
+    prove cents_among(claims.lines[..at], asked.claimant) >= 0
+    undisputed = fund.cents_in(repayment_demand(asked, case.settlement).undisputed)
+    edit entry = lacking.get_or_insert(asked.claimant, Entry { party: asked.claimant, amount: 0 })
+    prove entry.amount.units + undisputed <= terms.undisputed_for(asks[..at + 1], asked.claimant)
+    entry.amount += Money.units(Int(undisputed)) - divided.repayment_claims.lines[at].share
   }
 
-  lacking.map((party, amount) => Entry { party, amount }).filter(entry => entry.amount > 0)
+  prove every party: Text {
+    terms.undisputed_for(asks, party) - claims.cents_for(party)
+      == if lacking.get(party) is some(entry) { entry.amount.units } else { 0 }
+  }
+
+  entries = lacking.values().filter(entry => entry.amount > 0)
+  proof each_party_is_listed_once(lacking, entries)
+  entries
 }
 
 fn cost_demand(cost: Cost) -> Demand {
@@ -238,8 +275,19 @@ fn after_legal_costs(amount: Money, sharing: CostSharing, settlement: Settlement
 
 // Returns what the net recovery comes to if every disputed cost is lost.
 fn most_recovered(case: Case, rate: Rate) -> Money {
+  claim never panics
+  claim result.units == rank_terms.most_recovered(case, rate)
+
   var after_costs: Money = case.settlement
-  for cost in case.costs { after_costs -= min(cost.amount - cost.disputed, after_costs) }
+  for at, cost in case.costs {
+    invariant after_costs.units == max(
+      case.settlement.units - case.costs[..at].sum(done => done.amount.units - done.disputed.units),
+      0,
+    )
+
+    after_costs -= min(cost.amount - cost.disputed, after_costs)
+  }
+
   after_costs - fees.total_fee(case.agreement.basis, rate, case.settlement, after_costs)
 }
 

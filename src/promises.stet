@@ -189,9 +189,10 @@ pub proof fn lawyers_get_their_agreed_shares(case: Case) {
   }
 }
 
-// If the fee and costs leave enough, each claimant gets its undisputed claim less the legal costs
-// that it bears. The disputed part is held.
+// If the fee and costs leave enough and there's no limit, each claimant gets its undisputed claim
+// less the legal costs that it bears. The disputed part is held.
 pub proof fn claimants_get_what_they_are_due(case: Case) {
+  require case.claim_limit is none
   claim if redivide(case) returns statement {
     net = statement.division.net_recovery.units
     all_are_met_if_enough(terms.claimant_asks(case, net), net, statement.division.repayment_claims)
@@ -216,7 +217,8 @@ pub proof fn claimants_get_what_they_are_due(case: Case) {
 }
 
 // A party never competes with itself. If it's the only one that asks for anything of the costs, the
-// fee or the net recovery, it gets all that's undisputed, as far as the money goes.
+// fee or the net recovery, it gets all that's undisputed, as far as the money goes. Only a limit
+// can cut that.
 pub proof fn nobody_competes_with_itself(case: Case, party: Text) {
   claim if redivide(case) returns statement {
     divided = statement.division
@@ -224,7 +226,8 @@ pub proof fn nobody_competes_with_itself(case: Case, party: Text) {
     net = divided.net_recovery.units
     is_met_if_alone(party, terms.cost_asks(case), case.settlement.units, divided.costs)
       and is_met_if_alone(party, terms.lawyer_asks(case, fee), fee, divided.fee_claims)
-      and is_met_if_alone(party, terms.claimant_asks(case, net), net, divided.repayment_claims)
+      and (case.claim_limit is not none
+        or is_met_if_alone(party, terms.claimant_asks(case, net), net, divided.repayment_claims))
   }
 
   if redivide(case) returns statement {
@@ -233,7 +236,9 @@ pub proof fn nobody_competes_with_itself(case: Case, party: Text) {
     spec net = divided.net_recovery.units
     lone_party_is_met(party, terms.cost_asks(case), case.settlement.units, divided.costs)
     lone_party_is_met(party, terms.lawyer_asks(case, fee), fee, divided.fee_claims)
-    lone_party_is_met(party, terms.claimant_asks(case, net), net, divided.repayment_claims)
+    if case.claim_limit is none {
+      lone_party_is_met(party, terms.claimant_asks(case, net), net, divided.repayment_claims)
+    }
   }
 }
 
@@ -266,16 +271,126 @@ pub proof fn nothing_is_held_without_a_reason(case: Case) {
       divided.fee_claims,
       divided.firm_share.units,
     )
-    no_dispute_holds_nothing(
-      terms.claimant_asks(case, net),
-      net,
-      divided.repayment_claims,
-      divided.client_share.units,
-    )
+    if rank_terms.has_ranks(case) {
+      ranks_hold_nothing_without_a_dispute(case)
+    } else {
+      no_dispute_holds_nothing(
+        terms.claimant_asks(case, net),
+        net,
+        divided.repayment_claims,
+        divided.client_share.units,
+      )
+    }
+  }
+}
+
+// With ranks, nothing is held for repayment claims unless one of them or a cost is disputed.
+pub proof fn ranks_hold_nothing_without_a_dispute(case: Case) {
+  require any asked in case.repayment_claims { asked.rank is not none }
+  require every cost in case.costs { cost.disputed == 0 }
+  require every asked in case.repayment_claims { asked.disputed == 0 }
+  claim if redivide(case) returns statement { statement.division.repayment_claims.held == 0 }
+}
+
+// Limited claims never get more than the cap together, and get nothing unless the client has her
+// minimum.
+pub proof fn the_limit_is_kept(case: Case, limit: ClaimLimit) {
+  require case.claim_limit == limit
+  claim if redivide(case) returns statement and limit.cap is some(cap) {
+    base = match cap.of {
+      :net_recovery => statement.division.net_recovery.units
+      :settlement => case.settlement.units
+    }
+
+    given_from(limit.from_rank, case, statement.division) * parts_per_whole <= base * cap.rate.parts
+  }
+
+  claim if redivide(case) returns statement and limit.client_minimum is some(minimum) {
+    statement.division.client_share >= minimum
+      or given_from(limit.from_rank, case, statement.division) == 0
+  }
+
+  if redivide(case) returns statement {
+    spec divided = statement.division
+    spec ranking = rank_terms.ranking(case, divided.net_recovery.units)
+    if rank_terms.has_ranks(case) {
+      given_from_is_the_rankings(limit.from_rank, case, divided)
+      prove ranking.given_from(divided.repayment_claims.shares(), limit.from_rank) <= ranking.cap
+      prove divided.client_share.units >= ranking.client_minimum or every at, ask in ranking.asks {
+        ask.rank < limit.from_rank or divided.repayment_claims.shares()[at] == 0
+      }
+
+      if divided.client_share.units < ranking.client_minimum {
+        prove ranking.given_from(divided.repayment_claims.shares(), limit.from_rank) == 0
+      }
+    } else {
+      prove case.repayment_claims.size == 0
+    }
+  }
+}
+
+// A rank gets nothing until every earlier rank is met in full, with its disputed parts held.
+pub proof fn earlier_ranks_come_first(case: Case, rank: Int) {
+  require any asked in case.repayment_claims { asked.rank is not none }
+  claim if redivide(case) returns statement and given_from(rank, case, statement.division) > 0 {
+    claims = statement.division.repayment_claims
+    asks = terms.claimant_asks(case, statement.division.net_recovery.units)
+    claims.held.units
+        >= asks.sum(ask => if ask.rank < rank { ask.full - ask.undisputed } else { 0 })
+      and every at, ask in asks {
+        ask.rank >= rank or claims.lines[at].share.units == ask.undisputed
+      }
+  }
+
+  if redivide(case) returns statement {
+    spec divided = statement.division
+    spec claims = divided.repayment_claims
+    given_from_is_the_rankings(rank, case, divided)
+    prove claims.shared_cents() == claims.shares().sum(share => share.units)
+    prove every at, line in claims.lines { claims.shares()[at] == line.share }
+    if given_from(rank, case, divided) > 0 {
+      earlier_ranks_are_set_aside(
+        rank_terms.ranking(case, divided.net_recovery.units),
+        claims.shares(),
+        divided.client_share.units,
+        rank,
+      )
+    }
   }
 }
 
 // The rest of this file has the terms and lemmas that those use.
+
+// The total share of the repayment claims of this rank and all later ones.
+spec fn given_from(rank: Int, case: Case, divided: Division) -> Int {
+  lines = divided.repayment_claims.lines
+  range_list(0, min(lines.size, case.repayment_claims.size))
+    .sum(at => if (case.repayment_claims[at].rank else 0) >= rank {
+      lines[at].share.units
+    } else {
+      0
+    })
+}
+
+proof fn given_from_is_the_rankings(rank: Int, case: Case, divided: Division) {
+  claim given_from(rank, case, divided)
+    == rank_terms.ranking(case, divided.net_recovery.units)
+      .given_from(divided.repayment_claims.shares(), rank)
+}
+
+proof fn earlier_ranks_are_set_aside(ranking: Ranking, shares: [Money], client: Int, rank: Int) {
+  require ranking.keeps_order(shares, client), client <= ranking.left_for_client()
+  require ranking.given_from(shares, rank) > 0, Int.min_value() <= rank <= Int.max_value()
+  claim every at, ask in ranking.asks { ask.rank >= rank or shares[at].units == ask.undisputed }
+  claim ranking.net_recovery - client - shares.sum(share => share.units)
+    >= ranking.asks.sum(ask => if ask.rank < rank { ask.full - ask.undisputed } else { 0 })
+
+  prove any at, ask in ranking.asks { ask.rank >= rank and shares[at] > 0 }
+  prove every at, ask in ranking.asks { ask.rank >= rank or shares[at].units == ask.undisputed }
+  prove shares.sum(share => share.units)
+    == ranking.given_from(shares, rank)
+      + ranking.asks.sum(ask => if ask.rank < rank { ask.undisputed } else { 0 })
+}
 
 proof fn no_claim_holds_no_fee(case: Case, rate: Rate, divided: Division) {
   require terms.are_kept(case, rate, divided)
@@ -319,9 +434,9 @@ spec fn is_met_if_alone(party: Str, asks: [Ask], available: Int, section: Sectio
 }
 
 proof fn lone_party_is_met(party: Text, asks: [Ask], available: Int, section: Section) {
-  require available >= 0
+  require section.shared_cents() <= available
   require every name: Text {
-    terms.is_share_of(name, asks, available, section.cents_for(name))
+    terms.is_enough_for(name, asks, available, section.cents_for(name))
   }
 
   claim is_met_if_alone(party, asks, available, section)
@@ -337,13 +452,13 @@ spec fn all_are_met_if_enough(asks: [Ask], available: Int, section: Section) -> 
 }
 
 proof fn enough_meets_all(asks: [Ask], available: Int, section: Section, rest: Int) {
-  require terms.are_met(asks, available, section, rest)
+  require terms.are_at_least_met(asks, available, section, rest)
   require every ask in asks { ask.undisputed <= ask.full and ask.margin >= 0 }
   claim all_are_met_if_enough(asks, available, section)
 }
 
 proof fn no_dispute_holds_nothing(asks: [Ask], available: Int, section: Section, rest: Int) {
-  require terms.are_met(asks, available, section, rest)
+  require terms.are_at_least_met(asks, available, section, rest)
   require every ask in asks { ask.undisputed == ask.full and ask.margin == 0 }
   claim section.is_short or section.held == 0
 }

@@ -1,6 +1,7 @@
 // What ranks and a limit give each claimant and the client, in cents. Like terms.stet, this is only
 // for claims, and calls none of the code that it judges.
-import ./cases { Case, RepaymentClaim }
+import ./cases { Case, Entry, RepaymentClaim }
+import ./division { Division }
 import ./money { Money, Rate, parts_per_whole }
 import ./terms
 import ./terms { Ask }
@@ -170,4 +171,33 @@ pub spec fn Ranking.is_divided(
     and @gives_claimants(best, is_disputed, shares)
     and @keeps_order(shares, client)
     and (is_disputed or shares.sum(share => share.units) + client == @net_recovery)
+}
+
+pub spec fn are_kept(case: Case, rate: Rate, divided: Division) -> Bool {
+  now = ranking(case, divided.net_recovery.units)
+  best = ranking(case, most_recovered(case, rate))
+  claims = divided.repayment_claims
+  client = divided.client_share.units
+  now.is_divided(best, is_disputed(case), claims.shares(), client)
+    and claims.is_short == (now.asked() > now.net_recovery)
+    and claims.held.units == now.net_recovery - client - claims.shared_cents()
+}
+
+// Says that there's one entry for each ranked claimant that has less than it asks for without
+// dispute, which gives the difference.
+pub spec fn are_unmet(case: Case, divided: Division, entries: [Entry]) -> Bool {
+  if not has_ranks(case) { return entries.size == 0 }
+
+  asks = terms.claimant_asks(case, divided.net_recovery.units)
+  every party: Text {
+    lacking = terms.undisputed_for(asks, party) - divided.repayment_claims.cents_for(party)
+    entries.count(entry => entry.party == party) == (if lacking > 0 { 1 } else { 0 })
+      and every entry in entries { entry.party != party or entry.amount.units == lacking }
+  }
+}
+
+// The claimant of each claim, by rank and then in the order listed.
+pub spec fn claimants_by_rank(claims: [RepaymentClaim]) -> [Text] {
+  places = range_list(0, claims.size).map(at => (claims[at].rank else 0, at)).sorted()
+  places.map(place => if claims.get(place.1) is some(asked) { asked.claimant } else { "" })
 }

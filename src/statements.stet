@@ -6,6 +6,8 @@ import ./division { Division, Section }
 import ./fees { Basis, Stage }
 import ./money { Amount, Money, Rate, parts_per_whole }
 import ./rank_problems
+import ./rank_terms
+import ./rank_terms { Ranking }
 import ./spelling { NameProblem }
 import ./terms
 import ./terms { Ask }
@@ -45,6 +47,7 @@ pub fn redivide(case: Case) -> Statement {
   // A case is refused only for one of these reasons.
   claim succeeds
     == (case.agreement.has_one_rate_for(fees.stage_reached(case.milestones, case.settled_on))
+      and rank_terms.ranks_fit(case)
       and case.client != case.firm
       and not spelling.has_look_alikes(case)
       and accounts.can_add_up(case.payments)
@@ -145,6 +148,9 @@ pub fn redivide(case: Case) -> Statement {
   // Each share is what the terms of the case give it.
   claim if succeeds { terms.are_kept(case, result.rate, result.division) }
 
+  // The client is told what each ranked claimant is left short.
+  claim if succeeds { rank_terms.are_unmet(case, result.division, result.unmet) }
+
   // A party's account is credited with its shares of the division, and with nothing else.
   claim if succeeds { result.division == division.divide(case, result.rate) }
   claim if succeeds { result.division.follows_from(case, result.rate) }
@@ -164,8 +170,6 @@ pub fn redivide(case: Case) -> Statement {
 
   // The shares name the case's parties, in its order.
   prove divided.costs.lines.map(line => line.party) == case.costs.map(cost => cost.payee)
-  prove divided.repayment_claims.lines.map(line => line.party)
-    == case.repayment_claims.map(asked => asked.claimant)
   prove divided.fee_claims.lines.map(line => line.party)
     == case.fee_claims.map(asked => asked.lawyer)
   prove shares.map(share => share.party) == terms.paying_order(case)
@@ -228,12 +232,17 @@ fn lawyers_in(case: Case) -> Set<Text> {
 // The shares are in the order that they're paid in when the account is short. The lawyers come
 // last, since they made the payments that have to be recovered.
 fn shares_of(case: Case, divided: Division) -> List<Entry> {
+  proved require divided.repayment_claims.lines.size == case.repayment_claims.size,
+    every at, asked in case.repayment_claims {
+      divided.repayment_claims.lines[at].party == asked.claimant
+    }
+
   claim cents_in(result) == divided.shared_cents()
   claim every party: Text { cents_for(result, party) == divided.cents_for(case, party) }
   claim every party: Text { names(result, party) == divided.names(case, party) }
   claim result.map(share => share.party)
     == divided.costs.lines.map(line => line.party)
-      + divided.repayment_claims.lines.map(line => line.party)
+      + rank_terms.claimants_by_rank(case.repayment_claims)
       + [case.client]
       + divided.fee_claims.lines.map(line => line.party)
       + [case.firm]
@@ -247,11 +256,45 @@ fn shares_of(case: Case, divided: Division) -> List<Entry> {
 
 // Puts the share for each repayment claim in order of rank, and then in the order listed.
 fn by_rank(case: Case, take shares: List<Entry>) -> List<Entry> {
-  if not case.has_ranks() { return shares }
+  proved require shares.size == case.repayment_claims.size,
+    every at, asked in case.repayment_claims { shares[at].party == asked.claimant }
+  claim never panics
+  claim is_permutation(result, old shares)
+  claim result.map(share => share.party) == rank_terms.claimants_by_rank(case.repayment_claims)
 
-  var places = List.filled_by(shares.size, at => at)
-  places.sort_by_int(at => case.repayment_claims[at].rank else 0)
-  places.map(at => shares[at])
+  spec listed = range_list(0, shares.size).map(at => (case.repayment_claims[at].rank else 0, at))
+  if not case.has_ranks() {
+    prove every at, place in listed { place == (0, at) }
+    prove listed == listed.sorted()
+    return shares
+  }
+
+  var places = List.filled_by(shares.size, at => (case.repayment_claims[at].rank else 0, at))
+  prove places == listed
+  places.sort()
+  prove places == listed.sorted()
+  prove every place in places { 0 <= place.1 < shares.size }
+  in_order = places.map(place => shares[place.1])
+  proof every_share_is_kept(shares, listed, places, in_order)
+  in_order
+}
+
+proof fn every_share_is_kept(
+  shares: [Entry],
+  listed: [(Int, Int)],
+  places: [(Int, Int)],
+  in_order: [Entry],
+) {
+  require listed.size == shares.size, every at, place in listed { place.1 == at }
+  require is_permutation(places, listed), in_order.size == places.size
+  require every at, place in places { shares.get(place.1) == in_order[at] }
+  claim is_permutation(in_order, shares)
+
+  if shares.first() is some(any_share) {
+    permutation_map(places, listed, place => shares.get(place.1) else any_share)
+    prove listed.map(place => shares.get(place.1) else any_share) == shares
+    prove places.map(place => shares.get(place.1) else any_share) == in_order
+  }
 }
 
 fn shares_in(section: Section) -> List<Entry> {

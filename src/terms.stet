@@ -4,6 +4,7 @@ import ./accounts { Account }
 import ./cases { Case, Cost, CostSharing, FeeClaim, RepaymentClaim }
 import ./division { Division, Section }
 import ./money { Rate, parts_per_whole }
+import ./rank_terms
 
 pub spec fn is_party(case: Case, name: Str) -> Bool {
   name == case.client
@@ -108,27 +109,25 @@ pub spec fn margin_of_others(asks: [Ask], party: Str) -> Int {
   asks.sum(ask => if ask.party == party { 0 } else { ask.margin })
 }
 
-// Says that, however many lines it has, a party's share is as much of all that it asks for without
-// dispute as the other parties leave.
-pub spec fn is_share_of(party: Str, asks: [Ask], available: Int, share: Int) -> Bool {
+// Says that, however many lines it has, a party's share is at least as much of all that it asks for
+// without dispute as the other parties leave.
+pub spec fn is_enough_for(party: Str, asks: [Ask], available: Int, share: Int) -> Bool {
   undisputed = undisputed_for(asks, party)
   left = available - asked_by_others(asks, party)
-  min(undisputed, max(left - margin_of_others(asks, party), 0))
-    <= share
-    <= min(undisputed, max(left, 0))
+  min(undisputed, max(left - margin_of_others(asks, party), 0)) <= share <= undisputed
 }
 
-// Says that each party has its share of what's available, that `rest` is what nobody asks for, and
+// Says that each party has enough of what's available, that `rest` is what nobody asks for, and
 // that all else is held. A line has at least what the other lines leave, and nothing that's
 // disputed.
-pub spec fn are_met(asks: [Ask], available: Int, section: Section, rest: Int) -> Bool {
+pub spec fn are_at_least_met(asks: [Ask], available: Int, section: Section, rest: Int) -> Bool {
   spare = available - asks.sum(ask => ask.full)
   margin = asks.sum(ask => ask.margin)
   section.is_short == (spare < 0)
     and max(spare - margin, 0) <= rest <= max(spare, 0)
     and section.held.units == available - rest - section.lines.sum(line => line.share.units)
     and (every party: Text {
-      is_share_of(party, asks, available, section.cents_for(party))
+      is_enough_for(party, asks, available, section.cents_for(party))
     })
     and section.lines.size == asks.size
     and every at, ask in asks {
@@ -138,19 +137,29 @@ pub spec fn are_met(asks: [Ask], available: Int, section: Section, rest: Int) ->
     }
 }
 
+// Without ranks, no party has more than the others leave, either.
+pub spec fn are_met(asks: [Ask], available: Int, section: Section, rest: Int) -> Bool {
+  are_at_least_met(asks, available, section, rest) and every party: Text {
+    section.cents_for(party) <= max(available - asked_by_others(asks, party), 0)
+  }
+}
+
 pub spec fn are_kept(case: Case, rate: Rate, divided: Division) -> Bool {
   fee = divided.fee.units
   net_recovery = divided.net_recovery.units
+  asks = claimant_asks(case, net_recovery)
+  client = divided.client_share.units
   fee == fee_from(case, rate, after_costs(case))
     and net_recovery == after_costs(case) - fee
     and are_met(cost_asks(case), case.settlement.units, divided.costs, after_costs(case))
     and are_met(lawyer_asks(case, fee), fee, divided.fee_claims, divided.firm_share.units)
-    and are_met(
-      claimant_asks(case, net_recovery),
-      net_recovery,
-      divided.repayment_claims,
-      divided.client_share.units,
-    )
+    and if rank_terms.has_ranks(case) {
+      rank_terms.are_kept(case, rate, divided)
+        and (case.claim_limit is not none
+          or are_at_least_met(asks, net_recovery, divided.repayment_claims, client))
+    } else {
+      are_met(asks, net_recovery, divided.repayment_claims, client)
+    }
 }
 
 // The held fee that the lawyers have already taken.
@@ -173,7 +182,7 @@ pub spec fn pay_now_to_others(case: Case, accounts: [Account]) -> Int {
 // The party of each share, in the order that they're paid in.
 pub spec fn paying_order(case: Case) -> [Text] {
   case.costs.map(cost => cost.payee)
-    + case.repayment_claims.map(asked => asked.claimant)
+    + rank_terms.claimants_by_rank(case.repayment_claims)
     + [case.client]
     + case.fee_claims.map(asked => asked.lawyer)
     + [case.firm]

@@ -10,6 +10,7 @@ pub spec fn can_become(case: Case, later: Case, fee: Money) -> Bool {
     and later.settled_on == case.settled_on
     and later.agreement == case.agreement
     and later.milestones == case.milestones
+    and later.claim_limit == case.claim_limit
     and later.costs.size == case.costs.size
     and later.fee_claims.size == case.fee_claims.size
     and later.repayment_claims.size == case.repayment_claims.size
@@ -48,6 +49,7 @@ spec fn repayment_can_become(asked: RepaymentClaim, later: RepaymentClaim) -> Bo
   later_most = later.reduced_to else later.amount
   later.claimant == asked.claimant
     and later.legal_costs == asked.legal_costs
+    and later.rank == asked.rank
     and later_most <= most
     and later_most - later.disputed >= most - asked.disputed
 }
@@ -71,9 +73,35 @@ pub spec fn Division.is_no_better_than(self, later: Division) -> Bool {
 pub spec fn Division.follows_from(self, case: Case, rate: Rate) -> Bool {
   after_costs = @fee.units + @net_recovery.units
   @costs.is_split_of(Fund { amount: case.settlement }, cost_demands(case), after_costs)
-    and @fee.units == fee_from(case, rate, after_costs)
+    and @fee.units == terms.fee_from(case, rate, after_costs)
     and @fee_claims.is_split_of(@fee_fund(case), fee_demands(case), @firm_share.units)
-    and @repayment_claims.is_split_of(@net_fund(case), repayment_demands(case), @client_share.units)
+    and if rank_terms.has_ranks(case) {
+      @is_split_by_rank(case, rate)
+    } else {
+      @repayment_claims.is_split_of(@net_fund(case), repayment_demands(case), @client_share.units)
+    }
+}
+
+// Only the code says who gets the odd cents, so this names its call.
+spec fn Division.is_split_by_rank(self, case: Case, rate: Rate) -> Bool {
+  fund = @net_fund(case)
+  most = most_recovered(case, rate)
+  demands = repayment_demands(case)
+  is_disputed = rank_terms.is_disputed(case)
+  shares = @repayment_claims.shares()
+  ranks.can_split(fund, most, demands, is_disputed)
+    and ranks.is_split(
+      fund,
+      most,
+      limit_in(case),
+      demands,
+      is_disputed,
+      shares,
+      @client_share.units,
+    )
+    and @repayment_claims.holds_the_rest(fund, demands, @client_share.units)
+    and ranks.split(fund, most, limit_in(case), demands, is_disputed) returns _
+    and shares == ranks.split(fund, most, limit_in(case), demands, is_disputed).shares
 }
 
 spec fn Division.fee_fund(self, case: Case) -> Fund {
@@ -84,14 +112,17 @@ spec fn Division.net_fund(self, case: Case) -> Fund {
   Fund { amount: @net_recovery, whole: case.settlement.units, may_grow: has_disputed_cost(case) }
 }
 
-spec fn Section.is_split_of(self, fund: Fund, demands: [Demand], rest: Int) -> Bool {
-  rest == fund.left(fund.reserved(demands))
-    and @held.units == fund.amount.units - rest - @shared_cents()
+spec fn Section.holds_the_rest(self, fund: Fund, demands: [Demand], rest: Int) -> Bool {
+  @held.units == fund.amount.units - rest - @shared_cents()
     and @is_short == (demands.sum(demand => fund.rounded_down(demand.full)) > fund.amount.units)
     and @lines.size == demands.size
-    and every at, line in @lines {
-      line.party == demands[at].party and line.share.units == fund.certain_share(demands, at)
-    }
+    and every at, line in @lines { line.party == demands[at].party }
+}
+
+spec fn Section.is_split_of(self, fund: Fund, demands: [Demand], rest: Int) -> Bool {
+  rest == fund.left(fund.reserved(demands))
+    and @holds_the_rest(fund, demands, rest)
+    and every at, line in @lines { line.share.units == fund.certain_share(demands, at) }
 }
 
 proof fn totals_are_certain(section: Section, fund: Fund, demands: [Demand], rest: Int) {
@@ -115,13 +146,6 @@ proof fn first_lines_add_up(lines: [Line], fund: Fund, demands: [Demand], party:
     == min(fund.undisputed_for(demands[..count], party), fund.left_for(demands, party))
 
   if count > 0 { first_lines_add_up(lines, fund, demands, party, count - 1) }
-}
-
-spec fn fee_from(case: Case, rate: Rate, after_costs: Int) -> Int {
-  match case.agreement.basis {
-    :gross => min(case.settlement.units * rate.parts / parts_per_whole, after_costs)
-    :net_of_costs => after_costs * rate.parts / parts_per_whole
-  }
 }
 
 spec fn cost_demands(case: Case) -> [Demand] { case.costs.map(cost_demand) }
@@ -155,6 +179,12 @@ pub proof fn no_share_falls(case: Case, ended: Case, rate: Rate, now: Division, 
     fee_demands(ended),
   )
 
+  prove rank_terms.has_ranks(ended) == rank_terms.has_ranks(case)
+  if rank_terms.has_ranks(case) {
+    no_ranked_share_falls(case, ended, rate, now, later)
+    return
+  }
+
   prove every at in 0..case.repayment_claims.size {
     later.net_fund(ended).is_narrowed(repayment_demands(case)[at], repayment_demands(ended)[at])
   } by {
@@ -174,6 +204,95 @@ pub proof fn no_share_falls(case: Case, ended: Case, rate: Rate, now: Division, 
   )
 }
 
+proof fn no_ranked_share_falls(
+  case: Case,
+  ended: Case,
+  rate: Rate,
+  now: Division,
+  later: Division,
+) {
+  require can_become(case, ended, later.fee), now.net_fund(case).can_become(later.net_fund(ended))
+  require now.is_split_by_rank(case, rate), later.is_split_by_rank(ended, rate)
+  claim now.client_share <= later.client_share
+  claim now.repayment_claims.is_no_better_than(later.repayment_claims)
+
+  spec fund = now.net_fund(case)
+  spec later_fund = later.net_fund(ended)
+  spec most = most_recovered(case, rate)
+  spec later_most = most_recovered(ended, rate)
+  spec limit = limit_in(case)
+  spec demands = repayment_demands(case)
+  spec later_demands = repayment_demands(ended)
+  spec shares = now.repayment_claims.shares()
+  spec later_shares = later.repayment_claims.shares()
+  prove limit_in(ended) == limit
+  most_never_grows(case, ended, rate, later.fee)
+  prove every at in 0..demands.size { ranks.narrows(demands[at], later_demands[at]) } by {
+    repayment_narrows(case.repayment_claims[at], ended.repayment_claims[at], case.settlement, fund)
+  }
+
+  ranks.client_never_falls(fund, limit, demands, later_fund, later_demands)
+  if rank_terms.is_disputed(case) {
+    prove every party: Text {
+      now.repayment_claims.cents_for(party) <= later.repayment_claims.cents_for(party)
+    } by {
+      ranks.total_never_falls(
+        fund,
+        most,
+        limit,
+        demands,
+        shares,
+        now.client_share.units,
+        later_fund,
+        later_most,
+        later_demands,
+        rank_terms.is_disputed(ended),
+        later_shares,
+        later.client_share.units,
+        party,
+      )
+      lines_add_up(now.repayment_claims, ranks.ranking_of(fund, limit, demands), party)
+      lines_add_up(
+        later.repayment_claims,
+        ranks.ranking_of(later_fund, limit, later_demands),
+        party,
+      )
+    }
+  } else {
+    // Nothing can change, so even the odd cents stay where they are.
+    prove not rank_terms.is_disputed(ended)
+    prove later_fund == fund and later_most == most
+    prove every at in 0..demands.size { later_demands[at] == demands[at] }
+    prove later_demands == demands
+    prove later_shares == shares
+    prove every at, line in now.repayment_claims.lines {
+      later.repayment_claims.lines[at].party == line.party
+        and later.repayment_claims.lines[at].share == line.share
+    }
+  }
+}
+
+pub proof fn lines_add_up(section: Section, ranking: Ranking, party: Str) {
+  require section.lines.size == ranking.asks.size
+  require every at, line in section.lines { line.party == ranking.asks[at].party }
+  claim section.cents_for(party) == ranking.given_to(section.shares(), party)
+}
+
+proof fn most_never_grows(case: Case, ended: Case, rate: Rate, fee: Money) {
+  require can_become(case, ended, fee)
+  claim rank_terms.most_recovered(ended, rate) <= rank_terms.most_recovered(case, rate)
+
+  spec undisputed = case.costs.sum(cost => cost.amount.units - cost.disputed.units)
+  spec later = ended.costs.sum(cost => cost.amount.units - cost.disputed.units)
+  prove undisputed <= later
+  fee_and_rest_never_fall(
+    case,
+    rate,
+    max(case.settlement.units - later, 0),
+    max(case.settlement.units - undisputed, 0),
+  )
+}
+
 proof fn repayment_narrows(
   asked: RepaymentClaim,
   later: RepaymentClaim,
@@ -182,6 +301,7 @@ proof fn repayment_narrows(
 ) {
   require repayment_can_become(asked, later)
   claim fund.is_narrowed(repayment_demand(asked, settlement), repayment_demand(later, settlement))
+  claim ranks.narrows(repayment_demand(asked, settlement), repayment_demand(later, settlement))
 
   prove repayment_demand(asked, settlement).full.covers(repayment_demand(later, settlement).full)
   prove repayment_demand(later, settlement).undisputed
@@ -190,5 +310,7 @@ proof fn repayment_narrows(
 
 proof fn fee_and_rest_never_fall(case: Case, rate: Rate, after_costs: Int, later: Int) {
   require 0 <= after_costs <= later
-  claim 0 <= fee_from(case, rate, later) - fee_from(case, rate, after_costs) <= later - after_costs
+  claim 0
+    <= terms.fee_from(case, rate, later) - terms.fee_from(case, rate, after_costs)
+    <= later - after_costs
 }

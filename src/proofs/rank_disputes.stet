@@ -13,7 +13,41 @@ pub spec fn all_narrow(demands: [Demand], later: [Demand]) -> Bool {
   later.size == demands.size and every at, demand in demands { narrows(demand, later[at]) }
 }
 
-pub proof fn least_never_falls(
+pub proof fn total_never_falls(
+  fund: Fund,
+  most: Money,
+  limit: Limit,
+  demands: [Demand],
+  shares: [Money],
+  client: Int,
+  later: Fund,
+  later_most: Money,
+  ended: [Demand],
+  is_still_disputed: Bool,
+  later_shares: [Money],
+  later_client: Int,
+  party: Str,
+) {
+  require can_split(fund, most, demands, true),
+    is_split(fund, most, limit, demands, true, shares, client)
+  require can_split(later, later_most, ended, is_still_disputed)
+  require is_split(later, later_most, limit, ended, is_still_disputed, later_shares, later_client)
+  require fund.can_become(later), later_most <= most, all_narrow(demands, ended)
+
+  spec given = ranking_of(fund, limit, demands).given_to(shares, party)
+  spec given_later = ranking_of(later, limit, ended).given_to(later_shares, party)
+  claim given <= given_later
+
+  claimants_are_near_due(later, later_most, limit, ended, is_still_disputed, later_shares)
+  if demands.find_where(demand => demand.party == party) is some(at) {
+    prove ended[at].party == party
+    least_never_falls(fund, most, limit, demands, later, later_most, ended, party, demands[at].rank)
+  } else {
+    prove given == 0 and given_later >= 0
+  }
+}
+
+proof fn least_never_falls(
   fund: Fund,
   most: Money,
   limit: Limit,

@@ -416,3 +416,85 @@ proof fn earlier_ranks_have_the_rest(ranking: Ranking, shares: [Money], rank: In
   claim ranking.given_from(shares, rank)
     == shares.sum(share => share.units) - ranking.asked_before(rank)
 }
+
+// If nothing limits the claims, ranks give each line and the client at least what they'd have had
+// without ranks.
+pub proof fn ranks_alone_lower_no_share(
+  fund: Fund,
+  most: Money,
+  limit: Limit,
+  demands: [Demand],
+  is_disputed: Bool,
+  shares: [Money],
+  client: Int,
+) {
+  require can_split(fund, most, demands, is_disputed),
+    is_split(fund, most, limit, demands, is_disputed, shares, client)
+  require limits_nothing(fund, limit)
+  claim client == fund.left(fund.reserved(demands))
+  claim every at, share in shares { share.units >= fund.certain_share(demands, at) }
+
+  prove ahead(fund, demands, limit.from_rank) >= 0
+
+  cap_covers_the_fund(fund, limit)
+  prove beyond_cap(fund, limit, demands) <= 0
+  claimants_are_near_due(fund, most, limit, demands, is_disputed, shares)
+  prove every at, demand in demands { shares[at].units >= fund.certain_share(demands, at) } by {
+    least_covers_what_others_leave(fund, most, limit, demands, demand.party, demand.rank)
+    prove fund.undisputed_for(demands[..at + 1], demand.party)
+      <= fund.undisputed_for(demands, demand.party)
+  }
+}
+
+pub spec fn limits_nothing(fund: Fund, limit: Limit) -> Bool {
+  limit.minimum == 0 and limit.cap.parts == 0 and limit.cap.fixed.units >= fund.whole
+}
+
+proof fn cap_covers_the_fund(fund: Fund, limit: Limit) {
+  require limits_nothing(fund, limit), fund.amount.units <= fund.whole
+  claim cap_floor(fund, limit) == cap_ceiling(fund, limit)
+  claim cap_floor(fund, limit) * fund.whole >= fund.exact_amount() * parts_per_whole
+}
+
+proof fn least_covers_what_others_leave(
+  fund: Fund,
+  most: Money,
+  limit: Limit,
+  demands: [Demand],
+  party: Text,
+  rank: Int,
+) {
+  require limits_nothing(fund, limit),
+    fund.amount.units <= most.units <= fund.whole,
+    fund.may_grow or most == fund.amount
+  require every demand in demands { demand.party != party or demand.rank == rank }
+  claim least_for(fund, most, limit, demands, party, rank) >= fund.certain_total(demands, party)
+
+  spec asked = fund.undisputed_for(demands, party)
+  spec cents = fund.certain_total(demands, party)
+  funds.shares_never_fall(fund, demands, grown(fund, most), demands)
+  part_covers_what_others_leave(fund, limit, demands, party, rank, asked, cents)
+  part_covers_what_others_leave(grown(fund, most), limit, demands, party, rank, asked, cents)
+}
+
+proof fn part_covers_what_others_leave(
+  fund: Fund,
+  limit: Limit,
+  demands: [Demand],
+  party: Str,
+  rank: Int,
+  asked: Int,
+  cents: Int,
+) {
+  require limits_nothing(fund, limit), fund.amount.units <= fund.whole
+  require every demand in demands { demand.party != party or demand.rank == rank }
+  require cents <= asked, cents <= fund.left_for(demands, party)
+  claim part_for(fund, limit, demands, party, rank, asked * fund.whole) >= cents
+
+  spec rivals = rivals_of(fund, demands, party, rank)
+  spec others = fund.reserved_for_others(demands, party)
+  prove ahead(fund, demands, rank) + rivals <= others
+  cap_covers_the_fund(fund, limit)
+  quotient_is_at_least(max(fund.exact_amount() - others, 0), fund.whole, cents)
+  enough_is_met(money_for(fund, limit, demands, rank), rivals, fund.whole, asked, cents)
+}

@@ -2,7 +2,7 @@
 // What a party is due is in rank_terms.stet.
 part of ranks
 
-spec fn size_for(demands: [Demand], party: Str) -> Int {
+pub spec fn size_for(demands: [Demand], party: Str) -> Int {
   demands.sum(demand => if demand.party == party {
     demand.undisputed.fixed.units + demand.undisputed.parts
   } else {

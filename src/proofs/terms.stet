@@ -44,13 +44,104 @@ proof fn terms_are_kept(case: Case, rate: Rate, divided: Division) {
     repayment_stands_for_its_ask(case, asked, divided.net_fund(case))
   }
 
-  asks_are_met(
-    divided.net_fund(case),
-    repayment_demands(case),
-    terms.claimant_asks(case, net_recovery),
-    divided.repayment_claims,
-    divided.client_share.units,
+  if rank_terms.has_ranks(case) {
+    ranks_are_kept(case, rate, divided)
+  } else {
+    asks_are_met(
+      divided.net_fund(case),
+      repayment_demands(case),
+      terms.claimant_asks(case, net_recovery),
+      divided.repayment_claims,
+      divided.client_share.units,
+    )
+  }
+}
+
+proof fn demands_can_be_ranked(case: Case, rate: Rate, net_recovery: Money, most: Money) {
+  require rank_terms.are_all_ranked(case.repayment_claims)
+  require net_recovery.units
+    == terms.after_costs(case) - terms.fee_from(case, rate, terms.after_costs(case))
+  require most.units == rank_terms.most_recovered(case, rate)
+
+  spec fund = Fund {
+    amount: net_recovery,
+    whole: case.settlement.units,
+    may_grow: has_disputed_cost(case),
+  }
+
+  spec demands = repayment_demands(case)
+  claim ranks.can_split(fund, most, demands, rank_terms.is_disputed(case))
+
+  spec undisputed = case.costs.sum(cost => cost.amount.units - cost.disputed.units)
+  prove 0 <= undisputed <= case.costs.sum(cost => cost.amount.units)
+  prove has_disputed_cost(case) or undisputed == case.costs.sum(cost => cost.amount.units)
+  fee_and_rest_never_fall(case, rate, 0, max(case.settlement.units - undisputed, 0))
+  fee_and_rest_never_fall(
+    case,
+    rate,
+    terms.after_costs(case),
+    max(case.settlement.units - undisputed, 0),
   )
+  prove every asked in case.repayment_claims {
+    portion = repayment_demand(asked, case.settlement).undisputed
+    portion.fixed.units + portion.parts <= (asked.reduced_to else asked.amount).units
+  }
+
+  prove every demand in demands {
+    ranks.size_for(demands, demand.party)
+      <= rank_terms.claimed_by(case.repayment_claims, demand.party)
+  }
+}
+
+proof fn ranking_is_the_cases(case: Case, fund: Fund) {
+  require fund.whole == case.settlement.units, fund.may_grow == has_disputed_cost(case)
+
+  spec ranking = ranks.ranking_of(fund, limit_in(case), repayment_demands(case))
+  claim ranking == rank_terms.ranking(case, fund.amount.units)
+
+  prove every at, asked in case.repayment_claims {
+    ranking.asks[at] == terms.claimant_ask(case, asked, fund.amount.units)
+  } by {
+    repayment_stands_for_its_ask(case, asked, fund)
+  }
+
+  prove ranking.asks == terms.claimant_asks(case, fund.amount.units)
+}
+
+proof fn ranks_are_kept(case: Case, rate: Rate, divided: Division) {
+  require divided.is_split_by_rank(case, rate)
+
+  spec fund = divided.net_fund(case)
+  spec asks = terms.claimant_asks(case, fund.amount.units)
+  spec demands = repayment_demands(case)
+  spec claims = divided.repayment_claims
+  spec client = divided.client_share.units
+
+  require every at, ask in asks { stands_for(fund, demands[at], ask) }
+
+  claim rank_terms.are_kept(case, rate, divided)
+  claim case.claim_limit is not none
+    or terms.are_at_least_met(asks, fund.amount.units, claims, client)
+
+  spec most = most_recovered(case, rate)
+  spec is_disputed = rank_terms.is_disputed(case)
+  ranks.terms_are_kept(fund, most, limit_in(case), demands, is_disputed, claims.shares(), client)
+  ranking_is_the_cases(case, fund)
+  ranking_is_the_cases(case, Fund { ..fund, amount: most })
+  reserves_are_near_asks(fund, demands, asks)
+  if case.claim_limit is none {
+    ranks.ranks_alone_lower_no_share(
+      fund,
+      most,
+      limit_in(case),
+      demands,
+      is_disputed,
+      claims.shares(),
+      client,
+    )
+    prove every at, line in claims.lines { claims.shares()[at] == line.share }
+    asks_are_at_least_met(fund, demands, asks, claims, client)
+  }
 }
 
 proof fn repayment_stands_for_its_ask(case: Case, asked: RepaymentClaim, fund: Fund) {
@@ -91,6 +182,47 @@ proof fn asks_are_met(fund: Fund, demands: [Demand], asks: [Ask], section: Secti
   require every at, ask in asks { stands_for(fund, demands[at], ask) }
   claim terms.are_met(asks, fund.amount.units, section, rest)
 
+  asks_are_at_least_met(fund, demands, asks, section, rest)
+  prove every party: Text {
+    fund.certain_total(demands, party)
+      <= max(fund.amount.units - terms.asked_by_others(asks, party), 0)
+  } by {
+    others_are_near_asks(fund, demands, asks, party)
+  }
+}
+
+spec fn covers_certain_shares(lines: [Line], fund: Fund, demands: [Demand]) -> Bool {
+  lines.size == demands.size and every at, line in lines {
+    line.party == demands[at].party
+      and fund.certain_share(demands, at)
+        <= line.share.units
+        <= fund.rounded_down(demands[at].undisputed)
+  }
+}
+
+proof fn first_lines_cover(lines: [Line], fund: Fund, demands: [Demand], party: Str, count: Int) {
+  require covers_certain_shares(lines, fund, demands), 0 <= count <= lines.size
+
+  spec undisputed = fund.undisputed_for(demands[..count], party)
+  claim min(undisputed, fund.left_for(demands, party))
+    <= lines[..count].sum(line => if line.party == party { line.share.units } else { 0 })
+    <= undisputed
+
+  if count > 0 { first_lines_cover(lines, fund, demands, party, count - 1) }
+}
+
+proof fn asks_are_at_least_met(
+  fund: Fund,
+  demands: [Demand],
+  asks: [Ask],
+  section: Section,
+  rest: Int,
+) {
+  require rest == fund.left(fund.reserved(demands)), section.holds_the_rest(fund, demands, rest)
+  require covers_certain_shares(section.lines, fund, demands), asks.size == demands.size
+  require every at, ask in asks { stands_for(fund, demands[at], ask) }
+  claim terms.are_at_least_met(asks, fund.amount.units, section, rest)
+
   spec asked = asks.sum(ask => ask.full)
   spec margin = asks.sum(ask => ask.margin)
   reserves_are_near_asks(fund, demands, asks)
@@ -111,8 +243,9 @@ proof fn asks_are_met(fund: Fund, demands: [Demand], asks: [Ask], section: Secti
   }
 
   prove every party: Text {
-    terms.is_share_of(party, asks, fund.amount.units, fund.certain_total(demands, party))
+    terms.is_enough_for(party, asks, fund.amount.units, section.cents_for(party))
   } by {
+    first_lines_cover(section.lines, fund, demands, party, demands.size)
     others_are_near_asks(fund, demands, asks, party)
   }
 }
@@ -141,5 +274,75 @@ proof fn reserves_are_near_asks(fund: Fund, demands: [Demand], asks: [Ask]) {
 
   if asks.size > 0 {
     reserves_are_near_asks(fund, demands[..demands.size - 1], asks[..asks.size - 1])
+  }
+}
+
+proof fn claim_is_met_if_settled(case: Case, rate: Rate, divided: Division, at: Int) {
+  require terms.are_kept(case, rate, divided), 0 <= at < case.repayment_claims.size
+
+  spec claims = divided.repayment_claims
+  spec asks = terms.claimant_asks(case, divided.net_recovery.units)
+  claim claims.lines.size == asks.size
+    and claims.lines[at].share.units <= asks[at].undisputed <= asks[at].full
+  claim has_disputed_cost(case)
+    or case.claim_limit is not none
+    or claims.is_short
+    or claims.lines[at].share.units == asks[at].undisputed
+
+  spec fund = divided.net_fund(case)
+  repayment_stands_for_its_ask(case, case.repayment_claims[at], fund)
+  prove claims.lines.size == asks.size and claims.shares()[at] == claims.lines[at].share
+  prove has_disputed_cost(case) or asks.sum(ask => ask.margin) == 0
+}
+
+spec fn cents_among(lines: [Line], party: Str) -> Int {
+  lines.sum(line => if line.party == party { line.share.units } else { 0 })
+}
+
+proof fn undisputed_is_an_amount(case: Case, net_recovery: Money, at: Int) {
+  require rank_terms.are_all_ranked(case.repayment_claims), net_recovery <= case.settlement
+  require 0 <= at < case.repayment_claims.size
+
+  spec asks = terms.claimant_asks(case, net_recovery.units)
+  spec party = asks[at].party
+  claim 0 <= asks[at].undisputed <= terms.undisputed_for(asks[..at + 1], party) <= Int.max_value()
+  claim asks[at].undisputed
+    == Fund { amount: net_recovery, whole: case.settlement.units }.rounded_down(
+      repayment_demand(case.repayment_claims[at], case.settlement).undisputed
+    )
+
+  spec fund = Fund {
+    amount: net_recovery,
+    whole: case.settlement.units,
+    may_grow: has_disputed_cost(case),
+  }
+
+  prove every asked in case.repayment_claims {
+    0
+      <= terms.claimant_ask(case, asked, net_recovery.units).undisputed
+      <= (asked.reduced_to else asked.amount).units
+  } by {
+    repayment_stands_for_its_ask(case, asked, fund)
+  }
+
+  repayment_stands_for_its_ask(case, case.repayment_claims[at], fund)
+  prove every ask in asks { ask.undisputed >= 0 }
+  prove terms.undisputed_for(asks[..at + 1], party) <= terms.undisputed_for(asks, party)
+  prove terms.undisputed_for(asks, party) <= rank_terms.claimed_by(case.repayment_claims, party)
+}
+
+proof fn each_party_is_listed_once(lacking: Map<Text, Entry>, entries: [Entry]) {
+  require every party, entry in lacking { entry.party == party }
+  require identical(entries, lacking.values().filter(entry => entry.amount > 0))
+  claim every entry in entries { lacking.get(entry.party) == entry }
+  claim every party: Text {
+    entries.count(entry => entry.party == party)
+      == if lacking.get(party) is some(entry) and entry.amount > 0 { 1 } else { 0 }
+  } by {
+    spec pairs = lacking.entry_list()
+    prove pairs.count(pair => pair.key == party) == if lacking.has(party) { 1 } else { 0 }
+    prove entries.count(entry => entry.party == party)
+      == pairs.count(pair => pair.key == party and pair.value.amount > 0)
+    prove every pair in pairs { lacking.get(pair.key) == pair.value }
   }
 }
