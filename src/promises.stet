@@ -323,8 +323,6 @@ pub proof fn the_limit_is_kept(case: Case, limit: ClaimLimit) {
       if divided.client_share.units < ranking.client_minimum {
         prove ranking.given_from(divided.repayment_claims.shares(), limit.from_rank) == 0
       }
-    } else {
-      prove case.repayment_claims.size == 0
     }
   }
 }
@@ -386,7 +384,6 @@ proof fn earlier_ranks_are_set_aside(ranking: Ranking, shares: [Money], client: 
     >= ranking.asks.sum(ask => if ask.rank < rank { ask.full - ask.undisputed } else { 0 })
 
   prove any at, ask in ranking.asks { ask.rank >= rank and shares[at] > 0 }
-  prove every at, ask in ranking.asks { ask.rank >= rank or shares[at].units == ask.undisputed }
   prove shares.sum(share => share.units)
     == ranking.given_from(shares, rank)
       + ranking.asks.sum(ask => if ask.rank < rank { ask.undisputed } else { 0 })

@@ -68,9 +68,7 @@ pub fn split(fund: Fund, most: Money, limit: Limit, demands: [Demand], is_disput
     )
   }
 
-  prove every party, amount in by_party { amount.units <= fund.undisputed_for(demands, party) }
   proof totals_are_shared_out(fund, most, limit, demands, is_disputed, by_party, shares)
-  prove is_split(fund, most, limit, demands, is_disputed, shares, rest.units)
   proof shares_fit(fund, most, limit, demands, is_disputed, shares, rest.units)
   fund.split_into(demands, shares, rest)
 }
@@ -87,14 +85,10 @@ fn by_party_in(claimants: [Claimant], totals: [Money]) -> Map<Text, Money> {
 
   var by_party = Map<Text, Money>()
   for at, claimant in claimants {
-    invariant every done in 0..at { by_party.get(claimants[done].party) == totals[done] }
     invariant every party, _ in by_party {
       any done in 0..at { claimants[done].party == party }
     }
 
-    invariant funds.cents_in_all(by_party) == totals[..at].sum(total => total.units)
-
-    prove not by_party.has(claimant.party)
     by_party[claimant.party] = totals[at]
   }
 
@@ -234,7 +228,6 @@ fn final_shares(claimants: [Claimant], money: Money) -> List<Money> {
   } by {
     claimants_are_in_order(claimants, claimant.rank, short)
     claimants_are_in_order(claimants, short, claimant.rank)
-    prove claimant.asked.units <= asked_in(claimants, claimant.rank)
     cases claimant.rank == short
   }
 
@@ -255,13 +248,6 @@ fn in_proportion(money: Money, weights: [Int]) -> List<Money> {
 
   amount: Amount = money
   shares = amount.split_by_weights(weights) else never
-  prove every at, share in shares {
-    money.units * weights[at] / weights.sum()
-      <= share.units
-      <= (money.units * weights[at]).ceil_div(weights.sum())
-  }
-
-  prove every share in shares { share >= 0 }
   shares.map(share => Money.units(share.units))
 }
 
@@ -282,15 +268,12 @@ fn first_short_rank(claimants: [Claimant], money: Money) -> Int? {
     if claimant.asked > left {
       proof place_is_in_its_rank(in_order, at)
       prove asked_before(in_order, claimant.rank) == asked_before(claimants, claimant.rank)
-      prove asked_in(in_order, claimant.rank) == asked_in(claimants, claimant.rank)
       return claimant.rank
     }
 
     left -= claimant.asked
   }
 
-  prove in_order.sum(claimant => claimant.asked.units)
-    == claimants.sum(claimant => claimant.asked.units)
   none
 }
 
@@ -415,7 +398,6 @@ fn growing_weight(fund: Fund, own: [Demand]) -> Weight {
     return Weight { cents: asked_for(fund, own).units, parts: 0 }
   }
 
-  prove own.sum(demand => demand.undisputed.fixed.units) <= Int.max_value()
   prove own.sum(demand => demand.undisputed.parts) <= Int.max_value()
 
   Weight {

@@ -264,7 +264,6 @@ fn by_rank(case: Case, take shares: List<Entry>) -> List<Entry> {
 
   spec listed = range_list(0, shares.size).map(at => (case.repayment_claims[at].rank else 0, at))
   if not case.has_ranks() {
-    prove every at, place in listed { place == (0, at) }
     prove listed == listed.sorted()
     return shares
   }
@@ -272,8 +271,6 @@ fn by_rank(case: Case, take shares: List<Entry>) -> List<Entry> {
   var places = List.filled_by(shares.size, at => (case.repayment_claims[at].rank else 0, at))
   prove places == listed
   places.sort()
-  prove places == listed.sorted()
-  prove every place in places { 0 <= place.1 < shares.size }
   in_order = places.map(place => shares[place.1])
   proof every_share_is_kept(shares, listed, places, in_order)
   in_order
@@ -291,7 +288,6 @@ proof fn every_share_is_kept(
   claim is_permutation(in_order, shares)
 
   if shares.first() is some(any_share) {
-    permutation_map(places, listed, place => shares.get(place.1) else any_share)
     prove listed.map(place => shares.get(place.1) else any_share) == shares
     prove places.map(place => shares.get(place.1) else any_share) == in_order
   }

@@ -225,7 +225,6 @@ proof fn no_ranked_share_falls(
   spec later_demands = repayment_demands(ended)
   spec shares = now.repayment_claims.shares()
   spec later_shares = later.repayment_claims.shares()
-  prove limit_in(ended) == limit
   most_never_grows(case, ended, rate, later.fee)
   prove every at in 0..demands.size { ranks.narrows(demands[at], later_demands[at]) } by {
     repayment_narrows(case.repayment_claims[at], ended.repayment_claims[at], case.settlement, fund)
@@ -263,8 +262,6 @@ proof fn no_ranked_share_falls(
     prove not rank_terms.is_disputed(ended)
     prove later_fund == fund and later_most == most
     prove every at in 0..demands.size { later_demands[at] == demands[at] }
-    prove later_demands == demands
-    prove later_shares == shares
     prove every at, line in now.repayment_claims.lines {
       later.repayment_claims.lines[at].party == line.party
         and later.repayment_claims.lines[at].share == line.share
@@ -281,16 +278,6 @@ pub proof fn lines_add_up(section: Section, ranking: Ranking, party: Str) {
 proof fn most_never_grows(case: Case, ended: Case, rate: Rate, fee: Money) {
   require can_become(case, ended, fee)
   claim rank_terms.most_recovered(ended, rate) <= rank_terms.most_recovered(case, rate)
-
-  spec undisputed = case.costs.sum(cost => cost.amount.units - cost.disputed.units)
-  spec later = ended.costs.sum(cost => cost.amount.units - cost.disputed.units)
-  prove undisputed <= later
-  fee_and_rest_never_fall(
-    case,
-    rate,
-    max(case.settlement.units - later, 0),
-    max(case.settlement.units - undisputed, 0),
-  )
 }
 
 proof fn repayment_narrows(
@@ -303,7 +290,6 @@ proof fn repayment_narrows(
   claim fund.is_narrowed(repayment_demand(asked, settlement), repayment_demand(later, settlement))
   claim ranks.narrows(repayment_demand(asked, settlement), repayment_demand(later, settlement))
 
-  prove repayment_demand(asked, settlement).full.covers(repayment_demand(later, settlement).full)
   prove repayment_demand(later, settlement).undisputed
     .covers(repayment_demand(asked, settlement).undisputed)
 }

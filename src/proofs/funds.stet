@@ -280,9 +280,7 @@ proof fn first_shares_fit(fund: Fund, demands: [Demand], shares: [Money], count:
     spec others = fund.undisputed(demands[..at]) - fund.undisputed_for(demands[..at], party)
     first_shares_fit(fund, demands, shares, at)
     undisputed_is_reserved(fund, demands[..at], party)
-    prove fund.reserved_for_others(demands[..at], party) <= fund.reserved_for_others(demands, party)
     left_falls_by_cents(fund, 0, others, fund.reserved_for_others(demands, party))
-    left_after_cents(fund, 0)
   }
 }
 

@@ -42,8 +42,6 @@ pub proof fn total_never_falls(
   if demands.find_where(demand => demand.party == party) is some(at) {
     prove ended[at].party == party
     least_never_falls(fund, most, limit, demands, later, later_most, ended, party, demands[at].rank)
-  } else {
-    prove given == 0 and given_later >= 0
   }
 }
 
@@ -116,8 +114,6 @@ proof fn undisputed_never_falls(
 
   if demands.size > 0 {
     spec last = demands.size - 1
-    prove fund.amount.units * demands[last].undisputed.parts
-      <= later.amount.units * ended[last].undisputed.parts
     prove fund.rounded_down(demands[last].undisputed) <= later.rounded_down(ended[last].undisputed)
     undisputed_never_falls(fund, demands[..last], later, ended[..last], party)
   }
@@ -154,7 +150,6 @@ proof fn steady_never_falls(
     part_never_dips(fund, most, limit, demands, party, rank, own, later.amount, cents)
   }
 
-  prove asked * fund.whole <= later_asked * later.whole
   narrowing_never_lowers_a_part(
     grown(fund, later.amount),
     limit,
@@ -195,8 +190,6 @@ proof fn growing_never_falls(
   spec between = grown(fund, later.amount)
   if fund.may_grow {
     floor_is_straight(fund, demands, party)
-    floor_is_straight(between, demands, party)
-    floor_is_straight(grown(fund, most), demands, party)
     part_never_dips(
       fund,
       most,
@@ -241,7 +234,6 @@ pub proof fn client_never_falls(
   }
 
   reserves_never_grow(between, demands, later, ended, "", 0, limit.from_rank)
-  cap_narrows(between, later, limit)
   quotient_never_falls(
     between.exact_amount() - between.reserved(demands),
     later.exact_amount() - later.reserved(ended),
@@ -278,17 +270,8 @@ proof fn demand_narrows(fund: Fund, demand: Demand, later: Fund, ended: Demand) 
   claim later.reserve(ended) <= fund.reserve(demand),
     floor_of(later, ended) >= floor_of(fund, demand)
 
-  demand_is_near_ask(fund, demand)
-  demand_is_near_ask(later, ended)
   prove fund.amount.units * ended.full.parts <= fund.amount.units * demand.full.parts
-  prove fund.amount.units * ended.undisputed.parts >= fund.amount.units * demand.undisputed.parts
   prove later.exact(ended.full) <= fund.exact(demand.full)
-  prove later.exact(ended.undisputed) >= fund.exact(demand.undisputed)
-  prove later.rounded_down(ended.full) <= fund.rounded_down(demand.full)
-  prove later.rounded_down(ended.undisputed) >= fund.rounded_down(demand.undisputed)
-  prove later.rounded_down(ended.full) * fund.whole <= fund.rounded_down(demand.full) * fund.whole
-  prove later.rounded_down(ended.undisputed) * fund.whole
-    >= fund.rounded_down(demand.undisputed) * fund.whole
 }
 
 proof fn reserves_never_grow(
@@ -333,15 +316,6 @@ proof fn floor_never_falls(
   }
 }
 
-proof fn cap_narrows(fund: Fund, later: Fund, limit: Limit) {
-  require has_settled(fund, later)
-  claim cap_floor(later, limit) * later.whole >= cap_floor(fund, limit) * fund.whole
-  claim cap_ceiling(later, limit) * later.whole <= cap_ceiling(fund, limit) * fund.whole
-
-  prove cap_floor(later, limit) >= cap_floor(fund, limit)
-  prove cap_ceiling(later, limit) <= cap_ceiling(fund, limit)
-}
-
 proof fn narrowing_never_lowers_a_part(
   fund: Fund,
   limit: Limit,
@@ -363,9 +337,6 @@ proof fn narrowing_never_lowers_a_part(
   spec later_money = money_for(later, limit, ended, rank)
   spec later_rivals = rivals_of(later, ended, party, rank)
   reserves_never_grow(fund, demands, later, ended, party, rank, limit.from_rank)
-  cap_narrows(fund, later, limit)
-  prove later_money >= money
-  part_is_what_it_affords(money, own, rivals, unit(fund), cents)
   more_affords_as_much(money, own, rivals, cents * unit(fund), later_money, later_own, later_rivals)
   part_is_what_it_affords(later_money, later_own, later_rivals, unit(fund), cents)
 }
@@ -542,21 +513,6 @@ proof fn lesser_part_affords_both(
   claim (lesser_part(first, second, own, rivals, unit, size) >= cents)
     == (affords_at(first, own, rivals, amount, size)
       and affords_at(second, own, rivals, amount, size))
-
-  spec lesser = min(first.at(size), second.at(size))
-  spec greater = max(first.at(size), second.at(size))
-  part_is_what_it_affords(lesser, own.at(size), rivals.at(size), unit, cents)
-  if affords(lesser, own.at(size), rivals.at(size), amount) {
-    more_affords_as_much(
-      lesser,
-      own.at(size),
-      rivals.at(size),
-      amount,
-      greater,
-      own.at(size),
-      rivals.at(size),
-    )
-  }
 }
 
 proof fn lesser_part_never_dips(
@@ -605,32 +561,17 @@ proof fn affords_between(
   require affords_at(money, own, rivals, amount, low), affords_at(money, own, rivals, amount, high)
   claim affords_at(money, own, rivals, amount, size)
 
-  prove own.at(size) >= own.at(low)
-
   if money.rise <= 0 {
     // What's to spare is a parabola that opens downward.
     spec curve = money.rise * own.rise
     spec rise = (money.start - amount) * own.rise + money.rise * own.start - amount * rivals.rise
     spec start = (money.start - amount) * own.start - amount * rivals.start
-    prove curve <= 0
     arch_stays_up(curve, rise, start, low, size, high)
   } else {
     // The money grows at least in proportion to the fund, and the rivals' claims at most.
     spec spare = money.at(low) - amount
     spec later_spare = money.at(size) - amount
     prove rivals.at(low) >= 0
-    more_affords_as_much(
-      money.at(low),
-      own.at(low),
-      rivals.at(low),
-      amount,
-      money.at(low),
-      own.at(low),
-      rivals.at(low),
-    )
-    prove low > 0
-    prove low * (money.start - amount) >= size * (money.start - amount)
-    prove low * rivals.start <= size * rivals.start
     proportion_keeps_it(
       spare,
       own.at(low),
@@ -645,21 +586,12 @@ proof fn affords_between(
   }
 }
 
+// A parabola that opens downward is lowest at one end.
 proof fn arch_stays_up(curve: Int, rise: Int, start: Int, low: Int, size: Int, high: Int) {
   require curve <= 0, low <= size <= high
   require curve * low * low + rise * low + start >= 0,
     curve * high * high + rise * high + start >= 0
   claim curve * size * size + rise * size + start >= 0
-
-  // It's either still rising from `low`, or falling to `high`.
-  spec from_low = curve * (size + low) + rise
-  spec to_high = curve * (size + high) + rise
-  prove curve * (high - low) <= 0
-  if from_low >= 0 {
-    prove (size - low) * from_low >= 0
-  } else {
-    prove (high - size) * to_high <= 0
-  }
 }
 
 proof fn proportion_keeps_it(
@@ -681,11 +613,7 @@ proof fn proportion_keeps_it(
   require low * later_spare >= size * spare, low * later_rivals <= size * rivals
   claim amount * later_rivals <= later_spare * later_own
 
-  prove size * spare >= 0
   prove amount * (low * later_rivals) <= amount * (size * rivals)
-  prove size * (amount * rivals) <= size * (spare * own)
-  prove size * spare * own <= (low * later_spare) * later_own
-  prove low * (amount * later_rivals) <= low * (later_spare * later_own)
 }
 
 proof fn client_gains_as_the_fund_grows(fund: Fund, size: Money, limit: Limit, demands: [Demand]) {
@@ -707,11 +635,9 @@ proof fn client_gains_as_the_fund_grows(fund: Fund, size: Money, limit: Limit, d
   reserves_are_straight(later, demands, _ => true)
   reserves_are_straight(fund, demands, demand => demand.rank < limit.from_rank)
   reserves_are_straight(later, demands, demand => demand.rank < limit.from_rank)
-  prove fund.exact_amount() - fund.reserved(demands) == after_all.at(fund.amount.units)
   prove later.exact_amount() - later.reserved(demands) == after_all.at(size.units)
   prove fund.exact_amount() - ahead(fund, demands, limit.from_rank)
     == after_exempt.at(fund.amount.units)
-  prove later.exact_amount() - ahead(later, demands, limit.from_rank) == after_exempt.at(size.units)
   prove beyond_cap(fund, limit, demands) == after_cap.at(fund.amount.units)
   prove beyond_cap(later, limit, demands) == after_cap.at(size.units)
   remainder_grows(after_all, fund.amount.units, size.units, fund.whole)
@@ -722,12 +648,4 @@ proof fn client_gains_as_the_fund_grows(fund: Fund, size: Money, limit: Limit, d
 proof fn remainder_grows(remainder: Slope, size: Int, later: Int, unit: Int) {
   require remainder.start <= 0, 0 <= size <= later, unit > 0
   claim max(remainder.at(size), 0) / unit <= max(remainder.at(later), 0) / unit
-
-  if remainder.rise > 0 {
-    prove size * remainder.rise <= later * remainder.rise
-  } else {
-    prove size * remainder.rise <= 0
-  }
-
-  quotient_never_falls(remainder.at(size), remainder.at(later), unit)
 }

@@ -18,13 +18,6 @@ proof fn rank_money_is_from_one_pot(ranking: Ranking, rank: Int) {
   claim 0 <= pot <= ranking.asked(), asked >= 0, ranking.left_for_client() >= 0
   claim min(ranking.left_for_rank(rank), asked)
     == min(max(pot - ranking.asked_before(rank), 0), asked)
-
-  spec before = ranking.asked_before(rank)
-  spec exempt = ranking.asked_before(ranking.from_rank)
-  prove 0 <= exempt <= ranking.asked()
-  prove asked >= 0 and before >= 0
-  prove before + asked <= ranking.asked()
-  if rank < ranking.from_rank { prove before + asked <= exempt } else { prove exempt <= before }
 }
 
 spec fn asked_by(ranking: Ranking, party: Str) -> Int {
@@ -43,12 +36,6 @@ proof fn due_is_in_proportion(given: Int, own: Int, full: Int, others: Int, left
   require 0 <= own <= full, others >= 0, left >= 0
   require 0 <= given <= min(own, left * own / max(own + others, 1))
   claim given * (full + others) <= min(left, full + others) * full
-
-  if left < full + others and given > 0 {
-    quotient_is_at_least(left * own, own + others, given)
-    prove given <= left
-    prove given * (full - own) <= left * (full - own)
-  }
 }
 
 // Some of a rank's claimants get no more than their part of its money.
@@ -111,10 +98,8 @@ proof fn rank_takes_its_money(ranking: Ranking, shares: [Money], rank: Int) {
   spec parties = ranking.asks.map(ask => ask.party)
   spec given = ranking.given(shares, ask => ask.rank == rank)
   parties_take_their_part(ranking, shares, rank, parties)
-  prove every at, ask in ranking.asks { parties[at] == ask.party and parties.has(ask.party) }
   prove given_among(ranking, shares, rank, parties) == given
   prove asked_among(ranking, rank, parties) == ranking.asked_in(rank)
-  prove 0 <= given <= ranking.asked_in(rank)
 }
 
 proof fn later_ranks_take_the_rest(ranking: Ranking, shares: [Money], rank: Int) {
@@ -124,10 +109,7 @@ proof fn later_ranks_take_the_rest(ranking: Ranking, shares: [Money], rank: Int)
   claim ranking.given_from(shares, rank)
     <= max(ranking.net_recovery - ranking.left_for_client() - ranking.asked_before(rank), 0)
 
-  if rank > Int.max_value() {
-    prove ranking.given_from(shares, rank) == 0
-    return
-  }
+  if rank > Int.max_value() { return }
 
   later_ranks_take_the_rest(ranking, shares, rank + 1)
   rank_takes_its_money(ranking, shares, rank)
@@ -141,9 +123,6 @@ proof fn later_ranks_take_the_rest(ranking: Ranking, shares: [Money], rank: Int)
 proof fn line_is_met(fund: Fund, demands: [Demand], at: Int, cents: Int) {
   require 0 <= at < demands.size, cents >= fund.undisputed_for(demands, demands[at].party)
   claim fund.share_of(demands, at, cents) == fund.rounded_down(demands[at].undisputed)
-
-  spec party = demands[at].party
-  prove fund.undisputed_for(demands[..at + 1], party) <= fund.undisputed_for(demands, party)
 }
 
 proof fn own_reserve_covers_undisputed(fund: Fund, demands: [Demand], party: Str) {
@@ -165,10 +144,6 @@ proof fn part_needs_money(
 ) {
   claim part_for(fund, limit, demands, party, rank, own) == 0
     or money_for(fund, limit, demands, rank) > 0
-
-  if own > 0 and money_for(fund, limit, demands, rank) <= 0 {
-    prove money_for(fund, limit, demands, rank) * own <= 0
-  }
 }
 
 // If there's money for a later rank, a claimant's steady part is all that it asks for.
@@ -190,8 +165,6 @@ proof fn earlier_rank_is_met(
   own_demands_complete_the_rank(fund, demands, party, rank)
   own_reserve_covers_undisputed(fund, demands, party)
   prove ahead(fund, demands, rank) + in_rank(fund, demands, rank) <= ahead(fund, demands, later)
-  prove limit.minimum.units * fund.whole >= 0
-  prove asked * fund.whole <= reserved_for(fund, demands, party)
   enough_is_met(money_for(fund, limit, demands, rank), rivals, fund.whole, asked, asked)
 }
 
@@ -199,21 +172,6 @@ proof fn enough_is_met(money: Int, rivals: Int, whole: Int, asked: Int, cents: I
   require whole > 0, rivals >= 0, cents <= asked
   require cents <= 0 or money >= (cents * whole + rivals) * parts_per_whole
   claim part_in(money, asked * whole, rivals, whole * parts_per_whole) >= cents
-
-  if cents > 0 {
-    spec amount = cents * (whole * parts_per_whole)
-    prove affords(amount + rivals * parts_per_whole, cents * whole, rivals, amount)
-    more_affords_as_much(
-      amount + rivals * parts_per_whole,
-      cents * whole,
-      rivals,
-      amount,
-      money,
-      asked * whole,
-      rivals,
-    )
-    part_is_what_it_affords(money, asked * whole, rivals, whole * parts_per_whole, cents)
-  }
 }
 
 proof fn least_needs_money(
@@ -229,16 +187,12 @@ proof fn least_needs_money(
     money_for(grown(fund, most), limit, demands, rank) > 0
   claim rank < limit.from_rank or least_for_client(fund, limit, demands) >= limit.minimum.units
 
-  spec best = grown(fund, most)
   spec steady = fund.undisputed_for(demands, party) * fund.whole
   part_needs_money(fund, limit, demands, party, rank, steady)
-  part_needs_money(best, limit, demands, party, rank, steady)
   part_needs_money(fund, limit, demands, party, rank, floor_for(fund, demands, party))
-  part_needs_money(best, limit, demands, party, rank, floor_for(best, demands, party))
   if rank >= limit.from_rank {
     spec exempt = ahead(fund, demands, limit.from_rank)
     prove exempt <= ahead(fund, demands, rank)
-    funds.left_is_between(fund, exempt, 0, fund.amount.units - limit.minimum.units)
   }
 }
 
@@ -287,8 +241,6 @@ proof fn least_shares_keep_order(
   claim ranking.keeps_order(shares, client)
 
   claimants_are_near_due(fund, most, limit, demands, true, shares)
-  prove gives_at_most_due(ranking, shares)
-  prove every at, ask in ranking.asks { shares[at].units <= ask.full }
   prove every rank: Int {
     ranking.given_from(shares, rank)
       <= max(ranking.net_recovery - ranking.left_for_client() - ranking.asked_before(rank), 0)
@@ -303,7 +255,6 @@ proof fn least_shares_keep_order(
     }
   } by {
     if shares[at] > 0 {
-      prove fund.undisputed_for(demands[..at], demand.party) >= 0
       least_needs_money(fund, most, limit, demands, demand.party, demand.rank)
       prove every other, earlier in demands {
         if earlier.rank < demand.rank {
@@ -358,7 +309,6 @@ proof fn final_shares_keep_order(
     final_shares_end_at_the_pot(fund, most, limit, demands, shares, demand.rank)
     prove demand.rank < limit.from_rank
       or ranking.asked_before(limit.from_rank) <= ranking.asked_before(demand.rank)
-    prove 0 <= ranking.asked_before(limit.from_rank) <= ranking.asked()
   }
 }
 
@@ -434,10 +384,7 @@ pub proof fn ranks_alone_lower_no_share(
   claim client == fund.left(fund.reserved(demands))
   claim every at, share in shares { share.units >= fund.certain_share(demands, at) }
 
-  prove ahead(fund, demands, limit.from_rank) >= 0
-
   cap_covers_the_fund(fund, limit)
-  prove beyond_cap(fund, limit, demands) <= 0
   claimants_are_near_due(fund, most, limit, demands, is_disputed, shares)
   prove every at, demand in demands { shares[at].units >= fund.certain_share(demands, at) } by {
     least_covers_what_others_leave(fund, most, limit, demands, demand.party, demand.rank)
@@ -494,7 +441,5 @@ proof fn part_covers_what_others_leave(
   spec rivals = rivals_of(fund, demands, party, rank)
   spec others = fund.reserved_for_others(demands, party)
   prove ahead(fund, demands, rank) + rivals <= others
-  cap_covers_the_fund(fund, limit)
-  quotient_is_at_least(max(fund.exact_amount() - others, 0), fund.whole, cents)
   enough_is_met(money_for(fund, limit, demands, rank), rivals, fund.whole, asked, cents)
 }

@@ -104,9 +104,6 @@ proof fn excess_grows(fund: Fund, limit: Limit, demands: [Demand], rank: Int) {
   spec excess = fund.reserve(last) - ask_of(fund, last).full * fund.whole
   claim excess_before(fund, limit, demands, rank)
     == excess_before(fund, limit, earlier, rank) + if last.rank < rank { excess } else { 0 }
-
-  prove ranking_of(fund, limit, demands).asks
-    == ranking_of(fund, limit, earlier).asks + [ask_of(fund, last)]
 }
 
 proof fn earlier_ranks_are_near_asks(fund: Fund, limit: Limit, demands: [Demand], rank: Int) {
@@ -117,12 +114,8 @@ proof fn earlier_ranks_are_near_asks(fund: Fund, limit: Limit, demands: [Demand]
 
   if demands.size > 0 {
     spec last = demands.size - 1
-    demand_is_near_ask(fund, demands[last])
     earlier_ranks_are_near_asks(fund, limit, demands[..last], rank)
     excess_grows(fund, limit, demands, rank)
-    excess_grows(fund, limit, demands, limit.from_rank)
-    prove ranking.asks
-      == ranking_of(fund, limit, demands[..last]).asks + [ask_of(fund, demands[last])]
   }
 }
 
@@ -167,10 +160,6 @@ proof fn cap_is_near_cents(fund: Fund, limit: Limit, demands: [Demand]) {
   spec margin = ranking.cap_margin * unit(fund)
   claim cap - margin <= cap_floor(fund, limit) * fund.whole <= cap
   claim cap <= cap_ceiling(fund, limit) * fund.whole <= cap + margin
-
-  spec cents = ranking.cap * parts_per_whole
-  prove cents - ranking.cap_margin * parts_per_whole <= cap_floor(fund, limit) <= cents
-  prove cents <= cap_ceiling(fund, limit) <= cents + ranking.cap_margin * parts_per_whole
 }
 
 proof fn client_is_near_due(fund: Fund, limit: Limit, demands: [Demand]) {
@@ -182,8 +171,6 @@ proof fn client_is_near_due(fund: Fund, limit: Limit, demands: [Demand]) {
   spec exempt = ranking.asked_before(limit.from_rank)
   spec margin = ranking.asks.sum(ask => ask.margin)
   spec exempt_margin = margin_before(ranking, limit.from_rank)
-  prove 0 <= exempt_margin <= margin
-  prove 0 <= exempt <= ranking.asked()
   all_are_near_asks(fund, limit, demands)
   earlier_ranks_are_near_asks(fund, limit, demands, limit.from_rank)
   cap_is_near_cents(fund, limit, demands)
@@ -219,14 +206,10 @@ proof fn money_is_near_cents(fund: Fund, limit: Limit, demands: [Demand], rank: 
   earlier_ranks_are_near_asks(fund, limit, demands, rank)
   earlier_ranks_are_near_asks(fund, limit, demands, limit.from_rank)
   cap_is_near_cents(fund, limit, demands)
-  if rank < limit.from_rank {
-    spec spare = fund.amount.units - before
-    least_is_near_cents(money, money, spare, spare, margin + ranking.cap_margin, unit(fund))
-  } else {
+  if rank >= limit.from_rank {
     prove exempt <= before
     spec spare = fund.amount.units - limit.minimum.units - before
     spec capped = ranking.cap - before + exempt
-    prove left == max(min(spare, capped), 0)
     least_is_near_cents(
       (fund.exact_amount() - limit.minimum.units * fund.whole - ahead(fund, demands, rank))
         * parts_per_whole,
@@ -265,18 +248,6 @@ spec fn affords(money: Int, own: Int, rivals: Int, amount: Int) -> Bool {
 proof fn part_is_what_it_affords(money: Int, own: Int, rivals: Int, unit: Int, cents: Int) {
   require rivals >= 0, unit > 0, cents > 0
   claim (part_in(money, own, rivals, unit) >= cents) == affords(money, own, rivals, cents * unit)
-
-  if own > 0 {
-    spec whole = (own + rivals) * unit
-    prove whole > 0
-    prove cents * whole > 0
-    quotient_is_at_least(max(money * own, 0), whole, cents)
-  }
-}
-
-proof fn quotient_is_at_least(amount: Int, divisor: Int, least: Int) {
-  require amount >= 0, divisor > 0
-  claim (amount / divisor >= least) == (least * divisor <= amount)
 }
 
 proof fn more_affords_as_much(
@@ -291,10 +262,6 @@ proof fn more_affords_as_much(
   require affords(money, own, rivals, amount), amount > 0
   require more >= money, larger >= own, 0 <= fewer <= rivals
   claim affords(more, larger, fewer, amount), money >= amount
-
-  prove amount * fewer <= amount * rivals
-  prove money >= amount
-  prove (money - amount) * own <= (more - amount) * larger
 }
 
 proof fn part_is_at_most_due(
@@ -314,7 +281,6 @@ proof fn part_is_at_most_due(
   claim cents <= left * asked / max(asked + others, 1)
 
   if cents > 0 {
-    part_is_what_it_affords(money, own, rivals, unit, cents)
     more_affords_as_much(
       money,
       own,
@@ -324,28 +290,7 @@ proof fn part_is_at_most_due(
       asked * whole,
       others * whole,
     )
-    scale_changes_nothing(left, asked, others, cents, whole, unit)
-    quotient_is_at_least(left * asked, asked + others, cents)
   }
-}
-
-proof fn scale_changes_nothing(
-  left: Int,
-  asked: Int,
-  others: Int,
-  cents: Int,
-  whole: Int,
-  unit: Int,
-) {
-  require whole > 0, unit > 0
-  claim affords(left * unit, asked * whole, others * whole, cents * unit)
-    == affords(left, asked, others, cents)
-
-  spec spare = (left - cents) * asked - cents * others
-  prove (left * unit - cents * unit) * (asked * whole) - cents * unit * (others * whole)
-    == spare * (whole * unit)
-  prove whole * unit > 0
-  prove (spare * (whole * unit) >= 0) == (spare >= 0)
 }
 
 // A cent less in the money or in a party's own ask, or one more in its rivals', costs it at most a
@@ -364,15 +309,6 @@ proof fn margins_cost_a_cent_each(
 
   spec kept = cents - less - smaller - more
   claim affords(left - less, asked - smaller, others + more, kept)
-
-  spec own = asked - smaller
-  prove left >= cents
-  prove kept * asked <= (cents - smaller) * asked <= cents * own
-  prove kept * asked * others <= cents * own * others
-  prove cents * others * own <= (left - cents) * asked * own
-  prove asked * (kept * others) <= asked * ((left - cents) * own)
-  prove kept * others <= (left - cents) * own
-  prove kept * more <= own * more
 }
 
 proof fn part_is_near_due(
@@ -435,9 +371,7 @@ proof fn part_is_at_least_due(
   claim part_in(money, own, rivals, unit) >= kept
 
   if kept > 0 {
-    quotient_is_at_least(left * asked, asked + others, due)
     margins_cost_a_cent_each(left, asked, others, due, less, smaller, more)
-    scale_changes_nothing(left - less, asked - smaller, others + more, kept, whole, unit)
     more_affords_as_much(
       (left - less) * unit,
       (asked - smaller) * whole,
@@ -447,7 +381,6 @@ proof fn part_is_at_least_due(
       own,
       rivals,
     )
-    part_is_what_it_affords(money, own, rivals, unit, kept)
   }
 }
 
@@ -472,7 +405,6 @@ proof fn least_is_near_due(
     fund.rounded_down(demand.undisputed) <= grown(fund, most).rounded_down(demand.undisputed)
   }
 
-  prove asked <= grown(fund, most).undisputed_for(demands, party)
   prove best.margin() == ranking.margin() >= 0
   part_is_near_due(fund, limit, demands, party, rank, asked)
   part_is_near_due(grown(fund, most), limit, demands, party, rank, asked)
@@ -521,8 +453,6 @@ proof fn fair_is_rounded(cents: Int, own: Int, left: Int, total: Int, money: Int
 
   spec due = min(own, money * own / max(total, 1))
   claim due <= cents <= due + 1
-
-  if total > 0 { quotient_is_at_least(money * own, total, own) }
 }
 
 proof fn claimants_are_near_due(
@@ -544,7 +474,6 @@ proof fn claimants_are_near_due(
       >= least_for(fund, most, limit, demands, demand.party, demand.rank)
   }
 
-  prove ranking.margin() >= 0
   prove every demand in demands {
     given = ranking.given_to(shares, demand.party)
     least = min(ranking.due(demand.party, demand.rank), best.due(demand.party, demand.rank))

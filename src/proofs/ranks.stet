@@ -201,10 +201,6 @@ proof fn own_demands_are_counted(fund: Fund, demands: [Demand], party: Str, own:
 
   prove own.sum(demand => demand.undisputed.fixed.units + demand.undisputed.parts)
     == size_for(demands, party)
-
-  if own.size > 0 {
-    prove any demand in demands { demand == own[0] and demand.party == party }
-  }
 }
 
 proof fn own_demands_complete_the_rank(fund: Fund, demands: [Demand], party: Str, rank: Int) {
@@ -247,9 +243,7 @@ proof fn place_is_in_its_rank(in_order: [Claimant], at: Int) {
   claim asked_before(in_order, rank) <= before
   claim before + in_order[at].asked.units <= asked_before(in_order, rank) + asked_in(in_order, rank)
 
-  prove asked_before(in_order[at..], rank) == 0
   prove asked_before(in_order[..at], rank) + asked_in(in_order[..at], rank) == before
-  prove asked_in(in_order[at..], rank) >= in_order[at].asked.units
 }
 
 proof fn last_rank_ends_the_total(fund: Fund, demands: [Demand], rank: Int) {
@@ -263,7 +257,6 @@ proof fn part_is_no_more_than_all(money: Int, own: Int, rivals: Int, unit: Int, 
   claim money * own <= Int.max_value() * ((own + rivals) * unit)
 
   prove money <= Int.max_value() * unit
-  prove money * own <= Int.max_value() * unit * own
 }
 
 spec fn are_distinct(claimants: [Claimant]) -> Bool {
@@ -445,14 +438,7 @@ proof fn chosen_claimants_add_up(
 
   if claimants.size > 0 {
     spec earlier = claimants[..claimants.size - 1]
-    spec last = claimants[claimants.size - 1]
     chosen_claimants_add_up(fund, demands, earlier, is_chosen)
-    prove not names(earlier, last.party)
-    prove every demand in demands {
-      names(claimants, demand.party) == (names(earlier, demand.party) or demand.party == last.party)
-    }
-
-    cases is_chosen(last.rank)
   }
 }
 

@@ -72,21 +72,6 @@ proof fn demands_can_be_ranked(case: Case, rate: Rate, net_recovery: Money, most
   spec demands = repayment_demands(case)
   claim ranks.can_split(fund, most, demands, rank_terms.is_disputed(case))
 
-  spec undisputed = case.costs.sum(cost => cost.amount.units - cost.disputed.units)
-  prove 0 <= undisputed <= case.costs.sum(cost => cost.amount.units)
-  prove has_disputed_cost(case) or undisputed == case.costs.sum(cost => cost.amount.units)
-  fee_and_rest_never_fall(case, rate, 0, max(case.settlement.units - undisputed, 0))
-  fee_and_rest_never_fall(
-    case,
-    rate,
-    terms.after_costs(case),
-    max(case.settlement.units - undisputed, 0),
-  )
-  prove every asked in case.repayment_claims {
-    portion = repayment_demand(asked, case.settlement).undisputed
-    portion.fixed.units + portion.parts <= (asked.reduced_to else asked.amount).units
-  }
-
   prove every demand in demands {
     ranks.size_for(demands, demand.party)
       <= rank_terms.claimed_by(case.repayment_claims, demand.party)
@@ -104,8 +89,6 @@ proof fn ranking_is_the_cases(case: Case, fund: Fund) {
   } by {
     repayment_stands_for_its_ask(case, asked, fund)
   }
-
-  prove ranking.asks == terms.claimant_asks(case, fund.amount.units)
 }
 
 proof fn ranks_are_kept(case: Case, rate: Rate, divided: Division) {
@@ -139,7 +122,6 @@ proof fn ranks_are_kept(case: Case, rate: Rate, divided: Division) {
       claims.shares(),
       client,
     )
-    prove every at, line in claims.lines { claims.shares()[at] == line.share }
     asks_are_at_least_met(fund, demands, asks, claims, client)
   }
 }
@@ -317,17 +299,8 @@ proof fn undisputed_is_an_amount(case: Case, net_recovery: Money, at: Int) {
     may_grow: has_disputed_cost(case),
   }
 
-  prove every asked in case.repayment_claims {
-    0
-      <= terms.claimant_ask(case, asked, net_recovery.units).undisputed
-      <= (asked.reduced_to else asked.amount).units
-  } by {
-    repayment_stands_for_its_ask(case, asked, fund)
-  }
-
   repayment_stands_for_its_ask(case, case.repayment_claims[at], fund)
   prove every ask in asks { ask.undisputed >= 0 }
-  prove terms.undisputed_for(asks[..at + 1], party) <= terms.undisputed_for(asks, party)
   prove terms.undisputed_for(asks, party) <= rank_terms.claimed_by(case.repayment_claims, party)
 }
 
@@ -340,9 +313,7 @@ proof fn each_party_is_listed_once(lacking: Map<Text, Entry>, entries: [Entry]) 
       == if lacking.get(party) is some(entry) and entry.amount > 0 { 1 } else { 0 }
   } by {
     spec pairs = lacking.entry_list()
-    prove pairs.count(pair => pair.key == party) == if lacking.has(party) { 1 } else { 0 }
     prove entries.count(entry => entry.party == party)
       == pairs.count(pair => pair.key == party and pair.value.amount > 0)
-    prove every pair in pairs { lacking.get(pair.key) == pair.value }
   }
 }
