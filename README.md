@@ -17,6 +17,21 @@ A library that redoes a client's settlement statement when a repayment claim is 
 
 [A second case](examples/open-disputes.json) has a disputed cost, a fee that's net of costs and a refund.
 
+[A policy-limits case](examples/policy-limits.json) has 57,500 of claims on a settlement of 25,000. Medicare has rank 1, and two providers of rank 2 share a cap of half the net recovery:
+
+    "repayment_claims": [
+      { "claimant": "Mercy Hospital", "amount": 42000, "legal_costs": "not_shared", "rank": 2 },
+      { "claimant": "Lakeside Chiropractic", "amount": 6500, "legal_costs": "not_shared", "rank": 2 },
+      { "claimant": "Medicare", "amount": 9000, "legal_costs": "pro_rata", "rank": 1 }
+    ],
+    "claim_limit": { "from_rank": 2, "cap": { "rate": "50%", "of": "net_recovery" } }
+
+Medicare gets 5,676.00, Mercy 6,826.80, Lakeside 1,056.53 and the client 2,207.34. Nothing is held, and [the statement](examples/policy-limits.txt) ends:
+
+    The repayment claims come to more than the fee and costs leave.
+    Mercy Hospital is left 35,173.20 short.
+    Lakeside Chiropractic is left 5,443.47 short.
+
 The command exits with 1 if the case is refused, 2 for a bad option or a file that can't be read, and 3 if the output was lost.
 
 ## The library
@@ -36,7 +51,7 @@ pub fn held_if_a_lawyer_asks_for(take case: Case, amount: Money) -> Money {
 
 Amounts are exact to the cent. A rate is written `"40%"`, `"37.5%"` or `"33 1/3%"`. `milestones` and the fields after it may be left out.
 
-A party is known by its exact name, and has one account however many shares it has. A case is refused if two parties' names differ only in capitals, in white space at either end or in the white space between their words, or if the client and the firm have the same name. Any other difference in spelling makes two parties, so "Mercy Hospital" and "Mercy Hosp." get two accounts.
+A party is known by its exact name, and has one account however many shares it has. A case is refused if two parties' names differ only in capitals, in white space at either end or in the white space between their words, or if the client and the firm have the same name. Any other difference in spelling makes two parties, so "Mercy Hospital" and "Mercy Hosp." get two accounts. A zero-width character, or an accent that's typed separately, also makes another party.
 
 | Field | What it holds |
 |-|-|
@@ -45,18 +60,21 @@ A party is known by its exact name, and has one account however many shares it h
 | `agreement` | `basis`, which is `gross` or `net_of_costs`, and `tiers`, each with a `stage` and the `rate` from that stage on |
 | `milestones` | Each has a `stage` and a `date`. In order, the stages are `pre_suit`, `suit_filed`, `answer_filed`, `trial_set`, `trial_begun` and `appeal_filed` |
 | `costs` | `payee`, `description`, `amount`, and any `disputed` part. The payee of a cost that the firm advanced is the firm |
-| `repayment_claims` | `claimant`, `amount`, any `reduced_to`, any `disputed` part of what's still claimed, and `legal_costs` |
+| `repayment_claims` | `claimant`, `amount`, any `reduced_to`, any `disputed` part of what's still claimed, `legal_costs` and any `rank`, which is a whole number from 1 |
+| `claim_limit` | A `cap` such as `{"rate": "50%", "of": "net_recovery"}`, a `client_minimum`, or both, and the `from_rank` that they apply from, which is 1 if it's left out. A cap may also be `of` the `settlement` |
 | `fee_claims` | `lawyer`, a `status` of `agreed` or `disputed`, and a `share` of the fee, such as `{"percent": "20%"}` or `{"amount": 5000}` |
 | `payments`, `refunds` | The `party` and `amount` of each sum that was paid out of the settlement, or paid back |
 
 A claimant's `legal_costs` are `"not_shared"`, `{"percent": "25%"}` of its claim, or `"pro_rata"`. Under that, a claim for a tenth of the settlement bears a tenth of the fee and costs.
 
+If any repayment claim has a rank, or there's a limit, every claim needs one, and all of a claimant's claims need the same one.
+
 ## How the money is divided
 
 1. Costs come out first.
 2. The fee is at the rate for the furthest stage reached by the day of the settlement. Other lawyers' shares come out of it, and the firm has the rest.
-3. Repayment claims are met, less the legal costs that they bear, and the client has the rest.
-4. A share counts only what's certain. Money that's disputed, or that several parties compete for, is **held**.
+3. Repayment claims are met, less the legal costs that they bear, and the client has the rest. What the fee and costs leave for them is the **net recovery**.
+4. A share counts only what's certain. Money that's disputed, or that several parties compete for without ranks, is **held**.
 5. A party that has had less than its share has the difference **payable**, and one that has had more has it **to recover**.
 6. **Pay now** is the part of what's payable that doesn't have to wait. The lawyers, who are the firm and every party with a claim on the fee, come last, and are paid only out of what the account has beyond the hold. The other parties are paid out of the balance, less the hold, plus the held fee that the lawyers have already taken. That's the smaller of what's held of the fee and the total to be recovered from the lawyers.
 7. `hold_short` is what the account lacks of the hold once all that can be paid now has been paid.
@@ -65,36 +83,49 @@ So if the firm has taken its whole fee before a former lawyer disputes 12,000 of
 
     Once that is paid, the lawyers must put back 12,000.00 to make up the hold.
 
+### With ranks
+
+- The net recovery meets rank 1 first, and then each higher number. Claimants' accounts are listed and paid in that order too.
+- If a rank can't be met in full, its claimants share its money in proportion to what each asks for in all, rounded down. The odd cents go to those that lost the largest fractions, and on a tie to the one listed first. A claimant's share goes to the undisputed parts of its lines in the order listed.
+- A `claim_limit` covers `from_rank` and all later ranks together. They get at most the cap, rounded down, and only what leaves the client her minimum. Earlier ranks are exempt and don't count against it, so she may still get less. What it saves is hers.
+- While a cost or a repayment claim is disputed, each claimant and the client get the least that they could once the disputes end, before odd cents, and the rest is held. For a claimant that may be if a disputed cost is lost, since pro rata claims then take more of a cap.
+- **While a cost is disputed, those shares may be lower still, by at most a cent for each pro rata claim in the case, and one more if the cap is a rate of the net recovery.** That keeps rounding from lowering a share later.
+- `unmet` has the `party` and `amount` for each claimant that gets less than it asks for without dispute, in the order first listed. The client may still owe that.
+
 NOTES.md has the finer rules.
 
 ## What's proved and what's tested
 
-`redivide` is proved never to crash, and to refuse a case only if the agreement has no rate for the stage or two for one stage, two parties' names look alike, the client and the firm have the same name, a payment or refund names no party, a party has paid back more than it was paid, or the payments are too large to add up. It always refuses those. These are proved of every statement that it returns:
+`redivide` is proved never to crash, and to refuse a case only if the agreement has no rate for the stage or two for one stage, a claim lacks a rank that it needs, a claimant has two ranks, a ranked claimant's claims are too large to add up, two parties' names look alike, the client and the firm have the same name, a payment or refund names no party, a party has paid back more than it was paid, or the payments are too large to add up. It always refuses those. These are proved of every statement that it returns:
 
 - Paid, payable and held amounts, less what's to be recovered, equal the settlement exactly.
 - Every party has exactly one account, and nobody else has one. No two accounts have names that look alike. An account's share is the total of its party's shares. What's payable is that share less what the party has been paid and hasn't paid back, and any excess is to be recovered.
-- The parties other than the lawyers can be paid now, in order, out of exactly the balance less the hold, plus the held fee that the lawyers have already taken. The lawyers together get what's then still beyond the hold. No more waits than is to be recovered.
+- The parties other than the lawyers can be paid now, in order and with claimants by rank, out of exactly the balance less the hold, plus the held fee that the lawyers have already taken. The lawyers together get what's then still beyond the hold. No more waits than is to be recovered.
 - Paying that takes the account below the hold by no more than the held fee that the lawyers have already taken, and never touches what's held for costs or repayment claims. `hold_short` is exactly what the account then lacks of the hold, and while it's above 0, no lawyer can be paid.
 - If nothing is to be recovered from anyone but the lawyers, every other party can be paid now just what it could if each claim on the fee were for 0.
 - The fee is the agreed percentage for the stage reached, rounded down, or what the costs leave if that's less.
-- If there's enough money, each cost is met in full but for its disputed part, each lawyer gets the agreed share, and each claimant gets its undisputed claim less just the legal costs that its terms require. What's disputed is held, and the firm and the client have what nobody asks for.
-- If there isn't enough, each party gets as much of that as the other parties' full claims leave. Its own bills don't compete with each other. The statement says that the money is short exactly when the full claims come to more than there is.
+- If there's enough money, each cost is met in full but for its disputed part, each lawyer gets the agreed share, and, unless there's a limit, each claimant gets its undisputed claim less just the legal costs that its terms require. What's disputed is held, and the firm and the client have what nobody asks for.
+- If there isn't enough, each party gets as much of that as the other parties' full claims leave. A ranked claimant gets at least that, unless there's a limit. A party's own bills don't compete with each other. The statement says that the money is short exactly when the full claims come to more than there is.
 - Nothing is held unless something is disputed or the money is short.
+- With ranks, each claimant and the client get what the ranks and the limit give them above, and a claimant's share goes to its lines in the order listed. With no cost or repayment claim disputed, a claimant has at most one odd cent, and nothing is held for repayment claims.
+- Limited claims never get more than the cap together, and get nothing unless the client has her minimum.
+- A rank gets nothing until every earlier rank has all that's undisputed, with its disputed parts held. This rule and the one before it hold to the cent even while a cost is disputed.
+- `unmet` lists each ranked claimant that's left short once, with the exact amount, and nobody else.
 - Whether a dispute is won, lost, compromised or only narrowed, and whichever others stay open, nobody's share turns out smaller than the statement said. A lawyer who asked for a percentage may settle for an amount, or the other way around.
 - Whatever other lawyers ask for, the fee and the shares for the client, the claimants and the costs stay the same. The lawyers' shares and what's held for them add up to the fee.
 
-The claims are on `redivide` in src/statements.stet, on `divide`, and in src/promises.stet. They take what a party is due from src/terms.stet, which calls none of the code that it judges.
+The claims are on `redivide` in src/statements.stet, on `divide`, and in src/promises.stet. They take what a party is due from src/terms.stet and src/rank_terms.stet, which call none of the code that they judge.
 
 ### Where the proofs stop
 
-- While a cost is disputed, the shares of the fee and of what's left after it are proved only to within a margin: a cent for each lawyer's percentage, or for each pro rata claim. A share may be that much lower and the hold that much higher, never the reverse, and "enough money" includes the margin. The exact cents are tested.
-- A dispute is taken to end between the undisputed and the full claim, with the same terms for legal costs, and a claim that's lost stays in the case at 0. A new cost, claim or dispute can lower a share.
+- While a cost is disputed, the shares of the fee and of what's left after it are proved only to within a margin: a cent for each lawyer's percentage, or for each pro rata claim and a cap on the net recovery. A share may be that much lower and the hold that much higher, never the reverse, and "enough money" includes the margin. The exact cents are tested.
+- A dispute is taken to end between the undisputed and the full claim, with the same terms for legal costs and the same ranks and limit, and a claim that's lost stays in the case at 0. A new cost, claim or dispute can lower a share.
 - The rules on disputes and other lawyers are about each party's share. If the money is short, it may move from one of that party's lines to another. What a party can be paid now may still fall, if money that was already paid out has to be held.
 - Names look alike if they're the same once their capitals are folded and their white space is evened out. The claims use the code's own function for that, which is only tested.
 - They begin at a `Case` and end at a `Statement`, and don't cover running out of memory.
 
 ### What's checked or tested
 
-These are checked whenever a case is read or built: no amount is negative, the settlement is above 0, no name is blank, no rate is above 100%, and no reduced claim or disputed part is above its claim.
+These are checked whenever a case is read or built: no amount is negative, the settlement is above 0, no name is blank, no rate is above 100%, no reduced claim or disputed part is above its claim, no rank or `from_rank` is below 1, and a limit has a cap or a minimum.
 
-The rest is only tested: which reason a refusal gives, which of the lawyers waits when the account is short, which of a party's lines are met first, reading rates and JSON, the printed statement and the exit codes. The tests also compare random cases with a separate, plain model, read their printed figures back, call the library from another project, and run the command on cases with 400,000 entries.
+The rest is only tested: which reason a refusal gives, which of the lawyers waits when the account is short, which of a party's lines are met first without ranks, which claimants get the odd cents, the order of `unmet`, reading rates and JSON, the printed statement and the exit codes. The tests also compare random cases with a separate, plain model that tries the ways that ranked disputes could end, read their printed figures back, call the library from another project, and run the command on cases with 400,000 entries, including 100,000 claims in one rank and in many.
