@@ -1,5 +1,12 @@
 # Notes
 
+## Open question
+**Should a waiver stop at the firm's own share of the fee, even though another lawyer would then cost the client money?** The ticket on waivers says that it stops there. But SPEC.md says that adding a lawyer doesn't increase what the client pays, as do rules 4 and 10 below. They clash only if the waiver is more than the other lawyers' claims leave the firm, and there the rules are kept.
+
+Say that 18,000 of a fee of 20,000 is waived, so the client pays 2,000, and then a lawyer with an agreed 25% is added.
+- Today the client still pays 2,000. The firm has nothing, the lawyer gets 2,000 of the 5,000 claimed, and the statement says that other lawyers ask for more than the whole fee. If the claim is disputed, only the 2,000 is held. The other 3,000 is between the lawyers, and is in no account.
+- By the ticket, 15,000 would be waived, the lawyer would get 5,000, and the client would pay 5,000. A firm that wants this can enter a waiver of 15,000. Making it automatic needs an exception in SPEC.md.
+
 ## Rules that must always hold
 1. Every cent is accounted for: paid, payable and held amounts, less anything to be recovered, equal the settlement exactly.
 2. Disputed money that's still in the account is never shown as available. However the disputes end, together or one at a time, nobody's share turns out smaller than the statement said.
@@ -15,6 +22,9 @@
 12. Limited claims never get more than the cap together, and get nothing unless the client has her minimum.
 13. A rank gets nothing until every earlier rank is met in full, with its disputed parts held.
 14. With ranks, nothing is held for repayment claims unless one of them or a cost is disputed.
+15. The fee charged and the amount waived add up to the fee that the case would have with no waiver.
+16. A claimant bears no legal costs on fee that was waived.
+17. A waiver never touches costs, and takes nothing from another lawyer while the firm has any of the fee left.
 
 ## Other rules
 - Costs come first, then the fee, repayment claims and the client. No state's cap on fees or liens is applied, and the client has no minimum, unless the case gives a `claim_limit`.
@@ -25,7 +35,9 @@
 - `unmet` compares what a claimant gets now with what it asks for now without dispute. So a claimant may be listed for money that's held and that it gets once the disputes end.
 - The fee, a lawyer's percentage and a claim net of legal costs are each rounded down to a cent. So odd cents go to the client, or within the fee to the firm.
 - While a cost is disputed, it counts in full toward a fee that's net of costs and toward shared legal costs. The fractions of a cent in pro rata claims, and in lawyers' percentages, are then added up and held too, so that rounding can't later shrink a share. That's at most a cent for each.
-- The fee is cut to what the costs leave of the settlement.
+- The fee is cut to what the costs leave of the settlement. A waiver is taken off after that.
+- A claimant whose legal costs are a percentage of its claim bears the same with a waiver, even of the whole fee, since they aren't worked out from the fee.
+- If the firm is itself listed among the claims on the fee, a waiver treats that claim like another lawyer's.
 - If there isn't enough for all of one party's costs or claims, its share goes to their undisputed parts in the order listed.
 - A pro rata claim above the settlement bears all the legal costs, and no more. Each is worked out by itself, so claims that together exceed the settlement bear more than all the legal costs: two of 80,000 on a settlement of 100,000 each bear 36,000 of 45,000.
 - Disputed money that has already been paid out shows as to be recovered, even if the dispute may later end in that party's favor.
@@ -38,6 +50,6 @@
 - A case with a limit and no repayment claims still prints the limit's terms.
 - In comparing names, capitals and white space are Unicode's, so "ß" matches "SS" and "ss", and a no-break space matches a space. Turkish "ı" doesn't match "I". A zero-width character, or an accent that's typed as a separate character, is another spelling.
 - A case is refused if it has an unknown field, a party has paid back more than it was paid, or the agreement has no rate for the stage reached or two for one stage.
-- A statement that was saved as JSON without `hold_short` reads back with 0 there, even if its hold was short. Redo it from its case to get the figure. One that was saved without `unmet` reads back with none.
+- A statement that was saved as JSON without `hold_short` reads back with 0 there, even if its hold was short. Redo it from its case to get the figure. One that was saved without `unmet` reads back with none, and one without `fee_waived` with 0.
 - A rate has up to four decimal places, or a fraction that can be held exactly, such as 1/3, 1/6 or 1/8. Others are refused rather than rounded.
 - An amount, and the total of the payments, can be up to 92,233,720,368,547,758.07. So can all that one ranked claimant still claims, since `unmet` has to show what it's left short as one amount.
