@@ -22,7 +22,7 @@ pub data Split {
   shares: List<Money>,  // one for each demand
   rest: Money,          // what nobody has asked for
   held: Money,
-  is_short: Bool,  // whether the demands come to more than the fund
+  is_short: Bool,  // whether the demands come to more than the fund, less what's waived
 }
 
 pub fn Portion.covers(self, other: Portion) -> Bool {
@@ -52,13 +52,18 @@ pub spec fn Fund.reserved(self, demands: [Demand]) -> Int {
 // The whole cents that are left once an exact amount has been set aside.
 pub spec fn Fund.left(self, reserved: Int) -> Int { max(@exact_amount() - reserved, 0) / @whole }
 
+// What's left once all the demands have been met in full.
+pub spec fn Fund.rest(self, demands: [Demand], waived: Money) -> Int {
+  max(@left(@reserved(demands)) - waived.units, 0)
+}
+
 pub spec fn Fund.reserved_for_others(self, demands: [Demand], party: Str) -> Int {
   demands.sum(demand => if demand.party == party { 0 } else { @reserve(demand) })
 }
 
 // What's left for a party once all the other parties have been met in full.
-pub spec fn Fund.left_for(self, demands: [Demand], party: Str) -> Int {
-  @left(@reserved_for_others(demands, party))
+pub spec fn Fund.left_for(self, demands: [Demand], party: Str, waived: Money) -> Int {
+  max(@left(@reserved_for_others(demands, party)) - waived.units, 0)
 }
 
 pub spec fn Fund.undisputed_for(self, demands: [Demand], party: Str) -> Int {
@@ -71,8 +76,8 @@ pub spec fn Fund.share_of(self, demands: [Demand], at: Int, cents: Int) -> Int {
   min(@rounded_down(demands[at].undisputed), unspent)
 }
 
-pub spec fn Fund.certain_share(self, demands: [Demand], at: Int) -> Int {
-  @share_of(demands, at, @left_for(demands, demands[at].party))
+pub spec fn Fund.certain_share(self, demands: [Demand], at: Int, waived: Money) -> Int {
+  @share_of(demands, at, @left_for(demands, demands[at].party, waived))
 }
 
 pub spec fn cents_of(money: Map<Text, Money>, party: Str) -> Int {
@@ -131,15 +136,18 @@ pub fn Fund.total_reserve(self, demands: [Demand]) -> Reserve {
 }
 
 // Gives each party what it would get even if its own disputes failed, all the other parties
-// succeeded and it came last.
-pub fn Fund.split(self, demands: [Demand]) -> Split {
+// succeeded and it came last. What's `waived` comes out first, so it lowers the rest before any
+// share, but a demand for parts is still for parts of the whole fund.
+pub fn Fund.split(self, demands: [Demand], waived: Money = 0) -> Split {
+  spec available = @amount.units - waived.units
   require every demand in demands { demand.full.parts <= @whole }
+  require waived <= @amount
   claim never panics
   claim result.shares.size == demands.size
-  claim result.shares.sum() + result.rest + result.held == @amount
-  claim result.rest.units == @left(@reserved(demands))
-  claim every at, share in result.shares { share.units == @certain_share(demands, at) }
-  claim result.is_short == (demands.sum(demand => @rounded_down(demand.full)) > @amount.units)
+  claim result.shares.sum() + result.rest + result.held == @amount - waived
+  claim result.rest.units == @rest(demands, waived)
+  claim every at, share in result.shares { share.units == @certain_share(demands, at, waived) }
+  claim result.is_short == (demands.sum(demand => @rounded_down(demand.full)) > available)
 
   // Each gets its undisputed part if there's enough.
   claim if not @may_grow and not result.is_short {
@@ -153,24 +161,32 @@ pub fn Fund.split(self, demands: [Demand]) -> Split {
     result.held == 0
   }
 
-  shares = @share_out(demands, @left_by_party(demands))
-  rest = @left_after(@total_reserve(demands))
-  proof shares_fit(self, demands, shares)
-  proof whole_cents_are_reserved(self, demands)
-  @split_into(demands, shares, rest)
+  shares = @share_out(demands, @left_by_party(demands, waived))
+  rest = max(@left_after(@total_reserve(demands)) - waived, 0)
+  proof shares_fit(self, demands, waived, shares)
+  proof whole_cents_are_reserved(self, demands, waived)
+  @split_into(demands, shares, rest, waived)
 }
 
 // Holds whatever is in neither the shares nor the rest.
-pub fn Fund.split_into(self, demands: [Demand], take shares: List<Money>, rest: Money) -> Split {
+pub fn Fund.split_into(
+  self,
+  demands: [Demand],
+  take shares: List<Money>,
+  rest: Money,
+  waived: Money = 0,
+) -> Split {
   proved require every demand in demands { demand.full.parts <= @whole }
-  proved require shares.sum(share => share.units) + rest.units <= @amount.units
+  proved require shares.sum(share => share.units) + rest.units <= @amount.units - waived.units
   claim never panics
   claim result.shares == old shares and result.rest == rest
-  claim result.shares.sum() + result.rest + result.held == @amount
-  claim result.is_short == (demands.sum(demand => @rounded_down(demand.full)) > @amount.units)
+  claim result.shares.sum() + result.rest + result.held == @amount - waived
+  claim result.is_short
+    == (demands.sum(demand => @rounded_down(demand.full)) > @amount.units - waived.units)
 
-  is_short = demands.sum(demand => @cents_in(demand.full)) > @amount.units
-  Split { shares, rest, held: @amount - rest - shares.sum(), is_short }
+  available = @amount - waived
+  is_short = demands.sum(demand => @cents_in(demand.full)) > available.units
+  Split { shares, rest, held: available - rest - shares.sum(), is_short }
 }
 
 // Gives each party's money to the undisputed parts of its demands, in the order listed.
@@ -210,18 +226,18 @@ pub fn Fund.share_out(self, demands: [Demand], money: Map<Text, Money>) -> List<
   shares
 }
 
-fn Fund.left_by_party(self, demands: [Demand]) -> Map<Text, Money> {
+fn Fund.left_by_party(self, demands: [Demand], waived: Money) -> Map<Text, Money> {
   require every demand in demands { demand.full.parts <= @whole }
   claim every demand in demands { result.has(demand.party) }
-  claim every party, left in result { left.units == @left_for(demands, party) }
+  claim every party, left in result { left.units == @left_for(demands, party, waived) }
 
   all = @total_reserve(demands)
   var left = Map<Text, Money>()
   for party, own_demands in demands.group_by(demand => demand.party) {
     own = @total_reserve(own_demands)
     proof others_have_the_rest(self, demands, party, own_demands)
-    left[party] =
-      @left_after(Reserve { cents: all.cents - own.cents, parts: all.parts - own.parts })
+    others = Reserve { cents: all.cents - own.cents, parts: all.parts - own.parts }
+    left[party] = max(@left_after(others) - waived, 0)
   }
 
   left

@@ -38,6 +38,22 @@ test "what the others leave for a party goes to its demands in order" {
     == Split { shares: [40, 0, 30], rest: 0, held: 30, is_short: true }
 }
 
+test "what's waived comes out of the rest, and parts are still of the whole fund" {
+  demands = [fixed("A", 20, disputed: 5), thirds("B", 1)]
+  expect hundred.split(demands, waived: 10)
+    == Split { shares: [15, 33.33], rest: 36.67, held: 5, is_short: false }
+  expect hundred.split(demands, waived: 46.67)
+    == Split { shares: [15, 33.33], rest: 0, held: 5, is_short: false }
+}
+
+test "if more than the rest is waived, the demands compete for what remains" {
+  demands = [fixed("A", 20), thirds("B", 1)]
+  expect hundred.split(demands, waived: 46.68)
+    == Split { shares: [19.99, 33.32], rest: 0, held: 0.01, is_short: true }
+  expect hundred.split(demands, waived: 100)
+    == Split { shares: [0, 0], rest: 0, held: 0, is_short: true }
+}
+
 fn rest_after_two_thirds(amount: Money, may_grow: Bool) -> Money {
   Fund { amount, whole: 3, may_grow }.split([thirds("A", 1), thirds("B", 1)]).rest
 }
@@ -51,9 +67,17 @@ test rest_after_two_thirds {
   0.07, true  => 0.02
 }
 
-test "any demands, however large, divide the whole fund" (given: Fund, demands: List<Demand>) {
+test "any demands, however large, divide the whole fund" (
+  given: Fund,
+  demands: List<Demand>,
+  waiver: Money,
+) {
   var fund = given
   for demand in demands { fund.whole = max(fund.whole, demand.full.parts) }
   split = fund.split(demands)
   expect split.shares.sum() + split.rest + split.held == fund.amount
+
+  waived = min(waiver, fund.amount)
+  smaller = fund.split(demands, waived)
+  expect smaller.shares.sum() + smaller.rest + smaller.held == fund.amount - waived
 }

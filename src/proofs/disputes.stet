@@ -122,7 +122,7 @@ spec fn Section.holds_the_rest(self, fund: Fund, demands: [Demand], rest: Int) -
 spec fn Section.is_split_of(self, fund: Fund, demands: [Demand], rest: Int) -> Bool {
   rest == fund.left(fund.reserved(demands))
     and @holds_the_rest(fund, demands, rest)
-    and every at, line in @lines { line.share.units == fund.certain_share(demands, at) }
+    and every at, line in @lines { line.share.units == fund.certain_share(demands, at, 0) }
 }
 
 proof fn totals_are_certain(section: Section, fund: Fund, demands: [Demand], rest: Int) {
@@ -130,7 +130,7 @@ proof fn totals_are_certain(section: Section, fund: Fund, demands: [Demand], res
 
   about section.is_split_of(fund, demands, rest)
   claim every party: Text {
-    section.cents_for(party) == fund.certain_total(demands, party)
+    section.cents_for(party) == fund.certain_total(demands, party, 0)
   } by {
     first_lines_add_up(section.lines, fund, demands, party, demands.size)
   }
@@ -139,11 +139,11 @@ proof fn totals_are_certain(section: Section, fund: Fund, demands: [Demand], res
 proof fn first_lines_add_up(lines: [Line], fund: Fund, demands: [Demand], party: Str, count: Int) {
   require lines.size == demands.size, 0 <= count <= lines.size
   require every at, line in lines {
-    line.party == demands[at].party and line.share.units == fund.certain_share(demands, at)
+    line.party == demands[at].party and line.share.units == fund.certain_share(demands, at, 0)
   }
 
   claim lines[..count].sum(line => if line.party == party { line.share.units } else { 0 })
-    == min(fund.undisputed_for(demands[..count], party), fund.left_for(demands, party))
+    == min(fund.undisputed_for(demands[..count], party), fund.left_for(demands, party, 0))
 
   if count > 0 { first_lines_add_up(lines, fund, demands, party, count - 1) }
 }
@@ -164,7 +164,7 @@ pub proof fn no_share_falls(case: Case, ended: Case, rate: Rate, now: Division, 
 
   spec whole = Fund { amount: case.settlement }
   spec may_grow = has_disputed_cost(case)
-  funds.shares_never_fall(whole, cost_demands(case), whole, cost_demands(ended))
+  funds.shares_never_fall(whole, cost_demands(case), 0, whole, cost_demands(ended), 0)
   prove may_grow or cost_demands(case) == cost_demands(ended)
   fee_and_rest_never_fall(
     case,
@@ -175,8 +175,10 @@ pub proof fn no_share_falls(case: Case, ended: Case, rate: Rate, now: Division, 
   funds.shares_never_fall(
     now.fee_fund(case),
     fee_demands(case),
+    0,
     later.fee_fund(ended),
     fee_demands(ended),
+    0,
   )
 
   prove rank_terms.has_ranks(ended) == rank_terms.has_ranks(case)
@@ -199,8 +201,10 @@ pub proof fn no_share_falls(case: Case, ended: Case, rate: Rate, now: Division, 
   funds.shares_never_fall(
     now.net_fund(case),
     repayment_demands(case),
+    0,
     later.net_fund(ended),
     repayment_demands(ended),
+    0,
   )
 }
 

@@ -2,8 +2,8 @@
 part of funds
 
 // A party's shares come to this.
-pub spec fn Fund.certain_total(self, demands: [Demand], party: Str) -> Int {
-  min(@undisputed_for(demands, party), @left_for(demands, party))
+pub spec fn Fund.certain_total(self, demands: [Demand], party: Str, waived: Money) -> Int {
+  min(@undisputed_for(demands, party), @left_for(demands, party, waived))
 }
 
 pub spec fn Fund.can_become(self, later: Fund) -> Bool {
@@ -18,13 +18,22 @@ pub spec fn Fund.is_narrowed(self, demand: Demand, later: Demand) -> Bool {
 }
 
 // No reserve grows faster than its fund, so their total doesn't either, and what they leave over
-// can only grow.
-pub proof fn shares_never_fall(fund: Fund, demands: [Demand], later: Fund, ended: [Demand]) {
+// can only grow. What's waived can change only if it was the whole fund, which left nothing to
+// fall.
+pub proof fn shares_never_fall(
+  fund: Fund,
+  demands: [Demand],
+  waived: Money,
+  later: Fund,
+  ended: [Demand],
+  later_waived: Money,
+) {
   require fund.can_become(later), ended.size == demands.size
+  require later_waived == waived or waived == fund.amount
   require every at, demand in demands { later.is_narrowed(demand, ended[at]) }
-  claim later.left(later.reserved(ended)) >= fund.left(fund.reserved(demands))
+  claim later.rest(ended, later_waived) >= fund.rest(demands, waived)
   claim every party: Text {
-    later.certain_total(ended, party) >= fund.certain_total(demands, party)
+    later.certain_total(ended, party, later_waived) >= fund.certain_total(demands, party, waived)
   }
 
   prove every at, demand in demands { slack(fund, demand, later, ended[at]) >= 0 } by {
@@ -40,7 +49,7 @@ pub proof fn shares_never_fall(fund: Fund, demands: [Demand], later: Fund, ended
   }
 
   prove every party: Text {
-    later.certain_total(ended, party) >= fund.certain_total(demands, party)
+    later.certain_total(ended, party, later_waived) >= fund.certain_total(demands, party, waived)
   } by {
     slack_of_others_adds_up(fund, demands, later, ended, party)
     remainder_never_falls(
@@ -160,11 +169,16 @@ proof fn others_have_the_rest(fund: Fund, demands: [Demand], party: Str, own: [D
 }
 
 // A demand has at least what it would if all the other demands were other parties'.
-pub proof fn share_is_at_least_what_all_leave(fund: Fund, demands: [Demand], at: Int) {
+pub proof fn share_is_at_least_what_all_leave(
+  fund: Fund,
+  demands: [Demand],
+  at: Int,
+  waived: Money,
+) {
   require 0 <= at < demands.size
-  claim fund.certain_share(demands, at) >= min(
+  claim fund.certain_share(demands, at, waived) >= min(
     fund.rounded_down(demands[at].undisputed),
-    fund.left(fund.reserved(demands) - fund.reserve(demands[at])),
+    max(fund.left(fund.reserved(demands) - fund.reserve(demands[at])) - waived.units, 0),
   )
 
   spec party = demands[at].party
@@ -219,13 +233,13 @@ proof fn reserve_covers_undisputed(fund: Fund, demand: Demand) {
 }
 
 // A fund that can't grow is divided in whole cents.
-proof fn whole_cents_are_reserved(fund: Fund, demands: [Demand]) {
+proof fn whole_cents_are_reserved(fund: Fund, demands: [Demand], waived: Money) {
   spec asked = demands.sum(demand => fund.rounded_down(demand.full))
   claim fund.may_grow or fund.left(fund.reserved(demands)) == max(fund.amount.units - asked, 0)
   claim fund.may_grow or every at, demand in demands {
-    fund.certain_share(demands, at) >= min(
+    fund.certain_share(demands, at, waived) >= min(
       fund.rounded_down(demand.undisputed),
-      max(fund.amount.units - asked + fund.rounded_down(demand.full), 0),
+      max(fund.amount.units - waived.units - asked + fund.rounded_down(demand.full), 0),
     )
   }
 
@@ -241,12 +255,12 @@ proof fn whole_cents_are_reserved(fund: Fund, demands: [Demand]) {
     }
 
     prove every at, demand in demands {
-      fund.certain_share(demands, at) >= min(
+      fund.certain_share(demands, at, waived) >= min(
         fund.rounded_down(demand.undisputed),
-        fund.left(fund.reserved(demands) - fund.reserve(demand)),
+        max(fund.left(fund.reserved(demands) - fund.reserve(demand)) - waived.units, 0),
       )
     } by {
-      share_is_at_least_what_all_leave(fund, demands, at)
+      share_is_at_least_what_all_leave(fund, demands, at, waived)
     }
   }
 }
@@ -255,30 +269,37 @@ proof fn left_after_cents(fund: Fund, cents: Int) {
   claim fund.left(cents * fund.whole) == max(fund.amount.units - cents, 0)
 }
 
-// The shares and the rest never come to more than the fund, so what's held is never negative.
-proof fn shares_fit(fund: Fund, demands: [Demand], shares: [Money]) {
-  require shares.size == demands.size
-  require every at, share in shares { share.units == fund.certain_share(demands, at) }
-  claim shares.sum(share => share.units) + fund.left(fund.reserved(demands)) <= fund.amount.units
+// The shares and the rest never come to more than there is, so what's held is never negative.
+proof fn shares_fit(fund: Fund, demands: [Demand], waived: Money, shares: [Money]) {
+  require shares.size == demands.size, waived <= fund.amount
+  require every at, share in shares { share.units == fund.certain_share(demands, at, waived) }
+  claim shares.sum(share => share.units) + fund.rest(demands, waived)
+    <= fund.amount.units - waived.units
 
-  first_shares_fit(fund, demands, shares, demands.size)
+  first_shares_fit(fund, demands, waived, shares, demands.size)
 
   // The rest leaves room for all that's undisputed. Any party's name will do to show that.
   undisputed_is_reserved(fund, demands, "")
 }
 
 // A share above 0 leaves enough for the undisputed part of every demand before it.
-proof fn first_shares_fit(fund: Fund, demands: [Demand], shares: [Money], count: Int) {
-  require shares.size == demands.size, 0 <= count <= demands.size
-  require every at, share in shares { share.units == fund.certain_share(demands, at) }
+proof fn first_shares_fit(
+  fund: Fund,
+  demands: [Demand],
+  waived: Money,
+  shares: [Money],
+  count: Int,
+) {
+  require shares.size == demands.size, 0 <= count <= demands.size, waived <= fund.amount
+  require every at, share in shares { share.units == fund.certain_share(demands, at, waived) }
   claim shares[..count].sum(share => share.units)
-    <= min(fund.undisputed(demands[..count]), fund.amount.units)
+    <= min(fund.undisputed(demands[..count]), fund.amount.units - waived.units)
 
   if count > 0 {
     spec at = count - 1
     spec party = demands[at].party
     spec others = fund.undisputed(demands[..at]) - fund.undisputed_for(demands[..at], party)
-    first_shares_fit(fund, demands, shares, at)
+    first_shares_fit(fund, demands, waived, shares, at)
     undisputed_is_reserved(fund, demands[..at], party)
     left_falls_by_cents(fund, 0, others, fund.reserved_for_others(demands, party))
   }

@@ -382,11 +382,11 @@ pub proof fn ranks_alone_lower_no_share(
     is_split(fund, most, limit, demands, is_disputed, shares, client)
   require limits_nothing(fund, limit)
   claim client == fund.left(fund.reserved(demands))
-  claim every at, share in shares { share.units >= fund.certain_share(demands, at) }
+  claim every at, share in shares { share.units >= fund.certain_share(demands, at, 0) }
 
   cap_covers_the_fund(fund, limit)
   claimants_are_near_due(fund, most, limit, demands, is_disputed, shares)
-  prove every at, demand in demands { shares[at].units >= fund.certain_share(demands, at) } by {
+  prove every at, demand in demands { shares[at].units >= fund.certain_share(demands, at, 0) } by {
     least_covers_what_others_leave(fund, most, limit, demands, demand.party, demand.rank)
     prove fund.undisputed_for(demands[..at + 1], demand.party)
       <= fund.undisputed_for(demands, demand.party)
@@ -415,11 +415,11 @@ proof fn least_covers_what_others_leave(
     fund.amount.units <= most.units <= fund.whole,
     fund.may_grow or most == fund.amount
   require every demand in demands { demand.party != party or demand.rank == rank }
-  claim least_for(fund, most, limit, demands, party, rank) >= fund.certain_total(demands, party)
+  claim least_for(fund, most, limit, demands, party, rank) >= fund.certain_total(demands, party, 0)
 
   spec asked = fund.undisputed_for(demands, party)
-  spec cents = fund.certain_total(demands, party)
-  funds.shares_never_fall(fund, demands, grown(fund, most), demands)
+  spec cents = fund.certain_total(demands, party, 0)
+  funds.shares_never_fall(fund, demands, 0, grown(fund, most), demands, 0)
   part_covers_what_others_leave(fund, limit, demands, party, rank, asked, cents)
   part_covers_what_others_leave(grown(fund, most), limit, demands, party, rank, asked, cents)
 }
@@ -435,7 +435,7 @@ proof fn part_covers_what_others_leave(
 ) {
   require limits_nothing(fund, limit), fund.amount.units <= fund.whole
   require every demand in demands { demand.party != party or demand.rank == rank }
-  require cents <= asked, cents <= fund.left_for(demands, party)
+  require cents <= asked, cents <= fund.left_for(demands, party, 0)
   claim part_for(fund, limit, demands, party, rank, asked * fund.whole) >= cents
 
   spec rivals = rivals_of(fund, demands, party, rank)

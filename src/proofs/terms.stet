@@ -166,7 +166,7 @@ proof fn asks_are_met(fund: Fund, demands: [Demand], asks: [Ask], section: Secti
 
   asks_are_at_least_met(fund, demands, asks, section, rest)
   prove every party: Text {
-    fund.certain_total(demands, party)
+    fund.certain_total(demands, party, 0)
       <= max(fund.amount.units - terms.asked_by_others(asks, party), 0)
   } by {
     others_are_near_asks(fund, demands, asks, party)
@@ -176,7 +176,7 @@ proof fn asks_are_met(fund: Fund, demands: [Demand], asks: [Ask], section: Secti
 spec fn covers_certain_shares(lines: [Line], fund: Fund, demands: [Demand]) -> Bool {
   lines.size == demands.size and every at, line in lines {
     line.party == demands[at].party
-      and fund.certain_share(demands, at)
+      and fund.certain_share(demands, at, 0)
         <= line.share.units
         <= fund.rounded_down(demands[at].undisputed)
   }
@@ -186,7 +186,7 @@ proof fn first_lines_cover(lines: [Line], fund: Fund, demands: [Demand], party: 
   require covers_certain_shares(lines, fund, demands), 0 <= count <= lines.size
 
   spec undisputed = fund.undisputed_for(demands[..count], party)
-  claim min(undisputed, fund.left_for(demands, party))
+  claim min(undisputed, fund.left_for(demands, party, 0))
     <= lines[..count].sum(line => if line.party == party { line.share.units } else { 0 })
     <= undisputed
 
@@ -213,9 +213,9 @@ proof fn asks_are_at_least_met(
   funds.left_is_between(fund, fund.reserved(demands), asked, asked + margin)
   prove every at, ask in asks {
     min(ask.undisputed, max(fund.amount.units - asked + ask.full - margin, 0))
-      <= fund.certain_share(demands, at)
+      <= fund.certain_share(demands, at, 0)
   } by {
-    funds.share_is_at_least_what_all_leave(fund, demands, at)
+    funds.share_is_at_least_what_all_leave(fund, demands, at, 0)
     funds.left_is_between(
       fund,
       fund.reserved(demands) - fund.reserve(demands[at]),
