@@ -18,6 +18,7 @@ pub data Case {
   settled_on: Date,
   agreement: Agreement,
   milestones: List<Milestone> = [],
+  fee_waived: Money = 0,  // what the firm gives up of the fee
   costs: List<Cost> = [],
   repayment_claims: List<RepaymentClaim> = [],
   claim_limit: ClaimLimit? = none,

@@ -1,7 +1,7 @@
 // Works out each party's share of a settlement, whatever has been paid so far.
 //
-// Costs come out first and then the fee, which the lawyers divide. Repayment claims are met from
-// the net recovery that remains, and the client has the rest.
+// Costs come out first and then the fee, less any waiver, which the lawyers divide. Repayment
+// claims are met from the net recovery that remains, and the client has the rest.
 import ./cases {
   Case, Cost, CostSharing, Entry, FeeClaim, FeeShare, Name, RepaymentClaim, Settlement,
 }
@@ -33,7 +33,7 @@ pub data Section { lines: List<Line>, held: Money, is_short: Bool }
 
 pub data Division {
   costs: Section,
-  fee: Money,
+  fee: Money,  // what's charged, after any waiver
   fee_claims: Section,
   firm_share: Money,
   net_recovery: Money,
@@ -140,12 +140,13 @@ pub fn divide(case: Case, rate: Rate) -> Division {
   }
 
   costs = Fund { amount: case.settlement }.split(case.costs.map(cost_demand))
-  fee = fees.total_fee(case.agreement.basis, rate, case.settlement, costs.rest)
+  agreed_fee = fees.total_fee(case.agreement.basis, rate, case.settlement, costs.rest)
+  fee = fees.after_waiver(agreed_fee, case.fee_waived)
   net_recovery = costs.rest - fee
 
   may_grow = case.costs.any(cost => cost.disputed > 0)
-  fee_fund = Fund { amount: fee, whole: parts_per_whole, may_grow }
-  fee_claims = fee_fund.split(case.fee_claims.map(fee_demand))
+  fee_fund = Fund { amount: agreed_fee, whole: parts_per_whole, may_grow }
+  fee_claims = fee_fund.split(case.fee_claims.map(fee_demand), waived: agreed_fee - fee)
   net_fund = Fund { amount: net_recovery, whole: case.settlement.units, may_grow }
   demands = case.repayment_claims.map(asked => repayment_demand(asked, case.settlement))
   repayments = if case.has_ranks() {
@@ -162,7 +163,7 @@ pub fn divide(case: Case, rate: Rate) -> Division {
   Division {
     costs: section(costs, at => cost_line(case.costs[at])),
     fee,
-    fee_claims: section(fee_claims, at => fee_line(case.fee_claims[at], fee)),
+    fee_claims: section(fee_claims, at => fee_line(case.fee_claims[at], agreed_fee)),
     firm_share: fee_claims.rest,
     net_recovery,
     repayment_claims: section(repayments, at => {
@@ -170,6 +171,12 @@ pub fn divide(case: Case, rate: Rate) -> Division {
     }),
     client_share: repayments.rest,
   }
+}
+
+// Returns what was really waived, which is less than the case says if that's more than the fee.
+pub fn fee_waived(case: Case, rate: Rate, divided: Division) -> Money {
+  after_costs = divided.fee + divided.net_recovery
+  fees.total_fee(case.agreement.basis, rate, case.settlement, after_costs) - divided.fee
 }
 
 // Returns what each ranked claimant's claims lack of what they ask for without dispute, if they
@@ -288,7 +295,8 @@ fn most_recovered(case: Case, rate: Rate) -> Money {
     after_costs -= min(cost.amount - cost.disputed, after_costs)
   }
 
-  after_costs - fees.total_fee(case.agreement.basis, rate, case.settlement, after_costs)
+  agreed_fee = fees.total_fee(case.agreement.basis, rate, case.settlement, after_costs)
+  after_costs - fees.after_waiver(agreed_fee, case.fee_waived)
 }
 
 // A cap of the whole settlement is no cap, and a minimum of 0 is no minimum.
@@ -318,11 +326,15 @@ fn cost_line(cost: Cost) -> Line {
   Line { party: cost.payee, description: cost.description, claimed: cost.amount }
 }
 
-fn fee_line(asked: FeeClaim, fee: Money) -> Line {
+fn fee_line(asked: FeeClaim, agreed_fee: Money) -> Line {
   match asked.share {
     :amount(claimed) => Line { party: asked.lawyer, claimed }
     :percent(rate) => {
-      Line { party: asked.lawyer, description: "{rate} of the fee", claimed: rate.of_amount(fee) }
+      Line {
+        party: asked.lawyer,
+        description: "{rate} of the fee",
+        claimed: rate.of_amount(agreed_fee),
+      }
     }
   }
 }

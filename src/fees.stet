@@ -88,3 +88,11 @@ pub fn total_fee(basis: Basis, rate: Rate, settlement: Money, after_costs: Money
     :net_of_costs => rate.of_amount(after_costs)
   }
 }
+
+// Returns the fee that's charged. A waiver stops only at the whole fee, whatever other lawyers ask
+// for. If it stopped at what they leave the firm, adding a lawyer would cost the client money.
+pub fn after_waiver(agreed_fee: Money, waiver: Money) -> Money {
+  claim result.units == max(agreed_fee.units - waiver.units, 0)
+
+  agreed_fee - min(waiver, agreed_fee)
+}

@@ -61,6 +61,21 @@ pub fn capped_case() -> Case {
   Case { ..policy_limits(), claim_limit: ClaimLimit { from_rank: 2, cap } }
 }
 
+// A settlement of 60,000, with an agreed fee of 20,000, costs of 3,000 that the firm advanced and a
+// pro rata claim for 12,000.
+pub fn waiving(fee_waived: Money) -> Case {
+  Case {
+    ..quarrel([]),
+    settlement: 60_000,
+    fee_waived,
+    costs: [Cost { payee: "Hale & Okafor", description: "Records", amount: 3000 }],
+    repayment_claims: [
+      RepaymentClaim { ..insurer(12_000, :pro_rata), claimant: "Keystone Health" },
+    ],
+    fee_claims: [],
+  }
+}
+
 pub fn mercy(amount: Money) -> RepaymentClaim {
   RepaymentClaim { claimant: "Mercy Hospital", amount, legal_costs: :not_shared, rank: 2 }
 }

@@ -34,6 +34,7 @@ pub data Statement {
   hold_short: Money = 0,
   unmet: List<Entry> = [],  // what ranked claimants are left short, which the client may still owe
   claim_limit: ClaimLimit? = none,
+  fee_waived: Money = 0,  // what was taken off the agreed fee to leave `division.fee`
 }
 
 pub Statement is Json
@@ -217,6 +218,7 @@ pub fn redivide(case: Case) -> Statement {
     hold_short: max(divided.held() - (balance - pay_now), 0),
     unmet: division.unmet(case, divided),
     claim_limit: case.claim_limit,
+    fee_waived: division.fee_waived(case, rate, divided),
   }
 }
 

@@ -2,7 +2,7 @@ import random
 import ./cases { Cap, ClaimLimit, Cost, FeeClaim, RepaymentClaim }
 import ./fees { Milestone, Tier }
 import ./helpers {
-  capped_case, day, entries, insurer, mercy, percent, plain_case, policy_limits, quarrel,
+  capped_case, day, entries, insurer, mercy, percent, plain_case, policy_limits, quarrel, waiving,
 }
 import ./model {
   is_lawyer, least_by_rank, model, some_case, some_case_of_either_kind, some_ranked_case,
@@ -292,6 +292,116 @@ test "the fee follows the stage that was reached" {
   expect redivide(case).division.fee == 45_000
 }
 
+// Returns the fee charged, what's waived, and the shares of the claimant, the client and the firm.
+fn with_waiver(waiver: Money) -> (Money, Money, List<Money>) {
+  statement = redivide(waiving(waiver))
+  (statement.division.fee, statement.fee_waived, statement.accounts.map(account => account.share))
+}
+
+test with_waiver {
+  0      => (20_000, 0, [7400, 29_600, 23_000])
+  3000   => (17_000, 3000, [8000, 32_000, 20_000])
+  20_000 => (0, 20_000, [11_400, 45_600, 3000])
+  25_000 => (0, 20_000, [11_400, 45_600, 3000])
+}
+
+test "a claimant bears no legal costs on fee that was waived" {
+  statement = redivide(waiving(3000))
+  expect (statement.division.repayment_claims.lines[0].legal_costs, statement.held) == (4000, 0)
+}
+
+test "legal costs that are a percentage of the claim don't depend on a waiver" {
+  case = Case {
+    ..waiving(each(0, 20_000)),
+    repayment_claims: [insurer(12_000, :percent(percent("25%")))],
+  }
+
+  expect redivide(case).account("Insurer").share == 9000
+}
+
+fn osei() -> FeeClaim {
+  FeeClaim { lawyer: "M. Osei", share: :percent(percent("25%")), status: :agreed }
+}
+
+fn brandt() -> FeeClaim {
+  FeeClaim { lawyer: "J. Brandt", share: :amount(4000), status: :disputed }
+}
+
+test "a waiver comes out of the firm's own share of the fee" {
+  referred = redivide(Case { ..waiving(3000), fee_claims: [osei()] }).division
+  expect referred.fee_claims.lines.map(line => (line.claimed, line.share)) == [(5000, 5000)]
+  expect referred.firm_share == 12_000
+
+  disputed = redivide(Case { ..waiving(3000), fee_claims: [brandt()] })
+  expect (disputed.held, disputed.division.firm_share) == (4000, 13_000)
+}
+
+// Returns the fee charged, what's waived, the shares of Osei, the firm and the client, and whether
+// the fee is short.
+fn with_osei(waiver: Money) -> (Money, Money, Money, Money, Money, Bool) {
+  statement = redivide(Case { ..waiving(waiver), fee_claims: [osei()] })
+  Division { fee, fee_claims, firm_share, client_share, .. } = statement.division
+  (
+    fee,
+    statement.fee_waived,
+    fee_claims.lines[0].share,
+    firm_share,
+    client_share,
+    fee_claims.is_short,
+  )
+}
+
+// Past the firm's own share, the client still has what she would with no other lawyer. See the open
+// question in NOTES.md.
+test with_osei {
+  15_000    => (5000, 15_000, 5000, 0, 41_600, false)
+  15_000.01 => (4999.99, 15_000.01, 4999.99, 0, 41_600.01, true)
+  18_000    => (2000, 18_000, 2000, 0, 44_000, true)
+  25_000    => (0, 20_000, 0, 0, 45_600, true)
+}
+
+test "a disputed claim on the fee doesn't undo a waiver, and holds all that remains" {
+  statement = redivide(Case { ..waiving(18_000), fee_claims: [brandt()] })
+  expect (statement.fee_waived, statement.held, statement.division.firm_share) == (18_000, 2000, 0)
+  expect statement.account("Ana Rivera") == redivide(waiving(18_000)).account("Ana Rivera")
+}
+
+test "fee that the firm has taken and now waives is to be recovered" {
+  payments = entries([("Hale & Okafor", 23_000), ("Ana Rivera", 29_600)])
+  statement = redivide(Case { ..waiving(3000), payments })
+  expect statement.balance == 7400
+  expect statement.accounts.map(a => (a.party, a.to_recover, a.payable, a.pay_now)) == [
+    ("Keystone Health", 0, 8000, 7400),
+    ("Ana Rivera", 0, 2400, 0),
+    ("Hale & Okafor", 3000, 0, 0),
+  ]
+}
+
+test "a waiver is taken off a fee that's net of costs" {
+  var case = waiving(3000)
+  case.agreement.basis = :net_of_costs
+  case.agreement.tiers[0].rate = percent("40%")
+  statement = redivide(case)
+  expect (statement.division.fee, statement.fee_waived) == (19_800, 3000)
+  expect statement.accounts[..2].map(account => account.share) == [7440, 29_760]
+}
+
+test "a waiver is taken off a fee that the costs have cut" {
+  var case = waiving(3000)
+  case.costs[0].amount = 59_000
+  statement = redivide(case)
+  expect (statement.division.fee, statement.fee_waived) == (0, 1000)
+  expect statement.account("Hale & Okafor").share == 59_000
+}
+
+test "a waiver adds to the net recovery that ranks and a limit divide" {
+  statement = redivide(Case { ..capped_case(), fee_waived: 2000 })
+  expect (statement.division.fee, statement.division.net_recovery) == (6333.33, 17_766.67)
+  expect statement.accounts[..4].map(account => account.share) == [6396, 7692.78, 1190.55, 2487.34]
+  expect statement.unmet
+    == entries([("Mercy Hospital", 34_307.22), ("Lakeside Chiropractic", 5309.45)])
+}
+
 test "the largest amounts don't overflow" {
   most: Money = 92_233_720_368_547_758.07
   var case = Case { ..plain_case(), settlement: most, payments: entries([("Client", most)]) }
@@ -307,6 +417,9 @@ test "the largest amounts don't overflow" {
   for edit asked in case.repayment_claims { asked.claimant = "A" }
   fee: Money = 36_893_488_147_419_103.22
   expect totals(redivide(case)) == (most, most - fee, fee, most)
+
+  case.fee_waived = most
+  expect (redivide(case).fee_waived, totals(redivide(case))) == (fee, (most, most, 0, most))
 }
 
 const cases_per_seed = 50
