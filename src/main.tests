@@ -53,6 +53,7 @@ test "the statement can be written as JSON" with scenarios {
     expect result.stdout.contains(`"rate": "33 1/3%"`)
     expect result.stdout.contains(`"hold_short": 0.00`)
     expect result.stdout.contains(`"unmet": []`)
+    expect result.stdout.contains(`"fee_waived": 0.00`)
   })
 }
 
@@ -81,6 +82,33 @@ test "so can one that was saved without unmet" {
   saved = json.encode(statement).replace(`,"unmet":[]`, "")
   expect not saved.contains("unmet")
   expect json.decode_strict<statements.Statement>(saved) == statement
+}
+
+test "so can one that was saved without fee_waived" {
+  statement = statements.redivide(json.decode_strict<Case>(example))
+  saved = json.encode(statement).replace(`,"fee_waived":0.00`, "")
+  expect not saved.contains("fee_waived")
+  expect json.decode_strict<statements.Statement>(saved) == statement
+}
+
+fn run_with_waiver(options: Str, waiver: Str) -> CommandResult {
+  run_command(options, input: example.replace(`"costs":`, `"fee_waived": ` + waiver + `, "costs":`))
+}
+
+test "a waiver is read, and one of 0 changes nothing" with scenarios {
+  with_tool(() => {
+    expect run_with_waiver("", "3000").stdout.contains("\nFee waived by the firm: 3,000.00\n")
+    expect run_with_waiver("--json", "3000").stdout.contains(`"fee_waived": 3000.00`)
+    expect run_with_waiver("", "0") == CommandResult { stdout: example_statement }
+    expect run_with_waiver("--json", "0") == run_command("--json case")
+  })
+}
+
+test "a negative waiver is refused" with scenarios {
+  with_tool(() => {
+    expect run_with_waiver("", "-1")
+      == CommandResult { exit_code: 1, stderr: `redivide: "fee_waived": can't be negative` + "\n" }
+  })
 }
 
 test "the JSON gives each party that's left short, and the amount" {

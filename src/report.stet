@@ -28,7 +28,12 @@ fn heading(statement: Statement) -> Text {
   "Revised settlement statement for {printf.replace_control_chars(statement.client)}\n"
     + "Stage reached: {statement.stage.title}\n"
     + "Agreed fee: {statement.rate} of {base}\n"
+    + waiver_line(statement.fee_waived)
     + (statement.claim_limit.map(limit_line) else "")
+}
+
+fn waiver_line(waived: Money) -> Text {
+  if waived == 0 { "" } else { "Fee waived by the firm: {figure(waived)}\n" }
 }
 
 fn limit_line(limit: ClaimLimit) -> Text {

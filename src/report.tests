@@ -1,6 +1,8 @@
 import random
 import ./cases { Cap, Case, Cost, FeeClaim }
-import ./helpers { entries, insurer, percent, plain_case, policy_limits, quarrel }
+import ./helpers {
+  capped_case, entries, insurer, percent, plain_case, policy_limits, quarrel, waiving,
+}
 import ./model { some_case_of_either_kind }
 
 test "a statement with nothing amiss has no warnings" {
@@ -61,6 +63,27 @@ test "the limit's terms are shown" {
   expect printed_terms(ClaimLimit { from_rank: 2, cap, client_minimum: 5000 })
     == "Limit on claims from rank 2: at most 40% of the settlement, "
       + "and only what leaves the client 5,000.00"
+}
+
+test "what was really waived is shown under the agreed fee" {
+  printed = text(statements.redivide(waiving(3000)))
+  expect printed.contains("of the settlement\nFee waived by the firm: 3,000.00\n\n")
+  expect printed.contains("\nFee of 17,000.00\n")
+  expect text(statements.redivide(waiving(25_000))).lines()[3]
+    == "Fee waived by the firm: 20,000.00"
+}
+
+test "the waiver comes before the limit's terms" {
+  expect text(statements.redivide(Case { ..capped_case(), fee_waived: 2000 })).lines()[2..5] == [
+    "Agreed fee: 33 1/3% of the settlement",
+    "Fee waived by the firm: 2,000.00",
+    "Limit on claims from rank 2: at most 50% of the net recovery",
+  ]
+}
+
+test "no waiver is shown if there was no fee to waive" {
+  case = Case { ..waiving(3000), settlement: 3000 }
+  expect not text(statements.redivide(case)).contains("waived")
 }
 
 test "a name can't add a line to the statement" {
