@@ -74,6 +74,9 @@ pub fn some_case(edit rng: Rng) -> Case {
 
   rng.shuffle(edit case.agreement.tiers)
   rng.shuffle(edit case.milestones)
+  if rng.below(2) == 0 {
+    case.fee_waived = some_money(edit rng, cents / [1, 4, 10][rng.below(3)])
+  }
 
   for _ in 0..rng.below(4) {
     amount = some_money(edit rng, cents / [1, 5, 5, 20][rng.below(4)])
@@ -301,10 +304,14 @@ fn net_claim(claimed: Money, terms: CostSharing, gross: Int, legal: Int) -> Int 
   }
 }
 
-fn fee_after(costs: Int, case: Case) -> Int {
+fn fee_before_waiver(costs: Int, case: Case) -> Int {
   gross = case.settlement.units
   base = if case.agreement.basis == :gross { gross } else { gross - costs }
   min(base * agreed_rate(case) / hundred_percent, gross - costs)
+}
+
+fn fee_after(costs: Int, case: Case) -> Int {
+  max(fee_before_waiver(costs, case) - case.fee_waived.units, 0)
 }
 
 // The cents of the net recovery that go to each claimant, in the order first listed, and the
@@ -421,7 +428,7 @@ fn model_shares(case: Case) -> (List<Int>, Int) {
   fee_asks = case.fee_claims.map(asked => {
     scaled = match asked.share {
       :amount(amount) => amount.units * hundred_percent
-      :percent(rate) => fee * rate.parts
+      :percent(rate) => fee_before_waiver(costs, case) * rate.parts
     }
 
     undisputed = if asked.status == :agreed { scaled } else { 0 }

@@ -123,6 +123,9 @@ test "the printed figures are the statement's, and the shares add up" (seed: u64
   printed = text(statement)
   blocks = printed.split_text("\n\n").map(block => block.lines())
 
+  waived = blocks[0].filter(line => line.starts_with("Fee waived")).map(line => last_figure(line))
+  expect waived == [statement.fee_waived].filter(amount => amount > 0)
+
   // The last row of shares is their total.
   shares = column(blocks[1], "Share")
   expect shares.last() == statement.settlement

@@ -516,11 +516,30 @@ test "another lawyer changes nothing outside the fee" (seed: u64) {
   var rng = random.new(seed)
   for _ in 0..cases_per_seed {
     var case = some_case_of_either_kind(edit rng)
-    before = redivide(case).division
+    first = redivide(case)
     case.fee_claims.push(some_fee_claim(edit rng, case.settlement))
-    after = redivide(case).division
+    second = redivide(case)
+    expect second.fee_waived == first.fee_waived
+
+    (before, after) = (first.division, second.division)
     expect after
       == Division { ..before, fee_claims: after.fee_claims, firm_share: after.firm_share }
+  }
+}
+
+test "a waiver moves money from the fee to the net recovery, and from the firm first" (seed: u64) {
+  var rng = random.new(seed)
+  for _ in 0..cases_per_seed {
+    case = some_case_of_either_kind(edit rng)
+    statement = redivide(case)
+    after = statement.division
+    before = redivide(Case { ..case, fee_waived: 0 }).division
+    expect statement.fee_waived == min(case.fee_waived, before.fee)
+    expect after.fee + statement.fee_waived == before.fee
+    expect after.net_recovery - statement.fee_waived == before.net_recovery
+    expect after.costs == before.costs
+    expect after.firm_share == max(before.firm_share - statement.fee_waived, 0)
+    if statement.fee_waived <= before.firm_share { expect after.fee_claims == before.fee_claims }
   }
 }
 
