@@ -106,7 +106,7 @@ pub fn divide(case: Case, rate: Rate) -> Division {
   claim every at, cost in case.costs { result.costs.lines[at].claimed == cost.amount }
   claim every at, asked in case.fee_claims {
     result.fee_claims.lines[at].claimed.units
-      == terms.lawyer_ask(case, asked, result.fee.units).full
+      == terms.lawyer_ask(case, asked, terms.agreed_fee(case, rate)).full
   }
 
   claim every at, asked in case.repayment_claims {
@@ -140,19 +140,20 @@ pub fn divide(case: Case, rate: Rate) -> Division {
   }
 
   costs = Fund { amount: case.settlement }.split(case.costs.map(cost_demand))
+  prove costs.rest.units == terms.after_costs(case)
   agreed_fee = fees.total_fee(case.agreement.basis, rate, case.settlement, costs.rest)
   fee = fees.after_waiver(agreed_fee, case.fee_waived)
   net_recovery = costs.rest - fee
 
   may_grow = case.costs.any(cost => cost.disputed > 0)
   fee_fund = Fund { amount: agreed_fee, whole: parts_per_whole, may_grow }
+  prove fee_fund == fee_fund_of(case, rate) and agreed_fee - fee == waived_in(case, rate)
   fee_claims = fee_fund.split(case.fee_claims.map(fee_demand), waived: agreed_fee - fee)
   net_fund = Fund { amount: net_recovery, whole: case.settlement.units, may_grow }
   demands = case.repayment_claims.map(asked => repayment_demand(asked, case.settlement))
   repayments = if case.has_ranks() {
     is_disputed = may_grow or case.repayment_claims.any(asked => asked.disputed > 0)
     most = most_recovered(case, rate)
-    prove costs.rest.units == terms.after_costs(case)
     proof demands_can_be_ranked(case, rate, net_recovery, most)
     prove is_disputed == rank_terms.is_disputed(case)
     ranks.split(net_fund, most, limit_in(case), demands, is_disputed)
@@ -175,6 +176,10 @@ pub fn divide(case: Case, rate: Rate) -> Division {
 
 // Returns what was really waived, which is less than the case says if that's more than the fee.
 pub fn fee_waived(case: Case, rate: Rate, divided: Division) -> Money {
+  proved require terms.are_kept(case, rate, divided)
+  claim never panics
+  claim result.units == terms.agreed_fee(case, rate) - divided.fee.units
+
   after_costs = divided.fee + divided.net_recovery
   fees.total_fee(case.agreement.basis, rate, case.settlement, after_costs) - divided.fee
 }

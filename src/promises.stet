@@ -4,13 +4,13 @@ part of statements
 // However the disputes end, together or one at a time, no share is smaller than the statement said.
 pub proof fn disputed_money_is_in_no_share(case: Case, ended: Case) {
   claim if redivide(case) returns now and redivide(ended) returns later {
-    if division.can_become(case, ended, later.division.fee) {
+    if division.can_become(case, ended, later.rate) {
       now.division.is_no_better_than(later.division)
     }
   }
 
   if redivide(case) returns now and redivide(ended) returns later {
-    if division.can_become(case, ended, later.division.fee) {
+    if division.can_become(case, ended, later.rate) {
       division.no_share_falls(case, ended, now.rate, now.division, later.division)
     }
   }
@@ -19,7 +19,7 @@ pub proof fn disputed_money_is_in_no_share(case: Case, ended: Case) {
 // The same goes for the share in each party's account.
 pub proof fn no_account_falls(case: Case, ended: Case) {
   claim if redivide(case) returns now and redivide(ended) returns later {
-    if division.can_become(case, ended, later.division.fee) {
+    if division.can_become(case, ended, later.rate) {
       every before in now.accounts {
         every after in later.accounts { after.party != before.party or after.share >= before.share }
       }
@@ -33,6 +33,7 @@ pub proof fn no_account_falls(case: Case, ended: Case) {
 pub proof fn lawyers_only_divide_the_fee(case: Case, fee_claims: List<FeeClaim>) {
   claim if redivide(case) returns before and redivide(Case { ..case, fee_claims }) returns after {
     after.division.fee == before.division.fee
+      and after.fee_waived == before.fee_waived
       and after.division.client_share == before.division.client_share
       and after.division.costs.has_shares_of(before.division.costs)
       and after.division.repayment_claims.has_shares_of(before.division.repayment_claims)
@@ -145,6 +146,72 @@ pub proof fn nobody_else_waits_on_the_lawyers(case: Case, dropped: List<FeeClaim
   }
 }
 
+// The fee charged and the amount waived add up to the fee with no waiver. What's waived goes to the
+// net recovery, and the costs stay as they were.
+pub proof fn a_waiver_only_moves_the_fee(case: Case) {
+  claim if redivide(case) returns now and redivide(Case { ..case, fee_waived: 0 }) returns plain {
+    plain.fee_waived == 0
+      and now.division.fee + now.fee_waived == plain.division.fee
+      and now.division.net_recovery - now.fee_waived == plain.division.net_recovery
+      and now.division.costs.has_shares_of(plain.division.costs)
+      and now.division.costs.held == plain.division.costs.held
+  }
+}
+
+// A waiver comes out of the firm's own share. As long as that covers it, each other lawyer has the
+// same share as with no waiver, and as much is held for them.
+pub proof fn the_firm_bears_the_waiver(case: Case) {
+  claim if redivide(case) returns now and redivide(Case { ..case, fee_waived: 0 }) returns plain {
+    now.division.firm_share == max(plain.division.firm_share - now.fee_waived, 0)
+      and (now.fee_waived > plain.division.firm_share
+        or (now.division.fee_claims.has_shares_of(plain.division.fee_claims)
+          and now.division.fee_claims.held == plain.division.fee_claims.held))
+  }
+
+  if redivide(case) returns now and redivide(Case { ..case, fee_waived: 0 }) returns plain {
+    division.rest_bears_the_waiver(case, now.rate, now.division, plain.division)
+  }
+}
+
+// A claimant bears no legal costs on fee that was waived: its terms are applied to just the costs
+// and the fee charged. So a waiver never makes it bear more.
+pub proof fn waived_fee_is_no_legal_cost(case: Case) {
+  spec settlement = case.settlement.units
+  spec costs = min(case.costs.sum(cost => cost.amount.units), settlement)
+  claim if redivide(case) returns now {
+    every at, asked in case.repayment_claims {
+      now.division.repayment_claims.lines[at].legal_costs.units == terms.legal_costs_borne(
+        (asked.reduced_to else asked.amount).units,
+        asked.legal_costs,
+        settlement,
+        costs + now.division.fee.units,
+      )
+    }
+  }
+
+  claim if redivide(case) returns now and redivide(Case { ..case, fee_waived: 0 }) returns plain {
+    every at in 0..case.repayment_claims.size {
+      now.division.repayment_claims.lines[at].legal_costs
+        <= plain.division.repayment_claims.lines[at].legal_costs
+    }
+  }
+
+  a_waiver_only_moves_the_fee(case)
+  if redivide(case) returns now and redivide(Case { ..case, fee_waived: 0 }) returns plain {
+    prove every at, asked in case.repayment_claims {
+      now.division.repayment_claims.lines[at].legal_costs
+        <= plain.division.repayment_claims.lines[at].legal_costs
+    } by {
+      lower_costs_are_borne_less(
+        asked,
+        settlement,
+        settlement - now.division.net_recovery.units,
+        settlement - plain.division.net_recovery.units,
+      )
+    }
+  }
+}
+
 // If the settlement covers the costs, each is met in full but for its disputed part, which is held.
 pub proof fn costs_are_met(case: Case) {
   require case.costs.sum(cost => cost.amount.units) <= case.settlement.units
@@ -174,14 +241,18 @@ pub proof fn costs_are_met(case: Case) {
 pub proof fn lawyers_get_their_agreed_shares(case: Case) {
   claim if redivide(case) returns statement {
     fee = statement.division.fee.units
-    all_are_met_if_enough(terms.lawyer_asks(case, fee), fee, statement.division.fee_claims)
+    all_are_met_if_enough(
+      terms.lawyer_asks(case, statement.rate),
+      fee,
+      statement.division.fee_claims,
+    )
   }
 
   if redivide(case) returns statement {
     spec divided = statement.division
     spec fee = divided.fee.units
     enough_meets_all(
-      terms.lawyer_asks(case, fee),
+      terms.lawyer_asks(case, statement.rate),
       fee,
       divided.fee_claims,
       divided.firm_share.units,
@@ -225,7 +296,7 @@ pub proof fn nobody_competes_with_itself(case: Case, party: Text) {
     fee = divided.fee.units
     net = divided.net_recovery.units
     is_met_if_alone(party, terms.cost_asks(case), case.settlement.units, divided.costs)
-      and is_met_if_alone(party, terms.lawyer_asks(case, fee), fee, divided.fee_claims)
+      and is_met_if_alone(party, terms.lawyer_asks(case, statement.rate), fee, divided.fee_claims)
       and (case.claim_limit is not none
         or is_met_if_alone(party, terms.claimant_asks(case, net), net, divided.repayment_claims))
   }
@@ -235,7 +306,7 @@ pub proof fn nobody_competes_with_itself(case: Case, party: Text) {
     spec fee = divided.fee.units
     spec net = divided.net_recovery.units
     lone_party_is_met(party, terms.cost_asks(case), case.settlement.units, divided.costs)
-    lone_party_is_met(party, terms.lawyer_asks(case, fee), fee, divided.fee_claims)
+    lone_party_is_met(party, terms.lawyer_asks(case, statement.rate), fee, divided.fee_claims)
     if case.claim_limit is none {
       lone_party_is_met(party, terms.claimant_asks(case, net), net, divided.repayment_claims)
     }
@@ -266,7 +337,7 @@ pub proof fn nothing_is_held_without_a_reason(case: Case) {
       terms.after_costs(case),
     )
     no_dispute_holds_nothing(
-      terms.lawyer_asks(case, fee),
+      terms.lawyer_asks(case, statement.rate),
       fee,
       divided.fee_claims,
       divided.firm_share.units,
@@ -394,7 +465,7 @@ proof fn no_claim_holds_no_fee(case: Case, rate: Rate, divided: Division) {
   require every asked in case.fee_claims { asked.share == :amount(0) }
   claim divided.fee_claims.held == 0
 
-  spec asks = terms.lawyer_asks(case, divided.fee.units)
+  spec asks = terms.lawyer_asks(case, rate)
   prove every ask in asks { ask.full == 0 and ask.margin == 0 and ask.undisputed == 0 }
 }
 
@@ -480,6 +551,19 @@ proof fn less_claimed_leaves_less(case: Case, asked: RepaymentClaim, net_recover
       min(full, settlement),
     )
   }
+}
+
+proof fn lower_costs_are_borne_less(
+  asked: RepaymentClaim,
+  settlement: Int,
+  lower: Int,
+  higher: Int,
+) {
+  require settlement >= 1, lower <= higher
+
+  spec claimed = (asked.reduced_to else asked.amount).units
+  claim terms.legal_costs_borne(claimed, asked.legal_costs, settlement, lower)
+    <= terms.legal_costs_borne(claimed, asked.legal_costs, settlement, higher)
 }
 
 proof fn fraction_grows_no_faster(parts: Int, whole: Int, amount: Int, larger: Int) {

@@ -139,11 +139,19 @@ pub fn redivide(case: Case) -> Statement {
     }
   }
 
-  // The fee is at most the agreed rate for the stage that was reached.
+  // The fee, even with what's waived, is at most the agreed rate for the stage that was reached.
   claim if succeeds {
-    result.division.fee.units * parts_per_whole <= case.settlement.units * result.rate.parts
+    (result.division.fee.units + result.fee_waived.units) * parts_per_whole
+        <= case.settlement.units * result.rate.parts
       and result.stage == fees.stage_reached(case.milestones, case.settled_on)
       and result.rate == case.agreement.tier_for(result.stage).rate
+  }
+
+  // All that the case says is waived, up to the whole fee, and the rest of the fee is charged.
+  claim if succeeds {
+    agreed = terms.agreed_fee(case, result.rate)
+    result.fee_waived.units == min(case.fee_waived.units, agreed)
+      and result.division.fee.units + result.fee_waived.units == agreed
   }
 
   // Each share is what the terms of the case give it.

@@ -24,14 +24,24 @@ pub spec fn after_costs(case: Case) -> Int {
   max(case.settlement.units - case.costs.sum(cost => cost.amount.units), 0)
 }
 
-pub spec fn fee_from(case: Case, rate: Rate, left: Int) -> Int {
+// The fee before any waiver, if the costs leave this much.
+pub spec fn agreed_fee_from(case: Case, rate: Rate, left: Int) -> Int {
   match case.agreement.basis {
     :gross => min(case.settlement.units * rate.parts / parts_per_whole, left)
     :net_of_costs => left * rate.parts / parts_per_whole
   }
 }
 
-// `legal_costs` is the fee and costs together.
+pub spec fn agreed_fee(case: Case, rate: Rate) -> Int {
+  agreed_fee_from(case, rate, after_costs(case))
+}
+
+// The fee that's charged.
+pub spec fn fee_from(case: Case, rate: Rate, left: Int) -> Int {
+  max(agreed_fee_from(case, rate, left) - case.fee_waived.units, 0)
+}
+
+// `legal_costs` is the fee charged and the costs together.
 pub spec fn legal_costs_borne(
   claimed: Int,
   sharing: CostSharing,
@@ -54,10 +64,10 @@ pub spec fn cost_ask(cost: Cost) -> Ask {
   Ask { party: cost.payee, undisputed: full - cost.disputed.units, full }
 }
 
-pub spec fn lawyer_ask(case: Case, asked: FeeClaim, fee: Int) -> Ask {
+pub spec fn lawyer_ask(case: Case, asked: FeeClaim, before_waiver: Int) -> Ask {
   full = match asked.share {
     :amount(amount) => amount.units
-    :percent(rate) => fee * rate.parts / parts_per_whole
+    :percent(rate) => before_waiver * rate.parts / parts_per_whole
   }
 
   Ask {
@@ -89,8 +99,8 @@ pub spec fn claimant_ask(case: Case, asked: RepaymentClaim, net_recovery: Int) -
 
 pub spec fn cost_asks(case: Case) -> [Ask] { case.costs.map(cost => cost_ask(cost)) }
 
-pub spec fn lawyer_asks(case: Case, fee: Int) -> [Ask] {
-  case.fee_claims.map(asked => lawyer_ask(case, asked, fee))
+pub spec fn lawyer_asks(case: Case, rate: Rate) -> [Ask] {
+  case.fee_claims.map(asked => lawyer_ask(case, asked, agreed_fee(case, rate)))
 }
 
 pub spec fn claimant_asks(case: Case, net_recovery: Int) -> [Ask] {
@@ -152,7 +162,7 @@ pub spec fn are_kept(case: Case, rate: Rate, divided: Division) -> Bool {
   fee == fee_from(case, rate, after_costs(case))
     and net_recovery == after_costs(case) - fee
     and are_met(cost_asks(case), case.settlement.units, divided.costs, after_costs(case))
-    and are_met(lawyer_asks(case, fee), fee, divided.fee_claims, divided.firm_share.units)
+    and are_met(lawyer_asks(case, rate), fee, divided.fee_claims, divided.firm_share.units)
     and if rank_terms.has_ranks(case) {
       rank_terms.are_kept(case, rate, divided)
         and (case.claim_limit is not none

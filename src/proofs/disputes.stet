@@ -2,21 +2,22 @@
 part of division
 
 // Says that `later` is the same case once any of its disputes have narrowed, or have been won, lost
-// or compromised. The others may still be open. `fee` is the later fee.
-pub spec fn can_become(case: Case, later: Case, fee: Money) -> Bool {
+// or compromised. The others may still be open. `rate` is the fee's.
+pub spec fn can_become(case: Case, later: Case, rate: Rate) -> Bool {
   later.client == case.client
     and later.firm == case.firm
     and later.settlement == case.settlement
     and later.settled_on == case.settled_on
     and later.agreement == case.agreement
     and later.milestones == case.milestones
+    and later.fee_waived == case.fee_waived
     and later.claim_limit == case.claim_limit
     and later.costs.size == case.costs.size
     and later.fee_claims.size == case.fee_claims.size
     and later.repayment_claims.size == case.repayment_claims.size
     and (every at, cost in case.costs { cost_can_become(cost, later.costs[at]) })
     and (every at, asked in case.fee_claims {
-      fee_claim_can_become(asked, later.fee_claims[at], fee)
+      fee_claim_can_become(asked, later.fee_claims[at], terms.agreed_fee(later, rate))
     })
     and (every at, asked in case.repayment_claims {
       repayment_can_become(asked, later.repayment_claims[at])
@@ -30,17 +31,17 @@ spec fn cost_can_become(cost: Cost, later: Cost) -> Bool {
 }
 
 // A lawyer who asked for a percentage may settle for an amount, or the other way around.
-spec fn fee_claim_can_become(asked: FeeClaim, later: FeeClaim, fee: Money) -> Bool {
+spec fn fee_claim_can_become(asked: FeeClaim, later: FeeClaim, fee: Int) -> Bool {
   later.lawyer == asked.lawyer and match asked.status {
     :agreed => later.status == :agreed and later.share == asked.share
     :disputed => exact_worth(later.share, fee) <= exact_worth(asked.share, fee)
   }
 }
 
-spec fn exact_worth(share: FeeShare, fee: Money) -> Int {
+spec fn exact_worth(share: FeeShare, fee: Int) -> Int {
   match share {
     :amount(amount) => amount.units * parts_per_whole
-    :percent(rate) => fee.units * rate.parts
+    :percent(rate) => fee * rate.parts
   }
 }
 
@@ -71,14 +72,25 @@ pub spec fn Division.is_no_better_than(self, later: Division) -> Bool {
 // Describes what `divide` returns, as the splits of three funds. It takes the code's own demands,
 // so it's only a step in other proofs. What a party is due is in terms.stet.
 pub spec fn Division.follows_from(self, case: Case, rate: Rate) -> Bool {
-  after_costs = @fee.units + @net_recovery.units
-  @costs.is_split_of(Fund { amount: case.settlement }, cost_demands(case), after_costs)
+  after_costs = terms.after_costs(case)
+  @costs.is_split_of(Fund { amount: case.settlement }, cost_demands(case), 0, after_costs)
+    and @fee.units + @net_recovery.units == after_costs
     and @fee.units == terms.fee_from(case, rate, after_costs)
-    and @fee_claims.is_split_of(@fee_fund(case), fee_demands(case), @firm_share.units)
+    and @fee_claims.is_split_of(
+      fee_fund_of(case, rate),
+      fee_demands(case),
+      waived_in(case, rate),
+      @firm_share.units,
+    )
     and if rank_terms.has_ranks(case) {
       @is_split_by_rank(case, rate)
     } else {
-      @repayment_claims.is_split_of(@net_fund(case), repayment_demands(case), @client_share.units)
+      @repayment_claims.is_split_of(
+        @net_fund(case),
+        repayment_demands(case),
+        0,
+        @client_share.units,
+      )
     }
 }
 
@@ -99,53 +111,80 @@ spec fn Division.is_split_by_rank(self, case: Case, rate: Rate) -> Bool {
       shares,
       @client_share.units,
     )
-    and @repayment_claims.holds_the_rest(fund, demands, @client_share.units)
+    and @repayment_claims.holds_the_rest(fund, demands, 0, @client_share.units)
     and ranks.split(fund, most, limit_in(case), demands, is_disputed) returns _
     and shares == ranks.split(fund, most, limit_in(case), demands, is_disputed).shares
 }
 
-spec fn Division.fee_fund(self, case: Case) -> Fund {
-  Fund { amount: @fee, whole: parts_per_whole, may_grow: has_disputed_cost(case) }
+spec fn fee_fund_of(case: Case, rate: Rate) -> Fund {
+  amount = Money.units(terms.agreed_fee(case, rate))
+  Fund { amount, whole: parts_per_whole, may_grow: has_disputed_cost(case) }
+}
+
+spec fn waived_in(case: Case, rate: Rate) -> Money {
+  min(case.fee_waived, fee_fund_of(case, rate).amount)
 }
 
 spec fn Division.net_fund(self, case: Case) -> Fund {
   Fund { amount: @net_recovery, whole: case.settlement.units, may_grow: has_disputed_cost(case) }
 }
 
-spec fn Section.holds_the_rest(self, fund: Fund, demands: [Demand], rest: Int) -> Bool {
-  @held.units == fund.amount.units - rest - @shared_cents()
-    and @is_short == (demands.sum(demand => fund.rounded_down(demand.full)) > fund.amount.units)
+spec fn Section.holds_the_rest(
+  self,
+  fund: Fund,
+  demands: [Demand],
+  waived: Money,
+  rest: Int,
+) -> Bool {
+  available = fund.amount.units - waived.units
+  @held.units == available - rest - @shared_cents()
+    and @is_short == (demands.sum(demand => fund.rounded_down(demand.full)) > available)
     and @lines.size == demands.size
     and every at, line in @lines { line.party == demands[at].party }
 }
 
-spec fn Section.is_split_of(self, fund: Fund, demands: [Demand], rest: Int) -> Bool {
-  rest == fund.left(fund.reserved(demands))
-    and @holds_the_rest(fund, demands, rest)
-    and every at, line in @lines { line.share.units == fund.certain_share(demands, at, 0) }
+spec fn Section.is_split_of(self, fund: Fund, demands: [Demand], waived: Money, rest: Int) -> Bool {
+  rest == fund.rest(demands, waived)
+    and @holds_the_rest(fund, demands, waived, rest)
+    and every at, line in @lines { line.share.units == fund.certain_share(demands, at, waived) }
 }
 
-proof fn totals_are_certain(section: Section, fund: Fund, demands: [Demand], rest: Int) {
-  require section.is_split_of(fund, demands, rest)
+proof fn totals_are_certain(
+  section: Section,
+  fund: Fund,
+  demands: [Demand],
+  waived: Money,
+  rest: Int,
+) {
+  require section.is_split_of(fund, demands, waived, rest)
 
-  about section.is_split_of(fund, demands, rest)
+  about section.is_split_of(fund, demands, waived, rest)
   claim every party: Text {
-    section.cents_for(party) == fund.certain_total(demands, party, 0)
+    section.cents_for(party) == fund.certain_total(demands, party, waived)
   } by {
-    first_lines_add_up(section.lines, fund, demands, party, demands.size)
+    first_lines_add_up(section.lines, fund, demands, waived, party, demands.size)
   }
 }
 
-proof fn first_lines_add_up(lines: [Line], fund: Fund, demands: [Demand], party: Str, count: Int) {
+proof fn first_lines_add_up(
+  lines: [Line],
+  fund: Fund,
+  demands: [Demand],
+  waived: Money,
+  party: Str,
+  count: Int,
+) {
   require lines.size == demands.size, 0 <= count <= lines.size
   require every at, line in lines {
-    line.party == demands[at].party and line.share.units == fund.certain_share(demands, at, 0)
+    line.party == demands[at].party and line.share.units == fund.certain_share(demands, at, waived)
   }
 
   claim lines[..count].sum(line => if line.party == party { line.share.units } else { 0 })
-    == min(fund.undisputed_for(demands[..count], party), fund.left_for(demands, party, 0))
+    == min(fund.undisputed_for(demands[..count], party), fund.left_for(demands, party, waived))
 
-  if count > 0 { first_lines_add_up(lines, fund, demands, party, count - 1) }
+  if count > 0 {
+    first_lines_add_up(lines, fund, demands, waived, party, count - 1)
+  }
 }
 
 spec fn cost_demands(case: Case) -> [Demand] { case.costs.map(cost_demand) }
@@ -158,7 +197,7 @@ spec fn repayment_demands(case: Case) -> [Demand] {
 // The costs can only fall, so the fee and the net recovery can only grow, while the demands on each
 // of them can only narrow.
 pub proof fn no_share_falls(case: Case, ended: Case, rate: Rate, now: Division, later: Division) {
-  require can_become(case, ended, later.fee)
+  require can_become(case, ended, rate)
   require now.follows_from(case, rate), later.follows_from(ended, rate)
   claim now.is_no_better_than(later)
 
@@ -173,12 +212,12 @@ pub proof fn no_share_falls(case: Case, ended: Case, rate: Rate, now: Division, 
     later.fee.units + later.net_recovery.units,
   )
   funds.shares_never_fall(
-    now.fee_fund(case),
+    fee_fund_of(case, rate),
     fee_demands(case),
-    0,
-    later.fee_fund(ended),
+    waived_in(case, rate),
+    fee_fund_of(ended, rate),
     fee_demands(ended),
-    0,
+    waived_in(ended, rate),
   )
 
   prove rank_terms.has_ranks(ended) == rank_terms.has_ranks(case)
@@ -215,7 +254,7 @@ proof fn no_ranked_share_falls(
   now: Division,
   later: Division,
 ) {
-  require can_become(case, ended, later.fee), now.net_fund(case).can_become(later.net_fund(ended))
+  require can_become(case, ended, rate), now.net_fund(case).can_become(later.net_fund(ended))
   require now.is_split_by_rank(case, rate), later.is_split_by_rank(ended, rate)
   claim now.client_share <= later.client_share
   claim now.repayment_claims.is_no_better_than(later.repayment_claims)
@@ -229,7 +268,7 @@ proof fn no_ranked_share_falls(
   spec later_demands = repayment_demands(ended)
   spec shares = now.repayment_claims.shares()
   spec later_shares = later.repayment_claims.shares()
-  most_never_grows(case, ended, rate, later.fee)
+  most_never_grows(case, ended, rate)
   prove every at in 0..demands.size { ranks.narrows(demands[at], later_demands[at]) } by {
     repayment_narrows(case.repayment_claims[at], ended.repayment_claims[at], case.settlement, fund)
   }
@@ -279,8 +318,8 @@ pub proof fn lines_add_up(section: Section, ranking: Ranking, party: Str) {
   claim section.cents_for(party) == ranking.given_to(section.shares(), party)
 }
 
-proof fn most_never_grows(case: Case, ended: Case, rate: Rate, fee: Money) {
-  require can_become(case, ended, fee)
+proof fn most_never_grows(case: Case, ended: Case, rate: Rate) {
+  require can_become(case, ended, rate)
   claim rank_terms.most_recovered(ended, rate) <= rank_terms.most_recovered(case, rate)
 }
 
@@ -302,5 +341,6 @@ proof fn fee_and_rest_never_fall(case: Case, rate: Rate, after_costs: Int, later
   require 0 <= after_costs <= later
   claim 0
     <= terms.fee_from(case, rate, later) - terms.fee_from(case, rate, after_costs)
+    <= terms.agreed_fee_from(case, rate, later) - terms.agreed_fee_from(case, rate, after_costs)
     <= later - after_costs
 }

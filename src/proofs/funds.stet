@@ -192,6 +192,28 @@ pub proof fn share_is_at_least_what_all_leave(
   )
 }
 
+// A waiver that the rest covers changes no share.
+pub proof fn rest_shields_the_shares(fund: Fund, demands: [Demand], waived: Money) {
+  claim waived.units > fund.rest(demands, 0) or every at in 0..demands.size {
+    fund.certain_share(demands, at, waived) == fund.certain_share(demands, at, 0)
+  }
+
+  if 0 < waived.units <= fund.rest(demands, 0) {
+    prove every at, demand in demands {
+      fund.certain_share(demands, at, waived) == fund.rounded_down(demand.undisputed)
+    } by {
+      share_is_at_least_what_all_leave(fund, demands, at, waived)
+      reserve_covers_undisputed(fund, demand)
+      left_falls_by_cents(
+        fund,
+        fund.reserved(demands) - fund.reserve(demand),
+        fund.rounded_down(demand.undisputed),
+        fund.reserved(demands),
+      )
+    }
+  }
+}
+
 proof fn left_falls_by_cents(fund: Fund, reserved: Int, cents: Int, more: Int) {
   require cents >= 0, reserved + cents * fund.whole <= more
   claim fund.left(more) <= max(fund.left(reserved) - cents, 0)

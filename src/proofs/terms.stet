@@ -20,6 +20,7 @@ proof fn terms_are_kept(case: Case, rate: Rate, divided: Division) {
   asks_are_met(
     settlement,
     cost_demands(case),
+    0,
     terms.cost_asks(case),
     divided.costs,
     fee + net_recovery,
@@ -27,9 +28,10 @@ proof fn terms_are_kept(case: Case, rate: Rate, divided: Division) {
   prove terms.cost_asks(case).sum(ask => ask.full) == case.costs.sum(cost => cost.amount.units)
 
   asks_are_met(
-    divided.fee_fund(case),
+    fee_fund_of(case, rate),
     fee_demands(case),
-    terms.lawyer_asks(case, fee),
+    waived_in(case, rate),
+    terms.lawyer_asks(case, rate),
     divided.fee_claims,
     divided.firm_share.units,
   )
@@ -50,6 +52,7 @@ proof fn terms_are_kept(case: Case, rate: Rate, divided: Division) {
     asks_are_met(
       divided.net_fund(case),
       repayment_demands(case),
+      0,
       terms.claimant_asks(case, net_recovery),
       divided.repayment_claims,
       divided.client_share.units,
@@ -122,7 +125,7 @@ proof fn ranks_are_kept(case: Case, rate: Rate, divided: Division) {
       claims.shares(),
       client,
     )
-    asks_are_at_least_met(fund, demands, asks, claims, client)
+    asks_are_at_least_met(fund, demands, 0, asks, claims, client)
   }
 }
 
@@ -159,51 +162,71 @@ proof fn portion_is_net_of_legal_costs(
     )
 }
 
-proof fn asks_are_met(fund: Fund, demands: [Demand], asks: [Ask], section: Section, rest: Int) {
-  require section.is_split_of(fund, demands, rest), asks.size == demands.size
+proof fn asks_are_met(
+  fund: Fund,
+  demands: [Demand],
+  waived: Money,
+  asks: [Ask],
+  section: Section,
+  rest: Int,
+) {
+  require section.is_split_of(fund, demands, waived, rest), asks.size == demands.size
   require every at, ask in asks { stands_for(fund, demands[at], ask) }
-  claim terms.are_met(asks, fund.amount.units, section, rest)
+  claim terms.are_met(asks, fund.amount.units - waived.units, section, rest)
 
-  asks_are_at_least_met(fund, demands, asks, section, rest)
+  asks_are_at_least_met(fund, demands, waived, asks, section, rest)
   prove every party: Text {
-    fund.certain_total(demands, party, 0)
-      <= max(fund.amount.units - terms.asked_by_others(asks, party), 0)
+    fund.certain_total(demands, party, waived)
+      <= max(fund.amount.units - waived.units - terms.asked_by_others(asks, party), 0)
   } by {
     others_are_near_asks(fund, demands, asks, party)
   }
 }
 
-spec fn covers_certain_shares(lines: [Line], fund: Fund, demands: [Demand]) -> Bool {
+spec fn covers_certain_shares(lines: [Line], fund: Fund, demands: [Demand], waived: Money) -> Bool {
   lines.size == demands.size and every at, line in lines {
     line.party == demands[at].party
-      and fund.certain_share(demands, at, 0)
+      and fund.certain_share(demands, at, waived)
         <= line.share.units
         <= fund.rounded_down(demands[at].undisputed)
   }
 }
 
-proof fn first_lines_cover(lines: [Line], fund: Fund, demands: [Demand], party: Str, count: Int) {
-  require covers_certain_shares(lines, fund, demands), 0 <= count <= lines.size
+proof fn first_lines_cover(
+  lines: [Line],
+  fund: Fund,
+  demands: [Demand],
+  waived: Money,
+  party: Str,
+  count: Int,
+) {
+  require covers_certain_shares(lines, fund, demands, waived), 0 <= count <= lines.size
 
   spec undisputed = fund.undisputed_for(demands[..count], party)
-  claim min(undisputed, fund.left_for(demands, party, 0))
+  claim min(undisputed, fund.left_for(demands, party, waived))
     <= lines[..count].sum(line => if line.party == party { line.share.units } else { 0 })
     <= undisputed
 
-  if count > 0 { first_lines_cover(lines, fund, demands, party, count - 1) }
+  if count > 0 {
+    first_lines_cover(lines, fund, demands, waived, party, count - 1)
+  }
 }
 
 proof fn asks_are_at_least_met(
   fund: Fund,
   demands: [Demand],
+  waived: Money,
   asks: [Ask],
   section: Section,
   rest: Int,
 ) {
-  require rest == fund.left(fund.reserved(demands)), section.holds_the_rest(fund, demands, rest)
-  require covers_certain_shares(section.lines, fund, demands), asks.size == demands.size
+  spec available = fund.amount.units - waived.units
+
+  require rest == fund.rest(demands, waived), section.holds_the_rest(fund, demands, waived, rest)
+  require covers_certain_shares(section.lines, fund, demands, waived), asks.size == demands.size
   require every at, ask in asks { stands_for(fund, demands[at], ask) }
-  claim terms.are_at_least_met(asks, fund.amount.units, section, rest)
+
+  claim terms.are_at_least_met(asks, available, section, rest)
 
   spec asked = asks.sum(ask => ask.full)
   spec margin = asks.sum(ask => ask.margin)
@@ -212,10 +235,10 @@ proof fn asks_are_at_least_met(
   // The rest, each line and each party are bounded in turn.
   funds.left_is_between(fund, fund.reserved(demands), asked, asked + margin)
   prove every at, ask in asks {
-    min(ask.undisputed, max(fund.amount.units - asked + ask.full - margin, 0))
-      <= fund.certain_share(demands, at, 0)
+    min(ask.undisputed, max(available - asked + ask.full - margin, 0))
+      <= fund.certain_share(demands, at, waived)
   } by {
-    funds.share_is_at_least_what_all_leave(fund, demands, at, 0)
+    funds.share_is_at_least_what_all_leave(fund, demands, at, waived)
     funds.left_is_between(
       fund,
       fund.reserved(demands) - fund.reserve(demands[at]),
@@ -225,10 +248,17 @@ proof fn asks_are_at_least_met(
   }
 
   prove every party: Text {
-    terms.is_enough_for(party, asks, fund.amount.units, section.cents_for(party))
+    terms.is_enough_for(party, asks, available, section.cents_for(party))
   } by {
-    first_lines_cover(section.lines, fund, demands, party, demands.size)
+    first_lines_cover(section.lines, fund, demands, waived, party, demands.size)
     others_are_near_asks(fund, demands, asks, party)
+    spec others = terms.asked_by_others(asks, party)
+    funds.left_is_between(
+      fund,
+      fund.reserved_for_others(demands, party),
+      others,
+      others + terms.margin_of_others(asks, party),
+    )
   }
 }
 
@@ -316,4 +346,17 @@ proof fn each_party_is_listed_once(lacking: Map<Text, Entry>, entries: [Entry]) 
     prove entries.count(entry => entry.party == party)
       == pairs.count(pair => pair.key == party and pair.value.amount > 0)
   }
+}
+
+// Both divisions split the same fee among the same demands, so they differ only by what's waived.
+pub proof fn rest_bears_the_waiver(case: Case, rate: Rate, now: Division, plain: Division) {
+  require now.follows_from(case, rate), plain.follows_from(Case { ..case, fee_waived: 0 }, rate)
+
+  spec waived = plain.fee.units - now.fee.units
+  claim now.firm_share.units == max(plain.firm_share.units - waived, 0)
+  claim waived > plain.firm_share.units
+    or (now.fee_claims.has_shares_of(plain.fee_claims)
+      and now.fee_claims.held == plain.fee_claims.held)
+
+  funds.rest_shields_the_shares(fee_fund_of(case, rate), fee_demands(case), waived_in(case, rate))
 }
