@@ -301,6 +301,7 @@ pub proof fn nobody_competes_with_itself(case: Case, party: Text) {
         or is_met_if_alone(party, terms.claimant_asks(case, net), net, divided.repayment_claims))
   }
 
+  // The reason is the same for each of the three funds.
   if redivide(case) returns statement {
     spec divided = statement.division
     spec fee = divided.fee.units

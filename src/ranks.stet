@@ -228,11 +228,9 @@ fn final_shares(claimants: [Claimant], money: Money) -> List<Money> {
   } by {
     claimants_are_in_order(claimants, claimant.rank, short)
     claimants_are_in_order(claimants, short, claimant.rank)
-    cases claimant.rank == short
   }
 
   shares: List<Money> = List.filled_by(claimants.size, at => met[at] + shared[at])
-  proof both_add_up(shares, met, shared)
   shares
 }
 

@@ -203,7 +203,6 @@ pub proof fn rest_shields_the_shares(fund: Fund, demands: [Demand], waived: Mone
       fund.certain_share(demands, at, waived) == fund.rounded_down(demand.undisputed)
     } by {
       share_is_at_least_what_all_leave(fund, demands, at, waived)
-      reserve_covers_undisputed(fund, demand)
       left_falls_by_cents(
         fund,
         fund.reserved(demands) - fund.reserve(demand),

@@ -269,9 +269,6 @@ proof fn demand_narrows(fund: Fund, demand: Demand, later: Fund, ended: Demand) 
   require has_settled(fund, later), narrows(demand, ended)
   claim later.reserve(ended) <= fund.reserve(demand),
     floor_of(later, ended) >= floor_of(fund, demand)
-
-  prove fund.amount.units * ended.full.parts <= fund.amount.units * demand.full.parts
-  prove later.exact(ended.full) <= fund.exact(demand.full)
 }
 
 proof fn reserves_never_grow(
@@ -571,7 +568,6 @@ proof fn affords_between(
     // The money grows at least in proportion to the fund, and the rivals' claims at most.
     spec spare = money.at(low) - amount
     spec later_spare = money.at(size) - amount
-    prove rivals.at(low) >= 0
     proportion_keeps_it(
       spare,
       own.at(low),
@@ -636,8 +632,6 @@ proof fn client_gains_as_the_fund_grows(fund: Fund, size: Money, limit: Limit, d
   reserves_are_straight(fund, demands, demand => demand.rank < limit.from_rank)
   reserves_are_straight(later, demands, demand => demand.rank < limit.from_rank)
   prove later.exact_amount() - later.reserved(demands) == after_all.at(size.units)
-  prove fund.exact_amount() - ahead(fund, demands, limit.from_rank)
-    == after_exempt.at(fund.amount.units)
   prove beyond_cap(fund, limit, demands) == after_cap.at(fund.amount.units)
   prove beyond_cap(later, limit, demands) == after_cap.at(size.units)
   remainder_grows(after_all, fund.amount.units, size.units, fund.whole)

@@ -242,8 +242,6 @@ proof fn place_is_in_its_rank(in_order: [Claimant], at: Int) {
   spec before = in_order[..at].sum(claimant => claimant.asked.units)
   claim asked_before(in_order, rank) <= before
   claim before + in_order[at].asked.units <= asked_before(in_order, rank) + asked_in(in_order, rank)
-
-  prove asked_before(in_order[..at], rank) + asked_in(in_order[..at], rank) == before
 }
 
 proof fn last_rank_ends_the_total(fund: Fund, demands: [Demand], rank: Int) {
@@ -440,11 +438,4 @@ proof fn chosen_claimants_add_up(
     spec earlier = claimants[..claimants.size - 1]
     chosen_claimants_add_up(fund, demands, earlier, is_chosen)
   }
-}
-
-proof fn both_add_up(both: [Money], first: [Money], second: [Money]) {
-  require first.size == both.size, second.size == both.size
-  require every at, amount in both { amount.units == first[at].units + second[at].units }
-  claim both.sum(amount => amount.units)
-    == first.sum(amount => amount.units) + second.sum(amount => amount.units)
 }

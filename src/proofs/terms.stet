@@ -25,7 +25,6 @@ proof fn terms_are_kept(case: Case, rate: Rate, divided: Division) {
     divided.costs,
     fee + net_recovery,
   )
-  prove terms.cost_asks(case).sum(ask => ask.full) == case.costs.sum(cost => cost.amount.units)
 
   asks_are_met(
     fee_fund_of(case, rate),
