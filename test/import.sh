@@ -20,6 +20,7 @@ fn main() {
   var case = json.decode_strict<Case>(example)
   case.fee_claims.push(FeeClaim { lawyer: "M. Osei", share: :amount(1000), status: :disputed })
   Console.print("{redivide(case).held}")
+  Console.print("{redivide(Case { ..case, fee_waived: 3000 }).fee_waived}")
 
   case.claim_limit = ClaimLimit { client_minimum: 80_000 }
   _ = redivide(case) catch RankProblem(problem) { Console.print("{problem}") }
@@ -38,6 +39,7 @@ END
 stet run src/main.stet > out
 diff - out <<'END'
 12200.00
+3000.00
 a claim by "Keystone Health" has no rank, though another has one or there's a claim_limit
 Keystone Health 800.00
 Mercy Hospital 4800.00

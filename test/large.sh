@@ -77,3 +77,21 @@ with_ranks '\1' disputed.json > many_ranks.json
 "$PROGRAM" many_ranks.json > out
 grep -q '^Insurer 49999  *9.99 ' out
 grep -q '^Insurer 50001 is left 9.99 short.$' out
+
+# Now 1,000,000 of the fee is waived, so each claim bears 8.00 of legal costs and asks for 12.00.
+with_waiver() { sed "s/\"firm\": \"Firm\"/&, \"fee_waived\": $1/" "$2"; }
+
+with_waiver 1000000 case.json > waived.json
+"$PROGRAM" waived.json > out
+grep -q '^Fee waived by the firm: 1,000,000.00$' out
+grep -q '^Client  *4,800,000.00 ' out
+grep -q '^Firm  *2,500,000.00 ' out
+grep -q '^Must stay held  *500,000.00$' out
+
+# With the largest waiver there's no fee, so every ranked claim asks for 17.99 of a cap that's a
+# trace less than 900,000.
+with_waiver 92233720368547758.07 one_rank.json > waived.json
+"$PROGRAM" waived.json > out
+grep -q '^Fee waived by the firm: 4,000,000.00$' out
+grep -q '^Client  *8,099,999.99 ' out
+test "$(grep -c ' is left 9.00 short.$' out)" = 100000
