@@ -37,6 +37,7 @@ Say that 18,000 of a fee of 20,000 is waived, so the client pays 2,000, and then
 - While a cost is disputed, it counts in full toward a fee that's net of costs and toward shared legal costs. The fractions of a cent in pro rata claims, and in lawyers' percentages, are then added up and held too, so that rounding can't later shrink a share. That's at most a cent for each.
 - The fee is cut to what the costs leave of the settlement. A waiver is taken off after that.
 - A claimant whose legal costs are a percentage of its claim bears the same with a waiver, even of the whole fee, since they aren't worked out from the fee.
+- A waiver can lower a ranked claimant's share, since pro rata claims then ask for more and take more of a cap.
 - If the firm is itself listed among the claims on the fee, a waiver treats that claim like another lawyer's.
 - If there isn't enough for all of one party's costs or claims, its share goes to their undisputed parts in the order listed.
 - A pro rata claim above the settlement bears all the legal costs, and no more. Each is worked out by itself, so claims that together exceed the settlement bear more than all the legal costs: two of 80,000 on a settlement of 100,000 each bear 36,000 of 45,000.

@@ -59,21 +59,22 @@ A party is known by its exact name, and has one account however many shares it h
 | `settlement`, `settled_on` | The amount received, and the date of the settlement |
 | `agreement` | `basis`, which is `gross` or `net_of_costs`, and `tiers`, each with a `stage` and the `rate` from that stage on |
 | `milestones` | Each has a `stage` and a `date`. In order, the stages are `pre_suit`, `suit_filed`, `answer_filed`, `trial_set`, `trial_begun` and `appeal_filed` |
+| `fee_waived` | The amount of the fee that the firm gives up, which is 0 if it's left out |
 | `costs` | `payee`, `description`, `amount`, and any `disputed` part. The payee of a cost that the firm advanced is the firm |
 | `repayment_claims` | `claimant`, `amount`, any `reduced_to`, any `disputed` part of what's still claimed, `legal_costs` and any `rank`, which is a whole number from 1 |
 | `claim_limit` | A `cap` such as `{"rate": "50%", "of": "net_recovery"}`, a `client_minimum`, or both, and the `from_rank` that they apply from, which is 1 if it's left out. A cap may also be `of` the `settlement` |
 | `fee_claims` | `lawyer`, a `status` of `agreed` or `disputed`, and a `share` of the fee, such as `{"percent": "20%"}` or `{"amount": 5000}` |
 | `payments`, `refunds` | The `party` and `amount` of each sum that was paid out of the settlement, or paid back |
 
-A claimant's `legal_costs` are `"not_shared"`, `{"percent": "25%"}` of its claim, or `"pro_rata"`. Under that, a claim for a tenth of the settlement bears a tenth of the fee and costs.
+A claimant's `legal_costs` are `"not_shared"`, `{"percent": "25%"}` of its claim, or `"pro_rata"`. Under that, a claim for a tenth of the settlement bears a tenth of the fee charged and the costs.
 
 If any repayment claim has a rank, or there's a limit, every claim needs one, and all of a claimant's claims need the same one.
 
 ## How the money is divided
 
 1. Costs come out first.
-2. The fee is at the rate for the furthest stage reached by the day of the settlement. Other lawyers' shares come out of it, and the firm has the rest.
-3. Repayment claims are met, less the legal costs that they bear, and the client has the rest. What the fee and costs leave for them is the **net recovery**.
+2. The fee is at the rate for the furthest stage reached by the day of the settlement. Any waiver is taken off it, which leaves the **fee charged**. Other lawyers' shares come out of that, and the firm has the rest.
+3. Repayment claims are met, less the legal costs that they bear, and the client has the rest. What the fee charged and the costs leave for them is the **net recovery**.
 4. A share counts only what's certain. Money that's disputed, or that several parties compete for without ranks, is **held**.
 5. A party that has had less than its share has the difference **payable**, and one that has had more has it **to recover**.
 6. **Pay now** is the part of what's payable that doesn't have to wait. The lawyers, who are the firm and every party with a claim on the fee, come last, and are paid only out of what the account has beyond the hold. The other parties are paid out of the balance, less the hold, plus the held fee that the lawyers have already taken. That's the smaller of what's held of the fee and the total to be recovered from the lawyers.
@@ -82,6 +83,16 @@ If any repayment claim has a rank, or there's a limit, every claim needs one, an
 So if the firm has taken its whole fee before a former lawyer disputes 12,000 of it, the client can still be paid in full, and the statement ends:
 
     Once that is paid, the lawyers must put back 12,000.00 to make up the hold.
+
+### With a waiver
+
+If a firm waives 3,000 of a fee of 20,000, the statement's fee is 17,000.00, the net recovery is 3,000.00 larger, and this line is under the agreed fee:
+
+    Fee waived by the firm: 3,000.00
+
+- The waiver comes out of the firm's own share of the fee, and never out of its costs. Another lawyer's percentage is still of the fee before the waiver. Fee that the firm has already taken and now waives is to be recovered.
+- A waiver of more than the fee waives the whole fee. The statement's `fee_waived` is what was really waived.
+- **If the firm waives more than other lawyers' claims leave it, the waiver still stands, and those lawyers have only the fee charged to divide.** The statement then says that they ask for more than the whole fee. That's so that another lawyer never costs the client anything. NOTES.md has an open question about it.
 
 ### With ranks
 
@@ -103,7 +114,10 @@ NOTES.md has the finer rules.
 - The parties other than the lawyers can be paid now, in order and with claimants by rank, out of exactly the balance less the hold, plus the held fee that the lawyers have already taken. The lawyers together get what's then still beyond the hold. No more waits than is to be recovered.
 - Paying that takes the account below the hold by no more than the held fee that the lawyers have already taken, and never touches what's held for costs or repayment claims. `hold_short` is exactly what the account then lacks of the hold, and while it's above 0, no lawyer can be paid.
 - If nothing is to be recovered from anyone but the lawyers, every other party can be paid now just what it could if each claim on the fee were for 0.
-- The fee is the agreed percentage for the stage reached, rounded down, or what the costs leave if that's less.
+- The fee before any waiver is the agreed percentage for the stage reached, rounded down, or what the costs leave if that's less.
+- What's waived is the case's amount, or the whole fee if that's less. With the fee charged, it adds up to the fee that the case would have with no waiver. The net recovery grows by just that much, and the shares for costs stay the same.
+- A waiver lowers the firm's own share of the fee by what's waived, or to 0. If that share covers it, the other lawyers' shares and what's held for them stay the same.
+- A pro rata claimant bears its part of just the costs and the fee charged, so it bears nothing on fee that was waived. A waiver never makes any claimant bear more legal costs.
 - If there's enough money, each cost is met in full but for its disputed part, each lawyer gets the agreed share, and, unless there's a limit, each claimant gets its undisputed claim less just the legal costs that its terms require. What's disputed is held, and the firm and the client have what nobody asks for.
 - If there isn't enough, each party gets as much of that as the other parties' full claims leave. A ranked claimant gets at least that, unless there's a limit. A party's own bills don't compete with each other. The statement says that the money is short exactly when the full claims come to more than there is.
 - Nothing is held unless something is disputed or the money is short.
@@ -112,14 +126,14 @@ NOTES.md has the finer rules.
 - A rank gets nothing until every earlier rank has all that's undisputed, with its disputed parts held. This rule and the one before it hold to the cent even while a cost is disputed.
 - `unmet` lists each ranked claimant that's left short once, with the exact amount, and nobody else.
 - Whether a dispute is won, lost, compromised or only narrowed, and whichever others stay open, nobody's share turns out smaller than the statement said. A lawyer who asked for a percentage may settle for an amount, or the other way around.
-- Whatever other lawyers ask for, the fee and the shares for the client, the claimants and the costs stay the same. The lawyers' shares and what's held for them add up to the fee.
+- Whatever other lawyers ask for, the fee, what's waived and the shares for the client, the claimants and the costs stay the same. The lawyers' shares and what's held for them add up to the fee charged.
 
 The claims are on `redivide` in src/statements.stet, on `divide`, and in src/promises.stet. They take what a party is due from src/terms.stet and src/rank_terms.stet, which call none of the code that they judge.
 
 ### Where the proofs stop
 
 - While a cost is disputed, the shares of the fee and of what's left after it are proved only to within a margin: a cent for each lawyer's percentage, or for each pro rata claim and a cap on the net recovery. A share may be that much lower and the hold that much higher, never the reverse, and "enough money" includes the margin. The exact cents are tested.
-- A dispute is taken to end between the undisputed and the full claim, with the same terms for legal costs and the same ranks and limit, and a claim that's lost stays in the case at 0. A new cost, claim or dispute can lower a share.
+- A dispute is taken to end between the undisputed and the full claim, with the same terms for legal costs and the same ranks, limit and waiver, and a claim that's lost stays in the case at 0. A new cost, claim, dispute or waiver can lower a share.
 - The rules on disputes and other lawyers are about each party's share. If the money is short, it may move from one of that party's lines to another. What a party can be paid now may still fall, if money that was already paid out has to be held.
 - Names look alike if they're the same once their capitals are folded and their white space is evened out. The claims use the code's own function for that, which is only tested.
 - They begin at a `Case` and end at a `Statement`, and don't cover running out of memory.
