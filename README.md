@@ -107,36 +107,65 @@ NOTES.md has the finer rules.
 
 ## What's proved and what's tested
 
-`redivide` is proved never to crash, and to refuse a case only if the agreement has no rate for the stage or two for one stage, a claim lacks a rank that it needs, a claimant has two ranks, a ranked claimant's claims are too large to add up, two parties' names look alike, the client and the firm have the same name, a payment or refund names no party, a party has paid back more than it was paid, or the payments are too large to add up. It always refuses those. These are proved of every statement that it returns:
+`redivide` is proved never to crash, and to refuse a case exactly when:
+
+- the agreement has no rate for the stage reached, or two for one stage
+- a claim lacks a rank that it needs, or a claimant has two ranks
+- two parties' names look alike, or the client and the firm have the same name
+- a payment or refund names no party, or a party has paid back more than it was paid
+- the payments, or one ranked claimant's claims, are too large to add up
+
+The rules below are proved of every statement that it returns, within the limits under "Where the proofs stop".
+
+**Accounts**
 
 - Paid, payable and held amounts, less what's to be recovered, equal the settlement exactly.
-- Every party has exactly one account, and nobody else has one. No two accounts have names that look alike. An account's share is the total of its party's shares. What's payable is that share less what the party has been paid and hasn't paid back, and any excess is to be recovered.
-- The parties other than the lawyers can be paid now, in order and with claimants by rank, out of exactly the balance less the hold, plus the held fee that the lawyers have already taken. The lawyers together get what's then still beyond the hold. No more waits than is to be recovered.
-- Paying that takes the account below the hold by no more than the held fee that the lawyers have already taken, and never touches what's held for costs or repayment claims. `hold_short` is exactly what the account then lacks of the hold, and while it's above 0, no lawyer can be paid.
-- If nothing is to be recovered from anyone but the lawyers, every other party can be paid now just what it could if each claim on the fee were for 0.
+- Every party has exactly one account, and nobody else has one. No two accounts have names that look alike.
+- An account's share is the total of its party's shares. What's payable is that share less what the party has been paid and hasn't paid back, and any excess is to be recovered.
+
+**The fee and waivers**
+
 - The fee before any waiver is the agreed percentage for the stage reached, rounded down, or what the costs leave if that's less.
-- What's waived is the case's amount, or the whole fee if that's less. With the fee charged, it adds up to the fee that the case would have with no waiver. The net recovery grows by just that much, and the shares for costs stay the same.
-- A waiver lowers the firm's own share of the fee by what's waived, or to 0. If that share covers it, the other lawyers' shares and what's held for them stay the same.
-- A pro rata claimant bears its part of just the costs and the fee charged, so it bears nothing on fee that was waived. A waiver never makes any claimant bear more legal costs.
-- If there's enough money, each cost is met in full but for its disputed part, each lawyer gets the agreed share, and, unless there's a limit, each claimant gets its undisputed claim less just the legal costs that its terms require. What's disputed is held, and the firm and the client have what nobody asks for.
-- If there isn't enough, each party gets as much of that as the other parties' full claims leave. A ranked claimant gets at least that, unless there's a limit. A party's own bills don't compete with each other. The statement says that the money is short exactly when the full claims come to more than there is.
-- Nothing is held unless something is disputed or the money is short.
-- With ranks, each claimant and the client get what the ranks and the limit give them above, and a claimant's share goes to its lines in the order listed. With no cost or repayment claim disputed, a claimant has at most one odd cent, and nothing is held for repayment claims.
-- Limited claims never get more than the cap together, and get nothing unless the client has her minimum.
-- A rank gets nothing until every earlier rank has all that's undisputed, with its disputed parts held. This rule and the one before it hold to the cent even while a cost is disputed.
-- `unmet` lists each ranked claimant that's left short once, with the exact amount, and nobody else.
-- Whether a dispute is won, lost, compromised or only narrowed, and whichever others stay open, nobody's share turns out smaller than the statement said. A lawyer who asked for a percentage may settle for an amount, or the other way around.
 - Whatever other lawyers ask for, the fee, what's waived and the shares for the client, the claimants and the costs stay the same. The lawyers' shares and what's held for them add up to the fee charged.
+- What's waived is the case's amount, or the whole fee if that's less. With the fee charged, it adds up to the fee that the case would have with no waiver. The net recovery grows by just that much, and the shares for costs stay the same.
+- A waiver comes out of the firm's own share of the fee first. If that share covers it, the other lawyers' shares and what's held for them stay the same. A larger waiver can cut both, even to 0.
+- A pro rata claimant bears its part of just the costs and the fee charged, so it bears nothing on fee that was waived. A waiver never makes any claimant bear more legal costs.
+
+**Shares and disputes**
+
+Costs are met from the settlement, other lawyers from the fee charged, and claimants from the net recovery. Each of those three sums may be enough or short by itself.
+
+- If there's enough, each cost is met but for its disputed part, and each lawyer gets the agreed share. Unless there's a limit, each claimant gets its undisputed claim less just the legal costs that its terms require. What's disputed is held, and the firm and the client have what nobody asks for.
+- If there isn't enough, each party gets as much of that as the other parties' full claims leave. A party's own bills don't compete with each other. A rank may give a claimant more, and only a limit can give it less.
+- The statement marks a sum as short exactly when the full claims on it come to more than it has.
+- Nothing is held unless something is disputed or a sum is short.
+- Whether a dispute is won, lost, compromised or only narrowed, and whichever others stay open, nobody's share turns out smaller than the statement said. A lawyer who asked for a percentage may settle for an amount, or the other way around.
+
+**Ranks and limits**
+
+- Each claimant and the client get the share that "With ranks" describes, and a claimant's share goes to its lines in the order listed. With no cost or repayment claim disputed, a claimant has at most one odd cent, and nothing is held for repayment claims.
+- The shares of limited claims never come to more than the cap, and are 0 unless the client's share reaches her minimum.
+- A rank has no share until every earlier rank has all that's undisputed, with its disputed parts held.
+- `unmet` lists each ranked claimant that's left short once, with the exact amount, and nobody else.
+
+**What can be paid now**
+
+- Each party other than the lawyers can be paid now just what step 6 above gives it, in the order of the accounts. The lawyers together get what's then still beyond the hold. No more waits than is to be recovered.
+- Those payments never touch what's held for costs or repayment claims.
+- They may use what's held of the fee, but no more of it than is to be recovered from the lawyers. Any overpayment to a lawyer counts toward that, even fee that the firm took and later waived.
+- `hold_short` is exactly what the account lacks of the hold after those payments. While it's above 0, no lawyer can be paid.
+- If nothing is to be recovered from anyone but the lawyers, every other party can be paid now just what it could if each claim on the fee were for 0.
 
 The claims are on `redivide` in src/statements.stet, on `divide`, and in src/promises.stet. They take what a party is due from src/terms.stet and src/rank_terms.stet, which call none of the code that they judge.
 
 ### Where the proofs stop
 
-- While a cost is disputed, the shares of the fee and of what's left after it are proved only to within a margin: a cent for each lawyer's percentage, or for each pro rata claim and a cap on the net recovery. A share may be that much lower and the hold that much higher, never the reverse, and "enough money" includes the margin. The exact cents are tested.
+- A share isn't a promise of payment now. If someone has been overpaid, or money that was paid out has to be held, others may have to wait. Claimants are paid before the client, so limited claims may be paid now while she waits for her minimum.
+- While a cost is disputed, a share may be a few cents lower than these rules say, and the hold that much higher, but never the reverse. The margin is a cent for each lawyer's percentage, each pro rata claim and a cap on the net recovery, and "enough" includes it. The exact cents are only tested, but it's proved that no cent breaks the cap, the minimum or the order of ranks.
 - A dispute is taken to end between the undisputed and the full claim, with the same terms for legal costs and the same ranks, limit and waiver, and a claim that's lost stays in the case at 0. A new cost, claim, dispute or waiver can lower a share.
-- The rules on disputes and other lawyers are about each party's share. If the money is short, it may move from one of that party's lines to another. What a party can be paid now may still fall, if money that was already paid out has to be held.
+- It's a party's total share that never falls as disputes end. If a sum is short, money may move from one of that party's lines to another.
 - Names look alike if they're the same once their capitals are folded and their white space is evened out. The claims use the code's own function for that, which is only tested.
-- They begin at a `Case` and end at a `Statement`, and don't cover running out of memory.
+- The proofs begin at a `Case` and end at a `Statement`, and don't cover running out of memory.
 
 ### What's checked or tested
 
