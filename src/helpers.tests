@@ -1,5 +1,7 @@
 import time { Date }
-import ./cases { Cap, Case, ClaimLimit, Cost, CostSharing, Entry, FeeClaim, RepaymentClaim }
+import ./cases {
+  Cap, Case, ClaimLimit, Cost, CostSharing, Entry, FeeClaim, FeeShare, RepaymentClaim,
+}
 import ./fees { Agreement, Tier }
 import ./money { Money, Rate }
 
@@ -73,6 +75,23 @@ pub fn waiving(fee_waived: Money) -> Case {
       RepaymentClaim { ..insurer(12_000, :pro_rata), claimant: "Keystone Health" },
     ],
     fee_claims: [],
+  }
+}
+
+// A settlement of 60,000 with no costs, so the agreed fee is 20,000.
+pub fn ana_and_hale() -> Case {
+  Case { ..quarrel([]), client: "Ana", firm: "Hale", settlement: 60_000, fee_claims: [] }
+}
+
+// The same case, where the firm's own part of the fee is listed beside Osei's agreed 25%.
+pub fn listed_split(fee_waived: Money, hale: FeeShare = :percent(percent("75%"))) -> Case {
+  Case {
+    ..ana_and_hale(),
+    fee_waived,
+    fee_claims: [
+      FeeClaim { lawyer: "Hale", share: hale, status: :agreed },
+      FeeClaim { lawyer: "Osei", share: :percent(percent("25%")), status: :agreed },
+    ],
   }
 }
 

@@ -2,7 +2,8 @@ import random
 import ./cases { Cap, ClaimLimit, Cost, FeeClaim, RepaymentClaim }
 import ./fees { Milestone, Tier }
 import ./helpers {
-  capped_case, day, entries, insurer, mercy, percent, plain_case, policy_limits, quarrel, waiving,
+  capped_case, day, entries, insurer, listed_split, mercy, percent, plain_case, policy_limits,
+  quarrel, waiving,
 }
 import ./model {
   is_lawyer, least_by_rank, model, some_case, some_case_of_either_kind, some_ranked_case,
@@ -364,6 +365,36 @@ test "a disputed claim on the fee doesn't undo a waiver, and holds all that rema
   statement = redivide(Case { ..waiving(18_000), fee_claims: [brandt()] })
   expect (statement.fee_waived, statement.held, statement.division.firm_share) == (18_000, 2000, 0)
   expect statement.account("Ana Rivera") == redivide(waiving(18_000)).account("Ana Rivera")
+}
+
+// Returns the shares of Hale, Osei and Ana, what's held, and whether the fee is short.
+fn fee_split(case: Case) -> (List<Money>, Money, Bool) {
+  statement = redivide(case)
+  shares = ["Hale", "Osei", "Ana"].map(party => statement.account(party).share)
+  (shares, statement.held, statement.division.fee_claims.is_short)
+}
+
+test "the firm bears its waiver even if its own part of the fee is listed" {
+  expect fee_split(listed_split(3000)) == ([12_000, 5000, 43_000], 0, false)
+  expect fee_split(listed_split(5000)) == ([10_000, 5000, 45_000], 0, false)
+  expect redivide(Case { ..listed_split(3000), payments: entries([("Osei", 5000)]) }).to_recover
+    == 0
+}
+
+test "if the firm's listed part is disputed, what the waiver leaves of it is held" {
+  var case = listed_split(3000)
+  case.fee_claims[0].status = :disputed
+  expect fee_split(case) == ([0, 5000, 43_000], 12_000, false)
+}
+
+test "a waiver gives another lawyer no more than the firm's listed claim left it before" {
+  expect fee_split(listed_split(3000, hale: :amount(16_000)))
+    == ([12_000, 4000, 43_000], 1000, true)
+}
+
+test "a waiver reaches another lawyer once the firm's listed part is used up" {
+  expect fee_split(listed_split(15_000)) == ([0, 5000, 55_000], 0, false)
+  expect fee_split(listed_split(18_000)) == ([0, 2000, 58_000], 0, true)
 }
 
 test "fee that the firm has taken and now waives is to be recovered" {
