@@ -25,7 +25,7 @@ fn some_dispute(edit rng: Rng, amount: Money) -> Money {
 
 pub fn some_fee_claim(edit rng: Rng, settlement: Money) -> FeeClaim {
   FeeClaim {
-    lawyer: ["A", "Former", "Referrer"][rng.below(3)],
+    lawyer: ["A", "Firm", "Former", "Referrer"][rng.below(4)],
     share: if rng.below(2) == 0 {
       :percent(some_rate(edit rng))
     } else {
@@ -88,7 +88,7 @@ pub fn some_case(edit rng: Rng) -> Case {
     case.repayment_claims.push(some_repayment_claim(edit rng, cents))
   }
 
-  for _ in 0..rng.below(3) {
+  for _ in 0..rng.below(4) {
     case.fee_claims.push(some_fee_claim(edit rng, case.settlement))
   }
 
@@ -443,7 +443,20 @@ fn model_shares(case: Case) -> (List<Int>, Int) {
     share_out(gross - costs - fee, claim_asks, gross, is_open)
   }
 
-  fee_shares = share_out(fee, fee_asks, hundred_percent, is_open)
+  // Another lawyer gets the lesser of what it would with no waiver, and without the firm's claims.
+  var fee_shares = share_out(fee, fee_asks, hundred_percent, is_open)
+  unwaived = share_out(fee_before_waiver(costs, case), fee_asks, hundred_percent, is_open)
+  others_asks = fee_asks.map(ask => if ask.party == case.firm {
+    Ask { ..ask, undisputed: 0, full: 0 }
+  } else {
+    ask
+  })
+
+  unlisted = share_out(fee, others_asks, hundred_percent, is_open)
+  for at, ask in fee_asks {
+    if ask.party != case.firm { fee_shares[at] = min(unwaived[at], unlisted[at]) }
+  }
+
   (shares + fee_shares, fee - fee_shares.sum())
 }
 

@@ -173,6 +173,22 @@ pub proof fn the_firm_bears_the_waiver(case: Case) {
   }
 }
 
+// A waiver takes nothing from another lawyer while the firm has any of the fee left, whether or not
+// the firm is listed. Each has the share that it would with no waiver, and all the rest that they
+// ask for is held.
+pub proof fn no_lawyer_pays_for_the_firms_waiver(case: Case) {
+  claim if redivide(case) returns now and redivide(Case { ..case, fee_waived: 0 }) returns plain {
+    claims = now.division.fee_claims
+    firms = now.division.firm_share.units + claims.cents_for(case.firm)
+    asked = terms.asked_by_others(terms.lawyer_asks(case, now.rate), case.firm)
+    firms == 0
+      or (claims.shared_cents() - claims.cents_for(case.firm) + claims.held.units >= asked
+        and every at, line in claims.lines {
+          line.party == case.firm or line.share == plain.division.fee_claims.lines[at].share
+        })
+  }
+}
+
 // A claimant bears no legal costs on fee that was waived: its terms are applied to just the costs
 // and the fee charged. So a waiver never makes it bear more.
 pub proof fn waived_fee_is_no_legal_cost(case: Case) {

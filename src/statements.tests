@@ -574,6 +574,20 @@ test "a waiver moves money from the fee to the net recovery, and from the firm f
   }
 }
 
+test "while the firm has any of the fee, a waiver costs other lawyers nothing" (seed: u64) {
+  var rng = random.new(seed)
+  for _ in 0..cases_per_seed {
+    case = some_case(edit rng)
+    after = redivide(case).division
+    if after.firm_share == 0 and after.fee_claims.total_for(case.firm) == 0 { continue }
+
+    before = redivide(Case { ..case, fee_waived: 0 }).division
+    for at, line in after.fee_claims.lines {
+      if line.party != case.firm { expect line == before.fee_claims.lines[at] }
+    }
+  }
+}
+
 test "if only lawyers have had too much, their claims make nobody else wait" (seed: u64) {
   var rng = random.new(seed)
   for _ in 0..cases_per_seed {
