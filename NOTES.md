@@ -24,7 +24,7 @@ Say that 18,000 of a fee of 20,000 is waived, so the client pays 2,000, and then
 14. With ranks, nothing is held for repayment claims unless one of them or a cost is disputed.
 15. The fee charged and the amount waived add up to the fee that the case would have with no waiver.
 16. A claimant bears no legal costs on fee that was waived.
-17. A waiver never touches costs, and takes nothing from another lawyer while the firm has any of the fee left.
+17. A waiver never touches costs, and takes nothing from another lawyer while the firm has any of the fee left, whether or not the firm is listed among the claims on the fee.
 
 ## Other rules
 - Costs come first, then the fee, repayment claims and the client. No state's cap on fees or liens is applied, and the client has no minimum, unless the case gives a `claim_limit`.
@@ -38,7 +38,7 @@ Say that 18,000 of a fee of 20,000 is waived, so the client pays 2,000, and then
 - The fee is cut to what the costs leave of the settlement. A waiver is taken off after that.
 - A claimant whose legal costs are a percentage of its claim bears the same with a waiver, even of the whole fee, since they aren't worked out from the fee.
 - A waiver can lower a ranked claimant's share, since pro rata claims then ask for more and take more of a cap.
-- If the firm is itself listed among the claims on the fee, a waiver treats that claim like another lawyer's.
+- A waiver comes off the firm's unlisted part of the fee first, and then off its listed claims. If one of those is disputed, only what the waiver leaves of it is held.
 - If there isn't enough for all of one party's costs or claims, its share goes to their undisputed parts in the order listed.
 - A pro rata claim above the settlement bears all the legal costs, and no more. Each is worked out by itself, so claims that together exceed the settlement bear more than all the legal costs: two of 80,000 on a settlement of 100,000 each bear 36,000 of 45,000.
 - Disputed money that has already been paid out shows as to be recovered, even if the dispute may later end in that party's favor.

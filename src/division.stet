@@ -7,7 +7,7 @@ import ./cases {
 }
 import ./fees
 import ./funds
-import ./funds { Demand, Fund, Portion, Split }
+import ./funds { Demand, Fund, Portion, Split, Waiver, no_waiver }
 import ./money { Money, Rate, parts_per_whole }
 import ./rank_terms
 import ./rank_terms { Ranking }
@@ -28,7 +28,8 @@ pub data Line {
   share: Money = 0,
 }
 
-// `is_short` says that the lines ask for more than there is to meet them.
+// `is_short` says that the lines ask for more than there is to meet them. A waiver that cuts only
+// the firm's own lines doesn't make the fee short.
 pub data Section { lines: List<Line>, held: Money, is_short: Bool }
 
 pub data Division {
@@ -147,8 +148,9 @@ pub fn divide(case: Case, rate: Rate) -> Division {
 
   may_grow = case.costs.any(cost => cost.disputed > 0)
   fee_fund = Fund { amount: agreed_fee, whole: parts_per_whole, may_grow }
-  prove fee_fund == fee_fund_of(case, rate) and agreed_fee - fee == waived_in(case, rate)
-  fee_claims = fee_fund.split(case.fee_claims.map(fee_demand), waived: agreed_fee - fee)
+  waiver = Waiver { party: case.firm, amount: agreed_fee - fee }
+  prove fee_fund == fee_fund_of(case, rate) and waiver == waiver_in(case, rate)
+  fee_claims = fee_fund.split(case.fee_claims.map(fee_demand), waiver)
   net_fund = Fund { amount: net_recovery, whole: case.settlement.units, may_grow }
   demands = case.repayment_claims.map(asked => repayment_demand(asked, case.settlement))
   repayments = if case.has_ranks() {
@@ -161,7 +163,7 @@ pub fn divide(case: Case, rate: Rate) -> Division {
     net_fund.split(demands)
   }
 
-  Division {
+  divided = Division {
     costs: section(costs, at => cost_line(case.costs[at])),
     fee,
     fee_claims: section(fee_claims, at => fee_line(case.fee_claims[at], agreed_fee)),
@@ -172,6 +174,22 @@ pub fn divide(case: Case, rate: Rate) -> Division {
     }),
     client_share: repayments.rest,
   }
+
+  prove divided.costs.is_split_of(
+    Fund { amount: case.settlement },
+    cost_demands(case),
+    no_waiver,
+    costs.rest.units,
+  )
+  prove divided.fee_claims.is_split_of(fee_fund, fee_demands(case), waiver, fee_claims.rest.units)
+  prove net_fund == divided.net_fund(case) and demands == repayment_demands(case)
+  prove divided.repayment_claims.holds_the_rest(net_fund, demands, no_waiver, repayments.rest.units)
+  prove divided.repayment_claims.shares() == repayments.shares
+  prove case.has_ranks() == rank_terms.has_ranks(case)
+  prove case.has_ranks()
+    or divided.repayment_claims.is_split_of(net_fund, demands, no_waiver, repayments.rest.units)
+  prove not case.has_ranks() or divided.is_split_by_rank(case, rate)
+  divided
 }
 
 // Returns what was really waived, which is less than the case says if that's more than the fee.

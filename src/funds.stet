@@ -18,11 +18,16 @@ pub data Demand { party: Text, undisputed: Portion, full: Portion, rank: Int = 0
 // A fund has `whole` parts. It may grow if a disputed cost has been taken out of it.
 pub data Fund { amount: Money, whole: Whole = 1, may_grow: Bool = false }
 
+// What a party gives up of a fund. That party's demands and the rest are both its own part.
+pub data Waiver { party: Text, amount: Money }
+
+pub const no_waiver = Waiver { party: "", amount: 0 }
+
 pub data Split {
   shares: List<Money>,  // one for each demand
   rest: Money,          // what nobody has asked for
   held: Money,
-  is_short: Bool,  // whether the demands come to more than the fund, less what's waived
+  is_short: Bool,  // whether the demands exceed the fund, or the others' exceed what isn't waived
 }
 
 pub fn Portion.covers(self, other: Portion) -> Bool {
@@ -53,17 +58,44 @@ pub spec fn Fund.reserved(self, demands: [Demand]) -> Int {
 pub spec fn Fund.left(self, reserved: Int) -> Int { max(@exact_amount() - reserved, 0) / @whole }
 
 // What's left once all the demands have been met in full.
-pub spec fn Fund.rest(self, demands: [Demand], waived: Money) -> Int {
-  max(@left(@reserved(demands)) - waived.units, 0)
+pub spec fn Fund.rest(self, demands: [Demand], waiver: Waiver) -> Int {
+  max(@left(@reserved(demands)) - waiver.amount.units, 0)
 }
 
 pub spec fn Fund.reserved_for_others(self, demands: [Demand], party: Str) -> Int {
   demands.sum(demand => if demand.party == party { 0 } else { @reserve(demand) })
 }
 
-// What's left for a party once all the other parties have been met in full.
-pub spec fn Fund.left_for(self, demands: [Demand], party: Str, waived: Money) -> Int {
-  max(@left(@reserved_for_others(demands, party)) - waived.units, 0)
+pub spec fn Fund.reserved_for_neither(self, demands: [Demand], party: Str, other: Str) -> Int {
+  demands.sum(demand => if demand.party == party or demand.party == other {
+    0
+  } else {
+    @reserve(demand)
+  })
+}
+
+// What's left for a party once all the other parties have been met in full. That's the lesser of
+// what would be left with no waiver, and without the demands of the party that waives.
+pub spec fn Fund.left_for(self, demands: [Demand], party: Str, waiver: Waiver) -> Int {
+  opaque
+  min(
+    @left(@reserved_for_others(demands, party)),
+    max(@left(@reserved_for_neither(demands, party, waiver.party)) - waiver.amount.units, 0),
+  )
+}
+
+pub spec fn Fund.is_short(self, demands: [Demand], waiver: Waiver) -> Bool {
+  opaque
+
+  claim waiver.amount > 0
+    or result == (demands.sum(demand => @rounded_down(demand.full)) > @amount.units)
+
+  demands.sum(demand => @rounded_down(demand.full)) > @amount.units
+    or demands.sum(demand => if demand.party == waiver.party {
+      0
+    } else {
+      @rounded_down(demand.full)
+    }) > @amount.units - waiver.amount.units
 }
 
 pub spec fn Fund.undisputed_for(self, demands: [Demand], party: Str) -> Int {
@@ -76,8 +108,8 @@ pub spec fn Fund.share_of(self, demands: [Demand], at: Int, cents: Int) -> Int {
   min(@rounded_down(demands[at].undisputed), unspent)
 }
 
-pub spec fn Fund.certain_share(self, demands: [Demand], at: Int, waived: Money) -> Int {
-  @share_of(demands, at, @left_for(demands, demands[at].party, waived))
+pub spec fn Fund.certain_share(self, demands: [Demand], at: Int, waiver: Waiver) -> Int {
+  @share_of(demands, at, @left_for(demands, demands[at].party, waiver))
 }
 
 pub spec fn cents_of(money: Map<Text, Money>, party: Str) -> Int {
@@ -136,36 +168,35 @@ pub fn Fund.total_reserve(self, demands: [Demand]) -> Reserve {
 }
 
 // Gives each party what it would get even if its own disputes failed, all the other parties
-// succeeded and it came last. What's `waived` comes out first, so it lowers the rest before any
-// share, but a demand for parts is still for parts of the whole fund.
-pub fn Fund.split(self, demands: [Demand], waived: Money = 0) -> Split {
-  spec available = @amount.units - waived.units
+// succeeded and it came last. A waiver lowers the rest first, then the shares of the party that
+// waives, and only then the others'. A demand for parts is still for parts of the whole fund.
+pub fn Fund.split(self, demands: [Demand], waiver: Waiver = no_waiver) -> Split {
   require every demand in demands { demand.full.parts <= @whole }
-  require waived <= @amount
+  require waiver.amount <= @amount
   claim never panics
   claim result.shares.size == demands.size
-  claim result.shares.sum() + result.rest + result.held == @amount - waived
-  claim result.rest.units == @rest(demands, waived)
-  claim every at, share in result.shares { share.units == @certain_share(demands, at, waived) }
-  claim result.is_short == (demands.sum(demand => @rounded_down(demand.full)) > available)
+  claim result.shares.sum() + result.rest + result.held == @amount - waiver.amount
+  claim result.rest.units == @rest(demands, waiver)
+  claim every at, share in result.shares { share.units == @certain_share(demands, at, waiver) }
+  claim result.is_short == @is_short(demands, waiver)
 
-  // Each gets its undisputed part if there's enough.
-  claim if not @may_grow and not result.is_short {
+  // Each gets its undisputed part if there's enough for them all after the waiver.
+  spec is_enough = not @may_grow
+    and demands.sum(demand => @rounded_down(demand.full)) <= @amount.units - waiver.amount.units
+  claim if is_enough {
     every at, share in result.shares { share.units == @rounded_down(demands[at].undisputed) }
   }
 
   // Nothing is held without a reason.
-  claim if not @may_grow
-      and not result.is_short
-      and demands.all(demand => demand.undisputed == demand.full) {
+  claim if is_enough and demands.all(demand => demand.undisputed == demand.full) {
     result.held == 0
   }
 
-  shares = @share_out(demands, @left_by_party(demands, waived))
-  rest = max(@left_after(@total_reserve(demands)) - waived, 0)
-  proof shares_fit(self, demands, waived, shares)
-  proof whole_cents_are_reserved(self, demands, waived)
-  @split_into(demands, shares, rest, waived)
+  shares = @share_out(demands, @left_by_party(demands, waiver))
+  rest = max(@left_after(@total_reserve(demands)) - waiver.amount, 0)
+  proof shares_fit(self, demands, waiver, shares)
+  proof whole_cents_are_reserved(self, demands, waiver)
+  @split_into(demands, shares, rest, waiver)
 }
 
 // Holds whatever is in neither the shares nor the rest.
@@ -174,18 +205,21 @@ pub fn Fund.split_into(
   demands: [Demand],
   take shares: List<Money>,
   rest: Money,
-  waived: Money = 0,
+  waiver: Waiver = no_waiver,
 ) -> Split {
   proved require every demand in demands { demand.full.parts <= @whole }
-  proved require shares.sum(share => share.units) + rest.units <= @amount.units - waived.units
+  proved require shares.sum(share => share.units) + rest.units
+    <= @amount.units - waiver.amount.units
   claim never panics
   claim result.shares == old shares and result.rest == rest
-  claim result.shares.sum() + result.rest + result.held == @amount - waived
-  claim result.is_short
-    == (demands.sum(demand => @rounded_down(demand.full)) > @amount.units - waived.units)
+  claim result.shares.sum() + result.rest + result.held == @amount - waiver.amount
+  claim result.is_short == @is_short(demands, waiver)
 
-  available = @amount - waived
-  is_short = demands.sum(demand => @cents_in(demand.full)) > available.units
+  available = @amount - waiver.amount
+  asked = demands.sum(demand => @cents_in(demand.full))
+  asked_by_others =
+    demands.sum(demand => if demand.party == waiver.party { 0 } else { @cents_in(demand.full) })
+  is_short = asked > @amount.units or asked_by_others > available.units
   Split { shares, rest, held: available - rest - shares.sum(), is_short }
 }
 
@@ -226,19 +260,28 @@ pub fn Fund.share_out(self, demands: [Demand], money: Map<Text, Money>) -> List<
   shares
 }
 
-fn Fund.left_by_party(self, demands: [Demand], waived: Money) -> Map<Text, Money> {
+fn Fund.left_by_party(self, demands: [Demand], waiver: Waiver) -> Map<Text, Money> {
   require every demand in demands { demand.full.parts <= @whole }
   claim every demand in demands { result.has(demand.party) }
-  claim every party, left in result { left.units == @left_for(demands, party, waived) }
+  claim every party, left in result { left.units == @left_for(demands, party, waiver) }
 
   all = @total_reserve(demands)
+  waiving_demands = demands.filter(demand => demand.party == waiver.party)
+  waiving = @total_reserve(waiving_demands)
   var left = Map<Text, Money>()
   for party, own_demands in demands.group_by(demand => demand.party) {
-    own = @total_reserve(own_demands)
     proof others_have_the_rest(self, demands, party, own_demands)
-    others = Reserve { cents: all.cents - own.cents, parts: all.parts - own.parts }
-    left[party] = max(@left_after(others) - waived, 0)
+    proof third_parties_have_the_rest(
+      self, demands, party, own_demands, waiver.party, waiving_demands,
+    )
+    others = all.less(@total_reserve(own_demands))
+    neither = if party == waiver.party { others } else { others.less(waiving) }
+    left[party] = min(@left_after(others), max(@left_after(neither) - waiver.amount, 0))
   }
 
   left
+}
+
+fn Reserve.less(self, some_of_it: Reserve) -> Reserve {
+  Reserve { cents: @cents - some_of_it.cents, parts: @parts - some_of_it.parts }
 }

@@ -6,6 +6,8 @@ fn thirds(party: Str, parts: Parts) -> Demand {
   Demand { party, undisputed: Portion { parts }, full: Portion { parts } }
 }
 
+fn waived_by_firm(amount: Money) -> Waiver { Waiver { party: "Firm", amount } }
+
 const hundred = Fund { amount: 100, whole: 3 }
 
 test "demands that fit are met, and the rest is left" {
@@ -40,18 +42,26 @@ test "what the others leave for a party goes to its demands in order" {
 
 test "what's waived comes out of the rest, and parts are still of the whole fund" {
   demands = [fixed("A", 20, disputed: 5), thirds("B", 1)]
-  expect hundred.split(demands, waived: 10)
+  expect hundred.split(demands, waived_by_firm(10))
     == Split { shares: [15, 33.33], rest: 36.67, held: 5, is_short: false }
-  expect hundred.split(demands, waived: 46.67)
+  expect hundred.split(demands, waived_by_firm(46.67))
     == Split { shares: [15, 33.33], rest: 0, held: 5, is_short: false }
 }
 
 test "if more than the rest is waived, the demands compete for what remains" {
   demands = [fixed("A", 20), thirds("B", 1)]
-  expect hundred.split(demands, waived: 46.68)
+  expect hundred.split(demands, waived_by_firm(46.68))
     == Split { shares: [19.99, 33.32], rest: 0, held: 0.01, is_short: true }
-  expect hundred.split(demands, waived: 100)
+  expect hundred.split(demands, waived_by_firm(100))
     == Split { shares: [0, 0], rest: 0, held: 0, is_short: true }
+}
+
+test "the demands of the party that waives give way before the others'" {
+  demands = [fixed("Firm", 30), fixed("A", 20), fixed("Firm", 40)]
+  expect hundred.split(demands, waived_by_firm(60))
+    == Split { shares: [20, 20, 0], rest: 0, held: 0, is_short: false }
+  expect hundred.split(demands, waived_by_firm(80.01))
+    == Split { shares: [0, 19.99, 0], rest: 0, held: 0, is_short: true }
 }
 
 fn rest_after_two_thirds(amount: Money, may_grow: Bool) -> Money {
@@ -78,6 +88,7 @@ test "any demands, however large, divide the whole fund" (
   expect split.shares.sum() + split.rest + split.held == fund.amount
 
   waived = min(waiver, fund.amount)
-  smaller = fund.split(demands, waived)
+  party = each("Firm", demands.first()?.party else "")
+  smaller = fund.split(demands, Waiver { party, amount: waived })
   expect smaller.shares.sum() + smaller.rest + smaller.held == fund.amount - waived
 }

@@ -187,6 +187,12 @@ pub proof fn no_lawyer_pays_for_the_firms_waiver(case: Case) {
           line.party == case.firm or line.share == plain.division.fee_claims.lines[at].share
         })
   }
+
+  if redivide(case) returns now and redivide(Case { ..case, fee_waived: 0 }) returns plain {
+    if now.division.firm_share.units + now.division.fee_claims.cents_for(case.firm) > 0 {
+      division.firms_part_bears_the_waiver(case, now.rate, now.division, plain.division)
+    }
+  }
 }
 
 // A claimant bears no legal costs on fee that was waived: its terms are applied to just the costs
@@ -345,7 +351,6 @@ pub proof fn nothing_is_held_without_a_reason(case: Case) {
 
   if redivide(case) returns statement {
     spec divided = statement.division
-    spec fee = divided.fee.units
     spec net = divided.net_recovery.units
     no_dispute_holds_nothing(
       terms.cost_asks(case),
@@ -353,12 +358,7 @@ pub proof fn nothing_is_held_without_a_reason(case: Case) {
       divided.costs,
       terms.after_costs(case),
     )
-    no_dispute_holds_nothing(
-      terms.lawyer_asks(case, statement.rate),
-      fee,
-      divided.fee_claims,
-      divided.firm_share.units,
-    )
+    no_dispute_holds_no_fee(case, statement.rate, divided)
     if rank_terms.has_ranks(case) {
       ranks_hold_nothing_without_a_dispute(case)
     } else {
@@ -537,7 +537,7 @@ spec fn all_are_met_if_enough(asks: [Ask], available: Int, section: Section) -> 
 }
 
 proof fn enough_meets_all(asks: [Ask], available: Int, section: Section, rest: Int) {
-  require terms.are_at_least_met(asks, available, section, rest)
+  require terms.are_covered(asks, available, section, rest)
   require every ask in asks { ask.undisputed <= ask.full and ask.margin >= 0 }
   claim all_are_met_if_enough(asks, available, section)
 }
@@ -546,6 +546,50 @@ proof fn no_dispute_holds_nothing(asks: [Ask], available: Int, section: Section,
   require terms.are_at_least_met(asks, available, section, rest)
   require every ask in asks { ask.undisputed == ask.full and ask.margin == 0 }
   claim section.is_short or section.held == 0
+}
+
+proof fn no_dispute_holds_no_fee(case: Case, rate: Rate, divided: Division) {
+  spec asks = terms.lawyer_asks(case, rate)
+  spec claims = divided.fee_claims
+
+  require terms.is_fee_divided(case, rate, divided)
+  require every at, ask in asks {
+    ask.undisputed == ask.full and ask.margin == 0 and claims.lines[at].party == ask.party
+  }
+
+  claim claims.is_short or claims.held == 0
+
+  if not claims.is_short {
+    // The other lawyers are met in full, and the firm has all that they leave.
+    prove every at, ask in asks {
+      if ask.party != case.firm { claims.lines[at].share.units == ask.full }
+    } by {
+      spec own = terms.undisputed_for(asks, ask.party)
+      prove own + terms.asked_by_others(asks, ask.party) == asks.sum(each_ask => each_ask.full)
+      prove own + terms.asked_by_neither(asks, ask.party, case.firm)
+        == terms.asked_by_others(asks, case.firm)
+      prove terms.margin_of_others(asks, ask.party) == 0
+      met_party_has_every_line(asks, claims, at)
+    }
+
+    prove claims.shared_cents()
+      == claims.cents_for(case.firm) + terms.asked_by_others(asks, case.firm)
+    prove terms.undisputed_for(asks, case.firm) + terms.asked_by_others(asks, case.firm)
+      == asks.sum(ask => ask.full)
+    prove terms.asked_by_neither(asks, case.firm, case.firm)
+      == terms.asked_by_others(asks, case.firm)
+    prove terms.margin_of_others(asks, case.firm) == 0
+  }
+}
+
+proof fn met_party_has_every_line(asks: [Ask], section: Section, at: Int) {
+  require section.lines.size == asks.size, 0 <= at < asks.size
+  require every other, line in section.lines {
+    line.party == asks[other].party and line.share.units <= asks[other].undisputed
+  }
+
+  require section.cents_for(asks[at].party) >= terms.undisputed_for(asks, asks[at].party)
+  claim section.lines[at].share.units == asks[at].undisputed
 }
 
 proof fn less_claimed_leaves_less(case: Case, asked: RepaymentClaim, net_recovery: Int) {

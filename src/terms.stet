@@ -115,6 +115,10 @@ pub spec fn asked_by_others(asks: [Ask], party: Str) -> Int {
   asks.sum(ask => if ask.party == party { 0 } else { ask.full })
 }
 
+pub spec fn asked_by_neither(asks: [Ask], party: Str, other: Str) -> Int {
+  asks.sum(ask => if ask.party == party or ask.party == other { 0 } else { ask.full })
+}
+
 pub spec fn margin_of_others(asks: [Ask], party: Str) -> Int {
   asks.sum(ask => if ask.party == party { 0 } else { ask.margin })
 }
@@ -130,11 +134,10 @@ pub spec fn is_enough_for(party: Str, asks: [Ask], available: Int, share: Int) -
 // Says that each party has enough of what's available, that `rest` is what nobody asks for, and
 // that all else is held. A line has at least what the other lines leave, and nothing that's
 // disputed.
-pub spec fn are_at_least_met(asks: [Ask], available: Int, section: Section, rest: Int) -> Bool {
+pub spec fn are_covered(asks: [Ask], available: Int, section: Section, rest: Int) -> Bool {
   spare = available - asks.sum(ask => ask.full)
   margin = asks.sum(ask => ask.margin)
-  section.is_short == (spare < 0)
-    and max(spare - margin, 0) <= rest <= max(spare, 0)
+  max(spare - margin, 0) <= rest <= max(spare, 0)
     and section.held.units == available - rest - section.lines.sum(line => line.share.units)
     and (every party: Text {
       is_enough_for(party, asks, available, section.cents_for(party))
@@ -147,11 +150,35 @@ pub spec fn are_at_least_met(asks: [Ask], available: Int, section: Section, rest
     }
 }
 
+pub spec fn are_at_least_met(asks: [Ask], available: Int, section: Section, rest: Int) -> Bool {
+  are_covered(asks, available, section, rest)
+    and section.is_short == (asks.sum(ask => ask.full) > available)
+}
+
 // Without ranks, no party has more than the others leave, either.
 pub spec fn are_met(asks: [Ask], available: Int, section: Section, rest: Int) -> Bool {
   are_at_least_met(asks, available, section, rest) and every party: Text {
     section.cents_for(party) <= max(available - asked_by_others(asks, party), 0)
   }
+}
+
+// The firm's listed claims are part of its own share. So a lawyer has the lesser of what the others
+// leave it with no waiver, and what they leave it with the firm's claims left out.
+pub spec fn is_fee_divided(case: Case, rate: Rate, divided: Division) -> Bool {
+  asks = lawyer_asks(case, rate)
+  agreed = agreed_fee(case, rate)
+  fee = divided.fee.units
+  claims = divided.fee_claims
+  are_covered(asks, fee, claims, divided.firm_share.units)
+    and claims.is_short
+      == (asks.sum(ask => ask.full) > agreed or asked_by_others(asks, case.firm) > fee)
+    and every party: Text {
+      left =
+        min(agreed - asked_by_others(asks, party), fee - asked_by_neither(asks, party, case.firm))
+      min(undisputed_for(asks, party), max(left - margin_of_others(asks, party), 0))
+        <= claims.cents_for(party)
+        <= max(left, 0)
+    }
 }
 
 pub spec fn are_kept(case: Case, rate: Rate, divided: Division) -> Bool {
@@ -162,7 +189,7 @@ pub spec fn are_kept(case: Case, rate: Rate, divided: Division) -> Bool {
   fee == fee_from(case, rate, after_costs(case))
     and net_recovery == after_costs(case) - fee
     and are_met(cost_asks(case), case.settlement.units, divided.costs, after_costs(case))
-    and are_met(lawyer_asks(case, rate), fee, divided.fee_claims, divided.firm_share.units)
+    and is_fee_divided(case, rate, divided)
     and if rank_terms.has_ranks(case) {
       rank_terms.are_kept(case, rate, divided)
         and (case.claim_limit is not none

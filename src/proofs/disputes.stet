@@ -73,13 +73,13 @@ pub spec fn Division.is_no_better_than(self, later: Division) -> Bool {
 // so it's only a step in other proofs. What a party is due is in terms.stet.
 pub spec fn Division.follows_from(self, case: Case, rate: Rate) -> Bool {
   after_costs = terms.after_costs(case)
-  @costs.is_split_of(Fund { amount: case.settlement }, cost_demands(case), 0, after_costs)
+  @costs.is_split_of(Fund { amount: case.settlement }, cost_demands(case), no_waiver, after_costs)
     and @fee.units + @net_recovery.units == after_costs
     and @fee.units == terms.fee_from(case, rate, after_costs)
     and @fee_claims.is_split_of(
       fee_fund_of(case, rate),
       fee_demands(case),
-      waived_in(case, rate),
+      waiver_in(case, rate),
       @firm_share.units,
     )
     and if rank_terms.has_ranks(case) {
@@ -88,7 +88,7 @@ pub spec fn Division.follows_from(self, case: Case, rate: Rate) -> Bool {
       @repayment_claims.is_split_of(
         @net_fund(case),
         repayment_demands(case),
-        0,
+        no_waiver,
         @client_share.units,
       )
     }
@@ -111,7 +111,7 @@ spec fn Division.is_split_by_rank(self, case: Case, rate: Rate) -> Bool {
       shares,
       @client_share.units,
     )
-    and @repayment_claims.holds_the_rest(fund, demands, 0, @client_share.units)
+    and @repayment_claims.holds_the_rest(fund, demands, no_waiver, @client_share.units)
     and ranks.split(fund, most, limit_in(case), demands, is_disputed) returns _
     and shares == ranks.split(fund, most, limit_in(case), demands, is_disputed).shares
 }
@@ -121,8 +121,8 @@ spec fn fee_fund_of(case: Case, rate: Rate) -> Fund {
   Fund { amount, whole: parts_per_whole, may_grow: has_disputed_cost(case) }
 }
 
-spec fn waived_in(case: Case, rate: Rate) -> Money {
-  min(case.fee_waived, fee_fund_of(case, rate).amount)
+spec fn waiver_in(case: Case, rate: Rate) -> Waiver {
+  Waiver { party: case.firm, amount: min(case.fee_waived, fee_fund_of(case, rate).amount) }
 }
 
 spec fn Division.net_fund(self, case: Case) -> Fund {
@@ -133,36 +133,42 @@ spec fn Section.holds_the_rest(
   self,
   fund: Fund,
   demands: [Demand],
-  waived: Money,
+  waiver: Waiver,
   rest: Int,
 ) -> Bool {
-  available = fund.amount.units - waived.units
+  available = fund.amount.units - waiver.amount.units
   @held.units == available - rest - @shared_cents()
-    and @is_short == (demands.sum(demand => fund.rounded_down(demand.full)) > available)
+    and @is_short == fund.is_short(demands, waiver)
     and @lines.size == demands.size
     and every at, line in @lines { line.party == demands[at].party }
 }
 
-spec fn Section.is_split_of(self, fund: Fund, demands: [Demand], waived: Money, rest: Int) -> Bool {
-  rest == fund.rest(demands, waived)
-    and @holds_the_rest(fund, demands, waived, rest)
-    and every at, line in @lines { line.share.units == fund.certain_share(demands, at, waived) }
+spec fn Section.is_split_of(
+  self,
+  fund: Fund,
+  demands: [Demand],
+  waiver: Waiver,
+  rest: Int,
+) -> Bool {
+  rest == fund.rest(demands, waiver)
+    and @holds_the_rest(fund, demands, waiver, rest)
+    and every at, line in @lines { line.share.units == fund.certain_share(demands, at, waiver) }
 }
 
 proof fn totals_are_certain(
   section: Section,
   fund: Fund,
   demands: [Demand],
-  waived: Money,
+  waiver: Waiver,
   rest: Int,
 ) {
-  require section.is_split_of(fund, demands, waived, rest)
+  require section.is_split_of(fund, demands, waiver, rest)
 
-  about section.is_split_of(fund, demands, waived, rest)
+  about section.is_split_of(fund, demands, waiver, rest)
   claim every party: Text {
-    section.cents_for(party) == fund.certain_total(demands, party, waived)
+    section.cents_for(party) == fund.certain_total(demands, party, waiver)
   } by {
-    first_lines_add_up(section.lines, fund, demands, waived, party, demands.size)
+    first_lines_add_up(section.lines, fund, demands, waiver, party, demands.size)
   }
 }
 
@@ -170,20 +176,20 @@ proof fn first_lines_add_up(
   lines: [Line],
   fund: Fund,
   demands: [Demand],
-  waived: Money,
+  waiver: Waiver,
   party: Str,
   count: Int,
 ) {
   require lines.size == demands.size, 0 <= count <= lines.size
   require every at, line in lines {
-    line.party == demands[at].party and line.share.units == fund.certain_share(demands, at, waived)
+    line.party == demands[at].party and line.share.units == fund.certain_share(demands, at, waiver)
   }
 
   claim lines[..count].sum(line => if line.party == party { line.share.units } else { 0 })
-    == min(fund.undisputed_for(demands[..count], party), fund.left_for(demands, party, waived))
+    == min(fund.undisputed_for(demands[..count], party), fund.left_for(demands, party, waiver))
 
   if count > 0 {
-    first_lines_add_up(lines, fund, demands, waived, party, count - 1)
+    first_lines_add_up(lines, fund, demands, waiver, party, count - 1)
   }
 }
 
@@ -203,7 +209,14 @@ pub proof fn no_share_falls(case: Case, ended: Case, rate: Rate, now: Division, 
 
   spec whole = Fund { amount: case.settlement }
   spec may_grow = has_disputed_cost(case)
-  funds.shares_never_fall(whole, cost_demands(case), 0, whole, cost_demands(ended), 0)
+  funds.shares_never_fall(
+    whole,
+    cost_demands(case),
+    no_waiver,
+    whole,
+    cost_demands(ended),
+    no_waiver,
+  )
   prove may_grow or cost_demands(case) == cost_demands(ended)
   fee_and_rest_never_fall(
     case,
@@ -214,10 +227,10 @@ pub proof fn no_share_falls(case: Case, ended: Case, rate: Rate, now: Division, 
   funds.shares_never_fall(
     fee_fund_of(case, rate),
     fee_demands(case),
-    waived_in(case, rate),
+    waiver_in(case, rate),
     fee_fund_of(ended, rate),
     fee_demands(ended),
-    waived_in(ended, rate),
+    waiver_in(ended, rate),
   )
 
   prove rank_terms.has_ranks(ended) == rank_terms.has_ranks(case)
@@ -240,10 +253,10 @@ pub proof fn no_share_falls(case: Case, ended: Case, rate: Rate, now: Division, 
   funds.shares_never_fall(
     now.net_fund(case),
     repayment_demands(case),
-    0,
+    no_waiver,
     later.net_fund(ended),
     repayment_demands(ended),
-    0,
+    no_waiver,
   )
 }
 

@@ -2,8 +2,8 @@
 part of funds
 
 // A party's shares come to this.
-pub spec fn Fund.certain_total(self, demands: [Demand], party: Str, waived: Money) -> Int {
-  min(@undisputed_for(demands, party), @left_for(demands, party, waived))
+pub spec fn Fund.certain_total(self, demands: [Demand], party: Str, waiver: Waiver) -> Int {
+  min(@undisputed_for(demands, party), @left_for(demands, party, waiver))
 }
 
 pub spec fn Fund.can_become(self, later: Fund) -> Bool {
@@ -23,17 +23,17 @@ pub spec fn Fund.is_narrowed(self, demand: Demand, later: Demand) -> Bool {
 pub proof fn shares_never_fall(
   fund: Fund,
   demands: [Demand],
-  waived: Money,
+  waiver: Waiver,
   later: Fund,
   ended: [Demand],
-  later_waived: Money,
+  later_waiver: Waiver,
 ) {
   require fund.can_become(later), ended.size == demands.size
-  require later_waived == waived or waived == fund.amount
+  require later_waiver == waiver or waiver.amount == fund.amount
   require every at, demand in demands { later.is_narrowed(demand, ended[at]) }
-  claim later.rest(ended, later_waived) >= fund.rest(demands, waived)
+  claim later.rest(ended, later_waiver) >= fund.rest(demands, waiver)
   claim every party: Text {
-    later.certain_total(ended, party, later_waived) >= fund.certain_total(demands, party, waived)
+    later.certain_total(ended, party, later_waiver) >= fund.certain_total(demands, party, waiver)
   }
 
   prove every at, demand in demands { slack(fund, demand, later, ended[at]) >= 0 } by {
@@ -49,14 +49,20 @@ pub proof fn shares_never_fall(
   }
 
   prove every party: Text {
-    later.certain_total(ended, party, later_waived) >= fund.certain_total(demands, party, waived)
+    later.certain_total(ended, party, later_waiver) >= fund.certain_total(demands, party, waiver)
   } by {
-    slack_of_others_adds_up(fund, demands, later, ended, party)
+    slack_of_others_adds_up(fund, demands, later, ended, party, waiver.party)
     remainder_never_falls(
       fund,
       fund.reserved_for_others(demands, party),
       later,
       later.reserved_for_others(ended, party),
+    )
+    remainder_never_falls(
+      fund,
+      fund.reserved_for_neither(demands, party, waiver.party),
+      later,
+      later.reserved_for_neither(ended, party, waiver.party),
     )
   }
 }
@@ -98,6 +104,7 @@ proof fn slack_of_others_adds_up(
   later: Fund,
   ended: [Demand],
   party: Str,
+  other: Str,
 ) {
   require ended.size == demands.size
   require every at, demand in demands {
@@ -106,6 +113,8 @@ proof fn slack_of_others_adds_up(
 
   claim fund.amount.units * later.reserved_for_others(ended, party)
     <= later.amount.units * fund.reserved_for_others(demands, party)
+  claim fund.amount.units * later.reserved_for_neither(ended, party, other)
+    <= later.amount.units * fund.reserved_for_neither(demands, party, other)
 
   if demands.size > 0 {
     slack_of_others_adds_up(
@@ -114,6 +123,7 @@ proof fn slack_of_others_adds_up(
       later,
       ended[..ended.size - 1],
       party,
+      other,
     )
   }
 }
@@ -168,21 +178,65 @@ proof fn others_have_the_rest(fund: Fund, demands: [Demand], party: Str, own: [D
     <= demands.sum(demand => fund.reserved_parts(demand))
 }
 
+proof fn third_parties_have_the_rest(
+  fund: Fund,
+  demands: [Demand],
+  party: Str,
+  own: [Demand],
+  other: Str,
+  others: [Demand],
+) {
+  require identical(own, demands.filter(demand => demand.party == party))
+  require identical(others, demands.filter(demand => demand.party == other))
+  claim fund.reserved_for_neither(demands, party, other)
+    == fund.reserved_for_others(demands, party)
+      - if party == other { 0 } else { fund.reserved(others) }
+  claim party == other
+    or own.sum(demand => fund.reserved_cents(demand))
+        + others.sum(demand => fund.reserved_cents(demand))
+      <= demands.sum(demand => fund.reserved_cents(demand))
+  claim party == other
+    or own.sum(demand => fund.reserved_parts(demand))
+        + others.sum(demand => fund.reserved_parts(demand))
+      <= demands.sum(demand => fund.reserved_parts(demand))
+}
+
+// A waiver costs a party no more than its amount, and the party that waives loses all of that.
+pub proof fn waiver_costs_at_most_itself(
+  fund: Fund,
+  demands: [Demand],
+  party: Str,
+  waiver: Waiver,
+) {
+  spec unwaived = fund.left(fund.reserved_for_others(demands, party))
+  spec left = fund.left_for(demands, party, waiver)
+  claim max(unwaived - waiver.amount.units, 0) <= left <= unwaived
+  claim party != waiver.party or left == max(unwaived - waiver.amount.units, 0)
+
+  left_falls_by_cents(
+    fund,
+    fund.reserved_for_neither(demands, party, waiver.party),
+    0,
+    fund.reserved_for_others(demands, party),
+  )
+}
+
 // A demand has at least what it would if all the other demands were other parties'.
 pub proof fn share_is_at_least_what_all_leave(
   fund: Fund,
   demands: [Demand],
   at: Int,
-  waived: Money,
+  waiver: Waiver,
 ) {
   require 0 <= at < demands.size
-  claim fund.certain_share(demands, at, waived) >= min(
+  claim fund.certain_share(demands, at, waiver) >= min(
     fund.rounded_down(demands[at].undisputed),
-    max(fund.left(fund.reserved(demands) - fund.reserve(demands[at])) - waived.units, 0),
+    max(fund.left(fund.reserved(demands) - fund.reserve(demands[at])) - waiver.amount.units, 0),
   )
 
   spec party = demands[at].party
   spec earlier = fund.undisputed_for(demands[..at], party)
+  waiver_costs_at_most_itself(fund, demands, party, waiver)
   earlier_demands_are_reserved(fund, demands, at)
   left_falls_by_cents(
     fund,
@@ -193,16 +247,19 @@ pub proof fn share_is_at_least_what_all_leave(
 }
 
 // A waiver that the rest covers changes no share.
-pub proof fn rest_shields_the_shares(fund: Fund, demands: [Demand], waived: Money) {
-  claim waived.units > fund.rest(demands, 0) or every at in 0..demands.size {
-    fund.certain_share(demands, at, waived) == fund.certain_share(demands, at, 0)
+pub proof fn rest_shields_the_shares(fund: Fund, demands: [Demand], waiver: Waiver) {
+  spec unwaived = Waiver { ..waiver, amount: 0 }
+  claim waiver.amount.units > fund.rest(demands, unwaived) or every at in 0..demands.size {
+    fund.certain_share(demands, at, waiver) == fund.certain_share(demands, at, unwaived)
   }
 
-  if 0 < waived.units <= fund.rest(demands, 0) {
+  if 0 < waiver.amount.units <= fund.rest(demands, unwaived) {
     prove every at, demand in demands {
-      fund.certain_share(demands, at, waived) == fund.rounded_down(demand.undisputed)
+      fund.certain_share(demands, at, waiver) == fund.rounded_down(demand.undisputed)
+        and fund.certain_share(demands, at, unwaived) == fund.rounded_down(demand.undisputed)
     } by {
-      share_is_at_least_what_all_leave(fund, demands, at, waived)
+      share_is_at_least_what_all_leave(fund, demands, at, unwaived)
+      share_is_at_least_what_all_leave(fund, demands, at, waiver)
       left_falls_by_cents(
         fund,
         fund.reserved(demands) - fund.reserve(demand),
@@ -211,6 +268,40 @@ pub proof fn rest_shields_the_shares(fund: Fund, demands: [Demand], waived: Mone
       )
     }
   }
+}
+
+// The rest is part of what's left for the party that waives, after its own shares.
+pub proof fn rest_is_the_waivers(fund: Fund, demands: [Demand], waiver: Waiver) {
+  claim fund.rest(demands, waiver) + fund.certain_total(demands, waiver.party, waiver)
+    <= fund.left_for(demands, waiver.party, waiver)
+
+  undisputed_is_reserved(fund, demands, waiver.party)
+  waiver_costs_at_most_itself(fund, demands, waiver.party, waiver)
+  left_falls_by_cents(
+    fund,
+    fund.reserved_for_others(demands, waiver.party),
+    fund.undisputed_for(demands, waiver.party),
+    fund.reserved(demands),
+  )
+}
+
+// While anything is left for the party that waives, the waiver changes no other party's share.
+pub proof fn own_part_shields_the_others(fund: Fund, demands: [Demand], at: Int, waiver: Waiver) {
+  require 0 <= at < demands.size, demands[at].party != waiver.party
+  require fund.left_for(demands, waiver.party, waiver) > 0
+  claim fund.certain_share(demands, at, waiver)
+    == fund.certain_share(demands, at, Waiver { ..waiver, amount: 0 })
+
+  spec party = demands[at].party
+  spec own = fund.undisputed_for(demands, party)
+  spec neither = fund.reserved_for_neither(demands, party, waiver.party)
+  spec all_others = fund.reserved_for_others(demands, waiver.party)
+  waiver_costs_at_most_itself(fund, demands, party, Waiver { ..waiver, amount: 0 })
+  waiver_costs_at_most_itself(fund, demands, waiver.party, waiver)
+  undisputed_is_reserved(fund, demands, party)
+  prove all_others - neither == fund.reserved(demands) - fund.reserved_for_others(demands, party)
+  left_falls_by_cents(fund, neither, own, all_others)
+  prove fund.undisputed_for(demands[..at + 1], party) <= own
 }
 
 proof fn left_falls_by_cents(fund: Fund, reserved: Int, cents: Int, more: Int) {
@@ -254,13 +345,13 @@ proof fn reserve_covers_undisputed(fund: Fund, demand: Demand) {
 }
 
 // A fund that can't grow is divided in whole cents.
-proof fn whole_cents_are_reserved(fund: Fund, demands: [Demand], waived: Money) {
+proof fn whole_cents_are_reserved(fund: Fund, demands: [Demand], waiver: Waiver) {
   spec asked = demands.sum(demand => fund.rounded_down(demand.full))
   claim fund.may_grow or fund.left(fund.reserved(demands)) == max(fund.amount.units - asked, 0)
   claim fund.may_grow or every at, demand in demands {
-    fund.certain_share(demands, at, waived) >= min(
+    fund.certain_share(demands, at, waiver) >= min(
       fund.rounded_down(demand.undisputed),
-      max(fund.amount.units - waived.units - asked + fund.rounded_down(demand.full), 0),
+      max(fund.amount.units - waiver.amount.units - asked + fund.rounded_down(demand.full), 0),
     )
   }
 
@@ -276,12 +367,12 @@ proof fn whole_cents_are_reserved(fund: Fund, demands: [Demand], waived: Money) 
     }
 
     prove every at, demand in demands {
-      fund.certain_share(demands, at, waived) >= min(
+      fund.certain_share(demands, at, waiver) >= min(
         fund.rounded_down(demand.undisputed),
-        max(fund.left(fund.reserved(demands) - fund.reserve(demand)) - waived.units, 0),
+        max(fund.left(fund.reserved(demands) - fund.reserve(demand)) - waiver.amount.units, 0),
       )
     } by {
-      share_is_at_least_what_all_leave(fund, demands, at, waived)
+      share_is_at_least_what_all_leave(fund, demands, at, waiver)
     }
   }
 }
@@ -291,38 +382,65 @@ proof fn left_after_cents(fund: Fund, cents: Int) {
 }
 
 // The shares and the rest never come to more than there is, so what's held is never negative.
-proof fn shares_fit(fund: Fund, demands: [Demand], waived: Money, shares: [Money]) {
-  require shares.size == demands.size, waived <= fund.amount
-  require every at, share in shares { share.units == fund.certain_share(demands, at, waived) }
-  claim shares.sum(share => share.units) + fund.rest(demands, waived)
-    <= fund.amount.units - waived.units
+proof fn shares_fit(fund: Fund, demands: [Demand], waiver: Waiver, shares: [Money]) {
+  require shares.size == demands.size, waiver.amount <= fund.amount
+  require every at, share in shares { share.units == fund.certain_share(demands, at, waiver) }
+  claim shares.sum(share => share.units) + fund.rest(demands, waiver)
+    <= fund.amount.units - waiver.amount.units
 
-  first_shares_fit(fund, demands, waived, shares, demands.size)
+  first_shares_fit(fund, demands, waiver, shares, demands.size)
 
-  // The rest leaves room for all that's undisputed. Any party's name will do to show that.
-  undisputed_is_reserved(fund, demands, "")
+  // The rest leaves room for all that's undisputed, and the party that waives for the others'.
+  spec others = fund.undisputed(demands) - fund.undisputed_for(demands, waiver.party)
+  undisputed_is_reserved(fund, demands, waiver.party)
+  waiver_costs_at_most_itself(fund, demands, waiver.party, waiver)
+  left_falls_by_cents(fund, 0, others, fund.reserved_for_others(demands, waiver.party))
+  left_falls_by_cents(fund, 0, fund.undisputed(demands), fund.reserved(demands))
 }
 
-// A share above 0 leaves enough for the undisputed part of every demand before it.
+// A share above 0 leaves enough for the undisputed part of every demand before it, but for those of
+// the party that waives.
 proof fn first_shares_fit(
   fund: Fund,
   demands: [Demand],
-  waived: Money,
+  waiver: Waiver,
   shares: [Money],
   count: Int,
 ) {
-  require shares.size == demands.size, 0 <= count <= demands.size, waived <= fund.amount
-  require every at, share in shares { share.units == fund.certain_share(demands, at, waived) }
+  require shares.size == demands.size, 0 <= count <= demands.size, waiver.amount <= fund.amount
+  require every at, share in shares { share.units == fund.certain_share(demands, at, waiver) }
+
+  spec waiving = fund.undisputed_for(demands[..count], waiver.party)
   claim shares[..count].sum(share => share.units)
-    <= min(fund.undisputed(demands[..count]), fund.amount.units - waived.units)
+      - min(waiving, fund.left_for(demands, waiver.party, waiver))
+    <= min(fund.undisputed(demands[..count]) - waiving, fund.amount.units - waiver.amount.units)
 
   if count > 0 {
     spec at = count - 1
     spec party = demands[at].party
-    spec others = fund.undisputed(demands[..at]) - fund.undisputed_for(demands[..at], party)
-    first_shares_fit(fund, demands, waived, shares, at)
-    undisputed_is_reserved(fund, demands[..at], party)
-    left_falls_by_cents(fund, 0, others, fund.reserved_for_others(demands, party))
+    first_shares_fit(fund, demands, waiver, shares, at)
+    if party != waiver.party {
+      spec others = fund.undisputed(demands[..at])
+        - fund.undisputed_for(demands[..at], party)
+        - fund.undisputed_for(demands[..at], waiver.party)
+      third_parties_are_reserved(fund, demands[..at], party, waiver.party)
+      left_falls_by_cents(fund, 0, others, fund.reserved_for_neither(demands, party, waiver.party))
+    }
+  }
+}
+
+proof fn third_parties_are_reserved(fund: Fund, demands: [Demand], party: Str, other: Str) {
+  require party != other
+
+  spec undisputed = fund.undisputed(demands)
+    - fund.undisputed_for(demands, party)
+    - fund.undisputed_for(demands, other)
+  claim 0 <= undisputed
+    and undisputed * fund.whole <= fund.reserved_for_neither(demands, party, other)
+
+  if demands.size > 0 {
+    reserve_covers_undisputed(fund, demands[demands.size - 1])
+    third_parties_are_reserved(fund, demands[..demands.size - 1], party, other)
   }
 }
 

@@ -20,21 +20,12 @@ proof fn terms_are_kept(case: Case, rate: Rate, divided: Division) {
   asks_are_met(
     settlement,
     cost_demands(case),
-    0,
     terms.cost_asks(case),
     divided.costs,
     fee + net_recovery,
   )
 
-  asks_are_met(
-    fee_fund_of(case, rate),
-    fee_demands(case),
-    waived_in(case, rate),
-    terms.lawyer_asks(case, rate),
-    divided.fee_claims,
-    divided.firm_share.units,
-  )
-
+  fee_is_divided(case, rate, divided)
   prove every asked in case.repayment_claims {
     stands_for(
       divided.net_fund(case),
@@ -51,7 +42,6 @@ proof fn terms_are_kept(case: Case, rate: Rate, divided: Division) {
     asks_are_met(
       divided.net_fund(case),
       repayment_demands(case),
-      0,
       terms.claimant_asks(case, net_recovery),
       divided.repayment_claims,
       divided.client_share.units,
@@ -124,7 +114,7 @@ proof fn ranks_are_kept(case: Case, rate: Rate, divided: Division) {
       claims.shares(),
       client,
     )
-    asks_are_at_least_met(fund, demands, 0, asks, claims, client)
+    asks_are_covered(fund, demands, no_waiver, asks, claims, client)
   }
 }
 
@@ -161,31 +151,80 @@ proof fn portion_is_net_of_legal_costs(
     )
 }
 
-proof fn asks_are_met(
-  fund: Fund,
-  demands: [Demand],
-  waived: Money,
-  asks: [Ask],
-  section: Section,
-  rest: Int,
-) {
-  require section.is_split_of(fund, demands, waived, rest), asks.size == demands.size
+proof fn asks_are_met(fund: Fund, demands: [Demand], asks: [Ask], section: Section, rest: Int) {
+  require section.is_split_of(fund, demands, no_waiver, rest), asks.size == demands.size
   require every at, ask in asks { stands_for(fund, demands[at], ask) }
-  claim terms.are_met(asks, fund.amount.units - waived.units, section, rest)
+  claim terms.are_met(asks, fund.amount.units, section, rest)
 
-  asks_are_at_least_met(fund, demands, waived, asks, section, rest)
+  asks_are_covered(fund, demands, no_waiver, asks, section, rest)
   prove every party: Text {
-    fund.certain_total(demands, party, waived)
-      <= max(fund.amount.units - waived.units - terms.asked_by_others(asks, party), 0)
+    fund.certain_total(demands, party, no_waiver)
+      <= max(fund.amount.units - terms.asked_by_others(asks, party), 0)
   } by {
-    others_are_near_asks(fund, demands, asks, party)
+    left_is_near_asks(fund, demands, no_waiver, asks, party)
   }
 }
 
-spec fn covers_certain_shares(lines: [Line], fund: Fund, demands: [Demand], waived: Money) -> Bool {
+proof fn fee_is_divided(case: Case, rate: Rate, divided: Division) {
+  spec fund = fee_fund_of(case, rate)
+  spec demands = fee_demands(case)
+  spec waiver = waiver_in(case, rate)
+  spec asks = terms.lawyer_asks(case, rate)
+  spec claims = divided.fee_claims
+
+  require claims.is_split_of(fund, demands, waiver, divided.firm_share.units)
+  require divided.fee == fund.amount - waiver.amount
+
+  claim terms.is_fee_divided(case, rate, divided)
+
+  asks_are_covered(fund, demands, waiver, asks, claims, divided.firm_share.units)
+  prove every party: Text {
+    left = left_among(asks, fund, waiver, party)
+    min(terms.undisputed_for(asks, party), max(left - terms.margin_of_others(asks, party), 0))
+      <= fund.certain_total(demands, party, waiver)
+      <= max(left, 0)
+  } by {
+    left_is_near_asks(fund, demands, waiver, asks, party)
+  }
+}
+
+spec fn left_among(asks: [Ask], fund: Fund, waiver: Waiver, party: Str) -> Int {
+  fund.amount.units - max(
+    terms.asked_by_others(asks, party),
+    terms.asked_by_neither(asks, party, waiver.party) + waiver.amount.units,
+  )
+}
+
+proof fn left_is_near_asks(fund: Fund, demands: [Demand], waiver: Waiver, asks: [Ask], party: Str) {
+  require asks.size == demands.size, every at, ask in asks { stands_for(fund, demands[at], ask) }
+
+  spec left = left_among(asks, fund, waiver, party)
+  spec margin = terms.margin_of_others(asks, party)
+  claim fund.undisputed_for(demands, party) == terms.undisputed_for(asks, party)
+  claim max(left - margin, 0) <= fund.left_for(demands, party, waiver) <= max(left, 0)
+
+  spec others = terms.asked_by_others(asks, party)
+  spec neither = terms.asked_by_neither(asks, party, waiver.party)
+  others_are_near_asks(fund, demands, asks, party)
+  third_parties_are_near_asks(fund, demands, asks, party, waiver.party)
+  funds.left_is_between(fund, fund.reserved_for_others(demands, party), others, others + margin)
+  funds.left_is_between(
+    fund,
+    fund.reserved_for_neither(demands, party, waiver.party),
+    neither,
+    neither + margin,
+  )
+}
+
+spec fn covers_certain_shares(
+  lines: [Line],
+  fund: Fund,
+  demands: [Demand],
+  waiver: Waiver,
+) -> Bool {
   lines.size == demands.size and every at, line in lines {
     line.party == demands[at].party
-      and fund.certain_share(demands, at, waived)
+      and fund.certain_share(demands, at, waiver)
         <= line.share.units
         <= fund.rounded_down(demands[at].undisputed)
   }
@@ -195,37 +234,41 @@ proof fn first_lines_cover(
   lines: [Line],
   fund: Fund,
   demands: [Demand],
-  waived: Money,
+  waiver: Waiver,
   party: Str,
   count: Int,
 ) {
-  require covers_certain_shares(lines, fund, demands, waived), 0 <= count <= lines.size
+  require covers_certain_shares(lines, fund, demands, waiver), 0 <= count <= lines.size
 
   spec undisputed = fund.undisputed_for(demands[..count], party)
-  claim min(undisputed, fund.left_for(demands, party, waived))
+  claim min(undisputed, fund.left_for(demands, party, waiver))
     <= lines[..count].sum(line => if line.party == party { line.share.units } else { 0 })
     <= undisputed
 
   if count > 0 {
-    first_lines_cover(lines, fund, demands, waived, party, count - 1)
+    first_lines_cover(lines, fund, demands, waiver, party, count - 1)
   }
 }
 
-proof fn asks_are_at_least_met(
+proof fn asks_are_covered(
   fund: Fund,
   demands: [Demand],
-  waived: Money,
+  waiver: Waiver,
   asks: [Ask],
   section: Section,
   rest: Int,
 ) {
-  spec available = fund.amount.units - waived.units
+  spec available = fund.amount.units - waiver.amount.units
 
-  require rest == fund.rest(demands, waived), section.holds_the_rest(fund, demands, waived, rest)
-  require covers_certain_shares(section.lines, fund, demands, waived), asks.size == demands.size
+  require rest == fund.rest(demands, waiver), section.holds_the_rest(fund, demands, waiver, rest)
+  require covers_certain_shares(section.lines, fund, demands, waiver), asks.size == demands.size
   require every at, ask in asks { stands_for(fund, demands[at], ask) }
 
-  claim terms.are_at_least_met(asks, available, section, rest)
+  claim terms.are_covered(asks, available, section, rest)
+  claim section.is_short
+    == (asks.sum(ask => ask.full) > fund.amount.units
+      or terms.asked_by_others(asks, waiver.party) > available)
+  claim terms.asked_by_others(asks, waiver.party) <= asks.sum(ask => ask.full)
 
   spec asked = asks.sum(ask => ask.full)
   spec margin = asks.sum(ask => ask.margin)
@@ -235,9 +278,9 @@ proof fn asks_are_at_least_met(
   funds.left_is_between(fund, fund.reserved(demands), asked, asked + margin)
   prove every at, ask in asks {
     min(ask.undisputed, max(available - asked + ask.full - margin, 0))
-      <= fund.certain_share(demands, at, waived)
+      <= fund.certain_share(demands, at, waiver)
   } by {
-    funds.share_is_at_least_what_all_leave(fund, demands, at, waived)
+    funds.share_is_at_least_what_all_leave(fund, demands, at, waiver)
     funds.left_is_between(
       fund,
       fund.reserved(demands) - fund.reserve(demands[at]),
@@ -249,15 +292,9 @@ proof fn asks_are_at_least_met(
   prove every party: Text {
     terms.is_enough_for(party, asks, available, section.cents_for(party))
   } by {
-    first_lines_cover(section.lines, fund, demands, waived, party, demands.size)
-    others_are_near_asks(fund, demands, asks, party)
-    spec others = terms.asked_by_others(asks, party)
-    funds.left_is_between(
-      fund,
-      fund.reserved_for_others(demands, party),
-      others,
-      others + terms.margin_of_others(asks, party),
-    )
+    first_lines_cover(section.lines, fund, demands, waiver, party, demands.size)
+    left_is_near_asks(fund, demands, waiver, asks, party)
+    prove terms.asked_by_neither(asks, party, waiver.party) <= terms.asked_by_others(asks, party)
   }
 }
 
@@ -271,6 +308,30 @@ proof fn others_are_near_asks(fund: Fund, demands: [Demand], asks: [Ask], party:
 
   if asks.size > 0 {
     others_are_near_asks(fund, demands[..demands.size - 1], asks[..asks.size - 1], party)
+  }
+}
+
+proof fn third_parties_are_near_asks(
+  fund: Fund,
+  demands: [Demand],
+  asks: [Ask],
+  party: Str,
+  other: Str,
+) {
+  require asks.size == demands.size, every at, ask in asks { stands_for(fund, demands[at], ask) }
+
+  spec excess = fund.reserved_for_neither(demands, party, other)
+    - terms.asked_by_neither(asks, party, other) * fund.whole
+  claim 0 <= excess <= terms.margin_of_others(asks, party) * fund.whole
+
+  if asks.size > 0 {
+    third_parties_are_near_asks(
+      fund,
+      demands[..demands.size - 1],
+      asks[..asks.size - 1],
+      party,
+      other,
+    )
   }
 }
 
@@ -357,5 +418,41 @@ pub proof fn rest_bears_the_waiver(case: Case, rate: Rate, now: Division, plain:
     or (now.fee_claims.has_shares_of(plain.fee_claims)
       and now.fee_claims.held == plain.fee_claims.held)
 
-  funds.rest_shields_the_shares(fee_fund_of(case, rate), fee_demands(case), waived_in(case, rate))
+  prove waiver_in(Case { ..case, fee_waived: 0 }, rate)
+    == Waiver { ..waiver_in(case, rate), amount: 0 }
+  prove fee_fund_of(Case { ..case, fee_waived: 0 }, rate) == fee_fund_of(case, rate)
+  prove waived == waiver_in(case, rate).amount.units
+  funds.rest_shields_the_shares(fee_fund_of(case, rate), fee_demands(case), waiver_in(case, rate))
+  if waived <= plain.firm_share.units {
+    prove fee_demands(Case { ..case, fee_waived: 0 }) == fee_demands(case)
+    prove now.fee_claims.has_shares_of(plain.fee_claims)
+    prove now.fee_claims.shared_cents() == plain.fee_claims.shared_cents()
+  }
+}
+
+pub proof fn firms_part_bears_the_waiver(case: Case, rate: Rate, now: Division, plain: Division) {
+  require now.follows_from(case, rate), plain.follows_from(Case { ..case, fee_waived: 0 }, rate)
+
+  spec firms = now.firm_share.units + now.fee_claims.cents_for(case.firm)
+
+  require firms > 0
+
+  claim firms + terms.asked_by_others(terms.lawyer_asks(case, rate), case.firm) <= now.fee.units
+  claim every at, line in now.fee_claims.lines {
+    line.party == case.firm or line.share == plain.fee_claims.lines[at].share
+  }
+
+  spec fund = fee_fund_of(case, rate)
+  spec demands = fee_demands(case)
+  spec waiver = waiver_in(case, rate)
+  funds.rest_is_the_waivers(fund, demands, waiver)
+  left_is_near_asks(fund, demands, waiver, terms.lawyer_asks(case, rate), case.firm)
+  prove every at, demand in demands {
+    if demand.party != case.firm {
+      fund.certain_share(demands, at, waiver)
+        == fund.certain_share(demands, at, Waiver { ..waiver, amount: 0 })
+    }
+  } by {
+    funds.own_part_shields_the_others(fund, demands, at, waiver)
+  }
 }
