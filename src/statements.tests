@@ -2,8 +2,8 @@ import random
 import ./cases { Cap, ClaimLimit, Cost, FeeClaim, RepaymentClaim }
 import ./fees { Milestone, Tier }
 import ./helpers {
-  capped_case, day, entries, insurer, listed_split, mercy, percent, plain_case, policy_limits,
-  quarrel, waiving,
+  ana_and_hale, capped_case, day, entries, insurer, listed_split, mercy, percent, plain_case,
+  policy_limits, quarrel, waiving,
 }
 import ./model {
   is_lawyer, least_by_rank, model, some_case, some_case_of_either_kind, some_ranked_case,
@@ -126,6 +126,70 @@ test "claimants are listed and paid by rank, and then in the order listed" {
     ("Ana Rivera", 0),
     ("Hale & Okafor", 0),
   ]
+}
+
+// Medicare is exempt and has reduced its claim to 2,000. Mercy is limited by a minimum of 8,000.
+fn with_minimum(payments: [(Str, Money)]) -> Case {
+  Case {
+    ..ana_and_hale(),
+    repayment_claims: [
+      RepaymentClaim { ..mercy(10_000), claimant: "Medicare", reduced_to: 2000, rank: 1 },
+      RepaymentClaim { ..mercy(50_000), claimant: "Mercy" },
+    ],
+    claim_limit: ClaimLimit { from_rank: 2, client_minimum: 8000 },
+    payments: entries(payments),
+  }
+}
+
+fn overpaid_medicare() -> Case { with_minimum([("Medicare", 10_000), ("Hale", 20_000)]) }
+
+// Returns each party's name, share and what it can be paid now.
+fn payout(case: Case) -> List<(Text, Money, Money)> {
+  redivide(case).accounts.map(account => (account.party, account.share, account.pay_now))
+}
+
+test "the client's minimum is paid before a limited claim" {
+  expect payout(overpaid_medicare())
+    == [("Medicare", 2000, 0), ("Mercy", 30_000, 22_000), ("Ana", 8000, 8000), ("Hale", 20_000, 0)]
+}
+
+test "what she's been paid and hasn't paid back counts toward it" {
+  var case = overpaid_medicare()
+  case.payments += entries([("Ana", 3000)])
+  expect redivide(case).paid_now() == [("Mercy", 22_000), ("Ana", 5000)]
+
+  case.refunds = entries([("Ana", 1000)])
+  expect redivide(case).paid_now() == [("Mercy", 22_000), ("Ana", 6000)]
+}
+
+test "the rest of her share keeps its place" {
+  cap = Cap { rate: percent("40%"), of: :settlement }
+  var case = overpaid_medicare()
+  case.claim_limit = ClaimLimit { from_rank: 2, cap, client_minimum: 8000 }
+  expect payout(case)[1..3] == [("Mercy", 24_000, 22_000), ("Ana", 14_000, 8000)]
+
+  case.refunds = entries([("Medicare", 3000)])
+  expect redivide(case).paid_now() == [("Mercy", 24_000), ("Ana", 9000)]
+}
+
+test "costs and exempt ranks are still paid before her minimum" {
+  var case = with_minimum([("Hale", 55_000)])
+  expect redivide(case).paid_now() == [("Medicare", 2000), ("Ana", 3000)]
+
+  case.costs = [Cost { payee: "Expert", description: "Report", amount: 500 }]
+  expect redivide(case).paid_now() == [("Expert", 500), ("Medicare", 2000), ("Ana", 2500)]
+}
+
+test "a limited claimant who's owed a cost too waits with its whole account" {
+  var case = with_minimum([("Hale", 55_000)])
+  case.costs = [Cost { payee: "Mercy", description: "Records", amount: 500 }]
+  expect redivide(case).paid_now() == [("Medicare", 2000), ("Ana", 3000)]
+}
+
+test "a client with a claim on the fee waits with the lawyers, even for her minimum" {
+  var case = overpaid_medicare()
+  case.fee_claims = [FeeClaim { lawyer: "Ana", share: :amount(0), status: :agreed }]
+  expect redivide(case).paid_now() == [("Mercy", 30_000)]
 }
 
 test "within a rank, a claimant with several bills takes the place of its last one" {
