@@ -25,7 +25,7 @@ fn some_dispute(edit rng: Rng, amount: Money) -> Money {
 
 pub fn some_fee_claim(edit rng: Rng, settlement: Money) -> FeeClaim {
   FeeClaim {
-    lawyer: ["A", "Firm", "Former", "Referrer"][rng.below(4)],
+    lawyer: ["A", "Client", "Firm", "Firm", "Former", "Referrer"][rng.below(6)],
     share: if rng.below(2) == 0 {
       :percent(some_rate(edit rng))
     } else {
@@ -464,6 +464,15 @@ pub fn is_lawyer(case: Case, name: Str) -> Bool {
   name == case.firm or case.fee_claims.any(asked => asked.lawyer == name)
 }
 
+// The client's own account doesn't count, even if she has a limited claim.
+pub fn is_limited_claimant(case: Case, name: Str) -> Bool {
+  limit = case.claim_limit else return false
+  name != case.client
+    and case.repayment_claims.any(
+      asked => asked.claimant == name and (asked.rank else 0) >= limit.from_rank
+    )
+}
+
 // Returns what's held, what the hold is short by, and each party's name, share, paid, payable, pay
 // now and to recover, in cents.
 pub fn model(case: Case) -> (Int, Int, List<(Text, [Int; 5])>) {
@@ -501,10 +510,25 @@ pub fn model(case: Case) -> (Int, Int, List<(Text, [Int; 5])>) {
   // That stands for the lawyers. The others are paid afresh, with the held fee that was taken.
   taken = min(held_fee, rows.filter(row => is_lawyer(case, row.0)).sum(row => row.1[4]))
   cash = balance - held + taken
-  for edit row in rows {
-    if is_lawyer(case, row.0) { continue }
-    row.1[3] = cash.clamp(0, row.1[2])
-    cash -= row.1[3]
+  var steps = List<(Int, Int)>()  // a row, and how much to pay it
+  for at, row in rows {
+    if not is_lawyer(case, row.0) { steps.push((at, row.1[2])) }
+  }
+
+  // What the client lacks of her minimum moves up to just before the first limited claimant.
+  if steps.find_where(step => is_limited_claimant(case, rows[step.0].0)) is some(place)
+      and steps.find_where(step => rows[step.0].0 == case.client) is some(hers) {
+    (at, payable) = steps[hers]
+    lacking = ((case.claim_limit?.client_minimum else 0).units - rows[at].1[1]).clamp(0, payable)
+    steps[hers] = (at, payable - lacking)
+    steps.insert(place, (at, lacking))
+  }
+
+  for (at, _) in steps { rows[at].1[3] = 0 }
+  for (at, amount) in steps {
+    pay_now = cash.clamp(0, amount)
+    rows[at].1[3] += pay_now
+    cash -= pay_now
   }
 
   remaining = balance - rows.sum(row => row.1[3])

@@ -415,6 +415,25 @@ pub proof fn the_limit_is_kept(case: Case, limit: ClaimLimit) {
   }
 }
 
+// However short the account is, no limited claimant is paid ahead of the client's minimum. If one
+// can be paid anything now, she can be brought up to her minimum, or to her share if that's less.
+// Only a client with a claim on the fee waits, with the lawyers.
+pub proof fn the_minimum_is_paid_first(case: Case, minimum: Money) {
+  require case.claim_limit?.client_minimum == minimum, not terms.is_lawyer(case, case.client)
+  claim if redivide(case) returns statement {
+    every client in statement.accounts {
+      every other in statement.accounts {
+        if client.party == case.client
+            and other.party != case.client
+            and rank_terms.has_limited_claim(case, other.party)
+            and other.pay_now > 0 {
+          client.paid.units + client.pay_now.units >= min(minimum.units, client.share.units)
+        }
+      }
+    }
+  }
+}
+
 // A rank gets nothing until every earlier rank is met in full, with its disputed parts held.
 pub proof fn earlier_ranks_come_first(case: Case, rank: Int) {
   require any asked in case.repayment_claims { asked.rank is not none }

@@ -35,6 +35,12 @@ pub spec fn is_disputed(case: Case) -> Bool {
   terms.has_disputed_cost(case) or any asked in case.repayment_claims { asked.disputed > 0 }
 }
 
+pub spec fn has_limited_claim(case: Case, name: Str) -> Bool {
+  case.claim_limit is some(limit) and any asked in case.repayment_claims {
+    asked.claimant == name and (asked.rank else 0) >= limit.from_rank
+  }
+}
+
 // The net recovery if every disputed cost is lost.
 pub spec fn most_recovered(case: Case, rate: Rate) -> Int {
   undisputed = case.costs.sum(cost => cost.amount.units - cost.disputed.units)

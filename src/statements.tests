@@ -6,8 +6,8 @@ import ./helpers {
   policy_limits, quarrel, waiving,
 }
 import ./model {
-  is_lawyer, least_by_rank, model, some_case, some_case_of_either_kind, some_ranked_case,
-  some_fee_claim, some_itemizing, some_outcome, some_progress,
+  is_lawyer, is_limited_claimant, least_by_rank, model, some_case, some_case_of_either_kind,
+  some_ranked_case, some_fee_claim, some_itemizing, some_outcome, some_progress,
 }
 
 fn totals(statement: Statement) -> (Money, Money, Money, Money) {
@@ -664,6 +664,27 @@ test "if only lawyers have had too much, their claims make nobody else wait" (se
     without = redivide(case)
     for other in others {
       expect with_claims.account(other.party) == without.account(other.party)
+    }
+  }
+}
+
+test "however short the account, no limited claim is paid ahead of the minimum" (seed: u64) {
+  var rng = random.new(seed)
+  for _ in 0..cases_per_seed {
+    var case = some_ranked_case(edit rng)
+    minimum = case.claim_limit?.client_minimum else continue
+    if is_lawyer(case, case.client) { continue }
+
+    // The firm takes a tenth of the settlement at a time.
+    tenth = Entry { party: case.firm, amount: Money.units(case.settlement.units.ceil_div(10)) }
+    for _ in 0..10 {
+      statement = redivide(case)
+      client = statement.account(case.client)
+      if statement.paid_now().any(((party, _)) => is_limited_claimant(case, party)) {
+        expect client.paid + client.pay_now >= minimum or client.pay_now == client.payable
+      }
+
+      case.payments.push(tenth)
     }
   }
 }
