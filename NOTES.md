@@ -25,13 +25,14 @@ Say that 18,000 of a fee of 20,000 is waived, so the client pays 2,000, and then
 15. The fee charged and the amount waived add up to the fee that the case would have with no waiver.
 16. A claimant bears no legal costs on fee that was waived.
 17. A waiver never touches costs, and takes nothing from another lawyer while the firm has any of the fee left, whether or not the firm is listed among the claims on the fee.
+18. When the account is short, no limited claim is paid ahead of the client's minimum, unless she has a claim on the fee and so waits with the lawyers.
 
 ## Other rules
 - Costs come first, then the fee, repayment claims and the client. No state's cap on fees or liens is applied, and the client has no minimum, unless the case gives a `claim_limit`.
 - Costs, repayment claims and other lawyers' shares can be disputed. The client can't dispute the fee itself.
 - When claims without ranks exceed the money, the library doesn't guess their priority. Each party gets only what would be theirs even if they came last, and the rest is held until reduced claims are entered. The same goes for costs above the settlement, and for lawyers who together ask for more than the fee, so a disputed claim to the whole fee also holds another lawyer's agreed share.
 - A dispute over any cost or repayment claim holds the odd cents of a rank that's short, even if it can't affect that rank. A dispute over the fee doesn't.
-- A client who also has a ranked claim is treated as two: her claim competes in its rank, and doesn't count toward her minimum.
+- A client who also has a ranked claim is treated as two: her claim competes in its rank, and doesn't count toward her minimum. But she has one account, so in what's paid now, all that she's been paid counts toward it.
 - `unmet` compares what a claimant gets now with what it asks for now without dispute. So a claimant may be listed for money that's held and that it gets once the disputes end.
 - The fee, a lawyer's percentage and a claim net of legal costs are each rounded down to a cent. So odd cents go to the client, or within the fee to the firm.
 - While a cost is disputed, it counts in full toward a fee that's net of costs and toward shared legal costs. The fractions of a cent in pro rata claims, and in lawyers' percentages, are then added up and held too, so that rounding can't later shrink a share. That's at most a cent for each.
@@ -43,7 +44,7 @@ Say that 18,000 of a fee of 20,000 is waived, so the client pays 2,000, and then
 - A pro rata claim above the settlement bears all the legal costs, and no more. Each is worked out by itself, so claims that together exceed the settlement bear more than all the legal costs: two of 80,000 on a settlement of 100,000 each bear 36,000 of 45,000.
 - Disputed money that has already been paid out shows as to be recovered, even if the dispute may later end in that party's favor.
 - The lawyers can be paid now only out of what the account has beyond the hold and all that's payable to the other parties. Any overpayment but the held fee that they've taken makes payments wait, even the client's.
-- When the account is short, those owed costs are paid first, then claimants by rank, the client, other lawyers and the firm, each in the order listed. A party with several shares takes the place of its last one.
+- When the account is short, those owed costs are paid first, then claimants by rank, the client, other lawyers and the firm, each in the order listed. A party with several shares takes the place of its last one, so a limited claimant's costs also wait for what the client lacks of her minimum.
 - Payments above the settlement aren't refused. The account shows as overdrawn, and nothing can be paid now.
 - A case is refused if a payment or a refund names no party, so a withdrawn claim that was paid stays in the case, reduced to 0.
 - A case is refused if its client and its firm have the same name.

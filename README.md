@@ -100,6 +100,7 @@ If a firm waives 3,000 of a fee of 20,000, the statement's fee is 17,000.00, the
 - The net recovery meets rank 1 first, and then each higher number. Claimants' accounts are listed and paid in that order too.
 - If a rank can't be met in full, its claimants share its money in proportion to what each asks for in all, rounded down. The odd cents go to those that lost the largest fractions, and on a tie to the one listed first. A claimant's share goes to the undisputed parts of its lines in the order listed.
 - A `claim_limit` covers `from_rank` and all later ranks together. They get at most the cap, rounded down, and only what leaves the client her minimum. Earlier ranks are exempt and don't count against it, so she may still get less. What it saves is hers.
+- If the account is short, the client is paid what she lacks of her minimum after costs and exempt ranks, and before any limited claimant. That's the minimum less what she's been paid and hasn't paid back, up to what's payable to her. The rest of her money keeps its place, and a client with a claim on the fee waits with the lawyers.
 - While a cost or a repayment claim is disputed, each claimant and the client get the least that they could once the disputes end, before odd cents, and the rest is held. For a claimant that may be if a disputed cost is lost, since pro rata claims then take more of a cap.
 - **While a cost is disputed, those shares may be lower still, by at most a cent for each pro rata claim in the case, and one more if the cap is a rate of the net recovery.** That keeps rounding from lowering a share later.
 - `unmet` has the `party` and `amount` for each claimant that gets less than it asks for without dispute, in the order first listed. The client may still owe that.
@@ -161,7 +162,7 @@ The claims are on `redivide` in src/statements.stet, on `divide`, and in src/pro
 
 ### Where the proofs stop
 
-- A share isn't a promise of payment now. If someone has been overpaid, or money that was paid out has to be held, others may have to wait. Claimants are paid before the client, so limited claims may be paid now while she waits for her minimum.
+- A share isn't a promise of payment now. If someone has been overpaid, or money that was paid out has to be held, others may have to wait.
 - While a cost is disputed, a share may be a few cents lower than these rules say, and the hold that much higher, but never the reverse. The margin is a cent for each lawyer's percentage, each pro rata claim and a cap on the net recovery, and "enough" includes it. The exact cents are only tested, but it's proved that no cent breaks the cap, the minimum or the order of ranks.
 - A dispute is taken to end between the undisputed and the full claim, with the same terms for legal costs and the same ranks, limit and waiver, and a claim that's lost stays in the case at 0. A new cost, claim, dispute or waiver can lower a share.
 - It's a party's total share that never falls as disputes end. If a sum is short, money may move from one of that party's lines to another.

@@ -11,6 +11,19 @@ pub data Account {
   to_recover: Money,
 }
 
+// If the account is short, the parties are paid in these turns. But what the client lacks of her
+// minimum comes before the limited claimants.
+pub type Turn = exempt | limited | client | lawyers
+
+// Says whose turn is which. A party that would have several takes the last.
+pub data Queue { limited: Set<Text> = Set(), client: Text, minimum: Money = 0, lawyers: Set<Text> }
+
+pub fn Queue.turn_of(self, party: Str) -> Turn {
+  if @lawyers.has(party) { return :lawyers }
+  if party == @client { return :client }
+  if @limited.has(party) { :limited } else { :exempt }
+}
+
 pub spec fn Account.is_consistent(self) -> Bool {
   @payable.units == max(@share.units - @paid.units, 0)
     and @to_recover.units == max(@paid.units - @share.units, 0)
@@ -31,16 +44,56 @@ pub spec fn count_for(accounts: [Account], party: Str) -> Int {
   accounts.count(account => account.party == party)
 }
 
-pub spec fn to_recover_from(lawyers: Set<Text>, accounts: [Account]) -> Int {
-  accounts.sum(account => if lawyers.has(account.party) { account.to_recover.units } else { 0 })
+pub spec fn Queue.to_recover_from_lawyers(self, accounts: [Account]) -> Int {
+  accounts.sum(account => if @turn_of(account.party) == :lawyers {
+    account.to_recover.units
+  } else {
+    0
+  })
 }
 
-pub spec fn payable_outside(lawyers: Set<Text>, accounts: [Account]) -> Int {
-  accounts.sum(account => if lawyers.has(account.party) { 0 } else { account.payable.units })
+pub spec fn Queue.payable_in(self, turn: Turn, accounts: [Account]) -> Int {
+  accounts.sum(account => if @turn_of(account.party) == turn { account.payable.units } else { 0 })
 }
 
-pub spec fn pay_now_outside(lawyers: Set<Text>, accounts: [Account]) -> Int {
-  accounts.sum(account => if lawyers.has(account.party) { 0 } else { account.pay_now.units })
+pub spec fn Queue.pay_now_in(self, turn: Turn, accounts: [Account]) -> Int {
+  accounts.sum(account => if @turn_of(account.party) == turn { account.pay_now.units } else { 0 })
+}
+
+pub spec fn Queue.lacking(self, accounts: [Account]) -> Int {
+  accounts.sum(account => if @turn_of(account.party) == :client {
+    min(max(@minimum.units - account.paid.units, 0), account.payable.units)
+  } else {
+    0
+  })
+}
+
+// What a turn is paid from, if the account has `spare` beyond the hold, and the lawyers have
+// `taken` that much of the held fee.
+pub spec fn Queue.cents_for(self, turn: Turn, accounts: [Account], spare: Int, taken: Int) -> Int {
+  exempt = @payable_in(:exempt, accounts)
+  limited = @payable_in(:limited, accounts)
+  after_exempt = max(spare + taken - exempt, 0)
+  to_limited = min(limited, max(after_exempt - @lacking(accounts), 0))
+  match turn {
+    :exempt => max(spare + taken, 0)
+    :limited => to_limited
+    :client => after_exempt - to_limited
+    :lawyers => max(spare - exempt - limited - @payable_in(:client, accounts), 0)
+  }
+}
+
+// Says that each turn's money goes to its accounts in order.
+pub spec fn Queue.has_paid(self, accounts: [Account], spare: Int, taken: Int) -> Bool {
+  (every turn: Turn {
+    @pay_now_in(turn, accounts)
+      == min(@payable_in(turn, accounts), @cents_for(turn, accounts, spare, taken))
+  })
+    and every at, account in accounts {
+      turn = @turn_of(account.party)
+      left = @cents_for(turn, accounts, spare, taken) - @payable_in(turn, accounts[..at])
+      account.pay_now.units == min(account.payable.units, max(left, 0))
+    }
 }
 
 // Each name once, starting with the one that comes last.
@@ -69,15 +122,28 @@ data Tally { share: Money = 0, paid: Money = 0 }
 
 fn Tally.payable(self) -> Money { max(@share - @paid, 0) }
 fn Tally.to_recover(self) -> Money { max(@paid - @share, 0) }
+fn Tally.lacking(self, minimum: Money) -> Money { min(max(minimum - @paid, 0), @payable()) }
 
-// Returns an account for each party. If the money that's left can't cover all that's payable, the
-// parties are paid in the order of their last shares. So a lawyer who advanced a cost doesn't take
-// a fee ahead of the client. `held_fee` is what's held of the fee that `lawyers` divide.
+// What can be paid now in each turn.
+data Budget { exempt: Money, limited: Money, client: Money, lawyers: Money }
+
+fn Budget.of(self, turn: Turn) -> edit Money {
+  match turn {
+    :exempt => @exempt
+    :limited => @limited
+    :client => @client
+    :lawyers => @lawyers
+  }
+}
+
+// Returns an account for each party, in the order of their last shares. If the money that's left
+// can't cover all that's payable, the parties of each turn are paid in that order. `held_fee` is
+// what's held of the fee that the lawyers divide.
 pub fn reconcile(
   shares: [Entry],
   payments: [Entry],
   refunds: [Entry],
-  lawyers: Set<Text>,
+  queue: Queue,
   held_fee: Money,
 ) -> List<Account> {
   proved require can_add_up(shares)
@@ -125,28 +191,14 @@ pub fn reconcile(
   }
 
   claim if succeeds {
-    spare = cents_in(shares) - cents_in(payments) + cents_in(refunds)
-    taken = min(held_fee.units, to_recover_from(lawyers, result))
-    pay_now_outside(lawyers, result) == min(payable_outside(lawyers, result), max(spare + taken, 0))
-      and result.sum(account => account.pay_now.units) - pay_now_outside(lawyers, result)
-        == max(spare - payable_outside(lawyers, result), 0)
-  }
-
-  claim if succeeds {
     result.map(account => account.party)
       == from_the_end(shares.map(share => share.party)).reversed()
   }
 
   claim if succeeds {
     spare = cents_in(shares) - cents_in(payments) + cents_in(refunds)
-    taken = min(held_fee.units, to_recover_from(lawyers, result))
-    every at, account in result {
-      lawyers.has(account.party)
-        or account.pay_now.units == min(
-          account.payable.units,
-          max(spare + taken - payable_outside(lawyers, result[..at]), 0),
-        )
-    }
+    taken = min(held_fee.units, queue.to_recover_from_lawyers(result))
+    queue.has_paid(result, spare, taken)
   }
 
   var tallies = tally_shares(shares)
@@ -167,33 +219,80 @@ pub fn reconcile(
 
   // Held fee that the lawyers have already taken is theirs to put back, so the other parties' money
   // doesn't stand in for it.
-  taken = min(held_fee, owed_by_lawyers(parties, lawyers))
-  pay_in_order(
-    parties,
-    lawyers,
-    for_others: max(spare + taken, 0),
-    for_lawyers: max(spare - owed_to_others(parties, lawyers), 0),
-  )
+  taken = min(held_fee, owed_by_lawyers(parties, queue))
+  exempt = owed_to(:exempt, parties, queue)
+  limited = owed_to(:limited, parties, queue)
+  client = owed_to(:client, parties, queue)
+  prove exempt.units + limited.units + client.units <= cents_in(shares)
+
+  for_others: Money = max(spare + taken, 0)
+  after_exempt: Money = max(for_others - exempt, 0)
+  to_limited: Money = min(limited, max(after_exempt - lacking_of_minimum(parties, queue), 0))
+  pay_in_order(parties, queue, Budget {
+    exempt: for_others,
+    limited: to_limited,
+    client: after_exempt - to_limited,
+    lawyers: max(spare - (exempt + limited + client), 0),
+  })
 }
 
-fn owed_to_others(tallies: [MapEntry<Text, Tally>], lawyers: Set<Text>) -> Money {
+fn owed_to(turn: Turn, tallies: [MapEntry<Text, Tally>], queue: Queue) -> Money {
   proved require tallies.sum(entry => entry.value.share.units) <= Int.max_value()
   claim never panics
-  claim result.units
-    == tallies.sum(entry => if lawyers.has(entry.key) { 0 } else { entry.value.payable().units })
-  claim result.units <= tallies.sum(entry => entry.value.share.units)
+  claim result.units == payable_among(tallies, queue, turn)
 
-  tallies.sum(entry => if lawyers.has(entry.key) { 0 } else { entry.value.payable() })
+  tallies.sum(entry => if queue.turn_of(entry.key) == turn { entry.value.payable() } else { 0 })
 }
 
-fn owed_by_lawyers(tallies: [MapEntry<Text, Tally>], lawyers: Set<Text>) -> Money {
+fn owed_by_lawyers(tallies: [MapEntry<Text, Tally>], queue: Queue) -> Money {
   proved require tallies.sum(entry => entry.value.paid.units) <= Int.max_value()
   claim never panics
-  claim result.units
-    == tallies.sum(entry => if lawyers.has(entry.key) { entry.value.to_recover().units } else { 0 })
+  claim result.units == overpaid_among(tallies, queue)
   claim result.units <= tallies.sum(entry => entry.value.paid.units)
 
-  tallies.sum(entry => if lawyers.has(entry.key) { entry.value.to_recover() } else { 0 })
+  tallies.sum(entry => if queue.turn_of(entry.key) == :lawyers {
+    entry.value.to_recover()
+  } else {
+    0
+  })
+}
+
+// A client who has a claim on the fee waits with the lawyers, so nothing is put first for her.
+fn lacking_of_minimum(tallies: [MapEntry<Text, Tally>], queue: Queue) -> Money {
+  proved require tallies.sum(entry => entry.value.share.units) <= Int.max_value()
+  claim never panics
+  claim result.units == lacking_among(tallies, queue)
+
+  prove lacking_among(tallies, queue) <= tallies.sum(entry => entry.value.share.units)
+  tallies.sum(entry => if queue.turn_of(entry.key) == :client {
+    entry.value.lacking(queue.minimum)
+  } else {
+    0
+  })
+}
+
+spec fn payable_among(tallies: [MapEntry<Text, Tally>], queue: Queue, turn: Turn) -> Int {
+  tallies.sum(entry => if queue.turn_of(entry.key) == turn {
+    entry.value.payable().units
+  } else {
+    0
+  })
+}
+
+spec fn overpaid_among(tallies: [MapEntry<Text, Tally>], queue: Queue) -> Int {
+  tallies.sum(entry => if queue.turn_of(entry.key) == :lawyers {
+    entry.value.to_recover().units
+  } else {
+    0
+  })
+}
+
+spec fn lacking_among(tallies: [MapEntry<Text, Tally>], queue: Queue) -> Int {
+  tallies.sum(entry => if queue.turn_of(entry.key) == :client {
+    entry.value.lacking(queue.minimum).units
+  } else {
+    0
+  })
 }
 
 fn total(entries: [Entry]) -> Money {
@@ -306,12 +405,7 @@ fn subtract_refunds(edit tallies: Map<Text, Tally>, refunds: [Entry]) {
   }
 }
 
-fn pay_in_order(
-  tallies: [MapEntry<Text, Tally>],
-  lawyers: Set<Text>,
-  for_others: Money,
-  for_lawyers: Money,
-) -> List<Account> {
+fn pay_in_order(tallies: [MapEntry<Text, Tally>], queue: Queue, budget: Budget) -> List<Account> {
   claim result.size == tallies.size
   claim every party: Text {
     count_for(result, party) == tallies.count(entry => entry.key == party)
@@ -329,50 +423,29 @@ fn pay_in_order(
       + result.sum(account => account.payable.units)
       - result.sum(account => account.to_recover.units)
     == tallies.sum(entry => entry.value.share.units)
-  claim payable_outside(lawyers, result)
-    == tallies.sum(entry => if lawyers.has(entry.key) { 0 } else { entry.value.payable().units })
-  claim to_recover_from(lawyers, result)
-    == tallies.sum(entry => if lawyers.has(entry.key) { entry.value.to_recover().units } else { 0 })
-  claim every at, account in result {
-    lawyers.has(account.party)
-      or account.pay_now.units == min(
-        account.payable.units,
-        max(for_others.units - payable_outside(lawyers, result[..at]), 0),
-      )
+  claim every turn: Turn {
+    queue.payable_in(turn, result) == payable_among(tallies, queue, turn)
   }
 
-  claim pay_now_outside(lawyers, result) == min(for_others.units, payable_outside(lawyers, result))
-  claim result.sum(account => account.pay_now.units) - pay_now_outside(lawyers, result) == min(
-    for_lawyers.units,
-    result.sum(account => account.payable.units) - payable_outside(lawyers, result),
-  )
+  claim queue.to_recover_from_lawyers(result) == overpaid_among(tallies, queue)
+  claim queue.lacking(result) == lacking_among(tallies, queue)
+  claim are_paid_in_order(result, queue, budget)
+  claim every turn: Turn {
+    queue.pay_now_in(turn, result) == min(budget.of(turn).units, queue.payable_in(turn, result))
+  }
 
-  var accounts = List<Account>(), left_for_others = for_others, left_for_lawyers = for_lawyers
+  var accounts = List<Account>(), unspent = budget
   for entry in tallies {
-    invariant every at, account in accounts {
-      lawyers.has(account.party)
-        or account.pay_now.units == min(
-          account.payable.units,
-          max(for_others.units - payable_outside(lawyers, accounts[..at]), 0),
-        )
+    invariant are_paid_in_order(accounts, queue, budget)
+    invariant every turn: Turn {
+      unspent.of(turn).units == budget.of(turn).units - queue.pay_now_in(turn, accounts)
+        and unspent.of(turn).units
+          == max(budget.of(turn).units - queue.payable_in(turn, accounts), 0)
     }
-
-    invariant left_for_others.units == for_others.units - pay_now_outside(lawyers, accounts)
-    invariant left_for_others.units == max(for_others.units - payable_outside(lawyers, accounts), 0)
-    invariant left_for_lawyers.units
-      == for_lawyers.units
-        - accounts.sum(account => account.pay_now.units)
-        + pay_now_outside(lawyers, accounts)
-    invariant left_for_lawyers.units == max(
-      for_lawyers.units
-        - accounts.sum(account => account.payable.units)
-        + payable_outside(lawyers, accounts),
-      0,
-    )
 
     Tally { share, paid } = entry.value
     payable = entry.value.payable()
-    edit left = if lawyers.has(entry.key) { left_for_lawyers } else { left_for_others }
+    edit left = unspent.of(queue.turn_of(entry.key))
     pay_now = min(payable, left)
     left -= pay_now
     accounts.push(Account {
@@ -386,4 +459,12 @@ fn pay_in_order(
   }
 
   accounts
+}
+
+spec fn are_paid_in_order(accounts: [Account], queue: Queue, budget: Budget) -> Bool {
+  every at, account in accounts {
+    turn = queue.turn_of(account.party)
+    left = budget.of(turn).units - queue.payable_in(turn, accounts[..at])
+    account.pay_now.units == min(account.payable.units, max(left, 0))
+  }
 }

@@ -6,7 +6,8 @@ fn shares() -> List<Entry> {
 
 // Returns each party's name, and what's payable, can be paid now and is to be recovered.
 fn after(payments: [(Str, Money)], refunds: [(Str, Money)]) -> List<(Text, Money, Money, Money)> {
-  reconcile(shares(), entries(payments), entries(refunds), Set.of(["Firm"]), held_fee: 0)
+  queue = Queue { client: "Client", lawyers: Set.of(["Firm"]) }
+  reconcile(shares(), entries(payments), entries(refunds), queue, held_fee: 0)
     .map(account => (account.party, account.payable, account.pay_now, account.to_recover))
 }
 

@@ -432,6 +432,14 @@ pub proof fn the_minimum_is_paid_first(case: Case, minimum: Money) {
       }
     }
   }
+
+  if redivide(case) returns statement {
+    spec spare = statement.balance.units - statement.held.units
+    spec taken = terms.held_fee_taken(case, statement.division, statement.accounts)
+    prove every account in statement.accounts { account.is_consistent() }
+    prove count_for(statement.accounts, case.client) == 1
+    limited_claimants_leave_the_minimum(case, statement.accounts, spare, taken)
+  }
 }
 
 // A rank gets nothing until every earlier rank is met in full, with its disputed parts held.
@@ -505,6 +513,62 @@ proof fn no_claim_holds_no_fee(case: Case, rate: Rate, divided: Division) {
   prove every ask in asks { ask.full == 0 and ask.margin == 0 and ask.undisputed == 0 }
 }
 
+proof fn limited_claimants_leave_the_minimum(
+  case: Case,
+  parties: [Account],
+  spare: Int,
+  taken: Int,
+) {
+  spec minimum = (case.claim_limit?.client_minimum else 0).units
+  spec payable = terms.payable_to_others(case, parties)
+  spec to_others = terms.pay_now_to_others(case, parties)
+
+  require not terms.is_lawyer(case, case.client), count_for(parties, case.client) == 1, taken >= 0
+  require terms.others_are_paid_from(spare + taken, case, parties)
+  require parties.sum(account => account.pay_now.units) - to_others == max(spare - payable, 0)
+
+  claim every client in parties {
+    every other in parties {
+      client.party != case.client
+        or terms.turn_of(case, other.party) is :exempt | :client
+        or other.pay_now == 0
+        or client.pay_now.units >= min(minimum - client.paid.units, client.payable.units)
+    }
+  }
+
+  spec for_client = terms.left_for_turn(:client, spare + taken, case, parties)
+  spec lacking = terms.lacking(case, parties)
+  prove payable
+    == terms.payable_in(:exempt, case, parties)
+      + terms.payable_in(:limited, case, parties)
+      + terms.payable_in(:client, case, parties)
+  prove 0 <= lacking <= terms.payable_in(:client, case, parties)
+  prove parties.sum(account => account.pay_now.units) - to_others
+    == parties.sum(account => if terms.is_lawyer(case, account.party) {
+      account.pay_now.units
+    } else {
+      0
+    })
+
+  prove every at, other in parties {
+    terms.turn_of(case, other.party) is :exempt | :client
+      or other.pay_now == 0
+      or for_client >= lacking
+  } by {
+    prove terms.payable_in(:limited, case, parties[..at]) >= 0
+  }
+
+  prove every at, client in parties {
+    if client.party == case.client {
+      client.pay_now.units == min(client.payable.units, for_client)
+        and lacking >= min(minimum - client.paid.units, client.payable.units)
+    }
+  } by {
+    prove count_for(parties[..at], case.client) == 0
+    prove terms.payable_in(:client, case, parties[..at]) == 0
+  }
+}
+
 // The same payments come of the same money, or of any two sums that both cover them all.
 proof fn others_are_paid_alike(
   case: Case,
@@ -518,6 +582,9 @@ proof fn others_are_paid_alike(
     terms.is_lawyer(without, name) == terms.is_lawyer(case, name)
   }
 
+  require without.client == case.client,
+    without.claim_limit == case.claim_limit,
+    without.repayment_claims == case.repayment_claims
   require plain.size == now.size,
     every at, account in now {
       plain[at].party == account.party
@@ -530,6 +597,24 @@ proof fn others_are_paid_alike(
   require available == plain_available
     or terms.payable_to_others(case, now) <= available <= plain_available
   claim every at, account in now { terms.is_lawyer(case, account.party) or plain[at] == account }
+
+  prove every name: Text { terms.turn_of(without, name) == terms.turn_of(case, name) }
+  prove terms.lacking(without, plain) == terms.lacking(case, now)
+  prove terms.payable_in(:exempt, without, plain) == terms.payable_in(:exempt, case, now)
+  prove terms.payable_in(:limited, without, plain) == terms.payable_in(:limited, case, now)
+  prove terms.payable_to_others(case, now)
+    == terms.payable_in(:exempt, case, now)
+      + terms.payable_in(:limited, case, now)
+      + terms.payable_in(:client, case, now)
+  prove 0 <= terms.lacking(case, now) <= terms.payable_in(:client, case, now)
+  prove terms.payable_in(:limited, case, now) >= 0
+  prove every at, account in now {
+    if not terms.is_lawyer(case, account.party) { plain[at].pay_now == account.pay_now }
+  } by {
+    spec turn = terms.turn_of(case, account.party)
+    prove terms.payable_in(turn, without, plain[..at]) == terms.payable_in(turn, case, now[..at])
+    prove terms.payable_in(turn, case, now[..at + 1]) <= terms.payable_in(turn, case, now)
+  }
 }
 
 spec fn is_met_if_alone(party: Str, asks: [Ask], available: Int, section: Section) -> Bool {

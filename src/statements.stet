@@ -1,6 +1,6 @@
 // The library's entry point, which redoes a case's settlement statement.
 import json { Json }
-import ./accounts { Account, cents_for, cents_in, count_for, names }
+import ./accounts { Account, Queue, Turn, cents_for, cents_in, count_for, names }
 import ./cases { Case, ClaimLimit, Entry, FeeClaim, Name, RepaymentClaim }
 import ./division { Division, Section }
 import ./fees { Basis, Stage }
@@ -85,7 +85,8 @@ pub fn redivide(case: Case) -> Statement {
       and result.pay_now.units - to_others == max(spare - payable, 0)
   }
 
-  // The other parties are paid in order, each in the place of its last share.
+  // The other parties are paid in order, each in the place of its last share, but what the client
+  // lacks of her minimum comes before any limited claimant.
   claim if succeeds {
     result.accounts.map(account => account.party)
       == accounts.from_the_end(terms.paying_order(case)).reversed()
@@ -183,30 +184,31 @@ pub fn redivide(case: Case) -> Statement {
     == case.fee_claims.map(asked => asked.lawyer)
   prove shares.map(share => share.party) == terms.paying_order(case)
 
-  lawyers = lawyers_in(case)
+  queue = queue_for(case)
   parties = accounts.reconcile(
     shares,
     case.payments,
     case.refunds,
-    lawyers,
+    queue,
     held_fee: divided.fee_claims.held,
   )
-
-  // What `reconcile` claims of the set of lawyers holds of the case's lawyers.
-  prove accounts.payable_outside(lawyers, parties) == terms.payable_to_others(case, parties)
-  prove accounts.pay_now_outside(lawyers, parties) == terms.pay_now_to_others(case, parties)
-  prove min(divided.fee_claims.held.units, accounts.to_recover_from(lawyers, parties))
-    == terms.held_fee_taken(case, divided, parties)
+  proof turns_are_the_cases(
+    case,
+    queue,
+    divided,
+    parties,
+    case.settlement.units - divided.held().units - cents_in(case.payments) + cents_in(case.refunds),
+  )
   prove every account in parties { count_for(parties, account.party) >= 1 }
   prove every account in parties { terms.is_party(case, account.party) }
-  prove every at in 0..parties.size {
-    accounts.payable_outside(lawyers, parties[..at]) == terms.payable_to_others(case, parties[..at])
-  }
 
+  prove parties.sum(account => account.paid.units) <= cents_in(case.payments)
   paid = parties.sum(account => account.paid)
   prove parties.sum(account => account.payable.units) <= parties.sum(account => account.share.units)
   prove parties.sum(account => account.payable.units) <= case.settlement.units
   balance = case.settlement - paid
+  prove parties.sum(account => account.pay_now.units)
+    <= parties.sum(account => account.payable.units)
   pay_now = parties.sum(account => account.pay_now)
   Statement {
     client: case.client,
@@ -230,17 +232,77 @@ pub fn redivide(case: Case) -> Statement {
   }
 }
 
-fn lawyers_in(case: Case) -> Set<Text> {
-  claim every name: Text { result.has(name) == terms.is_lawyer(case, name) }
+fn queue_for(case: Case) -> Queue {
+  claim is_queue_for(case, result)
 
-  var lawyers = Set<Text>()
+  var lawyers = Set<Text>(), limited = Set<Text>()
   for asked in case.fee_claims { lawyers.add(asked.lawyer) }
   lawyers.add(case.firm)
-  lawyers
+  if case.claim_limit is some(limit) {
+    for asked in case.repayment_claims {
+      if (asked.rank else 0) >= limit.from_rank { limited.add(asked.claimant) }
+    }
+  }
+
+  prove every name: Text { lawyers.has(name) == terms.is_lawyer(case, name) }
+  prove every name: Text {
+    limited.has(name) == rank_terms.has_limited_claim(case, name)
+  }
+
+  Queue { limited, client: case.client, minimum: case.claim_limit?.client_minimum else 0, lawyers }
 }
 
-// The shares are in the order that they're paid in when the account is short. The lawyers come
-// last, since they made the payments that have to be recovered.
+spec fn is_queue_for(case: Case, queue: Queue) -> Bool {
+  queue.minimum == (case.claim_limit?.client_minimum else 0)
+    and every name: Text { queue.turn_of(name) == terms.turn_of(case, name) }
+}
+
+// What `reconcile` claims of the queue holds of the case's parties.
+proof fn turns_are_the_cases(
+  case: Case,
+  queue: Queue,
+  divided: Division,
+  parties: [Account],
+  spare: Int,
+) {
+  spec taken = min(divided.fee_claims.held.units, queue.to_recover_from_lawyers(parties))
+  spec payable = terms.payable_to_others(case, parties)
+  spec to_others = terms.pay_now_to_others(case, parties)
+
+  require is_queue_for(case, queue), queue.has_paid(parties, spare, taken)
+
+  claim taken == terms.held_fee_taken(case, divided, parties)
+  claim terms.others_are_paid_from(spare + taken, case, parties)
+  claim to_others == min(payable, max(spare + taken, 0))
+  claim parties.sum(account => account.pay_now.units) - to_others
+    == min(parties.sum(account => account.payable.units) - payable, max(spare - payable, 0))
+
+  prove every turn: Turn {
+    queue.payable_in(turn, parties) == terms.payable_in(turn, case, parties)
+  }
+
+  prove queue.lacking(parties) == terms.lacking(case, parties)
+  prove 0 <= queue.lacking(parties) <= queue.payable_in(:client, parties)
+  prove payable
+    == queue.payable_in(:exempt, parties)
+      + queue.payable_in(:limited, parties)
+      + queue.payable_in(:client, parties)
+  prove to_others
+    == queue.pay_now_in(:exempt, parties)
+      + queue.pay_now_in(:limited, parties)
+      + queue.pay_now_in(:client, parties)
+  prove parties.sum(account => account.pay_now.units) - to_others
+    == queue.pay_now_in(:lawyers, parties)
+  prove parties.sum(account => account.payable.units) - payable
+    == queue.payable_in(:lawyers, parties)
+  prove every at, account in parties {
+    turn = queue.turn_of(account.party)
+    queue.payable_in(turn, parties[..at]) == terms.payable_in(turn, case, parties[..at]) >= 0
+  }
+}
+
+// The shares are in the order of the accounts. The lawyers come last, since they made the payments
+// that have to be recovered.
 fn shares_of(case: Case, divided: Division) -> List<Entry> {
   proved require divided.repayment_claims.lines.size == case.repayment_claims.size,
     every at, asked in case.repayment_claims {

@@ -1,6 +1,6 @@
 // What the terms of a case give each party, in cents. Only claims use this. It calls none of the
 // code that it judges, so that one slip can't change both.
-import ./accounts { Account }
+import ./accounts { Account, Turn }
 import ./cases { Case, Cost, CostSharing, FeeClaim, RepaymentClaim }
 import ./division { Division, Section }
 import ./money { Rate, parts_per_whole }
@@ -216,7 +216,7 @@ pub spec fn pay_now_to_others(case: Case, accounts: [Account]) -> Int {
   accounts.sum(account => if is_lawyer(case, account.party) { 0 } else { account.pay_now.units })
 }
 
-// The party of each share, in the order that they're paid in.
+// The party of each share, in the order of the accounts.
 pub spec fn paying_order(case: Case) -> [Text] {
   case.costs.map(cost => cost.payee)
     + rank_terms.claimants_by_rank(case.repayment_claims)
@@ -225,10 +225,46 @@ pub spec fn paying_order(case: Case) -> [Text] {
     + [case.firm]
 }
 
+// A party with several shares takes the turn of its last one.
+pub spec fn turn_of(case: Case, name: Str) -> Turn {
+  if is_lawyer(case, name) { return :lawyers }
+  if name == case.client { return :client }
+  if rank_terms.has_limited_claim(case, name) { :limited } else { :exempt }
+}
+
+pub spec fn payable_in(turn: Turn, case: Case, accounts: [Account]) -> Int {
+  accounts.sum(account => if turn_of(case, account.party) == turn {
+    account.payable.units
+  } else {
+    0
+  })
+}
+
+// What the client lacks of her minimum, up to what's payable to her.
+pub spec fn lacking(case: Case, accounts: [Account]) -> Int {
+  minimum = if case.claim_limit?.client_minimum is some(least) { least.units } else { 0 }
+  accounts.sum(account => if turn_of(case, account.party) == :client {
+    min(max(minimum - account.paid.units, 0), account.payable.units)
+  } else {
+    0
+  })
+}
+
+// What's available goes to costs and exempt ranks, to what the client lacks of her minimum, to
+// limited claimants and to the rest of the client's money. This is what that leaves for a turn.
+pub spec fn left_for_turn(turn: Turn, available: Int, case: Case, accounts: [Account]) -> Int {
+  if turn == :exempt { return available }
+
+  after_exempt = max(available - payable_in(:exempt, case, accounts), 0)
+  to_limited =
+    min(payable_in(:limited, case, accounts), max(after_exempt - lacking(case, accounts), 0))
+  if turn == :limited { to_limited } else { after_exempt - to_limited }
+}
+
 pub spec fn others_are_paid_from(available: Int, case: Case, accounts: [Account]) -> Bool {
   every at, account in accounts {
-    is_lawyer(case, account.party)
-      or account.pay_now.units
-        == min(account.payable.units, max(available - payable_to_others(case, accounts[..at]), 0))
+    turn = turn_of(case, account.party)
+    left = left_for_turn(turn, available, case, accounts) - payable_in(turn, case, accounts[..at])
+    turn == :lawyers or account.pay_now.units == min(account.payable.units, max(left, 0))
   }
 }
