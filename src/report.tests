@@ -1,7 +1,8 @@
 import random
-import ./cases { Cap, Case, Cost, FeeClaim }
+import ./cases { Cap, Case, Cost, FeeClaim, FeeShare }
 import ./helpers {
-  capped_case, entries, insurer, percent, plain_case, policy_limits, quarrel, waiving,
+  ana_and_hale, capped_case, entries, insurer, listed_split, percent, plain_case, policy_limits,
+  quarrel, waiving,
 }
 import ./model { some_case_of_either_kind }
 
@@ -84,6 +85,60 @@ test "the waiver comes before the limit's terms" {
 test "no waiver is shown if there was no fee to waive" {
   case = Case { ..waiving(3000), settlement: 3000 }
   expect not text(statements.redivide(case)).contains("waived")
+}
+
+// Returns the lines after what can be paid now.
+fn warnings(case: Case) -> List<Text> {
+  printed = text(statements.redivide(case))
+  (_, some(ending)) = printed.cut_text("Can be paid now") else panic("that's always printed")
+  ending.lines()[1..].map(line => "{line}")
+}
+
+const too_much_asked: Str = "Other lawyers ask for more than the whole fee."
+
+fn waiver_takes(amount: Str) -> Text {
+  "The waiver takes {amount} from other lawyers' claims on the fee."
+}
+
+fn against_brandt(fee_waived: Money, share: FeeShare = :amount(4000)) -> Case {
+  brandt = FeeClaim { lawyer: "Brandt", share, status: :disputed }
+  Case { ..ana_and_hale(), fee_waived, fee_claims: [brandt] }
+}
+
+test "a waiver that reaches another lawyer's claim is named, and still stands" {
+  statement = statements.redivide(against_brandt(25_000))
+  expect (statement.division.client_share, statement.held) == (60_000, 0)
+  expect statement.division.fee_claims.is_short
+  expect warnings(against_brandt(25_000)) == [waiver_takes("4,000.00")]
+}
+
+test "a waiver that the firm's share just covers isn't" {
+  expect statements.redivide(against_brandt(16_000)).held == 4000
+  expect warnings(against_brandt(16_000)) == []
+  expect warnings(against_brandt(16_000.01)) == [waiver_takes("0.01")]
+}
+
+test "if the claims exceed the fee before the waiver, both are pointed out" {
+  var case = against_brandt(3000, share: :percent(percent("100%")))
+  case.fee_claims.push(FeeClaim {
+    lawyer: "Osei",
+    share: :percent(percent("25%")),
+    status: :agreed,
+  })
+
+  expect warnings(case) == [too_much_asked, waiver_takes("3,000.00")]
+}
+
+test "the firm's listed claims count toward the whole fee, but aren't other lawyers' claims" {
+  expect warnings(listed_split(3000)) == []
+  expect warnings(listed_split(3000, hale: :amount(16_000))) == [too_much_asked]
+  expect warnings(listed_split(18_000)) == [waiver_takes("3,000.00")]
+}
+
+test "claims on the fee may come to more than the largest amount" {
+  var case = against_brandt(3000, share: :amount(92_233_720_368_547_758.07))
+  case.fee_claims.push(case.fee_claims[0])
+  expect warnings(case) == [too_much_asked, waiver_takes("3,000.00")]
 }
 
 test "a name can't add a line to the statement" {
