@@ -203,11 +203,36 @@ test "the printed figures are the statement's, and the shares add up" (seed: u64
   expect printed.contains("the lawyers must put back") == (balance - pay_now < held and pay_now > 0)
   expect printed.contains("wait for money") == (pay_now < payable)
   expect printed.contains("The costs come to more") == divided.costs.is_short
-  expect printed.contains("Other lawyers ask for more") == divided.fee_claims.is_short
+  expect (printed.contains("Other lawyers ask for more") or printed.contains("The waiver takes"))
+    == divided.fee_claims.is_short
   expect printed.contains("The repayment claims come to more") == divided.repayment_claims.is_short
 
   left_short = blocks[4].filter(line => line.contains(" is left "))
   expect left_short.map(line => line.cut(' ').0) == statement.unmet.map(entry => entry.party[..])
   expect left_short.map(line => last_figure(line.trim_suffix(" short.")))
     == statement.unmet.map(entry => entry.amount)
+}
+
+// Returns what other lawyers get of the fee, or have held for them, if the firm isn't listed. No
+// cost is left disputed, since that would hold fractions of a cent too.
+fn kept_for_other_lawyers(take case: Case) -> Amount {
+  firm = copy case.firm
+  case.fee_claims.retain(asked => asked.lawyer != firm)
+  for edit cost in case.costs { cost.disputed = 0 }
+  divided = statements.redivide(case).division
+  divided.fee - divided.firm_share
+}
+
+test "the lawyers and the waiver are each blamed for just what they cause" (seed: u64) {
+  var rng = random.new(seed)
+  for _ in 0..10 {
+    case = some_case_of_either_kind(edit rng)
+    unwaived = Case { ..case, fee_waived: 0 }
+    lost = kept_for_other_lawyers(unwaived) - kept_for_other_lawyers(case)
+
+    var expected = List<Text>()
+    if statements.redivide(unwaived).division.fee_claims.is_short { expected.push(too_much_asked) }
+    if lost > 0 { expected.push(waiver_takes(lost.text().with_commas())) }
+    expect warnings(case).filter(line => line.ends_with(" fee.")) == expected
+  }
 }
