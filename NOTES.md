@@ -1,12 +1,5 @@
 # Notes
 
-## Open question
-**Should a waiver stop at the firm's own share of the fee, even though another lawyer would then cost the client money?** The ticket on waivers says that it stops there. But SPEC.md says that adding a lawyer doesn't increase what the client pays, as do rules 4 and 10 below. They clash only if the waiver is more than the other lawyers' claims leave the firm, and there the rules are kept.
-
-Say that 18,000 of a fee of 20,000 is waived, so the client pays 2,000, and then a lawyer with an agreed 25% is added.
-- Today the client still pays 2,000. The firm has nothing, the lawyer gets 2,000 of the 5,000 claimed, and the statement says that other lawyers ask for more than the whole fee. If the claim is disputed, only the 2,000 is held. The other 3,000 is between the lawyers, and is in no account.
-- By the ticket, 15,000 would be waived, the lawyer would get 5,000, and the client would pay 5,000. A firm that wants this can enter a waiver of 15,000. Making it automatic needs an exception in SPEC.md.
-
 ## Rules that must always hold
 1. Every cent is accounted for: paid, payable and held amounts, less anything to be recovered, equal the settlement exactly.
 2. Disputed money that's still in the account is never shown as available. However the disputes end, together or one at a time, nobody's share turns out smaller than the statement said.
@@ -37,6 +30,7 @@ Say that 18,000 of a fee of 20,000 is waived, so the client pays 2,000, and then
 - The fee, a lawyer's percentage and a claim net of legal costs are each rounded down to a cent. So odd cents go to the client, or within the fee to the firm.
 - While a cost is disputed, it counts in full toward a fee that's net of costs and toward shared legal costs. The fractions of a cent in pro rata claims, and in lawyers' percentages, are then added up and held too, so that rounding can't later shrink a share. That's at most a cent for each.
 - The fee is cut to what the costs leave of the settlement. A waiver is taken off after that.
+- The firm's listed claims count toward "Other lawyers ask for more than the whole fee", but not toward what the waiver is said to take from other lawyers.
 - A claimant whose legal costs are a percentage of its claim bears the same with a waiver, even of the whole fee, since they aren't worked out from the fee.
 - A waiver can lower a ranked claimant's share, since pro rata claims then ask for more and take more of a cap.
 - A waiver comes off the firm's unlisted part of the fee first, and then off its listed claims. If one of those is disputed, only what the waiver leaves of it is held.

@@ -93,7 +93,11 @@ If a firm waives 3,000 of a fee of 20,000, the statement's fee is 17,000.00, the
 - The waiver comes out of the firm's own share of the fee, and never out of its costs. Another lawyer's percentage is still of the fee before the waiver. Fee that the firm has already taken and now waives is to be recovered.
 - If the firm is listed in `fee_claims`, those claims are part of its own share. Another lawyer gets the lesser of what it would with no waiver, and what it would with the firm's claims left out. The fee is short only if it is in either of those.
 - A waiver of more than the fee waives the whole fee. The statement's `fee_waived` is what was really waived.
-- **If the firm waives more than other lawyers' claims leave it, the waiver still stands, and those lawyers have only the fee charged to divide.** The statement then says that they ask for more than the whole fee. That's so that another lawyer never costs the client anything. NOTES.md has an open question about it.
+- **If the firm waives more than other lawyers' claims leave it, the waiver still stands, and those lawyers have only the fee charged to divide.** That's so that another lawyer never costs the client anything. The statement then gives the excess:
+
+      The waiver takes 4,000.00 from other lawyers' claims on the fee.
+
+  It says "Other lawyers ask for more than the whole fee" only if the claims on the fee exceed the fee before the waiver.
 
 ### With ranks
 

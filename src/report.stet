@@ -142,16 +142,33 @@ fn advice(statement: Statement) -> Text {
   }
 
   if divided.costs.is_short { lines.add("The costs come to more than the settlement.\n") }
-  if divided.fee_claims.is_short {
-    lines.add("Other lawyers ask for more than the whole fee.\n")
-  }
-
+  lines.add(fee_warnings(statement))
   if divided.repayment_claims.is_short {
     lines.add("The repayment claims come to more than the fee and costs leave.\n")
   }
 
   for entry in statement.unmet {
     lines.add("{printf.replace_control_chars(entry.party)} is left {figure(entry.amount)} short.\n")
+  }
+
+  lines
+}
+
+// Says why the fee is short, if it is. Nothing limits the claims, so they're added up in an i128.
+fn fee_warnings(statement: Statement) -> Text {
+  claims = statement.division.fee_claims.lines
+  before_waiver = statement.division.fee + statement.fee_waived
+  var lines = ""
+  if claims.sum(line => i128(line.claimed.units)) > before_waiver.units {
+    lines.add("Other lawyers ask for more than the whole fee.\n")
+  }
+
+  others =
+    claims.sum(line => if line.party == statement.firm { 0 } else { i128(line.claimed.units) })
+  left_for_firm = Money.units(Int(max(before_waiver.units - others, 0)))
+  if statement.fee_waived > left_for_firm {
+    taken = figure(statement.fee_waived - left_for_firm)
+    lines.add("The waiver takes {taken} from other lawyers' claims on the fee.\n")
   }
 
   lines

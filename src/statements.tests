@@ -416,8 +416,7 @@ fn with_osei(waiver: Money) -> (Money, Money, Money, Money, Money, Bool) {
   )
 }
 
-// Past the firm's own share, the client still has what she would with no other lawyer. See the open
-// question in NOTES.md.
+// Past the firm's own share, the client still has what she would with no other lawyer.
 test with_osei {
   15_000    => (5000, 15_000, 5000, 0, 41_600, false)
   15_000.01 => (4999.99, 15_000.01, 4999.99, 0, 41_600.01, true)
