@@ -347,6 +347,62 @@ test "nor do one lawyer's claims, even if the first is disputed" {
   expect (statement.account("Former").share, statement.held) == (30_000, 10_000)
 }
 
+// A settlement of 100,000 with legal costs of 45,000, and these pro rata bills of rank 1.
+fn with_bills(bills: [(Str, Money)]) -> Case {
+  var case = Case { ..ana_and_hale(), settlement: 100_000 }
+  case.agreement.tiers[0].rate = percent("45%")
+  case.repayment_claims = bills.map(((claimant, amount)) => RepaymentClaim {
+    claimant,
+    amount,
+    legal_costs: :pro_rata,
+    rank: 1,
+  })
+
+  case
+}
+
+fn two_bills() -> Case { with_bills([("Keystone", 80_000), ("Keystone", 80_000)]) }
+
+// Returns the legal costs that each repayment claim bears, and its share.
+fn borne_and_got(case: Case) -> List<(Money, Money)> {
+  redivide(case).division.repayment_claims.lines.map(line => (line.legal_costs, line.share))
+}
+
+test "only the part of a claimant's bills that fits within the settlement bears legal costs" {
+  var case = two_bills()
+  expect borne_and_got(case) == [(36_000, 44_000), (9000, 11_000)]
+  expect redivide(case).unmet == entries([("Keystone", 60_000)])
+
+  for edit asked in case.repayment_claims { asked.rank = none }
+  expect borne_and_got(case) == [(36_000, 44_000), (9000, 11_000)]
+}
+
+test "two pro rata bills compete with another claimant just as one does" {
+  var case = if each(true, false) { two_bills() } else { with_bills([("Keystone", 160_000)]) }
+  case.repayment_claims.push(RepaymentClaim { ..mercy(50_000), claimant: "Mercy", rank: 1 })
+  expect payout(case)[..2] == [("Keystone", 38_333.33, 38_333.33), ("Mercy", 16_666.67, 16_666.67)]
+  expect redivide(case).unmet == entries([("Keystone", 76_666.67), ("Mercy", 33_333.33)])
+}
+
+test "the undisputed parts of the bills are counted among themselves" {
+  var case = two_bills()
+  case.repayment_claims[0].disputed = 70_000
+  expect borne_and_got(case) == [(36_000, 5500), (9000, 44_000)]
+  expect (redivide(case).held, redivide(case).unmet) == (5500, [])
+}
+
+test "different claimants' bills are worked out separately" {
+  expect borne_and_got(with_bills([("Keystone", 80_000), ("Summit", 80_000)]))
+    == [(36_000, 27_500), (36_000, 27_500)]
+}
+
+test "only what's still claimed pro rata uses up the settlement" {
+  var case = with_bills([("A", 90_000), ("A", 90_000), ("A", 80_000), ("A", 0.01)])
+  case.repayment_claims[0].legal_costs = :not_shared
+  case.repayment_claims[1].reduced_to = 30_000
+  expect borne_and_got(case).map(line => line.0) == [0, 13_500, 31_500, 0]
+}
+
 test "the fee follows the stage that was reached" {
   var case = plain_case()
   case.agreement.tiers.push(Tier { stage: :trial_begun, rate: percent("45%") })
