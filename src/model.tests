@@ -88,6 +88,21 @@ pub fn some_case(edit rng: Rng) -> Case {
     case.repayment_claims.push(some_repayment_claim(edit rng, cents))
   }
 
+  // Now and then one claimant has several pro rata bills, which often exceed the settlement.
+  if rng.below(4) == 0 {
+    claimant = some_party(edit rng)
+    for _ in 0..2 + rng.below(2) {
+      amount = some_money(edit rng, cents)
+      disputed = some_dispute(edit rng, amount)
+      case.repayment_claims.push(RepaymentClaim {
+        claimant,
+        amount,
+        disputed,
+        legal_costs: :pro_rata,
+      })
+    }
+  }
+
   for _ in 0..rng.below(4) {
     case.fee_claims.push(some_fee_claim(edit rng, case.settlement))
   }
@@ -104,7 +119,7 @@ pub fn some_case(edit rng: Rng) -> Case {
   case
 }
 
-// Returns a case with one to five ranked claims, and usually a limit.
+// Returns a case with one to eight ranked claims, and usually a limit.
 pub fn some_ranked_case(edit rng: Rng) -> Case {
   var case = some_case(edit rng)
   cents = case.settlement.units
@@ -295,13 +310,27 @@ fn agreed_rate(case: Case) -> Int {
   rate
 }
 
-// Returns a claim less its legal costs, in cents times the settlement's cents.
-fn net_claim(claimed: Money, terms: CostSharing, gross: Int, legal: Int) -> Int {
-  claimed.units * gross - match terms {
-    :not_shared => 0
-    :percent(rate) => (claimed.units * rate.parts).ceil_div(hundred_percent) * gross
-    :pro_rata => min(legal * claimed.units, legal * gross)
+// Returns each claim less its legal costs, in cents times the settlement's cents, if the claims are
+// for these amounts.
+fn net_claims(case: Case, claimed: [Money], legal: Int) -> List<Int> {
+  gross = case.settlement.units
+  var nets = List<Int>(), pro_rata_so_far = Map<Text, Int>()
+  for at, asked in case.repayment_claims {
+    cents = claimed[at].units
+    borne = match asked.legal_costs {
+      :not_shared => 0
+      :percent(rate) => (cents * rate.parts).ceil_div(hundred_percent) * gross
+      :pro_rata => {
+        before = pro_rata_so_far.get(asked.claimant) else 0
+        pro_rata_so_far[asked.claimant] = before + cents
+        legal * (min(before + cents, gross) - min(before, gross))
+      }
+    }
+
+    nets.push(cents * gross - borne)
   }
+
+  nets
 }
 
 fn fee_before_waiver(costs: Int, case: Case) -> Int {
@@ -322,10 +351,10 @@ pub data Shares { claimants: Map<Text, Int>, client: Int }
 fn divide_by_rank(case: Case, costs: Int, claimed: [Money], gives_odd_cents: Bool) -> Shares {
   gross = case.settlement.units
   legal = costs + fee_after(costs, case)
+  nets = net_claims(case, claimed, legal)
   var asks = Map<Text, Int>(), ranks = Map<Text, Int>()
   for at, asked in case.repayment_claims {
-    asks.get_or_insert(asked.claimant, 0) += net_claim(claimed[at], asked.legal_costs, gross, legal)
-      / gross
+    asks.get_or_insert(asked.claimant, 0) += nets[at] / gross
     ranks[asked.claimant] = asked.rank else panic("every claim has a rank")
   }
 
@@ -416,13 +445,17 @@ fn model_shares(case: Case) -> (List<Int>, Int) {
     Ask { party: cost.payee, undisputed: full - cost.disputed.units, full }
   })
 
-  claim_asks = case.repayment_claims.map(asked => {
-    claimed = asked.reduced_to else asked.amount
-    Ask {
-      party: asked.claimant,
-      undisputed: net_claim(claimed - asked.disputed, asked.legal_costs, gross, fee + costs),
-      full: net_claim(claimed, asked.legal_costs, gross, fee + costs),
-    }
+  claims = case.repayment_claims
+  in_full = net_claims(case, claims.map(asked => asked.reduced_to else asked.amount), fee + costs)
+  without_dispute = net_claims(
+    case,
+    claims.map(asked => (asked.reduced_to else asked.amount) - asked.disputed),
+    fee + costs,
+  )
+  claim_asks = List.filled_by(claims.size, at => Ask {
+    party: claims[at].claimant,
+    undisputed: without_dispute[at],
+    full: in_full[at],
   })
 
   fee_asks = case.fee_claims.map(asked => {

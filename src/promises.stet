@@ -234,6 +234,16 @@ pub proof fn waived_fee_is_no_legal_cost(case: Case) {
   }
 }
 
+// However many they are, no claimant's pro rata claims bear more than all the legal costs, but for
+// a cent on each.
+pub proof fn no_claimant_bears_more_than_all(case: Case, claimant: Text) {
+  claim if redivide(case) returns statement {
+    divided = statement.division
+    legal_costs = case.settlement.units - divided.net_recovery.units
+    borne_beyond_a_cent(claimant, case.repayment_claims, divided.repayment_claims) <= legal_costs
+  }
+}
+
 // If the settlement covers the costs, each is met in full but for its disputed part, which is held.
 pub proof fn costs_are_met(case: Case) {
   require case.costs.sum(cost => cost.amount.units) <= case.settlement.units
@@ -473,6 +483,16 @@ pub proof fn earlier_ranks_come_first(case: Case, rank: Int) {
 }
 
 // The rest of this file has the terms and lemmas that those use.
+
+// The legal costs that a claimant's pro rata claims bear, less a cent for each.
+spec fn borne_beyond_a_cent(claimant: Str, claims: [RepaymentClaim], section: Section) -> Int {
+  range_list(0, min(claims.size, section.lines.size))
+    .sum(at => if claims[at].claimant == claimant and claims[at].legal_costs == :pro_rata {
+      section.lines[at].legal_costs.units - 1
+    } else {
+      0
+    })
+}
 
 // The total share of the repayment claims of this rank and all later ones.
 spec fn given_from(rank: Int, case: Case, divided: Division) -> Int {

@@ -756,6 +756,37 @@ test "billing in two parts, in any order, changes nobody's share" (seed: u64) {
   }
 }
 
+test "a claimant's pro rata bills bear what one bill would, but for a cent on each" (seed: u64) {
+  var rng = random.new(seed)
+  for _ in 0..cases_per_seed {
+    case = some_case_of_either_kind(edit rng)
+    divided = redivide(case).division
+    all_legal_costs = case.settlement - divided.net_recovery
+    for claimant, claims in case.repayment_claims.group_by(asked => asked.claimant) {
+      bills = claims.filter(asked => asked.legal_costs == :pro_rata)
+      var borne: Money = 0
+      for at, asked in case.repayment_claims {
+        if asked.claimant == claimant and asked.legal_costs == :pro_rata {
+          borne += divided.repayment_claims.lines[at].legal_costs
+        }
+      }
+
+      one_bill = insurer(bills.sum(asked => asked.still_claimed()), :pro_rata)
+      as_one = Case {
+        ..case,
+        repayment_claims: [one_bill],
+        claim_limit: none,
+        payments: [],
+        refunds: [],
+      }
+
+      least = redivide(as_one).division.repayment_claims.lines[0].legal_costs
+      expect least <= all_legal_costs
+      expect 0 <= (borne - least).units <= bills.size
+    }
+  }
+}
+
 test "doing what the statement says leaves just what must stay held" (seed: u64) {
   var rng = random.new(seed)
   for _ in 0..cases_per_seed {
