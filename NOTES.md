@@ -19,6 +19,7 @@
 16. A claimant bears no legal costs on fee that was waived.
 17. A waiver never touches costs, and takes nothing from another lawyer while the firm has any of the fee left, whether or not the firm is listed among the claims on the fee.
 18. When the account is short, no limited claim is paid ahead of the client's minimum, unless she has a claim on the fee and so waits with the lawyers.
+19. No claimant's pro rata claims bear more than all the legal costs, but for a cent on each.
 
 ## Other rules
 - Costs come first, then the fee, repayment claims and the client. No state's cap on fees or liens is applied, and the client has no minimum, unless the case gives a `claim_limit`.
@@ -35,7 +36,8 @@
 - A waiver can lower a ranked claimant's share, since pro rata claims then ask for more and take more of a cap.
 - A waiver comes off the firm's unlisted part of the fee first, and then off its listed claims. If one of those is disputed, only what the waiver leaves of it is held.
 - If there isn't enough for all of one party's costs or claims, its share goes to their undisputed parts in the order listed.
-- A pro rata claim above the settlement bears all the legal costs, and no more. Each is worked out by itself, so claims that together exceed the settlement bear more than all the legal costs: two of 80,000 on a settlement of 100,000 each bear 36,000 of 45,000.
+- Different claimants' pro rata claims are worked out separately, so together they can bear more than all the legal costs: two claimants of 80,000 on a settlement of 100,000 each bear 36,000 of 45,000.
+- A line shows the legal costs that its full claim bears. While one of a claimant's pro rata claims is disputed, more of a later one may count as fitting within the settlement, so its share may be less than that line's figures suggest.
 - Disputed money that has already been paid out shows as to be recovered, even if the dispute may later end in that party's favor.
 - The lawyers can be paid now only out of what the account has beyond the hold and all that's payable to the other parties. Any overpayment but the held fee that they've taken makes payments wait, even the client's.
 - When the account is short, those owed costs are paid first, then claimants by rank, the client, other lawyers and the firm, each in the order listed. A party with several shares takes the place of its last one, so a limited claimant's costs also wait for what the client lacks of her minimum.

@@ -66,7 +66,7 @@ A party is known by its exact name, and has one account however many shares it h
 | `fee_claims` | `lawyer`, a `status` of `agreed` or `disputed`, and a `share` of the fee, such as `{"percent": "20%"}` or `{"amount": 5000}` |
 | `payments`, `refunds` | The `party` and `amount` of each sum that was paid out of the settlement, or paid back |
 
-A claimant's `legal_costs` are `"not_shared"`, `{"percent": "25%"}` of its claim, or `"pro_rata"`. Under that, a claim for a tenth of the settlement bears a tenth of the fee charged and the costs.
+A claimant's `legal_costs` are `"not_shared"`, `{"percent": "25%"}` of its claim, or `"pro_rata"`. Under that, a claim for a tenth of the settlement bears a tenth of the fee charged and the costs. Only the part of a claimant's pro rata claims that fits within the settlement bears any, counted in the order listed. Their undisputed parts are counted likewise, among themselves.
 
 If any repayment claim has a rank, or there's a limit, every claim needs one, and all of a claimant's claims need the same one.
 

@@ -51,7 +51,7 @@ pub data RepaymentClaim {
 // What a claimant's terms make it bear of the fee and costs.
 pub type CostSharing =
   | not_shared
-  | pro_rata       // the same fraction of them as its claim is of the settlement
+  | pro_rata       // the same fraction of them as its claims are of the settlement, up to all
   | percent(Rate)  // this percentage of its claim
 
 // Limits the repayment claims of `from_rank` and all later ranks together. They get no more than

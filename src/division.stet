@@ -117,21 +117,18 @@ pub fn divide(case: Case, rate: Rate) -> Division {
   }
 
   // A claimant bears the legal costs that its terms require.
-  claim every at, asked in case.repayment_claims {
-    result.repayment_claims.lines[at].legal_costs.units == terms.legal_costs_borne(
-      (asked.reduced_to else asked.amount).units,
-      asked.legal_costs,
-      case.settlement.units,
-      case.settlement.units - result.net_recovery.units,
-    )
-  }
+  claim terms.bear_their_part(
+    case,
+    case.settlement.units - result.net_recovery.units,
+    result.repayment_claims,
+  )
 
-  // With no dispute, no limit and enough money, it gets the rest of its reduced claim, and it never
-  // gets more.
+  // With no dispute that touches it, no limit and enough money, it gets the rest of its reduced
+  // claim, and it never gets more.
   claim every at, asked in case.repayment_claims {
     line = result.repayment_claims.lines[at]
     due = (asked.reduced_to else asked.amount) - line.legal_costs
-    is_settled = asked.disputed == 0
+    is_settled = terms.is_beyond_dispute(asked, terms.room_at(case, at))
       and not has_disputed_cost(case)
       and case.claim_limit is none
       and not result.repayment_claims.is_short
@@ -152,7 +149,10 @@ pub fn divide(case: Case, rate: Rate) -> Division {
   prove fee_fund == fee_fund_of(case, rate) and waiver == waiver_in(case, rate)
   fee_claims = fee_fund.split(case.fee_claims.map(fee_demand), waiver)
   net_fund = Fund { amount: net_recovery, whole: case.settlement.units, may_grow }
-  demands = case.repayment_claims.map(asked => repayment_demand(asked, case.settlement))
+  rooms = rooms_in(case)
+  demands = List.filled_by(rooms.size, at => repayment_demand(case.repayment_claims[at], rooms[at]))
+  prove demands == repayment_demands(case)
+  proof net_fund_accepts_all(case, net_fund)
   repayments = if case.has_ranks() {
     is_disputed = may_grow or case.repayment_claims.any(asked => asked.disputed > 0)
     most = most_recovered(case, rate)
@@ -170,7 +170,7 @@ pub fn divide(case: Case, rate: Rate) -> Division {
     firm_share: fee_claims.rest,
     net_recovery,
     repayment_claims: section(repayments, at => {
-      repayment_line(case.repayment_claims[at], case.settlement, net_recovery)
+      repayment_line(case.repayment_claims[at], rooms[at], case.settlement, net_recovery)
     }),
     client_share: repayments.rest,
   }
@@ -182,7 +182,7 @@ pub fn divide(case: Case, rate: Rate) -> Division {
     costs.rest.units,
   )
   prove divided.fee_claims.is_split_of(fee_fund, fee_demands(case), waiver, fee_claims.rest.units)
-  prove net_fund == divided.net_fund(case) and demands == repayment_demands(case)
+  prove net_fund == divided.net_fund(case)
   prove divided.repayment_claims.holds_the_rest(net_fund, demands, no_waiver, repayments.rest.units)
   prove divided.repayment_claims.shares() == repayments.shares
   prove case.has_ranks() == rank_terms.has_ranks(case)
@@ -219,6 +219,7 @@ pub fn unmet(case: Case, divided: Division) -> List<Entry> {
   if not case.has_ranks() { return [] }
 
   fund = Fund { amount: divided.net_recovery, whole: case.settlement.units }
+  rooms = rooms_in(case)
   var lacking = Map<Text, Entry>()
   for at, asked in case.repayment_claims {
     invariant every party, entry in lacking { entry.party == party }
@@ -229,7 +230,7 @@ pub fn unmet(case: Case, divided: Division) -> List<Entry> {
 
     proof undisputed_is_an_amount(case, divided.net_recovery, at)
     prove cents_among(claims.lines[..at], asked.claimant) >= 0
-    undisputed = fund.cents_in(repayment_demand(asked, case.settlement).undisputed)
+    undisputed = fund.cents_in(repayment_demand(asked, rooms[at]).undisputed)
     edit entry = lacking.get_or_insert(asked.claimant, Entry { party: asked.claimant, amount: 0 })
     prove entry.amount.units + undisputed <= terms.undisputed_for(asks[..at + 1], asked.claimant)
     entry.amount += Money.units(Int(undisputed)) - divided.repayment_claims.lines[at].share
@@ -271,33 +272,64 @@ fn fee_demand(asked: FeeClaim) -> Demand {
   Demand { party: asked.lawyer, undisputed, full }
 }
 
-fn repayment_demand(asked: RepaymentClaim, settlement: Settlement) -> Demand {
+// How much of a pro rata claim can bear legal costs, which is what its claimant's earlier ones
+// leave of the settlement. Their full amounts are counted, and apart from that their undisputed
+// parts.
+data Room { full: Money, undisputed: Money } where full <= undisputed
+
+// Returns the room for each repayment claim.
+fn rooms_in(case: Case) -> List<Room> {
+  claim never panics
+  claim result.size == case.repayment_claims.size
+  claim every at, room in result { room == room_of(case, at) }
+
+  whole = Room { full: case.settlement, undisputed: case.settlement }
+  var rooms = List<Room>(), left = Map<Text, Room>()
+  for at, asked in case.repayment_claims {
+    invariant rooms.size == at and every done, room in rooms { room == room_of(case, done) }
+    invariant every claimant: Text {
+      (left.get(claimant) else whole).is_left_by(case, case.repayment_claims[..at], claimant)
+    }
+
+    room = left.get(asked.claimant) else whole
+    proof room_is_left_by_earlier(case, at, room)
+    rooms.push(room)
+    if asked.legal_costs == :pro_rata {
+      left[asked.claimant] = Room {
+        full: max(room.full - asked.still_claimed(), 0),
+        undisputed: max(room.undisputed - (asked.still_claimed() - asked.disputed), 0),
+      }
+    }
+  }
+
+  rooms
+}
+
+fn repayment_demand(asked: RepaymentClaim, room: Room) -> Demand {
   claim never panics
 
+  claimed = asked.still_claimed()
   Demand {
     party: asked.claimant,
-    undisputed: after_legal_costs(
-      asked.still_claimed() - asked.disputed,
-      asked.legal_costs,
-      settlement,
-    ),
-    full: after_legal_costs(asked.still_claimed(), asked.legal_costs, settlement),
+    undisputed: after_legal_costs(claimed - asked.disputed, asked.legal_costs, room.undisputed),
+    full: after_legal_costs(claimed, asked.legal_costs, room.full),
+    may_have_parts: asked.legal_costs == :pro_rata and min(claimed, room.undisputed) > 0,
     rank: asked.rank else 0,
   }
 }
 
 // Returns what's left of a claim once it has borne its legal costs, as a portion of the net
 // recovery, which has a part for each cent of the settlement. A claim for a tenth of the settlement
-// that bears a tenth of the fee and costs is left with a tenth of the net recovery. No claim bears
-// more than all of them.
-fn after_legal_costs(amount: Money, sharing: CostSharing, settlement: Settlement) -> Portion {
+// that bears a tenth of the fee and costs is left with a tenth of the net recovery. What's beyond
+// its `room` bears nothing.
+fn after_legal_costs(amount: Money, sharing: CostSharing, room: Money) -> Portion {
   match sharing {
     :not_shared => Portion { fixed: amount }
     :percent(rate) => Portion {
       fixed: Rate { parts: parts_per_whole - rate.parts }.of_amount(amount),
     }
     :pro_rata => {
-      covered = min(amount, settlement)
+      covered = min(amount, room)
       Portion { fixed: amount - covered, parts: covered.units }
     }
   }
@@ -362,16 +394,22 @@ fn fee_line(asked: FeeClaim, agreed_fee: Money) -> Line {
   }
 }
 
-fn repayment_line(asked: RepaymentClaim, settlement: Settlement, net_recovery: Money) -> Line {
+fn repayment_line(
+  asked: RepaymentClaim,
+  room: Room,
+  settlement: Settlement,
+  net_recovery: Money,
+) -> Line {
   claim result.legal_costs.units == terms.legal_costs_borne(
     (asked.reduced_to else asked.amount).units,
     asked.legal_costs,
+    room.full.units,
     settlement.units,
     settlement.units - net_recovery.units,
   )
 
   fund = Fund { amount: net_recovery, whole: settlement.units }
-  net_claim = fund.cents_in(repayment_demand(asked, settlement).full)
+  net_claim = fund.cents_in(repayment_demand(asked, room).full)
   Line {
     party: asked.claimant,
     description: if asked.rank is some(rank) { "rank {rank}" } else { "" },

@@ -12,8 +12,14 @@ pub data Portion { fixed: Money = 0, parts: Parts = 0 }
 
 // What a party asks for in full, and how much of that nobody disputes. A party may have several.
 // Only repayment claims have a `rank`, and ranks.stet divides their fund if they do.
-pub data Demand { party: Text, undisputed: Portion, full: Portion, rank: Int = 0 }
-  where full.covers(undisputed)
+// Unless it `may_have_parts`, it asks for a fixed amount however the disputes end.
+pub data Demand {
+  party: Text,
+  undisputed: Portion,
+  full: Portion,
+  may_have_parts: Bool = true,
+  rank: Int = 0,
+} where full.covers(undisputed), may_have_parts or (full.parts == 0 and undisputed.parts == 0)
 
 // A fund has `whole` parts. It may grow if a disputed cost has been taken out of it.
 pub data Fund { amount: Money, whole: Whole = 1, may_grow: Bool = false }
@@ -30,8 +36,16 @@ pub data Split {
   is_short: Bool,  // whether the demands exceed the fund, or the others' exceed what isn't waived
 }
 
+// Says that this is at least the other, though it may have a fixed cent in place of any part.
 pub fn Portion.covers(self, other: Portion) -> Bool {
-  @parts >= other.parts and @fixed >= other.fixed
+  @fixed >= other.fixed and @fixed.units - other.fixed.units >= other.parts - @parts
+}
+
+// Says that a demand asks for at most all the parts, and for no less in full than without dispute.
+// A fixed cent makes up for a part only if a part is worth at most a cent.
+pub fn Fund.accepts(self, demand: Demand) -> Bool {
+  max(demand.full.parts, demand.undisputed.parts) <= @whole
+    and (demand.full.parts >= demand.undisputed.parts or @amount.units <= @whole)
 }
 
 // An exact amount is in cents times `whole`, so that a fraction of a cent needs no rounding.
@@ -171,7 +185,7 @@ pub fn Fund.total_reserve(self, demands: [Demand]) -> Reserve {
 // succeeded and it came last. A waiver lowers the rest first, then the shares of the party that
 // waives, and only then the others'. A demand for parts is still for parts of the whole fund.
 pub fn Fund.split(self, demands: [Demand], waiver: Waiver = no_waiver) -> Split {
-  require every demand in demands { demand.full.parts <= @whole }
+  require every demand in demands { @accepts(demand) }
   require waiver.amount <= @amount
   claim never panics
   claim result.shares.size == demands.size
@@ -219,13 +233,20 @@ pub fn Fund.split_into(
   asked = demands.sum(demand => @cents_in(demand.full))
   asked_by_others =
     demands.sum(demand => if demand.party == waiver.party { 0 } else { @cents_in(demand.full) })
+  prove asked == demands.sum(demand => @rounded_down(demand.full))
+  prove asked_by_others == demands.sum(demand => if demand.party == waiver.party {
+    0
+  } else {
+    @rounded_down(demand.full)
+  })
+
   is_short = asked > @amount.units or asked_by_others > available.units
   Split { shares, rest, held: available - rest - shares.sum(), is_short }
 }
 
 // Gives each party's money to the undisputed parts of its demands, in the order listed.
 pub fn Fund.share_out(self, demands: [Demand], money: Map<Text, Money>) -> List<Money> {
-  require every demand in demands { demand.full.parts <= @whole }
+  require every demand in demands { @accepts(demand) }
   proved require every demand in demands { money.has(demand.party) }
   claim result.size == demands.size
   claim every at, share in result {

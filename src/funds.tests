@@ -83,7 +83,13 @@ test "any demands, however large, divide the whole fund" (
   waiver: Money,
 ) {
   var fund = given
-  for demand in demands { fund.whole = max(fund.whole, demand.full.parts) }
+  for demand in demands {
+    fund.whole = max(fund.whole, max(demand.full.parts, demand.undisputed.parts))
+    if demand.undisputed.parts > demand.full.parts {
+      fund.whole = max(fund.whole, fund.amount.units)
+    }
+  }
+
   split = fund.split(demands)
   expect split.shares.sum() + split.rest + split.held == fund.amount
 

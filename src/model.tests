@@ -198,7 +198,8 @@ pub fn some_outcome(edit rng: Rng, take case: Case) -> Case {
 }
 
 // Returns the case with its costs and claims shuffled, and each that's a plain amount cut in two.
-// The others stay whole, since each part would be rounded.
+// The others stay whole, since each part would be rounded. For that reason too, a claimant's pro
+// rata claims keep their order if they exceed the settlement, as the order says which one is cut.
 pub fn some_itemizing(edit rng: Rng, case: Case) -> Case {
   var itemized = Case { ..case, costs: [], repayment_claims: [], fee_claims: [] }
   for cost in case.costs {
@@ -233,6 +234,19 @@ pub fn some_itemizing(edit rng: Rng, case: Case) -> Case {
   rng.shuffle(edit itemized.costs)
   rng.shuffle(edit itemized.repayment_claims)
   rng.shuffle(edit itemized.fee_claims)
+
+  pro_rata = case.repayment_claims.filter(asked => asked.legal_costs == :pro_rata)
+  for claimant, bills in pro_rata.group_by(asked => asked.claimant) {
+    if bills.sum(asked => asked.reduced_to else asked.amount) <= case.settlement { continue }
+    var next = 0
+    for edit asked in itemized.repayment_claims {
+      if asked.claimant == claimant and asked.legal_costs == :pro_rata {
+        asked = bills[next]
+        next += 1
+      }
+    }
+  }
+
   itemized
 }
 

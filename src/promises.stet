@@ -201,36 +201,23 @@ pub proof fn waived_fee_is_no_legal_cost(case: Case) {
   spec settlement = case.settlement.units
   spec costs = min(case.costs.sum(cost => cost.amount.units), settlement)
   claim if redivide(case) returns now {
-    every at, asked in case.repayment_claims {
-      now.division.repayment_claims.lines[at].legal_costs.units == terms.legal_costs_borne(
-        (asked.reduced_to else asked.amount).units,
-        asked.legal_costs,
-        settlement,
-        costs + now.division.fee.units,
-      )
-    }
+    terms.bear_their_part(case, costs + now.division.fee.units, now.division.repayment_claims)
   }
 
   claim if redivide(case) returns now and redivide(Case { ..case, fee_waived: 0 }) returns plain {
-    every at in 0..case.repayment_claims.size {
-      now.division.repayment_claims.lines[at].legal_costs
-        <= plain.division.repayment_claims.lines[at].legal_costs
-    }
+    bear_no_more(now.division.repayment_claims, plain.division.repayment_claims)
   }
 
   a_waiver_only_moves_the_fee(case)
   if redivide(case) returns now and redivide(Case { ..case, fee_waived: 0 }) returns plain {
-    prove every at, asked in case.repayment_claims {
-      now.division.repayment_claims.lines[at].legal_costs
-        <= plain.division.repayment_claims.lines[at].legal_costs
-    } by {
-      lower_costs_are_borne_less(
-        asked,
-        settlement,
-        settlement - now.division.net_recovery.units,
-        settlement - plain.division.net_recovery.units,
-      )
-    }
+    prove costs + now.division.fee.units == settlement - now.division.net_recovery.units
+    lower_costs_are_borne_less(
+      case,
+      settlement - now.division.net_recovery.units,
+      now.division.repayment_claims,
+      settlement - plain.division.net_recovery.units,
+      plain.division.repayment_claims,
+    )
   }
 }
 
@@ -241,6 +228,16 @@ pub proof fn no_claimant_bears_more_than_all(case: Case, claimant: Text) {
     divided = statement.division
     legal_costs = case.settlement.units - divided.net_recovery.units
     borne_beyond_a_cent(claimant, case.repayment_claims, divided.repayment_claims) <= legal_costs
+  }
+
+  if redivide(case) returns statement {
+    spec divided = statement.division
+    spec legal_costs = case.settlement.units - divided.net_recovery.units
+    spec claims = case.repayment_claims
+    first_claims_bear_their_room(case, claimant, divided.repayment_claims, legal_costs, claims.size)
+    prove claims[..claims.size] == claims
+    prove borne_beyond_a_cent(claimant, claims, divided.repayment_claims) * case.settlement.units
+      <= legal_costs * case.settlement.units
   }
 }
 
@@ -304,12 +301,7 @@ pub proof fn claimants_get_what_they_are_due(case: Case) {
   if redivide(case) returns statement {
     spec divided = statement.division
     spec net = divided.net_recovery.units
-    prove every asked in case.repayment_claims {
-      terms.claimant_ask(case, asked, net).undisputed <= terms.claimant_ask(case, asked, net).full
-    } by {
-      less_claimed_leaves_less(case, asked, net)
-    }
-
+    division.asks_are_in_range(case, divided.net_recovery)
     enough_meets_all(
       terms.claimant_asks(case, net),
       net,
@@ -372,6 +364,10 @@ pub proof fn nothing_is_held_without_a_reason(case: Case) {
     if rank_terms.has_ranks(case) {
       ranks_hold_nothing_without_a_dispute(case)
     } else {
+      prove every at, ask in terms.claimant_asks(case, net) { ask.undisputed == ask.full } by {
+        division.no_dispute_leaves_one_room(case, at)
+      }
+
       no_dispute_holds_nothing(
         terms.claimant_asks(case, net),
         net,
@@ -487,7 +483,7 @@ pub proof fn earlier_ranks_come_first(case: Case, rank: Int) {
 // The legal costs that a claimant's pro rata claims bear, less a cent for each.
 spec fn borne_beyond_a_cent(claimant: Str, claims: [RepaymentClaim], section: Section) -> Int {
   range_list(0, min(claims.size, section.lines.size))
-    .sum(at => if claims[at].claimant == claimant and claims[at].legal_costs == :pro_rata {
+    .sum(at => if terms.is_pro_rata_for(claimant, claims[at]) {
       section.lines[at].legal_costs.units - 1
     } else {
       0
@@ -716,42 +712,82 @@ proof fn met_party_has_every_line(asks: [Ask], section: Section, at: Int) {
   claim section.lines[at].share.units == asks[at].undisputed
 }
 
-proof fn less_claimed_leaves_less(case: Case, asked: RepaymentClaim, net_recovery: Int) {
-  require 0 <= net_recovery <= case.settlement.units
+spec fn bear_no_more(section: Section, other: Section) -> Bool {
+  section.lines.size == other.lines.size
+    and every at, line in section.lines { line.legal_costs <= other.lines[at].legal_costs }
+}
 
-  spec ask = terms.claimant_ask(case, asked, net_recovery)
-  claim ask.undisputed <= ask.full
+proof fn lower_costs_are_borne_less(
+  case: Case,
+  lower: Int,
+  now: Section,
+  higher: Int,
+  plain: Section,
+) {
+  require lower <= higher, terms.bear_their_part(case, lower, now)
+  require terms.bear_their_part(Case { ..case, fee_waived: 0 }, higher, plain)
+  claim bear_no_more(now, plain)
 
-  spec settlement = case.settlement.units
-  spec legal_costs = settlement - net_recovery
-  spec full = (asked.reduced_to else asked.amount).units
-  spec undisputed = full - asked.disputed.units
-  match asked.legal_costs {
-    :not_shared => {}
-    :percent(rate) => fraction_grows_no_faster(rate.parts, parts_per_whole, undisputed, full)
-    :pro_rata => fraction_grows_no_faster(
-      legal_costs,
-      settlement,
-      min(undisputed, settlement),
-      min(full, settlement),
+  prove every at, asked in case.repayment_claims {
+    now.lines[at].legal_costs <= plain.lines[at].legal_costs
+  } by {
+    prove terms.room_at(Case { ..case, fee_waived: 0 }, at) == terms.room_at(case, at)
+    lower_cost_is_borne_less(
+      asked,
+      terms.room_at(case, at).full,
+      case.settlement.units,
+      lower,
+      higher,
     )
   }
 }
 
-proof fn lower_costs_are_borne_less(
+proof fn lower_cost_is_borne_less(
   asked: RepaymentClaim,
+  room: Int,
   settlement: Int,
   lower: Int,
   higher: Int,
 ) {
-  require settlement >= 1, lower <= higher
+  require room >= 0, settlement >= 1, lower <= higher
 
   spec claimed = (asked.reduced_to else asked.amount).units
-  claim terms.legal_costs_borne(claimed, asked.legal_costs, settlement, lower)
-    <= terms.legal_costs_borne(claimed, asked.legal_costs, settlement, higher)
+  claim terms.legal_costs_borne(claimed, asked.legal_costs, room, settlement, lower)
+    <= terms.legal_costs_borne(claimed, asked.legal_costs, room, settlement, higher)
 }
 
-proof fn fraction_grows_no_faster(parts: Int, whole: Int, amount: Int, larger: Int) {
-  require 0 <= parts <= whole, whole >= 1, 0 <= amount <= larger
-  claim (parts * larger).ceil_div(whole) - (parts * amount).ceil_div(whole) <= larger - amount
+// Each claim bears the legal costs of the room that it uses up, and less than a cent more.
+proof fn first_claims_bear_their_room(
+  case: Case,
+  claimant: Str,
+  section: Section,
+  legal_costs: Int,
+  count: Int,
+) {
+  spec claims = case.repayment_claims
+  spec settlement = case.settlement.units
+
+  require 0 <= count <= claims.size,
+    legal_costs >= 0,
+    terms.bear_their_part(case, legal_costs, section)
+
+  claim borne_beyond_a_cent(claimant, claims[..count], section) * settlement
+    <= legal_costs * (settlement - terms.room_after(case, claims[..count], claimant).full)
+
+  if count > 0 {
+    spec at = count - 1
+    spec before = terms.room_after(case, claims[..at], claimant).full
+    spec after = terms.room_after(case, claims[..count], claimant).full
+    spec more = borne_beyond_a_cent(claimant, claims[..count], section)
+      - borne_beyond_a_cent(claimant, claims[..at], section)
+    first_claims_bear_their_room(case, claimant, section, legal_costs, at)
+    if terms.is_pro_rata_for(claimant, claims[at]) {
+      prove terms.room_at(case, at).full == before
+      prove before - after == min((claims[at].reduced_to else claims[at].amount).units, before)
+      prove more == section.lines[at].legal_costs.units - 1
+      prove more * settlement <= legal_costs * (before - after)
+    } else {
+      prove more == 0 and after == before
+    }
+  }
 }

@@ -399,7 +399,7 @@ fn growing_weight(fund: Fund, own: [Demand]) -> Weight {
 
   Weight {
     cents: own.sum(demand => demand.undisputed.fixed.units)
-      - own.count(demand => demand.full.parts > 0),
+      - own.count(demand => demand.may_have_parts),
     parts: own.sum(demand => demand.undisputed.parts),
   }
 }

@@ -158,6 +158,12 @@ pub fn redivide(case: Case) -> Statement {
   // Each share is what the terms of the case give it.
   claim if succeeds { terms.are_kept(case, result.rate, result.division) }
 
+  // Each claimant bears the legal costs that its terms require.
+  claim if succeeds {
+    legal_costs = case.settlement.units - result.division.net_recovery.units
+    terms.bear_their_part(case, legal_costs, result.division.repayment_claims)
+  }
+
   // The client is told what each ranked claimant is left short.
   claim if succeeds { rank_terms.are_unmet(case, result.division, result.unmet) }
 

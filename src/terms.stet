@@ -41,17 +41,76 @@ pub spec fn fee_from(case: Case, rate: Rate, left: Int) -> Int {
   max(agreed_fee_from(case, rate, left) - case.fee_waived.units, 0)
 }
 
+// What a claimant's earlier pro rata claims leave of the settlement, counted in full and counted
+// without their disputed parts.
+pub spec data Room { full: Int, undisputed: Int }
+
+pub spec fn room_after(case: Case, earlier: [RepaymentClaim], claimant: Str) -> Room {
+  claim 0 <= result.full <= result.undisputed <= case.settlement.units
+
+  full = earlier.sum(asked => if is_pro_rata_for(claimant, asked) {
+    (asked.reduced_to else asked.amount).units
+  } else {
+    0
+  })
+
+  undisputed = earlier.sum(asked => if is_pro_rata_for(claimant, asked) {
+    (asked.reduced_to else asked.amount).units - asked.disputed.units
+  } else {
+    0
+  })
+
+  Room {
+    full: max(case.settlement.units - full, 0),
+    undisputed: max(case.settlement.units - undisputed, 0),
+  }
+}
+
+pub spec fn is_pro_rata_for(claimant: Str, asked: RepaymentClaim) -> Bool {
+  asked.claimant == claimant and asked.legal_costs == :pro_rata
+}
+
+pub spec fn room_at(case: Case, at: Int) -> Room {
+  opaque
+
+  claim 0 <= result.full <= result.undisputed <= case.settlement.units
+
+  asked = case.repayment_claims.get(at) else return Room { full: 0, undisputed: 0 }
+  room_after(case, case.repayment_claims[..at], asked.claimant)
+}
+
+// Says that a claim isn't disputed, and that no earlier one's dispute changes how much of it fits.
+pub spec fn is_beyond_dispute(asked: RepaymentClaim, room: Room) -> Bool {
+  full = (asked.reduced_to else asked.amount).units
+  asked.disputed == 0
+    and (asked.legal_costs != :pro_rata or min(full, room.full) == min(full, room.undisputed))
+}
+
 // `legal_costs` is the fee charged and the costs together.
 pub spec fn legal_costs_borne(
   claimed: Int,
   sharing: CostSharing,
+  room: Int,
   settlement: Int,
   legal_costs: Int,
 ) -> Int {
   match sharing {
     :not_shared => 0
     :percent(rate) => (claimed * rate.parts).ceil_div(parts_per_whole)
-    :pro_rata => (legal_costs * min(claimed, settlement)).ceil_div(max(settlement, 1))
+    :pro_rata => (legal_costs * min(claimed, room)).ceil_div(max(settlement, 1))
+  }
+}
+
+// Says that each repayment claim's line bears just what its terms require of these legal costs.
+pub spec fn bear_their_part(case: Case, legal_costs: Int, section: Section) -> Bool {
+  section.lines.size == case.repayment_claims.size and every at, asked in case.repayment_claims {
+    section.lines[at].legal_costs.units == legal_costs_borne(
+      (asked.reduced_to else asked.amount).units,
+      asked.legal_costs,
+      room_at(case, at).full,
+      case.settlement.units,
+      legal_costs,
+    )
   }
 }
 
@@ -78,7 +137,7 @@ pub spec fn lawyer_ask(case: Case, asked: FeeClaim, before_waiver: Int) -> Ask {
   }
 }
 
-pub spec fn claimant_ask(case: Case, asked: RepaymentClaim, net_recovery: Int) -> Ask {
+pub spec fn claimant_ask(case: Case, asked: RepaymentClaim, room: Room, net_recovery: Int) -> Ask {
   settlement = case.settlement.units
   legal_costs = settlement - net_recovery
   full = (asked.reduced_to else asked.amount).units
@@ -86,9 +145,11 @@ pub spec fn claimant_ask(case: Case, asked: RepaymentClaim, net_recovery: Int) -
   Ask {
     party: asked.claimant,
     undisputed: undisputed
-      - legal_costs_borne(undisputed, asked.legal_costs, settlement, legal_costs),
-    full: full - legal_costs_borne(full, asked.legal_costs, settlement, legal_costs),
-    margin: if has_disputed_cost(case) and asked.legal_costs == :pro_rata and full > 0 {
+      - legal_costs_borne(undisputed, asked.legal_costs, room.undisputed, settlement, legal_costs),
+    full: full - legal_costs_borne(full, asked.legal_costs, room.full, settlement, legal_costs),
+    margin: if has_disputed_cost(case)
+        and asked.legal_costs == :pro_rata
+        and min(full, room.undisputed) > 0 {
       1
     } else {
       0
@@ -104,7 +165,9 @@ pub spec fn lawyer_asks(case: Case, rate: Rate) -> [Ask] {
 }
 
 pub spec fn claimant_asks(case: Case, net_recovery: Int) -> [Ask] {
-  case.repayment_claims.map(asked => claimant_ask(case, asked, net_recovery))
+  claims = case.repayment_claims
+  range_list(0, claims.size)
+    .map(at => claimant_ask(case, claims[at], room_at(case, at), net_recovery))
 }
 
 pub spec fn undisputed_for(asks: [Ask], party: Str) -> Int {

@@ -197,7 +197,13 @@ spec fn cost_demands(case: Case) -> [Demand] { case.costs.map(cost_demand) }
 spec fn fee_demands(case: Case) -> [Demand] { case.fee_claims.map(fee_demand) }
 
 spec fn repayment_demands(case: Case) -> [Demand] {
-  case.repayment_claims.map(asked => repayment_demand(asked, case.settlement))
+  claims = case.repayment_claims
+  range_list(0, claims.size).map(at => repayment_demand(claims[at], room_of(case, at)))
+}
+
+spec fn room_of(case: Case, at: Int) -> Room {
+  room = terms.room_at(case, at)
+  Room { full: Money.units(room.full), undisputed: Money.units(room.undisputed) }
 }
 
 // The costs can only fall, so the fee and the net recovery can only grow, while the demands on each
@@ -242,12 +248,7 @@ pub proof fn no_share_falls(case: Case, ended: Case, rate: Rate, now: Division, 
   prove every at in 0..case.repayment_claims.size {
     later.net_fund(ended).is_narrowed(repayment_demands(case)[at], repayment_demands(ended)[at])
   } by {
-    repayment_narrows(
-      case.repayment_claims[at],
-      ended.repayment_claims[at],
-      case.settlement,
-      later.net_fund(ended),
-    )
+    repayment_narrows(case, ended, rate, at, later.net_fund(ended))
   }
 
   funds.shares_never_fall(
@@ -283,7 +284,7 @@ proof fn no_ranked_share_falls(
   spec later_shares = later.repayment_claims.shares()
   most_never_grows(case, ended, rate)
   prove every at in 0..demands.size { ranks.narrows(demands[at], later_demands[at]) } by {
-    repayment_narrows(case.repayment_claims[at], ended.repayment_claims[at], case.settlement, fund)
+    repayment_narrows(case, ended, rate, at, fund)
   }
 
   ranks.client_never_falls(fund, limit, demands, later_fund, later_demands)
@@ -317,7 +318,12 @@ proof fn no_ranked_share_falls(
     // Nothing can change, so even the odd cents stay where they are.
     prove not rank_terms.is_disputed(ended)
     prove later_fund == fund and later_most == most
-    prove every at in 0..demands.size { later_demands[at] == demands[at] }
+    prove every at in 0..demands.size { later_demands[at] == demands[at] } by {
+      rooms_narrow(case, ended, rate, at)
+      no_dispute_leaves_one_room(case, at)
+      prove room_of(ended, at) == room_of(case, at)
+    }
+
     prove every at, line in now.repayment_claims.lines {
       later.repayment_claims.lines[at].party == line.party
         and later.repayment_claims.lines[at].share == line.share
@@ -336,18 +342,53 @@ proof fn most_never_grows(case: Case, ended: Case, rate: Rate) {
   claim rank_terms.most_recovered(ended, rate) <= rank_terms.most_recovered(case, rate)
 }
 
-proof fn repayment_narrows(
+proof fn repayment_narrows(case: Case, ended: Case, rate: Rate, at: Int, fund: Fund) {
+  require can_become(case, ended, rate), 0 <= at < case.repayment_claims.size
+  require fund.amount.units <= fund.whole
+
+  spec demand = repayment_demand(case.repayment_claims[at], room_of(case, at))
+  spec later = repayment_demand(ended.repayment_claims[at], room_of(ended, at))
+  claim fund.is_narrowed(demand, later), ranks.narrows(demand, later)
+
+  rooms_narrow(case, ended, rate, at)
+  demand_narrows(
+    case.repayment_claims[at],
+    room_of(case, at),
+    ended.repayment_claims[at],
+    room_of(ended, at),
+  )
+  funds.cover_is_worth_as_much(fund, demand.full, later.full)
+  funds.cover_is_worth_as_much(fund, later.undisputed, demand.undisputed)
+}
+
+// Less of a full claim can then bear legal costs only if it has shrunk by as much, and the same
+// goes for an undisputed part that has grown.
+proof fn demand_narrows(
   asked: RepaymentClaim,
+  room: Room,
   later: RepaymentClaim,
-  settlement: Settlement,
-  fund: Fund,
+  later_room: Room,
 ) {
   require repayment_can_become(asked, later)
-  claim fund.is_narrowed(repayment_demand(asked, settlement), repayment_demand(later, settlement))
-  claim ranks.narrows(repayment_demand(asked, settlement), repayment_demand(later, settlement))
+  require later_room.full >= room.full, later_room.undisputed <= room.undisputed
+  claim ranks.narrows(repayment_demand(asked, room), repayment_demand(later, later_room))
 
-  prove repayment_demand(later, settlement).undisputed
-    .covers(repayment_demand(asked, settlement).undisputed)
+  prove repayment_demand(later, later_room).undisputed
+    .covers(repayment_demand(asked, room).undisputed)
+}
+
+// The earlier claims can only fall, and their undisputed parts can only grow.
+proof fn rooms_narrow(case: Case, ended: Case, rate: Rate, at: Int) {
+  require can_become(case, ended, rate), 0 <= at < case.repayment_claims.size
+  claim terms.room_at(ended, at).full >= terms.room_at(case, at).full
+  claim terms.room_at(ended, at).undisputed <= terms.room_at(case, at).undisputed
+
+  spec claimant = case.repayment_claims[at].claimant
+  spec room = terms.room_after(case, case.repayment_claims[..at], claimant)
+  spec later = terms.room_after(ended, ended.repayment_claims[..at], claimant)
+  prove terms.room_at(case, at) == room and terms.room_at(ended, at) == later
+  prove later.full >= room.full
+  prove later.undisputed <= room.undisputed
 }
 
 proof fn fee_and_rest_never_fall(case: Case, rate: Rate, after_costs: Int, later: Int) {

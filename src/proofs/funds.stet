@@ -228,6 +228,7 @@ pub proof fn share_is_at_least_what_all_leave(
   at: Int,
   waiver: Waiver,
 ) {
+  require every demand in demands { fund.accepts(demand) }
   require 0 <= at < demands.size
   claim fund.certain_share(demands, at, waiver) >= min(
     fund.rounded_down(demands[at].undisputed),
@@ -248,6 +249,8 @@ pub proof fn share_is_at_least_what_all_leave(
 
 // A waiver that the rest covers changes no share.
 pub proof fn rest_shields_the_shares(fund: Fund, demands: [Demand], waiver: Waiver) {
+  require every demand in demands { fund.accepts(demand) }
+
   spec unwaived = Waiver { ..waiver, amount: 0 }
   claim waiver.amount.units > fund.rest(demands, unwaived) or every at in 0..demands.size {
     fund.certain_share(demands, at, waiver) == fund.certain_share(demands, at, unwaived)
@@ -272,6 +275,7 @@ pub proof fn rest_shields_the_shares(fund: Fund, demands: [Demand], waiver: Waiv
 
 // The rest is part of what's left for the party that waives, after its own shares.
 pub proof fn rest_is_the_waivers(fund: Fund, demands: [Demand], waiver: Waiver) {
+  require every demand in demands { fund.accepts(demand) }
   claim fund.rest(demands, waiver) + fund.certain_total(demands, waiver.party, waiver)
     <= fund.left_for(demands, waiver.party, waiver)
 
@@ -287,6 +291,7 @@ pub proof fn rest_is_the_waivers(fund: Fund, demands: [Demand], waiver: Waiver) 
 
 // While anything is left for the party that waives, the waiver changes no other party's share.
 pub proof fn own_part_shields_the_others(fund: Fund, demands: [Demand], at: Int, waiver: Waiver) {
+  require every demand in demands { fund.accepts(demand) }
   require 0 <= at < demands.size, demands[at].party != waiver.party
   require fund.left_for(demands, waiver.party, waiver) > 0
   claim fund.certain_share(demands, at, waiver)
@@ -310,6 +315,7 @@ proof fn left_falls_by_cents(fund: Fund, reserved: Int, cents: Int, more: Int) {
 }
 
 proof fn earlier_demands_are_reserved(fund: Fund, demands: [Demand], at: Int) {
+  require every demand in demands { fund.accepts(demand) }
   require 0 <= at < demands.size
 
   spec party = demands[at].party
@@ -329,6 +335,8 @@ spec fn Fund.undisputed(self, demands: [Demand]) -> Int {
 }
 
 proof fn undisputed_is_reserved(fund: Fund, demands: [Demand], party: Str) {
+  require every demand in demands { fund.accepts(demand) }
+
   spec own = fund.undisputed_for(demands, party)
   spec others = fund.reserved_for_others(demands, party)
   claim own * fund.whole <= fund.reserved(demands) - others
@@ -341,11 +349,24 @@ proof fn undisputed_is_reserved(fund: Fund, demands: [Demand], party: Str) {
 }
 
 proof fn reserve_covers_undisputed(fund: Fund, demand: Demand) {
+  require fund.accepts(demand)
   claim fund.rounded_down(demand.undisputed) * fund.whole <= fund.reserve(demand)
+
+  if demand.full.parts < demand.undisputed.parts {
+    cover_is_worth_as_much(fund, demand.full, demand.undisputed)
+  }
+}
+
+pub proof fn cover_is_worth_as_much(fund: Fund, portion: Portion, other: Portion) {
+  require portion.covers(other), fund.amount.units <= fund.whole
+  claim fund.exact(portion) >= fund.exact(other),
+    fund.rounded_down(portion) >= fund.rounded_down(other)
 }
 
 // A fund that can't grow is divided in whole cents.
 proof fn whole_cents_are_reserved(fund: Fund, demands: [Demand], waiver: Waiver) {
+  require every demand in demands { fund.accepts(demand) }
+
   spec asked = demands.sum(demand => fund.rounded_down(demand.full))
   claim fund.may_grow or fund.left(fund.reserved(demands)) == max(fund.amount.units - asked, 0)
   claim fund.may_grow or every at, demand in demands {
@@ -383,6 +404,7 @@ proof fn left_after_cents(fund: Fund, cents: Int) {
 
 // The shares and the rest never come to more than there is, so what's held is never negative.
 proof fn shares_fit(fund: Fund, demands: [Demand], waiver: Waiver, shares: [Money]) {
+  require every demand in demands { fund.accepts(demand) }
   require shares.size == demands.size, waiver.amount <= fund.amount
   require every at, share in shares { share.units == fund.certain_share(demands, at, waiver) }
   claim shares.sum(share => share.units) + fund.rest(demands, waiver)
@@ -407,6 +429,7 @@ proof fn first_shares_fit(
   shares: [Money],
   count: Int,
 ) {
+  require every demand in demands { fund.accepts(demand) }
   require shares.size == demands.size, 0 <= count <= demands.size, waiver.amount <= fund.amount
   require every at, share in shares { share.units == fund.certain_share(demands, at, waiver) }
 
@@ -430,6 +453,7 @@ proof fn first_shares_fit(
 }
 
 proof fn third_parties_are_reserved(fund: Fund, demands: [Demand], party: Str, other: Str) {
+  require every demand in demands { fund.accepts(demand) }
   require party != other
 
   spec undisputed = fund.undisputed(demands)

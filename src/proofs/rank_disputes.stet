@@ -7,6 +7,7 @@ pub spec fn narrows(demand: Demand, later: Demand) -> Bool {
     and later.rank == demand.rank
     and demand.full.covers(later.full)
     and later.undisputed.covers(demand.undisputed)
+    and (demand.may_have_parts or not later.may_have_parts)
 }
 
 pub spec fn all_narrow(demands: [Demand], later: [Demand]) -> Bool {
@@ -57,7 +58,7 @@ proof fn least_never_falls(
   rank: Int,
 ) {
   require fund.can_become(later), fund.may_grow or most == fund.amount, all_narrow(demands, ended)
-  require later.amount <= later_most <= most
+  require later.amount <= later_most <= most, most.units <= fund.whole
   claim least_for(later, later_most, limit, ended, party, rank)
     >= least_for(fund, most, limit, demands, party, rank)
 
@@ -109,11 +110,12 @@ proof fn undisputed_never_falls(
   ended: [Demand],
   party: Str,
 ) {
-  require fund.can_become(later), all_narrow(demands, ended)
+  require fund.can_become(later), later.amount.units <= later.whole, all_narrow(demands, ended)
   claim fund.undisputed_for(demands, party) <= later.undisputed_for(ended, party)
 
   if demands.size > 0 {
     spec last = demands.size - 1
+    funds.cover_is_worth_as_much(later, ended[last].undisputed, demands[last].undisputed)
     prove fund.rounded_down(demands[last].undisputed) <= later.rounded_down(ended[last].undisputed)
     undisputed_never_falls(fund, demands[..last], later, ended[..last], party)
   }
@@ -121,7 +123,9 @@ proof fn undisputed_never_falls(
 
 // Says that `later` is one of the funds on the way from `fund` to `most`.
 spec fn is_on_the_way(fund: Fund, most: Money, later: Fund) -> Bool {
-  fund.can_become(later) and later.amount <= most and (fund.may_grow or most == fund.amount)
+  fund.can_become(later)
+    and later.amount.units <= most.units <= fund.whole
+    and (fund.may_grow or most == fund.amount)
 }
 
 proof fn steady_never_falls(
@@ -225,7 +229,7 @@ pub proof fn client_never_falls(
   later: Fund,
   ended: [Demand],
 ) {
-  require fund.can_become(later), all_narrow(demands, ended)
+  require fund.can_become(later), later.amount.units <= later.whole, all_narrow(demands, ended)
   claim least_for_client(later, limit, ended) >= least_for_client(fund, limit, demands)
 
   spec between = grown(fund, later.amount)
@@ -258,10 +262,10 @@ proof fn quotient_never_falls(amount: Int, later: Int, unit: Int) {
 
 // The demands narrow.
 
-// Says that the fund is the same, though it may have stopped growing.
+// Says that the net recovery is the same, though it may have stopped growing.
 spec fn has_settled(fund: Fund, later: Fund) -> Bool {
   later.amount == fund.amount
-    and later.whole == fund.whole
+    and fund.amount.units <= later.whole == fund.whole
     and (fund.may_grow or not later.may_grow)
 }
 
@@ -269,6 +273,9 @@ proof fn demand_narrows(fund: Fund, demand: Demand, later: Fund, ended: Demand) 
   require has_settled(fund, later), narrows(demand, ended)
   claim later.reserve(ended) <= fund.reserve(demand),
     floor_of(later, ended) >= floor_of(fund, demand)
+
+  funds.cover_is_worth_as_much(later, demand.full, ended.full)
+  funds.cover_is_worth_as_much(later, ended.undisputed, demand.undisputed)
 }
 
 proof fn reserves_never_grow(
@@ -371,7 +378,7 @@ spec fn floor_slope(whole: Int, demands: [Demand], party: Str) -> Slope {
 
   Slope {
     start: demands.sum(demand => if demand.party == party {
-      demand.undisputed.fixed.units - (if demand.full.parts > 0 { 1 } else { 0 })
+      demand.undisputed.fixed.units - (if demand.may_have_parts { 1 } else { 0 })
     } else {
       0
     }) * whole,

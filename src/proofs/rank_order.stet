@@ -126,6 +126,7 @@ proof fn line_is_met(fund: Fund, demands: [Demand], at: Int, cents: Int) {
 }
 
 proof fn own_reserve_covers_undisputed(fund: Fund, demands: [Demand], party: Str) {
+  require fund.amount.units <= fund.whole
   claim fund.undisputed_for(demands, party) * fund.whole <= reserved_for(fund, demands, party)
 
   if demands.size > 0 {
@@ -156,6 +157,7 @@ proof fn earlier_rank_is_met(
   later: Int,
   asked: Int,
 ) {
+  require fund.amount.units <= fund.whole
   require rank < later, money_for(fund, limit, demands, later) > 0
   require every demand in demands { demand.party != party or demand.rank == rank }
   require asked <= fund.undisputed_for(demands, party)
@@ -205,7 +207,7 @@ proof fn earlier_claimant_is_met(
   rank: Int,
   later: Int,
 ) {
-  require rank < later, most >= fund.amount
+  require rank < later, fund.amount.units <= most.units <= fund.whole
   require money_for(fund, limit, demands, later) > 0,
     money_for(grown(fund, most), limit, demands, later) > 0
   require every demand in demands { demand.party != party or demand.rank == rank }
@@ -321,6 +323,7 @@ proof fn final_shares_end_at_the_pot(
   shares: [Money],
   rank: Int,
 ) {
+  require fund.amount.units <= fund.whole
   require every demand in demands { demand.undisputed == demand.full }
   require are_totals(fund, most, limit, demands, false, shares)
 

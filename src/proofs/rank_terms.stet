@@ -2,17 +2,19 @@
 part of ranks
 
 spec fn ask_of(fund: Fund, demand: Demand) -> Ask {
+  claim fund.amount.units > fund.whole or result.undisputed <= result.full
+
   Ask {
     party: demand.party,
     undisputed: fund.rounded_down(demand.undisputed),
     full: fund.rounded_down(demand.full),
-    margin: if fund.may_grow and demand.full.parts > 0 { 1 } else { 0 },
+    margin: if fund.may_grow and demand.may_have_parts { 1 } else { 0 },
     rank: demand.rank,
   }
 }
 
 pub spec fn ranking_of(fund: Fund, limit: Limit, demands: [Demand]) -> Ranking {
-  claim is_sound(result)
+  claim fund.amount.units > fund.whole or is_sound(result)
 
   Ranking {
     asks: demands.map(demand => ask_of(fund, demand)),
@@ -89,7 +91,7 @@ proof fn demand_is_near_ask(fund: Fund, demand: Demand) {
   spec ask = ask_of(fund, demand)
   claim 0 <= fund.reserve(demand) - ask.full * fund.whole <= ask.margin * fund.whole
   claim 0 <= ask.undisputed * fund.whole - floor_of(fund, demand) <= ask.margin * fund.whole
-  claim 0 <= ask.undisputed <= ask.full
+  claim fund.amount.units > fund.whole or 0 <= ask.undisputed <= ask.full
 }
 
 spec fn excess_before(fund: Fund, limit: Limit, demands: [Demand], rank: Int) -> Int {
@@ -163,6 +165,8 @@ proof fn cap_is_near_cents(fund: Fund, limit: Limit, demands: [Demand]) {
 }
 
 proof fn client_is_near_due(fund: Fund, limit: Limit, demands: [Demand]) {
+  require fund.amount.units <= fund.whole
+
   spec ranking = ranking_of(fund, limit, demands)
   spec due = ranking.left_for_client()
   claim due - ranking.margin() <= least_for_client(fund, limit, demands) <= due
@@ -192,6 +196,8 @@ proof fn quotient_is_between(amount: Int, unit: Int, least: Int, most: Int) {
 }
 
 proof fn money_is_near_cents(fund: Fund, limit: Limit, demands: [Demand], rank: Int) {
+  require fund.amount.units <= fund.whole
+
   spec ranking = ranking_of(fund, limit, demands)
   spec left = ranking.left_for_rank(rank)
   spec money = money_for(fund, limit, demands, rank)
@@ -319,6 +325,7 @@ proof fn part_is_near_due(
   rank: Int,
   asked: Int,
 ) {
+  require fund.amount.units <= fund.whole
   require every demand in demands { demand.party != party or demand.rank == rank }
   require asked <= fund.undisputed_for(demands, party)
 
@@ -392,7 +399,7 @@ proof fn least_is_near_due(
   party: Str,
   rank: Int,
 ) {
-  require most >= fund.amount,
+  require fund.amount.units <= most.units <= fund.whole,
     every demand in demands { demand.party != party or demand.rank == rank }
 
   spec ranking = ranking_of(fund, limit, demands)
@@ -419,6 +426,7 @@ proof fn fair_share_is_due(
   rank: Int,
   cents: Int,
 ) {
+  require fund.amount.units <= fund.whole
   require every demand in demands {
     demand.undisputed == demand.full and (demand.party != party or demand.rank == rank)
   }

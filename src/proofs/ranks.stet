@@ -41,7 +41,7 @@ spec fn rivals_of(fund: Fund, demands: [Demand], party: Str, rank: Int) -> Int {
 // An exact amount that rounding never takes the undisputed part below.
 spec fn floor_of(fund: Fund, demand: Demand) -> Int {
   if not fund.may_grow { return fund.rounded_down(demand.undisputed) * fund.whole }
-  fund.exact(demand.undisputed) - if demand.full.parts > 0 { fund.whole } else { 0 }
+  fund.exact(demand.undisputed) - if demand.may_have_parts { fund.whole } else { 0 }
 }
 
 spec fn floor_for(fund: Fund, demands: [Demand], party: Str) -> Int {
@@ -135,7 +135,7 @@ pub spec fn least_for(
 // Says that the code's sums can't overflow.
 spec fn can_add_up(fund: Fund, demands: [Demand]) -> Bool {
   fund.amount.units <= fund.whole and every demand in demands {
-    demand.full.parts <= fund.whole and size_for(demands, demand.party) <= Int.max_value()
+    fund.accepts(demand) and size_for(demands, demand.party) <= Int.max_value()
   }
 }
 
@@ -180,7 +180,7 @@ spec fn Bounds.are_of(
 
 spec fn own_add_up(fund: Fund, own: [Demand]) -> Bool {
   fund.amount.units <= fund.whole
-    and (every demand in own { demand.full.parts <= fund.whole })
+    and (every demand in own { fund.accepts(demand) })
     and own.sum(demand => demand.undisputed.fixed.units + demand.undisputed.parts)
       <= Int.max_value()
 }
@@ -214,7 +214,7 @@ proof fn floors_add_up(fund: Fund, own: [Demand]) {
     == if fund.may_grow {
       (
         own.sum(demand => demand.undisputed.fixed.units)
-          - own.count(demand => demand.full.parts > 0)
+          - own.count(demand => demand.may_have_parts)
       ) * fund.whole + fund.amount.units * own.sum(demand => demand.undisputed.parts)
     } else {
       own.sum(demand => fund.rounded_down(demand.undisputed)) * fund.whole
@@ -352,6 +352,11 @@ proof fn totals_are_shared_out(
       funds.cents_of(totals, demand.party),
       demands.size,
     )
+    prove funds.cents_of(totals, demand.party) <= fund.undisputed_for(demands, demand.party)
+    prove demands[..demands.size] == demands
+    prove ranking_of(fund, limit, demands).given_to(shares, demand.party)
+      == range_list(0, demands.size)
+        .sum(at => if demands[at].party == demand.party { shares[at].units } else { 0 })
   }
 }
 

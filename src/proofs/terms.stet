@@ -3,7 +3,8 @@ part of division
 
 // Says that a demand on this fund is what the terms let the party ask for.
 spec fn stands_for(fund: Fund, demand: Demand, ask: Ask) -> Bool {
-  ask.party == demand.party
+  fund.accepts(demand)
+    and ask.party == demand.party
     and ask.undisputed == fund.rounded_down(demand.undisputed)
     and ask.full == fund.rounded_down(demand.full)
     and ask.full * fund.whole <= fund.reserve(demand) <= (ask.full + ask.margin) * fund.whole
@@ -26,16 +27,7 @@ proof fn terms_are_kept(case: Case, rate: Rate, divided: Division) {
   )
 
   fee_is_divided(case, rate, divided)
-  prove every asked in case.repayment_claims {
-    stands_for(
-      divided.net_fund(case),
-      repayment_demand(asked, case.settlement),
-      terms.claimant_ask(case, asked, net_recovery),
-    )
-  } by {
-    repayment_stands_for_its_ask(case, asked, divided.net_fund(case))
-  }
-
+  repayments_stand_for_their_asks(case, divided.net_fund(case))
   if rank_terms.has_ranks(case) {
     ranks_are_kept(case, rate, divided)
   } else {
@@ -47,6 +39,27 @@ proof fn terms_are_kept(case: Case, rate: Rate, divided: Division) {
       divided.client_share.units,
     )
   }
+}
+
+spec fn Room.is_left_by(self, case: Case, earlier: [RepaymentClaim], claimant: Str) -> Bool {
+  left = terms.room_after(case, earlier, claimant)
+  @full.units == left.full and @undisputed.units == left.undisputed
+}
+
+proof fn room_is_left_by_earlier(case: Case, at: Int, room: Room) {
+  require 0 <= at < case.repayment_claims.size
+  require room.is_left_by(case, case.repayment_claims[..at], case.repayment_claims[at].claimant)
+  claim room == room_of(case, at)
+}
+
+pub proof fn no_dispute_leaves_one_room(case: Case, at: Int) {
+  require every asked in case.repayment_claims { asked.disputed == 0 }
+  claim terms.room_at(case, at).full == terms.room_at(case, at).undisputed
+}
+
+proof fn net_fund_accepts_all(case: Case, fund: Fund) {
+  require fund.amount.units <= fund.whole == case.settlement.units
+  claim every demand in repayment_demands(case) { fund.accepts(demand) }
 }
 
 proof fn demands_can_be_ranked(case: Case, rate: Rate, net_recovery: Money, most: Money) {
@@ -64,6 +77,20 @@ proof fn demands_can_be_ranked(case: Case, rate: Rate, net_recovery: Money, most
   spec demands = repayment_demands(case)
   claim ranks.can_split(fund, most, demands, rank_terms.is_disputed(case))
 
+  net_fund_accepts_all(case, fund)
+  if not rank_terms.is_disputed(case) {
+    prove every at, demand in demands { demand.undisputed == demand.full } by {
+      no_dispute_leaves_one_room(case, at)
+    }
+  }
+
+  prove every at, demand in demands {
+    asked = case.repayment_claims[at]
+    demand.party == asked.claimant
+      and demand.rank == (asked.rank else 0)
+      and demand.undisputed.fixed.units + demand.undisputed.parts <= asked.still_claimed().units
+  }
+
   prove every demand in demands {
     ranks.size_for(demands, demand.party)
       <= rank_terms.claimed_by(case.repayment_claims, demand.party)
@@ -71,15 +98,14 @@ proof fn demands_can_be_ranked(case: Case, rate: Rate, net_recovery: Money, most
 }
 
 proof fn ranking_is_the_cases(case: Case, fund: Fund) {
-  require fund.whole == case.settlement.units, fund.may_grow == has_disputed_cost(case)
+  require is_net_fund(case, fund)
 
   spec ranking = ranks.ranking_of(fund, limit_in(case), repayment_demands(case))
   claim ranking == rank_terms.ranking(case, fund.amount.units)
 
-  prove every at, asked in case.repayment_claims {
-    ranking.asks[at] == terms.claimant_ask(case, asked, fund.amount.units)
-  } by {
-    repayment_stands_for_its_ask(case, asked, fund)
+  spec asks = terms.claimant_asks(case, fund.amount.units)
+  prove every at, ask in asks { ranking.asks[at] == ask } by {
+    repayment_stands_for_its_ask(case, at, fund)
   }
 }
 
@@ -118,37 +144,69 @@ proof fn ranks_are_kept(case: Case, rate: Rate, divided: Division) {
   }
 }
 
-proof fn repayment_stands_for_its_ask(case: Case, asked: RepaymentClaim, fund: Fund) {
-  require fund.whole == case.settlement.units, fund.may_grow == terms.has_disputed_cost(case)
-  claim stands_for(
-    fund,
-    repayment_demand(asked, case.settlement),
-    terms.claimant_ask(case, asked, fund.amount.units),
-  )
+spec fn is_net_fund(case: Case, fund: Fund) -> Bool {
+  fund.amount.units <= fund.whole == case.settlement.units
+    and fund.may_grow == has_disputed_cost(case)
+}
 
-  portion_is_net_of_legal_costs(asked.still_claimed(), asked.legal_costs, case.settlement, fund)
+proof fn repayments_stand_for_their_asks(case: Case, fund: Fund) {
+  require is_net_fund(case, fund)
+  claim every at, ask in terms.claimant_asks(case, fund.amount.units) {
+    stands_for(fund, repayment_demands(case)[at], ask)
+  } by {
+    repayment_stands_for_its_ask(case, at, fund)
+  }
+}
+
+proof fn repayment_stands_for_its_ask(case: Case, at: Int, fund: Fund) {
+  require is_net_fund(case, fund), 0 <= at < case.repayment_claims.size
+
+  spec asked = case.repayment_claims[at]
+  spec room = room_of(case, at)
+  spec demand = repayment_demand(asked, room)
+  spec ask = terms.claimant_ask(case, asked, terms.room_at(case, at), fund.amount.units)
+  claim stands_for(fund, demand, ask), 0 <= ask.undisputed <= ask.full
+
+  portion_is_net_of_legal_costs(asked.still_claimed(), asked.legal_costs, room.full, fund)
   portion_is_net_of_legal_costs(
     asked.still_claimed() - asked.disputed,
     asked.legal_costs,
-    case.settlement,
+    room.undisputed,
     fund,
   )
+  funds.cover_is_worth_as_much(fund, demand.full, demand.undisputed)
 }
 
 proof fn portion_is_net_of_legal_costs(
   amount: Money,
   sharing: CostSharing,
-  settlement: Settlement,
+  room: Money,
   fund: Fund,
 ) {
-  require fund.whole == settlement.units
-  claim fund.rounded_down(after_legal_costs(amount, sharing, settlement))
+  claim fund.rounded_down(after_legal_costs(amount, sharing, room))
     == amount.units - terms.legal_costs_borne(
       amount.units,
       sharing,
-      settlement.units,
-      settlement.units - fund.amount.units,
+      room.units,
+      fund.whole,
+      fund.whole - fund.amount.units,
     )
+}
+
+pub proof fn asks_are_in_range(case: Case, net_recovery: Money) {
+  require net_recovery <= case.settlement
+
+  spec fund = Fund {
+    amount: net_recovery,
+    whole: case.settlement.units,
+    may_grow: has_disputed_cost(case),
+  }
+
+  claim every at, ask in terms.claimant_asks(case, net_recovery.units) {
+    0 <= ask.undisputed <= ask.full <= case.repayment_claims[at].still_claimed().units
+  } by {
+    repayment_stands_for_its_ask(case, at, fund)
+  }
 }
 
 proof fn asks_are_met(fund: Fund, demands: [Demand], asks: [Ask], section: Section, rest: Int) {
@@ -273,6 +331,12 @@ proof fn asks_are_covered(
   spec asked = asks.sum(ask => ask.full)
   spec margin = asks.sum(ask => ask.margin)
   reserves_are_near_asks(fund, demands, asks)
+  prove terms.asked_by_others(asks, waiver.party)
+    == demands.sum(demand => if demand.party == waiver.party {
+      0
+    } else {
+      fund.rounded_down(demand.full)
+    })
 
   // The rest, each line and each party are bounded in turn.
   funds.left_is_between(fund, fund.reserved(demands), asked, asked + margin)
@@ -362,7 +426,7 @@ proof fn claim_is_met_if_settled(case: Case, rate: Rate, divided: Division, at: 
     or claims.lines[at].share.units == asks[at].undisputed
 
   spec fund = divided.net_fund(case)
-  repayment_stands_for_its_ask(case, case.repayment_claims[at], fund)
+  repayment_stands_for_its_ask(case, at, fund)
   prove claims.lines.size == asks.size and claims.shares()[at] == claims.lines[at].share
   prove has_disputed_cost(case) or asks.sum(ask => ask.margin) == 0
 }
@@ -380,7 +444,7 @@ proof fn undisputed_is_an_amount(case: Case, net_recovery: Money, at: Int) {
   claim 0 <= asks[at].undisputed <= terms.undisputed_for(asks[..at + 1], party) <= Int.max_value()
   claim asks[at].undisputed
     == Fund { amount: net_recovery, whole: case.settlement.units }.rounded_down(
-      repayment_demand(case.repayment_claims[at], case.settlement).undisputed
+      repayment_demand(case.repayment_claims[at], room_of(case, at)).undisputed
     )
 
   spec fund = Fund {
@@ -389,8 +453,8 @@ proof fn undisputed_is_an_amount(case: Case, net_recovery: Money, at: Int) {
     may_grow: has_disputed_cost(case),
   }
 
-  repayment_stands_for_its_ask(case, case.repayment_claims[at], fund)
-  prove every ask in asks { ask.undisputed >= 0 }
+  repayment_stands_for_its_ask(case, at, fund)
+  asks_are_in_range(case, net_recovery)
   prove terms.undisputed_for(asks, party) <= rank_terms.claimed_by(case.repayment_claims, party)
 }
 
