@@ -95,6 +95,18 @@ pub fn listed_split(fee_waived: Money, hale: FeeShare = :percent(percent("75%"))
   }
 }
 
+// Ana's case with a wholly disputed cost, where a cap of 6,000 cuts a pro rata claim for 30,000.
+pub fn disputing_an_expert(amount: Money) -> Case {
+  Case {
+    ..ana_and_hale(),
+    costs: [Cost { payee: "Expert", description: "Report", amount, disputed: amount }],
+    repayment_claims: [
+      RepaymentClaim { claimant: "Keystone", amount: 30_000, legal_costs: :pro_rata, rank: 1 },
+    ],
+    claim_limit: ClaimLimit { cap: Cap { rate: percent("10%"), of: :settlement } },
+  }
+}
+
 pub fn mercy(amount: Money) -> RepaymentClaim {
   RepaymentClaim { claimant: "Mercy Hospital", amount, legal_costs: :not_shared, rank: 2 }
 }

@@ -118,6 +118,12 @@ test "the JSON gives each party that's left short, and the amount" {
   )
 }
 
+test "the JSON says whether those amounts may change" {
+  disputed = policy_limits.replace("42000", `42000, "disputed": 1000`)
+  expect render(disputed, as_json: true).contains(`"unmet_may_change": true`)
+  expect render(policy_limits, as_json: true).contains(`"unmet_may_change": false`)
+}
+
 // Changes one piece of the example, and returns the message that it's refused with.
 fn refusal(piece: Str, replacement: Str, case: Str = example) -> Text {
   result = run_command("", input: case.replace(piece, replacement))

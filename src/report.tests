@@ -1,8 +1,8 @@
 import random
 import ./cases { Cap, Case, Cost, FeeClaim, FeeShare }
 import ./helpers {
-  ana_and_hale, capped_case, entries, insurer, listed_split, percent, plain_case, policy_limits,
-  quarrel, waiving,
+  ana_and_hale, capped_case, disputing_an_expert, entries, insurer, listed_split, mercy, percent,
+  plain_case, policy_limits, quarrel, waiving,
 }
 import ./model { some_case_of_either_kind }
 
@@ -139,6 +139,28 @@ test "claims on the fee may come to more than the largest amount" {
   var case = against_brandt(3000, share: :amount(92_233_720_368_547_758.07))
   case.fee_claims.push(case.fee_claims[0])
   expect warnings(case) == [too_much_asked, waiver_takes("3,000.00")]
+}
+
+const may_change: Str = "These amounts may rise or fall when the disputes end."
+
+test "what's left short isn't given as final while a cost is disputed" {
+  expect warnings(disputing_an_expert(20_000)) == ["Keystone is left 4,000.00 short.", may_change]
+  expect warnings(disputing_an_expert(0)) == ["Keystone is left 14,000.00 short."]
+}
+
+test "nor while a repayment claim is" {
+  var case = capped_case()
+  case.repayment_claims[2].disputed = 0.01
+  expect warnings(case).last() == may_change
+}
+
+test "a dispute over the fee leaves it final" {
+  case = Case { ..against_brandt(0), repayment_claims: [mercy(50_000)] }
+  expect warnings(case).last() == "Mercy Hospital is left 10,000.00 short."
+}
+
+test "if nobody is left short, a dispute adds no line" {
+  expect warnings(Case { ..disputing_an_expert(20_000), claim_limit: none }) == []
 }
 
 test "a name can't add a line to the statement" {
