@@ -4,7 +4,7 @@ import ./helpers {
   ana_and_hale, capped_case, disputing_an_expert, entries, insurer, listed_split, mercy, percent,
   plain_case, policy_limits, quarrel, waiving,
 }
-import ./model { some_case_of_either_kind }
+import ./model { some_case_of_either_kind, some_outcome, some_progress, some_ranked_case }
 
 test "a statement with nothing amiss has no warnings" {
   expect text(statements.redivide(plain_case())).ends_with("Can be paid now  100,000.00\n")
@@ -256,5 +256,21 @@ test "the lawyers and the waiver are each blamed for just what they cause" (seed
     if statements.redivide(unwaived).division.fee_claims.is_short { expected.push(too_much_asked) }
     if lost > 0 { expected.push(waiver_takes(lost.text().with_commas())) }
     expect warnings(case).filter(line => line.ends_with(" fee.")) == expected
+  }
+}
+
+test "what's left short stays as printed, unless the statement says it may change" (seed: u64) {
+  var rng = random.new(seed)
+  for _ in 0..10 {
+    case = some_ranked_case(edit rng)
+    unmet = statements.redivide(case).unmet
+    ended = some_outcome(edit rng, case)
+    expect not warnings(ended).has(may_change)
+    if unmet.is_empty() {
+      expect not warnings(case).has(may_change)
+    } else if warnings(case).last() != may_change {
+      expect statements.redivide(some_progress(edit rng, case)).unmet == unmet
+      expect statements.redivide(ended).unmet == unmet
+    }
   }
 }
