@@ -27,7 +27,7 @@
 - When claims without ranks exceed the money, the library doesn't guess their priority. Each party gets only what would be theirs even if they came last, and the rest is held until reduced claims are entered. The same goes for costs above the settlement, and for lawyers who together ask for more than the fee, so a disputed claim to the whole fee also holds another lawyer's agreed share.
 - A dispute over any cost or repayment claim holds the odd cents of a rank that's short, even if it can't affect that rank. A dispute over the fee doesn't.
 - A client who also has a ranked claim is treated as two: her claim competes in its rank, and doesn't count toward her minimum. But she has one account, so in what's paid now, all that she's been paid counts toward it.
-- `unmet` compares what a claimant gets now with what it asks for now without dispute. So a claimant may be listed for money that's held and that it gets once the disputes end.
+- `unmet` compares what a claimant gets now with what it asks for now without dispute. So a claimant may be listed for money that's held and that it gets once the disputes end. And one that isn't listed may be left short once they end, of which an empty `unmet` gives no warning.
 - The fee, a lawyer's percentage and a claim net of legal costs are each rounded down to a cent. So odd cents go to the client, or within the fee to the firm.
 - While a cost is disputed, it counts in full toward a fee that's net of costs and toward shared legal costs. The fractions of a cent in pro rata claims, and in lawyers' percentages, are then added up and held too, so that rounding can't later shrink a share. That's at most a cent for each.
 - The fee is cut to what the costs leave of the settlement. A waiver is taken off after that.
@@ -48,6 +48,6 @@
 - A case with a limit and no repayment claims still prints the limit's terms.
 - In comparing names, capitals and white space are Unicode's, so "ß" matches "SS" and "ss", and a no-break space matches a space. Turkish "ı" doesn't match "I". A zero-width character, or an accent that's typed as a separate character, is another spelling.
 - A case is refused if it has an unknown field, a party has paid back more than it was paid, or the agreement has no rate for the stage reached or two for one stage.
-- A statement that was saved as JSON without `hold_short` reads back with 0 there, even if its hold was short. Redo it from its case to get the figure. One that was saved without `unmet` reads back with none, and one without `fee_waived` with 0.
+- A statement that was saved as JSON without `hold_short` reads back with 0 there, even if its hold was short. Redo it from its case to get the figure. One that was saved without `unmet` reads back with none, one without `fee_waived` with 0, and one without `unmet_may_change` with false, even if a dispute was open.
 - A rate has up to four decimal places, or a fraction that can be held exactly, such as 1/3, 1/6 or 1/8. Others are refused rather than rounded.
 - An amount, and the total of the payments, can be up to 92,233,720,368,547,758.07. So can all that one ranked claimant still claims, since `unmet` has to show what it's left short as one amount.

@@ -108,6 +108,7 @@ If a firm waives 3,000 of a fee of 20,000, the statement's fee is 17,000.00, the
 - While a cost or a repayment claim is disputed, each claimant and the client get the least that they could once the disputes end, before odd cents, and the rest is held. For a claimant that may be if a disputed cost is lost, since pro rata claims then take more of a cap.
 - **While a cost is disputed, those shares may be lower still, by at most a cent for each pro rata claim in the case, and one more if the cap is a rate of the net recovery.** That keeps rounding from lowering a share later.
 - `unmet` has the `party` and `amount` for each claimant that gets less than it asks for without dispute, in the order first listed. The client may still owe that.
+- `unmet_may_change` is true exactly when `unmet` has an entry and a cost or a repayment claim is disputed. The statement then ends with "These amounts may rise or fall when the disputes end."
 
 NOTES.md has the finer rules.
 

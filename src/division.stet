@@ -154,7 +154,7 @@ pub fn divide(case: Case, rate: Rate) -> Division {
   prove demands == repayment_demands(case)
   proof net_fund_accepts_all(case, net_fund)
   repayments = if case.has_ranks() {
-    is_disputed = may_grow or case.repayment_claims.any(asked => asked.disputed > 0)
+    is_disputed = case.disputes_a_cost_or_repayment()
     most = most_recovered(case, rate)
     proof demands_can_be_ranked(case, rate, net_recovery, most)
     prove is_disputed == rank_terms.is_disputed(case)

@@ -1,6 +1,7 @@
 // These tests run the real main on a simulated machine.
 import random
 import server/scenarios { CommandResult, run_command, start_command }
+import ./helpers { disputing_an_expert }
 import ./model { some_case_of_either_kind }
 
 const example: Str = embed "../examples/reduced-claim.json"
@@ -79,7 +80,7 @@ test "a statement that was saved without hold_short can still be read" {
 
 test "so can one that was saved without unmet" {
   statement = statements.redivide(json.decode_strict<Case>(example))
-  saved = json.encode(statement).replace(`,"unmet":[]`, "")
+  saved = json.encode(statement).replace(`,"unmet":[]`, "").replace(`,"unmet_may_change":false`, "")
   expect not saved.contains("unmet")
   expect json.decode_strict<statements.Statement>(saved) == statement
 }
@@ -89,6 +90,14 @@ test "so can one that was saved without fee_waived" {
   saved = json.encode(statement).replace(`,"fee_waived":0.00`, "")
   expect not saved.contains("fee_waived")
   expect json.decode_strict<statements.Statement>(saved) == statement
+}
+
+test "one that was saved without unmet_may_change reads as false" {
+  statement = statements.redivide(disputing_an_expert(20_000))
+  saved = json.encode(statement).replace(`,"unmet_may_change":true`, "")
+  expect not saved.contains("unmet_may_change")
+  expect json.decode_strict<statements.Statement>(saved)
+    == statements.Statement { ..statement, unmet_may_change: false }
 }
 
 fn run_with_waiver(options: Str, waiver: Str) -> CommandResult {

@@ -56,6 +56,8 @@ pub proof fn lawyers_change_no_other_account(case: Case, fee_claims: List<FeeCla
   // No share outside the fee changes, and this party has none of the fee.
   lawyers_only_divide_the_fee(case, fee_claims)
   if redivide(case) returns now and redivide(Case { ..case, fee_claims }) returns later {
+    prove every line in now.division.fee_claims.lines { line.party != party }
+    prove every line in later.division.fee_claims.lines { line.party != party }
     prove now.division.fee_claims.cents_for(party) == 0
     prove later.division.fee_claims.cents_for(party) == 0
   }

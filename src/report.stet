@@ -151,6 +151,10 @@ fn advice(statement: Statement) -> Text {
     lines.add("{printf.replace_control_chars(entry.party)} is left {figure(entry.amount)} short.\n")
   }
 
+  if statement.unmet_may_change {
+    lines.add("These amounts may rise or fall when the disputes end.\n")
+  }
+
   lines
 }
 

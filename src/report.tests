@@ -229,6 +229,8 @@ test "the printed figures are the statement's, and the shares add up" (seed: u64
     == divided.fee_claims.is_short
   expect printed.contains("The repayment claims come to more") == divided.repayment_claims.is_short
 
+  expect printed.ends_with("{may_change}\n") == statement.unmet_may_change
+
   left_short = blocks[4].filter(line => line.contains(" is left "))
   expect left_short.map(line => line.cut(' ').0) == statement.unmet.map(entry => entry.party[..])
   expect left_short.map(line => last_figure(line.trim_suffix(" short.")))

@@ -34,7 +34,8 @@ pub data Statement {
   hold_short: Money = 0,
   unmet: List<Entry> = [],  // what ranked claimants are left short, which the client may still owe
   claim_limit: ClaimLimit? = none,
-  fee_waived: Money = 0,  // what was taken off the agreed fee to leave `division.fee`
+  fee_waived: Money = 0,           // what was taken off the agreed fee to leave `division.fee`
+  unmet_may_change: Bool = false,  // whether `unmet` has amounts that an open dispute could change
 }
 
 pub Statement is Json
@@ -164,8 +165,11 @@ pub fn redivide(case: Case) -> Statement {
     terms.bear_their_part(case, legal_costs, result.division.repayment_claims)
   }
 
-  // The client is told what each ranked claimant is left short.
+  // The client is told what each ranked claimant is left short, and if that isn't final.
   claim if succeeds { rank_terms.are_unmet(case, result.division, result.unmet) }
+  claim if succeeds {
+    result.unmet_may_change == (result.unmet.size > 0 and rank_terms.is_disputed(case))
+  }
 
   // A party's account is credited with its shares of the division, and with nothing else.
   claim if succeeds { result.division == division.divide(case, result.rate) }
@@ -216,6 +220,7 @@ pub fn redivide(case: Case) -> Statement {
   prove parties.sum(account => account.pay_now.units)
     <= parties.sum(account => account.payable.units)
   pay_now = parties.sum(account => account.pay_now)
+  unmet = division.unmet(case, divided)
   Statement {
     client: case.client,
     firm: case.firm,
@@ -232,9 +237,10 @@ pub fn redivide(case: Case) -> Statement {
     balance,
     pay_now,
     hold_short: max(divided.held() - (balance - pay_now), 0),
-    unmet: division.unmet(case, divided),
+    unmet,
     claim_limit: case.claim_limit,
     fee_waived: division.fee_waived(case, rate, divided),
+    unmet_may_change: not unmet.is_empty() and case.disputes_a_cost_or_repayment(),
   }
 }
 

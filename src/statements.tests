@@ -388,7 +388,8 @@ test "the undisputed parts of the bills are counted among themselves" {
   var case = two_bills()
   case.repayment_claims[0].disputed = 70_000
   expect borne_and_got(case) == [(36_000, 5500), (9000, 44_000)]
-  expect (redivide(case).held, redivide(case).unmet) == (5500, [])
+  Statement { held, unmet, unmet_may_change, .. } = redivide(case)
+  expect (held, unmet, unmet_may_change) == (5500, [], false)
 }
 
 test "different claimants' bills are worked out separately" {

@@ -414,20 +414,26 @@ proof fn reserves_are_near_asks(fund: Fund, demands: [Demand], asks: [Ask]) {
 }
 
 proof fn claim_is_met_if_settled(case: Case, rate: Rate, divided: Division, at: Int) {
-  require terms.are_kept(case, rate, divided), 0 <= at < case.repayment_claims.size
-
   spec claims = divided.repayment_claims
-  spec asks = terms.claimant_asks(case, divided.net_recovery.units)
-  claim claims.lines.size == asks.size
-    and claims.lines[at].share.units <= asks[at].undisputed <= asks[at].full
-  claim has_disputed_cost(case)
+  spec net_recovery = divided.net_recovery.units
+
+  require terms.are_kept(case, rate, divided), 0 <= at < case.repayment_claims.size
+  require terms.bear_their_part(case, case.settlement.units - net_recovery, claims)
+
+  spec asked = case.repayment_claims[at]
+  spec line = claims.lines[at]
+  spec due = (asked.reduced_to else asked.amount) - line.legal_costs
+  claim line.share <= due
+  claim not terms.is_beyond_dispute(asked, terms.room_at(case, at))
+    or has_disputed_cost(case)
     or case.claim_limit is not none
     or claims.is_short
-    or claims.lines[at].share.units == asks[at].undisputed
+    or line.share == due
 
-  spec fund = divided.net_fund(case)
-  repayment_stands_for_its_ask(case, at, fund)
-  prove claims.lines.size == asks.size and claims.shares()[at] == claims.lines[at].share
+  spec asks = terms.claimant_asks(case, net_recovery)
+  repayment_stands_for_its_ask(case, at, divided.net_fund(case))
+  prove claims.lines.size == asks.size and claims.shares()[at] == line.share
+  prove line.share.units <= asks[at].undisputed <= asks[at].full == due.units
   prove has_disputed_cost(case) or asks.sum(ask => ask.margin) == 0
 }
 
