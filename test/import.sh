@@ -27,6 +27,7 @@ fn main() {
 
   for at, edit asked in case.repayment_claims { asked.rank = at + 1 }
   for entry in redivide(case).unmet { Console.print("{entry.party} {entry.amount}") }
+  Console.print("{redivide(case).unmet_may_change}")
 
   case.payments.push(Entry { party: "Nobody", amount: 1 })
   _ = redivide(case) catch PaymentProblem(problem) { Console.print("{problem}") }
@@ -43,6 +44,7 @@ diff - out <<'END'
 a claim by "Keystone Health" has no rank, though another has one or there's a claim_limit
 Keystone Health 800.00
 Mercy Hospital 4800.00
+true
 a payment or refund names "Nobody", who isn't a party to the case
 the names "Ana Rivera" and "ana rivera" differ only in capitals or white space
 END

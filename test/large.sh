@@ -95,3 +95,29 @@ with_waiver 92233720368547758.07 one_rank.json > waived.json
 grep -q '^Fee waived by the firm: 4,000,000.00$' out
 grep -q '^Client  *8,099,999.99 ' out
 test "$(grep -c ' is left 9.00 short.$' out)" = 100000
+
+# Now the firm is listed for 3,500,000 beside the others' 500,000, and waives 100,000 more than that.
+sed 's/"fee_claims": \[/&{"lawyer": "Firm", "share": {"amount": 3500000}, "status": "agreed"},/' \
+  case.json > listed.json
+with_waiver 3600000 listed.json > waived.json
+"$PROGRAM" waived.json > out
+grep -q '^Must stay held  *400,000.00$' out
+test "$(tail -n 1 out)" = "The waiver takes 100,000.00 from other lawyers' claims on the fee."
+
+# The lone insurer's bills come to twice the settlement, so only the first half bear legal costs,
+# and it asks for 15,000,000. With a rank and the costs disputed, what it's left short may change.
+sed -e 's/"legal_costs"/"rank": 1, &/g' -e 's/"amount": 10}/"amount": 10, "disputed": 1}/g' \
+  lone.json > ranked.json
+"$PROGRAM" ranked.json > out
+grep -q '^Insurer is left 10,000,000.00 short.$' out
+test "$(tail -n 1 out)" = 'These amounts may rise or fall when the disputes end.'
+
+# The lawyers have taken 7,000,000, which leaves 2,000,000 after the costs. The client's minimum
+# comes first, so only half of the limited claims can be paid now.
+limit='"claim_limit": { "client_minimum": 1500000 }'
+sed 's/"amount": 40}/"amount": 70}/g' taken.json > drained.json
+with_ranks '\1' drained.json > minimum.json
+"$PROGRAM" minimum.json > out
+grep -q '^Client .* 4,000,000.00  *1,500,000.00$' out
+grep -q '^Insurer 50000 .* 10.00  *10.00$' out
+grep -q '^Insurer 50001 .* 10.00  *0.00$' out
