@@ -84,6 +84,8 @@ So if the firm has taken its whole fee before a former lawyer disputes 12,000 of
 
     Once that is paid, the lawyers must put back 12,000.00 to make up the hold.
 
+**A case doesn't say what happened first, so a lawyer's overpayment counts as held fee taken even if a late cost or a waiver caused it.** Other parties can then be paid out of a hold that was whole, and the lawyers must put it back.
+
 ### With a waiver
 
 If a firm waives 3,000 of a fee of 20,000, the statement's fee is 17,000.00, the net recovery is 3,000.00 larger, and this line is under the agreed fee:
@@ -135,16 +137,18 @@ The rules below are proved of every statement that it returns, within the limits
 - The fee before any waiver is the agreed percentage for the stage reached, rounded down, or what the costs leave if that's less.
 - Whatever other lawyers ask for, the fee, what's waived and the shares for the client, the claimants and the costs stay the same. The lawyers' shares and what's held for them add up to the fee charged.
 - What's waived is the case's amount, or the whole fee if that's less. With the fee charged, it adds up to the fee that the case would have with no waiver. The net recovery grows by just that much, and the shares for costs stay the same.
-- A waiver comes out of the firm's own share of the fee first. If that share covers it, the other lawyers' shares and what's held for them stay the same. A larger waiver can cut both, even to 0.
+- A waiver comes out of the firm's own share of the fee first, whether or not the firm is listed. While the firm has a share of the fee left, each other lawyer has the same share as with no waiver, and the rest of their claims is held. A larger waiver can cut both, even to 0.
+- Another lawyer gets the lesser of what it would with no waiver, and what it would with the firm's claims left out. The fee is marked short exactly when it is in either of those.
 - A pro rata claimant bears its part of just the costs and the fee charged, so it bears nothing on fee that was waived. A waiver never makes any claimant bear more legal costs.
+- Only the part of a claimant's pro rata claims that fits within the settlement bears legal costs. So they never bear more than all of them, but for a cent on each claim.
 
 **Shares and disputes**
 
 Costs are met from the settlement, other lawyers from the fee charged, and claimants from the net recovery. Each of those three sums may be enough or short by itself.
 
 - If there's enough, each cost is met but for its disputed part, and each lawyer gets the agreed share. Unless there's a limit, each claimant gets its undisputed claim less just the legal costs that its terms require. What's disputed is held, and the firm and the client have what nobody asks for.
-- If there isn't enough, each party gets as much of that as the other parties' full claims leave. A party's own bills don't compete with each other. A rank may give a claimant more, and only a limit can give it less.
-- The statement marks a sum as short exactly when the full claims on it come to more than it has.
+- If there isn't enough, each party gets as much of that as the other parties' full claims leave. A party's own bills don't compete with each other. A rank may give a claimant more, and only a limit can give it less. After a waiver, another lawyer may get more too, as the firm's claims give way first.
+- The statement marks the costs or the repayment claims as short exactly when they come in full to more than there is for them.
 - Nothing is held unless something is disputed or a sum is short.
 - Whether a dispute is won, lost, compromised or only narrowed, and whichever others stay open, nobody's share turns out smaller than the statement said. A lawyer who asked for a percentage may settle for an amount, or the other way around.
 
@@ -153,13 +157,14 @@ Costs are met from the settlement, other lawyers from the fee charged, and claim
 - Each claimant and the client get the share that "With ranks" describes, and a claimant's share goes to its lines in the order listed. With no cost or repayment claim disputed, a claimant has at most one odd cent, and nothing is held for repayment claims.
 - The shares of limited claims never come to more than the cap, and are 0 unless the client's share reaches her minimum.
 - A rank has no share until every earlier rank has all that's undisputed, with its disputed parts held.
-- `unmet` lists each ranked claimant that's left short once, with the exact amount, and nobody else.
+- `unmet` lists each ranked claimant that's left short once, with the exact amount, and nobody else. `unmet_may_change` is true exactly when it has an entry and a cost or a repayment claim is disputed.
 
 **What can be paid now**
 
-- Each party other than the lawyers can be paid now just what step 6 above gives it, in the order of the accounts. The lawyers together get what's then still beyond the hold. No more waits than is to be recovered.
+- Each party other than the lawyers can be paid now just what step 6 above gives it. That money goes to costs and exempt ranks, to what the client lacks of her minimum, to limited claimants and to the rest of the client's share, and within each of those in the order of the accounts. The lawyers together get what's then still beyond the hold. No more waits than is to be recovered.
+- No limited claimant can be paid anything now unless the client can be brought up to her minimum, or to her share if that's less. That leaves out a client with a claim on the fee.
 - Those payments never touch what's held for costs or repayment claims.
-- They may use what's held of the fee, but no more of it than is to be recovered from the lawyers. Any overpayment to a lawyer counts toward that, even fee that the firm took and later waived.
+- They may use what's held of the fee, but no more of it than is to be recovered from the lawyers. Any overpayment to a lawyer counts toward that.
 - `hold_short` is exactly what the account lacks of the hold after those payments. While it's above 0, no lawyer can be paid.
 - If nothing is to be recovered from anyone but the lawyers, every other party can be paid now just what it could if each claim on the fee were for 0.
 
@@ -178,4 +183,4 @@ The claims are on `redivide` in src/statements.stet, on `divide`, and in src/pro
 
 These are checked whenever a case is read or built: no amount is negative, the settlement is above 0, no name is blank, no rate is above 100%, no reduced claim or disputed part is above its claim, no rank or `from_rank` is below 1, and a limit has a cap or a minimum.
 
-The rest is only tested: which reason a refusal gives, which of the lawyers waits when the account is short, which of a party's lines are met first without ranks, which claimants get the odd cents, the order of `unmet`, reading rates and JSON, the printed statement and the exit codes. The tests also compare random cases with a separate, plain model that tries the ways that ranked disputes could end, read their printed figures back, call the library from another project, and run the command on cases with 400,000 entries, including 100,000 claims in one rank and in many.
+The rest is only tested: which reason a refusal gives, which of the lawyers waits when the account is short, which of a party's lines are met first without ranks, which claimants get the odd cents, the order of `unmet`, that its amounts are final unless `unmet_may_change` is true, reading rates and JSON, the printed statement, including what it says a waiver takes from other lawyers, and the exit codes. The tests also compare random cases with a separate, plain model that tries the ways that ranked disputes could end, read their printed figures back, call the library from another project, and run the command on cases with 400,000 entries, including 100,000 claims in one rank and in many.
