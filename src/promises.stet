@@ -529,6 +529,9 @@ proof fn no_claim_holds_no_fee(case: Case, rate: Rate, divided: Division) {
 
   spec asks = terms.lawyer_asks(case, rate)
   prove every ask in asks { ask.full == 0 and ask.margin == 0 and ask.undisputed == 0 }
+  prove terms.are_covered(asks, divided.fee.units, divided.fee_claims, divided.firm_share.units)
+  prove asks.sum(ask => ask.full) == 0 and asks.sum(ask => ask.margin) == 0
+  prove divided.firm_share == divided.fee
 }
 
 proof fn limited_claimants_leave_the_minimum(
