@@ -212,7 +212,6 @@ pub proof fn waived_fee_is_no_legal_cost(case: Case) {
 
   a_waiver_only_moves_the_fee(case)
   if redivide(case) returns now and redivide(Case { ..case, fee_waived: 0 }) returns plain {
-    prove costs + now.division.fee.units == settlement - now.division.net_recovery.units
     lower_costs_are_borne_less(
       case,
       settlement - now.division.net_recovery.units,
@@ -237,7 +236,6 @@ pub proof fn no_claimant_bears_more_than_all(case: Case, claimant: Text) {
     spec legal_costs = case.settlement.units - divided.net_recovery.units
     spec claims = case.repayment_claims
     first_claims_bear_their_room(case, claimant, divided.repayment_claims, legal_costs, claims.size)
-    prove claims[..claims.size] == claims
     prove borne_beyond_a_cent(claimant, claims, divided.repayment_claims) * case.settlement.units
       <= legal_costs * case.settlement.units
   }
@@ -444,8 +442,6 @@ pub proof fn the_minimum_is_paid_first(case: Case, minimum: Money) {
   if redivide(case) returns statement {
     spec spare = statement.balance.units - statement.held.units
     spec taken = terms.held_fee_taken(case, statement.division, statement.accounts)
-    prove every account in statement.accounts { account.is_consistent() }
-    prove count_for(statement.accounts, case.client) == 1
     limited_claimants_leave_the_minimum(case, statement.accounts, spare, taken)
   }
 }
@@ -468,7 +464,6 @@ pub proof fn earlier_ranks_come_first(case: Case, rank: Int) {
     spec claims = divided.repayment_claims
     given_from_is_the_rankings(rank, case, divided)
     prove claims.shared_cents() == claims.shares().sum(share => share.units)
-    prove every at, line in claims.lines { claims.shares()[at] == line.share }
     if given_from(rank, case, divided) > 0 {
       earlier_ranks_are_set_aside(
         rank_terms.ranking(case, divided.net_recovery.units),
@@ -530,8 +525,6 @@ proof fn no_claim_holds_no_fee(case: Case, rate: Rate, divided: Division) {
   spec asks = terms.lawyer_asks(case, rate)
   prove every ask in asks { ask.full == 0 and ask.margin == 0 and ask.undisputed == 0 }
   prove terms.are_covered(asks, divided.fee.units, divided.fee_claims, divided.firm_share.units)
-  prove asks.sum(ask => ask.full) == 0 and asks.sum(ask => ask.margin) == 0
-  prove divided.firm_share == divided.fee
 }
 
 proof fn limited_claimants_leave_the_minimum(
@@ -563,13 +556,6 @@ proof fn limited_claimants_leave_the_minimum(
     == terms.payable_in(:exempt, case, parties)
       + terms.payable_in(:limited, case, parties)
       + terms.payable_in(:client, case, parties)
-  prove 0 <= lacking <= terms.payable_in(:client, case, parties)
-  prove parties.sum(account => account.pay_now.units) - to_others
-    == parties.sum(account => if terms.is_lawyer(case, account.party) {
-      account.pay_now.units
-    } else {
-      0
-    })
 
   prove every at, other in parties {
     terms.turn_of(case, other.party) is :exempt | :client
@@ -579,10 +565,10 @@ proof fn limited_claimants_leave_the_minimum(
     prove terms.payable_in(:limited, case, parties[..at]) >= 0
   }
 
+  // The client is alone in her turn, so she has all of its money.
   prove every at, client in parties {
     if client.party == case.client {
       client.pay_now.units == min(client.payable.units, for_client)
-        and lacking >= min(minimum - client.paid.units, client.payable.units)
     }
   } by {
     prove count_for(parties[..at], case.client) == 0
@@ -628,7 +614,6 @@ proof fn others_are_paid_alike(
       + terms.payable_in(:limited, case, now)
       + terms.payable_in(:client, case, now)
   prove 0 <= terms.lacking(case, now) <= terms.payable_in(:client, case, now)
-  prove terms.payable_in(:limited, case, now) >= 0
   prove every at, account in now {
     if not terms.is_lawyer(case, account.party) { plain[at].pay_now == account.pay_now }
   } by {
@@ -701,8 +686,6 @@ proof fn no_dispute_holds_no_fee(case: Case, rate: Rate, divided: Division) {
       == claims.cents_for(case.firm) + terms.asked_by_others(asks, case.firm)
     prove terms.undisputed_for(asks, case.firm) + terms.asked_by_others(asks, case.firm)
       == asks.sum(ask => ask.full)
-    prove terms.asked_by_neither(asks, case.firm, case.firm)
-      == terms.asked_by_others(asks, case.firm)
     prove terms.margin_of_others(asks, case.firm) == 0
   }
 }
@@ -736,7 +719,6 @@ proof fn lower_costs_are_borne_less(
   prove every at, asked in case.repayment_claims {
     now.lines[at].legal_costs <= plain.lines[at].legal_costs
   } by {
-    prove terms.room_at(Case { ..case, fee_waived: 0 }, at) == terms.room_at(case, at)
     lower_cost_is_borne_less(
       asked,
       terms.room_at(case, at).full,
@@ -791,8 +773,6 @@ proof fn first_claims_bear_their_room(
       prove before - after == min((claims[at].reduced_to else claims[at].amount).units, before)
       prove more == section.lines[at].legal_costs.units - 1
       prove more * settlement <= legal_costs * (before - after)
-    } else {
-      prove more == 0 and after == before
     }
   }
 }

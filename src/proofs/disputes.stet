@@ -317,11 +317,9 @@ proof fn no_ranked_share_falls(
   } else {
     // Nothing can change, so even the odd cents stay where they are.
     prove not rank_terms.is_disputed(ended)
-    prove later_fund == fund and later_most == most
+    prove later_fund == fund and later_most == most  // No cost is disputed.
     prove every at in 0..demands.size { later_demands[at] == demands[at] } by {
-      rooms_narrow(case, ended, rate, at)
       no_dispute_leaves_one_room(case, at)
-      prove room_of(ended, at) == room_of(case, at)
     }
 
     prove every at, line in now.repayment_claims.lines {
@@ -357,12 +355,10 @@ proof fn repayment_narrows(case: Case, ended: Case, rate: Rate, at: Int, fund: F
     ended.repayment_claims[at],
     room_of(ended, at),
   )
-  funds.cover_is_worth_as_much(fund, demand.full, later.full)
-  funds.cover_is_worth_as_much(fund, later.undisputed, demand.undisputed)
 }
 
-// Less of a full claim can then bear legal costs only if it has shrunk by as much, and the same
-// goes for an undisputed part that has grown.
+// More room turns fixed cents of a full claim into parts, and less room turns parts of an
+// undisputed one into fixed cents. A part is worth at most a cent, so both narrow the demand.
 proof fn demand_narrows(
   asked: RepaymentClaim,
   room: Room,
@@ -372,9 +368,6 @@ proof fn demand_narrows(
   require repayment_can_become(asked, later)
   require later_room.full >= room.full, later_room.undisputed <= room.undisputed
   claim ranks.narrows(repayment_demand(asked, room), repayment_demand(later, later_room))
-
-  prove repayment_demand(later, later_room).undisputed
-    .covers(repayment_demand(asked, room).undisputed)
 }
 
 // The earlier claims can only fall, and their undisputed parts can only grow.
@@ -382,13 +375,6 @@ proof fn rooms_narrow(case: Case, ended: Case, rate: Rate, at: Int) {
   require can_become(case, ended, rate), 0 <= at < case.repayment_claims.size
   claim terms.room_at(ended, at).full >= terms.room_at(case, at).full
   claim terms.room_at(ended, at).undisputed <= terms.room_at(case, at).undisputed
-
-  spec claimant = case.repayment_claims[at].claimant
-  spec room = terms.room_after(case, case.repayment_claims[..at], claimant)
-  spec later = terms.room_after(ended, ended.repayment_claims[..at], claimant)
-  prove terms.room_at(case, at) == room and terms.room_at(ended, at) == later
-  prove later.full >= room.full
-  prove later.undisputed <= room.undisputed
 }
 
 proof fn fee_and_rest_never_fall(case: Case, rate: Rate, after_costs: Int, later: Int) {

@@ -261,7 +261,6 @@ pub proof fn rest_shields_the_shares(fund: Fund, demands: [Demand], waiver: Waiv
       fund.certain_share(demands, at, waiver) == fund.rounded_down(demand.undisputed)
         and fund.certain_share(demands, at, unwaived) == fund.rounded_down(demand.undisputed)
     } by {
-      share_is_at_least_what_all_leave(fund, demands, at, unwaived)
       share_is_at_least_what_all_leave(fund, demands, at, waiver)
       left_falls_by_cents(
         fund,
@@ -280,7 +279,6 @@ pub proof fn rest_is_the_waivers(fund: Fund, demands: [Demand], waiver: Waiver) 
     <= fund.left_for(demands, waiver.party, waiver)
 
   undisputed_is_reserved(fund, demands, waiver.party)
-  waiver_costs_at_most_itself(fund, demands, waiver.party, waiver)
   left_falls_by_cents(
     fund,
     fund.reserved_for_others(demands, waiver.party),
@@ -301,8 +299,6 @@ pub proof fn own_part_shields_the_others(fund: Fund, demands: [Demand], at: Int,
   spec own = fund.undisputed_for(demands, party)
   spec neither = fund.reserved_for_neither(demands, party, waiver.party)
   spec all_others = fund.reserved_for_others(demands, waiver.party)
-  waiver_costs_at_most_itself(fund, demands, party, Waiver { ..waiver, amount: 0 })
-  waiver_costs_at_most_itself(fund, demands, waiver.party, waiver)
   undisputed_is_reserved(fund, demands, party)
   prove all_others - neither == fund.reserved(demands) - fund.reserved_for_others(demands, party)
   left_falls_by_cents(fund, neither, own, all_others)
@@ -351,10 +347,6 @@ proof fn undisputed_is_reserved(fund: Fund, demands: [Demand], party: Str) {
 proof fn reserve_covers_undisputed(fund: Fund, demand: Demand) {
   require fund.accepts(demand)
   claim fund.rounded_down(demand.undisputed) * fund.whole <= fund.reserve(demand)
-
-  if demand.full.parts < demand.undisputed.parts {
-    cover_is_worth_as_much(fund, demand.full, demand.undisputed)
-  }
 }
 
 pub proof fn cover_is_worth_as_much(fund: Fund, portion: Portion, other: Portion) {
@@ -417,7 +409,6 @@ proof fn shares_fit(fund: Fund, demands: [Demand], waiver: Waiver, shares: [Mone
   undisputed_is_reserved(fund, demands, waiver.party)
   waiver_costs_at_most_itself(fund, demands, waiver.party, waiver)
   left_falls_by_cents(fund, 0, others, fund.reserved_for_others(demands, waiver.party))
-  left_falls_by_cents(fund, 0, fund.undisputed(demands), fund.reserved(demands))
 }
 
 // A share above 0 leaves enough for the undisputed part of every demand before it, but for those of

@@ -41,7 +41,6 @@ pub proof fn total_never_falls(
 
   claimants_are_near_due(later, later_most, limit, ended, is_still_disputed, later_shares)
   if demands.find_where(demand => demand.party == party) is some(at) {
-    prove ended[at].party == party
     least_never_falls(fund, most, limit, demands, later, later_most, ended, party, demands[at].rank)
   }
 }
@@ -115,7 +114,6 @@ proof fn undisputed_never_falls(
 
   if demands.size > 0 {
     spec last = demands.size - 1
-    funds.cover_is_worth_as_much(later, ended[last].undisputed, demands[last].undisputed)
     prove fund.rounded_down(demands[last].undisputed) <= later.rounded_down(ended[last].undisputed)
     undisputed_never_falls(fund, demands[..last], later, ended[..last], party)
   }
@@ -273,9 +271,6 @@ proof fn demand_narrows(fund: Fund, demand: Demand, later: Fund, ended: Demand) 
   require has_settled(fund, later), narrows(demand, ended)
   claim later.reserve(ended) <= fund.reserve(demand),
     floor_of(later, ended) >= floor_of(fund, demand)
-
-  funds.cover_is_worth_as_much(later, demand.full, ended.full)
-  funds.cover_is_worth_as_much(later, ended.undisputed, demand.undisputed)
 }
 
 proof fn reserves_never_grow(

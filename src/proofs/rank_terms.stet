@@ -131,8 +131,6 @@ proof fn all_are_near_asks(fund: Fund, limit: Limit, demands: [Demand]) {
     spec last = demands.size - 1
     demand_is_near_ask(fund, demands[last])
     all_are_near_asks(fund, limit, demands[..last])
-    prove ranking.asks
-      == ranking_of(fund, limit, demands[..last]).asks + [ask_of(fund, demands[last])]
   }
 }
 
@@ -492,7 +490,6 @@ proof fn claimants_are_near_due(
   } by {
     least_is_near_due(fund, most, limit, demands, demand.party, demand.rank)
     if not is_disputed {
-      prove grown(fund, most) == fund
       fair_share_is_due(
         fund,
         limit,

@@ -77,11 +77,8 @@ proof fn demands_can_be_ranked(case: Case, rate: Rate, net_recovery: Money, most
   spec demands = repayment_demands(case)
   claim ranks.can_split(fund, most, demands, rank_terms.is_disputed(case))
 
-  net_fund_accepts_all(case, fund)
   if not rank_terms.is_disputed(case) {
-    prove every at, demand in demands { demand.undisputed == demand.full } by {
-      no_dispute_leaves_one_room(case, at)
-    }
+    prove every at, demand in demands { demand.undisputed == demand.full }
   }
 
   prove every at, demand in demands {
@@ -488,16 +485,10 @@ pub proof fn rest_bears_the_waiver(case: Case, rate: Rate, now: Division, plain:
     or (now.fee_claims.has_shares_of(plain.fee_claims)
       and now.fee_claims.held == plain.fee_claims.held)
 
-  prove waiver_in(Case { ..case, fee_waived: 0 }, rate)
-    == Waiver { ..waiver_in(case, rate), amount: 0 }
   prove fee_fund_of(Case { ..case, fee_waived: 0 }, rate) == fee_fund_of(case, rate)
   prove waived == waiver_in(case, rate).amount.units
   funds.rest_shields_the_shares(fee_fund_of(case, rate), fee_demands(case), waiver_in(case, rate))
-  if waived <= plain.firm_share.units {
-    prove fee_demands(Case { ..case, fee_waived: 0 }) == fee_demands(case)
-    prove now.fee_claims.has_shares_of(plain.fee_claims)
-    prove now.fee_claims.shared_cents() == plain.fee_claims.shared_cents()
-  }
+  if waived <= plain.firm_share.units { prove now.fee_claims.has_shares_of(plain.fee_claims) }
 }
 
 pub proof fn firms_part_bears_the_waiver(case: Case, rate: Rate, now: Division, plain: Division) {
