@@ -85,18 +85,25 @@ pub spec fn Section.has_shares_of(self, other: Section) -> Bool {
 
 pub fn Division.held(self) -> Money { @costs.held + @fee_claims.held + @repayment_claims.held }
 
+pub spec fn Division.held_cents(self) -> Int {
+  @costs.held.units + @fee_claims.held.units + @repayment_claims.held.units
+}
+
 pub fn divide(case: Case, rate: Rate) -> Division {
   proved require rank_terms.ranks_fit(case)
   claim never panics
   claim terminates
-  claim result.shared_cents() + result.held().units == case.settlement.units
+  claim result.shared_cents() + result.held_cents() == case.settlement.units
   claim result.firm_share.units + result.fee_claims.shared_cents() + result.fee_claims.held.units
     == result.fee.units
   claim result.follows_from(case, rate)
   claim terms.are_kept(case, rate, result) by { terms_are_kept(case, rate, result) }
 
   // Each share goes to whoever claimed it.
-  claim every party: Text { result.names(case, party) == terms.is_party(case, party) }
+  claim every party: Text { result.names(case, party) == terms.is_party(case, party) } by {
+    lines_name_the_parties(case, rate, result, party)
+  }
+
   claim every at, cost in case.costs { result.costs.lines[at].party == cost.payee }
   claim every at, asked in case.fee_claims { result.fee_claims.lines[at].party == asked.lawyer }
   claim every at, asked in case.repayment_claims {

@@ -41,6 +41,18 @@ proof fn terms_are_kept(case: Case, rate: Rate, divided: Division) {
   }
 }
 
+proof fn lines_name_the_parties(case: Case, rate: Rate, divided: Division, party: Text) {
+  require divided.follows_from(case, rate)
+  claim divided.names(case, party) == terms.is_party(case, party)
+
+  // Each section has a line for each cost or claim.
+  prove divided.costs.lines.map(line => line.party) == case.costs.map(cost => cost.payee)
+  prove divided.fee_claims.lines.map(line => line.party)
+    == case.fee_claims.map(asked => asked.lawyer)
+  prove divided.repayment_claims.lines.map(line => line.party)
+    == case.repayment_claims.map(asked => asked.claimant)
+}
+
 spec fn Room.is_left_by(self, case: Case, earlier: [RepaymentClaim], claimant: Str) -> Bool {
   left = terms.room_after(case, earlier, claimant)
   @full.units == left.full and @undisputed.units == left.undisputed
