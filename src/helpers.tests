@@ -1,12 +1,43 @@
+// The cases and claims that several files of tests share.
 import time { Date }
 import ./cases {
-  Cap, Case, ClaimLimit, Cost, CostSharing, Entry, FeeClaim, FeeShare, RepaymentClaim,
+  Cap, Case, ClaimLimit, Cost, CostSharing, Entry, FeeClaim, FeeShare, Rank, RepaymentClaim,
 }
 import ./fees { Agreement, Tier }
 import ./money { Money, Rate }
 
 pub fn percent(text: Str) -> Rate { Rate.read(text) else panic("that's a rate") }
 pub fn day(text: Str) -> Date { Date.read(text) else panic("that's a date") }
+
+pub fn entries(pairs: [(Str, Money)]) -> List<Entry> {
+  pairs.map(((party, amount)) => Entry { party, amount })
+}
+
+// A repayment claim that bears no legal costs.
+pub fn flat_claim(claimant: Str, amount: Money, rank: Rank? = none) -> RepaymentClaim {
+  RepaymentClaim { claimant, amount, legal_costs: :not_shared, rank }
+}
+
+pub fn pro_rata_claim(claimant: Str, amount: Money, rank: Rank? = none) -> RepaymentClaim {
+  RepaymentClaim { claimant, amount, legal_costs: :pro_rata, rank }
+}
+
+pub fn insurer(amount: Money, legal_costs: CostSharing) -> RepaymentClaim {
+  RepaymentClaim { claimant: "Insurer", amount, legal_costs }
+}
+
+// Osei's share of the fee is always agreed, and Brandt's is always disputed.
+pub fn osei(share: FeeShare = :percent(percent("25%"))) -> FeeClaim {
+  FeeClaim { lawyer: "Osei", share, status: :agreed }
+}
+
+pub fn brandt(share: FeeShare = :amount(4000)) -> FeeClaim {
+  FeeClaim { lawyer: "Brandt", share, status: :disputed }
+}
+
+fn gross(rate: Str) -> Agreement {
+  Agreement { basis: :gross, tiers: [Tier { stage: :pre_suit, rate: percent(rate) }] }
+}
 
 // A settlement of 100,000, with a fee of 40% and costs of 5,000 that the firm advanced.
 pub fn plain_case() -> Case {
@@ -15,28 +46,29 @@ pub fn plain_case() -> Case {
     firm: "Firm",
     settlement: 100_000,
     settled_on: day("2026-09-01"),
-    agreement: Agreement {
-      basis: :gross,
-      tiers: [Tier { stage: :pre_suit, rate: percent("40%") }],
-    },
+    agreement: gross("40%"),
     costs: [Cost { payee: "Firm", description: "Filing", amount: 5000 }],
   }
 }
 
-// A settlement of 90,000, with a fee of 30,000 of which 12,000 is disputed.
+// Ana's settlement of 60,000, of which Hale's fee is a third, or 20,000. It has no costs, claims or
+// payments. The cases below add to it.
+pub fn ana_and_hale() -> Case {
+  Case {
+    client: "Ana",
+    firm: "Hale",
+    settlement: 60_000,
+    settled_on: day("2026-09-01"),
+    agreement: gross("33 1/3%"),
+  }
+}
+
+// A settlement of 90,000, with a fee of 30,000 of which Brandt disputes 12,000.
 pub fn quarrel(payments: [(Str, Money)]) -> Case {
   Case {
-    client: "Ana Rivera",
-    firm: "Hale & Okafor",
+    ..ana_and_hale(),
     settlement: 90_000,
-    settled_on: day("2026-09-01"),
-    agreement: Agreement {
-      basis: :gross,
-      tiers: [Tier { stage: :pre_suit, rate: percent("33 1/3%") }],
-    },
-    fee_claims: [
-      FeeClaim { lawyer: "J. Brandt", share: :percent(percent("40%")), status: :disputed },
-    ],
+    fee_claims: [brandt(:percent(percent("40%")))],
     payments: entries(payments),
   }
 }
@@ -45,15 +77,14 @@ pub fn quarrel(payments: [(Str, Money)]) -> Case {
 // comes to 5,676.00 after legal costs.
 pub fn policy_limits() -> Case {
   Case {
-    ..quarrel([]),
+    ..ana_and_hale(),
     settlement: 25_000,
-    costs: [Cost { payee: "Hale & Okafor", description: "Records", amount: 900 }],
+    costs: [Cost { payee: "Hale", description: "Records", amount: 900 }],
     repayment_claims: [
-      mercy(42_000),
-      RepaymentClaim { ..mercy(6500), claimant: "Lakeside Chiropractic" },
-      RepaymentClaim { claimant: "Medicare", amount: 9000, legal_costs: :pro_rata, rank: 1 },
+      flat_claim("Mercy", 42_000, rank: 2),
+      flat_claim("Lakeside", 6500, rank: 2),
+      pro_rata_claim("Medicare", 9000, rank: 1),
     ],
-    fee_claims: [],
   }
 }
 
@@ -63,58 +94,31 @@ pub fn capped_case() -> Case {
   Case { ..policy_limits(), claim_limit: ClaimLimit { from_rank: 2, cap } }
 }
 
-// A settlement of 60,000, with an agreed fee of 20,000, costs of 3,000 that the firm advanced and a
-// pro rata claim for 12,000.
+// Hale has advanced costs of 3,000, and Keystone has a pro rata claim for 12,000.
 pub fn waiving(fee_waived: Money) -> Case {
   Case {
-    ..quarrel([]),
-    settlement: 60_000,
+    ..ana_and_hale(),
     fee_waived,
-    costs: [Cost { payee: "Hale & Okafor", description: "Records", amount: 3000 }],
-    repayment_claims: [
-      RepaymentClaim { ..insurer(12_000, :pro_rata), claimant: "Keystone Health" },
-    ],
-    fee_claims: [],
+    costs: [Cost { payee: "Hale", description: "Records", amount: 3000 }],
+    repayment_claims: [pro_rata_claim("Keystone", 12_000)],
   }
 }
 
-// A settlement of 60,000 with no costs, so the agreed fee is 20,000.
-pub fn ana_and_hale() -> Case {
-  Case { ..quarrel([]), client: "Ana", firm: "Hale", settlement: 60_000, fee_claims: [] }
-}
-
-// The same case, where the firm's own part of the fee is listed beside Osei's agreed 25%.
+// Hale's own part of the fee is listed beside Osei's 25%.
 pub fn listed_split(fee_waived: Money, hale: FeeShare = :percent(percent("75%"))) -> Case {
   Case {
     ..ana_and_hale(),
     fee_waived,
-    fee_claims: [
-      FeeClaim { lawyer: "Hale", share: hale, status: :agreed },
-      FeeClaim { lawyer: "Osei", share: :percent(percent("25%")), status: :agreed },
-    ],
+    fee_claims: [FeeClaim { lawyer: "Hale", share: hale, status: :agreed }, osei()],
   }
 }
 
-// Ana's case with a wholly disputed cost, where a cap of 6,000 cuts a pro rata claim for 30,000.
+// A cost is wholly disputed, and a cap of 6,000 cuts Keystone's pro rata claim for 30,000.
 pub fn disputing_an_expert(amount: Money) -> Case {
   Case {
     ..ana_and_hale(),
     costs: [Cost { payee: "Expert", description: "Report", amount, disputed: amount }],
-    repayment_claims: [
-      RepaymentClaim { claimant: "Keystone", amount: 30_000, legal_costs: :pro_rata, rank: 1 },
-    ],
+    repayment_claims: [pro_rata_claim("Keystone", 30_000, rank: 1)],
     claim_limit: ClaimLimit { cap: Cap { rate: percent("10%"), of: :settlement } },
   }
-}
-
-pub fn mercy(amount: Money) -> RepaymentClaim {
-  RepaymentClaim { claimant: "Mercy Hospital", amount, legal_costs: :not_shared, rank: 2 }
-}
-
-pub fn insurer(amount: Money, legal_costs: CostSharing) -> RepaymentClaim {
-  RepaymentClaim { claimant: "Insurer", amount, legal_costs }
-}
-
-pub fn entries(pairs: [(Str, Money)]) -> List<Entry> {
-  pairs.map(((party, amount)) => Entry { party, amount })
 }

@@ -1,6 +1,6 @@
 import ./cases { Cap, Case, ClaimLimit, Cost, CostSharing, FeeClaim, RepaymentClaim }
 import ./division
-import ./helpers { capped_case, mercy, percent, policy_limits }
+import ./helpers { brandt, capped_case, flat_claim, percent, policy_limits }
 
 // Returns each claim's share, the client's, and what's held of the net recovery.
 fn outcome(case: Case) -> (List<Money>, Money, Money) {
@@ -11,8 +11,7 @@ fn outcome(case: Case) -> (List<Money>, Money, Money) {
 
 // The policy-limits case, with these claims of rank 1 in place of its own.
 fn with_claims(claims: [(Str, Money)]) -> Case {
-  repayment_claims =
-    claims.map(((claimant, amount)) => RepaymentClaim { ..mercy(amount), claimant, rank: 1 })
+  repayment_claims = claims.map(((claimant, amount)) => flat_claim(claimant, amount, rank: 1))
   Case { ..policy_limits(), repayment_claims }
 }
 
@@ -70,8 +69,8 @@ test "what a cap saves is the client's, and an exempt rank doesn't count against
 
 test "a claimant's total is the same in two bills, which are met in the order listed" {
   var case = capped_case()
-  case.repayment_claims[0] = mercy(2000)
-  case.repayment_claims.push(mercy(40_000))
+  case.repayment_claims[0] = flat_claim("Mercy", 2000, rank: 2)
+  case.repayment_claims.push(flat_claim("Mercy", 40_000, rank: 2))
   expect outcome(case) == ([2000, 1056.53, 5676, 4826.80], 2207.34, 0)
 }
 
@@ -113,7 +112,11 @@ test "while a claim is disputed, each gets the least that it could, before odd c
   case.repayment_claims[0].disputed = 36_000
   expect outcome(case) == ([3783.99, 1056.52, 5676], 2207.34, 3042.82)
 
-  case.repayment_claims[0] = RepaymentClaim { ..mercy(42_000), reduced_to: 6000 }
+  case.repayment_claims[0] = RepaymentClaim {
+    ..flat_claim("Mercy", 42_000, rank: 2),
+    reduced_to: 6000,
+  }
+
   expect outcome(case) == ([3784, 4099.33, 5676], 2207.34, 0)
 }
 
@@ -125,13 +128,13 @@ test "the disputed part of an earlier rank is held before a later rank gets anyt
 
 test "a dispute over the fee holds no odd cents" {
   var case = capped_case()
-  case.fee_claims = [FeeClaim { lawyer: "J. Brandt", share: :amount(100), status: :disputed }]
+  case.fee_claims = [brandt(:amount(100))]
   expect outcome(case) == outcome(capped_case())
 }
 
 // A settlement of 100,000 at 30%, where a pro rata claim and a fixed one share a cap of 20,000.
 fn shared_cap(cost: Money, disputed: Money) -> Case {
-  var case = with_claims([("Keystone Health", 50_000), ("Mercy Hospital", 15_000)])
+  var case = with_claims([("Keystone", 50_000), ("Mercy", 15_000)])
   case.settlement = 100_000
   case.agreement.tiers[0].rate = percent("30%")
   case.costs = [Cost { payee: "Expert", description: "Report", amount: cost, disputed }]
@@ -157,7 +160,7 @@ test "a pro rata claim that grows as a disputed cost falls keeps its part of a c
 test "while a cost is disputed, a rank that just fits is still met to the cent" {
   var case = shared_cap(10_000, 0.01)
   case.claim_limit = ClaimLimit { client_minimum: 14_999.99 }
-  case.repayment_claims.push(RepaymentClaim { ..mercy(100), claimant: "Lakeside" })
+  case.repayment_claims.push(flat_claim("Lakeside", 100, rank: 2))
   expect outcome(case) == ([30_000, 15_000, 0.01], 14_999.99, 0)
 }
 

@@ -1,8 +1,8 @@
 import random
 import ./cases { Cap, Case, Cost, FeeClaim, FeeShare }
 import ./helpers {
-  ana_and_hale, capped_case, disputing_an_expert, entries, insurer, listed_split, mercy, percent,
-  plain_case, policy_limits, quarrel, waiving,
+  ana_and_hale, brandt, capped_case, disputing_an_expert, entries, flat_claim, insurer,
+  listed_split, osei, percent, plain_case, policy_limits, quarrel, waiving,
 }
 import ./model { some_case_of_either_kind, some_outcome, some_progress, some_ranked_case }
 
@@ -23,11 +23,10 @@ fn quarrel_text(payments: [(Str, Money)]) -> Text { text(statements.redivide(qua
 
 test "the lawyers are told what to put back once the others have been paid" {
   put_back = "Once that is paid, the lawyers must put back 12,000.00 to make up the hold.\n"
-  expect quarrel_text([("Hale & Okafor", 30_000)])
-    .ends_with("Can be paid now  60,000.00\n" + put_back)
-  expect quarrel_text([("Hale & Okafor", 35_000)])
+  expect quarrel_text([("Hale", 30_000)]).ends_with("Can be paid now  60,000.00\n" + put_back)
+  expect quarrel_text([("Hale", 35_000)])
     .ends_with(put_back + "Payments of 5,000.00 wait for money to be recovered.\n")
-  expect quarrel_text([("Hale & Okafor", 30_000), ("Ana Rivera", 60_000)])
+  expect quarrel_text([("Hale", 30_000), ("Ana", 60_000)])
     .ends_with(" 0.00\nThe account is 12,000.00 short of what must stay held.\n")
 }
 
@@ -44,8 +43,8 @@ test "demands that can't all be met are pointed out" {
 test "the statement ends with what each claimant is left short" {
   expect text(statements.redivide(policy_limits())).ends_with(
     "The repayment claims come to more than the fee and costs leave.\n"
-      + "Mercy Hospital is left 33,261.69 short.\n"
-      + "Lakeside Chiropractic is left 5,147.64 short.\n"
+      + "Mercy is left 33,261.69 short.\n"
+      + "Lakeside is left 5,147.64 short.\n"
   )
 }
 
@@ -101,8 +100,7 @@ fn waiver_takes(amount: Str) -> Text {
 }
 
 fn against_brandt(fee_waived: Money, share: FeeShare = :amount(4000)) -> Case {
-  brandt = FeeClaim { lawyer: "Brandt", share, status: :disputed }
-  Case { ..ana_and_hale(), fee_waived, fee_claims: [brandt] }
+  Case { ..ana_and_hale(), fee_waived, fee_claims: [brandt(share)] }
 }
 
 test "a waiver that reaches another lawyer's claim is named, and still stands" {
@@ -120,12 +118,7 @@ test "a waiver that the firm's share just covers isn't" {
 
 test "if the claims exceed the fee before the waiver, both are pointed out" {
   var case = against_brandt(3000, share: :percent(percent("100%")))
-  case.fee_claims.push(FeeClaim {
-    lawyer: "Osei",
-    share: :percent(percent("25%")),
-    status: :agreed,
-  })
-
+  case.fee_claims.push(osei())
   expect warnings(case) == [too_much_asked, waiver_takes("3,000.00")]
 }
 
@@ -155,8 +148,8 @@ test "nor while a repayment claim is" {
 }
 
 test "a dispute over the fee leaves it final" {
-  case = Case { ..against_brandt(0), repayment_claims: [mercy(50_000)] }
-  expect warnings(case).last() == "Mercy Hospital is left 10,000.00 short."
+  case = Case { ..against_brandt(0), repayment_claims: [flat_claim("Mercy", 50_000, rank: 2)] }
+  expect warnings(case).last() == "Mercy is left 10,000.00 short."
 }
 
 test "if nobody is left short, a dispute adds no line" {

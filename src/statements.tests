@@ -2,8 +2,8 @@ import random
 import ./cases { Cap, ClaimLimit, Cost, FeeClaim, RepaymentClaim }
 import ./fees { Milestone, Tier }
 import ./helpers {
-  ana_and_hale, capped_case, day, entries, insurer, listed_split, mercy, percent, plain_case,
-  policy_limits, quarrel, waiving,
+  ana_and_hale, brandt, capped_case, day, entries, flat_claim, insurer, listed_split, osei, percent,
+  plain_case, policy_limits, pro_rata_claim, quarrel, waiving,
 }
 import ./model {
   is_lawyer, is_limited_claimant, least_by_rank, model, some_case, some_case_of_either_kind,
@@ -60,34 +60,34 @@ fn Statement.paid_now(self) -> List<(Text, Money)> {
 }
 
 test "the client doesn't wait for held fee that the firm has taken" {
-  statement = redivide(quarrel([("Hale & Okafor", 30_000)]))
+  statement = redivide(quarrel([("Hale", 30_000)]))
   expect totals(statement) == (30_000, 60_000, 12_000, 12_000)
   expect (statement.balance, statement.hold_short) == (60_000, 12_000)
-  expect statement.paid_now() == [("Ana Rivera", 60_000)]
+  expect statement.paid_now() == [("Ana", 60_000)]
 
-  later = redivide(quarrel([("Hale & Okafor", 30_000), ("Ana Rivera", 60_000)]))
+  later = redivide(quarrel([("Hale", 30_000), ("Ana", 60_000)]))
   expect (later.pay_now, later.hold_short) == (0, 12_000)
 }
 
 test "the part of the held fee that the firm hasn't taken stays in the account" {
-  statement = redivide(quarrel([("Hale & Okafor", 25_000)]))
+  statement = redivide(quarrel([("Hale", 25_000)]))
   expect (statement.balance, statement.hold_short) == (65_000, 7000)
-  expect statement.paid_now() == [("Ana Rivera", 60_000)]
+  expect statement.paid_now() == [("Ana", 60_000)]
 }
 
 test "the client still waits for what the firm took beyond the held fee" {
-  statement = redivide(quarrel([("Hale & Okafor", 35_000)]))
+  statement = redivide(quarrel([("Hale", 35_000)]))
   expect (statement.balance, statement.to_recover, statement.hold_short) == (55_000, 17_000, 12_000)
-  expect statement.paid_now() == [("Ana Rivera", 55_000)]
+  expect statement.paid_now() == [("Ana", 55_000)]
 }
 
 test "another lawyer's agreed share waits until the hold is made up" {
-  var case = quarrel([("Hale & Okafor", 24_000)])
-  case.fee_claims.push(FeeClaim { lawyer: "M. Osei", share: :amount(6000), status: :agreed })
+  var case = quarrel([("Hale", 24_000)])
+  case.fee_claims.push(osei(:amount(6000)))
   statement = redivide(case)
   expect (statement.balance, statement.hold_short) == (66_000, 6000)
-  expect statement.paid_now() == [("Ana Rivera", 60_000)]
-  expect statement.account("M. Osei").payable == 6000
+  expect statement.paid_now() == [("Ana", 60_000)]
+  expect statement.account("Osei").payable == 6000
 }
 
 test "held fee that's still in the account doesn't cover a claimant's overpayment" {
@@ -95,37 +95,29 @@ test "held fee that's still in the account doesn't cover a claimant's overpaymen
   case.repayment_claims = [RepaymentClaim { ..insurer(30_000, :not_shared), reduced_to: 5000 }]
   statement = redivide(case)
   expect (statement.balance, statement.hold_short) == (60_000, 0)
-  expect statement.paid_now() == [("Ana Rivera", 48_000)]
-  expect statement.account("Ana Rivera").payable == 55_000
+  expect statement.paid_now() == [("Ana", 48_000)]
+  expect statement.account("Ana").payable == 55_000
 }
 
 test "a party with a claim on the fee is a lawyer with its whole account" {
-  var case = quarrel([("Hale & Okafor", 30_000)])
-  case.costs = [Cost { payee: "J. Brandt", description: "Filing", amount: 1000 }]
-  expect redivide(case).paid_now() == [("Ana Rivera", 59_000)]
+  var case = quarrel([("Hale", 30_000)])
+  case.costs = [Cost { payee: "Brandt", description: "Filing", amount: 1000 }]
+  expect redivide(case).paid_now() == [("Ana", 59_000)]
   expect redivide(case).hold_short == 11_000
 
   // Now it's the former lawyer who has taken 12,000 too much.
-  case.payments = entries([("Hale & Okafor", 18_000), ("J. Brandt", 13_000)])
-  expect redivide(case).paid_now() == [("Ana Rivera", 59_000)]
+  case.payments = entries([("Hale", 18_000), ("Brandt", 13_000)])
+  expect redivide(case).paid_now() == [("Ana", 59_000)]
   expect redivide(case).hold_short == 12_000
 }
 
 test "claimants are listed and paid by rank, and then in the order listed" {
-  case = Case {
-    ..capped_case(),
-    payments: entries([("Hale & Okafor", 9233.33), ("Ana Rivera", 9000)]),
-  }
+  case = Case { ..capped_case(), payments: entries([("Hale", 9233.33), ("Ana", 9000)]) }
 
   statement = redivide(case)
-  expect (statement.balance, statement.account("Ana Rivera").to_recover) == (6766.67, 6792.66)
-  expect statement.accounts.map(account => (account.party, account.pay_now)) == [
-    ("Medicare", 5676),
-    ("Mercy Hospital", 1090.67),
-    ("Lakeside Chiropractic", 0),
-    ("Ana Rivera", 0),
-    ("Hale & Okafor", 0),
-  ]
+  expect (statement.balance, statement.account("Ana").to_recover) == (6766.67, 6792.66)
+  expect statement.accounts.map(account => (account.party, account.pay_now))
+    == [("Medicare", 5676), ("Mercy", 1090.67), ("Lakeside", 0), ("Ana", 0), ("Hale", 0)]
 }
 
 // Medicare is exempt and has reduced its claim to 2,000. Mercy is limited by a minimum of 8,000.
@@ -133,8 +125,8 @@ fn with_minimum(payments: [(Str, Money)]) -> Case {
   Case {
     ..ana_and_hale(),
     repayment_claims: [
-      RepaymentClaim { ..mercy(10_000), claimant: "Medicare", reduced_to: 2000, rank: 1 },
-      RepaymentClaim { ..mercy(50_000), claimant: "Mercy" },
+      RepaymentClaim { ..flat_claim("Medicare", 10_000, rank: 1), reduced_to: 2000 },
+      flat_claim("Mercy", 50_000, rank: 2),
     ],
     claim_limit: ClaimLimit { from_rank: 2, client_minimum: 8000 },
     payments: entries(payments),
@@ -194,30 +186,28 @@ test "a client with a claim on the fee waits with the lawyers, even for her mini
 
 test "within a rank, a claimant with several bills takes the place of its last one" {
   var case = capped_case()
-  case.repayment_claims.push(mercy(100))
+  case.repayment_claims.push(flat_claim("Mercy", 100, rank: 2))
   expect redivide(case).accounts[..3].map(account => account.party)
-    == ["Medicare", "Lakeside Chiropractic", "Mercy Hospital"]
+    == ["Medicare", "Lakeside", "Mercy"]
 }
 
 test "what ranked claimants are left short is listed, in the order first listed" {
-  expect redivide(policy_limits()).unmet
-    == entries([("Mercy Hospital", 33_261.69), ("Lakeside Chiropractic", 5147.64)])
+  expect redivide(policy_limits()).unmet == entries([("Mercy", 33_261.69), ("Lakeside", 5147.64)])
 
   cap = Cap { rate: percent("20%"), of: :settlement }
   var case = Case { ..policy_limits(), claim_limit: ClaimLimit { cap } }
-  short = entries([("Mercy Hospital", 42_000), ("Lakeside Chiropractic", 6500), ("Medicare", 676)])
+  short = entries([("Mercy", 42_000), ("Lakeside", 6500), ("Medicare", 676)])
   expect redivide(case).unmet == short
 
-  case.repayment_claims[0] = mercy(0)
-  case.repayment_claims.push(mercy(42_000))
+  case.repayment_claims[0] = flat_claim("Mercy", 0, rank: 2)
+  case.repayment_claims.push(flat_claim("Mercy", 42_000, rank: 2))
   expect redivide(case).unmet == short
 }
 
 test "a disputed part isn't counted as unmet" {
   var case = capped_case()
   case.repayment_claims[0].disputed = 36_000
-  expect redivide(case).unmet
-    == entries([("Mercy Hospital", 2216.01), ("Lakeside Chiropractic", 5443.48)])
+  expect redivide(case).unmet == entries([("Mercy", 2216.01), ("Lakeside", 5443.48)])
 }
 
 test "nothing is unmet if every claim is met, or if the claims have no ranks" {
@@ -276,7 +266,7 @@ test "a lawyer who asked for a percentage settles for an amount" {
 test "a party with every kind of share has one account, and so does one with none" {
   var case = Case { ..plain_case(), payments: entries([("Firm", 30_000)]) }
   case.repayment_claims = [
-    RepaymentClaim { ..insurer(1000, :not_shared), claimant: "Firm" },
+    flat_claim("Firm", 1000),
     RepaymentClaim { ..insurer(1000, :not_shared), reduced_to: 0 },
   ]
   case.fee_claims = [FeeClaim { lawyer: "Firm", share: :amount(1000), status: :agreed }]
@@ -298,8 +288,7 @@ fn with_party(take case: Case, role: Role, name: Name) -> Case {
     :client => case.client = name
     :firm => case.firm = name
     :payee => case.costs.push(Cost { payee: name, description: "", amount: 3000 })
-    :claimant =>
-      case.repayment_claims.push(RepaymentClaim { ..insurer(3000, :not_shared), claimant: name })
+    :claimant => case.repayment_claims.push(flat_claim(name, 3000))
     :lawyer => case.fee_claims.push(FeeClaim { lawyer: name, share: :amount(0), status: :agreed })
   }
 
@@ -351,13 +340,8 @@ test "nor do one lawyer's claims, even if the first is disputed" {
 fn with_bills(bills: [(Str, Money)]) -> Case {
   var case = Case { ..ana_and_hale(), settlement: 100_000 }
   case.agreement.tiers[0].rate = percent("45%")
-  case.repayment_claims = bills.map(((claimant, amount)) => RepaymentClaim {
-    claimant,
-    amount,
-    legal_costs: :pro_rata,
-    rank: 1,
-  })
-
+  case.repayment_claims =
+    bills.map(((claimant, amount)) => pro_rata_claim(claimant, amount, rank: 1))
   case
 }
 
@@ -379,7 +363,7 @@ test "only the part of a claimant's bills that fits within the settlement bears 
 
 test "two pro rata bills compete with another claimant just as one does" {
   var case = if each(true, false) { two_bills() } else { with_bills([("Keystone", 160_000)]) }
-  case.repayment_claims.push(RepaymentClaim { ..mercy(50_000), claimant: "Mercy", rank: 1 })
+  case.repayment_claims.push(flat_claim("Mercy", 50_000, rank: 1))
   expect payout(case)[..2] == [("Keystone", 38_333.33, 38_333.33), ("Mercy", 16_666.67, 16_666.67)]
   expect redivide(case).unmet == entries([("Keystone", 76_666.67), ("Mercy", 33_333.33)])
 }
@@ -441,14 +425,6 @@ test "legal costs that are a percentage of the claim don't depend on a waiver" {
   expect redivide(case).account("Insurer").share == 9000
 }
 
-fn osei() -> FeeClaim {
-  FeeClaim { lawyer: "M. Osei", share: :percent(percent("25%")), status: :agreed }
-}
-
-fn brandt() -> FeeClaim {
-  FeeClaim { lawyer: "J. Brandt", share: :amount(4000), status: :disputed }
-}
-
 test "a waiver comes out of the firm's own share of the fee" {
   referred = redivide(Case { ..waiving(3000), fee_claims: [osei()] }).division
   expect referred.fee_claims.lines.map(line => (line.claimed, line.share)) == [(5000, 5000)]
@@ -484,7 +460,7 @@ test with_osei {
 test "a disputed claim on the fee doesn't undo a waiver, and holds all that remains" {
   statement = redivide(Case { ..waiving(18_000), fee_claims: [brandt()] })
   expect (statement.fee_waived, statement.held, statement.division.firm_share) == (18_000, 2000, 0)
-  expect statement.account("Ana Rivera") == redivide(waiving(18_000)).account("Ana Rivera")
+  expect statement.account("Ana") == redivide(waiving(18_000)).account("Ana")
 }
 
 // Returns the shares of Hale, Osei and Ana, what's held, and whether the fee is short.
@@ -518,14 +494,11 @@ test "a waiver reaches another lawyer once the firm's listed part is used up" {
 }
 
 test "fee that the firm has taken and now waives is to be recovered" {
-  payments = entries([("Hale & Okafor", 23_000), ("Ana Rivera", 29_600)])
+  payments = entries([("Hale", 23_000), ("Ana", 29_600)])
   statement = redivide(Case { ..waiving(3000), payments })
   expect statement.balance == 7400
-  expect statement.accounts.map(a => (a.party, a.to_recover, a.payable, a.pay_now)) == [
-    ("Keystone Health", 0, 8000, 7400),
-    ("Ana Rivera", 0, 2400, 0),
-    ("Hale & Okafor", 3000, 0, 0),
-  ]
+  expect statement.accounts.map(a => (a.party, a.to_recover, a.payable, a.pay_now))
+    == [("Keystone", 0, 8000, 7400), ("Ana", 0, 2400, 0), ("Hale", 3000, 0, 0)]
 }
 
 test "a waiver is taken off a fee that's net of costs" {
@@ -542,23 +515,21 @@ test "a waiver is taken off a fee that the costs have cut" {
   case.costs[0].amount = 59_000
   statement = redivide(case)
   expect (statement.division.fee, statement.fee_waived) == (0, 1000)
-  expect statement.account("Hale & Okafor").share == 59_000
+  expect statement.account("Hale").share == 59_000
 }
 
 test "a waiver adds to the net recovery that ranks and a limit divide" {
   statement = redivide(Case { ..capped_case(), fee_waived: 2000 })
   expect (statement.division.fee, statement.division.net_recovery) == (6333.33, 17_766.67)
   expect statement.accounts[..4].map(account => account.share) == [6396, 7692.78, 1190.55, 2487.34]
-  expect statement.unmet
-    == entries([("Mercy Hospital", 34_307.22), ("Lakeside Chiropractic", 5309.45)])
+  expect statement.unmet == entries([("Mercy", 34_307.22), ("Lakeside", 5309.45)])
 }
 
 test "the largest amounts don't overflow" {
   most: Money = 92_233_720_368_547_758.07
   var case = Case { ..plain_case(), settlement: most, payments: entries([("Client", most)]) }
   for claimant in ["A", "B", "C"] {
-    asked = insurer(most, each(:not_shared, :pro_rata))
-    case.repayment_claims.push(RepaymentClaim { ..asked, claimant })
+    case.repayment_claims.push(each(flat_claim(claimant, most), pro_rata_claim(claimant, most)))
     case.fee_claims.push(FeeClaim { lawyer: "Former", share: :amount(most), status: :disputed })
   }
 
