@@ -2,7 +2,7 @@
 import random
 import server/scenarios { CommandResult, run_command, start_command }
 import ./helpers { disputing_an_expert }
-import ./model { some_case_of_either_kind }
+import ./random_cases { some_case_of_either_kind }
 
 const example: Str = embed "../examples/reduced-claim.json"
 const example_statement: Str = embed "../examples/reduced-claim.txt"

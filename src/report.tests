@@ -4,7 +4,7 @@ import ./helpers {
   ana_and_hale, brandt, capped_case, disputing_an_expert, entries, flat_claim, insurer,
   listed_split, osei, percent, plain_case, policy_limits, quarrel, waiving,
 }
-import ./model { some_case_of_either_kind, some_outcome, some_progress, some_ranked_case }
+import ./random_cases { some_case_of_either_kind, some_outcome, some_progress, some_ranked_case }
 
 test "a statement with nothing amiss has no warnings" {
   expect text(statements.redivide(plain_case())).ends_with("Can be paid now  100,000.00\n")

@@ -5,9 +5,10 @@ import ./helpers {
   ana_and_hale, brandt, capped_case, day, entries, flat_claim, insurer, listed_split, osei, percent,
   plain_case, policy_limits, pro_rata_claim, quarrel, waiving,
 }
-import ./model {
-  is_lawyer, is_limited_claimant, least_by_rank, model, some_case, some_case_of_either_kind,
-  some_ranked_case, some_fee_claim, some_itemizing, some_outcome, some_progress,
+import ./model { is_lawyer, is_limited_claimant, least_by_rank, model }
+import ./random_cases {
+  cases_per_seed, some_case, some_case_of_either_kind, some_fee_claim, some_itemizing, some_outcome,
+  some_progress, some_ranked_case,
 }
 
 fn totals(statement: Statement) -> (Money, Money, Money, Money) {
@@ -543,8 +544,6 @@ test "the largest amounts don't overflow" {
   case.fee_waived = most
   expect (redivide(case).fee_waived, totals(redivide(case))) == (fee, (most, most, 0, most))
 }
-
-const cases_per_seed = 50
 
 fn expect_to_match_the_model(case: Case) {
   statement = redivide(case)
