@@ -1,5 +1,5 @@
 // A slow, plain model of the rules, in cents. It calls nothing of the library's.
-import ./cases { Case, RepaymentClaim }
+import ./cases { Case, Entry, RepaymentClaim }
 import ./fees { Stage }
 import ./money { Money }
 
@@ -258,64 +258,93 @@ pub fn is_limited_claimant(case: Case, name: Str) -> Bool {
     )
 }
 
-// Returns what's held, what the hold is short by, and each party's name, share, paid, payable, pay
-// now and to recover, in cents.
-pub fn model(case: Case) -> (Int, Int, List<(Text, [Int; 5])>) {
+pub data ModelAccount {
+  party: Text,
+  share: Int,
+  paid: Int,
+  payable: Int,
+  pay_now: Int = 0,
+  to_recover: Int,
+}
+
+pub data ModelStatement { held: Int, hold_short: Int, accounts: List<ModelAccount> }
+
+fn total_for(party: Str, entries: [Entry]) -> Int {
+  entries.filter(entry => entry.party == party).sum(entry => entry.amount.units)
+}
+
+// Returns an account for each party, in the place of its last share.
+fn model_accounts(case: Case, shares: [Int]) -> List<ModelAccount> {
   names = parties_of(case)
+  var accounts = List<ModelAccount>()
+  for at, party in names {
+    if names[at + 1..].has(party) { continue }
+    var share = 0
+    for other, name in names {
+      if name == party { share += shares[other] }
+    }
+
+    paid = total_for(party, case.payments) - total_for(party, case.refunds)
+    accounts.push(ModelAccount {
+      party,
+      share,
+      paid,
+      payable: max(share - paid, 0),
+      to_recover: max(paid - share, 0),
+    })
+  }
+
+  accounts
+}
+
+// A payment that's made if there's money for it.
+data Due { party: Text, amount: Int }
+
+// Lists what's payable in the order of the accounts, except that what the client lacks of her
+// minimum moves up to just before the first limited claimant.
+fn dues_in_order(case: Case, accounts: [ModelAccount]) -> List<Due> {
+  var dues = accounts.map(account => Due { party: account.party, amount: account.payable })
+  if accounts.find_where(account => is_limited_claimant(case, account.party)) is some(place)
+      and accounts.find_where(account => account.party == case.client) is some(hers) {
+    minimum = (case.claim_limit?.client_minimum else 0).units
+    lacking = (minimum - accounts[hers].paid).clamp(0, accounts[hers].payable)
+    dues[hers].amount -= lacking
+    dues.insert(place, Due { party: case.client, amount: lacking })
+  }
+
+  dues
+}
+
+fn pay(edit accounts: List<ModelAccount>, dues: [Due], available: Int) {
+  var cash = available
+  for due in dues {
+    edit account =
+      accounts.first_where(account => account.party == due.party) else panic("that's a party")
+    amount = cash.clamp(0, due.amount)
+    account.pay_now += amount
+    cash -= amount
+  }
+}
+
+pub fn model(case: Case) -> ModelStatement {
   (shares, held_fee) = model_shares(case)
   held = case.settlement.units - shares.sum()
-  var balance = case.settlement.units
-  for payment in case.payments { balance -= payment.amount.units }
-  for refund in case.refunds { balance += refund.amount.units }
+  var accounts = model_accounts(case, shares)
+  balance = case.settlement.units - accounts.sum(account => account.paid)
 
-  // First everyone is paid in order, out of what's beyond the hold.
-  var cash = balance - held
-  var rows = List<(Text, [Int; 5])>()
-  for at, name in names {
-    if names[at + 1..].has(name) { continue }
-    var share = 0, paid = 0
-    for other in 0..names.size {
-      if names[other] == name { share += shares[other] }
-    }
+  // The others are paid out of what's beyond the hold, and the held fee that the lawyers have
+  // taken. The lawyers have only what would be beyond the hold once the others had been paid in
+  // full.
+  lawyers = accounts.filter(account => is_lawyer(case, account.party))
+  others = accounts.filter(account => not is_lawyer(case, account.party))
+  taken = min(held_fee, lawyers.sum(account => account.to_recover))
+  pay(edit accounts, dues_in_order(case, others), balance - held + taken)
+  pay(
+    edit accounts,
+    lawyers.map(account => Due { party: account.party, amount: account.payable }),
+    balance - held - others.sum(account => account.payable),
+  )
 
-    for payment in case.payments {
-      if payment.party == name { paid += payment.amount.units }
-    }
-
-    for refund in case.refunds {
-      if refund.party == name { paid -= refund.amount.units }
-    }
-
-    payable = max(share - paid, 0)
-    pay_now = cash.clamp(0, payable)
-    cash -= pay_now
-    rows.push((name, [share, paid, payable, pay_now, max(paid - share, 0)]))
-  }
-
-  // That stands for the lawyers. The others are paid afresh, with the held fee that was taken.
-  taken = min(held_fee, rows.filter(row => is_lawyer(case, row.0)).sum(row => row.1[4]))
-  cash = balance - held + taken
-  var steps = List<(Int, Int)>()  // a row, and how much to pay it
-  for at, row in rows {
-    if not is_lawyer(case, row.0) { steps.push((at, row.1[2])) }
-  }
-
-  // What the client lacks of her minimum moves up to just before the first limited claimant.
-  if steps.find_where(step => is_limited_claimant(case, rows[step.0].0)) is some(place)
-      and steps.find_where(step => rows[step.0].0 == case.client) is some(hers) {
-    (at, payable) = steps[hers]
-    lacking = ((case.claim_limit?.client_minimum else 0).units - rows[at].1[1]).clamp(0, payable)
-    steps[hers] = (at, payable - lacking)
-    steps.insert(place, (at, lacking))
-  }
-
-  for (at, _) in steps { rows[at].1[3] = 0 }
-  for (at, amount) in steps {
-    pay_now = cash.clamp(0, amount)
-    rows[at].1[3] += pay_now
-    cash -= pay_now
-  }
-
-  remaining = balance - rows.sum(row => row.1[3])
-  (held, max(held - remaining, 0), rows)
+  remaining = balance - accounts.sum(account => account.pay_now)
+  ModelStatement { held, hold_short: max(held - remaining, 0), accounts }
 }

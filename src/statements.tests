@@ -5,7 +5,9 @@ import ./helpers {
   ana_and_hale, brandt, capped_case, day, entries, flat_claim, insurer, listed_split, osei, percent,
   plain_case, policy_limits, pro_rata_claim, quarrel, waiving,
 }
-import ./model { is_lawyer, is_limited_claimant, least_by_rank, model }
+import ./model {
+  ModelAccount, ModelStatement, is_lawyer, is_limited_claimant, least_by_rank, model,
+}
 import ./random_cases {
   cases_per_seed, some_case, some_case_of_either_kind, some_fee_claim, some_itemizing, some_outcome,
   some_progress, some_ranked_case,
@@ -547,11 +549,18 @@ test "the largest amounts don't overflow" {
 
 fn expect_to_match_the_model(case: Case) {
   statement = redivide(case)
-  rows = statement.accounts.map(a => {
-    (a.party, [a.share.units, a.paid.units, a.payable.units, a.pay_now.units, a.to_recover.units])
-  })
-
-  expect (statement.held.units, statement.hold_short.units, rows) == model(case)
+  expect model(case) == ModelStatement {
+    held: statement.held.units,
+    hold_short: statement.hold_short.units,
+    accounts: statement.accounts.map(account => ModelAccount {
+      party: account.party,
+      share: account.share.units,
+      paid: account.paid.units,
+      payable: account.payable.units,
+      pay_now: account.pay_now.units,
+      to_recover: account.to_recover.units,
+    }),
+  }
 }
 
 test "the statement matches a plain model" (seed: u64) {
