@@ -1,10 +1,13 @@
-// The cases and claims that several files of tests share.
+// The cases that several files of tests share, and ways to read their statements.
 import time { Date }
+import ./accounts { Account }
 import ./cases {
   Cap, Case, ClaimLimit, Cost, CostSharing, Entry, FeeClaim, FeeShare, Rank, RepaymentClaim,
 }
+import ./division { Section }
 import ./fees { Agreement, Tier }
 import ./money { Money, Rate }
+import ./statements { Statement }
 
 pub fn percent(text: Str) -> Rate { Rate.read(text) else panic("that's a rate") }
 pub fn day(text: Str) -> Date { Date.read(text) else panic("that's a date") }
@@ -48,6 +51,16 @@ pub fn plain_case() -> Case {
     settled_on: day("2026-09-01"),
     agreement: gross("40%"),
     costs: [Cost { payee: "Firm", description: "Filing", amount: 5000 }],
+  }
+}
+
+// The insurer has lowered its claim from 20,000, and a former lawyer asks for a quarter of the fee.
+pub fn revised_case(payments: [(Str, Money)]) -> Case {
+  Case {
+    ..plain_case(),
+    repayment_claims: [RepaymentClaim { ..insurer(20_000, :pro_rata), reduced_to: 12_000 }],
+    fee_claims: [FeeClaim { lawyer: "Former", share: :percent(percent("25%")), status: :disputed }],
+    payments: entries(payments),
   }
 }
 
@@ -121,4 +134,22 @@ pub fn disputing_an_expert(amount: Money) -> Case {
     repayment_claims: [pro_rata_claim("Keystone", 30_000, rank: 1)],
     claim_limit: ClaimLimit { cap: Cap { rate: percent("10%"), of: :settlement } },
   }
+}
+
+pub fn account_of(party: Str, statement: Statement) -> Account {
+  statement.accounts.first_where(account => account.party == party) else panic("that's a party")
+}
+
+// Returns what's paid, payable, held and to be recovered.
+pub fn totals(statement: Statement) -> (Money, Money, Money, Money) {
+  (statement.paid, statement.payable, statement.held, statement.to_recover)
+}
+
+// Returns each party's name, share and what it can be paid now.
+pub fn payout(statement: Statement) -> List<(Text, Money, Money)> {
+  statement.accounts.map(account => (account.party, account.share, account.pay_now))
+}
+
+pub fn cents_given_to(party: Str, section: Section) -> Int {
+  section.lines.filter(line => line.party == party).sum(line => line.share.units)
 }

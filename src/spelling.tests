@@ -1,4 +1,6 @@
-import ./helpers { entries }
+import ./cases { Cost, FeeClaim, Name }
+import ./helpers { entries, flat_claim, plain_case }
+import ./statements { redivide }
 
 fn check(first: Str, second: Str) {
   refuse_look_alikes(entries([(first, 0), ("Someone Else", 0), (first, 0), (second, 0)]))
@@ -29,4 +31,37 @@ test "any other difference is accepted, and so is none" {
   check("Mercy Hospital", each("Mercy Hospital", "Mercy Hosp.", "MercyHospital", "Mercy-Hospital"))
   check("Ann Aly", each("Anna Ly", "Aly Ann"))
   check("Clínica", each("Clinica", "Cli\u{301}nica", "Clínica\u{200b}"))
+}
+
+type Role = client | firm | payee | claimant | lawyer
+
+fn with_party(take case: Case, role: Role, name: Name) -> Case {
+  match role {
+    :client => case.client = name
+    :firm => case.firm = name
+    :payee => case.costs.push(Cost { payee: name, description: "", amount: 3000 })
+    :claimant => case.repayment_claims.push(flat_claim(name, 3000))
+    :lawyer => case.fee_claims.push(FeeClaim { lawyer: name, share: :amount(0), status: :agreed })
+  }
+
+  case
+}
+
+test "in any two roles, names that look alike are refused, and one name is one party" {
+  first = each(Role.all)
+  second = each(Role.all)
+  if first == second and first is :client | :firm { return }
+
+  case = with_party(plain_case(), first, "Mercy Hospital")
+  expect redivide(with_party(case, second, "MERCY  HOSPITAL")) fails :look_alike(_, _)
+
+  two = redivide(with_party(case, second, "Mercy Hosp."))
+  expect two.accounts.count(account => account.party.starts_with("Mercy")) == 2
+
+  same = with_party(case, second, "Mercy Hospital")
+  if first is :client | :firm and second is :client | :firm {
+    expect redivide(same) fails :client_is_firm("Mercy Hospital")
+  } else {
+    expect redivide(same).accounts.count(account => account.party.starts_with("Mercy")) == 1
+  }
 }
