@@ -39,7 +39,7 @@ test "two pro rata bills compete with another claimant just as one does" {
   expect redivide(case).unmet == entries([("Keystone", 76_666.67), ("Mercy", 33_333.33)])
 }
 
-test "the undisputed parts of the bills are counted among themselves" {
+test "the undisputed parts of a claimant's pro rata bills are counted among themselves" {
   var case = two_bills()
   case.repayment_claims[0].disputed = 70_000
   expect borne_and_got(case) == [(36_000, 5500), (9000, 44_000)]
@@ -47,7 +47,7 @@ test "the undisputed parts of the bills are counted among themselves" {
   expect (held, unmet, unmet_may_change) == (5500, [], false)
 }
 
-test "different claimants' bills are worked out separately" {
+test "different claimants' pro rata bills bear legal costs separately" {
   expect borne_and_got(with_bills([("Keystone", 80_000), ("Summit", 80_000)]))
     == [(36_000, 27_500), (36_000, 27_500)]
 }

@@ -22,7 +22,7 @@ test "the example's statement is printed, from a file or standard input" with sc
   })
 }
 
-test "the fields that the first example leaves out are read too" with scenarios {
+test "a case with a disputed cost, a net fee and a refund is read and printed" with scenarios {
   with_tool(() => {
     expect run_command("", input: open_disputes)
       == CommandResult { stdout: open_disputes_statement }
@@ -78,21 +78,21 @@ test "a statement that was saved without hold_short can still be read" {
   expect json.decode_strict<statements.Statement>(saved) == statement
 }
 
-test "so can one that was saved without unmet" {
+test "a statement that was saved without unmet can still be read" {
   statement = statements.redivide(json.decode_strict<Case>(example))
   saved = json.encode(statement).replace(`,"unmet":[]`, "").replace(`,"unmet_may_change":false`, "")
   expect not saved.contains("unmet")
   expect json.decode_strict<statements.Statement>(saved) == statement
 }
 
-test "so can one that was saved without fee_waived" {
+test "a statement that was saved without fee_waived can still be read" {
   statement = statements.redivide(json.decode_strict<Case>(example))
   saved = json.encode(statement).replace(`,"fee_waived":0.00`, "")
   expect not saved.contains("fee_waived")
   expect json.decode_strict<statements.Statement>(saved) == statement
 }
 
-test "one that was saved without unmet_may_change reads as false" {
+test "a statement that was saved without unmet_may_change has it false" {
   statement = statements.redivide(disputing_an_expert(20_000))
   saved = json.encode(statement).replace(`,"unmet_may_change":true`, "")
   expect not saved.contains("unmet_may_change")
@@ -127,7 +127,7 @@ test "the JSON gives each party that's left short, and the amount" {
   )
 }
 
-test "the JSON says whether those amounts may change" {
+test "the JSON says whether the amounts left short may change" {
   disputed = policy_limits.replace("42000", `42000, "disputed": 1000`)
   expect render(disputed, as_json: true).contains(`"unmet_may_change": true`)
   expect render(policy_limits, as_json: true).contains(`"unmet_may_change": false`)

@@ -38,7 +38,7 @@ test "the part of the held fee that the firm hasn't taken stays in the account" 
   expect paid_now(statement) == [("Ana", 60_000)]
 }
 
-test "the client still waits for what the firm took beyond the held fee" {
+test "the client waits for what the firm took beyond the held fee" {
   statement = redivide(quarrel([("Hale", 35_000)]))
   expect (statement.balance, statement.to_recover, statement.hold_short) == (55_000, 17_000, 12_000)
   expect paid_now(statement) == [("Ana", 55_000)]
@@ -103,7 +103,7 @@ test "the client's minimum is paid before a limited claim" {
     == [("Medicare", 2000, 0), ("Mercy", 30_000, 22_000), ("Ana", 8000, 8000), ("Hale", 20_000, 0)]
 }
 
-test "what she's been paid and hasn't paid back counts toward it" {
+test "what the client has been paid and hasn't paid back counts toward her minimum" {
   var case = overpaid_medicare()
   case.payments += entries([("Ana", 3000)])
   expect paid_now(redivide(case)) == [("Mercy", 22_000), ("Ana", 5000)]
@@ -112,7 +112,7 @@ test "what she's been paid and hasn't paid back counts toward it" {
   expect paid_now(redivide(case)) == [("Mercy", 22_000), ("Ana", 6000)]
 }
 
-test "the rest of her share keeps its place" {
+test "the client's share beyond her minimum is paid after the limited claims" {
   cap = Cap { rate: percent("40%"), of: :settlement }
   var case = overpaid_medicare()
   case.claim_limit = ClaimLimit { from_rank: 2, cap, client_minimum: 8000 }
@@ -122,7 +122,7 @@ test "the rest of her share keeps its place" {
   expect paid_now(redivide(case)) == [("Mercy", 24_000), ("Ana", 9000)]
 }
 
-test "costs and exempt ranks are still paid before her minimum" {
+test "costs and exempt ranks are paid before the client's minimum" {
   var case = with_minimum([("Hale", 55_000)])
   expect paid_now(redivide(case)) == [("Medicare", 2000), ("Ana", 3000)]
 

@@ -80,7 +80,7 @@ test "a cap that isn't reached changes nothing" {
   expect outcome(case) == ([1000, 6500, 5676], 2590.67, 0)
 }
 
-test "a cap and a minimum both apply" {
+test "a limit with both a cap and a minimum keeps both" {
   expect limited(ClaimLimit { from_rank: 2, cap: of_settlement("40%"), client_minimum: 5000 })
     == ([4408.42, 682.25, 5676], 5000, 0)
   expect limited(ClaimLimit { from_rank: 2, cap: of_settlement("10%"), client_minimum: 5000 })

@@ -110,13 +110,13 @@ test "a waiver that reaches another lawyer's claim is named, and still stands" {
   expect warnings(against_brandt(25_000)) == [waiver_takes("4,000.00")]
 }
 
-test "a waiver that the firm's share just covers isn't" {
+test "a waiver that the firm's share just covers brings no warning" {
   expect statements.redivide(against_brandt(16_000)).held == 4000
   expect warnings(against_brandt(16_000)) == []
   expect warnings(against_brandt(16_000.01)) == [waiver_takes("0.01")]
 }
 
-test "if the claims exceed the fee before the waiver, both are pointed out" {
+test "claims above the whole fee, and a waiver that cuts them, each bring a warning" {
   var case = against_brandt(3000, share: :percent(percent("100%")))
   case.fee_claims.push(osei())
   expect warnings(case) == [too_much_asked, waiver_takes("3,000.00")]
@@ -141,13 +141,13 @@ test "what's left short isn't given as final while a cost is disputed" {
   expect warnings(disputing_an_expert(0)) == ["Keystone is left 14,000.00 short."]
 }
 
-test "nor while a repayment claim is" {
+test "what's left short isn't given as final while a repayment claim is disputed" {
   var case = capped_case()
   case.repayment_claims[2].disputed = 0.01
   expect warnings(case).last() == may_change
 }
 
-test "a dispute over the fee leaves it final" {
+test "what's left short is given as final while only the fee is disputed" {
   case = Case { ..against_brandt(0), repayment_claims: [flat_claim("Mercy", 50_000, rank: 2)] }
   expect warnings(case).last() == "Mercy is left 10,000.00 short."
 }
@@ -161,13 +161,13 @@ test "a name can't add a line to the statement" {
   expect not text(statements.redivide(Case { ..plain_case(), client: forged })).contains(forged)
 }
 
-test "nor can a cost's description" {
+test "a cost's description can't add a line to the statement" {
   forged = "X\nMust stay held 0.00"
   case = Case { ..plain_case(), costs: [Cost { payee: "Expert", description: forged, amount: 1 }] }
   expect not text(statements.redivide(case)).contains(forged)
 }
 
-test "nor can the name of a claimant who's left short" {
+test "the name of a claimant who's left short can't add a line to the statement" {
   forged = "X\nMust stay held 0.00"
   var case = policy_limits()
   case.repayment_claims[0].claimant = forged

@@ -39,13 +39,13 @@ test "a lone claimant's bills don't compete with each other" {
   expect statement.division.repayment_claims.lines.map(line => line.share) == [30_000, 25_000, 0]
 }
 
-test "nor do the firm's own costs" {
+test "the firm's own costs don't compete with each other" {
   cost = Cost { payee: "Firm", description: "Deposition", amount: 4000 }
   case = Case { ..plain_case(), settlement: 10_000, costs: [cost, cost, cost, cost] }
   expect totals(redivide(case)) == (0, 10_000, 0, 0)
 }
 
-test "nor do one lawyer's claims, even if the first is disputed" {
+test "one lawyer's claims don't compete with each other, even if the first is disputed" {
   asked = FeeClaim { lawyer: "Former", share: :amount(30_000), status: :agreed }
   case = Case { ..plain_case(), fee_claims: [FeeClaim { ..asked, status: :disputed }, asked] }
   statement = redivide(case)

@@ -21,13 +21,13 @@ test "names that differ only in capitals or white space are refused" {
   expect check(other, "Mercy Hospital") fails :look_alike(other, "Mercy Hospital")
 }
 
-test "capitals needn't be ASCII" {
+test "names that differ only in capitals outside ASCII are refused" {
   expect check("Clínica Ávila", "CLÍNICA ÁVILA") fails :look_alike(_, _)
   expect check("Νίκος Παππάς", "ΝΊΚΟΣ ΠΑΠΠΆΣ") fails :look_alike(_, _)
   expect check("Hans Weiß", "HANS WEISS") fails :look_alike(_, _)
 }
 
-test "any other difference is accepted, and so is none" {
+test "names that are the same, or differ in more than capitals and white space, are accepted" {
   check("Mercy Hospital", each("Mercy Hospital", "Mercy Hosp.", "MercyHospital", "Mercy-Hospital"))
   check("Ann Aly", each("Anna Ly", "Aly Ann"))
   check("Clínica", each("Clinica", "Cli\u{301}nica", "Clínica\u{200b}"))

@@ -11,7 +11,7 @@ import ./random_cases {
   some_ranked_case,
 }
 
-test "the reduction is payable to the client, and the disputed fee is held" {
+test "a claim's reduction is payable to the client, and a disputed share of the fee is held" {
   statement = redivide(revised_case([("Client", 44_000), ("Firm", 25_000)]))
   expect totals(statement) == (69_000, 21_000, 10_000, 0)
   expect statement.accounts.map(account => (account.party, account.pay_now))
@@ -93,7 +93,7 @@ test "the statement matches a plain model" (seed: u64) {
   for _ in 0..cases_per_seed { expect_to_match_the_model(some_case(edit rng)) }
 }
 
-test "with ranks it matches too, if no cost is disputed" (seed: u64) {
+test "a statement with ranks matches the plain model, if no cost is disputed" (seed: u64) {
   var rng = random.new(seed)
   for _ in 0..cases_per_seed {
     var case = some_ranked_case(edit rng)
@@ -103,7 +103,7 @@ test "with ranks it matches too, if no cost is disputed" (seed: u64) {
   }
 }
 
-test "while a cost is disputed, ranked shares are within README's bound of the least" (seed: u64) {
+test "ranked shares are within a few cents of the least that the model finds" (seed: u64) {
   var rng = random.new(seed)
   for _ in 0..10 {
     case = some_ranked_case(edit rng)
