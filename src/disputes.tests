@@ -2,7 +2,7 @@
 import random
 import ./cases { Case, Cost, FeeClaim }
 import ./division { Division }
-import ./helpers { account_of, insurer, percent, plain_case, revised_case }
+import ./helpers { account_of, insurer, percent, plain_case, revised_case, shares_by_party }
 import ./money { Money }
 import ./random_cases {
   cases_per_seed, some_case_of_either_kind, some_outcome, some_progress, some_ranked_case,
@@ -34,7 +34,7 @@ test "a lawyer who asked for a percentage settles for an amount" {
   var case = revised_case([])
   case.fee_claims[0] = FeeClaim { lawyer: "Former", share: :amount(6000), status: :agreed }
   statement = redivide(case)
-  expect statement.accounts.map(account => (account.party, account.share))
+  expect shares_by_party(statement)
     == [("Insurer", 6600), ("Client", 48_400), ("Former", 6000), ("Firm", 39_000)]
   expect statement.held == 0
 }

@@ -145,6 +145,10 @@ pub fn totals(statement: Statement) -> (Money, Money, Money, Money) {
   (statement.paid, statement.payable, statement.held, statement.to_recover)
 }
 
+pub fn shares_by_party(statement: Statement) -> List<(Text, Money)> {
+  statement.accounts.map(account => (account.party, account.share))
+}
+
 // Returns each party's name, share and what it can be paid now.
 pub fn payout(statement: Statement) -> List<(Text, Money, Money)> {
   statement.accounts.map(account => (account.party, account.share, account.pay_now))

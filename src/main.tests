@@ -1,7 +1,8 @@
 // These tests run the real main on a simulated machine.
 import random
 import server/scenarios { CommandResult, run_command, start_command }
-import ./helpers { disputing_an_expert }
+import ./cases { RepaymentClaim }
+import ./helpers { ana_and_hale, disputing_an_expert, flat_claim }
 import ./random_cases { some_case_of_either_kind }
 
 const example: Str = embed "../examples/reduced-claim.json"
@@ -177,6 +178,19 @@ test "a mistake in the ranks is named" with scenarios {
     expect refusal(`"rank": 1`, each(`"rank": 0`, `"rank": -1`), policy_limits)
       == `"repayment_claims[2].rank": must be at least 1`
     expect refusal(`"rank": 1`, `"rank": 1.5`, policy_limits).contains("whole number")
+  })
+}
+
+test "a claim that's reduced to 0 needs a rank if another has one" with scenarios {
+  repayment_claims: List<RepaymentClaim> = [
+    flat_claim("Mercy", 5000, rank: 1),
+    RepaymentClaim { ..flat_claim("Keystone", 5000), reduced_to: 0 },
+  ]
+  input = json.encode(Case { ..ana_and_hale(), repayment_claims })
+  message = `a claim by "Keystone" has no rank, though another has one or there's a claim_limit`
+  with_tool(() => {
+    expect run_command("", input: input)
+      == CommandResult { exit_code: 1, stderr: "redivide: {message}\n" }
   })
 }
 

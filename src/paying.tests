@@ -2,12 +2,13 @@
 import random
 import ./cases { Cap, Case, ClaimLimit, Cost, Entry, FeeClaim, RepaymentClaim }
 import ./helpers {
-  account_of, ana_and_hale, capped_case, entries, flat_claim, insurer, osei, payout, percent,
-  quarrel, revised_case, totals,
+  account_of, ana_and_hale, brandt, capped_case, entries, flat_claim, insurer, osei, payout,
+  percent, quarrel, revised_case, totals,
 }
 import ./model { is_lawyer, is_limited_claimant }
 import ./money { Money }
 import ./random_cases { cases_per_seed, some_case_of_either_kind, some_ranked_case }
+import ./report
 import ./statements { Statement, redivide }
 
 // Returns each party that can be paid now, with the amount.
@@ -72,6 +73,44 @@ test "a party with a claim on the fee is a lawyer with its whole account" {
   case.payments = entries([("Hale", 18_000), ("Brandt", 13_000)])
   expect paid_now(redivide(case)) == [("Ana", 59_000)]
   expect redivide(case).hold_short == 12_000
+}
+
+test "fee that the firm took and then waived counts as held fee taken, so the hold is paid out" {
+  payments = entries([("Hale", 16_000), ("Ana", 40_000)])
+  case = Case { ..ana_and_hale(), fee_claims: [brandt()], payments }
+  before = redivide(case)
+  expect (before.balance, before.held, before.pay_now) == (4000, 4000, 0)
+
+  after = redivide(Case { ..case, fee_waived: 3000 })
+  expect account_of("Hale", after).to_recover == 3000
+  expect paid_now(after) == [("Ana", 3000)]
+  expect report.text(after)
+    .ends_with("Once that is paid, the lawyers must put back 3,000.00 to make up the hold.\n")
+}
+
+test "a disputed claim to the whole fee holds even an agreed share that has been paid" {
+  statement = redivide(Case {
+    ..ana_and_hale(),
+    fee_claims: [osei(), brandt(:percent(percent("100%")))],
+    payments: entries([("Osei", 5000)]),
+  })
+
+  expect payout(statement)
+    == [("Ana", 40_000, 40_000), ("Osei", 0, 0), ("Brandt", 0, 0), ("Hale", 0, 0)]
+  expect account_of("Osei", statement).to_recover == 5000
+  expect (statement.held, statement.hold_short) == (20_000, 5000)
+}
+
+test "the firm waits for the disputed part of a cost that has been paid" {
+  statement = redivide(Case {
+    ..ana_and_hale(),
+    costs: [Cost { payee: "Expert", description: "Report", amount: 5000, disputed: 2000 }],
+    payments: entries([("Expert", 5000)]),
+  })
+
+  expect payout(statement)
+    == [("Expert", 3000, 0), ("Ana", 35_000, 35_000), ("Hale", 20_000, 18_000)]
+  expect (statement.held, account_of("Expert", statement).to_recover) == (2000, 2000)
 }
 
 test "claimants are listed and paid by rank, and then in the order listed" {

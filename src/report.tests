@@ -65,6 +65,14 @@ test "the limit's terms are shown" {
       + "and only what leaves the client 5,000.00"
 }
 
+test "a minimum of 0 is a limit, and is shown even with no repayment claims" {
+  statement =
+    statements.redivide(Case { ..ana_and_hale(), claim_limit: ClaimLimit { client_minimum: 0 } })
+  expect statement.division.client_share == 40_000
+  expect text(statement).lines()[3]
+    == "Limit on claims from rank 1: only what leaves the client 0.00"
+}
+
 test "what was really waived is shown under the agreed fee" {
   printed = text(statements.redivide(waiving(3000)))
   expect printed.contains("of the settlement\nFee waived by the firm: 3,000.00\n\n")

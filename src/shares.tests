@@ -1,7 +1,9 @@
 // A party's shares come to one account, however many bills and roles it has.
 import random
-import ./cases { Case, Cost, FeeClaim, RepaymentClaim }
-import ./helpers { account_of, capped_case, entries, flat_claim, insurer, plain_case, totals }
+import ./cases { Case, ClaimLimit, Cost, FeeClaim, RepaymentClaim }
+import ./helpers {
+  account_of, ana_and_hale, capped_case, entries, flat_claim, insurer, plain_case, totals,
+}
 import ./random_cases { cases_per_seed, some_case, some_itemizing }
 import ./statements { redivide }
 
@@ -21,6 +23,18 @@ test "a party with every kind of share has one account, and so does one with non
   case.fee_claims[0].lawyer = "Client"
   expect redivide(case).accounts.map(account => (account.party, account.share, account.payable))
     == [("Insurer", 0, 0), ("Client", 61_000, 61_000), ("Firm", 39_000, 9000)]
+}
+
+test "a client's own ranked claim competes in its rank, and doesn't count toward her minimum" {
+  statement = redivide(Case {
+    ..ana_and_hale(),
+    repayment_claims: [flat_claim("Ana", 5000, rank: 1), flat_claim("Mercy", 45_000, rank: 1)],
+    claim_limit: ClaimLimit { client_minimum: 10_000 },
+  })
+
+  expect statement.division.repayment_claims.lines.map(line => line.share) == [3000, 27_000]
+  expect (statement.division.client_share, account_of("Ana", statement).share) == (10_000, 13_000)
+  expect statement.unmet == entries([("Ana", 2000), ("Mercy", 18_000)])
 }
 
 test "within a rank, a claimant with several bills takes the place of its last one" {

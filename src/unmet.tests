@@ -1,6 +1,8 @@
 // What ranked claimants are left short.
 import ./cases { Cap, Case, ClaimLimit }
-import ./helpers { capped_case, entries, flat_claim, percent, policy_limits }
+import ./helpers {
+  account_of, ana_and_hale, capped_case, entries, flat_claim, percent, policy_limits,
+}
 import ./statements { redivide }
 
 test "what ranked claimants are left short is listed, in the order first listed" {
@@ -30,4 +32,17 @@ test "nothing is unmet if every claim is met, or if the claims have no ranks" {
   var unranked = policy_limits()
   for edit asked in unranked.repayment_claims { asked.rank = none }
   expect (redivide(unranked).unmet, redivide(unranked).held) == ([], 12_176)
+}
+
+test "a claimant that isn't listed as unmet may be left short once it wins its dispute" {
+  var case = Case { ..ana_and_hale(), repayment_claims: [flat_claim("Mercy", 50_000, rank: 1)] }
+  case.repayment_claims[0].disputed = 20_000
+  open = redivide(case)
+  expect (account_of("Mercy", open).share, open.held) == (30_000, 10_000)
+  expect (open.unmet, open.unmet_may_change) == ([], false)
+
+  case.repayment_claims[0].disputed = 0
+  won = redivide(case)
+  expect (account_of("Mercy", won).share, won.held) == (40_000, 0)
+  expect won.unmet == entries([("Mercy", 10_000)])
 }

@@ -1,10 +1,10 @@
 // What a waiver does to the fee, the lawyers and the claimants.
 import random
-import ./cases { Case }
+import ./cases { Cap, Case, ClaimLimit }
 import ./division { Division }
 import ./helpers {
-  account_of, brandt, capped_case, cents_given_to, entries, insurer, listed_split, osei, percent,
-  waiving,
+  account_of, ana_and_hale, brandt, capped_case, cents_given_to, entries, flat_claim, insurer,
+  listed_split, osei, percent, pro_rata_claim, shares_by_party, waiving,
 }
 import ./money { Money }
 import ./random_cases { cases_per_seed, some_case, some_case_of_either_kind }
@@ -135,6 +135,25 @@ test "a waiver adds to the net recovery that ranks and a limit divide" {
   expect (statement.division.fee, statement.division.net_recovery) == (6333.33, 17_766.67)
   expect statement.accounts[..4].map(account => account.share) == [6396, 7692.78, 1190.55, 2487.34]
   expect statement.unmet == entries([("Mercy", 34_307.22), ("Lakeside", 5309.45)])
+}
+
+test "a waiver lowers a later rank's share if a pro rata claim then takes more of their cap" {
+  var case = Case {
+    ..ana_and_hale(),
+    repayment_claims: [
+      pro_rata_claim("Keystone", 12_000, rank: 1),
+      flat_claim("Mercy", 12_000, rank: 2),
+    ],
+    claim_limit: ClaimLimit { cap: Cap { rate: percent("25%"), of: :settlement } },
+  }
+
+  expect shares_by_party(redivide(case))
+    == [("Keystone", 8000), ("Mercy", 7000), ("Ana", 25_000), ("Hale", 20_000)]
+
+  case.fee_waived = 6000
+  expect shares_by_party(redivide(case))
+    == [("Keystone", 9200), ("Mercy", 5800), ("Ana", 31_000), ("Hale", 14_000)]
+  expect redivide(case).unmet == entries([("Mercy", 6200)])
 }
 
 test "a waiver moves money from the fee to the net recovery, and from the firm first" (seed: u64) {
