@@ -1,4 +1,4 @@
-// Sets each party's share against what it has been paid, and says what can be paid now.
+// Adds up each party's account, by setting its shares against what it has been paid.
 import ./cases { Entry }
 import ./money { Money }
 
@@ -9,19 +9,6 @@ pub data Account {
   payable: Money,
   pay_now: Money,  // the part of `payable` that doesn't have to wait for money to be recovered
   to_recover: Money,
-}
-
-// If the account is short, the parties are paid in these turns. But what the client lacks of her
-// minimum comes before the limited claimants.
-pub type Turn = exempt | limited | client | lawyers
-
-// Says whose turn is which. A party that would have several takes the last.
-pub data Queue { limited: Set<Text> = Set(), client: Text, minimum: Money = 0, lawyers: Set<Text> }
-
-pub fn Queue.turn_of(self, party: Str) -> Turn {
-  if @lawyers.has(party) { return :lawyers }
-  if party == @client { return :client }
-  if @limited.has(party) { :limited } else { :exempt }
 }
 
 pub spec fn Account.is_consistent(self) -> Bool {
@@ -42,58 +29,6 @@ pub spec fn names(entries: [Entry], party: Str) -> Bool {
 
 pub spec fn count_for(accounts: [Account], party: Str) -> Int {
   accounts.count(account => account.party == party)
-}
-
-pub spec fn Queue.to_recover_from_lawyers(self, accounts: [Account]) -> Int {
-  accounts.sum(account => if @turn_of(account.party) == :lawyers {
-    account.to_recover.units
-  } else {
-    0
-  })
-}
-
-pub spec fn Queue.payable_in(self, turn: Turn, accounts: [Account]) -> Int {
-  accounts.sum(account => if @turn_of(account.party) == turn { account.payable.units } else { 0 })
-}
-
-pub spec fn Queue.pay_now_in(self, turn: Turn, accounts: [Account]) -> Int {
-  accounts.sum(account => if @turn_of(account.party) == turn { account.pay_now.units } else { 0 })
-}
-
-pub spec fn Queue.lacking(self, accounts: [Account]) -> Int {
-  accounts.sum(account => if @turn_of(account.party) == :client {
-    min(max(@minimum.units - account.paid.units, 0), account.payable.units)
-  } else {
-    0
-  })
-}
-
-// What a turn is paid from, if the account has `spare` beyond the hold, and the lawyers have
-// `taken` that much of the held fee.
-pub spec fn Queue.cents_for(self, turn: Turn, accounts: [Account], spare: Int, taken: Int) -> Int {
-  exempt = @payable_in(:exempt, accounts)
-  limited = @payable_in(:limited, accounts)
-  after_exempt = max(spare + taken - exempt, 0)
-  to_limited = min(limited, max(after_exempt - @lacking(accounts), 0))
-  match turn {
-    :exempt => max(spare + taken, 0)
-    :limited => to_limited
-    :client => after_exempt - to_limited
-    :lawyers => max(spare - exempt - limited - @payable_in(:client, accounts), 0)
-  }
-}
-
-// Says that each turn's money goes to its accounts in order.
-pub spec fn Queue.has_paid(self, accounts: [Account], spare: Int, taken: Int) -> Bool {
-  (every turn: Turn {
-    @pay_now_in(turn, accounts)
-      == min(@payable_in(turn, accounts), @cents_for(turn, accounts, spare, taken))
-  })
-    and every at, account in accounts {
-      turn = @turn_of(account.party)
-      left = @cents_for(turn, accounts, spare, taken) - @payable_in(turn, accounts[..at])
-      account.pay_now.units == min(account.payable.units, max(left, 0))
-    }
 }
 
 // Each name once, starting with the one that comes last.
@@ -120,32 +55,9 @@ pub PaymentProblem is Shown {
 
 data Tally { share: Money = 0, paid: Money = 0 }
 
-fn Tally.payable(self) -> Money { max(@share - @paid, 0) }
-fn Tally.to_recover(self) -> Money { max(@paid - @share, 0) }
-fn Tally.lacking(self, minimum: Money) -> Money { min(max(minimum - @paid, 0), @payable()) }
-
-// What can be paid now in each turn.
-data Budget { exempt: Money, limited: Money, client: Money, lawyers: Money }
-
-fn Budget.of(self, turn: Turn) -> edit Money {
-  match turn {
-    :exempt => @exempt
-    :limited => @limited
-    :client => @client
-    :lawyers => @lawyers
-  }
-}
-
-// Returns an account for each party, in the order of their last shares. If the money that's left
-// can't cover all that's payable, the parties of each turn are paid in that order. `held_fee` is
-// what's held of the fee that the lawyers divide.
-pub fn reconcile(
-  shares: [Entry],
-  payments: [Entry],
-  refunds: [Entry],
-  queue: Queue,
-  held_fee: Money,
-) -> List<Account> {
+// Returns an account for each party, in the order of their last shares. Each `pay_now` is left at
+// 0, for paying.stet to fill in.
+pub fn add_up(shares: [Entry], payments: [Entry], refunds: [Entry]) -> List<Account> {
   proved require can_add_up(shares)
   claim never panics
   claim succeeds
@@ -188,119 +100,49 @@ pub fn reconcile(
 
   claim if succeeds {
     result.sum(account => account.to_recover.units) <= result.sum(account => account.paid.units)
+      and result.sum(account => account.payable.units) <= cents_in(shares)
   }
 
+  claim if succeeds { can_be_totaled(result) }
   claim if succeeds {
     result.map(account => account.party)
       == from_the_end(shares.map(share => share.party)).reversed()
   }
 
-  claim if succeeds {
-    spare = cents_in(shares) - cents_in(payments) + cents_in(refunds)
-    taken = min(held_fee.units, queue.to_recover_from_lawyers(result))
-    queue.has_paid(result, spare, taken)
-  }
-
   var tallies = tally_shares(shares)
   add_payments(edit tallies, payments)
   subtract_refunds(edit tallies, refunds)
+  added_up = accounts_from(tallies)
+  proof differences_add_up(added_up)
+  added_up
+}
 
-  prove every party: Text {
-    tallies.entry_list().count(entry => entry.key == party)
-      == if tallies.has(party) { 1 } else { 0 }
+// The sums of the accounts' figures.
+pub data Totals { paid: Money, payable: Money, pay_now: Money, to_recover: Money }
+
+pub spec fn can_be_totaled(accounts: [Account]) -> Bool {
+  (every account in accounts { account.pay_now <= account.payable })
+    and accounts.sum(account => account.paid.units) <= Int.max_value()
+    and accounts.sum(account => account.payable.units) <= Int.max_value()
+    and accounts.sum(account => account.to_recover.units) <= Int.max_value()
+}
+
+pub fn totals_of(accounts: [Account]) -> Totals {
+  proved require can_be_totaled(accounts)
+  claim never panics
+  claim result.paid.units == accounts.sum(account => account.paid.units)
+  claim result.payable.units == accounts.sum(account => account.payable.units)
+  claim result.pay_now.units == accounts.sum(account => account.pay_now.units)
+  claim result.to_recover.units == accounts.sum(account => account.to_recover.units)
+
+  prove accounts.sum(account => account.pay_now.units)
+    <= accounts.sum(account => account.payable.units)
+  Totals {
+    paid: accounts.sum(account => account.paid),
+    payable: accounts.sum(account => account.payable),
+    pay_now: accounts.sum(account => account.pay_now),
+    to_recover: accounts.sum(account => account.to_recover),
   }
-
-  parties = tallies.entry_list().reversed()
-  prove parties.sum(entry => entry.value.share.units) == cents_in(shares)
-  prove parties.sum(entry => entry.value.paid.units) == cents_in(payments) - cents_in(refunds)
-
-  // Held money is in nobody's share, so this leaves it in the account.
-  spare = total(shares) - (total(payments) - total(refunds))
-
-  // Held fee that the lawyers have already taken is theirs to put back, so the other parties' money
-  // doesn't stand in for it.
-  taken = min(held_fee, owed_by_lawyers(parties, queue))
-  exempt = owed_to(:exempt, parties, queue)
-  limited = owed_to(:limited, parties, queue)
-  client = owed_to(:client, parties, queue)
-  prove exempt.units + limited.units + client.units <= cents_in(shares)
-
-  for_others: Money = max(spare + taken, 0)
-  after_exempt: Money = max(for_others - exempt, 0)
-  to_limited: Money = min(limited, max(after_exempt - lacking_of_minimum(parties, queue), 0))
-  pay_in_order(parties, queue, Budget {
-    exempt: for_others,
-    limited: to_limited,
-    client: after_exempt - to_limited,
-    lawyers: max(spare - (exempt + limited + client), 0),
-  })
-}
-
-fn owed_to(turn: Turn, tallies: [MapEntry<Text, Tally>], queue: Queue) -> Money {
-  proved require tallies.sum(entry => entry.value.share.units) <= Int.max_value()
-  claim never panics
-  claim result.units == payable_among(tallies, queue, turn)
-
-  tallies.sum(entry => if queue.turn_of(entry.key) == turn { entry.value.payable() } else { 0 })
-}
-
-fn owed_by_lawyers(tallies: [MapEntry<Text, Tally>], queue: Queue) -> Money {
-  proved require tallies.sum(entry => entry.value.paid.units) <= Int.max_value()
-  claim never panics
-  claim result.units == overpaid_among(tallies, queue)
-  claim result.units <= tallies.sum(entry => entry.value.paid.units)
-
-  tallies.sum(entry => if queue.turn_of(entry.key) == :lawyers {
-    entry.value.to_recover()
-  } else {
-    0
-  })
-}
-
-// A client who has a claim on the fee waits with the lawyers, so nothing is put first for her.
-fn lacking_of_minimum(tallies: [MapEntry<Text, Tally>], queue: Queue) -> Money {
-  proved require tallies.sum(entry => entry.value.share.units) <= Int.max_value()
-  claim never panics
-  claim result.units == lacking_among(tallies, queue)
-
-  prove lacking_among(tallies, queue) <= tallies.sum(entry => entry.value.share.units)
-  tallies.sum(entry => if queue.turn_of(entry.key) == :client {
-    entry.value.lacking(queue.minimum)
-  } else {
-    0
-  })
-}
-
-spec fn payable_among(tallies: [MapEntry<Text, Tally>], queue: Queue, turn: Turn) -> Int {
-  tallies.sum(entry => if queue.turn_of(entry.key) == turn {
-    entry.value.payable().units
-  } else {
-    0
-  })
-}
-
-spec fn overpaid_among(tallies: [MapEntry<Text, Tally>], queue: Queue) -> Int {
-  tallies.sum(entry => if queue.turn_of(entry.key) == :lawyers {
-    entry.value.to_recover().units
-  } else {
-    0
-  })
-}
-
-spec fn lacking_among(tallies: [MapEntry<Text, Tally>], queue: Queue) -> Int {
-  tallies.sum(entry => if queue.turn_of(entry.key) == :client {
-    entry.value.lacking(queue.minimum).units
-  } else {
-    0
-  })
-}
-
-fn total(entries: [Entry]) -> Money {
-  proved require can_add_up(entries)
-  claim never panics
-  claim result.units == cents_in(entries)
-
-  entries.sum(entry => entry.amount)
 }
 
 spec fn shares_in(tallies: Map<Text, Tally>) -> Int {
@@ -405,66 +247,48 @@ fn subtract_refunds(edit tallies: Map<Text, Tally>, refunds: [Entry]) {
   }
 }
 
-fn pay_in_order(tallies: [MapEntry<Text, Tally>], queue: Queue, budget: Budget) -> List<Account> {
-  claim result.size == tallies.size
+// The tallies are in the reverse order of the parties' last shares.
+fn accounts_from(tallies: Map<Text, Tally>) -> List<Account> {
+  claim never panics
+  claim result.map(account => account.party) == tallies.keys().reversed()
   claim every party: Text {
-    count_for(result, party) == tallies.count(entry => entry.key == party)
+    count_for(result, party) == if tallies.has(party) { 1 } else { 0 }
   }
 
-  claim every at, account in result {
+  claim every account in result {
     account.is_consistent()
-      and account.party == tallies[at].key
-      and account.share == tallies[at].value.share
-      and account.paid == tallies[at].value.paid
+      and tallies.get(account.party) == Tally { share: account.share, paid: account.paid }
   }
 
-  claim result.sum(account => account.paid.units) == tallies.sum(entry => entry.value.paid.units)
-  claim result.sum(account => account.paid.units)
-      + result.sum(account => account.payable.units)
-      - result.sum(account => account.to_recover.units)
-    == tallies.sum(entry => entry.value.share.units)
-  claim every turn: Turn {
-    queue.payable_in(turn, result) == payable_among(tallies, queue, turn)
+  claim result.sum(account => account.share.units) == shares_in(tallies)
+  claim result.sum(account => account.paid.units) == paid_in(tallies)
+
+  prove every party: Text {
+    tallies.entry_list().count(entry => entry.key == party)
+      == if tallies.has(party) { 1 } else { 0 }
   }
 
-  claim queue.to_recover_from_lawyers(result) == overpaid_among(tallies, queue)
-  claim queue.lacking(result) == lacking_among(tallies, queue)
-  claim are_paid_in_order(result, queue, budget)
-  claim every turn: Turn {
-    queue.pay_now_in(turn, result) == min(budget.of(turn).units, queue.payable_in(turn, result))
-  }
-
-  var accounts = List<Account>(), unspent = budget
-  for entry in tallies {
-    invariant are_paid_in_order(accounts, queue, budget)
-    invariant every turn: Turn {
-      unspent.of(turn).units == budget.of(turn).units - queue.pay_now_in(turn, accounts)
-        and unspent.of(turn).units
-          == max(budget.of(turn).units - queue.payable_in(turn, accounts), 0)
-    }
-
-    Tally { share, paid } = entry.value
-    payable = entry.value.payable()
-    edit left = unspent.of(queue.turn_of(entry.key))
-    pay_now = min(payable, left)
-    left -= pay_now
-    accounts.push(Account {
-      party: entry.key,
-      share,
-      paid,
-      payable,
-      pay_now,
-      to_recover: entry.value.to_recover(),
-    })
-  }
-
-  accounts
+  tallies.entry_list().reversed().map(entry => entry.value.account_for(entry.key))
 }
 
-spec fn are_paid_in_order(accounts: [Account], queue: Queue, budget: Budget) -> Bool {
-  every at, account in accounts {
-    turn = queue.turn_of(account.party)
-    left = budget.of(turn).units - queue.payable_in(turn, accounts[..at])
-    account.pay_now.units == min(account.payable.units, max(left, 0))
+fn Tally.account_for(self, party: Str) -> Account {
+  Account {
+    party,
+    share: @share,
+    paid: @paid,
+    payable: max(@share - @paid, 0),
+    pay_now: 0,
+    to_recover: max(@paid - @share, 0),
   }
+}
+
+proof fn differences_add_up(accounts: [Account]) {
+  spec shares = accounts.sum(account => account.share.units)
+  spec paid = accounts.sum(account => account.paid.units)
+  spec payable = accounts.sum(account => account.payable.units)
+  spec to_recover = accounts.sum(account => account.to_recover.units)
+
+  require every account in accounts { account.is_consistent() }
+
+  claim paid + payable - to_recover == shares, payable <= shares, to_recover <= paid
 }

@@ -1,12 +1,11 @@
 // Who can be paid now, and who waits, when the account is short.
 import random
-import ./cases { Cap, Case, ClaimLimit, Cost, Entry, FeeClaim, RepaymentClaim }
+import ./cases { Cap, ClaimLimit, Cost, Entry, FeeClaim, RepaymentClaim }
 import ./helpers {
   account_of, ana_and_hale, brandt, capped_case, entries, flat_claim, insurer, osei, payout,
-  percent, quarrel, revised_case, totals,
+  percent, plain_case, quarrel, revised_case, totals,
 }
 import ./model { is_lawyer, is_limited_claimant }
-import ./money { Money }
 import ./random_cases { cases_per_seed, some_case_of_either_kind, some_ranked_case }
 import ./report
 import ./statements { Statement, redivide }
@@ -14,6 +13,43 @@ import ./statements { Statement, redivide }
 // Returns each party that can be paid now, with the amount.
 fn paid_now(statement: Statement) -> List<(Text, Money)> {
   statement.accounts.filter(a => a.pay_now > 0).map(account => (account.party, account.pay_now))
+}
+
+// Of a settlement of 100, the shares are 10 for the insurer, 45 for the client and 45 for the firm.
+// Returns each party's name, and what's payable, can be paid now and is to be recovered.
+fn after(payments: [(Str, Money)], refunds: [(Str, Money)]) -> List<(Text, Money, Money, Money)> {
+  case = Case {
+    ..plain_case(),
+    settlement: 100,
+    costs: [Cost { payee: "Firm", description: "Filing", amount: 5 }],
+    repayment_claims: [flat_claim("Insurer", 10)],
+    payments: entries(payments),
+    refunds: entries(refunds),
+  }
+
+  redivide(case).accounts.map(a => (a.party, a.payable, a.pay_now, a.to_recover))
+}
+
+test "if nobody has had too much, all that's payable can be paid now" {
+  expect after([("Firm", 20), ("Client", 45), ("Firm", 10)], [])
+    == [("Insurer", 10, 10, 0), ("Client", 0, 0, 0), ("Firm", 15, 15, 0)]
+}
+
+test "the lawyers are the first to wait for an overpayment to come back" {
+  expect after([("Insurer", 18)], [])
+    == [("Insurer", 0, 0, 8), ("Client", 45, 45, 0), ("Firm", 45, 37, 0)]
+  expect after([("Insurer", 18), ("Firm", 45)], [])
+    == [("Insurer", 0, 0, 8), ("Client", 45, 37, 0), ("Firm", 0, 0, 0)]
+}
+
+test "a refund frees what was waiting for it" {
+  expect after([("Insurer", 18), ("Firm", 45)], [("Insurer", 8)])
+    == [("Insurer", 0, 0, 0), ("Client", 45, 45, 0), ("Firm", 0, 0, 0)]
+}
+
+test "nothing is paid from an overdrawn account" {
+  expect after([("Firm", 120)], [])
+    == [("Insurer", 10, 0, 0), ("Client", 45, 0, 0), ("Firm", 0, 0, 75)]
 }
 
 test "the hold is short by what the account lacks of it" {

@@ -544,21 +544,21 @@ proof fn limited_claimants_leave_the_minimum(
   claim every client in parties {
     every other in parties {
       client.party != case.client
-        or terms.turn_of(case, other.party) is :exempt | :client
+        or terms.turn_of(case, other.party) is :outside_limit | :client
         or other.pay_now == 0
         or client.pay_now.units >= min(minimum - client.paid.units, client.payable.units)
     }
   }
 
   spec for_client = terms.left_for_turn(:client, spare + taken, case, parties)
-  spec lacking = terms.lacking(case, parties)
+  spec lacking = terms.lacking_of_minimum(case, parties)
   prove payable
-    == terms.payable_in(:exempt, case, parties)
+    == terms.payable_in(:outside_limit, case, parties)
       + terms.payable_in(:limited, case, parties)
       + terms.payable_in(:client, case, parties)
 
   prove every at, other in parties {
-    terms.turn_of(case, other.party) is :exempt | :client
+    terms.turn_of(case, other.party) is :outside_limit | :client
       or other.pay_now == 0
       or for_client >= lacking
   } by {
@@ -606,14 +606,15 @@ proof fn others_are_paid_alike(
   claim every at, account in now { terms.is_lawyer(case, account.party) or plain[at] == account }
 
   prove every name: Text { terms.turn_of(without, name) == terms.turn_of(case, name) }
-  prove terms.lacking(without, plain) == terms.lacking(case, now)
-  prove terms.payable_in(:exempt, without, plain) == terms.payable_in(:exempt, case, now)
+  prove terms.lacking_of_minimum(without, plain) == terms.lacking_of_minimum(case, now)
+  prove terms.payable_in(:outside_limit, without, plain)
+    == terms.payable_in(:outside_limit, case, now)
   prove terms.payable_in(:limited, without, plain) == terms.payable_in(:limited, case, now)
   prove terms.payable_to_others(case, now)
-    == terms.payable_in(:exempt, case, now)
+    == terms.payable_in(:outside_limit, case, now)
       + terms.payable_in(:limited, case, now)
       + terms.payable_in(:client, case, now)
-  prove 0 <= terms.lacking(case, now) <= terms.payable_in(:client, case, now)
+  prove 0 <= terms.lacking_of_minimum(case, now) <= terms.payable_in(:client, case, now)
   prove every at, account in now {
     if not terms.is_lawyer(case, account.party) { plain[at].pay_now == account.pay_now }
   } by {

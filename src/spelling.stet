@@ -1,5 +1,6 @@
 // Refuses names that would split one party between two accounts, or give two parties one.
 import unicode
+import ./accounts { names }
 import ./cases { Case, Entry }
 import ./terms { is_party }
 
@@ -32,7 +33,16 @@ pub spec fn has_look_alikes(case: Case) -> Bool {
   }
 }
 
-pub fn refuse_look_alikes(parties: [Entry]) fails NameProblem {
+// `parties` has an entry for each of the case's parties.
+pub fn refuse_bad_names(case: Case, parties: [Entry]) fails NameProblem {
+  proved require every name: Text { names(parties, name) == is_party(case, name) }
+  claim succeeds == (case.client != case.firm and not has_look_alikes(case))
+
+  if case.client == case.firm { fail NameProblem.client_is_firm(case.client) }
+  refuse_look_alikes(parties)
+}
+
+fn refuse_look_alikes(parties: [Entry]) fails NameProblem {
   claim succeeds == every first in parties {
     every second in parties { not look_alike(first.party, second.party) }
   }

@@ -1,14 +1,16 @@
 // The library's entry point, which redoes a case's settlement statement.
 import json { Json }
-import ./accounts { Account, Queue, Turn, cents_for, cents_in, count_for, names }
+import ./accounts { Account, Totals, cents_for, cents_in, count_for }
 import ./cases { Case, ClaimLimit, Entry, FeeClaim, Name, RepaymentClaim }
 import ./division { Division, Section }
 import ./fees { Basis, Stage }
 import ./money { Amount, Money, Rate, parts_per_whole }
+import ./paying
 import ./rank_problems
 import ./rank_terms
 import ./rank_terms { Ranking }
-import ./spelling { NameProblem }
+import ./shares
+import ./spelling
 import ./terms
 import ./terms { Ask }
 
@@ -130,6 +132,8 @@ pub fn redivide(case: Case) -> Statement {
     every first in result.accounts {
       every second in result.accounts { not spelling.look_alike(first.party, second.party) }
     }
+  } by {
+    if succeeds { accounts_are_the_parties(case, result.accounts) }
   }
 
   // Nobody is paid twice.
@@ -184,42 +188,12 @@ pub fn redivide(case: Case) -> Statement {
   rate = case.agreement.tier_for(stage).rate
   rank_problems.refuse_bad_ranks(case)
   divided = division.divide(case, rate)
-  shares = shares_of(case, divided)
-  if case.client == case.firm { fail NameProblem.client_is_firm(case.client) }
-  spelling.refuse_look_alikes(shares)
-
-  // The shares name the case's parties, in its order.
-  prove divided.costs.lines.map(line => line.party) == case.costs.map(cost => cost.payee)
-  prove divided.fee_claims.lines.map(line => line.party)
-    == case.fee_claims.map(asked => asked.lawyer)
-  prove shares.map(share => share.party) == terms.paying_order(case)
-
-  queue = queue_for(case)
-  parties = accounts.reconcile(
-    shares,
-    case.payments,
-    case.refunds,
-    queue,
-    held_fee: divided.fee_claims.held,
-  )
-  proof turns_are_the_cases(
-    case,
-    queue,
-    divided,
-    parties,
-    case.settlement.units - divided.held().units - cents_in(case.payments) + cents_in(case.refunds),
-  )
-  prove every account in parties { count_for(parties, account.party) >= 1 }
-  prove every account in parties { terms.is_party(case, account.party) }
-
-  prove parties.sum(account => account.paid.units) <= cents_in(case.payments)
-  paid = parties.sum(account => account.paid)
-  prove parties.sum(account => account.payable.units) <= parties.sum(account => account.share.units)
-  prove parties.sum(account => account.payable.units) <= case.settlement.units
+  all_shares = shares.in_account_order(case, divided)
+  spelling.refuse_bad_names(case, all_shares)
+  added_up = accounts.add_up(all_shares, case.payments, case.refunds)
+  parties = paying.fill_in_pay_now(case, added_up, held_fee: divided.fee_claims.held)
+  Totals { paid, payable, pay_now, to_recover } = accounts.totals_of(parties)
   balance = case.settlement - paid
-  prove parties.sum(account => account.pay_now.units)
-    <= parties.sum(account => account.payable.units)
-  pay_now = parties.sum(account => account.pay_now)
   unmet = division.unmet(case, divided)
   Statement {
     client: case.client,
@@ -231,9 +205,9 @@ pub fn redivide(case: Case) -> Statement {
     division: divided,
     accounts: parties,
     paid,
-    payable: parties.sum(account => account.payable),
+    payable,
     held: divided.held(),
-    to_recover: parties.sum(account => account.to_recover),
+    to_recover,
     balance,
     pay_now,
     hold_short: max(divided.held() - (balance - pay_now), 0),
@@ -244,143 +218,12 @@ pub fn redivide(case: Case) -> Statement {
   }
 }
 
-fn queue_for(case: Case) -> Queue {
-  claim is_queue_for(case, result)
-
-  var lawyers = Set<Text>(), limited = Set<Text>()
-  for asked in case.fee_claims { lawyers.add(asked.lawyer) }
-  lawyers.add(case.firm)
-  if case.claim_limit is some(limit) {
-    for asked in case.repayment_claims {
-      if (asked.rank else 0) >= limit.from_rank { limited.add(asked.claimant) }
-    }
+proof fn accounts_are_the_parties(case: Case, parties: [Account]) {
+  require every name: Text {
+    count_for(parties, name) == if terms.is_party(case, name) { 1 } else { 0 }
   }
 
-  prove every name: Text { lawyers.has(name) == terms.is_lawyer(case, name) }
-  prove every name: Text {
-    limited.has(name) == rank_terms.has_limited_claim(case, name)
-  }
+  claim every account in parties { terms.is_party(case, account.party) }
 
-  Queue { limited, client: case.client, minimum: case.claim_limit?.client_minimum else 0, lawyers }
-}
-
-spec fn is_queue_for(case: Case, queue: Queue) -> Bool {
-  queue.minimum == (case.claim_limit?.client_minimum else 0)
-    and every name: Text { queue.turn_of(name) == terms.turn_of(case, name) }
-}
-
-// What `reconcile` claims of the queue holds of the case's parties.
-proof fn turns_are_the_cases(
-  case: Case,
-  queue: Queue,
-  divided: Division,
-  parties: [Account],
-  spare: Int,
-) {
-  spec taken = min(divided.fee_claims.held.units, queue.to_recover_from_lawyers(parties))
-  spec payable = terms.payable_to_others(case, parties)
-  spec to_others = terms.pay_now_to_others(case, parties)
-
-  require is_queue_for(case, queue), queue.has_paid(parties, spare, taken)
-
-  claim taken == terms.held_fee_taken(case, divided, parties)
-  claim terms.others_are_paid_from(spare + taken, case, parties)
-  claim to_others == min(payable, max(spare + taken, 0))
-  claim parties.sum(account => account.pay_now.units) - to_others
-    == min(parties.sum(account => account.payable.units) - payable, max(spare - payable, 0))
-
-  prove every turn: Turn {
-    queue.payable_in(turn, parties) == terms.payable_in(turn, case, parties)
-  }
-
-  prove queue.lacking(parties) == terms.lacking(case, parties)
-  prove 0 <= queue.lacking(parties) <= queue.payable_in(:client, parties)
-  prove payable
-    == queue.payable_in(:exempt, parties)
-      + queue.payable_in(:limited, parties)
-      + queue.payable_in(:client, parties)
-  prove to_others
-    == queue.pay_now_in(:exempt, parties)
-      + queue.pay_now_in(:limited, parties)
-      + queue.pay_now_in(:client, parties)
-  prove parties.sum(account => account.pay_now.units) - to_others
-    == queue.pay_now_in(:lawyers, parties)
-  prove parties.sum(account => account.payable.units) - payable
-    == queue.payable_in(:lawyers, parties)
-  prove every at, account in parties {
-    turn = queue.turn_of(account.party)
-    queue.payable_in(turn, parties[..at]) == terms.payable_in(turn, case, parties[..at]) >= 0
-  }
-}
-
-// The shares are in the order of the accounts. The lawyers come last, since they made the payments
-// that have to be recovered.
-fn shares_of(case: Case, divided: Division) -> List<Entry> {
-  proved require divided.repayment_claims.lines.size == case.repayment_claims.size,
-    every at, asked in case.repayment_claims {
-      divided.repayment_claims.lines[at].party == asked.claimant
-    }
-
-  claim cents_in(result) == divided.shared_cents()
-  claim every party: Text { cents_for(result, party) == divided.cents_for(case, party) }
-  claim every party: Text { names(result, party) == divided.names(case, party) }
-  claim result.map(share => share.party)
-    == divided.costs.lines.map(line => line.party)
-      + rank_terms.claimants_by_rank(case.repayment_claims)
-      + [case.client]
-      + divided.fee_claims.lines.map(line => line.party)
-      + [case.firm]
-
-  var shares = shares_in(divided.costs) + by_rank(case, shares_in(divided.repayment_claims))
-  shares.push(Entry { party: case.client, amount: divided.client_share })
-  shares += shares_in(divided.fee_claims)
-  shares.push(Entry { party: case.firm, amount: divided.firm_share })
-  shares
-}
-
-// Puts the share for each repayment claim in order of rank, and then in the order listed.
-fn by_rank(case: Case, take shares: List<Entry>) -> List<Entry> {
-  proved require shares.size == case.repayment_claims.size,
-    every at, asked in case.repayment_claims { shares[at].party == asked.claimant }
-  claim never panics
-  claim is_permutation(result, old shares)
-  claim result.map(share => share.party) == rank_terms.claimants_by_rank(case.repayment_claims)
-
-  spec listed = range_list(0, shares.size).map(at => (case.repayment_claims[at].rank else 0, at))
-  if not case.has_ranks() {
-    prove listed == listed.sorted()
-    return shares
-  }
-
-  var places = List.filled_by(shares.size, at => (case.repayment_claims[at].rank else 0, at))
-  prove places == listed
-  places.sort()
-  in_order = places.map(place => shares[place.1])
-  proof every_share_is_kept(shares, listed, places, in_order)
-  in_order
-}
-
-proof fn every_share_is_kept(
-  shares: [Entry],
-  listed: [(Int, Int)],
-  places: [(Int, Int)],
-  in_order: [Entry],
-) {
-  require listed.size == shares.size, every at, place in listed { place.1 == at }
-  require is_permutation(places, listed), in_order.size == places.size
-  require every at, place in places { shares.get(place.1) == in_order[at] }
-  claim is_permutation(in_order, shares)
-
-  if shares.first() is some(any_share) {
-    prove listed.map(place => shares.get(place.1) else any_share) == shares
-    prove places.map(place => shares.get(place.1) else any_share) == in_order
-  }
-}
-
-fn shares_in(section: Section) -> List<Entry> {
-  claim cents_in(result) == section.shared_cents()
-  claim every party: Text { cents_for(result, party) == section.cents_for(party) }
-  claim every party: Text { names(result, party) == section.names(party) }
-
-  section.lines.map(line => Entry { party: line.party, amount: line.share })
+  prove every account in parties { count_for(parties, account.party) >= 1 }
 }

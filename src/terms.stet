@@ -1,9 +1,10 @@
 // What the terms of a case give each party, in cents. Only claims use this. It calls none of the
 // code that it judges, so that one slip can't change both.
-import ./accounts { Account, Turn }
+import ./accounts { Account }
 import ./cases { Case, Cost, CostSharing, FeeClaim, RepaymentClaim }
 import ./division { Division, Section }
 import ./money { Rate, parts_per_whole }
+import ./paying { Turn }
 import ./rank_terms
 
 pub spec fn is_party(case: Case, name: Str) -> Bool {
@@ -244,6 +245,17 @@ pub spec fn is_fee_divided(case: Case, rate: Rate, divided: Division) -> Bool {
     }
 }
 
+pub spec fn has_a_line_for_each(case: Case, divided: Division) -> Bool {
+  divided.costs.lines.size == case.costs.size
+    and divided.fee_claims.lines.size == case.fee_claims.size
+    and divided.repayment_claims.lines.size == case.repayment_claims.size
+    and (every at, cost in case.costs { divided.costs.lines[at].party == cost.payee })
+    and (every at, asked in case.fee_claims { divided.fee_claims.lines[at].party == asked.lawyer })
+    and every at, asked in case.repayment_claims {
+      divided.repayment_claims.lines[at].party == asked.claimant
+    }
+}
+
 pub spec fn are_kept(case: Case, rate: Rate, divided: Division) -> Bool {
   fee = divided.fee.units
   net_recovery = divided.net_recovery.units
@@ -262,13 +274,13 @@ pub spec fn are_kept(case: Case, rate: Rate, divided: Division) -> Bool {
     }
 }
 
+pub spec fn to_recover_from_lawyers(case: Case, accounts: [Account]) -> Int {
+  accounts.sum(account => if is_lawyer(case, account.party) { account.to_recover.units } else { 0 })
+}
+
 // The held fee that the lawyers have already taken.
 pub spec fn held_fee_taken(case: Case, divided: Division, accounts: [Account]) -> Int {
-  min(divided.fee_claims.held.units, accounts.sum(account => if is_lawyer(case, account.party) {
-    account.to_recover.units
-  } else {
-    0
-  }))
+  min(divided.fee_claims.held.units, to_recover_from_lawyers(case, accounts))
 }
 
 pub spec fn payable_to_others(case: Case, accounts: [Account]) -> Int {
@@ -292,7 +304,7 @@ pub spec fn paying_order(case: Case) -> [Text] {
 pub spec fn turn_of(case: Case, name: Str) -> Turn {
   if is_lawyer(case, name) { return :lawyers }
   if name == case.client { return :client }
-  if rank_terms.has_limited_claim(case, name) { :limited } else { :exempt }
+  if rank_terms.has_limited_claim(case, name) { :limited } else { :outside_limit }
 }
 
 pub spec fn payable_in(turn: Turn, case: Case, accounts: [Account]) -> Int {
@@ -304,7 +316,7 @@ pub spec fn payable_in(turn: Turn, case: Case, accounts: [Account]) -> Int {
 }
 
 // What the client lacks of her minimum, up to what's payable to her.
-pub spec fn lacking(case: Case, accounts: [Account]) -> Int {
+pub spec fn lacking_of_minimum(case: Case, accounts: [Account]) -> Int {
   minimum = if case.claim_limit?.client_minimum is some(least) { least.units } else { 0 }
   accounts.sum(account => if turn_of(case, account.party) == :client {
     min(max(minimum - account.paid.units, 0), account.payable.units)
@@ -313,15 +325,41 @@ pub spec fn lacking(case: Case, accounts: [Account]) -> Int {
   })
 }
 
-// What's available goes to costs and exempt ranks, to what the client lacks of her minimum, to
-// limited claimants and to the rest of the client's money. This is what that leaves for a turn.
+// What's available goes to costs and claims outside the limit, to what the client lacks of her
+// minimum, to limited claimants and to the rest of the client's money. This is what that leaves for
+// one of their turns.
 pub spec fn left_for_turn(turn: Turn, available: Int, case: Case, accounts: [Account]) -> Int {
-  if turn == :exempt { return available }
+  if turn == :outside_limit { return available }
 
-  after_exempt = max(available - payable_in(:exempt, case, accounts), 0)
+  left = max(available - payable_in(:outside_limit, case, accounts), 0)
   to_limited =
-    min(payable_in(:limited, case, accounts), max(after_exempt - lacking(case, accounts), 0))
-  if turn == :limited { to_limited } else { after_exempt - to_limited }
+    min(payable_in(:limited, case, accounts), max(left - lacking_of_minimum(case, accounts), 0))
+  if turn == :limited { to_limited } else { left - to_limited }
+}
+
+// What the account has beyond the hold, which is negative if it lacks some of the hold.
+pub spec fn spare(accounts: [Account]) -> Int {
+  accounts.sum(account => account.payable.units) - accounts.sum(account => account.to_recover.units)
+}
+
+// What a turn is paid from. The other parties also have the held fee that the lawyers have taken,
+// and the lawyers come after them all.
+pub spec fn budget(turn: Turn, held_fee: Int, case: Case, accounts: [Account]) -> Int {
+  if turn == :lawyers {
+    return max(spare(accounts) - payable_to_others(case, accounts), 0)
+  }
+
+  taken = min(held_fee, to_recover_from_lawyers(case, accounts))
+  max(left_for_turn(turn, spare(accounts) + taken, case, accounts), 0)
+}
+
+// Says that each turn's budget goes to its accounts in order.
+pub spec fn are_paid_in_turn(held_fee: Int, case: Case, accounts: [Account]) -> Bool {
+  every at, account in accounts {
+    turn = turn_of(case, account.party)
+    left = budget(turn, held_fee, case, accounts) - payable_in(turn, case, accounts[..at])
+    account.pay_now.units == min(account.payable.units, max(left, 0))
+  }
 }
 
 pub spec fn others_are_paid_from(available: Int, case: Case, accounts: [Account]) -> Bool {
@@ -330,4 +368,16 @@ pub spec fn others_are_paid_from(available: Int, case: Case, accounts: [Account]
     left = left_for_turn(turn, available, case, accounts) - payable_in(turn, case, accounts[..at])
     turn == :lawyers or account.pay_now.units == min(account.payable.units, max(left, 0))
   }
+}
+
+// Says that the other parties get all that's available to them, as far as it's payable, and that
+// the lawyers get what's then still beyond the hold.
+pub spec fn all_is_paid_out(held_fee: Int, case: Case, accounts: [Account]) -> Bool {
+  available = spare(accounts) + min(held_fee, to_recover_from_lawyers(case, accounts))
+  payable = payable_to_others(case, accounts)
+  to_others = pay_now_to_others(case, accounts)
+  to_lawyers = accounts.sum(account => account.pay_now.units) - to_others
+  others_are_paid_from(available, case, accounts)
+    and to_others == min(payable, max(available, 0))
+    and to_lawyers == max(spare(accounts) - payable, 0)
 }
