@@ -7,7 +7,7 @@ import ./cases {
 }
 import ./fees
 import ./funds
-import ./funds { Demand, Fund, Portion, Split, Waiver, no_waiver }
+import ./funds { Demand, Fund, Portion, Split, Waiver }
 import ./money { Money, Rate, parts_per_whole }
 import ./rank_terms
 import ./rank_terms { Ranking }
@@ -185,16 +185,21 @@ pub fn divide(case: Case, rate: Rate) -> Division {
   prove divided.costs.is_split_of(
     Fund { amount: case.settlement },
     cost_demands(case),
-    no_waiver,
+    none,
     costs.rest.units,
   )
-  prove divided.fee_claims.is_split_of(fee_fund, fee_demands(case), waiver, fee_claims.rest.units)
+  prove divided.fee_claims.is_split_of(
+    fee_fund,
+    fee_demands(case),
+    waiver_in(case, rate),
+    fee_claims.rest.units,
+  )
   prove net_fund == divided.net_fund(case)
-  prove divided.repayment_claims.holds_the_rest(net_fund, demands, no_waiver, repayments.rest.units)
+  prove divided.repayment_claims.holds_the_rest(net_fund, demands, none, repayments.rest.units)
   prove divided.repayment_claims.shares() == repayments.shares
   prove case.has_ranks() == rank_terms.has_ranks(case)
   prove case.has_ranks()
-    or divided.repayment_claims.is_split_of(net_fund, demands, no_waiver, repayments.rest.units)
+    or divided.repayment_claims.is_split_of(net_fund, demands, none, repayments.rest.units)
   prove not case.has_ranks() or divided.is_split_by_rank(case, rate)
   divided
 }

@@ -24,10 +24,9 @@ pub data Demand {
 // A fund has `whole` parts. It may grow if a disputed cost has been taken out of it.
 pub data Fund { amount: Money, whole: Whole = 1, may_grow: Bool = false }
 
-// What a party gives up of a fund. That party's demands and the rest are both its own part.
+// What a party gives up of a fund. That party's demands and the rest are both its own part. Only
+// the fee has a waiver, which is the firm's.
 pub data Waiver { party: Text, amount: Money }
-
-pub const no_waiver = Waiver { party: "", amount: 0 }
 
 pub data Split {
   shares: List<Money>,  // one for each demand
@@ -71,13 +70,13 @@ pub spec fn Fund.reserved(self, demands: [Demand]) -> Int {
 // The whole cents that are left once an exact amount has been set aside.
 pub spec fn Fund.left(self, reserved: Int) -> Int { max(@exact_amount() - reserved, 0) / @whole }
 
-// What's left once all the demands have been met in full.
-pub spec fn Fund.rest(self, demands: [Demand], waiver: Waiver) -> Int {
-  max(@left(@reserved(demands)) - waiver.amount.units, 0)
+pub spec fn waived(waiver: Waiver?) -> Int {
+  if waiver is some(given) { given.amount.units } else { 0 }
 }
 
-pub spec fn Fund.reserved_for_others(self, demands: [Demand], party: Str) -> Int {
-  demands.sum(demand => if demand.party == party { 0 } else { @reserve(demand) })
+// What's left once all the demands have been met in full.
+pub spec fn Fund.rest(self, demands: [Demand], waiver: Waiver?) -> Int {
+  max(@left(@reserved(demands)) - waived(waiver), 0)
 }
 
 pub spec fn Fund.reserved_for_neither(self, demands: [Demand], party: Str, other: Str) -> Int {
@@ -88,28 +87,35 @@ pub spec fn Fund.reserved_for_neither(self, demands: [Demand], party: Str, other
   })
 }
 
-// What's left for a party once all the other parties have been met in full. That's the lesser of
-// what would be left with no waiver, and without the demands of the party that waives.
-pub spec fn Fund.left_for(self, demands: [Demand], party: Str, waiver: Waiver) -> Int {
+pub spec fn Fund.reserved_for_others(self, demands: [Demand], party: Str) -> Int {
+  @reserved_for_neither(demands, party, party)
+}
+
+// What's left for a party once all the other parties have been met in full. After a waiver, it's no
+// more than would be left without the demands of the party that waives.
+pub spec fn Fund.left_for(self, demands: [Demand], party: Str, waiver: Waiver?) -> Int {
   opaque
+
+  unwaived = @left(@reserved_for_others(demands, party))
+  given = waiver else return unwaived
   min(
-    @left(@reserved_for_others(demands, party)),
-    max(@left(@reserved_for_neither(demands, party, waiver.party)) - waiver.amount.units, 0),
+    unwaived,
+    max(@left(@reserved_for_neither(demands, party, given.party)) - given.amount.units, 0),
   )
 }
 
-pub spec fn Fund.is_short(self, demands: [Demand], waiver: Waiver) -> Bool {
-  opaque
+pub spec fn Fund.asked(self, demands: [Demand]) -> Int {
+  demands.sum(demand => @rounded_down(demand.full))
+}
 
-  claim waiver.amount > 0
-    or result == (demands.sum(demand => @rounded_down(demand.full)) > @amount.units)
+pub spec fn Fund.asked_by_others(self, demands: [Demand], party: Str) -> Int {
+  demands.sum(demand => if demand.party == party { 0 } else { @rounded_down(demand.full) })
+}
 
-  demands.sum(demand => @rounded_down(demand.full)) > @amount.units
-    or demands.sum(demand => if demand.party == waiver.party {
-      0
-    } else {
-      @rounded_down(demand.full)
-    }) > @amount.units - waiver.amount.units
+pub spec fn Fund.is_short(self, demands: [Demand], waiver: Waiver?) -> Bool {
+  @asked(demands) > @amount.units
+    or (waiver is some(given)
+      and @asked_by_others(demands, given.party) > @amount.units - given.amount.units)
 }
 
 pub spec fn Fund.undisputed_for(self, demands: [Demand], party: Str) -> Int {
@@ -122,7 +128,7 @@ pub spec fn Fund.share_of(self, demands: [Demand], at: Int, cents: Int) -> Int {
   min(@rounded_down(demands[at].undisputed), unspent)
 }
 
-pub spec fn Fund.certain_share(self, demands: [Demand], at: Int, waiver: Waiver) -> Int {
+pub spec fn Fund.certain_share(self, demands: [Demand], at: Int, waiver: Waiver?) -> Int {
   @share_of(demands, at, @left_for(demands, demands[at].party, waiver))
 }
 
@@ -184,19 +190,18 @@ pub fn Fund.total_reserve(self, demands: [Demand]) -> Reserve {
 // Gives each party what it would get even if its own disputes failed, all the other parties
 // succeeded and it came last. A waiver lowers the rest first, then the shares of the party that
 // waives, and only then the others'. A demand for parts is still for parts of the whole fund.
-pub fn Fund.split(self, demands: [Demand], waiver: Waiver = no_waiver) -> Split {
+pub fn Fund.split(self, demands: [Demand], waiver: Waiver? = none) -> Split {
   require every demand in demands { @accepts(demand) }
-  require waiver.amount <= @amount
+  require (waiver?.amount else 0) <= @amount
   claim never panics
   claim result.shares.size == demands.size
-  claim result.shares.sum() + result.rest + result.held == @amount - waiver.amount
+  claim result.shares.sum() + result.rest + result.held == @amount - (waiver?.amount else 0)
   claim result.rest.units == @rest(demands, waiver)
   claim every at, share in result.shares { share.units == @certain_share(demands, at, waiver) }
   claim result.is_short == @is_short(demands, waiver)
 
   // Each gets its undisputed part if there's enough for them all after the waiver.
-  spec is_enough = not @may_grow
-    and demands.sum(demand => @rounded_down(demand.full)) <= @amount.units - waiver.amount.units
+  spec is_enough = not @may_grow and @asked(demands) <= @amount.units - waived(waiver)
   claim if is_enough {
     every at, share in result.shares { share.units == @rounded_down(demands[at].undisputed) }
   }
@@ -207,7 +212,7 @@ pub fn Fund.split(self, demands: [Demand], waiver: Waiver = no_waiver) -> Split 
   }
 
   shares = @share_out(demands, @left_by_party(demands, waiver))
-  rest = max(@left_after(@total_reserve(demands)) - waiver.amount, 0)
+  rest = max(@left_after(@total_reserve(demands)) - (waiver?.amount else 0), 0)
   proof shares_fit(self, demands, waiver, shares)
   proof whole_cents_are_reserved(self, demands, waiver)
   @split_into(demands, shares, rest, waiver)
@@ -219,29 +224,34 @@ pub fn Fund.split_into(
   demands: [Demand],
   take shares: List<Money>,
   rest: Money,
-  waiver: Waiver = no_waiver,
+  waiver: Waiver? = none,
 ) -> Split {
   proved require every demand in demands { demand.full.parts <= @whole }
-  proved require shares.sum(share => share.units) + rest.units
-    <= @amount.units - waiver.amount.units
+  proved require shares.sum(share => share.units) + rest.units <= @amount.units - waived(waiver)
   claim never panics
   claim result.shares == old shares and result.rest == rest
-  claim result.shares.sum() + result.rest + result.held == @amount - waiver.amount
+  claim result.shares.sum() + result.rest + result.held == @amount - (waiver?.amount else 0)
   claim result.is_short == @is_short(demands, waiver)
 
-  available = @amount - waiver.amount
-  asked = demands.sum(demand => @cents_in(demand.full))
-  asked_by_others =
-    demands.sum(demand => if demand.party == waiver.party { 0 } else { @cents_in(demand.full) })
-  prove asked == demands.sum(demand => @rounded_down(demand.full))
-  prove asked_by_others == demands.sum(demand => if demand.party == waiver.party {
-    0
-  } else {
-    @rounded_down(demand.full)
-  })
+  available = @amount - (waiver?.amount else 0)
+  held = available - rest - shares.sum()
+  Split { shares, rest, held, is_short: @falls_short(demands, waiver) }
+}
 
-  is_short = asked > @amount.units or asked_by_others > available.units
-  Split { shares, rest, held: available - rest - shares.sum(), is_short }
+fn Fund.falls_short(self, demands: [Demand], waiver: Waiver?) -> Bool {
+  proved require every demand in demands { demand.full.parts <= @whole }
+  claim never panics
+  claim result == @is_short(demands, waiver)
+
+  asked = demands.sum(demand => @cents_in(demand.full))
+  prove asked == @asked(demands)
+  if asked > @amount.units { return true }
+
+  given = waiver else return false
+  asked_by_others =
+    demands.sum(demand => if demand.party == given.party { 0 } else { @cents_in(demand.full) })
+  prove asked_by_others == @asked_by_others(demands, given.party)
+  asked_by_others > (@amount - given.amount).units
 }
 
 // Gives each party's money to the undisputed parts of its demands, in the order listed.
@@ -281,23 +291,26 @@ pub fn Fund.share_out(self, demands: [Demand], money: Map<Text, Money>) -> List<
   shares
 }
 
-fn Fund.left_by_party(self, demands: [Demand], waiver: Waiver) -> Map<Text, Money> {
+fn Fund.left_by_party(self, demands: [Demand], waiver: Waiver?) -> Map<Text, Money> {
   require every demand in demands { demand.full.parts <= @whole }
   claim every demand in demands { result.has(demand.party) }
   claim every party, left in result { left.units == @left_for(demands, party, waiver) }
 
   all = @total_reserve(demands)
-  waiving_demands = demands.filter(demand => demand.party == waiver.party)
+  waiving_demands = demands.filter(demand => waiver is some(given) and demand.party == given.party)
   waiving = @total_reserve(waiving_demands)
   var left = Map<Text, Money>()
   for party, own_demands in demands.group_by(demand => demand.party) {
-    proof others_have_the_rest(self, demands, party, own_demands)
-    proof third_parties_have_the_rest(
-      self, demands, party, own_demands, waiver.party, waiving_demands,
-    )
+    proof others_have_the_rest(self, demands, party, own_demands, party, own_demands)
     others = all.less(@total_reserve(own_demands))
-    neither = if party == waiver.party { others } else { others.less(waiving) }
-    left[party] = min(@left_after(others), max(@left_after(neither) - waiver.amount, 0))
+    unwaived = @left_after(others)
+    left[party] = if waiver is some(given) {
+      proof others_have_the_rest(self, demands, party, own_demands, given.party, waiving_demands)
+      neither = if party == given.party { others } else { others.less(waiving) }
+      min(unwaived, max(@left_after(neither) - given.amount, 0))
+    } else {
+      unwaived
+    }
   }
 
   left

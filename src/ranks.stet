@@ -1,7 +1,7 @@
 // Divides the net recovery among repayment claims that have ranks, and gives the client the rest.
 import big { Integer }
 import ./funds
-import ./funds { Demand, Fund, Portion, Reserve, Split, no_waiver }
+import ./funds { Demand, Fund, Portion, Reserve, Split }
 import ./money { Amount, Money, parts_per_whole }
 import ./rank_terms { Ranking }
 import ./terms
@@ -25,7 +25,7 @@ pub fn split(fund: Fund, most: Money, limit: Limit, demands: [Demand], is_disput
   claim never panics
   claim terminates
   claim result.shares.sum() + result.rest + result.held == fund.amount
-  claim result.is_short == fund.is_short(demands, no_waiver)
+  claim result.is_short == fund.is_short(demands, none)
   claim is_split(fund, most, limit, demands, is_disputed, result.shares, result.rest.units)
 
   claimants = claimants_in(fund, demands)

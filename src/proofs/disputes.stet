@@ -73,7 +73,7 @@ pub spec fn Division.is_no_better_than(self, later: Division) -> Bool {
 // so it's only a step in other proofs. What a party is due is in terms.stet.
 pub spec fn Division.follows_from(self, case: Case, rate: Rate) -> Bool {
   after_costs = terms.after_costs(case)
-  @costs.is_split_of(Fund { amount: case.settlement }, cost_demands(case), no_waiver, after_costs)
+  @costs.is_split_of(Fund { amount: case.settlement }, cost_demands(case), none, after_costs)
     and @fee.units + @net_recovery.units == after_costs
     and @fee.units == terms.fee_from(case, rate, after_costs)
     and @fee_claims.is_split_of(
@@ -88,7 +88,7 @@ pub spec fn Division.follows_from(self, case: Case, rate: Rate) -> Bool {
       @repayment_claims.is_split_of(
         @net_fund(case),
         repayment_demands(case),
-        no_waiver,
+        none,
         @client_share.units,
       )
     }
@@ -111,7 +111,7 @@ spec fn Division.is_split_by_rank(self, case: Case, rate: Rate) -> Bool {
       shares,
       @client_share.units,
     )
-    and @repayment_claims.holds_the_rest(fund, demands, no_waiver, @client_share.units)
+    and @repayment_claims.holds_the_rest(fund, demands, none, @client_share.units)
     and ranks.split(fund, most, limit_in(case), demands, is_disputed) returns _
     and shares == ranks.split(fund, most, limit_in(case), demands, is_disputed).shares
 }
@@ -133,10 +133,10 @@ spec fn Section.holds_the_rest(
   self,
   fund: Fund,
   demands: [Demand],
-  waiver: Waiver,
+  waiver: Waiver?,
   rest: Int,
 ) -> Bool {
-  available = fund.amount.units - waiver.amount.units
+  available = fund.amount.units - funds.waived(waiver)
   @held.units == available - rest - @shared_cents()
     and @is_short == fund.is_short(demands, waiver)
     and @lines.size == demands.size
@@ -147,7 +147,7 @@ spec fn Section.is_split_of(
   self,
   fund: Fund,
   demands: [Demand],
-  waiver: Waiver,
+  waiver: Waiver?,
   rest: Int,
 ) -> Bool {
   rest == fund.rest(demands, waiver)
@@ -159,7 +159,7 @@ proof fn totals_are_certain(
   section: Section,
   fund: Fund,
   demands: [Demand],
-  waiver: Waiver,
+  waiver: Waiver?,
   rest: Int,
 ) {
   require section.is_split_of(fund, demands, waiver, rest)
@@ -176,7 +176,7 @@ proof fn first_lines_add_up(
   lines: [Line],
   fund: Fund,
   demands: [Demand],
-  waiver: Waiver,
+  waiver: Waiver?,
   party: Str,
   count: Int,
 ) {
@@ -215,14 +215,7 @@ pub proof fn no_share_falls(case: Case, ended: Case, rate: Rate, now: Division, 
 
   spec whole = Fund { amount: case.settlement }
   spec may_grow = has_disputed_cost(case)
-  funds.shares_never_fall(
-    whole,
-    cost_demands(case),
-    no_waiver,
-    whole,
-    cost_demands(ended),
-    no_waiver,
-  )
+  funds.shares_never_fall(whole, cost_demands(case), none, whole, cost_demands(ended), none)
   prove may_grow or cost_demands(case) == cost_demands(ended)
   fee_and_rest_never_fall(
     case,
@@ -254,10 +247,10 @@ pub proof fn no_share_falls(case: Case, ended: Case, rate: Rate, now: Division, 
   funds.shares_never_fall(
     now.net_fund(case),
     repayment_demands(case),
-    no_waiver,
+    none,
     later.net_fund(ended),
     repayment_demands(ended),
-    no_waiver,
+    none,
   )
 }
 

@@ -2,7 +2,7 @@
 part of funds
 
 // A party's shares come to this.
-pub spec fn Fund.certain_total(self, demands: [Demand], party: Str, waiver: Waiver) -> Int {
+pub spec fn Fund.certain_total(self, demands: [Demand], party: Str, waiver: Waiver?) -> Int {
   min(@undisputed_for(demands, party), @left_for(demands, party, waiver))
 }
 
@@ -23,13 +23,13 @@ pub spec fn Fund.is_narrowed(self, demand: Demand, later: Demand) -> Bool {
 pub proof fn shares_never_fall(
   fund: Fund,
   demands: [Demand],
-  waiver: Waiver,
+  waiver: Waiver?,
   later: Fund,
   ended: [Demand],
-  later_waiver: Waiver,
+  later_waiver: Waiver?,
 ) {
   require fund.can_become(later), ended.size == demands.size
-  require later_waiver == waiver or waiver.amount == fund.amount
+  require later_waiver == waiver or waived(waiver) == fund.amount.units
   require every at, demand in demands { later.is_narrowed(demand, ended[at]) }
   claim later.rest(ended, later_waiver) >= fund.rest(demands, waiver)
   claim every party: Text {
@@ -51,20 +51,32 @@ pub proof fn shares_never_fall(
   prove every party: Text {
     later.certain_total(ended, party, later_waiver) >= fund.certain_total(demands, party, waiver)
   } by {
-    slack_of_others_adds_up(fund, demands, later, ended, party, waiver.party)
-    remainder_never_falls(
-      fund,
-      fund.reserved_for_others(demands, party),
-      later,
-      later.reserved_for_others(ended, party),
-    )
-    remainder_never_falls(
-      fund,
-      fund.reserved_for_neither(demands, party, waiver.party),
-      later,
-      later.reserved_for_neither(ended, party, waiver.party),
-    )
+    others_leave_no_less(fund, demands, later, ended, party, party)
+    if waiver is some(given) {
+      others_leave_no_less(fund, demands, later, ended, party, given.party)
+    }
   }
+}
+
+proof fn others_leave_no_less(
+  fund: Fund,
+  demands: [Demand],
+  later: Fund,
+  ended: [Demand],
+  party: Str,
+  other: Str,
+) {
+  require fund.can_become(later), ended.size == demands.size
+  require every at, demand in demands {
+    ended[at].party == demand.party and slack(fund, demand, later, ended[at]) >= 0
+  }
+
+  spec reserved = fund.reserved_for_neither(demands, party, other)
+  spec later_reserved = later.reserved_for_neither(ended, party, other)
+  claim later.left(later_reserved) >= fund.left(reserved)
+
+  slack_of_others_adds_up(fund, demands, later, ended, party, other)
+  remainder_never_falls(fund, reserved, later, later_reserved)
 }
 
 // This isn't negative if the later reserve is no larger a fraction of its fund than the first was.
@@ -111,8 +123,6 @@ proof fn slack_of_others_adds_up(
     ended[at].party == demand.party and slack(fund, demand, later, ended[at]) >= 0
   }
 
-  claim fund.amount.units * later.reserved_for_others(ended, party)
-    <= later.amount.units * fund.reserved_for_others(demands, party)
   claim fund.amount.units * later.reserved_for_neither(ended, party, other)
     <= later.amount.units * fund.reserved_for_neither(demands, party, other)
 
@@ -169,36 +179,25 @@ proof fn reserves_add_up(fund: Fund, demands: [Demand]) {
   if demands.size > 0 { reserves_add_up(fund, demands[..demands.size - 1]) }
 }
 
-proof fn others_have_the_rest(fund: Fund, demands: [Demand], party: Str, own: [Demand]) {
-  require identical(own, demands.filter(demand => demand.party == party))
-  claim fund.reserved_for_others(demands, party) == fund.reserved(demands) - fund.reserved(own)
-  claim own.sum(demand => fund.reserved_cents(demand))
-    <= demands.sum(demand => fund.reserved_cents(demand))
-  claim own.sum(demand => fund.reserved_parts(demand))
-    <= demands.sum(demand => fund.reserved_parts(demand))
-}
-
-proof fn third_parties_have_the_rest(
+// `own` and `theirs` are the demands of two parties, which may be the same one.
+proof fn others_have_the_rest(
   fund: Fund,
   demands: [Demand],
   party: Str,
   own: [Demand],
   other: Str,
-  others: [Demand],
+  theirs: [Demand],
 ) {
   require identical(own, demands.filter(demand => demand.party == party))
-  require identical(others, demands.filter(demand => demand.party == other))
+  require identical(theirs, demands.filter(demand => demand.party == other))
+
+  spec left_out = if party == other { own } else { own + theirs }
   claim fund.reserved_for_neither(demands, party, other)
-    == fund.reserved_for_others(demands, party)
-      - if party == other { 0 } else { fund.reserved(others) }
-  claim party == other
-    or own.sum(demand => fund.reserved_cents(demand))
-        + others.sum(demand => fund.reserved_cents(demand))
-      <= demands.sum(demand => fund.reserved_cents(demand))
-  claim party == other
-    or own.sum(demand => fund.reserved_parts(demand))
-        + others.sum(demand => fund.reserved_parts(demand))
-      <= demands.sum(demand => fund.reserved_parts(demand))
+    == fund.reserved(demands) - fund.reserved(left_out)
+  claim left_out.sum(demand => fund.reserved_cents(demand))
+    <= demands.sum(demand => fund.reserved_cents(demand))
+  claim left_out.sum(demand => fund.reserved_parts(demand))
+    <= demands.sum(demand => fund.reserved_parts(demand))
 }
 
 // A waiver costs a party no more than its amount, and the party that waives loses all of that.
@@ -206,19 +205,21 @@ pub proof fn waiver_costs_at_most_itself(
   fund: Fund,
   demands: [Demand],
   party: Str,
-  waiver: Waiver,
+  waiver: Waiver?,
 ) {
   spec unwaived = fund.left(fund.reserved_for_others(demands, party))
   spec left = fund.left_for(demands, party, waiver)
-  claim max(unwaived - waiver.amount.units, 0) <= left <= unwaived
-  claim party != waiver.party or left == max(unwaived - waiver.amount.units, 0)
+  claim max(unwaived - waived(waiver), 0) <= left <= unwaived
+  claim waiver?.party != party or left == max(unwaived - waived(waiver), 0)
 
-  left_falls_by_cents(
-    fund,
-    fund.reserved_for_neither(demands, party, waiver.party),
-    0,
-    fund.reserved_for_others(demands, party),
-  )
+  if waiver is some(given) {
+    left_falls_by_cents(
+      fund,
+      fund.reserved_for_neither(demands, party, given.party),
+      0,
+      fund.reserved_for_others(demands, party),
+    )
+  }
 }
 
 // A demand has at least what it would if all the other demands were other parties'.
@@ -226,13 +227,13 @@ pub proof fn share_is_at_least_what_all_leave(
   fund: Fund,
   demands: [Demand],
   at: Int,
-  waiver: Waiver,
+  waiver: Waiver?,
 ) {
   require every demand in demands { fund.accepts(demand) }
   require 0 <= at < demands.size
   claim fund.certain_share(demands, at, waiver) >= min(
     fund.rounded_down(demands[at].undisputed),
-    max(fund.left(fund.reserved(demands) - fund.reserve(demands[at])) - waiver.amount.units, 0),
+    max(fund.left(fund.reserved(demands) - fund.reserve(demands[at])) - waived(waiver), 0),
   )
 
   spec party = demands[at].party
@@ -356,15 +357,15 @@ pub proof fn cover_is_worth_as_much(fund: Fund, portion: Portion, other: Portion
 }
 
 // A fund that can't grow is divided in whole cents.
-proof fn whole_cents_are_reserved(fund: Fund, demands: [Demand], waiver: Waiver) {
+proof fn whole_cents_are_reserved(fund: Fund, demands: [Demand], waiver: Waiver?) {
   require every demand in demands { fund.accepts(demand) }
 
-  spec asked = demands.sum(demand => fund.rounded_down(demand.full))
+  spec asked = fund.asked(demands)
   claim fund.may_grow or fund.left(fund.reserved(demands)) == max(fund.amount.units - asked, 0)
   claim fund.may_grow or every at, demand in demands {
     fund.certain_share(demands, at, waiver) >= min(
       fund.rounded_down(demand.undisputed),
-      max(fund.amount.units - waiver.amount.units - asked + fund.rounded_down(demand.full), 0),
+      max(fund.amount.units - waived(waiver) - asked + fund.rounded_down(demand.full), 0),
     )
   }
 
@@ -382,7 +383,7 @@ proof fn whole_cents_are_reserved(fund: Fund, demands: [Demand], waiver: Waiver)
     prove every at, demand in demands {
       fund.certain_share(demands, at, waiver) >= min(
         fund.rounded_down(demand.undisputed),
-        max(fund.left(fund.reserved(demands) - fund.reserve(demand)) - waiver.amount.units, 0),
+        max(fund.left(fund.reserved(demands) - fund.reserve(demand)) - waived(waiver), 0),
       )
     } by {
       share_is_at_least_what_all_leave(fund, demands, at, waiver)
@@ -395,7 +396,29 @@ proof fn left_after_cents(fund: Fund, cents: Int) {
 }
 
 // The shares and the rest never come to more than there is, so what's held is never negative.
-proof fn shares_fit(fund: Fund, demands: [Demand], waiver: Waiver, shares: [Money]) {
+proof fn shares_fit(fund: Fund, demands: [Demand], waiver: Waiver?, shares: [Money]) {
+  require every demand in demands { fund.accepts(demand) }
+  require shares.size == demands.size, waived(waiver) <= fund.amount.units
+  require every at, share in shares { share.units == fund.certain_share(demands, at, waiver) }
+  claim shares.sum(share => share.units) + fund.rest(demands, waiver)
+    <= fund.amount.units - waived(waiver)
+
+  if waiver is some(given) {
+    shares_fit_after_waiver(fund, demands, given, shares)
+  } else if demands.first() is some(first) {
+    // The shares would be the same if one of the parties waived nothing.
+    spec nothing = Waiver { party: first.party, amount: 0 }
+    prove every at, demand in demands {
+      fund.left_for(demands, demand.party, nothing) == fund.left_for(demands, demand.party, none)
+    } by {
+      waiver_costs_at_most_itself(fund, demands, demand.party, nothing)
+    }
+
+    shares_fit_after_waiver(fund, demands, nothing, shares)
+  }
+}
+
+proof fn shares_fit_after_waiver(fund: Fund, demands: [Demand], waiver: Waiver, shares: [Money]) {
   require every demand in demands { fund.accepts(demand) }
   require shares.size == demands.size, waiver.amount <= fund.amount
   require every at, share in shares { share.units == fund.certain_share(demands, at, waiver) }

@@ -385,12 +385,12 @@ pub proof fn ranks_alone_lower_no_share(
     is_split(fund, most, limit, demands, is_disputed, shares, client)
   require limits_nothing(fund, limit)
   claim client == fund.left(fund.reserved(demands))
-  claim every at, share in shares { share.units >= fund.certain_share(demands, at, no_waiver) }
+  claim every at, share in shares { share.units >= fund.certain_share(demands, at, none) }
 
   cap_covers_the_fund(fund, limit)
   claimants_are_near_due(fund, most, limit, demands, is_disputed, shares)
   prove every at, demand in demands {
-    shares[at].units >= fund.certain_share(demands, at, no_waiver)
+    shares[at].units >= fund.certain_share(demands, at, none)
   } by {
     least_covers_what_others_leave(fund, most, limit, demands, demand.party, demand.rank)
     prove fund.undisputed_for(demands[..at + 1], demand.party)
@@ -421,11 +421,11 @@ proof fn least_covers_what_others_leave(
     fund.may_grow or most == fund.amount
   require every demand in demands { demand.party != party or demand.rank == rank }
   claim least_for(fund, most, limit, demands, party, rank)
-    >= fund.certain_total(demands, party, no_waiver)
+    >= fund.certain_total(demands, party, none)
 
   spec asked = fund.undisputed_for(demands, party)
-  spec cents = fund.certain_total(demands, party, no_waiver)
-  funds.shares_never_fall(fund, demands, no_waiver, grown(fund, most), demands, no_waiver)
+  spec cents = fund.certain_total(demands, party, none)
+  funds.shares_never_fall(fund, demands, none, grown(fund, most), demands, none)
   part_covers_what_others_leave(fund, limit, demands, party, rank, asked, cents)
   part_covers_what_others_leave(grown(fund, most), limit, demands, party, rank, asked, cents)
 }
@@ -441,7 +441,7 @@ proof fn part_covers_what_others_leave(
 ) {
   require limits_nothing(fund, limit), fund.amount.units <= fund.whole
   require every demand in demands { demand.party != party or demand.rank == rank }
-  require cents <= asked, cents <= fund.left_for(demands, party, no_waiver)
+  require cents <= asked, cents <= fund.left_for(demands, party, none)
   claim part_for(fund, limit, demands, party, rank, asked * fund.whole) >= cents
 
   spec rivals = rivals_of(fund, demands, party, rank)

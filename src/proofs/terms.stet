@@ -149,7 +149,7 @@ proof fn ranks_are_kept(case: Case, rate: Rate, divided: Division) {
       claims.shares(),
       client,
     )
-    asks_are_covered(fund, demands, no_waiver, asks, claims, client)
+    asks_are_covered(fund, demands, none, asks, claims, client)
   }
 }
 
@@ -219,16 +219,16 @@ pub proof fn asks_are_in_range(case: Case, net_recovery: Money) {
 }
 
 proof fn asks_are_met(fund: Fund, demands: [Demand], asks: [Ask], section: Section, rest: Int) {
-  require section.is_split_of(fund, demands, no_waiver, rest), asks.size == demands.size
+  require section.is_split_of(fund, demands, none, rest), asks.size == demands.size
   require every at, ask in asks { stands_for(fund, demands[at], ask) }
   claim terms.are_met(asks, fund.amount.units, section, rest)
 
-  asks_are_covered(fund, demands, no_waiver, asks, section, rest)
+  asks_are_covered(fund, demands, none, asks, section, rest)
   prove every party: Text {
-    fund.certain_total(demands, party, no_waiver)
+    fund.certain_total(demands, party, none)
       <= max(fund.amount.units - terms.asked_by_others(asks, party), 0)
   } by {
-    left_is_near_asks(fund, demands, no_waiver, asks, party)
+    left_is_near_asks(fund, demands, none, asks, party)
   }
 }
 
@@ -255,14 +255,22 @@ proof fn fee_is_divided(case: Case, rate: Rate, divided: Division) {
   }
 }
 
-spec fn left_among(asks: [Ask], fund: Fund, waiver: Waiver, party: Str) -> Int {
-  fund.amount.units - max(
-    terms.asked_by_others(asks, party),
-    terms.asked_by_neither(asks, party, waiver.party) + waiver.amount.units,
+spec fn left_among(asks: [Ask], fund: Fund, waiver: Waiver?, party: Str) -> Int {
+  unwaived = fund.amount.units - terms.asked_by_others(asks, party)
+  given = waiver else return unwaived
+  min(
+    unwaived,
+    fund.amount.units - given.amount.units - terms.asked_by_neither(asks, party, given.party),
   )
 }
 
-proof fn left_is_near_asks(fund: Fund, demands: [Demand], waiver: Waiver, asks: [Ask], party: Str) {
+proof fn left_is_near_asks(
+  fund: Fund,
+  demands: [Demand],
+  waiver: Waiver?,
+  asks: [Ask],
+  party: Str,
+) {
   require asks.size == demands.size, every at, ask in asks { stands_for(fund, demands[at], ask) }
 
   spec left = left_among(asks, fund, waiver, party)
@@ -271,23 +279,22 @@ proof fn left_is_near_asks(fund: Fund, demands: [Demand], waiver: Waiver, asks: 
   claim max(left - margin, 0) <= fund.left_for(demands, party, waiver) <= max(left, 0)
 
   spec others = terms.asked_by_others(asks, party)
-  spec neither = terms.asked_by_neither(asks, party, waiver.party)
-  others_are_near_asks(fund, demands, asks, party)
-  third_parties_are_near_asks(fund, demands, asks, party, waiver.party)
+  prove terms.asked_by_neither(asks, party, party) == others
+  others_are_near_asks(fund, demands, asks, party, party)
   funds.left_is_between(fund, fund.reserved_for_others(demands, party), others, others + margin)
-  funds.left_is_between(
-    fund,
-    fund.reserved_for_neither(demands, party, waiver.party),
-    neither,
-    neither + margin,
-  )
+  if waiver is some(given) {
+    spec neither = terms.asked_by_neither(asks, party, given.party)
+    spec reserved = fund.reserved_for_neither(demands, party, given.party)
+    others_are_near_asks(fund, demands, asks, party, given.party)
+    funds.left_is_between(fund, reserved, neither, neither + margin)
+  }
 }
 
 spec fn covers_certain_shares(
   lines: [Line],
   fund: Fund,
   demands: [Demand],
-  waiver: Waiver,
+  waiver: Waiver?,
 ) -> Bool {
   lines.size == demands.size and every at, line in lines {
     line.party == demands[at].party
@@ -301,7 +308,7 @@ proof fn first_lines_cover(
   lines: [Line],
   fund: Fund,
   demands: [Demand],
-  waiver: Waiver,
+  waiver: Waiver?,
   party: Str,
   count: Int,
 ) {
@@ -320,12 +327,12 @@ proof fn first_lines_cover(
 proof fn asks_are_covered(
   fund: Fund,
   demands: [Demand],
-  waiver: Waiver,
+  waiver: Waiver?,
   asks: [Ask],
   section: Section,
   rest: Int,
 ) {
-  spec available = fund.amount.units - waiver.amount.units
+  spec available = fund.amount.units - funds.waived(waiver)
 
   require rest == fund.rest(demands, waiver), section.holds_the_rest(fund, demands, waiver, rest)
   require covers_certain_shares(section.lines, fund, demands, waiver), asks.size == demands.size
@@ -334,18 +341,14 @@ proof fn asks_are_covered(
   claim terms.are_covered(asks, available, section, rest)
   claim section.is_short
     == (asks.sum(ask => ask.full) > fund.amount.units
-      or terms.asked_by_others(asks, waiver.party) > available)
-  claim terms.asked_by_others(asks, waiver.party) <= asks.sum(ask => ask.full)
+      or (waiver is some(given) and terms.asked_by_others(asks, given.party) > available))
 
   spec asked = asks.sum(ask => ask.full)
   spec margin = asks.sum(ask => ask.margin)
   reserves_are_near_asks(fund, demands, asks)
-  prove terms.asked_by_others(asks, waiver.party)
-    == demands.sum(demand => if demand.party == waiver.party {
-      0
-    } else {
-      fund.rounded_down(demand.full)
-    })
+  if waiver is some(given) {
+    prove terms.asked_by_others(asks, given.party) == fund.asked_by_others(demands, given.party)
+  }
 
   // The rest, each line and each party are bounded in turn.
   funds.left_is_between(fund, fund.reserved(demands), asked, asked + margin)
@@ -367,44 +370,22 @@ proof fn asks_are_covered(
   } by {
     first_lines_cover(section.lines, fund, demands, waiver, party, demands.size)
     left_is_near_asks(fund, demands, waiver, asks, party)
-    prove terms.asked_by_neither(asks, party, waiver.party) <= terms.asked_by_others(asks, party)
+    if waiver is some(given) {
+      prove terms.asked_by_neither(asks, party, given.party) <= terms.asked_by_others(asks, party)
+    }
   }
 }
 
-proof fn others_are_near_asks(fund: Fund, demands: [Demand], asks: [Ask], party: Str) {
-  require asks.size == demands.size, every at, ask in asks { stands_for(fund, demands[at], ask) }
-
-  spec excess =
-    fund.reserved_for_others(demands, party) - terms.asked_by_others(asks, party) * fund.whole
-  claim fund.undisputed_for(demands, party) == terms.undisputed_for(asks, party)
-  claim 0 <= excess <= terms.margin_of_others(asks, party) * fund.whole
-
-  if asks.size > 0 {
-    others_are_near_asks(fund, demands[..demands.size - 1], asks[..asks.size - 1], party)
-  }
-}
-
-proof fn third_parties_are_near_asks(
-  fund: Fund,
-  demands: [Demand],
-  asks: [Ask],
-  party: Str,
-  other: Str,
-) {
+proof fn others_are_near_asks(fund: Fund, demands: [Demand], asks: [Ask], party: Str, other: Str) {
   require asks.size == demands.size, every at, ask in asks { stands_for(fund, demands[at], ask) }
 
   spec excess = fund.reserved_for_neither(demands, party, other)
     - terms.asked_by_neither(asks, party, other) * fund.whole
+  claim fund.undisputed_for(demands, party) == terms.undisputed_for(asks, party)
   claim 0 <= excess <= terms.margin_of_others(asks, party) * fund.whole
 
   if asks.size > 0 {
-    third_parties_are_near_asks(
-      fund,
-      demands[..demands.size - 1],
-      asks[..asks.size - 1],
-      party,
-      other,
-    )
+    others_are_near_asks(fund, demands[..demands.size - 1], asks[..asks.size - 1], party, other)
   }
 }
 
@@ -413,7 +394,7 @@ proof fn reserves_are_near_asks(fund: Fund, demands: [Demand], asks: [Ask]) {
 
   spec asked = asks.sum(ask => ask.full)
   spec excess = fund.reserved(demands) - asked * fund.whole
-  claim asked == demands.sum(demand => fund.rounded_down(demand.full))
+  claim asked == fund.asked(demands)
   claim 0 <= excess <= asks.sum(ask => ask.margin) * fund.whole
   claim every at, ask in asks { excess >= fund.reserve(demands[at]) - ask.full * fund.whole }
 
