@@ -11,6 +11,10 @@ pub type Settlement = Money where it > 0, "must be more than 0"
 // Repayment claims of rank 1 are met first.
 pub type Rank = Int where it >= 1, "must be at least 1"
 
+// Stands for a missing rank where claims are sorted or compared by rank. It never meets a real one
+// there, since a case is refused unless all of its claims have a rank or none does.
+pub const no_rank = 0
+
 pub data Case {
   client: Name,
   firm: Name,

@@ -3,7 +3,7 @@
 // Costs come out first and then the fee, less any waiver, which the lawyers divide. Repayment
 // claims are met from the net recovery that remains, and the client has the rest.
 import ./cases {
-  Case, Cost, CostSharing, Entry, FeeClaim, FeeShare, Name, RepaymentClaim, Settlement,
+  Case, Cost, CostSharing, Entry, FeeClaim, FeeShare, Name, RepaymentClaim, Settlement, no_rank,
 }
 import ./fees
 import ./funds
@@ -281,7 +281,9 @@ fn fee_demand(asked: FeeClaim) -> Demand {
     :disputed => Portion {}
   }
 
-  Demand { party: asked.lawyer, undisputed, full }
+  // A lawyer whose claim is disputed may settle for a percentage.
+  may_have_parts = asked.share is :percent(_) or asked.status == :disputed
+  Demand { party: asked.lawyer, undisputed, full, may_have_parts }
 }
 
 // How much of a pro rata claim can bear legal costs, which is what its claimant's earlier ones
@@ -326,7 +328,7 @@ fn repayment_demand(asked: RepaymentClaim, room: Room) -> Demand {
     undisputed: after_legal_costs(claimed - asked.disputed, asked.legal_costs, room.undisputed),
     full: after_legal_costs(claimed, asked.legal_costs, room.full),
     may_have_parts: asked.legal_costs == :pro_rata and min(claimed, room.undisputed) > 0,
-    rank: asked.rank else 0,
+    rank: asked.rank else no_rank,
   }
 }
 

@@ -1,5 +1,6 @@
 // Divides one fund among those who have demands on it, and holds what's in question. The costs, the
 // fee and the repayment claims are each divided in this way.
+import ./cases { no_rank }
 import ./money { Money }
 
 part proofs/funds
@@ -7,18 +8,18 @@ part proofs/funds
 type Parts = Int where it >= 0
 type Whole = Int where it >= 1
 
-// A fixed amount, plus some parts of the fund.
+// A fixed amount, plus some parts of the fund. A lawyer's percentage asks for parts of the fee, and
+// a pro rata claim for parts of the net recovery.
 pub data Portion { fixed: Money = 0, parts: Parts = 0 }
 
 // What a party asks for in full, and how much of that nobody disputes. A party may have several.
-// Only repayment claims have a `rank`, and ranks.stet divides their fund if they do.
-// Unless it `may_have_parts`, it asks for a fixed amount however the disputes end.
+// `Fund.split` ignores the last two fields, which are for ranks.stet.
 pub data Demand {
   party: Text,
   undisputed: Portion,
   full: Portion,
-  may_have_parts: Bool = true,
-  rank: Int = 0,
+  may_have_parts: Bool = false,  // whether it asks for parts, or may once the disputes end
+  rank: Int = no_rank,
 } where full.covers(undisputed), may_have_parts or (full.parts == 0 and undisputed.parts == 0)
 
 // A fund has `whole` parts. It may grow if a disputed cost has been taken out of it.
@@ -36,12 +37,18 @@ pub data Split {
 }
 
 // Says that this is at least the other, though it may have a fixed cent in place of any part.
+//
+// Only one case needs that trade: a claimant's pro rata bills exceed the settlement, and an earlier
+// one is disputed. Take two bills of 80,000 on 100,000, with 70,000 of the first disputed. If the
+// first stands, 20,000 of the second fits and asks for parts, and the other 60,000 is fixed. If it
+// falls, all 80,000 asks for parts. So the second has fewer parts in full than without dispute.
 pub fn Portion.covers(self, other: Portion) -> Bool {
   @fixed >= other.fixed and @fixed.units - other.fixed.units >= other.parts - @parts
 }
 
 // Says that a demand asks for at most all the parts, and for no less in full than without dispute.
-// A fixed cent makes up for a part only if a part is worth at most a cent.
+// For the large bills that `covers` describes, that needs a part to be worth at most a cent. It is
+// in the net recovery, which has a part for each cent of the settlement.
 pub fn Fund.accepts(self, demand: Demand) -> Bool {
   max(demand.full.parts, demand.undisputed.parts) <= @whole
     and (demand.full.parts >= demand.undisputed.parts or @amount.units <= @whole)
@@ -58,10 +65,12 @@ pub spec fn Fund.rounded_down(self, portion: Portion) -> Int {
   portion.fixed.units + @amount.units * portion.parts / @whole
 }
 
-// The exact amount that's set aside in case a demand succeeds in full.
-pub spec fn Fund.reserve(self, demand: Demand) -> Int {
-  if @may_grow { @exact(demand.full) } else { @rounded_down(demand.full) * @whole }
+pub spec fn Fund.set_aside(self, portion: Portion) -> Int {
+  if @may_grow { @exact(portion) } else { @rounded_down(portion) * @whole }
 }
+
+// The exact amount that's set aside in case a demand succeeds in full.
+pub spec fn Fund.reserve(self, demand: Demand) -> Int { @set_aside(demand.full) }
 
 pub spec fn Fund.reserved(self, demands: [Demand]) -> Int {
   demands.sum(demand => @reserve(demand))
@@ -154,15 +163,15 @@ pub data Reserve { cents: i128, parts: i128 } where cents >= 0 and parts >= 0
 // If the fund may grow, a fraction of it isn't rounded until it has been added to the others.
 // Otherwise one more cent in the fund could add a cent to each of two fractions, and leave a
 // smaller rest than was promised. That's so whether they're rounded up or down.
-pub fn Fund.reserve_for(self, demand: Demand) -> Reserve {
-  require demand.full.parts <= @whole
-  claim result.cents == @reserved_cents(demand) and result.parts == @reserved_parts(demand)
-  claim result.cents * @whole + @amount.units * result.parts == @reserve(demand)
+pub fn Fund.reserve_for(self, portion: Portion) -> Reserve {
+  require portion.parts <= @whole
+  claim result.cents == @reserved_cents(portion) and result.parts == @reserved_parts(portion)
+  claim result.cents * @whole + @amount.units * result.parts == @set_aside(portion)
 
   if @may_grow {
-    Reserve { cents: demand.full.fixed.units, parts: demand.full.parts }
+    Reserve { cents: portion.fixed.units, parts: portion.parts }
   } else {
-    Reserve { cents: @cents_in(demand.full), parts: 0 }
+    Reserve { cents: @cents_in(portion), parts: 0 }
   }
 }
 
@@ -177,13 +186,13 @@ pub fn Fund.left_after(self, reserve: Reserve) -> Money {
 pub fn Fund.total_reserve(self, demands: [Demand]) -> Reserve {
   proved require every demand in demands { demand.full.parts <= @whole }
   claim result.cents * @whole + @amount.units * result.parts == @reserved(demands)
-  claim result.cents == demands.sum(demand => @reserved_cents(demand))
-  claim result.parts == demands.sum(demand => @reserved_parts(demand))
+  claim result.cents == demands.sum(demand => @reserved_cents(demand.full))
+  claim result.parts == demands.sum(demand => @reserved_parts(demand.full))
 
   proof reserves_add_up(self, demands)
   Reserve {
-    cents: demands.sum(demand => @reserve_for(demand).cents),
-    parts: demands.sum(demand => @reserve_for(demand).parts),
+    cents: demands.sum(demand => @reserve_for(demand.full).cents),
+    parts: demands.sum(demand => @reserve_for(demand.full).parts),
   }
 }
 

@@ -3,7 +3,7 @@ fn fixed(party: Str, full: Money, disputed: Money = 0) -> Demand {
 }
 
 fn thirds(party: Str, parts: Parts) -> Demand {
-  Demand { party, undisputed: Portion { parts }, full: Portion { parts } }
+  Demand { party, undisputed: Portion { parts }, full: Portion { parts }, may_have_parts: true }
 }
 
 fn waived_by_firm(amount: Money) -> Waiver { Waiver { party: "Firm", amount } }

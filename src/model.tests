@@ -6,7 +6,8 @@ import ./money { Money }
 pub const hundred_percent = 3_000_000
 
 fn in_rank_order(case: Case) -> List<RepaymentClaim> {
-  case.repayment_claims.sorted_by(asked => asked.rank else 0)
+  // If the claims have no ranks, they all tie and so keep their order.
+  case.repayment_claims.sorted_by(asked => asked.rank else 1)
 }
 
 // Returns the party of each share, in the order of the accounts.
@@ -254,7 +255,7 @@ pub fn is_limited_claimant(case: Case, name: Str) -> Bool {
   limit = case.claim_limit else return false
   name != case.client
     and case.repayment_claims.any(
-      asked => asked.claimant == name and (asked.rank else 0) >= limit.from_rank
+      asked => asked.claimant == name and asked.rank is some(rank) and rank >= limit.from_rank
     )
 }
 

@@ -491,7 +491,7 @@ spec fn borne_beyond_a_cent(claimant: Str, claims: [RepaymentClaim], section: Se
 spec fn given_from(rank: Int, case: Case, divided: Division) -> Int {
   lines = divided.repayment_claims.lines
   range_list(0, min(lines.size, case.repayment_claims.size))
-    .sum(at => if (case.repayment_claims[at].rank else 0) >= rank {
+    .sum(at => if (case.repayment_claims[at].rank else no_rank) >= rank {
       lines[at].share.units
     } else {
       0

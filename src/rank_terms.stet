@@ -1,6 +1,6 @@
 // What ranks and a limit give each claimant and the client, in cents. Like terms.stet, this is only
 // for claims, and calls none of the code that it judges.
-import ./cases { Case, Entry, RepaymentClaim }
+import ./cases { Case, Entry, RepaymentClaim, no_rank }
 import ./division { Division }
 import ./money { Money, Rate, parts_per_whole }
 import ./terms
@@ -37,7 +37,7 @@ pub spec fn is_disputed(case: Case) -> Bool {
 
 pub spec fn has_limited_claim(case: Case, name: Str) -> Bool {
   case.claim_limit is some(limit) and any asked in case.repayment_claims {
-    asked.claimant == name and (asked.rank else 0) >= limit.from_rank
+    asked.claimant == name and asked.rank is some(rank) and rank >= limit.from_rank
   }
 }
 
@@ -204,6 +204,6 @@ pub spec fn are_unmet(case: Case, divided: Division, entries: [Entry]) -> Bool {
 
 // The claimant of each claim, by rank and then in the order listed.
 pub spec fn claimants_by_rank(claims: [RepaymentClaim]) -> [Text] {
-  places = range_list(0, claims.size).map(at => (claims[at].rank else 0, at)).sorted()
+  places = range_list(0, claims.size).map(at => (claims[at].rank else no_rank, at)).sorted()
   places.map(place => if claims.get(place.1) is some(asked) { asked.claimant } else { "" })
 }

@@ -184,8 +184,7 @@ fn highest_cap(fund: Fund, limit: Limit) -> Integer {
   claim result.value() == cap_ceiling(fund, limit) * fund.whole and result.value() >= 0
 
   rated = Fund { ..fund, whole: parts_per_whole }
-  cap = Demand { party: "", undisputed: limit.cap, full: limit.cap }
-  exact(rated, rated.reserve_for(cap)).mul_int(fund.whole)
+  exact(rated, rated.reserve_for(limit.cap)).mul_int(fund.whole)
 }
 
 // An unrounded cap may lose up to a cent when it's rounded down.
@@ -375,7 +374,7 @@ fn spans_by_rank(fund: Fund, demands: [Demand]) -> Map<Int, Span> {
 
     proof last_rank_ends_the_total(fund, in_order[..at], demand.rank)
     edit span = spans.get_or_insert(demand.rank, Span { start: total, end: total })
-    total = total.add(exact(fund, fund.reserve_for(demand)))
+    total = total.add(exact(fund, fund.reserve_for(demand.full)))
     span.end = total
   }
 

@@ -1,6 +1,6 @@
 // Lists a division's shares, each with its party, in the order that the accounts will have.
 import ./accounts { cents_for, cents_in, names }
-import ./cases { Case, Entry }
+import ./cases { Case, Entry, no_rank }
 import ./division { Division, Section }
 import ./rank_terms
 import ./terms
@@ -32,13 +32,14 @@ fn by_rank(case: Case, take shares: List<Entry>) -> List<Entry> {
   claim is_permutation(result, old shares)
   claim result.map(share => share.party) == rank_terms.claimants_by_rank(case.repayment_claims)
 
-  spec listed = range_list(0, shares.size).map(at => (case.repayment_claims[at].rank else 0, at))
+  spec listed =
+    range_list(0, shares.size).map(at => (case.repayment_claims[at].rank else no_rank, at))
   if not case.has_ranks() {
     prove listed == listed.sorted()
     return shares
   }
 
-  var places = List.filled_by(shares.size, at => (case.repayment_claims[at].rank else 0, at))
+  var places = List.filled_by(shares.size, at => (case.repayment_claims[at].rank else no_rank, at))
   prove places == listed
   places.sort()
   in_order = places.map(place => shares[place.1])

@@ -1,7 +1,7 @@
 // The library's entry point, which redoes a case's settlement statement.
 import json { Json }
 import ./accounts { Account, Totals, cents_for, cents_in, count_for }
-import ./cases { Case, ClaimLimit, Entry, FeeClaim, Name, RepaymentClaim }
+import ./cases { Case, ClaimLimit, Entry, FeeClaim, Name, RepaymentClaim, no_rank }
 import ./division { Division, Section }
 import ./fees { Basis, Stage }
 import ./money { Amount, Money, Rate, parts_per_whole }

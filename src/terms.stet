@@ -1,7 +1,7 @@
 // What the terms of a case give each party, in cents. Only claims use this. It calls none of the
 // code that it judges, so that one slip can't change both.
 import ./accounts { Account }
-import ./cases { Case, Cost, CostSharing, FeeClaim, RepaymentClaim }
+import ./cases { Case, Cost, CostSharing, FeeClaim, RepaymentClaim, no_rank }
 import ./division { Division, Section }
 import ./money { Rate, parts_per_whole }
 import ./paying { Turn }
@@ -117,7 +117,7 @@ pub spec fn bear_their_part(case: Case, legal_costs: Int, section: Section) -> B
 
 // What a party asks for in one cost or claim. While a cost is disputed, a fraction of the fee or of
 // the net recovery may yet round the other way, so it has a `margin` of a cent.
-pub spec data Ask { party: Text, undisputed: Int, full: Int, margin: Int = 0, rank: Int = 0 }
+pub spec data Ask { party: Text, undisputed: Int, full: Int, margin: Int = 0, rank: Int = no_rank }
 
 pub spec fn cost_ask(cost: Cost) -> Ask {
   full = cost.amount.units
@@ -155,7 +155,7 @@ pub spec fn claimant_ask(case: Case, asked: RepaymentClaim, room: Room, net_reco
     } else {
       0
     },
-    rank: asked.rank else 0,
+    rank: asked.rank else no_rank,
   }
 }
 

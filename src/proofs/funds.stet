@@ -163,18 +163,18 @@ proof fn exact_remainder_never_falls(
   }
 }
 
-spec fn Fund.reserved_cents(self, demand: Demand) -> Int {
-  if @may_grow { demand.full.fixed.units } else { @rounded_down(demand.full) }
+spec fn Fund.reserved_cents(self, portion: Portion) -> Int {
+  if @may_grow { portion.fixed.units } else { @rounded_down(portion) }
 }
 
-spec fn Fund.reserved_parts(self, demand: Demand) -> Int {
-  if @may_grow { demand.full.parts } else { 0 }
+spec fn Fund.reserved_parts(self, portion: Portion) -> Int {
+  if @may_grow { portion.parts } else { 0 }
 }
 
 proof fn reserves_add_up(fund: Fund, demands: [Demand]) {
   claim fund.reserved(demands)
-    == demands.sum(demand => fund.reserved_cents(demand)) * fund.whole
-      + fund.amount.units * demands.sum(demand => fund.reserved_parts(demand))
+    == demands.sum(demand => fund.reserved_cents(demand.full)) * fund.whole
+      + fund.amount.units * demands.sum(demand => fund.reserved_parts(demand.full))
 
   if demands.size > 0 { reserves_add_up(fund, demands[..demands.size - 1]) }
 }
@@ -194,10 +194,10 @@ proof fn others_have_the_rest(
   spec left_out = if party == other { own } else { own + theirs }
   claim fund.reserved_for_neither(demands, party, other)
     == fund.reserved(demands) - fund.reserved(left_out)
-  claim left_out.sum(demand => fund.reserved_cents(demand))
-    <= demands.sum(demand => fund.reserved_cents(demand))
-  claim left_out.sum(demand => fund.reserved_parts(demand))
-    <= demands.sum(demand => fund.reserved_parts(demand))
+  claim left_out.sum(demand => fund.reserved_cents(demand.full))
+    <= demands.sum(demand => fund.reserved_cents(demand.full))
+  claim left_out.sum(demand => fund.reserved_parts(demand.full))
+    <= demands.sum(demand => fund.reserved_parts(demand.full))
 }
 
 // A waiver costs a party no more than its amount, and the party that waives loses all of that.

@@ -96,7 +96,7 @@ proof fn demands_can_be_ranked(case: Case, rate: Rate, net_recovery: Money, most
   prove every at, demand in demands {
     asked = case.repayment_claims[at]
     demand.party == asked.claimant
-      and demand.rank == (asked.rank else 0)
+      and demand.rank == (asked.rank else no_rank)
       and demand.undisputed.fixed.units + demand.undisputed.parts <= asked.still_claimed().units
   }
 
