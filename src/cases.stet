@@ -75,6 +75,8 @@ pub fn RepaymentClaim.still_claimed(self) -> Money { @reduced_to else @amount }
 
 pub fn Case.has_ranks(self) -> Bool { @repayment_claims.any(asked => asked.rank is not none) }
 
+internal fn Case.disputes_a_cost(self) -> Bool { @costs.any(cost => cost.disputed > 0) }
+
 pub fn Case.disputes_a_cost_or_repayment(self) -> Bool {
-  @costs.any(cost => cost.disputed > 0) or @repayment_claims.any(asked => asked.disputed > 0)
+  @disputes_a_cost() or @repayment_claims.any(asked => asked.disputed > 0)
 }

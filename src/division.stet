@@ -2,12 +2,13 @@
 //
 // Costs come out first and then the fee, less any waiver, which the lawyers divide. Repayment
 // claims are met from the net recovery that remains, and the client has the rest.
-import ./cases {
-  Case, Cost, CostSharing, Entry, FeeClaim, FeeShare, Name, RepaymentClaim, Settlement, no_rank,
-}
+import ./cases { Case, Cost, FeeClaim, Name, RepaymentClaim }
+import ./dispute_terms { can_become }
 import ./fees
 import ./funds
 import ./funds { Demand, Fund, Portion, Split, Waiver }
+import ./legal_costs
+import ./legal_costs { is_net_fund, net_fund_of, repayment_demands }
 import ./money { Money, Rate, parts_per_whole }
 import ./rank_terms
 import ./rank_terms { Ranking }
@@ -150,20 +151,19 @@ pub fn divide(case: Case, rate: Rate) -> Division {
   fee = fees.after_waiver(agreed_fee, case.fee_waived)
   net_recovery = costs.rest - fee
 
-  may_grow = case.costs.any(cost => cost.disputed > 0)
+  may_grow = case.disputes_a_cost()
   fee_fund = Fund { amount: agreed_fee, whole: parts_per_whole, may_grow }
   waiver = Waiver { party: case.firm, amount: agreed_fee - fee }
   prove fee_fund == fee_fund_of(case, rate) and waiver == waiver_in(case, rate)
   fee_claims = fee_fund.split(case.fee_claims.map(fee_demand), waiver)
-  net_fund = Fund { amount: net_recovery, whole: case.settlement.units, may_grow }
-  rooms = rooms_in(case)
-  demands = List.filled_by(rooms.size, at => repayment_demand(case.repayment_claims[at], rooms[at]))
-  prove demands == repayment_demands(case)
-  proof net_fund_accepts_all(case, net_fund)
+  net_fund = legal_costs.net_fund(case, net_recovery)
+  demands = legal_costs.demands_in(case)
+  borne = legal_costs.borne_by_each(case, net_fund, demands)
+  proof legal_costs.demands_stand_for_their_asks(case, net_fund)
   repayments = if case.has_ranks() {
     is_disputed = case.disputes_a_cost_or_repayment()
     most = most_recovered(case, rate)
-    proof demands_can_be_ranked(case, rate, net_recovery, most)
+    proof legal_costs.demands_can_be_ranked(case, net_fund, most)
     prove is_disputed == rank_terms.is_disputed(case)
     ranks.split(net_fund, most, limit_in(case), demands, is_disputed)
   } else {
@@ -176,9 +176,10 @@ pub fn divide(case: Case, rate: Rate) -> Division {
     fee_claims: section(fee_claims, at => fee_line(case.fee_claims[at], agreed_fee)),
     firm_share: fee_claims.rest,
     net_recovery,
-    repayment_claims: section(repayments, at => {
-      repayment_line(case.repayment_claims[at], rooms[at], case.settlement, net_recovery)
-    }),
+    repayment_claims: section(
+      repayments,
+      at => repayment_line(case.repayment_claims[at], borne[at]),
+    ),
     client_share: repayments.rest,
   }
 
@@ -194,7 +195,7 @@ pub fn divide(case: Case, rate: Rate) -> Division {
     waiver_in(case, rate),
     fee_claims.rest.units,
   )
-  prove net_fund == divided.net_fund(case)
+  prove net_fund == net_fund_of(case, divided.net_recovery)
   prove divided.repayment_claims.holds_the_rest(net_fund, demands, none, repayments.rest.units)
   prove divided.repayment_claims.shares() == repayments.shares
   prove case.has_ranks() == rank_terms.has_ranks(case)
@@ -212,50 +213,6 @@ pub fn fee_waived(case: Case, rate: Rate, divided: Division) -> Money {
 
   after_costs = divided.fee + divided.net_recovery
   fees.total_fee(case.agreement.basis, rate, case.settlement, after_costs) - divided.fee
-}
-
-// Returns what each ranked claimant's claims lack of what they ask for without dispute, if they
-// lack anything, in the order first listed.
-pub fn unmet(case: Case, divided: Division) -> List<Entry> {
-  spec asks = terms.claimant_asks(case, divided.net_recovery.units)
-  spec claims = divided.repayment_claims
-  proved require rank_terms.ranks_fit(case), divided.net_recovery <= case.settlement
-  proved require claims.lines.size == asks.size,
-    every at, line in claims.lines {
-      line.party == asks[at].party and line.share.units <= asks[at].undisputed
-    }
-
-  claim never panics
-  claim rank_terms.are_unmet(case, divided, result)
-
-  if not case.has_ranks() { return [] }
-
-  fund = Fund { amount: divided.net_recovery, whole: case.settlement.units }
-  rooms = rooms_in(case)
-  var lacking = Map<Text, Entry>()
-  for at, asked in case.repayment_claims {
-    invariant every party, entry in lacking { entry.party == party }
-    invariant every party: Text {
-      terms.undisputed_for(asks[..at], party) - cents_among(claims.lines[..at], party)
-        == if lacking.get(party) is some(entry) { entry.amount.units } else { 0 }
-    }
-
-    proof undisputed_is_an_amount(case, divided.net_recovery, at)
-    prove cents_among(claims.lines[..at], asked.claimant) >= 0
-    undisputed = fund.cents_in(repayment_demand(asked, rooms[at]).undisputed)
-    edit entry = lacking.get_or_insert(asked.claimant, Entry { party: asked.claimant, amount: 0 })
-    prove entry.amount.units + undisputed <= terms.undisputed_for(asks[..at + 1], asked.claimant)
-    entry.amount += Money.units(Int(undisputed)) - divided.repayment_claims.lines[at].share
-  }
-
-  prove every party: Text {
-    terms.undisputed_for(asks, party) - claims.cents_for(party)
-      == if lacking.get(party) is some(entry) { entry.amount.units } else { 0 }
-  }
-
-  entries = lacking.values().filter(entry => entry.amount > 0)
-  proof each_party_is_listed_once(lacking, entries)
-  entries
 }
 
 fn cost_demand(cost: Cost) -> Demand {
@@ -284,69 +241,6 @@ fn fee_demand(asked: FeeClaim) -> Demand {
   // A lawyer whose claim is disputed may settle for a percentage.
   may_have_parts = asked.share is :percent(_) or asked.status == :disputed
   Demand { party: asked.lawyer, undisputed, full, may_have_parts }
-}
-
-// How much of a pro rata claim can bear legal costs, which is what its claimant's earlier ones
-// leave of the settlement. Their full amounts are counted, and apart from that their undisputed
-// parts.
-data Room { full: Money, undisputed: Money } where full <= undisputed
-
-// Returns the room for each repayment claim.
-fn rooms_in(case: Case) -> List<Room> {
-  claim never panics
-  claim result.size == case.repayment_claims.size
-  claim every at, room in result { room == room_of(case, at) }
-
-  whole = Room { full: case.settlement, undisputed: case.settlement }
-  var rooms = List<Room>(), left = Map<Text, Room>()
-  for at, asked in case.repayment_claims {
-    invariant rooms.size == at and every done, room in rooms { room == room_of(case, done) }
-    invariant every claimant: Text {
-      (left.get(claimant) else whole).is_left_by(case, case.repayment_claims[..at], claimant)
-    }
-
-    room = left.get(asked.claimant) else whole
-    proof room_is_left_by_earlier(case, at, room)
-    rooms.push(room)
-    if asked.legal_costs == :pro_rata {
-      left[asked.claimant] = Room {
-        full: max(room.full - asked.still_claimed(), 0),
-        undisputed: max(room.undisputed - (asked.still_claimed() - asked.disputed), 0),
-      }
-    }
-  }
-
-  rooms
-}
-
-fn repayment_demand(asked: RepaymentClaim, room: Room) -> Demand {
-  claim never panics
-
-  claimed = asked.still_claimed()
-  Demand {
-    party: asked.claimant,
-    undisputed: after_legal_costs(claimed - asked.disputed, asked.legal_costs, room.undisputed),
-    full: after_legal_costs(claimed, asked.legal_costs, room.full),
-    may_have_parts: asked.legal_costs == :pro_rata and min(claimed, room.undisputed) > 0,
-    rank: asked.rank else no_rank,
-  }
-}
-
-// Returns what's left of a claim once it has borne its legal costs, as a portion of the net
-// recovery, which has a part for each cent of the settlement. A claim for a tenth of the settlement
-// that bears a tenth of the fee and costs is left with a tenth of the net recovery. What's beyond
-// its `room` bears nothing.
-fn after_legal_costs(amount: Money, sharing: CostSharing, room: Money) -> Portion {
-  match sharing {
-    :not_shared => Portion { fixed: amount }
-    :percent(rate) => Portion {
-      fixed: Rate { parts: parts_per_whole - rate.parts }.of_amount(amount),
-    }
-    :pro_rata => {
-      covered = min(amount, room)
-      Portion { fixed: amount - covered, parts: covered.units }
-    }
-  }
 }
 
 // Returns what the net recovery comes to if every disputed cost is lost.
@@ -408,27 +302,12 @@ fn fee_line(asked: FeeClaim, agreed_fee: Money) -> Line {
   }
 }
 
-fn repayment_line(
-  asked: RepaymentClaim,
-  room: Room,
-  settlement: Settlement,
-  net_recovery: Money,
-) -> Line {
-  claim result.legal_costs.units == terms.legal_costs_borne(
-    (asked.reduced_to else asked.amount).units,
-    asked.legal_costs,
-    room.full.units,
-    settlement.units,
-    settlement.units - net_recovery.units,
-  )
-
-  fund = Fund { amount: net_recovery, whole: settlement.units }
-  net_claim = fund.cents_in(repayment_demand(asked, room).full)
+fn repayment_line(asked: RepaymentClaim, borne: Money) -> Line {
   Line {
     party: asked.claimant,
     description: if asked.rank is some(rank) { "rank {rank}" } else { "" },
     claimed: asked.amount,
     reduction: asked.amount - asked.still_claimed(),
-    legal_costs: asked.still_claimed() - Money.units(Int(net_claim)),
+    legal_costs: borne,
   }
 }

@@ -1,3 +1,4 @@
+import ./cases { CostSharing }
 import ./helpers { insurer, percent, plain_case }
 
 fn divided(case: Case) -> Division { divide(case, percent("40%")) }

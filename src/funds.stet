@@ -2,6 +2,7 @@
 // fee and the repayment claims are each divided in this way.
 import ./cases { no_rank }
 import ./money { Money }
+import ./terms { Ask }
 
 part proofs/funds
 

@@ -1,4 +1,3 @@
-// The legal costs that claimants bear.
 import random
 import ./cases { Case }
 import ./helpers { ana_and_hale, entries, flat_claim, insurer, payout, percent, pro_rata_claim }

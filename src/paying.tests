@@ -1,4 +1,3 @@
-// Who can be paid now, and who waits, when the account is short.
 import random
 import ./cases { Cap, ClaimLimit, Cost, Entry, FeeClaim, RepaymentClaim }
 import ./helpers {

@@ -4,13 +4,13 @@ part of statements
 // However the disputes end, together or one at a time, no share is smaller than the statement said.
 pub proof fn disputed_money_is_in_no_share(case: Case, ended: Case) {
   claim if redivide(case) returns now and redivide(ended) returns later {
-    if division.can_become(case, ended, later.rate) {
+    if dispute_terms.can_become(case, ended, later.rate) {
       now.division.is_no_better_than(later.division)
     }
   }
 
   if redivide(case) returns now and redivide(ended) returns later {
-    if division.can_become(case, ended, later.rate) {
+    if dispute_terms.can_become(case, ended, later.rate) {
       division.no_share_falls(case, ended, now.rate, now.division, later.division)
     }
   }
@@ -19,7 +19,7 @@ pub proof fn disputed_money_is_in_no_share(case: Case, ended: Case) {
 // The same goes for the share in each party's account.
 pub proof fn no_account_falls(case: Case, ended: Case) {
   claim if redivide(case) returns now and redivide(ended) returns later {
-    if division.can_become(case, ended, later.rate) {
+    if dispute_terms.can_become(case, ended, later.rate) {
       every before in now.accounts {
         every after in later.accounts { after.party != before.party or after.share >= before.share }
       }
@@ -301,7 +301,10 @@ pub proof fn claimants_get_what_they_are_due(case: Case) {
   if redivide(case) returns statement {
     spec divided = statement.division
     spec net = divided.net_recovery.units
-    division.asks_are_in_range(case, divided.net_recovery)
+    legal_costs.demands_stand_for_their_asks(
+      case,
+      legal_costs.net_fund_of(case, divided.net_recovery),
+    )
     enough_meets_all(
       terms.claimant_asks(case, net),
       net,
@@ -365,7 +368,7 @@ pub proof fn nothing_is_held_without_a_reason(case: Case) {
       ranks_hold_nothing_without_a_dispute(case)
     } else {
       prove every at, ask in terms.claimant_asks(case, net) { ask.undisputed == ask.full } by {
-        division.no_dispute_leaves_one_room(case, at)
+        legal_costs.no_dispute_leaves_one_room(case, at)
       }
 
       no_dispute_holds_nothing(

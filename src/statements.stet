@@ -2,8 +2,10 @@
 import json { Json }
 import ./accounts { Account, Totals, cents_for, cents_in, count_for }
 import ./cases { Case, ClaimLimit, Entry, FeeClaim, Name, RepaymentClaim, no_rank }
+import ./dispute_terms
 import ./division { Division, Section }
 import ./fees { Basis, Stage }
+import ./legal_costs
 import ./money { Amount, Money, Rate, parts_per_whole }
 import ./paying
 import ./rank_problems
@@ -13,6 +15,7 @@ import ./shares
 import ./spelling
 import ./terms
 import ./terms { Ask }
+import ./unmet
 
 part promises
 
@@ -194,7 +197,7 @@ pub fn redivide(case: Case) -> Statement {
   parties = paying.fill_in_pay_now(case, added_up, held_fee: divided.fee_claims.held)
   Totals { paid, payable, pay_now, to_recover } = accounts.totals_of(parties)
   balance = case.settlement - paid
-  unmet = division.unmet(case, divided)
+  left_short = unmet.by_claimant(case, divided)
   Statement {
     client: case.client,
     firm: case.firm,
@@ -211,10 +214,10 @@ pub fn redivide(case: Case) -> Statement {
     balance,
     pay_now,
     hold_short: max(divided.held() - (balance - pay_now), 0),
-    unmet,
+    unmet: left_short,
     claim_limit: case.claim_limit,
     fee_waived: division.fee_waived(case, rate, divided),
-    unmet_may_change: not unmet.is_empty() and case.disputes_a_cost_or_repayment(),
+    unmet_may_change: not left_short.is_empty() and case.disputes_a_cost_or_repayment(),
   }
 }
 

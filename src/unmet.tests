@@ -1,4 +1,3 @@
-// What ranked claimants are left short.
 import ./cases { Cap, Case, ClaimLimit }
 import ./helpers {
   account_of, ana_and_hale, capped_case, entries, flat_claim, percent, policy_limits,

@@ -1,60 +1,6 @@
 // Disputed money is never shown as available: however the disputes end, no share gets smaller.
 part of division
 
-// Says that `later` is the same case once any of its disputes have narrowed, or have been won, lost
-// or compromised. The others may still be open. `rate` is the fee's.
-pub spec fn can_become(case: Case, later: Case, rate: Rate) -> Bool {
-  later.client == case.client
-    and later.firm == case.firm
-    and later.settlement == case.settlement
-    and later.settled_on == case.settled_on
-    and later.agreement == case.agreement
-    and later.milestones == case.milestones
-    and later.fee_waived == case.fee_waived
-    and later.claim_limit == case.claim_limit
-    and later.costs.size == case.costs.size
-    and later.fee_claims.size == case.fee_claims.size
-    and later.repayment_claims.size == case.repayment_claims.size
-    and (every at, cost in case.costs { cost_can_become(cost, later.costs[at]) })
-    and (every at, asked in case.fee_claims {
-      fee_claim_can_become(asked, later.fee_claims[at], terms.agreed_fee(later, rate))
-    })
-    and (every at, asked in case.repayment_claims {
-      repayment_can_become(asked, later.repayment_claims[at])
-    })
-}
-
-spec fn cost_can_become(cost: Cost, later: Cost) -> Bool {
-  later.payee == cost.payee
-    and later.amount <= cost.amount
-    and later.amount - later.disputed >= cost.amount - cost.disputed
-}
-
-// A lawyer who asked for a percentage may settle for an amount, or the other way around.
-spec fn fee_claim_can_become(asked: FeeClaim, later: FeeClaim, fee: Int) -> Bool {
-  later.lawyer == asked.lawyer and match asked.status {
-    :agreed => later.status == :agreed and later.share == asked.share
-    :disputed => exact_worth(later.share, fee) <= exact_worth(asked.share, fee)
-  }
-}
-
-spec fn exact_worth(share: FeeShare, fee: Int) -> Int {
-  match share {
-    :amount(amount) => amount.units * parts_per_whole
-    :percent(rate) => fee * rate.parts
-  }
-}
-
-spec fn repayment_can_become(asked: RepaymentClaim, later: RepaymentClaim) -> Bool {
-  most = asked.reduced_to else asked.amount
-  later_most = later.reduced_to else later.amount
-  later.claimant == asked.claimant
-    and later.legal_costs == asked.legal_costs
-    and later.rank == asked.rank
-    and later_most <= most
-    and later_most - later.disputed >= most - asked.disputed
-}
-
 // This compares each party's total. If the money is short, winning a dispute may move some of it
 // from one of the party's lines to another.
 pub spec fn Section.is_no_better_than(self, later: Section) -> Bool {
@@ -86,7 +32,7 @@ pub spec fn Division.follows_from(self, case: Case, rate: Rate) -> Bool {
       @is_split_by_rank(case, rate)
     } else {
       @repayment_claims.is_split_of(
-        @net_fund(case),
+        net_fund_of(case, @net_recovery),
         repayment_demands(case),
         none,
         @client_share.units,
@@ -96,7 +42,7 @@ pub spec fn Division.follows_from(self, case: Case, rate: Rate) -> Bool {
 
 // Only the code says who gets the odd cents, so this names its call.
 spec fn Division.is_split_by_rank(self, case: Case, rate: Rate) -> Bool {
-  fund = @net_fund(case)
+  fund = net_fund_of(case, @net_recovery)
   most = most_recovered(case, rate)
   demands = repayment_demands(case)
   is_disputed = rank_terms.is_disputed(case)
@@ -123,10 +69,6 @@ spec fn fee_fund_of(case: Case, rate: Rate) -> Fund {
 
 spec fn waiver_in(case: Case, rate: Rate) -> Waiver {
   Waiver { party: case.firm, amount: min(case.fee_waived, fee_fund_of(case, rate).amount) }
-}
-
-spec fn Division.net_fund(self, case: Case) -> Fund {
-  Fund { amount: @net_recovery, whole: case.settlement.units, may_grow: has_disputed_cost(case) }
 }
 
 spec fn Section.holds_the_rest(
@@ -196,16 +138,6 @@ proof fn first_lines_add_up(
 spec fn cost_demands(case: Case) -> [Demand] { case.costs.map(cost_demand) }
 spec fn fee_demands(case: Case) -> [Demand] { case.fee_claims.map(fee_demand) }
 
-spec fn repayment_demands(case: Case) -> [Demand] {
-  claims = case.repayment_claims
-  range_list(0, claims.size).map(at => repayment_demand(claims[at], room_of(case, at)))
-}
-
-spec fn room_of(case: Case, at: Int) -> Room {
-  room = terms.room_at(case, at)
-  Room { full: Money.units(room.full), undisputed: Money.units(room.undisputed) }
-}
-
 // The costs can only fall, so the fee and the net recovery can only grow, while the demands on each
 // of them can only narrow.
 pub proof fn no_share_falls(case: Case, ended: Case, rate: Rate, now: Division, later: Division) {
@@ -239,16 +171,17 @@ pub proof fn no_share_falls(case: Case, ended: Case, rate: Rate, now: Division, 
   }
 
   prove every at in 0..case.repayment_claims.size {
-    later.net_fund(ended).is_narrowed(repayment_demands(case)[at], repayment_demands(ended)[at])
+    net_fund_of(ended, later.net_recovery)
+      .is_narrowed(repayment_demands(case)[at], repayment_demands(ended)[at])
   } by {
-    repayment_narrows(case, ended, rate, at, later.net_fund(ended))
+    legal_costs.demands_narrow(case, ended, rate, at, net_fund_of(ended, later.net_recovery))
   }
 
   funds.shares_never_fall(
-    now.net_fund(case),
+    net_fund_of(case, now.net_recovery),
     repayment_demands(case),
     none,
-    later.net_fund(ended),
+    net_fund_of(ended, later.net_recovery),
     repayment_demands(ended),
     none,
   )
@@ -261,13 +194,14 @@ proof fn no_ranked_share_falls(
   now: Division,
   later: Division,
 ) {
-  require can_become(case, ended, rate), now.net_fund(case).can_become(later.net_fund(ended))
+  require can_become(case, ended, rate),
+    net_fund_of(case, now.net_recovery).can_become(net_fund_of(ended, later.net_recovery))
   require now.is_split_by_rank(case, rate), later.is_split_by_rank(ended, rate)
   claim now.client_share <= later.client_share
   claim now.repayment_claims.is_no_better_than(later.repayment_claims)
 
-  spec fund = now.net_fund(case)
-  spec later_fund = later.net_fund(ended)
+  spec fund = net_fund_of(case, now.net_recovery)
+  spec later_fund = net_fund_of(ended, later.net_recovery)
   spec most = most_recovered(case, rate)
   spec later_most = most_recovered(ended, rate)
   spec limit = limit_in(case)
@@ -277,7 +211,7 @@ proof fn no_ranked_share_falls(
   spec later_shares = later.repayment_claims.shares()
   most_never_grows(case, ended, rate)
   prove every at in 0..demands.size { ranks.narrows(demands[at], later_demands[at]) } by {
-    repayment_narrows(case, ended, rate, at, fund)
+    legal_costs.demands_narrow(case, ended, rate, at, fund)
   }
 
   ranks.client_never_falls(fund, limit, demands, later_fund, later_demands)
@@ -312,7 +246,7 @@ proof fn no_ranked_share_falls(
     prove not rank_terms.is_disputed(ended)
     prove later_fund == fund and later_most == most  // No cost is disputed.
     prove every at in 0..demands.size { later_demands[at] == demands[at] } by {
-      no_dispute_leaves_one_room(case, at)
+      legal_costs.demands_narrow(case, ended, rate, at, fund)
     }
 
     prove every at, line in now.repayment_claims.lines {
@@ -331,43 +265,6 @@ pub proof fn lines_add_up(section: Section, ranking: Ranking, party: Str) {
 proof fn most_never_grows(case: Case, ended: Case, rate: Rate) {
   require can_become(case, ended, rate)
   claim rank_terms.most_recovered(ended, rate) <= rank_terms.most_recovered(case, rate)
-}
-
-proof fn repayment_narrows(case: Case, ended: Case, rate: Rate, at: Int, fund: Fund) {
-  require can_become(case, ended, rate), 0 <= at < case.repayment_claims.size
-  require fund.amount.units <= fund.whole
-
-  spec demand = repayment_demand(case.repayment_claims[at], room_of(case, at))
-  spec later = repayment_demand(ended.repayment_claims[at], room_of(ended, at))
-  claim fund.is_narrowed(demand, later), ranks.narrows(demand, later)
-
-  rooms_narrow(case, ended, rate, at)
-  demand_narrows(
-    case.repayment_claims[at],
-    room_of(case, at),
-    ended.repayment_claims[at],
-    room_of(ended, at),
-  )
-}
-
-// More room turns fixed cents of a full claim into parts, and less room turns parts of an
-// undisputed one into fixed cents. A part is worth at most a cent, so both narrow the demand.
-proof fn demand_narrows(
-  asked: RepaymentClaim,
-  room: Room,
-  later: RepaymentClaim,
-  later_room: Room,
-) {
-  require repayment_can_become(asked, later)
-  require later_room.full >= room.full, later_room.undisputed <= room.undisputed
-  claim ranks.narrows(repayment_demand(asked, room), repayment_demand(later, later_room))
-}
-
-// The earlier claims can only fall, and their undisputed parts can only grow.
-proof fn rooms_narrow(case: Case, ended: Case, rate: Rate, at: Int) {
-  require can_become(case, ended, rate), 0 <= at < case.repayment_claims.size
-  claim terms.room_at(ended, at).full >= terms.room_at(case, at).full
-  claim terms.room_at(ended, at).undisputed <= terms.room_at(case, at).undisputed
 }
 
 proof fn fee_and_rest_never_fall(case: Case, rate: Rate, after_costs: Int, later: Int) {

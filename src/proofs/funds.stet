@@ -486,3 +486,13 @@ pub proof fn left_is_between(fund: Fund, reserved: Int, least: Int, most: Int) {
   require least * fund.whole <= reserved <= most * fund.whole
   claim max(fund.amount.units - most, 0) <= fund.left(reserved) <= max(fund.amount.units - least, 0)
 }
+
+// Says that a demand on this fund is what the terms let the party ask for.
+pub spec fn Fund.stands_for(self, demand: Demand, ask: Ask) -> Bool {
+  @accepts(demand)
+    and ask.party == demand.party
+    and ask.undisputed == @rounded_down(demand.undisputed)
+    and ask.full == @rounded_down(demand.full)
+    and ask.full * @whole <= @reserve(demand) <= (ask.full + ask.margin) * @whole
+    and ask.margin >= 0
+}

@@ -1,7 +1,7 @@
 // The proof that a split by rank gives each party what rank_terms.stet says.
 part of ranks
 
-spec fn ask_of(fund: Fund, demand: Demand) -> Ask {
+pub spec fn ask_of(fund: Fund, demand: Demand) -> Ask {
   claim fund.amount.units > fund.whole or result.undisputed <= result.full
 
   Ask {

@@ -1,16 +1,6 @@
 // The proof that splitting the three funds keeps the terms of the case.
 part of division
 
-// Says that a demand on this fund is what the terms let the party ask for.
-spec fn stands_for(fund: Fund, demand: Demand, ask: Ask) -> Bool {
-  fund.accepts(demand)
-    and ask.party == demand.party
-    and ask.undisputed == fund.rounded_down(demand.undisputed)
-    and ask.full == fund.rounded_down(demand.full)
-    and ask.full * fund.whole <= fund.reserve(demand) <= (ask.full + ask.margin) * fund.whole
-    and ask.margin >= 0
-}
-
 proof fn terms_are_kept(case: Case, rate: Rate, divided: Division) {
   require divided.follows_from(case, rate)
   claim terms.are_kept(case, rate, divided)
@@ -27,12 +17,12 @@ proof fn terms_are_kept(case: Case, rate: Rate, divided: Division) {
   )
 
   fee_is_divided(case, rate, divided)
-  repayments_stand_for_their_asks(case, divided.net_fund(case))
+  legal_costs.demands_stand_for_their_asks(case, net_fund_of(case, divided.net_recovery))
   if rank_terms.has_ranks(case) {
     ranks_are_kept(case, rate, divided)
   } else {
     asks_are_met(
-      divided.net_fund(case),
+      net_fund_of(case, divided.net_recovery),
       repayment_demands(case),
       terms.claimant_asks(case, net_recovery),
       divided.repayment_claims,
@@ -53,59 +43,6 @@ proof fn lines_name_the_parties(case: Case, rate: Rate, divided: Division, party
     == case.repayment_claims.map(asked => asked.claimant)
 }
 
-spec fn Room.is_left_by(self, case: Case, earlier: [RepaymentClaim], claimant: Str) -> Bool {
-  left = terms.room_after(case, earlier, claimant)
-  @full.units == left.full and @undisputed.units == left.undisputed
-}
-
-proof fn room_is_left_by_earlier(case: Case, at: Int, room: Room) {
-  require 0 <= at < case.repayment_claims.size
-  require room.is_left_by(case, case.repayment_claims[..at], case.repayment_claims[at].claimant)
-  claim room == room_of(case, at)
-}
-
-pub proof fn no_dispute_leaves_one_room(case: Case, at: Int) {
-  require every asked in case.repayment_claims { asked.disputed == 0 }
-  claim terms.room_at(case, at).full == terms.room_at(case, at).undisputed
-}
-
-proof fn net_fund_accepts_all(case: Case, fund: Fund) {
-  require fund.amount.units <= fund.whole == case.settlement.units
-  claim every demand in repayment_demands(case) { fund.accepts(demand) }
-}
-
-proof fn demands_can_be_ranked(case: Case, rate: Rate, net_recovery: Money, most: Money) {
-  require rank_terms.are_all_ranked(case.repayment_claims)
-  require net_recovery.units
-    == terms.after_costs(case) - terms.fee_from(case, rate, terms.after_costs(case))
-  require most.units == rank_terms.most_recovered(case, rate)
-
-  spec fund = Fund {
-    amount: net_recovery,
-    whole: case.settlement.units,
-    may_grow: has_disputed_cost(case),
-  }
-
-  spec demands = repayment_demands(case)
-  claim ranks.can_split(fund, most, demands, rank_terms.is_disputed(case))
-
-  if not rank_terms.is_disputed(case) {
-    prove every at, demand in demands { demand.undisputed == demand.full }
-  }
-
-  prove every at, demand in demands {
-    asked = case.repayment_claims[at]
-    demand.party == asked.claimant
-      and demand.rank == (asked.rank else no_rank)
-      and demand.undisputed.fixed.units + demand.undisputed.parts <= asked.still_claimed().units
-  }
-
-  prove every demand in demands {
-    ranks.size_for(demands, demand.party)
-      <= rank_terms.claimed_by(case.repayment_claims, demand.party)
-  }
-}
-
 proof fn ranking_is_the_cases(case: Case, fund: Fund) {
   require is_net_fund(case, fund)
 
@@ -113,21 +50,20 @@ proof fn ranking_is_the_cases(case: Case, fund: Fund) {
   claim ranking == rank_terms.ranking(case, fund.amount.units)
 
   spec asks = terms.claimant_asks(case, fund.amount.units)
-  prove every at, ask in asks { ranking.asks[at] == ask } by {
-    repayment_stands_for_its_ask(case, at, fund)
-  }
+  legal_costs.demands_stand_for_their_asks(case, fund)
+  prove every at, ask in asks { ranking.asks[at] == ask }
 }
 
 proof fn ranks_are_kept(case: Case, rate: Rate, divided: Division) {
   require divided.is_split_by_rank(case, rate)
 
-  spec fund = divided.net_fund(case)
+  spec fund = net_fund_of(case, divided.net_recovery)
   spec asks = terms.claimant_asks(case, fund.amount.units)
   spec demands = repayment_demands(case)
   spec claims = divided.repayment_claims
   spec client = divided.client_share.units
 
-  require every at, ask in asks { stands_for(fund, demands[at], ask) }
+  require every at, ask in asks { fund.stands_for(demands[at], ask) }
 
   claim rank_terms.are_kept(case, rate, divided)
   claim case.claim_limit is not none
@@ -153,74 +89,9 @@ proof fn ranks_are_kept(case: Case, rate: Rate, divided: Division) {
   }
 }
 
-spec fn is_net_fund(case: Case, fund: Fund) -> Bool {
-  fund.amount.units <= fund.whole == case.settlement.units
-    and fund.may_grow == has_disputed_cost(case)
-}
-
-proof fn repayments_stand_for_their_asks(case: Case, fund: Fund) {
-  require is_net_fund(case, fund)
-  claim every at, ask in terms.claimant_asks(case, fund.amount.units) {
-    stands_for(fund, repayment_demands(case)[at], ask)
-  } by {
-    repayment_stands_for_its_ask(case, at, fund)
-  }
-}
-
-proof fn repayment_stands_for_its_ask(case: Case, at: Int, fund: Fund) {
-  require is_net_fund(case, fund), 0 <= at < case.repayment_claims.size
-
-  spec asked = case.repayment_claims[at]
-  spec room = room_of(case, at)
-  spec demand = repayment_demand(asked, room)
-  spec ask = terms.claimant_ask(case, asked, terms.room_at(case, at), fund.amount.units)
-  claim stands_for(fund, demand, ask), 0 <= ask.undisputed <= ask.full
-
-  portion_is_net_of_legal_costs(asked.still_claimed(), asked.legal_costs, room.full, fund)
-  portion_is_net_of_legal_costs(
-    asked.still_claimed() - asked.disputed,
-    asked.legal_costs,
-    room.undisputed,
-    fund,
-  )
-  funds.cover_is_worth_as_much(fund, demand.full, demand.undisputed)
-}
-
-proof fn portion_is_net_of_legal_costs(
-  amount: Money,
-  sharing: CostSharing,
-  room: Money,
-  fund: Fund,
-) {
-  claim fund.rounded_down(after_legal_costs(amount, sharing, room))
-    == amount.units - terms.legal_costs_borne(
-      amount.units,
-      sharing,
-      room.units,
-      fund.whole,
-      fund.whole - fund.amount.units,
-    )
-}
-
-pub proof fn asks_are_in_range(case: Case, net_recovery: Money) {
-  require net_recovery <= case.settlement
-
-  spec fund = Fund {
-    amount: net_recovery,
-    whole: case.settlement.units,
-    may_grow: has_disputed_cost(case),
-  }
-
-  claim every at, ask in terms.claimant_asks(case, net_recovery.units) {
-    0 <= ask.undisputed <= ask.full <= case.repayment_claims[at].still_claimed().units
-  } by {
-    repayment_stands_for_its_ask(case, at, fund)
-  }
-}
-
 proof fn asks_are_met(fund: Fund, demands: [Demand], asks: [Ask], section: Section, rest: Int) {
   require section.is_split_of(fund, demands, none, rest), asks.size == demands.size
-  require every at, ask in asks { stands_for(fund, demands[at], ask) }
+  require every at, ask in asks { fund.stands_for(demands[at], ask) }
   claim terms.are_met(asks, fund.amount.units, section, rest)
 
   asks_are_covered(fund, demands, none, asks, section, rest)
@@ -271,7 +142,7 @@ proof fn left_is_near_asks(
   asks: [Ask],
   party: Str,
 ) {
-  require asks.size == demands.size, every at, ask in asks { stands_for(fund, demands[at], ask) }
+  require asks.size == demands.size, every at, ask in asks { fund.stands_for(demands[at], ask) }
 
   spec left = left_among(asks, fund, waiver, party)
   spec margin = terms.margin_of_others(asks, party)
@@ -336,7 +207,7 @@ proof fn asks_are_covered(
 
   require rest == fund.rest(demands, waiver), section.holds_the_rest(fund, demands, waiver, rest)
   require covers_certain_shares(section.lines, fund, demands, waiver), asks.size == demands.size
-  require every at, ask in asks { stands_for(fund, demands[at], ask) }
+  require every at, ask in asks { fund.stands_for(demands[at], ask) }
 
   claim terms.are_covered(asks, available, section, rest)
   claim section.is_short
@@ -377,7 +248,7 @@ proof fn asks_are_covered(
 }
 
 proof fn others_are_near_asks(fund: Fund, demands: [Demand], asks: [Ask], party: Str, other: Str) {
-  require asks.size == demands.size, every at, ask in asks { stands_for(fund, demands[at], ask) }
+  require asks.size == demands.size, every at, ask in asks { fund.stands_for(demands[at], ask) }
 
   spec excess = fund.reserved_for_neither(demands, party, other)
     - terms.asked_by_neither(asks, party, other) * fund.whole
@@ -390,7 +261,7 @@ proof fn others_are_near_asks(fund: Fund, demands: [Demand], asks: [Ask], party:
 }
 
 proof fn reserves_are_near_asks(fund: Fund, demands: [Demand], asks: [Ask]) {
-  require asks.size == demands.size, every at, ask in asks { stands_for(fund, demands[at], ask) }
+  require asks.size == demands.size, every at, ask in asks { fund.stands_for(demands[at], ask) }
 
   spec asked = asks.sum(ask => ask.full)
   spec excess = fund.reserved(demands) - asked * fund.whole
@@ -421,51 +292,10 @@ proof fn claim_is_met_if_settled(case: Case, rate: Rate, divided: Division, at: 
     or line.share == due
 
   spec asks = terms.claimant_asks(case, net_recovery)
-  repayment_stands_for_its_ask(case, at, divided.net_fund(case))
+  legal_costs.demands_stand_for_their_asks(case, net_fund_of(case, divided.net_recovery))
   prove claims.lines.size == asks.size and claims.shares()[at] == line.share
   prove line.share.units <= asks[at].undisputed <= asks[at].full == due.units
   prove has_disputed_cost(case) or asks.sum(ask => ask.margin) == 0
-}
-
-spec fn cents_among(lines: [Line], party: Str) -> Int {
-  lines.sum(line => if line.party == party { line.share.units } else { 0 })
-}
-
-proof fn undisputed_is_an_amount(case: Case, net_recovery: Money, at: Int) {
-  require rank_terms.are_all_ranked(case.repayment_claims), net_recovery <= case.settlement
-  require 0 <= at < case.repayment_claims.size
-
-  spec asks = terms.claimant_asks(case, net_recovery.units)
-  spec party = asks[at].party
-  claim 0 <= asks[at].undisputed <= terms.undisputed_for(asks[..at + 1], party) <= Int.max_value()
-  claim asks[at].undisputed
-    == Fund { amount: net_recovery, whole: case.settlement.units }.rounded_down(
-      repayment_demand(case.repayment_claims[at], room_of(case, at)).undisputed
-    )
-
-  spec fund = Fund {
-    amount: net_recovery,
-    whole: case.settlement.units,
-    may_grow: has_disputed_cost(case),
-  }
-
-  repayment_stands_for_its_ask(case, at, fund)
-  asks_are_in_range(case, net_recovery)
-  prove terms.undisputed_for(asks, party) <= rank_terms.claimed_by(case.repayment_claims, party)
-}
-
-proof fn each_party_is_listed_once(lacking: Map<Text, Entry>, entries: [Entry]) {
-  require every party, entry in lacking { entry.party == party }
-  require identical(entries, lacking.values().filter(entry => entry.amount > 0))
-  claim every entry in entries { lacking.get(entry.party) == entry }
-  claim every party: Text {
-    entries.count(entry => entry.party == party)
-      == if lacking.get(party) is some(entry) and entry.amount > 0 { 1 } else { 0 }
-  } by {
-    spec pairs = lacking.entry_list()
-    prove entries.count(entry => entry.party == party)
-      == pairs.count(pair => pair.key == party and pair.value.amount > 0)
-  }
 }
 
 // Both divisions split the same fee among the same demands, so they differ only by what's waived.
