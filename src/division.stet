@@ -90,36 +90,38 @@ pub spec fn Division.held_cents(self) -> Int {
   @costs.held.units + @fee_claims.held.units + @repayment_claims.held.units
 }
 
-pub fn divide(case: Case, rate: Rate) -> Division {
+// `fee_waived` is less than the case says if that's more than the fee.
+pub data Outcome { division: Division, fee_waived: Money }
+
+pub fn divide(case: Case, rate: Rate) -> Outcome {
+  spec divided = result.division
+
   proved require rank_terms.ranks_fit(case)
   claim never panics
   claim terminates
-  claim result.shared_cents() + result.held_cents() == case.settlement.units
-  claim result.firm_share.units + result.fee_claims.shared_cents() + result.fee_claims.held.units
-    == result.fee.units
-  claim result.follows_from(case, rate)
-  claim terms.are_kept(case, rate, result) by { terms_are_kept(case, rate, result) }
+  claim divided.shared_cents() + divided.held_cents() == case.settlement.units
+  claim divided.firm_share.units + divided.fee_claims.shared_cents() + divided.fee_claims.held.units
+    == divided.fee.units
+  claim result.fee_waived.units == terms.agreed_fee(case, rate) - divided.fee.units
+  claim divided.follows_from(case, rate)
+  claim terms.are_kept(case, rate, divided) by { terms_are_kept(case, rate, divided) }
 
   // Each share goes to whoever claimed it.
-  claim every party: Text { result.names(case, party) == terms.is_party(case, party) } by {
-    lines_name_the_parties(case, rate, result, party)
+  claim every party: Text { divided.names(case, party) == terms.is_party(case, party) } by {
+    lines_name_the_parties(case, rate, divided, party)
   }
 
-  claim every at, cost in case.costs { result.costs.lines[at].party == cost.payee }
-  claim every at, asked in case.fee_claims { result.fee_claims.lines[at].party == asked.lawyer }
-  claim every at, asked in case.repayment_claims {
-    result.repayment_claims.lines[at].party == asked.claimant
-  }
+  claim terms.has_a_line_for_each(case, divided)
 
   // Each line shows what was asked for.
-  claim every at, cost in case.costs { result.costs.lines[at].claimed == cost.amount }
+  claim every at, cost in case.costs { divided.costs.lines[at].claimed == cost.amount }
   claim every at, asked in case.fee_claims {
-    result.fee_claims.lines[at].claimed.units
+    divided.fee_claims.lines[at].claimed.units
       == terms.lawyer_ask(case, asked, terms.agreed_fee(case, rate)).full
   }
 
   claim every at, asked in case.repayment_claims {
-    line = result.repayment_claims.lines[at]
+    line = divided.repayment_claims.lines[at]
     line.claimed == asked.amount
       and line.claimed - line.reduction == (asked.reduced_to else asked.amount)
   }
@@ -127,92 +129,102 @@ pub fn divide(case: Case, rate: Rate) -> Division {
   // A claimant bears the legal costs that its terms require.
   claim terms.bear_their_part(
     case,
-    case.settlement.units - result.net_recovery.units,
-    result.repayment_claims,
+    case.settlement.units - divided.net_recovery.units,
+    divided.repayment_claims,
   )
 
   // With no dispute that touches it, no limit and enough money, it gets the rest of its reduced
   // claim, and it never gets more.
   claim every at, asked in case.repayment_claims {
-    line = result.repayment_claims.lines[at]
+    line = divided.repayment_claims.lines[at]
     due = (asked.reduced_to else asked.amount) - line.legal_costs
     is_settled = terms.is_beyond_dispute(asked, terms.room_at(case, at))
       and not has_disputed_cost(case)
       and case.claim_limit is none
-      and not result.repayment_claims.is_short
+      and not divided.repayment_claims.is_short
     if is_settled { line.share == due } else { line.share <= due }
   } by {
-    claim_is_met_if_settled(case, rate, result, at)
+    claim_is_met_if_settled(case, rate, divided, at)
   }
 
-  costs = Fund { amount: case.settlement }.split(case.costs.map(cost_demand))
-  prove costs.rest.units == terms.after_costs(case)
+  costs = meet_costs(case)
   agreed_fee = fees.total_fee(case.agreement.basis, rate, case.settlement, costs.rest)
   fee = fees.after_waiver(agreed_fee, case.fee_waived)
+  fee_waived = agreed_fee - fee
+  lawyers = meet_fee_claims(case, agreed_fee, fee_waived)
   net_recovery = costs.rest - fee
-
-  may_grow = case.disputes_a_cost()
-  fee_fund = Fund { amount: agreed_fee, whole: parts_per_whole, may_grow }
-  waiver = Waiver { party: case.firm, amount: agreed_fee - fee }
-  prove fee_fund == fee_fund_of(case, rate) and waiver == waiver_in(case, rate)
-  fee_claims = fee_fund.split(case.fee_claims.map(fee_demand), waiver)
-  net_fund = legal_costs.net_fund(case, net_recovery)
-  demands = legal_costs.demands_in(case)
-  borne = legal_costs.borne_by_each(case, net_fund, demands)
-  proof legal_costs.demands_stand_for_their_asks(case, net_fund)
-  repayments = if case.has_ranks() {
-    is_disputed = case.disputes_a_cost_or_repayment()
-    most = most_recovered(case, rate)
-    proof legal_costs.demands_can_be_ranked(case, net_fund, most)
-    prove is_disputed == rank_terms.is_disputed(case)
-    ranks.split(net_fund, most, limit_in(case), demands, is_disputed)
-  } else {
-    net_fund.split(demands)
+  claimants = meet_repayment_claims(case, rate, net_recovery)
+  Outcome {
+    division: Division {
+      costs: costs.section,
+      fee,
+      fee_claims: lawyers.section,
+      firm_share: lawyers.rest,
+      net_recovery,
+      repayment_claims: claimants.section,
+      client_share: claimants.rest,
+    },
+    fee_waived,
   }
-
-  divided = Division {
-    costs: section(costs, at => cost_line(case.costs[at])),
-    fee,
-    fee_claims: section(fee_claims, at => fee_line(case.fee_claims[at], agreed_fee)),
-    firm_share: fee_claims.rest,
-    net_recovery,
-    repayment_claims: section(
-      repayments,
-      at => repayment_line(case.repayment_claims[at], borne[at]),
-    ),
-    client_share: repayments.rest,
-  }
-
-  prove divided.costs.is_split_of(
-    Fund { amount: case.settlement },
-    cost_demands(case),
-    none,
-    costs.rest.units,
-  )
-  prove divided.fee_claims.is_split_of(
-    fee_fund,
-    fee_demands(case),
-    waiver_in(case, rate),
-    fee_claims.rest.units,
-  )
-  prove net_fund == net_fund_of(case, divided.net_recovery)
-  prove divided.repayment_claims.holds_the_rest(net_fund, demands, none, repayments.rest.units)
-  prove divided.repayment_claims.shares() == repayments.shares
-  prove case.has_ranks() == rank_terms.has_ranks(case)
-  prove case.has_ranks()
-    or divided.repayment_claims.is_split_of(net_fund, demands, none, repayments.rest.units)
-  prove not case.has_ranks() or divided.is_split_by_rank(case, rate)
-  divided
 }
 
-// Returns what was really waived, which is less than the case says if that's more than the fee.
-pub fn fee_waived(case: Case, rate: Rate, divided: Division) -> Money {
-  proved require terms.are_kept(case, rate, divided)
-  claim never panics
-  claim result.units == terms.agreed_fee(case, rate) - divided.fee.units
+// The lines that one fund has met, and the rest of it, which none of them asks for.
+data Met { section: Section, rest: Money }
 
-  after_costs = divided.fee + divided.net_recovery
-  fees.total_fee(case.agreement.basis, rate, case.settlement, after_costs) - divided.fee
+fn meet_costs(case: Case) -> Met {
+  claim never panics
+  claim result.rest.units == terms.after_costs(case)
+  claim result.section.is_split_of(cost_fund_of(case), cost_demands(case), none, result.rest.units)
+  claim every at, cost in case.costs { result.section.lines[at].claimed == cost.amount }
+
+  split = Fund { amount: case.settlement }.split(case.costs.map(cost_demand))
+  with_lines(split, at => cost_line(case.costs[at]))
+}
+
+fn meet_fee_claims(case: Case, agreed_fee: Money, fee_waived: Money) -> Met {
+  proved require fee_waived <= agreed_fee
+  claim never panics
+  claim result.section.is_split_of(
+    fee_fund_of(case, agreed_fee),
+    fee_demands(case),
+    Waiver { party: case.firm, amount: fee_waived },
+    result.rest.units,
+  )
+
+  claim every at, asked in case.fee_claims {
+    result.section.lines[at].claimed.units == terms.lawyer_ask(case, asked, agreed_fee.units).full
+  }
+
+  fund = Fund { amount: agreed_fee, whole: parts_per_whole, may_grow: case.disputes_a_cost() }
+  waiver = Waiver { party: case.firm, amount: fee_waived }
+  split = fund.split(case.fee_claims.map(fee_demand), waiver)
+  with_lines(split, at => fee_line(case.fee_claims[at], agreed_fee))
+}
+
+fn meet_repayment_claims(case: Case, rate: Rate, net_recovery: Money) -> Met {
+  proved require rank_terms.ranks_fit(case), is_net_recovery(case, rate, net_recovery)
+  claim never panics
+  claim terminates
+  claim result.section.is_split_of_net(case, rate, net_recovery, result.rest.units)
+  claim terms.bear_their_part(case, case.settlement.units - net_recovery.units, result.section)
+  claim every at, asked in case.repayment_claims {
+    line = result.section.lines[at]
+    line.claimed == asked.amount
+      and line.claimed - line.reduction == (asked.reduced_to else asked.amount)
+  }
+
+  fund = legal_costs.net_fund(case, net_recovery)
+  demands = legal_costs.demands_in(case)
+  proof net_recovery_can_be_split(case, rate, net_recovery)
+  split = if case.has_ranks() {
+    is_disputed = case.disputes_a_cost_or_repayment()
+    ranks.split(fund, most_recovered(case, rate), limit_in(case), demands, is_disputed)
+  } else {
+    fund.split(demands)
+  }
+
+  borne = legal_costs.borne_by_each(case, fund, demands)
+  with_lines(split, at => repayment_line(case.repayment_claims[at], borne[at]))
 }
 
 fn cost_demand(cost: Cost) -> Demand {
@@ -278,11 +290,14 @@ fn limit_in(case: Case) -> Limit {
   Limit { from_rank: limit.from_rank, cap, minimum: limit.client_minimum else 0 }
 }
 
-fn section(split: Split, line: fn(Int) -> Line) -> Section {
-  claim result.shared_cents() == split.shares.sum().units and result.held == split.held
+// Puts each of the split's shares on its line.
+fn with_lines(split: Split, line: fn(Int) -> Line) -> Met {
+  claim result.section.shares() == split.shares
+  claim result.section.shared_cents() == split.shares.sum().units
+  claim result.section.held == split.held and result.rest == split.rest
 
   lines = List.filled_by(split.shares.size, at => Line { ..line(at), share: split.shares[at] })
-  Section { lines, held: split.held, is_short: split.is_short }
+  Met { section: Section { lines, held: split.held, is_short: split.is_short }, rest: split.rest }
 }
 
 fn cost_line(cost: Cost) -> Line {

@@ -1,7 +1,7 @@
 import ./cases { CostSharing }
 import ./helpers { insurer, percent, plain_case }
 
-fn divided(case: Case) -> Division { divide(case, percent("40%")) }
+fn divided(case: Case) -> Division { divide(case, percent("40%")).division }
 
 fn with_claims(take claims: List<RepaymentClaim>) -> Division {
   divided(Case { ..plain_case(), repayment_claims: claims })

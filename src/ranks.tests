@@ -4,7 +4,7 @@ import ./helpers { brandt, capped_case, flat_claim, percent, policy_limits }
 
 // Returns each claim's share, the client's, and what's held of the net recovery.
 fn outcome(case: Case) -> (List<Money>, Money, Money) {
-  divided = division.divide(case, case.agreement.tiers[0].rate)
+  divided = division.divide(case, case.agreement.tiers[0].rate).division
   claims = divided.repayment_claims
   (claims.lines.map(line => line.share), divided.client_share, claims.held)
 }

@@ -3,7 +3,7 @@ import json { Json }
 import ./accounts { Account, Totals, cents_for, cents_in, count_for }
 import ./cases { Case, ClaimLimit, Entry, FeeClaim, Name, RepaymentClaim, no_rank }
 import ./dispute_terms
-import ./division { Division, Section }
+import ./division { Division, Outcome, Section }
 import ./fees { Basis, Stage }
 import ./legal_costs
 import ./money { Amount, Money, Rate, parts_per_whole }
@@ -179,7 +179,10 @@ pub fn redivide(case: Case) -> Statement {
   }
 
   // A party's account is credited with its shares of the division, and with nothing else.
-  claim if succeeds { result.division == division.divide(case, result.rate) }
+  claim if succeeds {
+    result.division == division.divide(case, result.rate).division
+  }
+
   claim if succeeds { result.division.follows_from(case, result.rate) }
   claim if succeeds {
     every account in result.accounts {
@@ -190,7 +193,7 @@ pub fn redivide(case: Case) -> Statement {
   stage = fees.stage_reached(case.milestones, case.settled_on)
   rate = case.agreement.tier_for(stage).rate
   rank_problems.refuse_bad_ranks(case)
-  divided = division.divide(case, rate)
+  Outcome { division: divided, fee_waived } = division.divide(case, rate)
   all_shares = shares.in_account_order(case, divided)
   spelling.refuse_bad_names(case, all_shares)
   added_up = accounts.add_up(all_shares, case.payments, case.refunds)
@@ -216,7 +219,7 @@ pub fn redivide(case: Case) -> Statement {
     hold_short: max(divided.held() - (balance - pay_now), 0),
     unmet: left_short,
     claim_limit: case.claim_limit,
-    fee_waived: division.fee_waived(case, rate, divided),
+    fee_waived,
     unmet_may_change: not left_short.is_empty() and case.disputes_a_cost_or_repayment(),
   }
 }

@@ -19,56 +19,83 @@ pub spec fn Division.is_no_better_than(self, later: Division) -> Bool {
 // so it's only a step in other proofs. What a party is due is in terms.stet.
 pub spec fn Division.follows_from(self, case: Case, rate: Rate) -> Bool {
   after_costs = terms.after_costs(case)
-  @costs.is_split_of(Fund { amount: case.settlement }, cost_demands(case), none, after_costs)
+  @costs.is_split_of(cost_fund_of(case), cost_demands(case), none, after_costs)
     and @fee.units + @net_recovery.units == after_costs
     and @fee.units == terms.fee_from(case, rate, after_costs)
     and @fee_claims.is_split_of(
-      fee_fund_of(case, rate),
+      fee_fund_at(case, rate),
       fee_demands(case),
       waiver_in(case, rate),
       @firm_share.units,
     )
-    and if rank_terms.has_ranks(case) {
-      @is_split_by_rank(case, rate)
-    } else {
-      @repayment_claims.is_split_of(
-        net_fund_of(case, @net_recovery),
-        repayment_demands(case),
-        none,
-        @client_share.units,
-      )
-    }
+    and @repayment_claims.is_split_of_net(case, rate, @net_recovery, @client_share.units)
+}
+
+spec fn Section.is_split_of_net(
+  self,
+  case: Case,
+  rate: Rate,
+  net_recovery: Money,
+  client: Int,
+) -> Bool {
+  fund = net_fund_of(case, net_recovery)
+  if rank_terms.has_ranks(case) {
+    @is_split_by_rank(case, rate, fund, client)
+  } else {
+    @is_split_of(fund, repayment_demands(case), none, client)
+  }
 }
 
 // Only the code says who gets the odd cents, so this names its call.
-spec fn Division.is_split_by_rank(self, case: Case, rate: Rate) -> Bool {
-  fund = net_fund_of(case, @net_recovery)
+spec fn Section.is_split_by_rank(self, case: Case, rate: Rate, fund: Fund, client: Int) -> Bool {
   most = most_recovered(case, rate)
   demands = repayment_demands(case)
   is_disputed = rank_terms.is_disputed(case)
-  shares = @repayment_claims.shares()
   ranks.can_split(fund, most, demands, is_disputed)
-    and ranks.is_split(
-      fund,
-      most,
-      limit_in(case),
-      demands,
-      is_disputed,
-      shares,
-      @client_share.units,
-    )
-    and @repayment_claims.holds_the_rest(fund, demands, none, @client_share.units)
+    and ranks.is_split(fund, most, limit_in(case), demands, is_disputed, @shares(), client)
+    and @holds_the_rest(fund, demands, none, client)
     and ranks.split(fund, most, limit_in(case), demands, is_disputed) returns _
-    and shares == ranks.split(fund, most, limit_in(case), demands, is_disputed).shares
+    and @shares() == ranks.split(fund, most, limit_in(case), demands, is_disputed).shares
 }
 
-spec fn fee_fund_of(case: Case, rate: Rate) -> Fund {
-  amount = Money.units(terms.agreed_fee(case, rate))
-  Fund { amount, whole: parts_per_whole, may_grow: has_disputed_cost(case) }
+spec fn Division.is_split_by_rank(self, case: Case, rate: Rate) -> Bool {
+  fund = net_fund_of(case, @net_recovery)
+  @repayment_claims.is_split_by_rank(case, rate, fund, @client_share.units)
+}
+
+spec fn is_net_recovery(case: Case, rate: Rate, amount: Money) -> Bool {
+  amount.units == terms.after_costs(case) - terms.fee_from(case, rate, terms.after_costs(case))
+}
+
+// Says what `Fund.split` and `ranks.split` need of the net recovery and the demands on it.
+proof fn net_recovery_can_be_split(case: Case, rate: Rate, net_recovery: Money) {
+  require rank_terms.ranks_fit(case), is_net_recovery(case, rate, net_recovery)
+
+  spec fund = net_fund_of(case, net_recovery)
+  spec demands = repayment_demands(case)
+  spec most = most_recovered(case, rate)
+  claim is_net_fund(case, fund), every demand in demands { fund.accepts(demand) }
+  claim case.has_ranks() == rank_terms.has_ranks(case)
+  claim case.disputes_a_cost_or_repayment() == rank_terms.is_disputed(case)
+  claim not rank_terms.has_ranks(case)
+    or ranks.can_split(fund, most, demands, rank_terms.is_disputed(case))
+
+  legal_costs.demands_stand_for_their_asks(case, fund)
+  if rank_terms.has_ranks(case) { legal_costs.demands_can_be_ranked(case, fund, most) }
+}
+
+spec fn cost_fund_of(case: Case) -> Fund { Fund { amount: case.settlement } }
+
+spec fn fee_fund_of(case: Case, agreed_fee: Money) -> Fund {
+  Fund { amount: agreed_fee, whole: parts_per_whole, may_grow: has_disputed_cost(case) }
+}
+
+spec fn fee_fund_at(case: Case, rate: Rate) -> Fund {
+  fee_fund_of(case, Money.units(terms.agreed_fee(case, rate)))
 }
 
 spec fn waiver_in(case: Case, rate: Rate) -> Waiver {
-  Waiver { party: case.firm, amount: min(case.fee_waived, fee_fund_of(case, rate).amount) }
+  Waiver { party: case.firm, amount: min(case.fee_waived, fee_fund_at(case, rate).amount) }
 }
 
 spec fn Section.holds_the_rest(
@@ -145,7 +172,7 @@ pub proof fn no_share_falls(case: Case, ended: Case, rate: Rate, now: Division, 
   require now.follows_from(case, rate), later.follows_from(ended, rate)
   claim now.is_no_better_than(later)
 
-  spec whole = Fund { amount: case.settlement }
+  spec whole = cost_fund_of(case)
   spec may_grow = has_disputed_cost(case)
   funds.shares_never_fall(whole, cost_demands(case), none, whole, cost_demands(ended), none)
   prove may_grow or cost_demands(case) == cost_demands(ended)
@@ -156,10 +183,10 @@ pub proof fn no_share_falls(case: Case, ended: Case, rate: Rate, now: Division, 
     later.fee.units + later.net_recovery.units,
   )
   funds.shares_never_fall(
-    fee_fund_of(case, rate),
+    fee_fund_at(case, rate),
     fee_demands(case),
     waiver_in(case, rate),
-    fee_fund_of(ended, rate),
+    fee_fund_at(ended, rate),
     fee_demands(ended),
     waiver_in(ended, rate),
   )

@@ -7,7 +7,7 @@ proof fn terms_are_kept(case: Case, rate: Rate, divided: Division) {
 
   spec fee = divided.fee.units
   spec net_recovery = divided.net_recovery.units
-  spec settlement = Fund { amount: case.settlement }
+  spec settlement = cost_fund_of(case)
   asks_are_met(
     settlement,
     cost_demands(case),
@@ -104,7 +104,7 @@ proof fn asks_are_met(fund: Fund, demands: [Demand], asks: [Ask], section: Secti
 }
 
 proof fn fee_is_divided(case: Case, rate: Rate, divided: Division) {
-  spec fund = fee_fund_of(case, rate)
+  spec fund = fee_fund_at(case, rate)
   spec demands = fee_demands(case)
   spec waiver = waiver_in(case, rate)
   spec asks = terms.lawyer_asks(case, rate)
@@ -308,9 +308,9 @@ pub proof fn rest_bears_the_waiver(case: Case, rate: Rate, now: Division, plain:
     or (now.fee_claims.has_shares_of(plain.fee_claims)
       and now.fee_claims.held == plain.fee_claims.held)
 
-  prove fee_fund_of(Case { ..case, fee_waived: 0 }, rate) == fee_fund_of(case, rate)
+  prove fee_fund_at(Case { ..case, fee_waived: 0 }, rate) == fee_fund_at(case, rate)
   prove waived == waiver_in(case, rate).amount.units
-  funds.rest_shields_the_shares(fee_fund_of(case, rate), fee_demands(case), waiver_in(case, rate))
+  funds.rest_shields_the_shares(fee_fund_at(case, rate), fee_demands(case), waiver_in(case, rate))
   if waived <= plain.firm_share.units { prove now.fee_claims.has_shares_of(plain.fee_claims) }
 }
 
@@ -326,7 +326,7 @@ pub proof fn firms_part_bears_the_waiver(case: Case, rate: Rate, now: Division, 
     line.party == case.firm or line.share == plain.fee_claims.lines[at].share
   }
 
-  spec fund = fee_fund_of(case, rate)
+  spec fund = fee_fund_at(case, rate)
   spec demands = fee_demands(case)
   spec waiver = waiver_in(case, rate)
   funds.rest_is_the_waivers(fund, demands, waiver)
