@@ -3,6 +3,7 @@ import printf
 import unicode
 import ./cases { ClaimLimit }
 import ./division { Line, Section }
+import ./fee_shortage { FeeShortage }
 import ./money { Amount, Money }
 import ./statements { Statement }
 
@@ -142,7 +143,7 @@ fn advice(statement: Statement) -> Text {
   }
 
   if divided.costs.is_short { lines.add("The costs come to more than the settlement.\n") }
-  lines.add(fee_warnings(statement))
+  lines.add(fee_warnings(fee_shortage.causes_in(statement)))
   if divided.repayment_claims.is_short {
     lines.add("The repayment claims come to more than the fee and costs leave.\n")
   }
@@ -158,20 +159,14 @@ fn advice(statement: Statement) -> Text {
   lines
 }
 
-// Says why the fee is short, if it is. Nothing limits the claims, so they're added up in an i128.
-fn fee_warnings(statement: Statement) -> Text {
-  claims = statement.division.fee_claims.lines
-  before_waiver = statement.division.fee + statement.fee_waived
+fn fee_warnings(shortage: FeeShortage) -> Text {
   var lines = ""
-  if claims.sum(line => i128(line.claimed.units)) > before_waiver.units {
+  if shortage.claims_exceed_fee {
     lines.add("Other lawyers ask for more than the whole fee.\n")
   }
 
-  others =
-    claims.sum(line => if line.party == statement.firm { 0 } else { i128(line.claimed.units) })
-  left_for_firm = Money.units(Int(max(before_waiver.units - others, 0)))
-  if statement.fee_waived > left_for_firm {
-    taken = figure(statement.fee_waived - left_for_firm)
+  if shortage.taken_by_waiver > 0 {
+    taken = figure(shortage.taken_by_waiver)
     lines.add("The waiver takes {taken} from other lawyers' claims on the fee.\n")
   }
 
