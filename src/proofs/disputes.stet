@@ -124,6 +124,42 @@ spec fn Section.is_split_of(
     and every at, line in @lines { line.share.units == fund.certain_share(demands, at, waiver) }
 }
 
+spec fn covers_certain_shares(
+  lines: [Line],
+  fund: Fund,
+  demands: [Demand],
+  waiver: Waiver?,
+) -> Bool {
+  lines.size == demands.size and every at, line in lines {
+    line.party == demands[at].party
+      and fund.certain_share(demands, at, waiver)
+        <= line.share.units
+        <= fund.rounded_down(demands[at].undisputed)
+  }
+}
+
+proof fn total_covers_the_certain(
+  section: Section,
+  fund: Fund,
+  demands: [Demand],
+  waiver: Waiver?,
+  party: Str,
+) {
+  require covers_certain_shares(section.lines, fund, demands, waiver)
+
+  spec certain = fund.certain_total(demands, party, waiver)
+  claim certain <= section.cents_for(party) <= fund.undisputed_for(demands, party)
+  claim section.cents_for(party) == certain
+    or any at, line in section.lines { line.share.units > fund.certain_share(demands, at, waiver) }
+
+  spec shares = section.shares()
+  spec left = fund.left_for(demands, party, waiver)
+  funds.first_shares_add_up(fund, demands, shares, party, left, demands.size)
+  prove section.cents_for(party)
+    == range_list(0, demands.size)
+      .sum(at => if demands[at].party == party { shares[at].units } else { 0 })
+}
+
 proof fn totals_are_certain(
   section: Section,
   fund: Fund,
@@ -137,28 +173,7 @@ proof fn totals_are_certain(
   claim every party: Text {
     section.cents_for(party) == fund.certain_total(demands, party, waiver)
   } by {
-    first_lines_add_up(section.lines, fund, demands, waiver, party, demands.size)
-  }
-}
-
-proof fn first_lines_add_up(
-  lines: [Line],
-  fund: Fund,
-  demands: [Demand],
-  waiver: Waiver?,
-  party: Str,
-  count: Int,
-) {
-  require lines.size == demands.size, 0 <= count <= lines.size
-  require every at, line in lines {
-    line.party == demands[at].party and line.share.units == fund.certain_share(demands, at, waiver)
-  }
-
-  claim lines[..count].sum(line => if line.party == party { line.share.units } else { 0 })
-    == min(fund.undisputed_for(demands[..count], party), fund.left_for(demands, party, waiver))
-
-  if count > 0 {
-    first_lines_add_up(lines, fund, demands, waiver, party, count - 1)
+    total_covers_the_certain(section, fund, demands, waiver, party)
   }
 }
 

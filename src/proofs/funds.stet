@@ -279,7 +279,7 @@ pub proof fn rest_is_the_waivers(fund: Fund, demands: [Demand], waiver: Waiver) 
   claim fund.rest(demands, waiver) + fund.certain_total(demands, waiver.party, waiver)
     <= fund.left_for(demands, waiver.party, waiver)
 
-  undisputed_is_reserved(fund, demands, waiver.party)
+  own_undisputed_is_reserved(fund, demands, waiver.party)
   left_falls_by_cents(
     fund,
     fund.reserved_for_others(demands, waiver.party),
@@ -300,7 +300,7 @@ pub proof fn own_part_shields_the_others(fund: Fund, demands: [Demand], at: Int,
   spec own = fund.undisputed_for(demands, party)
   spec neither = fund.reserved_for_neither(demands, party, waiver.party)
   spec all_others = fund.reserved_for_others(demands, waiver.party)
-  undisputed_is_reserved(fund, demands, party)
+  own_undisputed_is_reserved(fund, demands, party)
   prove all_others - neither == fund.reserved(demands) - fund.reserved_for_others(demands, party)
   left_falls_by_cents(fund, neither, own, all_others)
   prove fund.undisputed_for(demands[..at + 1], party) <= own
@@ -323,7 +323,7 @@ proof fn earlier_demands_are_reserved(fund: Fund, demands: [Demand], at: Int) {
   if at < demands.size - 1 {
     earlier_demands_are_reserved(fund, demands[..demands.size - 1], at)
   } else {
-    undisputed_is_reserved(fund, demands[..at], party)
+    own_undisputed_is_reserved(fund, demands[..at], party)
   }
 }
 
@@ -331,17 +331,14 @@ spec fn Fund.undisputed(self, demands: [Demand]) -> Int {
   demands.sum(demand => @rounded_down(demand.undisputed))
 }
 
-proof fn undisputed_is_reserved(fund: Fund, demands: [Demand], party: Str) {
+proof fn own_undisputed_is_reserved(fund: Fund, demands: [Demand], party: Str) {
   require every demand in demands { fund.accepts(demand) }
-
-  spec own = fund.undisputed_for(demands, party)
-  spec others = fund.reserved_for_others(demands, party)
-  claim own * fund.whole <= fund.reserved(demands) - others
-  claim (fund.undisputed(demands) - own) * fund.whole <= others
+  claim fund.undisputed_for(demands, party) * fund.whole
+    <= fund.reserved(demands) - fund.reserved_for_others(demands, party)
 
   if demands.size > 0 {
     reserve_covers_undisputed(fund, demands[demands.size - 1])
-    undisputed_is_reserved(fund, demands[..demands.size - 1], party)
+    own_undisputed_is_reserved(fund, demands[..demands.size - 1], party)
   }
 }
 
@@ -429,7 +426,8 @@ proof fn shares_fit_after_waiver(fund: Fund, demands: [Demand], waiver: Waiver, 
 
   // The rest leaves room for all that's undisputed, and the party that waives for the others'.
   spec others = fund.undisputed(demands) - fund.undisputed_for(demands, waiver.party)
-  undisputed_is_reserved(fund, demands, waiver.party)
+  own_undisputed_is_reserved(fund, demands, waiver.party)
+  others_undisputed_is_reserved(fund, demands, waiver.party, waiver.party)
   waiver_costs_at_most_itself(fund, demands, waiver.party, waiver)
   left_falls_by_cents(fund, 0, others, fund.reserved_for_others(demands, waiver.party))
 }
@@ -460,25 +458,24 @@ proof fn first_shares_fit(
       spec others = fund.undisputed(demands[..at])
         - fund.undisputed_for(demands[..at], party)
         - fund.undisputed_for(demands[..at], waiver.party)
-      third_parties_are_reserved(fund, demands[..at], party, waiver.party)
+      others_undisputed_is_reserved(fund, demands[..at], party, waiver.party)
       left_falls_by_cents(fund, 0, others, fund.reserved_for_neither(demands, party, waiver.party))
     }
   }
 }
 
-proof fn third_parties_are_reserved(fund: Fund, demands: [Demand], party: Str, other: Str) {
+proof fn others_undisputed_is_reserved(fund: Fund, demands: [Demand], party: Str, other: Str) {
   require every demand in demands { fund.accepts(demand) }
-  require party != other
 
   spec undisputed = fund.undisputed(demands)
     - fund.undisputed_for(demands, party)
-    - fund.undisputed_for(demands, other)
+    - (if other == party { 0 } else { fund.undisputed_for(demands, other) })
   claim 0 <= undisputed
     and undisputed * fund.whole <= fund.reserved_for_neither(demands, party, other)
 
   if demands.size > 0 {
     reserve_covers_undisputed(fund, demands[demands.size - 1])
-    third_parties_are_reserved(fund, demands[..demands.size - 1], party, other)
+    others_undisputed_is_reserved(fund, demands[..demands.size - 1], party, other)
   }
 }
 
@@ -495,4 +492,35 @@ pub spec fn Fund.stands_for(self, demand: Demand, ask: Ask) -> Bool {
     and ask.full == @rounded_down(demand.full)
     and ask.full * @whole <= @reserve(demand) <= (ask.full + ask.margin) * @whole
     and ask.margin >= 0
+}
+
+// If a party's shares are each its part of these cents, they add up to the cents, as far as it asks
+// for them. If some are more, so is their total.
+pub proof fn first_shares_add_up(
+  fund: Fund,
+  demands: [Demand],
+  shares: [Money],
+  party: Str,
+  cents: Int,
+  count: Int,
+) {
+  require shares.size == demands.size, 0 <= count <= demands.size, cents >= 0
+  require every at, demand in demands {
+    demand.party != party
+      or fund.share_of(demands, at, cents)
+        <= shares[at].units
+        <= fund.rounded_down(demand.undisputed)
+  }
+
+  spec undisputed = fund.undisputed_for(demands[..count], party)
+  spec total =
+    range_list(0, count).sum(at => if demands[at].party == party { shares[at].units } else { 0 })
+  claim min(undisputed, cents) <= total <= undisputed
+  claim total == min(undisputed, cents) or any at, demand in demands {
+    demand.party == party and shares[at].units > fund.share_of(demands, at, cents)
+  }
+
+  if count > 0 {
+    first_shares_add_up(fund, demands, shares, party, cents, count - 1)
+  }
 }

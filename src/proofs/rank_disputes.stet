@@ -109,7 +109,8 @@ proof fn undisputed_never_falls(
   ended: [Demand],
   party: Str,
 ) {
-  require fund.can_become(later), later.amount.units <= later.whole, all_narrow(demands, ended)
+  require fund.amount.units <= later.amount.units <= later.whole == fund.whole
+  require all_narrow(demands, ended)
   claim fund.undisputed_for(demands, party) <= later.undisputed_for(ended, party)
 
   if demands.size > 0 {

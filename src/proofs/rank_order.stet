@@ -215,18 +215,9 @@ proof fn earlier_claimant_is_met(
   spec asked = fund.undisputed_for(demands, party)
   claim least_for(fund, most, limit, demands, party, rank) == asked
 
-  undisputed_grows(fund, most, demands, party)
+  undisputed_never_falls(fund, demands, grown(fund, most), demands, party)
   earlier_rank_is_met(fund, limit, demands, party, rank, later, asked)
   earlier_rank_is_met(grown(fund, most), limit, demands, party, rank, later, asked)
-}
-
-proof fn undisputed_grows(fund: Fund, most: Money, demands: [Demand], party: Str) {
-  require most >= fund.amount
-  claim fund.undisputed_for(demands, party) <= grown(fund, most).undisputed_for(demands, party)
-
-  prove every demand in demands {
-    fund.rounded_down(demand.undisputed) <= grown(fund, most).rounded_down(demand.undisputed)
-  }
 }
 
 proof fn least_shares_keep_order(

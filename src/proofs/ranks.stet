@@ -344,7 +344,7 @@ proof fn totals_are_shared_out(
     ranking_of(fund, limit, demands).given_to(shares, demand.party)
       == funds.cents_of(totals, demand.party)
   } by {
-    first_shares_add_up(
+    funds.first_shares_add_up(
       fund,
       demands,
       shares,
@@ -357,28 +357,6 @@ proof fn totals_are_shared_out(
     prove ranking_of(fund, limit, demands).given_to(shares, demand.party)
       == range_list(0, demands.size)
         .sum(at => if demands[at].party == demand.party { shares[at].units } else { 0 })
-  }
-}
-
-proof fn first_shares_add_up(
-  fund: Fund,
-  demands: [Demand],
-  shares: [Money],
-  party: Str,
-  cents: Int,
-  count: Int,
-) {
-  require shares.size == demands.size, 0 <= count <= demands.size, cents >= 0
-  require every at, demand in demands {
-    demand.party != party or shares[at].units == fund.share_of(demands, at, cents)
-  }
-
-  claim range_list(0, count)
-      .sum(at => if demands[at].party == party { shares[at].units } else { 0 })
-    == min(fund.undisputed_for(demands[..count], party), cents)
-
-  if count > 0 {
-    first_shares_add_up(fund, demands, shares, party, cents, count - 1)
   }
 }
 

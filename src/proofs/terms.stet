@@ -161,40 +161,6 @@ proof fn left_is_near_asks(
   }
 }
 
-spec fn covers_certain_shares(
-  lines: [Line],
-  fund: Fund,
-  demands: [Demand],
-  waiver: Waiver?,
-) -> Bool {
-  lines.size == demands.size and every at, line in lines {
-    line.party == demands[at].party
-      and fund.certain_share(demands, at, waiver)
-        <= line.share.units
-        <= fund.rounded_down(demands[at].undisputed)
-  }
-}
-
-proof fn first_lines_cover(
-  lines: [Line],
-  fund: Fund,
-  demands: [Demand],
-  waiver: Waiver?,
-  party: Str,
-  count: Int,
-) {
-  require covers_certain_shares(lines, fund, demands, waiver), 0 <= count <= lines.size
-
-  spec undisputed = fund.undisputed_for(demands[..count], party)
-  claim min(undisputed, fund.left_for(demands, party, waiver))
-    <= lines[..count].sum(line => if line.party == party { line.share.units } else { 0 })
-    <= undisputed
-
-  if count > 0 {
-    first_lines_cover(lines, fund, demands, waiver, party, count - 1)
-  }
-}
-
 proof fn asks_are_covered(
   fund: Fund,
   demands: [Demand],
@@ -239,7 +205,7 @@ proof fn asks_are_covered(
   prove every party: Text {
     terms.is_enough_for(party, asks, available, section.cents_for(party))
   } by {
-    first_lines_cover(section.lines, fund, demands, waiver, party, demands.size)
+    total_covers_the_certain(section, fund, demands, waiver, party)
     left_is_near_asks(fund, demands, waiver, asks, party)
     if waiver is some(given) {
       prove terms.asked_by_neither(asks, party, given.party) <= terms.asked_by_others(asks, party)
