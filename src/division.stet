@@ -17,7 +17,8 @@ import ./ranks { Limit }
 import ./terms
 import ./terms { Ask, has_disputed_cost }
 
-part proofs/disputes, proofs/terms
+part proofs/division/splits, proofs/division/terms
+part proofs/division/waivers, proofs/division/disputes
 
 // One cost or claim. Its share is the part that's certain to be due.
 pub data Line {

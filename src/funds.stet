@@ -4,7 +4,8 @@ import ./cases { no_rank }
 import ./money { Money }
 import ./terms { Ask }
 
-part proofs/funds
+part proofs/funds/reserves, proofs/funds/shares, proofs/funds/waivers
+part proofs/funds/disputes, proofs/funds/asks
 
 type Parts = Int where it >= 0
 type Whole = Int where it >= 1
@@ -140,6 +141,11 @@ pub spec fn Fund.share_of(self, demands: [Demand], at: Int, cents: Int) -> Int {
 
 pub spec fn Fund.certain_share(self, demands: [Demand], at: Int, waiver: Waiver?) -> Int {
   @share_of(demands, at, @left_for(demands, demands[at].party, waiver))
+}
+
+// A party's certain shares come to this.
+pub spec fn Fund.certain_total(self, demands: [Demand], party: Str, waiver: Waiver?) -> Int {
+  min(@undisputed_for(demands, party), @left_for(demands, party, waiver))
 }
 
 pub spec fn cents_of(money: Map<Text, Money>, party: Str) -> Int {

@@ -8,7 +8,7 @@ import ./terms
 import ./terms { Ask }
 import ./wide
 
-part proofs/ranks, proofs/rank_terms, proofs/rank_order, proofs/rank_disputes
+part proofs/ranks/amounts, proofs/ranks/terms, proofs/ranks/order, proofs/ranks/disputes
 
 // What the ranks from `from_rank` on may get together. The cap is an amount, or else some of the
 // net recovery, which has `parts_per_whole` parts for this purpose.

@@ -74,7 +74,7 @@ proof fn ranks_are_kept(case: Case, rate: Rate, divided: Division) {
   ranks.terms_are_kept(fund, most, limit_in(case), demands, is_disputed, claims.shares(), client)
   ranking_is_the_cases(case, fund)
   ranking_is_the_cases(case, Fund { ..fund, amount: most })
-  reserves_are_near_asks(fund, demands, asks)
+  funds.reserves_are_near_asks(fund, demands, asks)
   if case.claim_limit is none {
     ranks.ranks_alone_lower_no_share(
       fund,
@@ -99,7 +99,7 @@ proof fn asks_are_met(fund: Fund, demands: [Demand], asks: [Ask], section: Secti
     fund.certain_total(demands, party, none)
       <= max(fund.amount.units - terms.asked_by_others(asks, party), 0)
   } by {
-    left_is_near_asks(fund, demands, none, asks, party)
+    funds.left_is_near_asks(fund, demands, none, asks, party)
   }
 }
 
@@ -117,47 +117,12 @@ proof fn fee_is_divided(case: Case, rate: Rate, divided: Division) {
 
   asks_are_covered(fund, demands, waiver, asks, claims, divided.firm_share.units)
   prove every party: Text {
-    left = left_among(asks, fund, waiver, party)
+    left = funds.left_among(asks, fund, waiver, party)
     min(terms.undisputed_for(asks, party), max(left - terms.margin_of_others(asks, party), 0))
       <= fund.certain_total(demands, party, waiver)
       <= max(left, 0)
   } by {
-    left_is_near_asks(fund, demands, waiver, asks, party)
-  }
-}
-
-spec fn left_among(asks: [Ask], fund: Fund, waiver: Waiver?, party: Str) -> Int {
-  unwaived = fund.amount.units - terms.asked_by_others(asks, party)
-  given = waiver else return unwaived
-  min(
-    unwaived,
-    fund.amount.units - given.amount.units - terms.asked_by_neither(asks, party, given.party),
-  )
-}
-
-proof fn left_is_near_asks(
-  fund: Fund,
-  demands: [Demand],
-  waiver: Waiver?,
-  asks: [Ask],
-  party: Str,
-) {
-  require asks.size == demands.size, every at, ask in asks { fund.stands_for(demands[at], ask) }
-
-  spec left = left_among(asks, fund, waiver, party)
-  spec margin = terms.margin_of_others(asks, party)
-  claim fund.undisputed_for(demands, party) == terms.undisputed_for(asks, party)
-  claim max(left - margin, 0) <= fund.left_for(demands, party, waiver) <= max(left, 0)
-
-  spec others = terms.asked_by_others(asks, party)
-  prove terms.asked_by_neither(asks, party, party) == others
-  others_are_near_asks(fund, demands, asks, party, party)
-  funds.left_is_between(fund, fund.reserved_for_others(demands, party), others, others + margin)
-  if waiver is some(given) {
-    spec neither = terms.asked_by_neither(asks, party, given.party)
-    spec reserved = fund.reserved_for_neither(demands, party, given.party)
-    others_are_near_asks(fund, demands, asks, party, given.party)
-    funds.left_is_between(fund, reserved, neither, neither + margin)
+    funds.left_is_near_asks(fund, demands, waiver, asks, party)
   }
 }
 
@@ -182,7 +147,7 @@ proof fn asks_are_covered(
 
   spec asked = asks.sum(ask => ask.full)
   spec margin = asks.sum(ask => ask.margin)
-  reserves_are_near_asks(fund, demands, asks)
+  funds.reserves_are_near_asks(fund, demands, asks)
   if waiver is some(given) {
     prove terms.asked_by_others(asks, given.party) == fund.asked_by_others(demands, given.party)
   }
@@ -206,37 +171,10 @@ proof fn asks_are_covered(
     terms.is_enough_for(party, asks, available, section.cents_for(party))
   } by {
     total_covers_the_certain(section, fund, demands, waiver, party)
-    left_is_near_asks(fund, demands, waiver, asks, party)
+    funds.left_is_near_asks(fund, demands, waiver, asks, party)
     if waiver is some(given) {
       prove terms.asked_by_neither(asks, party, given.party) <= terms.asked_by_others(asks, party)
     }
-  }
-}
-
-proof fn others_are_near_asks(fund: Fund, demands: [Demand], asks: [Ask], party: Str, other: Str) {
-  require asks.size == demands.size, every at, ask in asks { fund.stands_for(demands[at], ask) }
-
-  spec excess = fund.reserved_for_neither(demands, party, other)
-    - terms.asked_by_neither(asks, party, other) * fund.whole
-  claim fund.undisputed_for(demands, party) == terms.undisputed_for(asks, party)
-  claim 0 <= excess <= terms.margin_of_others(asks, party) * fund.whole
-
-  if asks.size > 0 {
-    others_are_near_asks(fund, demands[..demands.size - 1], asks[..asks.size - 1], party, other)
-  }
-}
-
-proof fn reserves_are_near_asks(fund: Fund, demands: [Demand], asks: [Ask]) {
-  require asks.size == demands.size, every at, ask in asks { fund.stands_for(demands[at], ask) }
-
-  spec asked = asks.sum(ask => ask.full)
-  spec excess = fund.reserved(demands) - asked * fund.whole
-  claim asked == fund.asked(demands)
-  claim 0 <= excess <= asks.sum(ask => ask.margin) * fund.whole
-  claim every at, ask in asks { excess >= fund.reserve(demands[at]) - ask.full * fund.whole }
-
-  if asks.size > 0 {
-    reserves_are_near_asks(fund, demands[..demands.size - 1], asks[..asks.size - 1])
   }
 }
 
@@ -262,47 +200,4 @@ proof fn claim_is_met_if_settled(case: Case, rate: Rate, divided: Division, at: 
   prove claims.lines.size == asks.size and claims.shares()[at] == line.share
   prove line.share.units <= asks[at].undisputed <= asks[at].full == due.units
   prove has_disputed_cost(case) or asks.sum(ask => ask.margin) == 0
-}
-
-// Both divisions split the same fee among the same demands, so they differ only by what's waived.
-pub proof fn rest_bears_the_waiver(case: Case, rate: Rate, now: Division, plain: Division) {
-  require now.follows_from(case, rate), plain.follows_from(Case { ..case, fee_waived: 0 }, rate)
-
-  spec waived = plain.fee.units - now.fee.units
-  claim now.firm_share.units == max(plain.firm_share.units - waived, 0)
-  claim waived > plain.firm_share.units
-    or (now.fee_claims.has_shares_of(plain.fee_claims)
-      and now.fee_claims.held == plain.fee_claims.held)
-
-  prove fee_fund_at(Case { ..case, fee_waived: 0 }, rate) == fee_fund_at(case, rate)
-  prove waived == waiver_in(case, rate).amount.units
-  funds.rest_shields_the_shares(fee_fund_at(case, rate), fee_demands(case), waiver_in(case, rate))
-  if waived <= plain.firm_share.units { prove now.fee_claims.has_shares_of(plain.fee_claims) }
-}
-
-pub proof fn firms_part_bears_the_waiver(case: Case, rate: Rate, now: Division, plain: Division) {
-  require now.follows_from(case, rate), plain.follows_from(Case { ..case, fee_waived: 0 }, rate)
-
-  spec firms = now.firm_share.units + now.fee_claims.cents_for(case.firm)
-
-  require firms > 0
-
-  claim firms + terms.asked_by_others(terms.lawyer_asks(case, rate), case.firm) <= now.fee.units
-  claim every at, line in now.fee_claims.lines {
-    line.party == case.firm or line.share == plain.fee_claims.lines[at].share
-  }
-
-  spec fund = fee_fund_at(case, rate)
-  spec demands = fee_demands(case)
-  spec waiver = waiver_in(case, rate)
-  funds.rest_is_the_waivers(fund, demands, waiver)
-  left_is_near_asks(fund, demands, waiver, terms.lawyer_asks(case, rate), case.firm)
-  prove every at, demand in demands {
-    if demand.party != case.firm {
-      fund.certain_share(demands, at, waiver)
-        == fund.certain_share(demands, at, Waiver { ..waiver, amount: 0 })
-    }
-  } by {
-    funds.own_part_shields_the_others(fund, demands, at, waiver)
-  }
 }

@@ -1,5 +1,5 @@
-// What the code in ranks.stet works out, in exact amounts. These are only steps in other proofs.
-// What a party is due is in rank_terms.stet.
+// What the code in ranks.stet works out, in exact amounts, and the lemmas that its steps use. What
+// a party is due is in rank_terms.stet.
 part of ranks
 
 pub spec fn size_for(demands: [Demand], party: Str) -> Int {
