@@ -2,6 +2,8 @@
 import ./cases { Entry }
 import ./money { Money }
 
+part proofs/accounts
+
 pub data Account {
   party: Text,
   share: Money,
@@ -280,15 +282,4 @@ fn Tally.account_for(self, party: Str) -> Account {
     pay_now: 0,
     to_recover: max(@paid - @share, 0),
   }
-}
-
-proof fn differences_add_up(accounts: [Account]) {
-  spec shares = accounts.sum(account => account.share.units)
-  spec paid = accounts.sum(account => account.paid.units)
-  spec payable = accounts.sum(account => account.payable.units)
-  spec to_recover = accounts.sum(account => account.to_recover.units)
-
-  require every account in accounts { account.is_consistent() }
-
-  claim paid + payable - to_recover == shares, payable <= shares, to_recover <= paid
 }

@@ -1,4 +1,7 @@
 // What the parties can rely on, in their own words. These follow from the claims of `redivide`.
+//
+// Each promise is its comment, with its `require` and `claim` lines. Any lines below those are its
+// proof, whose lemmas are in proofs/promises/.
 part of statements
 
 // However the disputes end, together or one at a time, no share is smaller than the statement said.
@@ -160,8 +163,9 @@ pub proof fn a_waiver_only_moves_the_fee(case: Case) {
   }
 }
 
-// A waiver comes out of the firm's own share. As long as that covers it, each other lawyer has the
-// same share as with no waiver, and as much is held for them.
+// This promise and the next are about who pays for a waiver. This one gives exact amounts: a waiver
+// comes off the firm's unlisted part of the fee first, cent for cent. As long as that covers it,
+// every line of the fee and what's held of it stay as they were, the firm's own lines included.
 pub proof fn the_firm_bears_the_waiver(case: Case) {
   claim if redivide(case) returns now and redivide(Case { ..case, fee_waived: 0 }) returns plain {
     now.division.firm_share == max(plain.division.firm_share - now.fee_waived, 0)
@@ -175,9 +179,9 @@ pub proof fn the_firm_bears_the_waiver(case: Case) {
   }
 }
 
-// A waiver takes nothing from another lawyer while the firm has any of the fee left, whether or not
-// the firm is listed. Each has the share that it would with no waiver, and all the rest that they
-// ask for is held.
+// This one also covers a larger waiver, which reaches the firm's listed claims. While the firm has
+// a share of the fee left, listed or not, each other lawyer has the share that it would with no
+// waiver, and all the rest that they ask for is held.
 pub proof fn no_lawyer_pays_for_the_firms_waiver(case: Case) {
   claim if redivide(case) returns now and redivide(Case { ..case, fee_waived: 0 }) returns plain {
     claims = now.division.fee_claims
@@ -222,6 +226,11 @@ pub proof fn waived_fee_is_no_legal_cost(case: Case) {
   }
 }
 
+spec fn bear_no_more(section: Section, other: Section) -> Bool {
+  section.lines.size == other.lines.size
+    and every at, line in section.lines { line.legal_costs <= other.lines[at].legal_costs }
+}
+
 // However many they are, no claimant's pro rata claims bear more than all the legal costs, but for
 // a cent on each.
 pub proof fn no_claimant_bears_more_than_all(case: Case, claimant: Text) {
@@ -239,6 +248,16 @@ pub proof fn no_claimant_bears_more_than_all(case: Case, claimant: Text) {
     prove borne_beyond_a_cent(claimant, claims, divided.repayment_claims) * case.settlement.units
       <= legal_costs * case.settlement.units
   }
+}
+
+// The legal costs that a claimant's pro rata claims bear, less a cent for each.
+spec fn borne_beyond_a_cent(claimant: Str, claims: [RepaymentClaim], section: Section) -> Int {
+  range_list(0, min(claims.size, section.lines.size))
+    .sum(at => if terms.is_pro_rata_for(claimant, claims[at]) {
+      section.lines[at].legal_costs.units - 1
+    } else {
+      0
+    })
 }
 
 // If the settlement covers the costs, each is met in full but for its disputed part, which is held.
@@ -287,6 +306,17 @@ pub proof fn lawyers_get_their_agreed_shares(case: Case) {
       divided.firm_share.units,
     )
   }
+}
+
+// Says that, if there's enough for every ask and its margin, each has its undisputed part and the
+// rest of it is held.
+spec fn all_are_met_if_enough(asks: [Ask], available: Int, section: Section) -> Bool {
+  margin = asks.sum(ask => ask.margin)
+  disputed = asks.sum(ask => ask.full - ask.undisputed)
+  asks.sum(ask => ask.full) + margin > available
+    or (section.lines.size == asks.size
+      and disputed <= section.held.units <= disputed + margin
+      and every at, ask in asks { section.lines[at].share.units == ask.undisputed })
 }
 
 // If the fee and costs leave enough and there's no limit, each claimant gets its undisputed claim
@@ -339,6 +369,11 @@ pub proof fn nobody_competes_with_itself(case: Case, party: Text) {
       lone_party_is_met(party, terms.claimant_asks(case, net), net, divided.repayment_claims)
     }
   }
+}
+
+spec fn is_met_if_alone(party: Str, asks: [Ask], available: Int, section: Section) -> Bool {
+  (any ask in asks { ask.party != party })
+    or section.cents_for(party) == min(asks.sum(ask => ask.undisputed), available)
 }
 
 // Nothing is held unless something is disputed or there isn't enough for all who ask.
@@ -424,6 +459,17 @@ pub proof fn the_limit_is_kept(case: Case, limit: ClaimLimit) {
   }
 }
 
+// The total share of the repayment claims of this rank and all later ones.
+spec fn given_from(rank: Int, case: Case, divided: Division) -> Int {
+  lines = divided.repayment_claims.lines
+  range_list(0, min(lines.size, case.repayment_claims.size))
+    .sum(at => if (case.repayment_claims[at].rank else no_rank) >= rank {
+      lines[at].share.units
+    } else {
+      0
+    })
+}
+
 // However short the account is, no limited claimant is paid ahead of the client's minimum. If one
 // can be paid anything now, she can be brought up to her minimum, or to her share if that's less.
 // Only a client with a claim on the fee waits, with the lawyers.
@@ -474,309 +520,6 @@ pub proof fn earlier_ranks_come_first(case: Case, rank: Int) {
         divided.client_share.units,
         rank,
       )
-    }
-  }
-}
-
-// The rest of this file has the terms and lemmas that those use.
-
-// The legal costs that a claimant's pro rata claims bear, less a cent for each.
-spec fn borne_beyond_a_cent(claimant: Str, claims: [RepaymentClaim], section: Section) -> Int {
-  range_list(0, min(claims.size, section.lines.size))
-    .sum(at => if terms.is_pro_rata_for(claimant, claims[at]) {
-      section.lines[at].legal_costs.units - 1
-    } else {
-      0
-    })
-}
-
-// The total share of the repayment claims of this rank and all later ones.
-spec fn given_from(rank: Int, case: Case, divided: Division) -> Int {
-  lines = divided.repayment_claims.lines
-  range_list(0, min(lines.size, case.repayment_claims.size))
-    .sum(at => if (case.repayment_claims[at].rank else no_rank) >= rank {
-      lines[at].share.units
-    } else {
-      0
-    })
-}
-
-proof fn given_from_is_the_rankings(rank: Int, case: Case, divided: Division) {
-  claim given_from(rank, case, divided)
-    == rank_terms.ranking(case, divided.net_recovery.units)
-      .given_from(divided.repayment_claims.shares(), rank)
-}
-
-proof fn earlier_ranks_are_set_aside(ranking: Ranking, shares: [Money], client: Int, rank: Int) {
-  require ranking.keeps_order(shares, client), client <= ranking.left_for_client()
-  require ranking.given_from(shares, rank) > 0, Int.min_value() <= rank <= Int.max_value()
-  claim every at, ask in ranking.asks { ask.rank >= rank or shares[at].units == ask.undisputed }
-  claim ranking.net_recovery - client - shares.sum(share => share.units)
-    >= ranking.asks.sum(ask => if ask.rank < rank { ask.full - ask.undisputed } else { 0 })
-
-  prove any at, ask in ranking.asks { ask.rank >= rank and shares[at] > 0 }
-  prove shares.sum(share => share.units)
-    == ranking.given_from(shares, rank)
-      + ranking.asks.sum(ask => if ask.rank < rank { ask.undisputed } else { 0 })
-}
-
-proof fn no_claim_holds_no_fee(case: Case, rate: Rate, divided: Division) {
-  require terms.are_kept(case, rate, divided)
-  require every asked in case.fee_claims { asked.share == :amount(0) }
-  claim divided.fee_claims.held == 0
-
-  spec asks = terms.lawyer_asks(case, rate)
-  prove every ask in asks { ask.full == 0 and ask.margin == 0 and ask.undisputed == 0 }
-  prove terms.are_covered(asks, divided.fee.units, divided.fee_claims, divided.firm_share.units)
-}
-
-proof fn limited_claimants_leave_the_minimum(
-  case: Case,
-  parties: [Account],
-  spare: Int,
-  taken: Int,
-) {
-  spec minimum = (case.claim_limit?.client_minimum else 0).units
-  spec payable = terms.payable_to_others(case, parties)
-  spec to_others = terms.pay_now_to_others(case, parties)
-
-  require not terms.is_lawyer(case, case.client), count_for(parties, case.client) == 1, taken >= 0
-  require terms.others_are_paid_from(spare + taken, case, parties)
-  require parties.sum(account => account.pay_now.units) - to_others == max(spare - payable, 0)
-
-  claim every client in parties {
-    every other in parties {
-      client.party != case.client
-        or terms.turn_of(case, other.party) is :outside_limit | :client
-        or other.pay_now == 0
-        or client.pay_now.units >= min(minimum - client.paid.units, client.payable.units)
-    }
-  }
-
-  spec for_client = terms.left_for_turn(:client, spare + taken, case, parties)
-  spec lacking = terms.lacking_of_minimum(case, parties)
-  prove payable
-    == terms.payable_in(:outside_limit, case, parties)
-      + terms.payable_in(:limited, case, parties)
-      + terms.payable_in(:client, case, parties)
-
-  prove every at, other in parties {
-    terms.turn_of(case, other.party) is :outside_limit | :client
-      or other.pay_now == 0
-      or for_client >= lacking
-  } by {
-    prove terms.payable_in(:limited, case, parties[..at]) >= 0
-  }
-
-  // The client is alone in her turn, so she has all of its money.
-  prove every at, client in parties {
-    if client.party == case.client {
-      client.pay_now.units == min(client.payable.units, for_client)
-    }
-  } by {
-    prove count_for(parties[..at], case.client) == 0
-    prove terms.payable_in(:client, case, parties[..at]) == 0
-  }
-}
-
-// The same payments come of the same money, or of any two sums that both cover them all.
-proof fn others_are_paid_alike(
-  case: Case,
-  now: [Account],
-  available: Int,
-  without: Case,
-  plain: [Account],
-  plain_available: Int,
-) {
-  require every name: Text {
-    terms.is_lawyer(without, name) == terms.is_lawyer(case, name)
-  }
-
-  require without.client == case.client,
-    without.claim_limit == case.claim_limit,
-    without.repayment_claims == case.repayment_claims
-  require plain.size == now.size,
-    every at, account in now {
-      plain[at].party == account.party
-        and (terms.is_lawyer(case, account.party)
-          or Account { ..plain[at], pay_now: account.pay_now } == account)
-    }
-
-  require terms.others_are_paid_from(available, case, now)
-  require terms.others_are_paid_from(plain_available, without, plain)
-  require available == plain_available
-    or terms.payable_to_others(case, now) <= available <= plain_available
-  claim every at, account in now { terms.is_lawyer(case, account.party) or plain[at] == account }
-
-  prove every name: Text { terms.turn_of(without, name) == terms.turn_of(case, name) }
-  prove terms.lacking_of_minimum(without, plain) == terms.lacking_of_minimum(case, now)
-  prove terms.payable_in(:outside_limit, without, plain)
-    == terms.payable_in(:outside_limit, case, now)
-  prove terms.payable_in(:limited, without, plain) == terms.payable_in(:limited, case, now)
-  prove terms.payable_to_others(case, now)
-    == terms.payable_in(:outside_limit, case, now)
-      + terms.payable_in(:limited, case, now)
-      + terms.payable_in(:client, case, now)
-  prove 0 <= terms.lacking_of_minimum(case, now) <= terms.payable_in(:client, case, now)
-  prove every at, account in now {
-    if not terms.is_lawyer(case, account.party) { plain[at].pay_now == account.pay_now }
-  } by {
-    spec turn = terms.turn_of(case, account.party)
-    prove terms.payable_in(turn, without, plain[..at]) == terms.payable_in(turn, case, now[..at])
-    prove terms.payable_in(turn, case, now[..at + 1]) <= terms.payable_in(turn, case, now)
-  }
-}
-
-spec fn is_met_if_alone(party: Str, asks: [Ask], available: Int, section: Section) -> Bool {
-  (any ask in asks { ask.party != party })
-    or section.cents_for(party) == min(asks.sum(ask => ask.undisputed), available)
-}
-
-proof fn lone_party_is_met(party: Text, asks: [Ask], available: Int, section: Section) {
-  require section.shared_cents() <= available
-  require every name: Text {
-    terms.is_enough_for(name, asks, available, section.cents_for(name))
-  }
-
-  claim is_met_if_alone(party, asks, available, section)
-}
-
-spec fn all_are_met_if_enough(asks: [Ask], available: Int, section: Section) -> Bool {
-  margin = asks.sum(ask => ask.margin)
-  disputed = asks.sum(ask => ask.full - ask.undisputed)
-  asks.sum(ask => ask.full) + margin > available
-    or (section.lines.size == asks.size
-      and disputed <= section.held.units <= disputed + margin
-      and every at, ask in asks { section.lines[at].share.units == ask.undisputed })
-}
-
-proof fn enough_meets_all(asks: [Ask], available: Int, section: Section, rest: Int) {
-  require terms.are_covered(asks, available, section, rest)
-  require every ask in asks { ask.undisputed <= ask.full and ask.margin >= 0 }
-  claim all_are_met_if_enough(asks, available, section)
-}
-
-proof fn no_dispute_holds_nothing(asks: [Ask], available: Int, section: Section, rest: Int) {
-  require terms.are_at_least_met(asks, available, section, rest)
-  require every ask in asks { ask.undisputed == ask.full and ask.margin == 0 }
-  claim section.is_short or section.held == 0
-}
-
-proof fn no_dispute_holds_no_fee(case: Case, rate: Rate, divided: Division) {
-  spec asks = terms.lawyer_asks(case, rate)
-  spec claims = divided.fee_claims
-
-  require terms.is_fee_divided(case, rate, divided)
-  require every at, ask in asks {
-    ask.undisputed == ask.full and ask.margin == 0 and claims.lines[at].party == ask.party
-  }
-
-  claim claims.is_short or claims.held == 0
-
-  if not claims.is_short {
-    // The other lawyers are met in full, and the firm has all that they leave.
-    prove every at, ask in asks {
-      if ask.party != case.firm { claims.lines[at].share.units == ask.full }
-    } by {
-      spec own = terms.undisputed_for(asks, ask.party)
-      prove own + terms.asked_by_others(asks, ask.party) == asks.sum(each_ask => each_ask.full)
-      prove own + terms.asked_by_neither(asks, ask.party, case.firm)
-        == terms.asked_by_others(asks, case.firm)
-      prove terms.margin_of_others(asks, ask.party) == 0
-      met_party_has_every_line(asks, claims, at)
-    }
-
-    prove claims.shared_cents()
-      == claims.cents_for(case.firm) + terms.asked_by_others(asks, case.firm)
-    prove terms.undisputed_for(asks, case.firm) + terms.asked_by_others(asks, case.firm)
-      == asks.sum(ask => ask.full)
-    prove terms.margin_of_others(asks, case.firm) == 0
-  }
-}
-
-proof fn met_party_has_every_line(asks: [Ask], section: Section, at: Int) {
-  require section.lines.size == asks.size, 0 <= at < asks.size
-  require every other, line in section.lines {
-    line.party == asks[other].party and line.share.units <= asks[other].undisputed
-  }
-
-  require section.cents_for(asks[at].party) >= terms.undisputed_for(asks, asks[at].party)
-  claim section.lines[at].share.units == asks[at].undisputed
-}
-
-spec fn bear_no_more(section: Section, other: Section) -> Bool {
-  section.lines.size == other.lines.size
-    and every at, line in section.lines { line.legal_costs <= other.lines[at].legal_costs }
-}
-
-proof fn lower_costs_are_borne_less(
-  case: Case,
-  lower: Int,
-  now: Section,
-  higher: Int,
-  plain: Section,
-) {
-  require lower <= higher, terms.bear_their_part(case, lower, now)
-  require terms.bear_their_part(Case { ..case, fee_waived: 0 }, higher, plain)
-  claim bear_no_more(now, plain)
-
-  prove every at, asked in case.repayment_claims {
-    now.lines[at].legal_costs <= plain.lines[at].legal_costs
-  } by {
-    lower_cost_is_borne_less(
-      asked,
-      terms.room_at(case, at).full,
-      case.settlement.units,
-      lower,
-      higher,
-    )
-  }
-}
-
-proof fn lower_cost_is_borne_less(
-  asked: RepaymentClaim,
-  room: Int,
-  settlement: Int,
-  lower: Int,
-  higher: Int,
-) {
-  require room >= 0, settlement >= 1, lower <= higher
-
-  spec claimed = (asked.reduced_to else asked.amount).units
-  claim terms.legal_costs_borne(claimed, asked.legal_costs, room, settlement, lower)
-    <= terms.legal_costs_borne(claimed, asked.legal_costs, room, settlement, higher)
-}
-
-// Each claim bears the legal costs of the room that it uses up, and less than a cent more.
-proof fn first_claims_bear_their_room(
-  case: Case,
-  claimant: Str,
-  section: Section,
-  legal_costs: Int,
-  count: Int,
-) {
-  spec claims = case.repayment_claims
-  spec settlement = case.settlement.units
-
-  require 0 <= count <= claims.size,
-    legal_costs >= 0,
-    terms.bear_their_part(case, legal_costs, section)
-
-  claim borne_beyond_a_cent(claimant, claims[..count], section) * settlement
-    <= legal_costs * (settlement - terms.room_after(case, claims[..count], claimant).full)
-
-  if count > 0 {
-    spec at = count - 1
-    spec before = terms.room_after(case, claims[..at], claimant).full
-    spec after = terms.room_after(case, claims[..count], claimant).full
-    spec more = borne_beyond_a_cent(claimant, claims[..count], section)
-      - borne_beyond_a_cent(claimant, claims[..at], section)
-    first_claims_bear_their_room(case, claimant, section, legal_costs, at)
-    if terms.is_pro_rata_for(claimant, claims[at]) {
-      prove terms.room_at(case, at).full == before
-      prove before - after == min((claims[at].reduced_to else claims[at].amount).units, before)
-      prove more == section.lines[at].legal_costs.units - 1
-      prove more * settlement <= legal_costs * (before - after)
     }
   }
 }

@@ -5,6 +5,8 @@ import ./division { Division, Section }
 import ./rank_terms
 import ./terms
 
+part proofs/shares
+
 // The lawyers come last, since they made the payments that have to be recovered.
 pub fn in_account_order(case: Case, divided: Division) -> List<Entry> {
   proved require terms.has_a_line_for_each(case, divided)
@@ -53,21 +55,4 @@ fn shares_in(section: Section) -> List<Entry> {
   claim every party: Text { names(result, party) == section.names(party) }
 
   section.lines.map(line => Entry { party: line.party, amount: line.share })
-}
-
-proof fn every_share_is_kept(
-  shares: [Entry],
-  listed: [(Int, Int)],
-  places: [(Int, Int)],
-  in_order: [Entry],
-) {
-  require listed.size == shares.size, every at, place in listed { place.1 == at }
-  require is_permutation(places, listed), in_order.size == places.size
-  require every at, place in places { shares.get(place.1) == in_order[at] }
-  claim is_permutation(in_order, shares)
-
-  if shares.first() is some(any_share) {
-    prove listed.map(place => shares.get(place.1) else any_share) == shares
-    prove places.map(place => shares.get(place.1) else any_share) == in_order
-  }
 }

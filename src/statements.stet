@@ -18,6 +18,8 @@ import ./terms { Ask }
 import ./unmet
 
 part promises
+part proofs/promises/shares, proofs/promises/legal_costs
+part proofs/promises/ranks, proofs/promises/paying
 
 pub data Statement {
   client: Name,
@@ -222,14 +224,4 @@ pub fn redivide(case: Case) -> Statement {
     fee_waived,
     unmet_may_change: not left_short.is_empty() and case.disputes_a_cost_or_repayment(),
   }
-}
-
-proof fn accounts_are_the_parties(case: Case, parties: [Account]) {
-  require every name: Text {
-    count_for(parties, name) == if terms.is_party(case, name) { 1 } else { 0 }
-  }
-
-  claim every account in parties { terms.is_party(case, account.party) }
-
-  prove every account in parties { count_for(parties, account.party) >= 1 }
 }
