@@ -66,7 +66,8 @@ pub data ClaimLimit { from_rank: Rank = 1, cap: Cap? = none, client_minimum: Mon
 pub data Cap { rate: Rate, of: CapBase }
 pub type CapBase = net_recovery | settlement
 
-// Another lawyer's claim to part of the fee.
+// A claim to part of the fee. It's usually another lawyer's, but the firm may list its own part
+// too.
 pub data FeeClaim { lawyer: Name, share: FeeShare, status: Status }
 pub type FeeShare = amount(Money) | percent(Rate)
 pub type Status = agreed | disputed

@@ -149,7 +149,7 @@ pub fn divide(case: Case, rate: Rate) -> Outcome {
   }
 
   costs = meet_costs(case)
-  agreed_fee = fees.total_fee(case.agreement.basis, rate, case.settlement, costs.rest)
+  agreed_fee = fees.before_waiver(case.agreement.basis, rate, case.settlement, costs.rest)
   fee = fees.after_waiver(agreed_fee, case.fee_waived)
   fee_waived = agreed_fee - fee
   lawyers = meet_fee_claims(case, agreed_fee, fee_waived)
@@ -271,11 +271,12 @@ fn most_recovered(case: Case, rate: Rate) -> Money {
     after_costs -= min(cost.amount - cost.disputed, after_costs)
   }
 
-  agreed_fee = fees.total_fee(case.agreement.basis, rate, case.settlement, after_costs)
+  agreed_fee = fees.before_waiver(case.agreement.basis, rate, case.settlement, after_costs)
   after_costs - fees.after_waiver(agreed_fee, case.fee_waived)
 }
 
-// A cap of the whole settlement is no cap, and a minimum of 0 is no minimum.
+// If the case has no cap, the whole settlement stands in for one, and if it has no minimum, 0 does.
+// Neither cuts any claim.
 fn limit_in(case: Case) -> Limit {
   unlimited = Portion { fixed: case.settlement }
   limit = case.claim_limit else return Limit { from_rank: 1, cap: unlimited, minimum: 0 }

@@ -74,9 +74,9 @@ pub fn Agreement.tier_for(self, stage: Stage) -> Tier fails TierProblem {
   begun.max_by(tier => Int(tier.stage)) else fail TierProblem.no_tier(stage)
 }
 
-// Returns the fee for all the lawyers together. Costs come first, so it's never more than they
-// leave.
-pub fn total_fee(basis: Basis, rate: Rate, settlement: Money, after_costs: Money) -> Money {
+// Returns the agreed fee, for all the lawyers together. Costs come first, so it's never more than
+// they leave.
+pub fn before_waiver(basis: Basis, rate: Rate, settlement: Money, after_costs: Money) -> Money {
   claim result <= after_costs
   claim result.units == match basis {
     :gross => min(settlement.units * rate.parts / parts_per_whole, after_costs.units)

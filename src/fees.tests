@@ -47,7 +47,7 @@ test "an agreement that gives no rate, or two, is refused" {
     .tier_for(:pre_suit) fails :repeated_tier(:pre_suit)
 }
 
-test total_fee {
+test before_waiver {
   :gross, percent("40%"), 1000, 900        => 400
   :net_of_costs, percent("40%"), 1000, 900 => 360
   :gross, percent("40%"), 1000, 250        => 250

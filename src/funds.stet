@@ -1,5 +1,6 @@
-// Divides one fund among those who have demands on it, and holds what's in question. The costs, the
-// fee and the repayment claims are each divided in this way.
+// Divides one fund among those who have demands on it, and holds what's in question. That's how the
+// settlement meets the costs, how the fee meets the claims on it, and how the net recovery meets
+// repayment claims that have no ranks.
 import ./cases { no_rank }
 import ./money { Money }
 import ./terms { Ask }

@@ -5,7 +5,7 @@
 part of statements
 
 // However the disputes end, together or one at a time, no share is smaller than the statement said.
-pub proof fn disputed_money_is_in_no_share(case: Case, ended: Case) {
+pub proof fn no_share_falls_as_disputes_end(case: Case, ended: Case) {
   claim if redivide(case) returns now and redivide(ended) returns later {
     if dispute_terms.can_become(case, ended, later.rate) {
       now.division.is_no_better_than(later.division)
@@ -29,7 +29,7 @@ pub proof fn no_account_falls(case: Case, ended: Case) {
     }
   }
 
-  disputed_money_is_in_no_share(case, ended)
+  no_share_falls_as_disputes_end(case, ended)
 }
 
 // Whatever other lawyers ask for, the fee and every share outside it stay the same.
@@ -69,7 +69,7 @@ pub proof fn lawyers_change_no_other_account(case: Case, fee_claims: List<FeeCla
 // Paying what can be paid now takes the account below the hold by no more than the held fee that
 // the lawyers have already taken. It never touches what's held for costs or repayment claims, and
 // no lawyer is paid while the hold is short.
-pub proof fn held_money_stays_in_the_account(case: Case) {
+pub proof fn payments_use_no_hold_but_fee_taken(case: Case) {
   claim if redivide(case) returns statement and statement.pay_now > 0 {
     divided = statement.division
     remaining = statement.balance.units - statement.pay_now.units
@@ -101,7 +101,7 @@ pub proof fn nobody_else_waits_on_the_lawyers(case: Case, dropped: List<FeeClaim
 
   if redivide(case) returns now and redivide(without) returns plain {
     // The accounts are in the same order, and the others' differ at most in what can be paid now.
-    prove terms.paying_order(without) == terms.paying_order(case)
+    prove terms.account_order(without) == terms.account_order(case)
     prove every name: Text {
       terms.is_lawyer(without, name) == terms.is_lawyer(case, name)
     }
@@ -201,8 +201,8 @@ pub proof fn no_lawyer_pays_for_the_firms_waiver(case: Case) {
   }
 }
 
-// A claimant bears no legal costs on fee that was waived: its terms are applied to just the costs
-// and the fee charged. So a waiver never makes it bear more.
+// A pro rata claimant bears no legal costs on fee that was waived, since every claimant's terms are
+// applied to just the costs and the fee charged. So a waiver never makes any of them bear more.
 pub proof fn waived_fee_is_no_legal_cost(case: Case) {
   spec settlement = case.settlement.units
   spec costs = min(case.costs.sum(cost => cost.amount.units), settlement)

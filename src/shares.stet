@@ -13,7 +13,7 @@ pub fn in_account_order(case: Case, divided: Division) -> List<Entry> {
   claim cents_in(result) == divided.shared_cents()
   claim every party: Text { cents_for(result, party) == divided.cents_for(case, party) }
   claim every party: Text { names(result, party) == divided.names(case, party) }
-  claim result.map(share => share.party) == terms.paying_order(case)
+  claim result.map(share => share.party) == terms.account_order(case)
 
   var shares = shares_in(divided.costs) + by_rank(case, shares_in(divided.repayment_claims))
   shares.push(Entry { party: case.client, amount: divided.client_share })

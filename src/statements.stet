@@ -1,4 +1,4 @@
-// The library's entry point, which redoes a case's settlement statement.
+// Redoes a case's settlement statement, by taking each step in turn.
 import json { Json }
 import ./accounts { Account, Totals, cents_for, cents_in, count_for }
 import ./cases { Case, ClaimLimit, Entry, FeeClaim, Name, RepaymentClaim, no_rank }
@@ -35,14 +35,17 @@ pub data Statement {
   held: Money,  // what must stay held
   to_recover: Money,
   balance: Amount,  // what's still in the account, which is negative if it's overdrawn
-  pay_now: Money,   // what can be paid without touching held money that's still in the account
+  // What can be paid without waiting. It comes out of the hold only in place of held fee that the
+  // lawyers have already taken, and any overpayment to a lawyer counts as that.
+  pay_now: Money,
   // What the account lacks of the hold once `pay_now` has been paid. The defaults from here on let
   // a statement that was saved without these fields be read.
   hold_short: Money = 0,
   unmet: List<Entry> = [],  // what ranked claimants are left short, which the client may still owe
   claim_limit: ClaimLimit? = none,
-  fee_waived: Money = 0,           // what was taken off the agreed fee to leave `division.fee`
-  unmet_may_change: Bool = false,  // whether `unmet` has amounts that an open dispute could change
+  fee_waived: Money = 0,  // what was taken off the agreed fee to leave `division.fee`
+  // whether there's any `unmet` while a cost or repayment is disputed
+  unmet_may_change: Bool = false,
 }
 
 pub Statement is Json
@@ -93,13 +96,14 @@ pub fn redivide(case: Case) -> Statement {
       and result.pay_now.units - to_others == max(spare - payable, 0)
   }
 
-  // The other parties are paid in order, each in the place of its last share, but what the client
-  // lacks of her minimum comes before any limited claimant.
+  // Each party's account is in the place of its last share.
   claim if succeeds {
     result.accounts.map(account => account.party)
-      == accounts.from_the_end(terms.paying_order(case)).reversed()
+      == accounts.from_the_end(terms.account_order(case)).reversed()
   }
 
+  // The other parties are paid in that order, but what the client lacks of her minimum comes before
+  // any limited claimant.
   claim if succeeds {
     spare = result.balance.units - result.held.units
     taken = terms.held_fee_taken(case, result.division, result.accounts)

@@ -292,7 +292,7 @@ pub spec fn pay_now_to_others(case: Case, accounts: [Account]) -> Int {
 }
 
 // The party of each share, in the order of the accounts.
-pub spec fn paying_order(case: Case) -> [Text] {
+pub spec fn account_order(case: Case) -> [Text] {
   case.costs.map(cost => cost.payee)
     + rank_terms.claimants_by_rank(case.repayment_claims)
     + [case.client]

@@ -23,7 +23,7 @@ test with_waiver {
   25_000 => (0, 20_000, [11_400, 45_600, 3000])
 }
 
-test "a claimant bears no legal costs on fee that was waived" {
+test "a pro rata claimant bears no legal costs on fee that was waived" {
   statement = redivide(waiving(3000))
   expect (statement.division.repayment_claims.lines[0].legal_costs, statement.held) == (4000, 0)
 }

@@ -120,7 +120,7 @@ pub proof fn demands_can_be_ranked(case: Case, fund: Fund, most: Money) {
   }
 }
 
-// With nothing disputed, no demand can change at all.
+// A demand can only narrow as the disputes end, and can't change at all if there are none.
 pub proof fn demands_narrow(case: Case, ended: Case, rate: Rate, at: Int, fund: Fund) {
   require dispute_terms.can_become(case, ended, rate), 0 <= at < case.repayment_claims.size
   require fund.amount.units <= fund.whole

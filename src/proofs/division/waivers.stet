@@ -32,7 +32,7 @@ pub proof fn firms_part_bears_the_waiver(case: Case, rate: Rate, now: Division, 
   spec fund = fee_fund_at(case, rate)
   spec demands = fee_demands(case)
   spec waiver = waiver_in(case, rate)
-  funds.rest_is_the_waivers(fund, demands, waiver)
+  funds.rest_is_left_for_the_waiving_party(fund, demands, waiver)
   funds.left_is_near_asks(fund, demands, waiver, terms.lawyer_asks(case, rate), case.firm)
   prove every at, demand in demands {
     if demand.party != case.firm {

@@ -49,7 +49,7 @@ pub proof fn rest_shields_the_shares(fund: Fund, demands: [Demand], waiver: Waiv
 }
 
 // The rest is part of what's left for the party that waives, after its own shares.
-pub proof fn rest_is_the_waivers(fund: Fund, demands: [Demand], waiver: Waiver) {
+pub proof fn rest_is_left_for_the_waiving_party(fund: Fund, demands: [Demand], waiver: Waiver) {
   require every demand in demands { fund.accepts(demand) }
   claim fund.rest(demands, waiver) + fund.certain_total(demands, waiver.party, waiver)
     <= fund.left_for(demands, waiver.party, waiver)
