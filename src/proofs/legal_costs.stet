@@ -138,6 +138,8 @@ pub proof fn demands_narrow(case: Case, ended: Case, rate: Rate, at: Int, fund: 
     room_of(ended, at),
   )
 
+  funds.cover_is_worth_as_much(fund, demand.full, later.full)
+  funds.cover_is_worth_as_much(fund, later.undisputed, demand.undisputed)
   if not rank_terms.is_disputed(case) { no_dispute_leaves_one_room(case, at) }
 }
 

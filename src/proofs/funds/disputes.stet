@@ -46,10 +46,34 @@ pub proof fn shares_never_fall(
   prove every party: Text {
     later.certain_total(ended, party, later_waiver) >= fund.certain_total(demands, party, waiver)
   } by {
-    others_leave_no_less(fund, demands, later, ended, party, party)
-    if waiver is some(given) {
-      others_leave_no_less(fund, demands, later, ended, party, given.party)
+    prove later.undisputed_for(ended, party) >= fund.undisputed_for(demands, party)
+    if later_waiver == waiver {
+      left_for_never_falls(fund, demands, later, ended, party, waiver)
+    } else {
+      whole_waiver_leaves_nothing(fund, demands, party, waiver)
+      waiver_costs_at_most_itself(later, ended, party, later_waiver)
     }
+  }
+}
+
+proof fn left_for_never_falls(
+  fund: Fund,
+  demands: [Demand],
+  later: Fund,
+  ended: [Demand],
+  party: Str,
+  waiver: Waiver?,
+) {
+  require fund.can_become(later), ended.size == demands.size
+  require every at, demand in demands {
+    ended[at].party == demand.party and slack(fund, demand, later, ended[at]) >= 0
+  }
+
+  claim later.left_for(ended, party, waiver) >= fund.left_for(demands, party, waiver)
+
+  others_leave_no_less(fund, demands, later, ended, party, party)
+  if waiver is some(given) {
+    others_leave_no_less(fund, demands, later, ended, party, given.party)
   }
 }
 

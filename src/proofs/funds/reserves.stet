@@ -29,13 +29,15 @@ proof fn others_have_the_rest(
 ) {
   require identical(own, demands.filter(demand => demand.party == party))
   require identical(theirs, demands.filter(demand => demand.party == other))
-
-  spec left_out = if party == other { own } else { own + theirs }
   claim fund.reserved_for_neither(demands, party, other)
-    == fund.reserved(demands) - fund.reserved(left_out)
-  claim left_out.sum(demand => fund.reserved_cents(demand.full))
+    == fund.reserved(demands)
+      - fund.reserved(own)
+      - if party == other { 0 } else { fund.reserved(theirs) }
+  claim own.sum(demand => fund.reserved_cents(demand.full))
+      + (if party == other { 0 } else { theirs.sum(demand => fund.reserved_cents(demand.full)) })
     <= demands.sum(demand => fund.reserved_cents(demand.full))
-  claim left_out.sum(demand => fund.reserved_parts(demand.full))
+  claim own.sum(demand => fund.reserved_parts(demand.full))
+      + (if party == other { 0 } else { theirs.sum(demand => fund.reserved_parts(demand.full)) })
     <= demands.sum(demand => fund.reserved_parts(demand.full))
 }
 

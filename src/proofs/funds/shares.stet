@@ -160,7 +160,11 @@ proof fn first_shares_fit(
         - fund.undisputed_for(demands[..at], party)
         - fund.undisputed_for(demands[..at], waiver.party)
       others_undisputed_is_reserved(fund, demands[..at], party, waiver.party)
+      prove fund.reserved_for_neither(demands[..at], party, waiver.party)
+        <= fund.reserved_for_neither(demands, party, waiver.party)
       left_falls_by_cents(fund, 0, others, fund.reserved_for_neither(demands, party, waiver.party))
+      prove fund.left_for(demands, party, waiver)
+        <= max(fund.amount.units - waiver.amount.units - others, 0)
     }
   }
 }

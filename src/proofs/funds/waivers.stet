@@ -23,6 +23,14 @@ pub proof fn waiver_costs_at_most_itself(
   }
 }
 
+proof fn whole_waiver_leaves_nothing(fund: Fund, demands: [Demand], party: Str, waiver: Waiver?) {
+  require waived(waiver) == fund.amount.units
+  claim fund.left_for(demands, party, waiver) == 0
+
+  spec other = waiver?.party else party
+  left_falls_by_cents(fund, 0, 0, fund.reserved_for_neither(demands, party, other))
+}
+
 // A waiver that the rest covers changes no share.
 pub proof fn rest_shields_the_shares(fund: Fund, demands: [Demand], waiver: Waiver) {
   require every demand in demands { fund.accepts(demand) }
