@@ -265,11 +265,6 @@ fn accounts_from(tallies: Map<Text, Tally>) -> List<Account> {
   claim result.sum(account => account.share.units) == shares_in(tallies)
   claim result.sum(account => account.paid.units) == paid_in(tallies)
 
-  prove every party: Text {
-    tallies.entry_list().count(entry => entry.key == party)
-      == if tallies.has(party) { 1 } else { 0 }
-  }
-
   tallies.entry_list().reversed().map(entry => entry.value.account_for(entry.key))
 }
 

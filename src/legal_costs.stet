@@ -68,7 +68,6 @@ fn rooms_in(case: Case) -> List<Room> {
     }
 
     room = left.get(asked.claimant) else whole
-    proof room_is_left_by_earlier(case, at, room)
     rooms.push(room)
     if asked.legal_costs == :pro_rata {
       left[asked.claimant] = Room {

@@ -126,13 +126,11 @@ pub proof fn nobody_else_waits_on_the_lawyers(case: Case, dropped: List<FeeClaim
     no_claim_holds_no_fee(without, plain.rate, plain.division)
     prove plain.division.costs.held == now.division.costs.held
     prove plain.division.repayment_claims.held == now.division.repayment_claims.held
-    prove plain.balance == now.balance
 
     spec spare = now.balance.units - now.held.units
     spec available = spare + terms.held_fee_taken(case, now.division, now.accounts)
     spec plain_available = spare + now.division.fee_claims.held.units
     prove terms.held_fee_taken(without, plain.division, plain.accounts) == 0
-    prove terms.others_are_paid_from(plain_available, without, plain.accounts)
 
     // Either the lawyers have taken all of the held fee, or there's enough for everyone else.
     if now.accounts.all(

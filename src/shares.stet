@@ -20,6 +20,7 @@ pub fn in_account_order(case: Case, divided: Division) -> List<Entry> {
   shares += shares_in(divided.fee_claims)
   shares.push(Entry { party: case.firm, amount: divided.firm_share })
 
+  // The lines name the case's parties, in its order.
   prove divided.costs.lines.map(line => line.party) == case.costs.map(cost => cost.payee)
   prove divided.fee_claims.lines.map(line => line.party)
     == case.fee_claims.map(asked => asked.lawyer)

@@ -29,22 +29,9 @@ spec fn Room.is_left_by(self, case: Case, earlier: [RepaymentClaim], claimant: S
   @full.units == left.full and @undisputed.units == left.undisputed
 }
 
-proof fn room_is_left_by_earlier(case: Case, at: Int, room: Room) {
-  require 0 <= at < case.repayment_claims.size
-  require room.is_left_by(case, case.repayment_claims[..at], case.repayment_claims[at].claimant)
-  claim room == room_of(case, at)
-}
-
 pub proof fn no_dispute_leaves_one_room(case: Case, at: Int) {
   require every asked in case.repayment_claims { asked.disputed == 0 }
   claim terms.room_at(case, at).full == terms.room_at(case, at).undisputed
-}
-
-pub proof fn no_dispute_leaves_one_portion(case: Case) {
-  require every asked in case.repayment_claims { asked.disputed == 0 }
-  claim every at, demand in repayment_demands(case) { demand.undisputed == demand.full } by {
-    no_dispute_leaves_one_room(case, at)
-  }
 }
 
 pub proof fn demands_stand_for_their_asks(case: Case, fund: Fund) {
@@ -106,7 +93,6 @@ pub proof fn demands_can_be_ranked(case: Case, fund: Fund, most: Money) {
   spec demands = repayment_demands(case)
   claim ranks.can_split(fund, most, demands, rank_terms.is_disputed(case))
 
-  if not rank_terms.is_disputed(case) { no_dispute_leaves_one_portion(case) }
   prove every at, demand in demands {
     asked = case.repayment_claims[at]
     demand.party == asked.claimant
@@ -140,7 +126,6 @@ pub proof fn demands_narrow(case: Case, ended: Case, rate: Rate, at: Int, fund: 
 
   funds.cover_is_worth_as_much(fund, demand.full, later.full)
   funds.cover_is_worth_as_much(fund, later.undisputed, demand.undisputed)
-  if not rank_terms.is_disputed(case) { no_dispute_leaves_one_room(case, at) }
 }
 
 // More room turns fixed cents of a full claim into parts, and less room turns parts of an

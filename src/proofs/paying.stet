@@ -22,9 +22,6 @@ proof fn budgets_are_the_same(case: Case, held_fee: Int, before: [Account], afte
   }
 
   totals_are_the_same(before, after)
-  prove terms.lacking_of_minimum(case, after) == terms.lacking_of_minimum(case, before)
-  prove terms.payable_to_others(case, after) == terms.payable_to_others(case, before)
-  prove terms.to_recover_from_lawyers(case, after) == terms.to_recover_from_lawyers(case, before)
 }
 
 proof fn budgets_are_spent(case: Case, held_fee: Int, accounts: [Account]) {
@@ -55,9 +52,6 @@ proof fn budgets_are_spent(case: Case, held_fee: Int, accounts: [Account]) {
     == pay_now_in(:lawyers, case, accounts)
   prove accounts.sum(account => account.payable.units) - payable
     == terms.payable_in(:lawyers, case, accounts)
-  prove every at, account in accounts {
-    terms.payable_in(terms.turn_of(case, account.party), case, accounts[..at]) >= 0
-  }
 }
 
 pub proof fn others_have_three_turns(case: Case, accounts: [Account]) {

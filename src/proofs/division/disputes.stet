@@ -122,9 +122,7 @@ proof fn no_ranked_share_falls(
     // Nothing can change, so even the odd cents stay where they are.
     prove not rank_terms.is_disputed(ended)
     prove later_fund == fund and later_most == most  // No cost is disputed.
-    prove every at in 0..demands.size { later_demands[at] == demands[at] } by {
-      legal_costs.demands_narrow(case, ended, rate, at, fund)
-    }
+    prove every at in 0..demands.size { later_demands[at] == demands[at] }
 
     prove every at, line in now.repayment_claims.lines {
       later.repayment_claims.lines[at].party == line.party

@@ -83,7 +83,6 @@ proof fn net_recovery_can_be_split(case: Case, rate: Rate, net_recovery: Money) 
   claim not rank_terms.has_ranks(case)
     or ranks.can_split(fund, most, demands, rank_terms.is_disputed(case))
 
-  legal_costs.demands_stand_for_their_asks(case, fund)
   if rank_terms.has_ranks(case) { legal_costs.demands_can_be_ranked(case, fund, most) }
 }
 

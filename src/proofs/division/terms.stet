@@ -49,9 +49,7 @@ proof fn ranking_is_the_cases(case: Case, fund: Fund) {
   spec ranking = ranks.ranking_of(fund, limit_in(case), repayment_demands(case))
   claim ranking == rank_terms.ranking(case, fund.amount.units)
 
-  spec asks = terms.claimant_asks(case, fund.amount.units)
   legal_costs.demands_stand_for_their_asks(case, fund)
-  prove every at, ask in asks { ranking.asks[at] == ask }
 }
 
 proof fn ranks_are_kept(case: Case, rate: Rate, divided: Division) {

@@ -36,7 +36,6 @@ pub proof fn left_is_near_asks(
   claim max(left - margin, 0) <= fund.left_for(demands, party, waiver) <= max(left, 0)
 
   spec others = terms.asked_by_others(asks, party)
-  prove terms.asked_by_neither(asks, party, party) == others
   others_are_near_asks(fund, demands, asks, party, party)
   left_is_between(fund, fund.reserved_for_others(demands, party), others, others + margin)
   if waiver is some(given) {

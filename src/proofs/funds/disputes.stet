@@ -46,12 +46,10 @@ pub proof fn shares_never_fall(
   prove every party: Text {
     later.certain_total(ended, party, later_waiver) >= fund.certain_total(demands, party, waiver)
   } by {
-    prove later.undisputed_for(ended, party) >= fund.undisputed_for(demands, party)
     if later_waiver == waiver {
       left_for_never_falls(fund, demands, later, ended, party, waiver)
     } else {
       whole_waiver_leaves_nothing(fund, demands, party, waiver)
-      waiver_costs_at_most_itself(later, ended, party, later_waiver)
     }
   }
 }

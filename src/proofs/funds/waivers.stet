@@ -2,12 +2,7 @@
 part of funds
 
 // A waiver costs a party no more than its amount, and the party that waives loses all of that.
-pub proof fn waiver_costs_at_most_itself(
-  fund: Fund,
-  demands: [Demand],
-  party: Str,
-  waiver: Waiver?,
-) {
+proof fn waiver_costs_at_most_itself(fund: Fund, demands: [Demand], party: Str, waiver: Waiver?) {
   spec unwaived = fund.left(fund.reserved_for_others(demands, party))
   spec left = fund.left_for(demands, party, waiver)
   claim max(unwaived - waived(waiver), 0) <= left <= unwaived
@@ -62,6 +57,7 @@ pub proof fn rest_is_left_for_the_waiving_party(fund: Fund, demands: [Demand], w
   claim fund.rest(demands, waiver) + fund.certain_total(demands, waiver.party, waiver)
     <= fund.left_for(demands, waiver.party, waiver)
 
+  // Setting its own demands aside takes at least their undisputed parts from what the others leave.
   own_undisputed_is_reserved(fund, demands, waiver.party)
   left_falls_by_cents(
     fund,
@@ -84,6 +80,8 @@ pub proof fn own_part_shields_the_others(fund: Fund, demands: [Demand], at: Int,
   spec neither = fund.reserved_for_neither(demands, party, waiver.party)
   spec all_others = fund.reserved_for_others(demands, waiver.party)
   own_undisputed_is_reserved(fund, demands, party)
+
+  // What's left for the party that waives already allows for all of this party's demands.
   prove all_others - neither == fund.reserved(demands) - fund.reserved_for_others(demands, party)
   left_falls_by_cents(fund, neither, own, all_others)
   prove fund.undisputed_for(demands[..at + 1], party) <= own

@@ -7,8 +7,6 @@ proof fn accounts_are_the_parties(case: Case, parties: [Account]) {
   }
 
   claim every account in parties { terms.is_party(case, account.party) }
-
-  prove every account in parties { count_for(parties, account.party) >= 1 }
 }
 
 proof fn no_claim_holds_no_fee(case: Case, rate: Rate, divided: Division) {

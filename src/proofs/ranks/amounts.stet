@@ -77,7 +77,7 @@ spec fn beyond_cap(fund: Fund, limit: Limit, demands: [Demand]) -> Int {
 }
 
 // These are in cents.
-pub spec fn least_for_client(fund: Fund, limit: Limit, demands: [Demand]) -> Int {
+spec fn least_for_client(fund: Fund, limit: Limit, demands: [Demand]) -> Int {
   minimum = min(fund.left(ahead(fund, demands, limit.from_rank)), limit.minimum.units)
   protected = max(minimum, max(beyond_cap(fund, limit, demands), 0) / unit(fund))
   max(fund.left(fund.reserved(demands)), protected)
@@ -111,7 +111,7 @@ spec fn part_for(
 
 spec fn grown(fund: Fund, amount: Money) -> Fund { Fund { ..fund, amount } }
 
-pub spec fn least_for(
+spec fn least_for(
   fund: Fund,
   most: Money,
   limit: Limit,

@@ -10,7 +10,7 @@ pub spec fn narrows(demand: Demand, later: Demand) -> Bool {
     and (demand.may_have_parts or not later.may_have_parts)
 }
 
-pub spec fn all_narrow(demands: [Demand], later: [Demand]) -> Bool {
+spec fn all_narrow(demands: [Demand], later: [Demand]) -> Bool {
   later.size == demands.size and every at, demand in demands { narrows(demand, later[at]) }
 }
 

@@ -1,7 +1,7 @@
 // The proof that no rank gets anything ahead of an earlier one, or beyond the limit.
 part of ranks
 
-pub spec fn is_sound(ranking: Ranking) -> Bool {
+spec fn is_sound(ranking: Ranking) -> Bool {
   ranking.net_recovery >= 0
     and ranking.cap >= 0
     and ranking.client_minimum >= 0
@@ -389,7 +389,7 @@ pub proof fn ranks_alone_lower_no_share(
   }
 }
 
-pub spec fn limits_nothing(fund: Fund, limit: Limit) -> Bool {
+spec fn limits_nothing(fund: Fund, limit: Limit) -> Bool {
   limit.minimum == 0 and limit.cap.parts == 0 and limit.cap.fixed.units >= fund.whole
 }
 
