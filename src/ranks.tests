@@ -1,4 +1,4 @@
-import ./cases { Cap, Case, ClaimLimit, Cost, CostSharing, FeeClaim, RepaymentClaim }
+import ./cases { Cap, Case, ClaimLimit, Cost, CostSharing, RepaymentClaim }
 import ./division
 import ./helpers { brandt, capped_case, flat_claim, percent, policy_limits }
 

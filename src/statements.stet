@@ -110,6 +110,11 @@ pub fn redivide(case: Case) -> Statement {
     terms.others_are_paid_from(spare + taken, case, result.accounts)
   }
 
+  // The lawyers are paid in that order too.
+  claim if succeeds {
+    terms.are_paid_in_turn(result.division.fee_claims.held.units, case, result.accounts)
+  }
+
   claim if succeeds {
     result.balance.units == case.settlement.units - cents_in(case.payments) + cents_in(case.refunds)
       and result.pay_now == result.accounts.sum(account => account.pay_now)
