@@ -12,8 +12,8 @@ items() {
     }'
 }
 
-# Builds a case, and writes its statement to $1.txt. The other arguments, such as waived=100, replace
-# the parts below for this case alone. With none, the settlement of 10,000,000 has costs of
+# Builds a case, and writes its statement to $1.txt. The other arguments, such as waived=100,
+# replace the parts below for this case alone. With none, the settlement of 10,000,000 has costs of
 # 1,000,000 and a fee of 4,000,000. That leaves 5,000,000, of which each claim asks for 10.00.
 run_case() {
   name=$1
@@ -30,18 +30,21 @@ run_case() {
   paid=12
   for part in "$@"; do export "$part"; done
 
-  cost="\"description\": \"Records\", \"disputed\": $cost_disputed, \"amount\": 10"
-  claim="\"amount\": $claimed, \"legal_costs\": \"pro_rata\", \"rank\": $rank"
+  cost='{"payee": "Vendor #", "description": "Records", "amount": 10, "disputed": '$cost_disputed'}'
+  terms='"legal_costs": "pro_rata", "rank": '$rank
+  claim='{"claimant": "'$claimant'", "amount": '$claimed', '$terms'}'
+  lawyer='{"lawyer": "Lawyer #", "share": {"amount": 5}, "status": "disputed"}'
+  payment='{"party": "'$paid_to'", "amount": '$paid'}'
   cat > "$name.json" <<END
 {
   "client": "Client", "firm": "Firm", "settlement": 10000000, "settled_on": "2026-09-14",
   "agreement": { "basis": "gross", "tiers": [{ "stage": "pre_suit", "rate": "40%" }] },
   "fee_waived": $waived,
-  "costs": [$(items "{\"payee\": \"Vendor #\", $cost}" | sed "s/\"amount\": 10/\"amount\": $first_cost/")],
-  "repayment_claims": [$(items "{\"claimant\": \"$claimant\", $claim}")],
+  "costs": [$(items "$cost" | sed "s/\"amount\": 10/\"amount\": $first_cost/")],
+  "repayment_claims": [$(items "$claim")],
   "claim_limit": $limit,
-  "fee_claims": [$firms_claim $(items '{"lawyer": "Lawyer #", "share": {"amount": 5}, "status": "disputed"}')],
-  "payments": [$(items "{\"party\": \"$paid_to\", \"amount\": $paid}")]
+  "fee_claims": [$firms_claim $(items "$lawyer")],
+  "payments": [$(items "$payment")]
 }
 END
   "$PROGRAM" "$name.json" > "$name.txt"
@@ -92,7 +95,7 @@ run_case many_ranks rank='#' limit="$cap"
 expect_line '^Insurer 50000  *10.00 '
 expect_count 50000 ' is left 10.00 short.$'
 
-# With the costs disputed, each ranked claim asks for 9.99, and the cap is a trace less than 500,000.
+# With the costs disputed, each ranked claim asks for 9.99 of a cap that's a trace under 500,000.
 run_case one_rank_disputed rank=1 limit="$cap" cost_disputed=1 first_cost=10.01
 expect_line '^Client  *4,499,999.99 '
 expect_count 100000 ' is left 5.00 short.$'
